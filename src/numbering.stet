@@ -8,6 +8,8 @@
 // is a sum, with one entry of a small table for each of its choices. If every setting had a single
 // value, that table would be Pascal's triangle.
 
+part proofs/numbering
+
 pub type Choice = Size
 
 // There are more combinations than a Size can count.
@@ -21,19 +23,94 @@ pub type Numbering {
   // below[k][limit] is how many combinations of k choices use only choices below the limit.
   pub readonly below: List<List<Size>>,
 }
+  claim are_first_choices(@first_of, @setting_of)
+  claim @below.size == @strength + 1
+  claim every row in @below { row.size == @setting_of.size + 1 }
+  claim every count in @below[0] { count == 1 }
+  claim every k in 0..@strength { is_next_row(@below[k + 1], @below[k], @first_of) }
+
+// The choices below a setting's first are exactly those of earlier settings.
+spec fn are_first_choices(first_of: [Choice], setting_of: [Size]) -> Bool {
+  first_of.size == setting_of.size and every choice, first in first_of {
+    first <= choice
+      and every other, setting in setting_of { (other < first) == (setting < setting_of[choice]) }
+  }
+}
+
+spec fn is_next_row(row: [Size], shorter: [Size], first_of: [Choice]) -> Bool {
+  row.size == first_of.size + 1 and row[0] == 0 and every choice, first in first_of {
+    first < shorter.size and row[choice + 1] == row[choice] + shorter[first]
+  }
+}
+
+// Whether these are choices of different settings, in order.
+fn Numbering.is_selection(self, choices: [Choice]) -> Bool {
+  choices.all(choice => choice < @setting_of.size)
+    and every i in 1..choices.size { @setting_of[choices[i - 1]] < @setting_of[choices[i]] }
+}
+
+pub fn Numbering.is_combination(self, choices: [Choice]) -> Bool {
+  choices.size == @strength and @is_selection(choices)
+}
+
+// Every combination has a number below the total, which decodes back to it.
+pub proof fn combination_round_trip(numbering: Numbering, combination: [Choice]) {
+  require numbering.is_combination(combination)
+
+  claim numbering.number(combination) < numbering.total()
+  claim numbering.decode(numbering.number(combination)) == combination
+
+  number_is_below(numbering, combination, numbering.choice_count())
+  numbers_differ(numbering, combination, numbering.decode(numbering.number(combination)))
+}
+
+// Every number below the total belongs to a combination, so no combination has a second one.
+pub proof fn number_round_trip(numbering: Numbering, number: Size) {
+  require number < numbering.total()
+
+  claim numbering.is_combination(numbering.decode(number))
+  claim numbering.number(numbering.decode(number)) == number
+}
 
 pub fn Numbering.new(setting_of: [Size], strength: Size) -> Numbering {
   require setting_of.is_sorted()
 
+  claim if succeeds {
+    result.setting_of == setting_of and result.strength == strength
+  }
+
   first_of = first_choices(setting_of)
   var below: List<List<Size>> = [List.filled(setting_of.size + 1, 1)]
-  for k in 0..strength { below.push(next_row(below[k], first_of)) }
+  for k in 0..strength {
+    invariant below.size == k + 1 and every row in below { row.size == setting_of.size + 1 }
+    invariant every count in below[0] { count == 1 }
+    invariant every j in 0..k { is_next_row(below[j + 1], below[j], first_of) }
+
+    below.push(next_row(below[k], first_of))
+  }
+
   Numbering { strength, setting_of, first_of, below }
 }
 
 fn first_choices(setting_of: [Size]) -> List<Choice> {
+  proved require setting_of.is_sorted()
+  claim are_first_choices(result, setting_of)
+
+  prove every i, a in setting_of {
+    every j, b in setting_of {
+      if i <= j { a <= b }
+    }
+  }
+
   var first_of = List<Choice>()
   for choice, setting in setting_of {
+    invariant first_of.size == choice
+    invariant every done, first in first_of {
+      first <= done
+        and setting_of[first] == setting_of[done]
+        and (first == 0 or setting_of[first - 1] < setting_of[done])
+    }
+
     is_first = choice == 0 or setting_of[choice - 1] != setting
     first_of.push(if is_first { choice } else { first_of[choice - 1] })
   }
@@ -43,8 +120,12 @@ fn first_choices(setting_of: [Size]) -> List<Choice> {
 
 // Each choice ends one combination for each shorter one that's made of earlier settings.
 fn next_row(shorter: [Size], first_of: [Choice]) -> List<Size> {
+  claim if succeeds { is_next_row(result, shorter, first_of) }
+
   var row: List<Size> = [0]
   for choice, first in first_of {
+    invariant is_next_row(row, shorter, first_of[..choice])
+
     row.push(Size.of(row[choice] + shorter[first]) else fail TooMany {})
   }
 
@@ -57,21 +138,47 @@ pub fn Numbering.choice_count(self) -> Size { @setting_of.size }
 pub fn Numbering.total(self) -> Size { @below[@strength][@choice_count()] }
 
 pub fn Numbering.number(self, combination: [Choice]) -> Size {
+  require @is_combination(combination)
+
+  claim never panics
+  claim result == @number_of(combination)
+
   var number = 0
-  for k, choice in combination { number += @below[k + 1][choice] }
+  for k, choice in combination {
+    invariant number == @number_of(combination[..k])
+
+    proof number_is_below(self, combination[..k + 1], @setting_of.size)
+    number += @below[k + 1][choice]
+  }
+
   number
 }
 
+// Finds the choices from the last to the first. Each is the one whose run of numbers has what's
+// left of the number.
 pub fn Numbering.decode(self, number: Size) -> List<Choice> {
   require number < @total()
 
-  var combination = List<Choice>.filled(@strength, 0), rest = number
+  claim never panics
+  claim @is_combination(result) and @number_of(result) == number
+
+  var found = List<Choice>(), rest = number, limit = @choice_count()
   for k in reverse 0..@strength {
-    row = @below[k + 1]
-    choice = row.partition_point(start => start <= rest) - 1
-    combination[k] = choice
-    rest -= row[choice]
+    invariant found.size == @strength - k and @is_selection(found)
+    invariant limit == if found.is_empty() { @setting_of.size } else { @first_of[found[0]] }
+    invariant rest < @below[k][limit] and rest + @upper_number(found, k) == number
+
+    starts = @below[k + 1]
+    prove is_next_row(starts, @below[k], @first_of)
+    choice = starts[..limit].partition_point(start => start <= rest) - 1
+    prove 0 <= choice < limit and starts[choice] <= rest < starts[choice + 1]
+    spec later = found
+    found.insert(0, choice)
+    prove found[1..] == later
+    rest -= starts[choice]
+    limit = @first_of[choice]
   }
 
-  combination
+  proof parts_add_up(self, found, 0)
+  found
 }
