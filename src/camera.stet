@@ -1,0 +1,162 @@
+// The camera's settings and forbidden pairs, and the text that describes them and its tests.
+//
+//     mode: photo video             # a setting and its values
+//     forbid mode=video flash=on    # a forbidden pair
+//
+// A test is written as its choices, in any order: `flash=on mode=photo`.
+import ./numbering { Choice }
+
+// A setting's choices are `first..end`.
+pub data Setting { name: Text, first: Choice, end: Choice }
+
+pub type Camera {
+  pub readonly settings: List<Setting> = [],
+
+  // These have an item for each choice. Its rivals are the choices that it's forbidden with.
+  pub readonly setting_of: List<Size> = [],
+  pub readonly rivals: List<List<Choice>> = [],
+  labels: List<Text> = [],
+
+  by_label: Map<List<u8>, Choice> = Map(),
+  by_name: Map<Text, Size> = Map(),
+}
+
+pub type Problem =
+  | not_utf8
+  | bad_line
+  | bad_name(Text)
+  | no_values(Text)
+  | repeated(Text)
+  | bad_pair
+  | not_a_choice(Text)
+  | unknown_setting(Text)
+  | unknown_value(setting: Text, value: Text)
+  | forbidden(Text)
+
+Problem is Shown {
+  fn text(self) -> Text {
+    match self {
+      :not_utf8 => "the text isn't UTF-8"
+      :bad_line => "expected 'SETTING: VALUE...' or 'forbid SETTING=VALUE SETTING=VALUE'"
+      :bad_name(name) => "'{name}' can't be a name: use one word, with no '=' or ','"
+      :no_values(name) => "{name} has no values"
+      :repeated(name) => "{name} is given twice"
+      :bad_pair => "a forbidden pair needs a value for each of two settings"
+      :not_a_choice(word) => "expected SETTING=VALUE, but found '{word}'"
+      :unknown_setting(name) => "there's no setting '{name}'"
+      :unknown_value(setting, value) => "{setting} has no value '{value}'"
+      :forbidden(pair) => "{pair} is a forbidden pair"
+    }
+  }
+}
+
+pub data BadLine { number: Int, problem: Problem }
+
+// Returns the part of a line that comes before any comment.
+pub fn without_comment(line: [u8]) -> [u8] { line[..line.find_or_end('#')] }
+
+// Reads a settings file. A pair may come before the settings that it names.
+pub fn Camera.parse(lines: [List<u8>]) -> Camera {
+  var camera = Camera {}, pairs = List<(Int, List<u8>)>()
+  for index, line in lines {
+    content = without_comment(line).trim()
+    if content.is_empty() { continue }
+    if content.words().first() == "forbid".bytes {
+      pairs.push((index + 1, copy content["forbid".size..]))
+    } else {
+      camera.add_setting(content) catch problem { fail BadLine { number: index + 1, problem } }
+    }
+  }
+
+  for (number, pair) in pairs {
+    camera.forbid(pair) catch problem { fail BadLine { number, problem } }
+  }
+
+  camera
+}
+
+fn check_name(name: Str) {
+  is_bad = name.is_empty()
+    or name.char_list().any(c => c is '=' | ',' or c.is_space() or c.is_unsafe_to_print())
+  if is_bad { fail Problem.bad_name(name) }
+}
+
+fn Camera.add_setting(edit self, line: [u8]) {
+  text = line.utf8() else fail Problem.not_utf8
+  (head, some(values)) = text.cut(':') else fail Problem.bad_line
+  name = head.trim()
+  check_name(name)
+  if @by_name.has(name) { fail Problem.repeated(name) }
+  if values.is_blank() { fail Problem.no_values(name) }
+
+  first = @labels.size
+  for value in values.words() {
+    check_name(value)
+    label = "{name}={value}"
+    if @by_label.has(label.bytes) { fail Problem.repeated(label) }
+    @by_label[label.bytes] = @labels.size
+    @labels.push(label)
+    @setting_of.push(@settings.size)
+    @rivals.push([])
+  }
+
+  @by_name[name] = @settings.size
+  @settings.push(Setting { name, first, end: @labels.size })
+}
+
+fn Camera.forbid(edit self, pair: [u8]) {
+  choices = @parse_choices(pair)
+  [a, b] = choices else fail Problem.bad_pair
+  _ = @rivals[a].push_unique(b)
+  _ = @rivals[b].push_unique(a)
+}
+
+pub fn Camera.find_setting(self, name: Str) -> read Setting {
+  @settings[@by_name.get(name) else fail Problem.unknown_setting(name)]
+}
+
+// Finds a choice by its label, such as iso=100.
+pub fn Camera.find_choice(self, label: [u8]) -> Choice {
+  if @by_label.get(label) is some(choice) { return choice }
+  text = label.utf8() else fail Problem.not_utf8
+  (name, some(value)) = text.cut('=') else fail Problem.not_a_choice(text)
+  fail Problem.unknown_value(@find_setting(name).name, value)
+}
+
+// Reads choices of different settings, and puts them in order.
+pub fn Camera.parse_choices(self, text: [u8]) -> List<Choice> {
+  var choices = List<Choice>()
+  for label in text.words() { choices.push(@find_choice(label)) }
+  choices.sort()
+  for i in 1..choices.size {
+    setting = @setting_of[choices[i]]
+    if setting == @setting_of[choices[i - 1]] { fail Problem.repeated(@settings[setting].name) }
+  }
+
+  choices
+}
+
+// Reads a test, which may leave out some settings, but can't have a forbidden pair.
+pub fn Camera.parse_test(self, text: [u8]) -> List<Choice> {
+  choices = @parse_choices(text)
+  if @forbidden_pair(choices) is some((a, b)) { fail Problem.forbidden(@describe([a, b])) }
+  choices
+}
+
+// Finds a forbidden pair among some choices that are in order.
+pub fn Camera.forbidden_pair(self, choices: [Choice]) -> (Choice, Choice)? {
+  for choice in choices {
+    for rival in @rivals[choice] {
+      if rival > choice and choices.get(choices.partition_point(c => c < rival)) == rival {
+        return (choice, rival)
+      }
+    }
+  }
+
+  none
+}
+
+// Writes choices as they're written in the log.
+pub fn Camera.describe(self, choices: [Choice]) -> Text {
+  choices.map(choice => @labels[choice][..]).join(" ")
+}

@@ -1,0 +1,52 @@
+const sample = """
+  # A pair may come first.
+  forbid flash=on mode=video
+
+  mode: photo video  # a comment
+  aspect : 3:2 16:9
+  flash:off on
+  forbid mode=video flash=on
+  """
+
+fn parse(text: Str) -> Camera { Camera.parse(text.lines().map(line => copy line.bytes)) }
+
+test "settings and pairs are read" {
+  camera = parse(sample)
+  expect camera.settings[1] == Setting { name: "aspect", first: 2, end: 4 }
+  expect camera.setting_of == [0, 0, 1, 1, 2, 2]
+  expect camera.rivals == [[], [5], [], [], [], [1]]
+  expect camera.describe([1, 3, 4]) == "mode=video aspect=16:9 flash=off"
+}
+
+fn problem_in(text: Str) -> Text {
+  _ = parse(text) catch e { return "{e.number}: {e.problem}" }
+  "none"
+}
+
+test problem_in {
+  "a: x\nb"                 => "2: expected 'SETTING: VALUE...' or 'forbid SETTING=VALUE SETTING=VALUE'"
+  "a: x, y"                 => "1: 'x,' can't be a name: use one word, with no '=' or ','"
+  "a b: x"                  => "1: 'a b' can't be a name: use one word, with no '=' or ','"
+  ": x"                     => "1: '' can't be a name: use one word, with no '=' or ','"
+  "a: # x"                  => "1: a has no values"
+  "a: x\n\na: y"            => "3: a is given twice"
+  "a: x x"                  => "1: a=x is given twice"
+  "a: x y\nforbid a=x"      => "2: a forbidden pair needs a value for each of two settings"
+  "a: x y\nforbid a=x a=y"  => "2: a is given twice"
+  "forbid a=x b=x\na: x"    => "1: there's no setting 'b'"
+  "forbid: x\nforbidden: y" => "none"
+}
+
+test "a test's choices are put in order, and may be incomplete" {
+  expect parse(sample).parse_test(" flash=on\tmode=photo ") == [0, 5]
+}
+
+test "a bad test is refused" {
+  camera = parse(sample)
+  expect camera.parse_test("mode") fails :not_a_choice("mode")
+  expect camera.parse_test("zoom=2") fails :unknown_setting("zoom")
+  expect camera.parse_test("mode=night") fails :unknown_value("mode", "night")
+  expect camera.parse_test("mode=photo flash=on mode=video") fails :repeated("mode")
+  expect camera.parse_test("flash=on aspect=3:2 mode=video") fails :forbidden("mode=video flash=on")
+  expect camera.parse_test([0xff]) fails :not_utf8
+}
