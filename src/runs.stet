@@ -1,0 +1,50 @@
+// Finds the combinations that involve some settings or choices, as runs of consecutive numbers.
+import ./numbering { Choice, Numbering }
+
+// The choices `first..end`, which all belong to one setting. A combination *involves* a span if it
+// has one of them.
+pub data Span { first: Choice, end: Choice } where first < end
+
+pub fn Span.only(choice: Choice) -> Span { Span { first: choice, end: choice + 1 } }
+
+// Calls `visit` with the start and end of each run, in order. Together, the runs have the numbers
+// of the combinations that involve every span. The spans are of different settings, and in order.
+pub fn each_involving(numbering: Numbering, spans: [Span], visit: fn(Size, Size)) {
+  if spans.is_empty() {
+    visit(0, numbering.total())
+  } else if spans.size <= numbering.strength {
+    each_below(numbering, numbering.strength, numbering.choice_count(), 0, spans, visit)
+  }
+}
+
+// The later choices are fixed, and add up to `base`. This picks the last of the `size` that are
+// left, which is either in the last span, or in a later setting if there's a choice to spare.
+fn each_below(
+  numbering: Numbering,
+  size: Size,
+  limit: Choice,
+  base: Size,
+  spans: [Span],
+  visit: fn(Size, Size),
+) {
+  require 1 <= spans.size <= size
+
+  starts = numbering.below[size]
+  span = spans[spans.size - 1]
+  first = numbering.first_of[span.first]
+  if spans.size == 1 {
+    visit(base + starts[span.first], base + starts[span.end])
+  } else {
+    for choice in span.first..span.end {
+      each_below(numbering, size - 1, first, base + starts[choice], spans[..spans.size - 1], visit)
+    }
+  }
+
+  if spans.size == size { return }
+  for choice in span.end..limit {
+    next_limit = numbering.first_of[choice]
+    if next_limit > first {
+      each_below(numbering, size - 1, next_limit, base + starts[choice], spans, visit)
+    }
+  }
+}
