@@ -1,5 +1,6 @@
 // A slow and obvious version of the spec, for the tests to compare with. It stores every
 // combination, and uses none of the program's code.
+import random
 
 // Returns the setting of each choice, given how many values each setting has.
 pub fn settings_of_choices(value_counts: [Size]) -> List<Size> {
@@ -23,4 +24,102 @@ pub fn combinations(setting_of: [Size], strength: Size) -> List<List<Size>> {
   }
 
   found.sorted_by(combination => combination.reversed())
+}
+
+// A random campaign. Choices are counted from 0, setting by setting.
+pub data Campaign {
+  setting_of: List<Size>,
+  strength: Size,
+  pairs: List<(Size, Size)>,
+  tests: List<List<Size>>,
+}
+
+// Up to six settings with up to three values, and a random number of pairs and tests.
+pub fn small_campaign(seed: u64) -> Campaign {
+  var rng = random.new(seed)
+  value_counts = List.filled_by(1 + rng.below(6), _ => Size(1 + rng.below(3)))
+  strength = 1 + rng.below(min(value_counts.size, 5))
+  campaign(edit rng, value_counts, strength, rng.below(12), rng.below(12))
+}
+
+// Few settings, but enough choices that a test's mask takes several words.
+pub fn wide_campaign(seed: u64) -> Campaign {
+  var rng = random.new(seed)
+  var value_counts: List<Size> = [60 + rng.below(80), 1 + rng.below(3), 1 + rng.below(3), 2]
+  rng.shuffle(edit value_counts)
+  campaign(edit rng, value_counts, 1 + rng.below(4), rng.below(20), rng.below(60))
+}
+
+fn campaign(
+  edit rng: random.Rng,
+  value_counts: [Size],
+  strength: Size,
+  pair_tries: Size,
+  test_tries: Size,
+) -> Campaign {
+  setting_of = settings_of_choices(value_counts)
+  var made = Campaign { setting_of, strength, pairs: [], tests: [] }
+  for _ in 0..pair_tries {
+    (a, b) = (rng.below(setting_of.size), rng.below(setting_of.size))
+    if setting_of[a] != setting_of[b] { made.pairs.push((a, b)) }
+  }
+
+  for _ in 0..test_tries {
+    choices = made.random_test(edit rng)
+    made.tests.push(choices)
+  }
+
+  made
+}
+
+// An allowed test, which leaves out some settings.
+pub fn Campaign.random_test(self, edit rng: random.Rng) -> List<Size> {
+  var choices = List<Size>()
+  for setting in 0..@setting_count() {
+    values = @choices_of(setting)
+    longer = choices + [values[rng.below(values.size)]]
+    if rng.below(8) > 0 and @allows(longer) { choices = longer }
+  }
+
+  choices
+}
+
+pub fn Campaign.setting_count(self) -> Size { Set.of(@setting_of).size }
+
+pub fn Campaign.choices_of(self, setting: Size) -> List<Size> {
+  List
+    .filled_by(@setting_of.size, choice => Size(choice))
+    .filter(choice => @setting_of[choice] == setting)
+}
+
+pub fn Campaign.allows(self, choices: [Size]) -> Bool {
+  not @pairs.any(((a, b)) => choices.has(a) and choices.has(b))
+}
+
+pub fn has_all(choices: [Size], wanted: [Size]) -> Bool { wanted.all(one => choices.has(one)) }
+
+pub fn Campaign.is_gap(self, combination: [Size]) -> Bool {
+  @allows(combination) and not @tests.any(choices => has_all(choices, combination))
+}
+
+pub fn Campaign.combinations(self) -> List<List<Size>> { combinations(@setting_of, @strength) }
+
+pub fn Campaign.gaps(self) -> List<List<Size>> {
+  @combinations().filter(combination => @is_gap(combination))
+}
+
+// Choice 7 of setting 2 is s2=v7.
+pub fn Campaign.describe(self, choices: [Size]) -> Text {
+  choices.map(choice => "s{@setting_of[choice]}=v{choice}").join(" ")
+}
+
+pub fn Campaign.settings_file(self) -> Text {
+  var text = ""
+  for setting in 0..@setting_count() {
+    values = @choices_of(setting).map(choice => "v{choice}").join(" ")
+    text.add("s{setting}: {values}\n")
+  }
+
+  for (a, b) in @pairs { text.add("forbid {@describe([a, b])}\n") }
+  text
 }
