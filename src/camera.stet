@@ -5,9 +5,12 @@
 //
 // A test is written as its choices, in any order: `flash=on mode=photo`.
 import ./numbering { Choice }
+import ./runs { Span }
 
 // A setting's choices are `first..end`.
 pub data Setting { name: Text, first: Choice, end: Choice }
+
+pub fn Setting.span(self) -> Span { Span { first: @first, end: @end } }
 
 pub type Camera {
   pub readonly settings: List<Setting> = [],
@@ -33,7 +36,7 @@ pub type Problem =
   | unknown_value(setting: Text, value: Text)
   | forbidden(Text)
 
-Problem is Shown {
+pub Problem is Shown {
   fn text(self) -> Text {
     match self {
       :not_utf8 => "the text isn't UTF-8"
@@ -111,12 +114,12 @@ fn Camera.forbid(edit self, pair: [u8]) {
   _ = @rivals[b].push_unique(a)
 }
 
-pub fn Camera.find_setting(self, name: Str) -> read Setting {
+fn Camera.find_setting(self, name: Str) -> read Setting {
   @settings[@by_name.get(name) else fail Problem.unknown_setting(name)]
 }
 
 // Finds a choice by its label, such as iso=100.
-pub fn Camera.find_choice(self, label: [u8]) -> Choice {
+fn Camera.find_choice(self, label: [u8]) -> Choice {
   if @by_label.get(label) is some(choice) { return choice }
   text = label.utf8() else fail Problem.not_utf8
   (name, some(value)) = text.cut('=') else fail Problem.not_a_choice(text)
@@ -128,12 +131,31 @@ pub fn Camera.parse_choices(self, text: [u8]) -> List<Choice> {
   var choices = List<Choice>()
   for label in text.words() { choices.push(@find_choice(label)) }
   choices.sort()
-  for i in 1..choices.size {
-    setting = @setting_of[choices[i]]
-    if setting == @setting_of[choices[i - 1]] { fail Problem.repeated(@settings[setting].name) }
+  @check_settings_differ(choices)
+  choices
+}
+
+// Reads names of different settings, each with or without a value, and puts them in order.
+pub fn Camera.parse_spans(self, words: [Text]) -> List<Span> {
+  var spans = List<Span>()
+  for word in words {
+    if word.has('=') {
+      spans.push(Span.only(@find_choice(word)))
+    } else {
+      spans.push(@find_setting(word).span())
+    }
   }
 
-  choices
+  spans.sort_by(span => span.first)
+  @check_settings_differ(spans.map(span => span.first))
+  spans
+}
+
+fn Camera.check_settings_differ(self, in_order: [Choice]) {
+  for i in 1..in_order.size {
+    setting = @setting_of[in_order[i]]
+    if setting == @setting_of[in_order[i - 1]] { fail Problem.repeated(@settings[setting].name) }
+  }
 }
 
 // Reads a test, which may leave out some settings, but can't have a forbidden pair.

@@ -45,3 +45,7 @@ pub fn Coverage.rule_out(edit self, choices: [Choice]) -> Size {
 pub fn Coverage.record(edit self, camera: Camera, tests: [List<Choice>]) {
   recording.record(edit @closed, @numbering, camera.settings, tests)
 }
+
+pub fn Coverage.into_parts(take self) -> (Numbering, Bits, Size) {
+  (take @numbering, take @closed, @forbidden)
+}
