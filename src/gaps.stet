@@ -1,4 +1,4 @@
-// Counts the gaps, once all the tests are recorded.
+// Counts the gaps and pages through them, once all the tests are recorded.
 import ./bits { CountedBits }
 import ./coverage { Coverage }
 import ./numbering { Numbering }
@@ -16,4 +16,18 @@ pub fn Gaps.count(self, spans: [Span]) -> Size {
   var count = 0
   runs.each_involving(@numbering, spans, (start, end) => { count += @bits.count_clear(start, end) })
   count
+}
+
+// Of the gaps that `count` counts, this visits the numbers of those at the places `from..to`.
+pub fn Gaps.each_between(self, spans: [Span], from: Size, to: Size, visit: fn(Size)) {
+  var passed = 0
+  runs.each_involving(@numbering, spans, (start, end) => {
+    if passed >= to { return }
+    in_run = @bits.count_clear(start, end)
+    for place in max(from, passed)..min(to, passed + in_run) {
+      visit(@bits.find_clear(start, place - passed))
+    }
+
+    passed += in_run
+  })
 }

@@ -10,26 +10,37 @@ import ./report
 
 // Finds the combinations of camera settings that no test has tried.
 data Options {
-  strength: Strength = 3,  // how many settings make a combination
+  strength: Positive = 3,  // how many settings make a combination
   command: Command,
 }
 
 type Command =
   | count(settings: cli.File, log: cli.FileOrDash, Count)  // count the gaps
+  | list(settings: cli.File, log: cli.FileOrDash, Page)  // list a page of gaps, with their numbers
 
 data Count {
   involving: List<Text>,  // only gaps with this SETTING or SETTING=VALUE
 }
 
-type Strength = Size where it >= 1, "has to be at least 1"
+data Page {
+  involving: List<Text>,     // only gaps with this SETTING or SETTING=VALUE
+  page: Positive = 1,        // which page to list
+  page_size: Positive = 20,  // how many gaps a page has
+}
+
+type Positive = Size where it >= 1, "has to be at least 1"
 
 Options is cli.Cli { strength as "-k --strength N", command as "COMMAND" }
 Count is cli.Cli { involving as "-w --with SETTING" }
 
+Page is cli.Cli {
+  involving as "-w --with SETTING", page as "-p --page N", page_size as "-n --page-size N"
+}
+
 // A command line that doesn't suit the settings file.
 data BadRequest { message: Text }
 
-fn read_camera(file: cli.File, strength: Strength) -> Camera {
+fn read_camera(file: cli.File, strength: Positive) -> Camera {
   camera = files.read_camera(file)
   if camera.settings.size < strength {
     has = camera.settings.size.with_noun("setting", "settings")
@@ -39,16 +50,33 @@ fn read_camera(file: cli.File, strength: Strength) -> Camera {
   camera
 }
 
-fn count_gaps(camera: Camera, log: cli.FileOrDash, strength: Strength, options: Count) {
+fn count_gaps(camera: Camera, log: cli.FileOrDash, strength: Positive, options: Count) {
   spans = camera.parse_spans(options.involving)
   gaps = Gaps.new(files.read_log(log, camera, strength))
   Console.print(if spans.is_empty() { report.summary(camera, gaps) } else { "{gaps.count(spans)}" })
 }
 
-fn run(command: Command, strength: Strength) {
+fn list_gaps(camera: Camera, log: cli.FileOrDash, strength: Positive, options: Page) {
+  spans = camera.parse_spans(options.involving)
+  gaps = Gaps.new(files.read_log(log, camera, strength))
+  count = gaps.count(spans)
+  pages = max(count.ceil_div(options.page_size), 1)
+  if options.page > pages { fail BadRequest { message: "the last page is {pages}" } }
+
+  from = (options.page - 1) * options.page_size
+  gaps.each_between(spans, from, min(from + options.page_size, count), number => {
+    Console.print("{number} {camera.describe(gaps.numbering.decode(number))}")
+  })
+
+  io.print_error("page {options.page} of {pages}, {count.with_noun("gap", "gaps")} in all")
+}
+
+fn run(command: Command, strength: Positive) {
   match command {
     :count(settings, log, options) =>
       count_gaps(read_camera(settings, strength), log, strength, options)
+    :list(settings, log, options) =>
+      list_gaps(read_camera(settings, strength), log, strength, options)
   }
 }
 

@@ -55,6 +55,46 @@ test "count agrees with the model" (seed: u64) with scenarios {
   })
 }
 
+test "list prints a page of gaps" with scenarios {
+  with_example(() => {
+    // 30 pairs have no iso, 18 have a lower one, and 2 have an earlier mode.
+    expect run_command("list camera log -k 2 --with mode=video --page-size 2 --page 2")
+      == CommandResult {
+        stdout: "50 mode=video iso=6400\n",
+        stderr: "page 2 of 2, 3 gaps in all\n",
+      }
+
+    expect run_command("list camera log -w mode=video -w flash=on")
+      == CommandResult { stderr: "page 1 of 1, 0 gaps in all\n" }
+    expect run_command("list camera log -p 5") == refusal(2, "the last page is 4")
+    expect run_command("list camera log -p {1 << 56} -n {1 << 56}")
+      == refusal(2, "the last page is 1")
+  })
+}
+
+test "the pages show each gap once" (seed: u64, is_filtered: Bool) with scenarios {
+  campaign = model.small_campaign(seed)
+  setting = campaign.setting_count() / 2
+  var expected = List<Text>()
+  for number, combination in campaign.combinations() {
+    is_wanted = not is_filtered or combination.any(choice => campaign.setting_of[choice] == setting)
+    if is_wanted and campaign.is_gap(combination) {
+      expected.push("{number} {campaign.describe(combination)}\n")
+    }
+  }
+
+  page_size = expected.size / 4 + 1
+  filter = if is_filtered { " --with s{setting}" } else { "" }
+  list = "list camera log -k {campaign.strength} -n {page_size}{filter}"
+  with_campaign(campaign, () => {
+    for index, lines in expected.chunks(page_size).list() {
+      expect run_command("{list} -p {index + 1}").stdout == lines.join("")
+    }
+
+    expect run_command(list).stderr.contains(", {expected.size} gap")
+  })
+}
+
 test "the log may be standard input, and repeating it changes nothing" with scenarios {
   with_example(() => {
     // This is longer than one batch.

@@ -23,3 +23,6 @@ gaps=$((487635 * 252 - forbidden))
 expect_equal "$("$PROGRAM" count camera log -k 4 | awk '/^gaps/ { print $2 }' | tr -d ,)" $gaps
 expect_equal "$("$PROGRAM" count camera log -k 4 -w s3)" $((32509 * 252 - forbidden))
 expect_equal "$("$PROGRAM" count camera log -k 4 -w s3=a -w s40=b)" 0
+
+# The very last combination is all d's, and was tried.
+expect_equal "$("$PROGRAM" list camera log -k 4 -n 1 -p $gaps)" '124834558 s56=c s57=d s58=d s59=d'
