@@ -5,7 +5,7 @@ import system
 import ./camera { Camera, Problem }
 import ./files { BadFile }
 import ./gaps { Gaps }
-import ./numbering { TooMany }
+import ./numbering { Numbering, TooMany }
 import ./report
 
 // Finds the combinations of camera settings that no test has tried.
@@ -17,6 +17,8 @@ data Options {
 type Command =
   | count(settings: cli.File, log: cli.FileOrDash, Count)  // count the gaps
   | list(settings: cli.File, log: cli.FileOrDash, Page)  // list a page of gaps, with their numbers
+  | number(settings: cli.File, choices: Choices)  // print a combination's number
+  | decode(settings: cli.File, number: Size)  // print the combination that has a number
 
 data Count {
   involving: List<Text>,  // only gaps with this SETTING or SETTING=VALUE
@@ -28,6 +30,7 @@ data Page {
   page_size: Positive = 20,  // how many gaps a page has
 }
 
+type Choices = List<Text> where it.size > 0
 type Positive = Size where it >= 1, "has to be at least 1"
 
 Options is cli.Cli { strength as "-k --strength N", command as "COMMAND" }
@@ -71,12 +74,34 @@ fn list_gaps(camera: Camera, log: cli.FileOrDash, strength: Positive, options: P
   io.print_error("page {options.page} of {pages}, {count.with_noun("gap", "gaps")} in all")
 }
 
+fn print_number(camera: Camera, strength: Positive, words: [Text]) {
+  choices = camera.parse_choices(words.join(" "))
+  if choices.size != strength {
+    given = choices.size.with_noun("setting", "settings")
+    fail BadRequest { message: "--strength is {strength}, but the combination has {given}" }
+  }
+
+  Console.print("{Numbering.new(camera.setting_of, strength).number(choices)}")
+}
+
+fn print_combination(camera: Camera, strength: Positive, number: Size) {
+  numbering = Numbering.new(camera.setting_of, strength)
+  if number >= numbering.total() {
+    fail BadRequest { message: "the last combination is number {numbering.total() - 1}" }
+  }
+
+  Console.print(camera.describe(numbering.decode(number)))
+}
+
 fn run(command: Command, strength: Positive) {
   match command {
     :count(settings, log, options) =>
       count_gaps(read_camera(settings, strength), log, strength, options)
     :list(settings, log, options) =>
       list_gaps(read_camera(settings, strength), log, strength, options)
+    :number(settings, words) => print_number(read_camera(settings, strength), strength, words)
+    :decode(settings, number) =>
+      print_combination(read_camera(settings, strength), strength, number)
   }
 }
 

@@ -95,6 +95,31 @@ test "the pages show each gap once" (seed: u64, is_filtered: Bool) with scenario
   })
 }
 
+test "number and decode undo each other" with scenarios {
+  with_example(() => {
+    expect run_command("number camera -k 2 iso=6400 mode=video") == prints("50")
+    expect run_command("decode camera -k 2 50") == prints("mode=video iso=6400")
+    for number in [0, 1, 67, 133] {
+      combination = run_command("decode camera {number}").stdout
+      expect run_command("number camera {combination.trim()}") == prints("{number}")
+    }
+
+    expect run_command("decode camera 134") == refusal(2, "the last combination is number 133")
+    expect run_command("decode camera -1").exit_code == 2
+    expect run_command("number camera iso=100")
+      == refusal(2, "--strength is 3, but the combination has 1 setting")
+  })
+}
+
+test "a forbidden combination has a number, and a new last setting doesn't change it"
+    with scenarios {
+  with_example(() => {
+    expect run_command("number camera -k 2 mode=video flash=on") == prints("13")
+    write_file("camera", "{example_camera.utf8_lossy()}zoom: wide tele\n")
+    expect run_command("number camera -k 2 mode=video flash=on") == prints("13")
+  })
+}
+
 test "the log may be standard input, and repeating it changes nothing" with scenarios {
   with_example(() => {
     // This is longer than one batch.
