@@ -1,19 +1,4 @@
-import ./model { Campaign }
-
-pub fn camera_of(campaign: Campaign) -> Camera {
-  Camera.parse(campaign.settings_file().lines().map(line => copy line.bytes))
-}
-
-pub fn coverage_of(campaign: Campaign) -> Coverage {
-  camera = camera_of(campaign)
-  var coverage = Coverage.new(camera, campaign.strength)
-  coverage.record(camera, campaign.tests)
-  coverage
-}
-
-fn campaigns(seed: u64) -> List<Campaign> {
-  [model.small_campaign(seed), model.wide_campaign(seed)]
-}
+import ./fixtures { camera_of, campaigns, coverage_of }
 
 test "the clear bits are the gaps" (seed: u64) {
   for campaign in campaigns(seed) {

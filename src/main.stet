@@ -4,6 +4,7 @@ import io
 import system
 import ./camera { Camera, Problem }
 import ./files { BadFile }
+import ./gain
 import ./gaps { Gaps }
 import ./numbering { Numbering, TooMany }
 import ./report
@@ -17,8 +18,10 @@ data Options {
 type Command =
   | count(settings: cli.File, log: cli.FileOrDash, Count)  // count the gaps
   | list(settings: cli.File, log: cli.FileOrDash, Page)  // list a page of gaps, with their numbers
+  // count the gaps that a test would close
+  | try_test(settings: cli.File, log: cli.FileOrDash, choices: Choices)
   | number(settings: cli.File, choices: Choices)  // print a combination's number
-  | decode(settings: cli.File, number: Size)  // print the combination that has a number
+  | decode(settings: cli.File, number: Size)      // print the combination that has a number
 
 data Count {
   involving: List<Text>,  // only gaps with this SETTING or SETTING=VALUE
@@ -34,6 +37,7 @@ type Choices = List<Text> where it.size > 0
 type Positive = Size where it >= 1, "has to be at least 1"
 
 Options is cli.Cli { strength as "-k --strength N", command as "COMMAND" }
+Command is cli.Cli { try_test as "try" }
 Count is cli.Cli { involving as "-w --with SETTING" }
 
 Page is cli.Cli {
@@ -74,6 +78,11 @@ fn list_gaps(camera: Camera, log: cli.FileOrDash, strength: Positive, options: P
   io.print_error("page {options.page} of {pages}, {count.with_noun("gap", "gaps")} in all")
 }
 
+fn try_test(camera: Camera, log: cli.FileOrDash, strength: Positive, words: [Text]) {
+  choices = camera.parse_test(words.join(" "))
+  Console.print("{gain.of_test(files.read_log(log, camera, strength), choices)}")
+}
+
 fn print_number(camera: Camera, strength: Positive, words: [Text]) {
   choices = camera.parse_choices(words.join(" "))
   if choices.size != strength {
@@ -99,6 +108,8 @@ fn run(command: Command, strength: Positive) {
       count_gaps(read_camera(settings, strength), log, strength, options)
     :list(settings, log, options) =>
       list_gaps(read_camera(settings, strength), log, strength, options)
+    :try_test(settings, log, words) =>
+      try_test(read_camera(settings, strength), log, strength, words)
     :number(settings, words) => print_number(read_camera(settings, strength), strength, words)
     :decode(settings, number) =>
       print_combination(read_camera(settings, strength), strength, number)

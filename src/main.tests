@@ -95,6 +95,19 @@ test "the pages show each gap once" (seed: u64, is_filtered: Bool) with scenario
   })
 }
 
+test "try counts the gaps that logging the test would close" with scenarios {
+  with_example(() => {
+    // Of its ten combinations, two are in the log: flash and shutter, with mode or with format.
+    proposed = "mode=video format=raw flash=off shutter=electronic iso=100"
+    expect run_command("try camera log {proposed}") == prints("8")
+    write_file("log", "{example_log.utf8_lossy()}{proposed}")
+    expect run_command("count camera log").stdout.contains("gaps                  62\n")
+    expect run_command("try camera log {proposed}") == prints("0")
+    expect run_command("try camera log mode=video flash=on")
+      == refusal(2, "mode=video flash=on is a forbidden pair")
+  })
+}
+
 test "number and decode undo each other" with scenarios {
   with_example(() => {
     expect run_command("number camera -k 2 iso=6400 mode=video") == prints("50")

@@ -26,3 +26,7 @@ expect_equal "$("$PROGRAM" count camera log -k 4 -w s3=a -w s40=b)" 0
 
 # The very last combination is all d's, and was tried.
 expect_equal "$("$PROGRAM" list camera log -k 4 -n 1 -p $gaps)" '124834558 s56=c s57=d s58=d s59=d'
+
+# One changed value meets every three of the other settings for the first time.
+changed=$(head -n 1 log | sed 's/s30=a/s30=b/')
+expect_equal "$("$PROGRAM" try camera log -k 4 $changed)" 32509
