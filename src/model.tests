@@ -42,6 +42,13 @@ pub fn small_campaign(seed: u64) -> Campaign {
   campaign(edit rng, value_counts, strength, rng.below(12), rng.below(12))
 }
 
+// So many forbidden pairs that they rule out other combinations too, and at times every test.
+pub fn tangled_campaign(seed: u64) -> Campaign {
+  var rng = random.new(seed)
+  value_counts = List.filled_by(6, _ => Size(2 + rng.below(2)))
+  campaign(edit rng, value_counts, 1 + rng.below(4), 10 + rng.below(35), rng.below(3))
+}
+
 // Few settings, but enough choices that a test's mask takes several words.
 pub fn wide_campaign(seed: u64) -> Campaign {
   var rng = random.new(seed)
@@ -106,6 +113,11 @@ pub fn Campaign.combinations(self) -> List<List<Size>> { combinations(@setting_o
 
 pub fn Campaign.gaps(self) -> List<List<Size>> {
   @combinations().filter(combination => @is_gap(combination))
+}
+
+// Every allowed test that has a value for each setting.
+pub fn Campaign.complete_tests(self) -> List<List<Size>> {
+  combinations(@setting_of, @setting_count()).filter(choices => @allows(choices))
 }
 
 // Choice 7 of setting 2 is s2=v7.

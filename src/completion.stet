@@ -1,0 +1,109 @@
+// Completes a test around some fixed choices, or shows that the forbidden pairs make it impossible.
+//
+// The search starts from a draft with a value for every setting, and only touches the settings that
+// are in a forbidden pair. At a dead end, it jumps back to the latest setting that was to blame, so
+// that it doesn't retry unrelated ones (conflict-directed backjumping).
+import ./camera { Camera }
+import ./numbering { Choice }
+
+pub type Outcome =
+  | complete(List<Choice>)
+  | impossible(List<Choice>)  // No complete test has all of these, which are among the fixed ones.
+
+type Search {
+  camera: read Camera,
+  draft: List<Choice>,
+  is_fixed: List<Bool>,
+  trail: List<Decision>,
+}
+
+// A setting that the search has fixed, and the fixed settings that ruled out its values so far.
+type Decision { setting: Size, next_choice: Choice, blame: Set<Size> }
+
+// The draft has a choice for each setting. The fixed choices have no forbidden pair.
+pub fn complete(camera: Camera, draft: [Choice], fixed: [Choice]) -> Outcome {
+  require draft.size == camera.settings.size
+
+  var search = Search { camera, draft, is_fixed: List.filled(draft.size, false), trail: [] }
+  for choice in fixed { search.fix(choice) }
+  while search.hardest_clash() is some(setting) {
+    search.trail.push(Decision {
+      setting,
+      next_choice: camera.settings[setting].first,
+      blame: Set(),
+    })
+
+    while not search.fix_next_value() {
+      blame = search.jump_back()
+      if search.trail.is_empty() {
+        return :impossible(fixed.filter(choice => blame.has(camera.setting_of[choice])))
+      }
+    }
+  }
+
+  :complete(search.draft)
+}
+
+fn Search.fix(edit self, choice: Choice) {
+  setting = @camera.setting_of[choice]
+  @draft[setting] = choice
+  @is_fixed[setting] = true
+}
+
+fn Search.has(self, choice: Choice) -> Bool { @draft[@camera.setting_of[choice]] == choice }
+
+// Finds a fixed setting whose value is forbidden with this choice.
+fn Search.blocker(self, choice: Choice) -> Size? {
+  for rival in @camera.rivals[choice] {
+    if @has(rival) and @is_fixed[@camera.setting_of[rival]] { return @camera.setting_of[rival] }
+  }
+
+  none
+}
+
+// Of the unfixed settings that are in a forbidden pair, finds the one with the fewest values left.
+fn Search.hardest_clash(self) -> Size? {
+  var hardest: Size? = none, fewest = Int.max_value()
+  for index, choice in @draft {
+    if @is_fixed[index] or not @camera.rivals[choice].any(rival => @has(rival)) { continue }
+    setting = @camera.settings[index]
+    var left = 0
+    for other in setting.first..setting.end { left += Int(@blocker(other) is none) }
+    if left < fewest { (hardest, fewest) = (index, left) }
+  }
+
+  hardest
+}
+
+// Gives the latest decision's setting its next value that isn't blocked, if there is one.
+fn Search.fix_next_value(edit self) -> Bool {
+  latest = @trail.size - 1
+  for choice in @trail[latest].next_choice..@camera.settings[@trail[latest].setting].end {
+    if @blocker(choice) is some(setting) {
+      @trail[latest].blame.add(setting)
+    } else {
+      @trail[latest].next_choice = choice + 1
+      @fix(choice)
+      return true
+    }
+  }
+
+  false
+}
+
+// Undoes the latest decision, which has no values left, and those before it that weren't to blame.
+// Returns the settings that were. The decision that's now the latest inherits them.
+fn Search.jump_back(edit self) -> Set<Size> {
+  blame = copy @trail[@trail.size - 1].blame
+  while @trail.last() is some(latest) and not blame.has(latest.setting) {
+    @is_fixed[latest.setting] = false
+    _ = @trail.pop()
+  }
+
+  if edit @trail.last() is some(culprit) {
+    culprit.blame.add_all(blame)
+    _ = culprit.blame.swap_remove(culprit.setting)
+  }
+
+  blame
+}

@@ -1,0 +1,41 @@
+import random
+import ./fixtures { camera_of }
+import ./model { Campaign, has_all }
+
+fn first_values(camera: Camera) -> List<Choice> { camera.settings.map(setting => setting.first) }
+
+test "a test is completed exactly when it can be" (seed: u64) {
+  campaign = model.tangled_campaign(seed)
+  camera = camera_of(campaign)
+  possible = campaign.complete_tests()
+  var rng = random.new(~seed)
+  for _ in 0..30 {
+    fixed = campaign.random_test(edit rng).filter(_ => rng.below(3) == 0)
+    draft = camera.settings.map(setting => Choice(setting.first + rng.below(2)))
+    match complete(camera, draft, fixed) {
+      :complete(choices) => expect possible.has(choices) and has_all(choices, fixed)
+      :impossible(blamed) => {
+        expect has_all(fixed, blamed)
+        expect not possible.any(choices => has_all(choices, blamed))
+      }
+    }
+  }
+}
+
+test "a dead end doesn't retry the unrelated settings" {
+  // Choice 0 forces 60 settings off their first value, and leaves each with two others.
+  var campaign = Campaign {
+    setting_of: model.settings_of_choices([2] + List.filled(62, 3)),
+    strength: 2,
+    pairs: List.filled_by(61, i => (Size(0), Size(2 + 3 * i))),
+    tests: [],
+  }
+
+  // It does so to one more, whose other two values are forbidden with all of the last setting's.
+  for a in 183..185 {
+    for b in 185..188 { campaign.pairs.push((a, b)) }
+  }
+
+  camera = camera_of(campaign)
+  expect complete(camera, first_values(camera), [0, 3]) == :impossible([0])
+}
