@@ -2,6 +2,7 @@
 import ./bits { low_bits }
 import ./coverage { Coverage }
 import ./numbering { Choice }
+import ./runs { Span }
 
 // A test's choices as a bit mask, which lines up with the bits of combinations that differ only in
 // their first choice. So one step counts up to 64 of them.
@@ -16,6 +17,46 @@ fn Probe.new(coverage: Coverage, choices: [Choice]) -> Probe {
 // How many gaps the test would close. Its choices are in order.
 pub fn of_test(coverage: Coverage, choices: [Choice]) -> Size {
   Probe.new(coverage, choices).count(choices, coverage.numbering.strength, 0)
+}
+
+// For each value of a setting, how many of the gaps that involve it would be closed by adding it to
+// these choices. They're in order, and any that belongs to the same setting is ignored.
+pub fn by_value(coverage: Coverage, choices: [Choice], setting: Span) -> List<Size> {
+  earlier = choices[..choices.partition_point(choice => choice < setting.first)]
+  later = choices[choices.partition_point(choice => choice < setting.end)..]
+  var gains = List<Size>.filled(setting.end - setting.first, 0)
+  Probe.new(coverage, earlier)
+    .add_gains(edit gains, earlier, setting.first, later, coverage.numbering.strength, 0)
+  gains
+}
+
+// Like `count`, but the next choice down is either a value of the setting that starts at `first`,
+// or one of the later choices if there's one to spare.
+fn Probe.add_gains(
+  self,
+  edit gains: [Size],
+  earlier: [Choice],
+  first: Choice,
+  later: [Choice],
+  size: Size,
+  base: Size,
+) {
+  starts = @coverage.numbering.below[size]
+  if size == 1 {
+    for value in 0..gains.size {
+      gains[value] += Int(not @coverage.closed.has(base + first + value))
+    }
+
+    return
+  }
+
+  for value in 0..gains.size {
+    gains[value] += @count(earlier, size - 1, base + starts[first + value])
+  }
+
+  for i, choice in later {
+    @add_gains(edit gains, earlier, first, later[..i], size - 1, base + starts[choice])
+  }
 }
 
 // Some later choices add up to `base`. This counts the gaps that have those, and `size` of
