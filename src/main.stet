@@ -7,6 +7,7 @@ import ./files { BadFile }
 import ./gain
 import ./gaps { Gaps }
 import ./numbering { Numbering, TooMany }
+import ./planner { Planner }
 import ./report
 
 // Finds the combinations of camera settings that no test has tried.
@@ -20,8 +21,9 @@ type Command =
   | list(settings: cli.File, log: cli.FileOrDash, Page)  // list a page of gaps, with their numbers
   // count the gaps that a test would close
   | try_test(settings: cli.File, log: cli.FileOrDash, choices: Choices)
-  | number(settings: cli.File, choices: Choices)  // print a combination's number
-  | decode(settings: cli.File, number: Size)      // print the combination that has a number
+  | fill(settings: cli.File, log: cli.FileOrDash, Fill)  // print tests that close the gaps
+  | number(settings: cli.File, choices: Choices)         // print a combination's number
+  | decode(settings: cli.File, number: Size)             // print the combination that has a number
 
 data Count {
   involving: List<Text>,  // only gaps with this SETTING or SETTING=VALUE
@@ -33,11 +35,16 @@ data Page {
   page_size: Positive = 20,  // how many gaps a page has
 }
 
+data Fill {
+  tests: Positive?,  // stop after this many tests
+}
+
 type Choices = List<Text> where it.size > 0
 type Positive = Size where it >= 1, "has to be at least 1"
 
 Options is cli.Cli { strength as "-k --strength N", command as "COMMAND" }
 Command is cli.Cli { try_test as "try" }
+Fill is cli.Cli { tests as "-n --tests N" }
 Count is cli.Cli { involving as "-w --with SETTING" }
 
 Page is cli.Cli {
@@ -46,6 +53,8 @@ Page is cli.Cli {
 
 // A command line that doesn't suit the settings file.
 data BadRequest { message: Text }
+
+data ImpossibleGaps { count: Size }
 
 fn read_camera(file: cli.File, strength: Positive) -> Camera {
   camera = files.read_camera(file)
@@ -83,6 +92,28 @@ fn try_test(camera: Camera, log: cli.FileOrDash, strength: Positive, words: [Tex
   Console.print("{gain.of_test(files.read_log(log, camera, strength), choices)}")
 }
 
+// Prints the tests as lines of a log, and on standard error, the gaps that no test can close.
+fn fill_gaps(camera: Camera, log: cli.FileOrDash, strength: Positive, options: Fill) {
+  var planner = Planner.new(camera, files.read_log(log, camera, strength))
+  var tests = 0, closed = 0, impossible = 0
+  while options.tests != tests and planner.next_step() is some(step) {
+    match step {
+      :run(choices, closes) => {
+        Console.print("{camera.describe(choices)}  # closes {closes}")
+        tests += 1
+        closed += closes
+      }
+      :impossible(choices, gaps) => {
+        io.print_error(report.impossible(camera, choices, gaps))
+        impossible += gaps
+      }
+    }
+  }
+
+  io.print_error("{tests.with_noun("test", "tests")} would close {closed.with_noun("gap", "gaps")}")
+  if impossible > 0 { fail ImpossibleGaps { count: impossible } }
+}
+
 fn print_number(camera: Camera, strength: Positive, words: [Text]) {
   choices = camera.parse_choices(words.join(" "))
   if choices.size != strength {
@@ -110,6 +141,8 @@ fn run(command: Command, strength: Positive) {
       list_gaps(read_camera(settings, strength), log, strength, options)
     :try_test(settings, log, words) =>
       try_test(read_camera(settings, strength), log, strength, words)
+    :fill(settings, log, options) =>
+      fill_gaps(read_camera(settings, strength), log, strength, options)
     :number(settings, words) => print_number(read_camera(settings, strength), strength, words)
     :decode(settings, number) =>
       print_combination(read_camera(settings, strength), strength, number)
@@ -129,6 +162,8 @@ fn main() -> u8 {
       BadRequest(bad) => report_error(2, bad.message)
       Problem(problem) => report_error(2, problem.text())
       TooMany(_) => report_error(2, "there are too many combinations to number: lower --strength")
+      ImpossibleGaps(gaps) =>
+        report_error(3, "no complete test can close {gaps.count.with_noun("gap", "gaps")}")
       io.Error(reason) => report_error(2, "{reason}")
     }
   }

@@ -108,6 +108,35 @@ test "try counts the gaps that logging the test would close" with scenarios {
   })
 }
 
+test "fill prints tests that can be added to the log" with scenarios {
+  with_example(() => {
+    plan = run_command("fill camera log")
+    expect plan.exit_code == 0 and plan.stderr.ends_with(" tests would close 70 gaps\n")
+    expect run_command("fill camera log --tests 2").stdout.lines() == plan.stdout.lines()[..2]
+    write_file("log", "{example_log.utf8_lossy()}{plan.stdout}")
+    expect run_command("count camera log").stdout.contains("100.0%")
+    expect run_command("fill camera log")
+      == CommandResult { stderr: "0 tests would close 0 gaps\n" }
+  })
+}
+
+test "fill names the gaps that no complete test can close" with scenarios {
+  settings = "a: x\nb: x\nc: x y\nforbid a=x c=x\nforbid b=x c=y"
+  with_files(settings.bytes, [], () => {
+    expect run_command("fill camera log -k 2") == CommandResult {
+      exit_code: 3,
+      stderr: """
+        every complete test with a=x b=x has a forbidden pair, which leaves 1 gap
+        every complete test with c=x has a forbidden pair, which leaves 1 gap
+        every complete test with c=y has a forbidden pair, which leaves 1 gap
+        0 tests would close 0 gaps
+        met: no complete test can close 3 gaps
+
+        """,
+    }
+  })
+}
+
 test "number and decode undo each other" with scenarios {
   with_example(() => {
     expect run_command("number camera -k 2 iso=6400 mode=video") == prints("50")

@@ -3,6 +3,7 @@ import parallel
 import unicode
 import ./camera { Camera }
 import ./gaps { Gaps }
+import ./numbering { Choice }
 
 // The totals, and then the gaps that involve each setting.
 pub fn summary(camera: Camera, gaps: Gaps) -> Text {
@@ -25,6 +26,17 @@ pub fn summary(camera: Camera, gaps: Gaps) -> Text {
 
   heading: List<List<Text>> = [["setting", "gaps"]]
   "{columns(totals)}\n\n{columns(heading + by_setting)}"
+}
+
+// Explains some gaps that the forbidden pairs rule out indirectly.
+pub fn impossible(camera: Camera, choices: [Choice], gaps: Size) -> Text {
+  tests = if choices.is_empty() {
+    "every complete test"
+  } else {
+    "every complete test with {camera.describe(choices)}"
+  }
+
+  "{tests} has a forbidden pair, which leaves {gaps.with_noun("gap", "gaps")}"
 }
 
 fn columns(rows: [List<Text>]) -> Text { unicode.format_table(rows, [:left, :right]).trim_end() }

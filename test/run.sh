@@ -30,3 +30,7 @@ expect_equal "$("$PROGRAM" list camera log -k 4 -n 1 -p $gaps)" '124834558 s56=c
 # One changed value meets every three of the other settings for the first time.
 changed=$(head -n 1 log | sed 's/s30=a/s30=b/')
 expect_equal "$("$PROGRAM" try camera log -k 4 $changed)" 32509
+
+# A plan for the combinations of three leaves no gaps.
+"$PROGRAM" fill camera log > plan
+expect_equal "$(cat log plan | "$PROGRAM" count camera - | awk '/^gaps/ { print $2 }')" 0
