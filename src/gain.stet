@@ -41,6 +41,7 @@ fn Probe.add_gains(
   size: Size,
   base: Size,
 ) {
+  if earlier.size + 1 + later.size < size { return }
   starts = @coverage.numbering.below[size]
   if size == 1 {
     for value in 0..gains.size {

@@ -29,7 +29,10 @@ fn each_below(
 ) {
   require 1 <= spans.size <= size
 
+  // If too few settings are left, stop now. At a high strength, that's true of most calls.
   starts = numbering.below[size]
+  if starts[limit] == 0 { return }
+
   span = spans[spans.size - 1]
   first = numbering.first_of[span.first]
   if spans.size == 1 {

@@ -34,3 +34,8 @@ expect_equal "$("$PROGRAM" try camera log -k 4 $changed)" 32509
 # A plan for the combinations of three leaves no gaps.
 "$PROGRAM" fill camera log > plan
 expect_equal "$(cat log plan | "$PROGRAM" count camera - | awk '/^gaps/ { print $2 }')" 0
+
+# A strength as high as the number of settings mustn't visit every subset of them.
+awk 'BEGIN { for (s = 0; s < 26; s++) print "s" s ": a b" }' > switches
+expect_equal "$("$PROGRAM" count switches - -k 26 -w s12 < /dev/null)" $((1 << 26))
+expect_equal "$("$PROGRAM" fill switches - -k 26 -n 20 < /dev/null | grep -c 'closes 1$')" 20
