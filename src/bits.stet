@@ -83,8 +83,12 @@ fn CountedBits.clear_before(self, at: Size) -> Size {
 }
 
 // Counts the clear bits in `start..end`, in constant time.
-pub fn CountedBits.count_clear(self, start: Size, end: Size) -> Size {
+pub inline fn CountedBits.count_clear(self, start: Size, end: Size) -> Size {
   require start <= end <= @bits.size
+
+  if end - start < 64 {
+    return (~@bits.window(start) & low_bits(end - start)).count_ones()
+  }
 
   @clear_before(end) - @clear_before(start)
 }

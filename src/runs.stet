@@ -44,10 +44,16 @@ fn each_below(
   }
 
   if spans.size == size { return }
-  for choice in span.end..limit {
-    next_limit = numbering.first_of[choice]
-    if next_limit > first {
-      each_below(numbering, size - 1, next_limit, base + starts[choice], spans, visit)
-    }
+  var later = span.end
+  while later < limit and numbering.first_of[later] == first { later += 1 }
+  if size == 2 {
+    // Most runs are these short ones, where the span has the first choice, so they skip the call.
+    for start in starts[later..limit] { visit(base + start + span.first, base + start + span.end) }
+
+    return
+  }
+
+  for choice in later..limit {
+    each_below(numbering, size - 1, numbering.first_of[choice], base + starts[choice], spans, visit)
   }
 }
