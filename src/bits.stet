@@ -1,42 +1,102 @@
 // A bit vector, and running counts that count or find its clear bits without a scan.
 
+part proofs/bits
+
 const words_per_block = 1024  // The bits before a block's last word can be counted in a u16.
+
+type Shift = Int where 0 <= it < 64
 
 // There's a spare word at the end, so that a window can start at any bit.
 pub type Bits { pub readonly size: Size, words: List<u64> } where words.size == size / 64 + 2
 
-// Every bit starts clear.
-pub fn Bits.new(size: Size) -> Bits { Bits { size, words: List.filled(size / 64 + 2, u64(0)) } }
+pub spec fn Bits.is_set(self, at: Int) -> Bool {
+  0 <= at < 64 * @words.size and has_bit(@words[at / 64], at % 64)
+}
+
+// The clear bits in `start..end`, counted one by one.
+pub spec fn Bits.clear_in(self, start: Int, end: Int) -> Int {
+  claim 0 <= result <= max(end - start, 0)
+  decreases end - start
+
+  if end <= start { 0 } else { @clear_in(start, end - 1) + Int(not @is_set(end - 1)) }
+}
+
+pub fn Bits.new(size: Size) -> Bits {
+  claim result.size == size and every at in 0..size { not result.is_set(at) }
+
+  Bits { size, words: List.filled(size / 64 + 2, u64(0)) }
+}
 
 // Returns a word with its lowest `count` bits set, or all of them if that's 64 or more.
 pub fn low_bits(count: Size) -> u64 {
+  claim every k in 0..64 { has_bit(result, k) == (k < count) }
+
   if count >= 64 { u64.max_value() } else { (u64(1) << count) - 1 }
 }
 
-pub fn Bits.has(self, at: Size) -> Bool { (@words[at / 64] >> (at % 64)) & 1 == 1 }
+pub fn Bits.has(self, at: Size) -> Bool {
+  claim result == @is_set(at)
+
+  (@words[at / 64] >> (at % 64)) & 1 == 1
+}
 
 // Returns the 64 bits that start at `at`, with that one lowest.
 pub fn Bits.window(self, at: Size) -> u64 {
-  shift = at % 64
+  claim every k in 0..64 { has_bit(result, k) == @is_set(at + k) }
+
+  straddle(@words[at / 64], @words[at / 64 + 1], at % 64)
+}
+
+inline fn straddle(low: u64, high: u64, shift: Shift) -> u64 {
+  claim every k in 0..64 {
+    has_bit(result, k) == (has_bit(low, k + shift) or has_bit(high, k + shift - 64))
+  } by bits
 
   // Shifting twice avoids a shift by 64, and a branch.
-  (@words[at / 64] >> shift) | ((@words[at / 64 + 1] <<% 1) <<% (63 - shift))
+  (low >> shift) | ((high <<% 1) <<% (63 - shift))
 }
 
 // Sets bit `at + k` for each bit k of the pattern.
 pub fn Bits.set_window(edit self, at: Size, pattern: u64) {
-  shift = at % 64
-  @words[at / 64] |= pattern <<% shift
-  @words[at / 64 + 1] |= (pattern >> 1) >> (63 - shift)
+  // No other bit changes, and setting a bit again leaves it set.
+  claim every i in 0..@size {
+    @is_set(i) == ((old self).is_set(i) or has_bit(pattern, i - at))
+  }
+
+  index = at / 64
+  (@words[index], @words[index + 1]) = overlay(@words[index], @words[index + 1], at % 64, pattern)
+}
+
+inline fn overlay(low: u64, high: u64, shift: Shift, pattern: u64) -> (u64, u64) {
+  claim every k in 0..64 {
+    has_bit(result.0, k) == (has_bit(low, k) or has_bit(pattern, k - shift))
+  } by bits
+
+  claim every k in 0..64 {
+    has_bit(result.1, k) == (has_bit(high, k) or has_bit(pattern, k + 64 - shift))
+  } by bits
+
+  (low | (pattern <<% shift), high | ((pattern >> 1) >> (63 - shift)))
 }
 
 // Sets the bits in `start..end`, and returns how many of them were clear.
 pub fn Bits.set_range(edit self, start: Size, end: Size) -> Size {
   require start <= end <= @size
 
+  claim every i in 0..@size { @is_set(i) == ((old self).is_set(i) or start <= i < end) }
+
   var changed = 0
   for index in start / 64..end.ceil_div(64) {
+    invariant every i in 0..@size {
+      @is_set(i) == ((old self).is_set(i) or start <= i < min(end, index * 64))
+    }
+
     mask = low_bits(end - index * 64) & ~low_bits(max(start - index * 64, 0))
+    proof range_mask(
+      @words[index],
+      low_bits(end - index * 64),
+      low_bits(max(start - index * 64, 0)),
+    )
     changed += (mask & ~@words[index]).count_ones()
     @words[index] |= mask
   }
@@ -59,15 +119,30 @@ pub fn Bits.find_clear(self, start: Size, end: Size) -> Size? {
 // Bits that no longer change, with the number of clear bits before each word. That's kept in two
 // parts, so that it adds only a quarter to the memory.
 pub type CountedBits {
-  bits: Bits,
+  pub readonly bits: Bits,
   before_block: List<Size>,
   before_word: List<u16>,  // from the start of the word's block
 }
+  claim are_counts(@bits, @before_block, @before_word) and @before_word.size == @bits.words.size
+
+spec fn are_counts(bits: Bits, before_block: [Size], before_word: [u16]) -> Bool {
+  before_block.size == before_word.size.ceil_div(words_per_block)
+    and every index, in_block in before_word {
+      before_block[index / words_per_block] + in_block == bits.clear_in(0, index * 64)
+    }
+}
 
 pub fn CountedBits.new(take bits: Bits) -> CountedBits {
+  claim result.bits == old bits
+
   var before_block = List<Size>(), before_word = List<u16>(), total = 0
   before_word.reserve(bits.words.size)
   for index, word in bits.words {
+    invariant before_word.size == index and are_counts(bits, before_block, before_word)
+    invariant total == bits.clear_in(0, index * 64)
+
+    proof counts_join(bits, 0, index * 64, index * 64 + 64)
+    proof word_is_counted(bits, index * 64, word, 64)
     if index % words_per_block == 0 { before_block.push(total) }
     before_word.push(u16(total - before_block[index / words_per_block]))
     total += (~word).count_ones()
@@ -77,7 +152,12 @@ pub fn CountedBits.new(take bits: Bits) -> CountedBits {
 }
 
 fn CountedBits.clear_before(self, at: Size) -> Size {
+  proved require at <= @bits.size
+  claim result == @bits.clear_in(0, at)
+
   index = at / 64
+  proof counts_join(@bits, 0, index * 64, at)
+  proof word_is_counted(@bits, index * 64, @bits.words[index], at % 64)
   in_word = (~@bits.words[index] & low_bits(at % 64)).count_ones()
   @before_block[index / words_per_block] + @before_word[index] + in_word
 }
@@ -86,7 +166,11 @@ fn CountedBits.clear_before(self, at: Size) -> Size {
 pub inline fn CountedBits.count_clear(self, start: Size, end: Size) -> Size {
   require start <= end <= @bits.size
 
+  claim result == @bits.clear_in(start, end)
+
+  proof counts_join(@bits, 0, start, end)
   if end - start < 64 {
+    proof word_is_counted(@bits, start, @bits.window(start), end - start)
     return (~@bits.window(start) & low_bits(end - start)).count_ones()
   }
 
@@ -97,13 +181,22 @@ pub inline fn CountedBits.count_clear(self, start: Size, end: Size) -> Size {
 pub fn CountedBits.find_clear(self, start: Size, skip: Size) -> Size {
   require start <= @bits.size, skip < @count_clear(start, @bits.size)
 
+  claim start <= result < @bits.size and not @bits.is_set(result)
+  claim @bits.clear_in(start, result) == skip
+
+  proof counts_join(@bits, 0, start, @bits.size)
+
   // A binary search keeps the wanted bit in `low..high`.
   wanted = @clear_before(start) + skip
   var low = start, high = @bits.size
   while high - low > 1 {
+    invariant start <= low <= high <= @bits.size
+    invariant @bits.clear_in(0, low) <= wanted < @bits.clear_in(0, high)
+
     middle = (low + high) / 2
     if @clear_before(middle) <= wanted { low = middle } else { high = middle }
   }
 
+  proof counts_join(@bits, 0, start, low)
   low
 }
