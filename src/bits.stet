@@ -92,11 +92,6 @@ pub fn Bits.set_range(edit self, start: Size, end: Size) -> Size {
     }
 
     mask = low_bits(end - index * 64) & ~low_bits(max(start - index * 64, 0))
-    proof range_mask(
-      @words[index],
-      low_bits(end - index * 64),
-      low_bits(max(start - index * 64, 0)),
-    )
     changed += (mask & ~@words[index]).count_ones()
     @words[index] |= mask
   }

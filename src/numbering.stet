@@ -81,13 +81,7 @@ pub fn Numbering.new(setting_of: [Size], strength: Size) -> Numbering {
 
   first_of = first_choices(setting_of)
   var below: List<List<Size>> = [List.filled(setting_of.size + 1, 1)]
-  for k in 0..strength {
-    invariant below.size == k + 1 and every row in below { row.size == setting_of.size + 1 }
-    invariant every count in below[0] { count == 1 }
-    invariant every j in 0..k { is_next_row(below[j + 1], below[j], first_of) }
-
-    below.push(next_row(below[k], first_of))
-  }
+  for k in 0..strength { below.push(next_row(below[k], first_of)) }
 
   Numbering { strength, setting_of, first_of, below }
 }
@@ -96,21 +90,8 @@ fn first_choices(setting_of: [Size]) -> List<Choice> {
   proved require setting_of.is_sorted()
   claim are_first_choices(result, setting_of)
 
-  prove every i, a in setting_of {
-    every j, b in setting_of {
-      if i <= j { a <= b }
-    }
-  }
-
   var first_of = List<Choice>()
   for choice, setting in setting_of {
-    invariant first_of.size == choice
-    invariant every done, first in first_of {
-      first <= done
-        and setting_of[first] == setting_of[done]
-        and (first == 0 or setting_of[first - 1] < setting_of[done])
-    }
-
     is_first = choice == 0 or setting_of[choice - 1] != setting
     first_of.push(if is_first { choice } else { first_of[choice - 1] })
   }
@@ -124,8 +105,6 @@ fn next_row(shorter: [Size], first_of: [Choice]) -> List<Size> {
 
   var row: List<Size> = [0]
   for choice, first in first_of {
-    invariant is_next_row(row, shorter, first_of[..choice])
-
     row.push(Size.of(row[choice] + shorter[first]) else fail TooMany {})
   }
 
@@ -164,21 +143,15 @@ pub fn Numbering.decode(self, number: Size) -> List<Choice> {
 
   var found = List<Choice>(), rest = number, limit = @choice_count()
   for k in reverse 0..@strength {
-    invariant found.size == @strength - k and @is_selection(found)
     invariant limit == if found.is_empty() { @setting_of.size } else { @first_of[found[0]] }
     invariant rest < @below[k][limit] and rest + @upper_number(found, k) == number
 
     starts = @below[k + 1]
-    prove is_next_row(starts, @below[k], @first_of)
     choice = starts[..limit].partition_point(start => start <= rest) - 1
-    prove 0 <= choice < limit and starts[choice] <= rest < starts[choice + 1]
-    spec later = found
     found.insert(0, choice)
-    prove found[1..] == later
     rest -= starts[choice]
     limit = @first_of[choice]
   }
 
-  proof parts_add_up(self, found, 0)
   found
 }

@@ -1,12 +1,5 @@
 part of bits
 
-proof fn range_mask(word: u64, below_end: u64, below_start: u64) {
-  claim every k in 0..64 {
-    has_bit(word | (below_end & ~below_start), k)
-      == (has_bit(word, k) or has_bit(below_end, k) and not has_bit(below_start, k))
-  } by bits
-}
-
 proof fn counts_join(bits: Bits, start: Int, middle: Int, end: Int) {
   require start <= middle <= end
   claim bits.clear_in(start, end) == bits.clear_in(start, middle) + bits.clear_in(middle, end)

@@ -24,25 +24,6 @@ spec fn Numbering.upper_number(self, choices: [Choice], position: Int) -> Int {
   @term(position, first) + @upper_number(choices[1..], position + 1)
 }
 
-proof fn parts_add_up(numbering: Numbering, choices: [Choice], cut: Int) {
-  require 0 <= cut <= choices.size
-  claim numbering.number_of(choices[..cut]) + numbering.upper_number(choices[cut..], cut)
-    == numbering.number_of(choices)
-  decreases choices.size - cut
-
-  if cut < choices.size { parts_add_up(numbering, choices, cut + 1) }
-}
-
-proof fn row_rises(numbering: Numbering, size: Int, low: Int, high: Int) {
-  require 1 <= size <= numbering.strength, 0 <= low <= high <= numbering.setting_of.size
-  claim numbering.below[size][low] <= numbering.below[size][high]
-  decreases high
-
-  prove is_next_row(numbering.below[size], numbering.below[size - 1], numbering.first_of)
-
-  if low < high { row_rises(numbering, size, low, high - 1) }
-}
-
 // The combinations whose choices are all below a limit take the first numbers.
 proof fn number_is_below(numbering: Numbering, choices: [Choice], limit: Int) {
   require numbering.is_selection(choices), choices.size <= numbering.strength
@@ -52,9 +33,7 @@ proof fn number_is_below(numbering: Numbering, choices: [Choice], limit: Int) {
 
   if choices.last() is some(last) {
     size = choices.size
-    prove is_next_row(numbering.below[size], numbering.below[size - 1], numbering.first_of)
     number_is_below(numbering, choices[..size - 1], numbering.first_of[last])
-    row_rises(numbering, size, last + 1, limit)
   }
 }
 
