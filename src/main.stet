@@ -40,7 +40,7 @@ data Fill {
 }
 
 type Choices = List<Text> where it.size > 0
-type Positive = Size where it >= 1, "has to be at least 1"
+type Positive = Int where it >= 1
 
 Options is cli.Cli { strength as "-k --strength N", command as "COMMAND" }
 Command is cli.Cli { try_test as "try" }

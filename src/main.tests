@@ -66,6 +66,7 @@ test "list prints a page of gaps" with scenarios {
 
     expect run_command("list camera log -w mode=video -w flash=on")
       == CommandResult { stderr: "page 1 of 1, 0 gaps in all\n" }
+    expect run_command("list camera log -n {Int.max_value()}").stdout.lines().size == 70
     expect run_command("list camera log -p 5") == refusal(2, "the last page is 4")
     expect run_command("list camera log -p {1 << 56} -n {1 << 56}")
       == refusal(2, "the last page is 1")
@@ -185,6 +186,7 @@ test "a request that can't be met is refused" with scenarios {
     expect run_command("count camera log -w zoom") == refusal(2, "there's no setting 'zoom'")
     expect run_command("count camera log -w iso -w iso=100") == refusal(2, "iso is given twice")
     expect run_command("count camera log -k 0").exit_code == 2
+    expect run_command("count camera log -k {Int.max_value()}").exit_code == 2
     expect run_command("count camera log -k 6")
       == refusal(2, "--strength is 6, but camera has 5 settings")
     write_file("camera", List.filled_by(100, i => "s{i}: a b c\n").join(""))
