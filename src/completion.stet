@@ -44,6 +44,17 @@ pub fn complete(camera: Camera, draft: [Choice], fixed: [Choice]) -> Outcome {
   :complete(search.draft)
 }
 
+// Given choices that no complete test has, drops each one that isn't needed for that to be so.
+pub fn narrow_down(camera: Camera, draft: [Choice], impossible: [Choice]) -> List<Choice> {
+  var needed = copy impossible
+  for choice in impossible {
+    others = needed.filter(other => other != choice)
+    if complete(camera, draft, others) is :impossible(_) { needed = others }
+  }
+
+  needed
+}
+
 fn Search.fix(edit self, choice: Choice) {
   setting = @camera.setting_of[choice]
   @draft[setting] = choice

@@ -122,14 +122,26 @@ test "fill prints tests that can be added to the log" with scenarios {
 }
 
 test "fill names the gaps that no complete test can close" with scenarios {
+  settings = "a: x y\nb: x y\nc: x y\nforbid a=x c=x\nforbid b=x c=y"
+  with_files(settings.bytes, [], () => {
+    plan = run_command("fill camera log -k 2")
+    expect plan.exit_code == 3 and plan.stdout.lines().size == 4
+    expect plan.stderr == """
+      every complete test with a=x b=x has a forbidden pair, which leaves 1 gap
+      4 tests would close 9 gaps
+      met: no complete test can close 1 gap
+
+      """
+  })
+}
+
+test "fill says when no complete test is allowed at all" with scenarios {
   settings = "a: x\nb: x\nc: x y\nforbid a=x c=x\nforbid b=x c=y"
   with_files(settings.bytes, [], () => {
     expect run_command("fill camera log -k 2") == CommandResult {
       exit_code: 3,
       stderr: """
-        every complete test with a=x b=x has a forbidden pair, which leaves 1 gap
-        every complete test with c=x has a forbidden pair, which leaves 1 gap
-        every complete test with c=y has a forbidden pair, which leaves 1 gap
+        every complete test has a forbidden pair, which leaves 3 gaps
         0 tests would close 0 gaps
         met: no complete test can close 3 gaps
 

@@ -35,7 +35,11 @@ pub fn Planner.next_step(edit self) -> Step? {
   gap = @coverage.numbering.decode(@first_gap)
   match take completion.complete(@camera, @draft, gap) {
     :complete(choices) => @draft = choices
-    :impossible(choices) => return :impossible(choices, @coverage.rule_out(choices))
+    :impossible(choices) => {
+      // The fewer the choices, the more gaps they explain, and the fewer searches are left.
+      cause = completion.narrow_down(@camera, @draft, choices)
+      return :impossible(cause, @coverage.rule_out(cause))
+    }
   }
 
   @choose_other_values(gap)

@@ -20,6 +20,7 @@ fn check_plan(
       }
       :impossible(choices, count) => {
         expect not is_possible(choices)
+        expect choices.all(dropped => is_possible(choices.filter(choice => choice != dropped)))
         gaps.retain(gap => not has_all(gap, choices))
         expect count == before - gaps.size
       }
