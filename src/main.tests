@@ -92,7 +92,7 @@ test "the pages show each gap once" (seed: u64, is_filtered: Bool) with scenario
       expect run_command("{list} -p {index + 1}").stdout == lines.join("")
     }
 
-    expect run_command(list).stderr.contains(", {expected.size} gap")
+    expect run_command(list).stderr.contains(", {expected.size.with_commas()} gap")
   })
 }
 
