@@ -17,3 +17,21 @@
 5. A proposed test closes exactly as many gaps as I was told that it would.
 6. I'm never told to run a test that has a forbidden pair, and the tests that I'm given close every
    gap that a complete test can close.
+
+## Other rules
+- A name or a value is one word of UTF-8, with no `=`, `,`, `#` or control character, and a
+  setting's name has no `:`. They're compared exactly, so `ISO` isn't `iso`.
+- A forbidden pair may be repeated, or come before its settings. A setting or a value may not be
+  repeated, and a test may not give a setting twice.
+- A log that names an unknown setting or value is refused, and so is a missing log. `try` refuses
+  any test that the log would.
+- The strength is from 1 to the number of settings. It's refused if it, or a lower strength, would
+  make more than 2^56 combinations.
+- Numbers start at 0, and forbidden combinations have them too. They depend on the strength and on
+  the order of the settings and values. Adding a setting at the end keeps the existing numbers.
+- Gaps are listed in the order of their numbers. Pages start at 1 and have 20 gaps by default. A
+  page past the last is refused, but page 1 always exists.
+- Coverage is the share of the allowed combinations that were tried. It's rounded down, so 100.0%
+  means that there are no gaps.
+- `fill` gives the same plan for the same files. Each test's count assumes that the earlier ones
+  were run. With `--tests`, it names only the unclosable gaps that it met before it stopped.
