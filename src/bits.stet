@@ -9,9 +9,11 @@ type Shift = Int where 0 <= it < 64
 // There's a spare word at the end, so that a window can start at any bit.
 pub type Bits { pub readonly size: Size, words: List<u64> } where words.size == size / 64 + 2
 
-pub spec fn Bits.is_set(self, at: Int) -> Bool {
-  0 <= at < 64 * @words.size and has_bit(@words[at / 64], at % 64)
+pub spec fn is_set(words: [u64], at: Int) -> Bool {
+  0 <= at < 64 * words.size and has_bit(words[at / 64], at % 64)
 }
+
+pub spec fn Bits.is_set(self, at: Int) -> Bool { is_set(@words, at) }
 
 // The clear bits in `start..end`, counted one by one.
 pub spec fn Bits.clear_in(self, start: Int, end: Int) -> Int {
@@ -56,15 +58,20 @@ inline fn straddle(low: u64, high: u64, shift: Shift) -> u64 {
   (low >> shift) | ((high <<% 1) <<% (63 - shift))
 }
 
-// Sets bit `at + k` for each bit k of the pattern.
-pub fn Bits.set_window(edit self, at: Size, pattern: u64) {
+pub inline fn Bits.edit_words(edit self) -> edit [u64] { @words[..] }
+
+// Sets bit `at + k` for each bit k of the pattern. The words may be one part of a vector, so any
+// bits that fall outside them are left to the other parts.
+pub inline fn set_window(edit words: [u64], at: Int, pattern: u64) {
   // No other bit changes, and setting a bit again leaves it set.
-  claim every i in 0..@size {
-    @is_set(i) == ((old self).is_set(i) or has_bit(pattern, i - at))
+  tested claim every i in 0..64 * words.size {
+    is_set(words, i) == (is_set(old words, i) or has_bit(pattern, i - at))
   }
 
-  index = at / 64
-  (@words[index], @words[index + 1]) = overlay(@words[index], @words[index + 1], at % 64, pattern)
+  index = at >> 6
+  (low, high) = overlay(0, 0, at & 63, pattern)
+  if 0 <= index < words.size { words[index] |= low }
+  if 0 <= index + 1 < words.size { words[index + 1] |= high }
 }
 
 inline fn overlay(low: u64, high: u64, shift: Shift, pattern: u64) -> (u64, u64) {
@@ -80,20 +87,22 @@ inline fn overlay(low: u64, high: u64, shift: Shift, pattern: u64) -> (u64, u64)
 }
 
 // Sets the bits in `start..end`, and returns how many of them were clear.
-pub fn Bits.set_range(edit self, start: Size, end: Size) -> Size {
-  require start <= end <= @size
+pub fn set_range(edit words: [u64], start: Size, end: Size) -> Size {
+  require start <= end <= 64 * words.size
 
-  claim every i in 0..@size { @is_set(i) == ((old self).is_set(i) or start <= i < end) }
+  tested claim every i in 0..64 * words.size {
+    is_set(words, i) == (is_set(old words, i) or start <= i < end)
+  }
 
   var changed = 0
   for index in start / 64..end.ceil_div(64) {
-    invariant every i in 0..@size {
-      @is_set(i) == ((old self).is_set(i) or start <= i < min(end, index * 64))
+    invariant every i in 0..64 * words.size {
+      is_set(words, i) == (is_set(old words, i) or start <= i < min(end, index * 64))
     }
 
     mask = low_bits(end - index * 64) & ~low_bits(max(start - index * 64, 0))
-    changed += (mask & ~@words[index]).count_ones()
-    @words[index] |= mask
+    changed += (mask & ~words[index]).count_ones()
+    words[index] |= mask
   }
 
   changed

@@ -10,11 +10,12 @@ fn apply(edits: [Edit]) -> (Bits, List<Bool>) {
     match step {
       :range(a, b) => {
         (start, end) = (min(a, b), max(a, b))
-        expect bits.set_range(start, end) == plain[start..end].count(is_set => not is_set)
+        expect set_range(edit bits.edit_words(), start, end)
+          == plain[start..end].count(is_set => not is_set)
         plain[start..end].fill(true)
       }
       :window(at, pattern) => {
-        bits.set_window(at, pattern & low_bits(size - at))
+        set_window(edit bits.edit_words(), at, pattern & low_bits(size - at))
         for k in 0..min(64, size - at) {
           if (pattern >> k) & 1 == 1 { plain[at + k] = true }
         }
@@ -49,7 +50,7 @@ test "clear bits are counted and found" (edits: List<Edit>, a: Place, b: Place) 
 
 test "the counts run on from one block to the next" {
   var bits = Bits.new(200_000)
-  _ = bits.set_range(131_000, 132_000)
+  _ = set_range(edit bits.edit_words(), 131_000, 132_000)
   counted = CountedBits.new(bits)
   expect counted.count_clear(0, 200_000) == 199_000
   expect counted.count_clear(65_535, 131_073) == 65_465

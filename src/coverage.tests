@@ -1,4 +1,6 @@
-import ./fixtures { camera_of, campaigns, coverage_of }
+import ./fixtures { bundles_of, camera_of, campaigns, coverage_of }
+import ./model
+import ./plain { Flags }
 
 test "the clear bits are the gaps" (seed: u64) {
   for campaign in campaigns(seed) {
@@ -11,14 +13,25 @@ test "the clear bits are the gaps" (seed: u64) {
   }
 }
 
+test "a large campaign sets the plain version's bits" (seed: u64) {
+  campaign = model.large_campaign(seed)
+  coverage = coverage_of(campaign)
+  flags = Flags.new(campaign)
+  expect coverage.forbidden == flags.forbidden
+  expect List.filled_by(coverage.closed.size, at => coverage.closed.has(at)) == flags.is_closed
+}
+
 test "repeating a test changes nothing" (seed: u64) {
   for campaign in campaigns(seed) {
     camera = camera_of(campaign)
     once = coverage_of(campaign)
-    var repeated = Coverage.new(camera, campaign.strength)
-    for choices in campaign.tests.reversed() { repeated.record(camera, [choices, choices]) }
+    var repeated = Coverage.new(camera, [], campaign.strength)
+    for choices in campaign.tests.reversed() {
+      repeated.record(camera, bundles_of([choices, choices]))
+    }
+
     expect repeated == once
-    repeated.record(camera, campaign.tests)
+    repeated.record(camera, bundles_of(campaign.tests))
     expect repeated == once
   }
 }

@@ -3,10 +3,8 @@ import cli
 import io
 import ./camera { Camera, without_comment }
 import ./coverage { Coverage }
-import ./numbering { Choice }
-
-// The log is recorded this many tests at a time, so that it's never all in memory.
-const batch_size = 1024
+import ./log { Bundle }
+import ./numbering { Choice, Numbering }
 
 // A mistake in a file, with a message that says where it is.
 pub data BadFile { message: Text }
@@ -21,7 +19,8 @@ pub fn read_camera(file: cli.File) -> Camera {
 
 pub fn read_log(file: cli.FileOrDash, camera: Camera, strength: Size) -> Coverage {
   input = io.reader_or_stdin(file.path())
-  var coverage = Coverage.new(camera, strength), batch = List<List<Choice>>(), line_number = 0
+  _ = Numbering.new(camera.setting_of, strength)  // Refuse a strength before reading a long log.
+  var tests = List<Bundle>(), batch = List<List<Choice>>(), line_number = 0
   input.each_line(line => {
     line_number += 1
     choices = camera.parse_test(without_comment(line)) catch problem {
@@ -29,12 +28,12 @@ pub fn read_log(file: cli.FileOrDash, camera: Camera, strength: Size) -> Coverag
     }
 
     if choices.size >= strength { batch.push(choices) }
-    if batch.size == batch_size {
-      coverage.record(camera, batch)
+    if batch.size == 64 {
+      tests.push(log.bundle_of(batch))
       batch.clear()
     }
   })
 
-  coverage.record(camera, batch)
-  coverage
+  tests.push(log.bundle_of(batch))
+  Coverage.new(camera, tests, strength)
 }

@@ -1,6 +1,7 @@
 // Gives the model's campaigns to the real code.
 import ./camera { Camera }
 import ./coverage { Coverage }
+import ./log { Bundle }
 import ./model { Campaign }
 
 pub fn campaigns(seed: u64) -> List<Campaign> {
@@ -11,9 +12,10 @@ pub fn camera_of(campaign: Campaign) -> Camera {
   Camera.parse(campaign.settings_file().lines().map(line => copy line.bytes))
 }
 
+pub fn bundles_of(tests: [List<Size>]) -> List<Bundle> {
+  tests.chunks(64).map(some_tests => log.bundle_of(some_tests))
+}
+
 pub fn coverage_of(campaign: Campaign) -> Coverage {
-  camera = camera_of(campaign)
-  var coverage = Coverage.new(camera, campaign.strength)
-  coverage.record(camera, campaign.tests)
-  coverage
+  Coverage.new(camera_of(campaign), bundles_of(campaign.tests), campaign.strength)
 }

@@ -57,6 +57,21 @@ pub fn wide_campaign(seed: u64) -> Campaign {
   campaign(edit rng, value_counts, 1 + rng.below(4), rng.below(20), rng.below(60))
 }
 
+// Too large for this model's lists: the vector has several parts, and a tile sees many tests.
+pub fn large_campaign(seed: u64) -> Campaign {
+  var rng = random.new(seed)
+  strength = 2 + rng.below(4)
+  var value_counts: List<Size> = match strength {
+    2 => [70 + rng.below(200), 70, 12, 3, 2, 1]
+    3 => [60 + rng.below(20), 30 + rng.below(10), 25, 12, 5, 3, 2, 2, 1]
+    4 => [10 + rng.below(30), 12, 9, 5, 4, 3, 2, 2, 1]
+    else => [5 + rng.below(10), 7, 5, 5, 4, 3, 2, 2, 1]
+  }
+
+  rng.shuffle(edit value_counts)
+  campaign(edit rng, value_counts, strength, rng.below(12), rng.below(25).pow(2))
+}
+
 fn campaign(
   edit rng: random.Rng,
   value_counts: [Size],

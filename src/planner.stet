@@ -8,6 +8,7 @@ import ./camera { Camera }
 import ./completion
 import ./coverage { Coverage }
 import ./gain
+import ./log
 import ./numbering { Choice }
 
 pub type Step =
@@ -45,7 +46,7 @@ pub fn Planner.next_step(edit self) -> Step? {
   @choose_other_values(gap)
   if @camera.forbidden_pair(@draft) is not none { panic("a planned test has a forbidden pair") }
   closes = gain.of_test(@coverage, @draft)
-  @coverage.record(@camera, [@draft])
+  @coverage.record(@camera, [log.bundle_of([@draft])])
   :run(@draft, closes)
 }
 

@@ -1,101 +1,285 @@
-// Sets the bit of every combination in a batch of tests.
+// Sets the bit of every combination that's forbidden, or that a group of tests has tried.
 //
-// Combinations that differ only in their first choice have consecutive numbers, in the order of
-// that choice. So with a test's choices as a bit mask, one OR records up to 64 of them. The tests
-// are grouped by their later choices, so that the masks of a group are merged before they're
-// written, and the bit vector is visited once for the whole batch.
+// A *block* is the combinations that share all but their first two choices. Its numbers are
+// consecutive, and form a triangle with a row for each second choice and a column for each first.
+// The tests are narrowed down one shared choice at a time, to those that reach the block. It's then
+// filled in *tiles* of 32 rows and 64 columns, which fit in vector registers. Most tiles are full
+// long before the tests run out.
+import parallel
 import ./bits { Bits, low_bits }
-import ./camera { Setting }
+import ./camera { Camera }
+import ./group { Group, Members }
 import ./numbering { Choice, Numbering }
+import ./pairs { Strip }
+import ./selection { Selection }
 
-// The tests, stored by columns. Each column has an item for every test.
-type Batch {
+const tests_between_checks = 48  // of whether a tile is full
+
+type Tile = [[u64; 8]; 4]
+
+// What the shared choices say about 64 earlier ones.
+data Partners {
+  forbidden: u64,  // with any of them
+  met: u64,        // each of them, in some test
+}
+
+// Marks one part of the vector. Places in it are counted from the part's start, so a block that
+// begins in the part before has a negative one.
+type Marker {
   numbering: read Numbering,
-  settings: [Setting],
-  slots: List<List<u32>>,  // for each setting: 0 if it's left out, or its value counted from 1
-  masks: List<List<u64>>,  // for each 64 choices: those that the test has
+  strips: [Strip],
+  first_forbidden_row: Choice,
+  members: Members,
+  forbidden: Size = 0,  // how many it has met
 }
 
-pub fn record(edit bits: Bits, numbering: Numbering, settings: [Setting], tests: [List<Choice>]) {
-  require numbering.strength >= 1
-
+// The vector's first bit is for the number `origin`. Returns how many of its bits are forbidden.
+pub fn record(
+  edit closed: Bits,
+  origin: Size,
+  camera: Camera,
+  selection: Selection,
+  group: Group,
+) -> Size {
+  numbering = selection.numbering
   if numbering.strength == 1 {
-    for choices in tests {
-      for choice in choices { bits.set_window(choice, 1) }
+    end = origin + closed.size
+    for index in origin / 64..end.ceil_div(64) {
+      used = group.used_choices(index) & low_bits(end - index * 64)
+      bits.set_window(edit closed.edit_words(), index * 64 - origin, used)
     }
 
-    return
+    return 0
   }
 
-  batch = Batch.new(numbering, settings, tests)
-  everyone = List.filled_by(tests.size, index => u32(index))
-  batch.mark(edit bits, everyone, numbering.strength, settings.size, 0)
+  if numbering.strength == 2 {
+    return record_pairs(edit closed, origin, camera, selection, group)
+  }
+
+  strips = parallel.filled_by(pairs.strip_count(selection), index => {
+    Strip.new(camera, selection, group, index)
+  })
+
+  first_forbidden_row = strips
+      .filter_map(
+        strip => strip.forbidden.find_where(word => word != 0).map(row => strip.first_row + row)
+      )
+      .min()
+    else numbering.choice_count()
+  limit = numbering.below[numbering.strength].partition_point(start => start < origin + closed.size)
+  anything = List.filled(limit.ceil_div(64), Partners { forbidden: 0, met: u64.max_value() })
+
+  // A part has to narrow the tests down again, so there are only enough to keep the cores busy.
+  edit words = closed.edit_words()
+  part_size = max(words.size.isqrt() * 32, 16)
+  var counts = List<Size>.filled(words.size.ceil_div(part_size), 0)
+  parallel.each_index(counts.size, index => {
+    var marker = Marker { numbering, strips, first_forbidden_row, members: Members.new(group) }
+    base = -origin - index * part_size * 64
+    marker.mark(
+      edit words.chunk_up_to(index, part_size),
+      group,
+      anything,
+      numbering.strength,
+      limit,
+      base,
+    )
+    counts[index] = marker.forbidden
+  })
+
+  counts.sum()
 }
 
-fn Batch.new(numbering: Numbering, settings: [Setting], tests: [List<Choice>]) -> Batch {
-  var slots = List.filled(settings.size, List.filled(tests.size, u32(0)))
-  var masks = List.filled(numbering.choice_count().ceil_div(64), List.filled(tests.size, u64(0)))
-  for index, choices in tests {
-    for choice in choices {
-      slots[numbering.setting_of[choice]][index] = u32(choice - numbering.first_of[choice] + 1)
-      masks[choice / 64][index] |= u64(1) << (choice % 64)
+// At strength 2 the strips are the answer, so only one is kept at a time.
+fn record_pairs(
+  edit closed: Bits,
+  origin: Size,
+  camera: Camera,
+  selection: Selection,
+  group: Group,
+) -> Size {
+  starts = selection.numbering.below[2]
+  var forbidden = 0
+  for index in 0..pairs.strip_count(selection) {
+    strip = Strip.new(camera, selection, group, index)
+    for row, start in starts[strip.first_row..] {
+      if not (origin <= start < origin + closed.size) { continue }
+      forbidden += strip.forbidden[row].count_ones()
+      bits.set_window(
+        edit closed.edit_words(),
+        start - origin + index * 64,
+        strip.forbidden[row] | strip.met[row],
+      )
     }
   }
 
-  Batch { numbering, settings, slots, masks }
+  forbidden
 }
 
 // The group's tests share some later choices, which add up to `base`. This marks each way to add
-// `size` more, from the settings below the limit.
-fn Batch.mark(self, edit bits: Bits, group: [u32], size: Size, limit: Size, base: Size) {
-  if size == 2 { return @mark_pairs(edit bits, group, limit, base) }
+// `size` more from below the limit.
+fn Marker.mark(
+  edit self,
+  edit words: [u64],
+  group: Group,
+  partners: [Partners],
+  size: Size,
+  limit: Choice,
+  base: Int,
+) {
+  has_forbidden = limit > @first_forbidden_row or partners.any(word => word.forbidden != 0)
+  if group.squares == 0 and not has_forbidden { return }
 
-  starts = @numbering.below[size]
-  var subgroup = List.filled(group.size, u32(0))
-  for index in size - 1..limit {
-    setting = @settings[index]
-    for choice in setting.first..setting.end {
-      count = select(group, @slots[index], u32(choice - setting.first + 1), edit subgroup)
-      if count > 0 {
-        @mark(edit bits, subgroup[..count], size - 1, index, base + starts[choice])
-      }
-    }
-  }
-}
-
-// Copies the tests that have this slot, without a branch, and returns how many there are.
-fn select(group: [u32], slots: [u32], slot: u32, edit selected: [u32]) -> Size {
-  var count = 0
-  for member in group {
-    selected[count] = member
-    count += Int(slots[member] == slot)
-  }
-
-  count
-}
-
-fn Batch.mark_pairs(self, edit bits: Bits, group: [u32], limit: Size, base: Size) {
-  starts = @numbering.below[2]
-  var merged = List<u64>()  // for each slot. It's all zeros between uses.
-  for index in 1..limit {
-    setting = @settings[index]
-
-    // Late in a long log, most runs are full already.
-    if bits.find_clear(base + starts[setting.first], base + starts[setting.end]) is none {
+  numbering = @numbering
+  starts = numbering.below[size]
+  var narrowed = List<Partners>()
+  for choice in starts[1..].partition_point(end => end <= max(-base, 0))..limit {
+    (start, end) = (base + starts[choice], base + starts[choice + 1])
+    if start >= words.size * 64 { break }
+    if (partners[choice / 64].forbidden >> (choice % 64)) & 1 == 1 {
+      (from, to) = (max(start, 0), min(end, words.size * 64))
+      _ = bits.set_range(edit words, from, to)
+      @forbidden += to - from
       continue
     }
 
-    slots = @slots[index]
-    merged.grow_to(setting.end - setting.first + 1, 0)
-    for word in 0..setting.first.ceil_div(64) {
-      masks = @masks[word]
-      for member in group { merged[slots[member]] |= masks[member] }
-      earlier = low_bits(setting.first - word * 64)
-      merged[0] = 0
-      for choice in setting.first..setting.end {
-        pattern = replace(edit merged[choice - setting.first + 1], 0) & earlier
-        bits.set_window(base + starts[choice] + word * 64, pattern)
+    first = numbering.first_of[choice]
+    narrowed.clear()
+    for index, strip in @strips[..first.ceil_div(64)] {
+      narrowed.push(Partners {
+        forbidden: partners[index].forbidden | strip.forbidden[choice - strip.first_row],
+        met: partners[index].met & strip.met[choice - strip.first_row],
+      })
+    }
+
+    if size == 3 {
+      @members.restart(choice)
+      @mark_block(edit words, group, narrowed, first, start)
+    } else {
+      subgroup = group.having(choice, first, edit @members)
+      @mark(edit words, subgroup, narrowed, size - 1, first, start)
+    }
+  }
+}
+
+// Marks the block that has the rows below the limit, for the members of the group.
+simd fn Marker.mark_block(
+  edit self,
+  edit words: [u64],
+  group: Group,
+  partners: [Partners],
+  limit: Choice,
+  base: Int,
+) {
+  numbering = @numbering
+  strips = @strips
+  starts = numbering.below[2]
+  var closed = [u64(0); 32], forbidden_counts = [0; 8]
+  for index, columns in partners {
+    strip = strips[index]
+    for row in strip.first_row..limit by 32 {
+      end = min(row + 32, limit)
+      if base + starts[end] <= 0 or base + starts[row] >= words.size * 64 { continue }
+
+      rows = partners[row / 64]
+      in_block = u32(low_bits(end - row))
+      valid = keep_rows(load(strip.valid, row - strip.first_row), in_block, u64.max_value())
+      wanted = keep_rows(
+        load(strip.met, row - strip.first_row),
+        u32.wrap(rows.met >> (row % 64)),
+        columns.met,
+      )
+      missing = find_missing(wanted, group, edit @members, row, index)
+
+      var forbidden = load(strip.forbidden, row - strip.first_row)
+      whole_rows = keep_rows(valid, u32.wrap(rows.forbidden >> (row % 64)), u64.max_value())
+      for i in 0..4 {
+        for k in 0..8 {
+          forbidden[i][k] = ((forbidden[i][k] | columns.forbidden) & valid[i][k]) | whole_rows[i][k]
+        }
+
+        for k in 0..8 {
+          closed[i * 8 + k] = forbidden[i][k] | (wanted[i][k] & ~missing[i][k])
+        }
+      }
+
+      // A tile that lies in two parts is counted by the first.
+      if base + starts[row] >= 0 {
+        for i in 0..4 {
+          for k in 0..8 { forbidden_counts[k] += forbidden[i][k].count_ones() }
+        }
+      }
+
+      for i, start in starts[row..end] {
+        bits.set_window(edit words, base + index * 64 + start, closed[i])
       }
     }
   }
+
+  @forbidden += forbidden_counts.sum()
+}
+
+inline fn load(words: [u64], at: Size) -> Tile {
+  rows = words[at..at + 32]
+  var tile: Tile = [[0; 8]; 4]
+  for i in 0..4 {
+    for k in 0..8 { tile[i][k] = rows[i * 8 + k] }
+  }
+
+  tile
+}
+
+// Clears all but these rows and columns.
+inline fn keep_rows(tile: Tile, rows: u32, columns: u64) -> Tile {
+  var kept: Tile = [[0; 8]; 4]
+  for i in 0..4 {
+    eight = u8.wrap(rows >> (i * 8))
+    for k in 0..8 {
+      kept[i][k] = if (eight >> k) & 1 == 1 { tile[i][k] & columns } else { 0 }
+    }
+  }
+
+  kept
+}
+
+// Returns the wanted pairs of a tile that none of the members has.
+inline fn find_missing(
+  wanted: Tile,
+  group: Group,
+  edit members: Members,
+  row: Choice,
+  strip: Size,
+) -> Tile {
+  row_words = group.plane(row / 64)
+  column_words = group.plane(strip)[..row_words.size]
+  half = row / 32 % 2 * 4
+  var missing = wanted, done = 0
+  while not is_empty(missing) {
+    if members.found().size < done + tests_between_checks { members.find(group, done + 128) }
+    end = min(done + tests_between_checks, members.found().size)
+    for offset in members.found()[done..end] {
+      columns = column_words.load_le64(offset)
+      for i in 0..4 {
+        eight = row_words[Int(offset) + half + i]
+        for k in 0..8 {
+          missing[i][k] = if (eight >> k) & 1 == 1 {
+            missing[i][k] & ~columns
+          } else {
+            missing[i][k]
+          }
+        }
+      }
+    }
+
+    if end < done + tests_between_checks { break }
+    done = end
+  }
+
+  missing
+}
+
+inline fn is_empty(tile: Tile) -> Bool {
+  var merged: u64 = 0
+  for k in 0..8 { merged |= tile[0][k] | tile[1][k] | tile[2][k] | tile[3][k] }
+  merged == 0
 }
