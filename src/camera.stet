@@ -18,7 +18,7 @@ pub type Camera {
   // These have an item for each choice. Its rivals are the choices that it's forbidden with.
   pub readonly setting_of: List<Size> = [],
   pub readonly rivals: List<List<Choice>> = [],
-  labels: List<Text> = [],
+  pub readonly labels: List<Text> = [],
 
   by_label: Map<List<u8>, Choice> = Map(),
   by_name: Map<Text, Size> = Map(),
@@ -119,8 +119,10 @@ fn Camera.find_setting(self, name: Str) -> read Setting {
 }
 
 // Finds a choice by its label, such as iso=100.
+pub fn Camera.choice_with_label(self, label: [u8]) -> Choice? { @by_label.get(label) }
+
 fn Camera.find_choice(self, label: [u8]) -> Choice {
-  if @by_label.get(label) is some(choice) { return choice }
+  if @choice_with_label(label) is some(choice) { return choice }
   text = label.utf8() else fail Problem.not_utf8
   (name, some(value)) = text.cut('=') else fail Problem.not_a_choice(text)
   fail Problem.unknown_value(@find_setting(name).name, value)

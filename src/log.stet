@@ -1,4 +1,9 @@
-// The completed tests, kept as bits.
+// Reads the completed tests, and keeps them as bits.
+import hint
+import masks
+import ./bits
+import ./camera { BadLine, Camera, without_comment }
+import ./labels { Labels }
 import ./numbering { Choice }
 
 // Bit i of `tests` says whether a bundle's ith test has this choice.
@@ -7,6 +12,131 @@ pub data Column { choice: Choice, tests: u64 }
 // Up to 64 tests, as a column for each choice that any of them has.
 pub type Bundle = List<Column>
 
+// What some lines of a log say. A mistake's line is counted from the first of them.
+pub type Piece = tests(List<Bundle>, lines: Size) | mistake(BadLine)
+
+// The parser loads this many bytes past the end of its lines, and ignores them.
+pub const margin = 64
+
+// Parses the lines that come before the text's margin.
+pub fn parse(camera: Camera, labels: Labels, text: [u8]) -> Piece {
+  parse_if_valid(camera, labels, text)
+    else :mistake(first_mistake(camera, text[..text.size - margin]))
+}
+
+fn first_mistake(camera: Camera, lines: [u8]) -> BadLine {
+  for index, line in lines.split('\n').list() {
+    _ = camera.parse_test(without_comment(line)) catch problem {
+      return BadLine { number: index + 1, problem }
+    }
+  }
+
+  panic("a log with no mistake was refused")
+}
+
+simd fn parse_if_valid(camera: Camera, labels: Labels, text: [u8]) -> Piece? {
+  var bundles = List<Bundle>(), columns = List.filled(camera.setting_of.size, u64(0))
+  var spaces = List<Size>(), start = 0, lines = 0, tests = 0, choices = 0
+  size = text.size - margin
+  while start < size {
+    line_end = start + text[start..size].find_or_end('\n')
+    count =
+      find_spaces(text, start, start + without_comment(text[start..line_end]).size, edit spaces)
+    added = try add_test(labels, text, start, spaces[..count], u64(1) << tests, edit columns)
+    choices += added
+    tests += Int(added > 0)
+    lines += 1
+    start = line_end + 1
+    if tests == 64 or (tests > 0 and start >= size) {
+      bundles.push(try bundle_if_valid(camera, columns, choices))
+      columns.fill(0)
+      (tests, choices) = (0, 0)
+    }
+  }
+
+  :tests(bundles, lines)
+}
+
+// Lists where the spaces in `start..end` are, and then `end` itself. Returns how many that makes.
+simd fn find_spaces(text: [u8], start: Size, end: Size, edit spaces: List<Size>) -> Size {
+  spaces.grow_to(end - start + 9, 0)
+  var count = 0
+  for at in start..end by 64 {
+    block = text[at..at + 64]
+    var found = masks.bitmask_x64(k => block[k].is_space()) & bits.low_bits(end - at), next = count
+    count += found.count_ones()
+
+    // Writing eight at a time, needed or not, saves most of the mispredicted branches.
+    while next < count {
+      edit eight = spaces[next..next + 8]
+      for k in 0..8 {
+        eight[k] = at + found.trailing_zeros()
+        found = masks.clear_first_set_bit(found)
+      }
+
+      next += 8
+    }
+  }
+
+  spaces[count] = end
+  count + 1
+}
+
+// Sets the bit in the column of each label between the spaces, and returns how many there were.
+simd fn add_test(
+  labels: Labels,
+  text: [u8],
+  line_start: Size,
+  spaces: [Size],
+  bit: u64,
+  edit columns: [u64],
+) -> Size? {
+  hint.no_inline()  // Its loop needs all the registers.
+  var guesses = [u32(0); 128], start = line_start, count = spaces.size
+  for ends in spaces.chunks(128) {
+    // Guessing in a loop of its own lets the processor work on many labels at once.
+    var next = start
+    for i, end in ends {
+      guesses[i] = labels.guess(text, next, end)
+      next = end + 1
+    }
+
+    for i, end in ends {
+      if start < end {
+        columns[try labels.find(text, start, end, guesses[i])] |= bit
+      } else {
+        count -= 1
+      }
+
+      start = end + 1
+    }
+  }
+
+  count
+}
+
+// Checks 64 tests at once for a forbidden pair, or a setting that's given twice.
+inline fn bundle_if_valid(camera: Camera, columns: [u64], choice_count: Size) -> Bundle? {
+  var bundle = Bundle(), count = 0, invalid: u64 = 0
+  bundle.reserve(columns.count(tests => tests != 0))
+  for setting in camera.settings {
+    var given: u64 = 0
+    for choice in setting.first..setting.end {
+      tests = columns[choice]
+      if tests == 0 { continue }
+      var clashes = given
+      for rival in camera.rivals[choice] { clashes |= columns[rival] }
+      invalid |= tests & clashes
+      given |= tests
+      count += tests.count_ones()
+      bundle.push(Column { choice, tests })
+    }
+  }
+
+  // A label that a test repeats sets only one bit.
+  if invalid == 0 and count == choice_count { bundle } else { none }
+}
+
 // Bundles up to 64 tests.
 pub fn bundle_of(tests: [List<Choice>]) -> Bundle {
   var columns = Map<Choice, u64>()
@@ -14,5 +144,7 @@ pub fn bundle_of(tests: [List<Choice>]) -> Bundle {
     for choice in choices { columns.get_or_insert(choice, 0) |= u64(1) << index }
   }
 
-  columns.map((choice, bits) => Column { choice, tests: bits }).sorted_by(column => column.choice)
+  columns
+    .map((choice, has_it) => Column { choice, tests: has_it })
+    .sorted_by(column => column.choice)
 }

@@ -31,6 +31,11 @@ expect_equal "$("$PROGRAM" list camera log -k 4 -n 1 -p $gaps)" '124834558 s56=c
 changed=$(head -n 1 log | sed 's/s30=a/s30=b/')
 expect_equal "$("$PROGRAM" try camera log -k 4 $changed)" 32509
 
+# A long log is read in pieces, and its first mistake is still the one that's reported.
+{ cat log; echo 's40=b s3=a'; cat log; echo 'zoom=2'; } > damaged
+expect_equal "$("$PROGRAM" count camera damaged 2>&1)" 'met: damaged:2001: s3=a s40=b is a forbidden pair'
+expect_equal "$(cat damaged | "$PROGRAM" count camera - 2>&1)" 'met: -:2001: s3=a s40=b is a forbidden pair'
+
 # A plan for the combinations of three leaves no gaps.
 "$PROGRAM" fill camera log > plan
 expect_equal "$(cat log plan | "$PROGRAM" count camera - | awk '/^gaps/ { print $2 }')" 0

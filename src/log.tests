@@ -1,0 +1,64 @@
+import random
+import ./fixtures { bundles_of }
+
+// Its labels have every size up to 40 bytes, and many differ in a single byte.
+fn sample_camera(edit rng: random.Rng) -> Camera {
+  var lines: List<Text> = ["a: x y", "b: x y", "forbid a=x b=y"]
+  for size in 1..=38 {
+    changed = rng.below(size)
+    lines.push("{"n".repeat(size)}: 1 2")
+    lines.push("{"n".repeat(changed)}m{"n".repeat(size - changed - 1)}: 1 é")
+  }
+
+  Camera.parse(lines.map(line => copy line.bytes))
+}
+
+fn sample_line(camera: Camera, edit rng: random.Rng) -> List<u8> {
+  var choices = camera.settings.map(setting => setting.first + rng.below(2))
+  choices.retain(choice => choice != 3 and rng.below(8) == 0)
+  rng.shuffle(edit choices)
+  var line = List<u8>()
+  for choice in choices {
+    line.extend(camera.labels[choice])
+    line.extend([" ", " ", "\t", " \r ", "\u{c}"][rng.below(5)])
+  }
+
+  if rng.below(2) == 0 { _ = line.pop() }
+  if rng.below(8) == 0 { line.extend("# a=z") }
+  line
+}
+
+// Parses one line at a time.
+fn plain_parse(camera: Camera, text: [u8]) -> Piece {
+  var lines = text.split('\n').list(), tests = List<List<Choice>>()
+  if lines[lines.size - 1].is_empty() { _ = lines.pop() }
+  for index, line in lines {
+    choices = camera.parse_test(without_comment(line)) catch problem {
+      return :mistake(BadLine { number: index + 1, problem })
+    }
+
+    if not choices.is_empty() { tests.push(choices) }
+  }
+
+  :tests(bundles_of(tests), lines.size)
+}
+
+type Damage = intact | any_byte(u8) | forbidden_pair | repeated_label | second_value
+
+test "a log is read, or refused, as it would be a line at a time" (seed: u64, damage: Damage) {
+  var rng = random.new(seed)
+  camera = sample_camera(edit rng)
+  var lines = List.filled_by(1 + rng.below(150), _ => sample_line(camera, edit rng))
+  edit line = lines[rng.below(lines.size)]
+  match damage {
+    :intact => {}
+    :any_byte(byte) => line.insert(rng.below(line.size + 1), byte)
+    :forbidden_pair => line = "b=y a=x".bytes
+    :repeated_label => line = "n=1 a=y n=1".bytes
+    :second_value => line = "n=2 a=y n=1".bytes
+  }
+
+  text = lines.join("\n")
+  expect parse(camera, Labels.new(camera), text + "a=x\n".repeat(16).bytes)
+    == plain_parse(camera, text)
+}
