@@ -25,7 +25,7 @@ test "repeating a test changes nothing" (seed: u64) {
   for campaign in campaigns(seed) {
     camera = camera_of(campaign)
     once = coverage_of(campaign)
-    var repeated = Coverage.new(camera, [], campaign.strength)
+    var repeated = Coverage.new(camera, [], once.selection)
     for choices in campaign.tests.reversed() {
       repeated.record(camera, bundles_of([choices, choices]))
     }

@@ -3,7 +3,6 @@ import cli
 import cores
 import io
 import ./camera { Camera, without_comment }
-import ./coverage { Coverage }
 import ./labels { Labels }
 import ./log { Bundle, Piece }
 import ./numbering { Choice, Numbering }
@@ -24,7 +23,7 @@ pub fn read_camera(file: cli.File) -> Camera {
   }
 }
 
-pub fn read_log(file: cli.FileOrDash, camera: Camera, strength: Size) -> Coverage {
+pub fn read_log(file: cli.FileOrDash, camera: Camera, strength: Size) -> List<Bundle> {
   input = io.reader_or_stdin(file.path())
   _ = Numbering.new(camera.setting_of, strength)  // Refuse a strength before reading a long log.
   labels = Labels.new(camera)
@@ -39,7 +38,7 @@ pub fn read_log(file: cli.FileOrDash, camera: Camera, strength: Size) -> Coverag
     })
   }
 
-  Coverage.new(camera, tests, strength)
+  tests
 }
 
 fn add_piece(edit tests: List<Bundle>, edit lines: Int, take piece: Piece, file: cli.FileOrDash) {

@@ -3,6 +3,7 @@ import ./camera { Camera }
 import ./coverage { Coverage }
 import ./log { Bundle }
 import ./model { Campaign }
+import ./selection { Selection }
 
 pub fn campaigns(seed: u64) -> List<Campaign> {
   [model.small_campaign(seed), model.wide_campaign(seed)]
@@ -17,5 +18,6 @@ pub fn bundles_of(tests: [List<Size>]) -> List<Bundle> {
 }
 
 pub fn coverage_of(campaign: Campaign) -> Coverage {
-  Coverage.new(camera_of(campaign), bundles_of(campaign.tests), campaign.strength)
+  camera = camera_of(campaign)
+  Coverage.new(camera, bundles_of(campaign.tests), Selection.as_written(camera, campaign.strength))
 }

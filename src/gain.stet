@@ -9,14 +9,14 @@ import ./runs { Span }
 type Probe { coverage: read Coverage, mask: List<u64> }
 
 fn Probe.new(coverage: Coverage, choices: [Choice]) -> Probe {
-  var mask = List.filled(coverage.numbering.choice_count().ceil_div(64), u64(0))
+  var mask = List.filled(coverage.selection.numbering.choice_count().ceil_div(64), u64(0))
   for choice in choices { mask[choice / 64] |= u64(1) << (choice % 64) }
   Probe { coverage, mask }
 }
 
 // How many gaps the test would close. Its choices are in order.
 pub fn of_test(coverage: Coverage, choices: [Choice]) -> Size {
-  Probe.new(coverage, choices).count(choices, coverage.numbering.strength, 0)
+  Probe.new(coverage, choices).count(choices, coverage.selection.numbering.strength, 0)
 }
 
 // For each value of a setting, how many of the gaps that involve it would be closed by adding it to
@@ -26,7 +26,7 @@ pub fn by_value(coverage: Coverage, choices: [Choice], setting: Span) -> List<Si
   later = choices[choices.partition_point(choice => choice < setting.end)..]
   var gains = List<Size>.filled(setting.end - setting.first, 0)
   Probe.new(coverage, earlier)
-    .add_gains(edit gains, earlier, setting.first, later, coverage.numbering.strength, 0)
+    .add_gains(edit gains, earlier, setting.first, later, coverage.selection.numbering.strength, 0)
   gains
 }
 
@@ -42,7 +42,7 @@ fn Probe.add_gains(
   base: Size,
 ) {
   if earlier.size + 1 + later.size < size { return }
-  starts = @coverage.numbering.below[size]
+  starts = @coverage.selection.numbering.below[size]
   if size == 1 {
     for value in 0..gains.size {
       gains[value] += Int(not @coverage.closed.has(base + first + value))
@@ -68,7 +68,7 @@ fn Probe.count(self, choices: [Choice], size: Size, base: Size) -> Size {
   if choices.size < size { return 0 }
   if size == 1 { return @count_run(base, choices[choices.size - 1] + 1) }
 
-  starts = @coverage.numbering.below[size]
+  starts = @coverage.selection.numbering.below[size]
   var count = 0
   for i in size - 1..choices.size {
     count += if size == 2 {

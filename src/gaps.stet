@@ -4,30 +4,42 @@ import ./coverage { Coverage }
 import ./numbering { Numbering }
 import ./runs { Span }
 
-pub type Gaps { pub readonly numbering: Numbering, pub readonly forbidden: Size, bits: CountedBits }
+pub type Gaps {
+  pub readonly numbering: Numbering,
+  pub readonly forbidden: Size,
+  origin: Size,
+  bits: CountedBits,
+}
 
 pub fn Gaps.new(take coverage: Coverage) -> Gaps {
-  (numbering, closed, forbidden) = coverage.into_parts()
-  Gaps { numbering, forbidden, bits: CountedBits.new(closed) }
+  (origin, forbidden) = (coverage.origin, coverage.forbidden)
+  (selection, closed) = coverage.into_parts()
+  Gaps { numbering: selection.numbering, forbidden, origin, bits: CountedBits.new(closed) }
 }
 
 // How many gaps involve every one of the spans. With no spans, that's all of them.
 pub fn Gaps.count(self, spans: [Span]) -> Size {
   var count = 0
-  runs.each_involving(@numbering, spans, (start, end) => { count += @bits.count_clear(start, end) })
+  @each_run(spans, (start, end) => { count += @bits.count_clear(start, end) })
   count
 }
 
-// Of the gaps that `count` counts, this visits the numbers of those at the places `from..to`.
+// Of the gaps that `count` counts, this visits the numbers of those at the positions `from..to`.
 pub fn Gaps.each_between(self, spans: [Span], from: Size, to: Size, visit: fn(Size)) {
   var passed = 0
-  runs.each_involving(@numbering, spans, (start, end) => {
+  @each_run(spans, (start, end) => {
     if passed >= to { return }
     in_run = @bits.count_clear(start, end)
-    for place in max(from, passed)..min(to, passed + in_run) {
-      visit(@bits.find_clear(start, place - passed))
+    for position in max(from, passed)..min(to, passed + in_run) {
+      visit(@origin + @bits.find_clear(start, position - passed))
     }
 
     passed += in_run
   })
+}
+
+// Visits runs of bits. If there are any spans, all that involves them has to be in the vector.
+inline fn Gaps.each_run(self, spans: [Span], visit: fn(Size, Size)) {
+  if spans.is_empty() { return visit(0, @bits.bits.size) }
+  runs.each_involving(@numbering, spans, (start, end) => visit(start - @origin, end - @origin))
 }

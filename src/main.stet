@@ -3,12 +3,14 @@ import cli
 import io
 import system
 import ./camera { Camera, Problem }
+import ./coverage { Coverage }
 import ./files { BadFile }
-import ./gain
 import ./gaps { Gaps }
 import ./numbering { Numbering, TooMany }
 import ./planner { Planner }
+import ./questions
 import ./report
+import ./selection { Selection }
 
 // Finds the combinations of camera settings that no test has tried.
 data Options {
@@ -68,13 +70,19 @@ fn read_camera(file: cli.File, strength: Positive) -> Camera {
 
 fn count_gaps(camera: Camera, log: cli.FileOrDash, strength: Positive, options: Count) {
   spans = camera.parse_spans(options.involving)
-  gaps = Gaps.new(files.read_log(log, camera, strength))
-  Console.print(if spans.is_empty() { report.summary(camera, gaps) } else { "{gaps.count(spans)}" })
+  tests = files.read_log(log, camera, strength)
+  if spans.is_empty() {
+    coverage = Coverage.new(camera, tests, Selection.as_written(camera, strength))
+    Console.print(report.summary(camera, Gaps.new(coverage)))
+  } else {
+    Console.print("{questions.count_involving(camera, tests, strength, spans)}")
+  }
 }
 
 fn list_gaps(camera: Camera, log: cli.FileOrDash, strength: Positive, options: Page) {
   spans = camera.parse_spans(options.involving)
-  gaps = Gaps.new(files.read_log(log, camera, strength))
+  tests = files.read_log(log, camera, strength)
+  gaps = Gaps.new(Coverage.new(camera, tests, Selection.as_written(camera, strength)))
   count = gaps.count(spans)
   pages = max(count.ceil_div(options.page_size), 1)
   if options.page > pages { fail BadRequest { message: "the last page is {pages}" } }
@@ -89,12 +97,15 @@ fn list_gaps(camera: Camera, log: cli.FileOrDash, strength: Positive, options: P
 
 fn try_test(camera: Camera, log: cli.FileOrDash, strength: Positive, words: [Text]) {
   choices = camera.parse_test(words.join(" "))
-  Console.print("{gain.of_test(files.read_log(log, camera, strength), choices)}")
+  tests = files.read_log(log, camera, strength)
+  Console.print("{questions.closed_by(camera, tests, strength, choices)}")
 }
 
 // Prints the tests as lines of a log, and on standard error, the gaps that no test can close.
 fn fill_gaps(camera: Camera, log: cli.FileOrDash, strength: Positive, options: Fill) {
-  var planner = Planner.new(camera, files.read_log(log, camera, strength))
+  logged = files.read_log(log, camera, strength)
+  var planner =
+    Planner.new(camera, Coverage.new(camera, logged, Selection.as_written(camera, strength)))
   var tests = 0, closed = 0, impossible = 0
   while options.tests != tests and planner.next_step() is some(step) {
     match step {

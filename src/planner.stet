@@ -33,7 +33,7 @@ pub fn Planner.new(camera: Camera, take coverage: Coverage) -> Planner {
 // Deals with the first gap, and with it any others. Returns none when there are none.
 pub fn Planner.next_step(edit self) -> Step? {
   @first_gap = try @coverage.closed.find_clear(@first_gap, @coverage.closed.size)
-  gap = @coverage.numbering.decode(@first_gap)
+  gap = @coverage.selection.numbering.decode(@first_gap)
   match take completion.complete(@camera, @draft, gap) {
     :complete(choices) => @draft = choices
     :impossible(choices) => {

@@ -7,6 +7,8 @@ pub data Span { first: Choice, end: Choice } where first < end
 
 pub fn Span.only(choice: Choice) -> Span { Span { first: choice, end: choice + 1 } }
 
+pub fn Span.size(self) -> Size { @end - @first }
+
 // Calls `visit` with the start and end of each run, in order. Together, the runs have the numbers
 // of the combinations that involve every span. The spans are of different settings, and in order.
 pub fn each_involving(numbering: Numbering, spans: [Span], visit: fn(Size, Size)) {

@@ -30,3 +30,17 @@ pub fn Selection.new(camera: Camera, spans: [Span], strength: Size) -> Selection
 pub fn Selection.as_written(camera: Camera, strength: Size) -> Selection {
   Selection.new(camera, camera.settings.map(setting => setting.span()), strength)
 }
+
+// The quickest order to record in. A value is rare if its setting has many, and with those last, a
+// block is reached by few tests, and its pairs are common enough for those to fill it soon.
+pub fn fewest_values_first(camera: Camera) -> List<Span> {
+  camera.settings.map(setting => setting.span()).sorted_by(span => span.size())
+}
+
+pub inline fn Selection.place(self, choice: Choice) -> Choice {
+  @place_of[choice] else panic("the choice wasn't selected")
+}
+
+pub fn Selection.places_of(self, span: Span) -> Span {
+  Span { first: @place(span.first), end: @place(span.end - 1) + 1 }
+}
