@@ -4,10 +4,12 @@ part proofs/bits
 
 const words_per_block = 1024  // The bits before a block's last word can be counted in a u16.
 
-type Shift = Int where 0 <= it < 64
+pub type Shift = Int where 0 <= it < 64
 
-// There's a spare word at the end, so that a window can start at any bit.
-pub type Bits { pub readonly size: Size, words: List<u64> } where words.size == size / 64 + 2
+// There's a spare word at the end, so that a window can start at any bit, and the words fill whole
+// cache lines.
+pub type Bits { pub readonly size: Size, pub readonly words: List<u64> }
+  where words.size == (size / 64 + 2).round_up(8)
 
 pub spec fn is_set(words: [u64], at: Int) -> Bool {
   0 <= at < 64 * words.size and has_bit(words[at / 64], at % 64)
@@ -26,7 +28,7 @@ pub spec fn Bits.clear_in(self, start: Int, end: Int) -> Int {
 pub fn Bits.new(size: Size) -> Bits {
   claim result.size == size and every at in 0..size { not result.is_set(at) }
 
-  Bits { size, words: List.filled(size / 64 + 2, u64(0)) }
+  Bits { size, words: List.filled((size / 64 + 2).round_up(8), u64(0)) }
 }
 
 // Returns a word with its lowest `count` bits set, or all of them if that's 64 or more.
@@ -49,7 +51,8 @@ pub fn Bits.window(self, at: Size) -> u64 {
   straddle(@words[at / 64], @words[at / 64 + 1], at % 64)
 }
 
-inline fn straddle(low: u64, high: u64, shift: Shift) -> u64 {
+// Returns the 64 bits that start `shift` bits into two words.
+pub inline fn straddle(low: u64, high: u64, shift: Shift) -> u64 {
   claim every k in 0..64 {
     has_bit(result, k) == (has_bit(low, k + shift) or has_bit(high, k + shift - 64))
   } by bits
@@ -69,21 +72,17 @@ pub inline fn set_window(edit words: [u64], at: Int, pattern: u64) {
   }
 
   index = at >> 6
-  (low, high) = overlay(0, 0, at & 63, pattern)
+  (low, high) = spread(pattern, at & 63)
   if 0 <= index < words.size { words[index] |= low }
   if 0 <= index + 1 < words.size { words[index + 1] |= high }
 }
 
-inline fn overlay(low: u64, high: u64, shift: Shift, pattern: u64) -> (u64, u64) {
-  claim every k in 0..64 {
-    has_bit(result.0, k) == (has_bit(low, k) or has_bit(pattern, k - shift))
-  } by bits
+// Shifts a pattern up, into two words.
+pub inline fn spread(pattern: u64, shift: Shift) -> (u64, u64) {
+  claim every k in 0..64 { has_bit(result.0, k) == has_bit(pattern, k - shift) } by bits
+  claim every k in 0..64 { has_bit(result.1, k) == has_bit(pattern, k + 64 - shift) } by bits
 
-  claim every k in 0..64 {
-    has_bit(result.1, k) == (has_bit(high, k) or has_bit(pattern, k + 64 - shift))
-  } by bits
-
-  (low | (pattern <<% shift), high | ((pattern >> 1) >> (63 - shift)))
+  (pattern <<% shift, (pattern >> 1) >> (63 - shift))
 }
 
 // Sets the bits in `start..end`, and returns how many of them were clear.

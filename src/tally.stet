@@ -1,0 +1,83 @@
+// Keeps a set of chosen choices, and counts the *gain* of any other: the gaps that it makes with
+// chosen choices of other settings.
+//
+// Where it's among a gap's first two choices, the answer is in counts that are kept up to date as
+// choices come and go. Where it's a later one, its blocks are read through a mask. Choices here are
+// places in the coverage's selection.
+import parallel
+import ./bits { Bits }
+import ./blocks { Share }
+import ./coverage { Coverage }
+import ./numbering { Choice }
+import ./pair_counts { PairCounts }
+import ./pair_mask { Line, PairMask }
+
+// It has to be given the same coverage each time, which only changes while nothing is chosen.
+pub type Tally {
+  workers: List<Worker>,
+  toggled: List<Choice>,  // The workers catch up on these when they're next asked something.
+}
+
+// Each worker has its own copy of all that it changes, so that cores pass little between them.
+type Worker {
+  share: Share,
+  mask: PairMask,
+  counts: PairCounts,
+  full_lines: Bits,  // those of the vector that it has seen to have no gaps
+  lines: List<Line>,
+  gains: List<Int>,  // its part of the latest answer, which may be negative
+}
+
+pub fn Tally.new(coverage: Coverage, worker_count: Size) -> Tally {
+  require coverage.selection.numbering.strength >= 3, worker_count >= 1
+
+  workers = parallel.filled_by(worker_count, index => Worker {
+    share: Share { index, count: worker_count },
+    mask: PairMask.new(coverage.selection.numbering),
+    counts: PairCounts.new(coverage.selection.numbering),
+    full_lines: Bits.new(coverage.closed.words.size / 8),
+    lines: [],
+    gains: [],
+  })
+
+  Tally { workers, toggled: [] }
+}
+
+// Chooses a choice, or drops it if it's chosen already.
+pub fn Tally.toggle(edit self, choice: Choice) { @toggled.push(choice) }
+
+pub fn Tally.gains(edit self, coverage: Coverage, candidates: [Choice]) -> List<Size> {
+  toggled = @toggled[..]
+  @workers.parallel_each((_, edit worker) => {
+    for choice in toggled { worker.toggle(coverage, choice) }
+    worker.find_gains(coverage, candidates)
+  })
+
+  @toggled.clear()
+  List.filled_by(candidates.size, index => Size(@workers.sum(worker => worker.gains[index])))
+}
+
+fn Worker.toggle(edit self, coverage: Coverage, choice: Choice) {
+  numbering = coverage.selection.numbering
+  sign: pair_counts.Sign = if @mask.chosen.has(choice) { -1 } else { 1 }
+  blocks.each_batch_with(numbering, @mask.chosen, [choice], @share, batch => {
+    @counts.add(coverage.closed, batch, sign)
+  })
+
+  @mask.toggle(numbering, choice)
+}
+
+fn Worker.find_gains(edit self, coverage: Coverage, candidates: [Choice]) {
+  numbering = coverage.selection.numbering
+  @gains.clear()
+  for choice in candidates { @gains.push(@counts.sum(numbering, @mask.chosen, choice)) }
+  blocks.each_batch_with(numbering, @mask.chosen, candidates, @share, batch => {
+    count = @mask.list_lines(batch, 0, @full_lines.size, @full_lines, edit @lines)
+    @mask.count_gaps(
+      coverage.closed.words,
+      @lines[..count],
+      edit @full_lines.edit_words(),
+      edit @gains,
+    )
+  })
+}
