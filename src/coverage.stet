@@ -63,4 +63,6 @@ pub fn Coverage.rule_out(edit self, places: [Choice]) -> Size {
   count
 }
 
-pub fn Coverage.into_parts(take self) -> (Selection, Bits) { (take @selection, take @closed) }
+pub fn Coverage.into_parts(take self) -> (Selection, Size, Bits) {
+  (take @selection, @origin, take @closed)
+}

@@ -4,17 +4,11 @@ import ./coverage { Coverage }
 import ./numbering { Numbering }
 import ./runs { Span }
 
-pub type Gaps {
-  pub readonly numbering: Numbering,
-  pub readonly forbidden: Size,
-  origin: Size,
-  bits: CountedBits,
-}
+pub type Gaps { pub readonly numbering: Numbering, origin: Size, bits: CountedBits }
 
 pub fn Gaps.new(take coverage: Coverage) -> Gaps {
-  (origin, forbidden) = (coverage.origin, coverage.forbidden)
-  (selection, closed) = coverage.into_parts()
-  Gaps { numbering: selection.numbering, forbidden, origin, bits: CountedBits.new(closed) }
+  (selection, origin, closed) = coverage.into_parts()
+  Gaps { numbering: selection.numbering, origin, bits: CountedBits.new(closed) }
 }
 
 // How many gaps involve every one of the spans. With no spans, that's all of them.

@@ -1,11 +1,11 @@
 // The command line of `met`, which finds the combinations of settings that no test has tried.
 import cli
+import cores
 import io
 import system
 import ./camera { Camera, Problem }
 import ./coverage { Coverage }
 import ./files { BadFile }
-import ./gaps { Gaps }
 import ./numbering { Numbering, TooMany }
 import ./planner { Planner }
 import ./questions
@@ -72,8 +72,8 @@ fn count_gaps(camera: Camera, log: cli.FileOrDash, strength: Positive, options: 
   spans = camera.parse_spans(options.involving)
   tests = files.read_log(log, camera, strength)
   if spans.is_empty() {
-    coverage = Coverage.new(camera, tests, Selection.as_written(camera, strength))
-    Console.print(report.summary(camera, Gaps.new(coverage)))
+    method = questions.quickest_method(camera, strength, cores.count())
+    Console.print(report.summary(camera, questions.summarize(camera, tests, strength, method)))
   } else {
     Console.print("{questions.count_involving(camera, tests, strength, spans)}")
   }
@@ -82,14 +82,18 @@ fn count_gaps(camera: Camera, log: cli.FileOrDash, strength: Positive, options: 
 fn list_gaps(camera: Camera, log: cli.FileOrDash, strength: Positive, options: Page) {
   spans = camera.parse_spans(options.involving)
   tests = files.read_log(log, camera, strength)
-  gaps = Gaps.new(Coverage.new(camera, tests, Selection.as_written(camera, strength)))
-  count = gaps.count(spans)
+
+  // A position that's too large for an Int is past the last gap too.
+  from = (options.page - 1).checked_mul(options.page_size) else Int.max_value()
+  to = from.checked_add(options.page_size) else Int.max_value()
+  method = questions.quickest_method(camera, strength, cores.count())
+  found = questions.find_page(camera, tests, strength, spans, from, to, method)
+  count = found.total
   pages = max(count.ceil_div(options.page_size), 1)
   if options.page > pages { fail BadRequest { message: "the last page is {pages}" } }
 
-  from = (options.page - 1) * options.page_size
-  gaps.each_between(spans, from, min(from + options.page_size, count), number => {
-    Console.print("{number} {camera.describe(gaps.numbering.decode(number))}")
+  found.gaps.each_between(spans, from - found.before, min(to, count) - found.before, number => {
+    Console.print("{number} {camera.describe(found.gaps.numbering.decode(number))}")
   })
 
   io.print_error("page {options.page} of {pages}, {count.with_noun("gap", "gaps")} in all")

@@ -1,31 +1,26 @@
 // The text that the commands print.
-import parallel
 import unicode
 import ./camera { Camera }
-import ./gaps { Gaps }
 import ./numbering { Choice }
+import ./questions { Summary }
 
 // The totals, and then the gaps that involve each setting.
-pub fn summary(camera: Camera, gaps: Gaps) -> Text {
-  total = gaps.numbering.total()
-  allowed = total - gaps.forbidden
-  open = gaps.count([])
+pub fn summary(camera: Camera, counts: Summary) -> Text {
+  allowed = counts.total - counts.forbidden
   totals: List<List<Text>> = [
-    ["combinations of {gaps.numbering.strength}", total.with_commas()],
-    ["forbidden", gaps.forbidden.with_commas()],
-    ["tried", (allowed - open).with_commas()],
-    ["gaps", open.with_commas()],
-    ["coverage", percentage(allowed - open, allowed)],
+    ["combinations of {counts.strength}", counts.total.with_commas()],
+    ["forbidden", counts.forbidden.with_commas()],
+    ["tried", (allowed - counts.gaps).with_commas()],
+    ["gaps", counts.gaps.with_commas()],
+    ["coverage", percentage(allowed - counts.gaps, allowed)],
   ]
 
-  by_setting = parallel.map(camera.settings, setting => {
-    count = gaps.count([setting.span()])
-    row: List<Text> = [setting.name, count.with_commas()]
-    row
-  })
+  var by_setting: List<List<Text>> = [["setting", "gaps"]]
+  for index, setting in camera.settings {
+    by_setting.push([setting.name, counts.by_setting[index].with_commas()])
+  }
 
-  heading: List<List<Text>> = [["setting", "gaps"]]
-  "{columns(totals)}\n\n{columns(heading + by_setting)}"
+  "{columns(totals)}\n\n{columns(by_setting)}"
 }
 
 // Explains some gaps that the forbidden pairs rule out indirectly.

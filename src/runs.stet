@@ -9,6 +9,10 @@ pub fn Span.only(choice: Choice) -> Span { Span { first: choice, end: choice + 1
 
 pub fn Span.size(self) -> Size { @end - @first }
 
+pub fn Span.choices(self) -> List<Choice> {
+  List.filled_by(@size(), index => Choice(@first + index))
+}
+
 // Calls `visit` with the start and end of each run, in order. Together, the runs have the numbers
 // of the combinations that involve every span. The spans are of different settings, and in order.
 pub fn each_involving(numbering: Numbering, spans: [Span], visit: fn(Size, Size)) {
