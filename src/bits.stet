@@ -2,14 +2,16 @@
 
 part proofs/bits
 
+import hint
+
 const words_per_block = 1024  // The bits before a block's last word can be counted in a u16.
 
 pub type Shift = Int where 0 <= it < 64
 
-// There's a spare word at the end, so that a window can start at any bit, and the words fill whole
+// There's a spare line at the end, so that a window can start at any bit, and the words fill whole
 // cache lines.
 pub type Bits { pub readonly size: Size, pub readonly words: List<u64> }
-  where words.size == (size / 64 + 2).round_up(8)
+  where words.size == (size / 64 + 9).round_up(8)
 
 pub spec fn is_set(words: [u64], at: Int) -> Bool {
   0 <= at < 64 * words.size and has_bit(words[at / 64], at % 64)
@@ -28,7 +30,7 @@ pub spec fn Bits.clear_in(self, start: Int, end: Int) -> Int {
 pub fn Bits.new(size: Size) -> Bits {
   claim result.size == size and every at in 0..size { not result.is_set(at) }
 
-  Bits { size, words: List.filled((size / 64 + 2).round_up(8), u64(0)) }
+  Bits { size, words: List.filled((size / 64 + 9).round_up(8), u64(0)) }
 }
 
 // Returns a word with its lowest `count` bits set, or all of them if that's 64 or more.
@@ -51,8 +53,26 @@ pub fn Bits.window(self, at: Size) -> u64 {
   straddle(@words[at / 64], @words[at / 64 + 1], at % 64)
 }
 
+// Like `window` and `low_bits`, for a *line* of 512 bits.
+pub inline fn line_at(words: [u64], at: Size) -> [u64; 8] {
+  from = words[at / 64..][..9]
+  var line = [u64(0); 8]
+  for k in 0..8 { line[k] = straddle(from[k], from[k + 1], at % 64) }
+  line
+}
+
+pub inline fn low_line(count: Size) -> [u64; 8] {
+  tail = (u64(1) << (count % 64)) - 1
+  var line = [u64(0); 8]
+  for k in 0..8 {
+    line[k] = if k < count / 64 { u64.max_value() } else if k == count / 64 { tail } else { 0 }
+  }
+
+  line
+}
+
 // Returns the 64 bits that start `shift` bits into two words.
-pub inline fn straddle(low: u64, high: u64, shift: Shift) -> u64 {
+inline fn straddle(low: u64, high: u64, shift: Shift) -> u64 {
   claim every k in 0..64 {
     has_bit(result, k) == (has_bit(low, k + shift) or has_bit(high, k + shift - 64))
   } by bits
@@ -73,8 +93,14 @@ pub inline fn set_window(edit words: [u64], at: Int, pattern: u64) {
 
   index = at >> 6
   (low, high) = spread(pattern, at & 63)
-  if 0 <= index < words.size { words[index] |= low }
-  if 0 <= index + 1 < words.size { words[index + 1] |= high }
+  if 0 <= index < words.size - 1 {
+    words[index] |= low
+    words[index + 1] |= high
+  } else {
+    hint.cold_path()
+    if 0 <= index < words.size { words[index] |= low }
+    if 0 <= index + 1 < words.size { words[index + 1] |= high }
+  }
 }
 
 // Shifts a pattern up, into two words.
@@ -82,7 +108,7 @@ pub inline fn spread(pattern: u64, shift: Shift) -> (u64, u64) {
   claim every k in 0..64 { has_bit(result.0, k) == has_bit(pattern, k - shift) } by bits
   claim every k in 0..64 { has_bit(result.1, k) == has_bit(pattern, k + 64 - shift) } by bits
 
-  (pattern <<% shift, (pattern >> 1) >> (63 - shift))
+  (pattern <<% shift, pattern.rotate_left(shift) ^ (pattern <<% shift))
 }
 
 // Sets the bits in `start..end`, and returns how many of them were clear.

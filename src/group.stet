@@ -9,7 +9,7 @@ import ./selection { Selection }
 pub type Group {
   pub readonly squares: Size,  // in each plane
   planes: List<u8>,            // These are bytes, so that a vector's mask can be loaded from one.
-  columns: List<u64>,          // the planes, with each square transposed
+  columns: List<u64>,          // for each choice, a bit for each test, padded to whole vectors
 }
 
 type Square = [[u64; 8]; 8]
@@ -58,19 +58,22 @@ fn first_of_each_kind(words: [u64], width: Size, stride: Size) -> List<u32> {
 // Makes a group of the tests at these offsets, from the first `width` planes.
 simd fn gather(from: [u8], from_squares: Size, width: Size, offsets: [u32]) -> Group {
   squares = offsets.size.ceil_div(64)
-  var columns = List.filled(width * squares * 64, u64(0))
-  var planes = List.filled(columns.size * 8, u8(0))
+  column_size = squares.round_up(8)
+  var columns = List.filled(width * 64 * column_size, u64(0))
+  var planes = List.filled(width * squares * 512, u8(0)), words = [u64(0); 64]
   for plane in 0..width {
     source = from[plane * from_squares * 512..][..from_squares * 512]
-    edit words = columns[plane * squares * 64..][..offsets.size]
-    for i, offset in offsets { words[i] = source.load_le64(offset) }
-  }
+    for square in 0..squares {
+      words.fill(0)
+      for k, offset in offsets[square * 64..].first_items(64) {
+        words[k] = source.load_le64(offset)
+      }
 
-  for at in 0..columns.size by 64 {
-    edit words = columns[at..at + 64]
-    edit bytes = planes[at * 8..at * 8 + 512]
-    for k in 0..64 { bytes.store_le64(k * 8, words[k]) }
-    transpose(edit words)
+      edit bytes = planes[(plane * squares + square) * 512..][..512]
+      for k in 0..64 { bytes.store_le64(k * 8, words[k]) }
+      transpose(edit words)
+      for k in 0..64 { columns[(plane * 64 + k) * column_size + square] = words[k] }
+    }
   }
 
   Group { squares, planes, columns }
@@ -127,6 +130,28 @@ pub inline fn Group.plane(self, index: Size) -> [u8] {
   @planes[index * @squares * 512..][..@squares * 512]
 }
 
+inline fn Group.column(self, choice: Choice) -> [u64] {
+  size = @squares.round_up(8)
+  @columns[choice * size..][..size]
+}
+
+// Whether any test has all three choices.
+pub inline fn Group.any_has(self, a: Choice, b: Choice, c: Choice) -> Bool {
+  (first, second, third) = (@column(a), @column(b), @column(c))
+  var found = [u64(0); 8], at = 0
+  while at + 8 <= first.size {
+    for k in 0..8 { found[k] |= first[at + k] & second[at + k] & third[at + k] }
+    at += 8
+  }
+
+  var lanes: u8 = 0
+  for k in 0..8 {
+    lanes |= if found[k] != 0 { u8(1) << k } else { 0 }
+  }
+
+  lanes != 0
+}
+
 // Which of a plane's choices any test has.
 pub fn Group.used_choices(self, index: Size) -> u64 {
   plane = @plane(index)
@@ -144,7 +169,12 @@ pub fn Group.having(self, choice: Choice, limit: Choice, edit members: Members) 
 
 // The tests of a group that have one choice. They're found on demand, since the first few hundred
 // are often enough.
-pub type Members { choice: Choice = 0, next_square: Size = 0, count: Size = 0, offsets: List<u32> }
+pub type Members {
+  pub readonly choice: Choice = 0,
+  next_square: Size = 0,
+  count: Size = 0,
+  offsets: List<u32>,
+}
 
 // Makes room for this group, or any part of it.
 pub fn Members.new(group: Group) -> Members {
@@ -159,10 +189,10 @@ pub inline fn Members.found(self) -> [u32] { @offsets[..@count] }
 
 // Goes on until it has found as many as are wanted, or there are no more.
 pub simd fn Members.find(edit self, group: Group, wanted: Size) {
-  columns = group.columns[@choice / 64 * group.squares * 64..]
+  column = group.column(@choice)
   var count = @count, square = @next_square
   while count < wanted and square < group.squares {
-    var tests = columns[square * 64 + @choice % 64], at = count
+    var tests = column[square], at = count
     first = u32(square * 512)
     count += tests.count_ones()
 

@@ -17,7 +17,7 @@ pub type Sign = i16 where -1 <= it <= 1
 
 pub fn PairCounts.new(numbering: Numbering) -> PairCounts {
   limit = blocks.pair_limit(numbering)
-  PairCounts { limit, recent: List.filled(numbering.below[2][limit].round_up(64), 0) }
+  PairCounts { limit, recent: List.filled(numbering.below[2][limit].round_up(512), 0) }
 }
 
 pub fn PairCounts.clear(edit self) {
@@ -34,23 +34,53 @@ pub fn PairCounts.add(edit self, closed: Bits, batch: [Block], sign: Sign) {
   }
 
   @recent_blocks += batch.size
-  add_blocks(edit @recent, closed, batch, sign)
+  for some_blocks in batch.chunks(31) { add_blocks(edit @recent, closed.words, some_blocks, sign) }
 }
 
-simd fn add_blocks(edit counts: [i16], closed: Bits, batch: [Block], sign: Sign) {
-  for index, block in batch {
-    ahead = batch[min(index + 2, batch.size - 1)].start
-    size = block.end - block.start
-    for at in 0..size by 64 {
-      closed.words.prefetch((ahead + at) / 64)
-      gaps = ~closed.window(block.start + at) & low_bits(size - at)
-      edit lanes = counts[at..at + 64]
-      for half in 0..2 {
-        some_gaps = u32.wrap(gaps >> (32 * half))
-        for k in 0..32 {
-          lanes[32 * half + k] += if (some_gaps >> k) & 1 == 1 { sign } else { 0 }
+// Adds up 512 pairs at a time in binary, with a vector for each of five digits.
+simd fn add_blocks(edit counts: [i16], closed: [u64], batch: [Block], sign: Sign) {
+  require batch.size < 32
+
+  var longest = 0
+  for block in batch {
+    longest = max(longest, block.end - block.start)
+    closed.prefetch(block.start / 64)
+    closed.prefetch(block.start / 64 + 8)
+  }
+
+  var bytes = [u8(0); 5 * 64]
+  for at in 0..longest by 512 {
+    var digits = [[u64(0); 8]; 5]
+    for block in batch {
+      start = block.start + at
+      if start >= block.end { continue }
+      if start + 1024 < block.end { closed.prefetch(start / 64 + 16) }
+      inside = bits.low_line(block.end - start)
+      var carry = bits.line_at(closed, start)
+      for k in 0..8 { carry[k] = ~carry[k] & inside[k] }
+      for digit in 0..5 {
+        for k in 0..8 {
+          (digits[digit][k], carry[k]) = (digits[digit][k] ^ carry[k], digits[digit][k] & carry[k])
         }
       }
+    }
+
+    for digit in 0..5 {
+      for k in 0..8 { bytes.store_le64(digit * 64 + k * 8, digits[digit][k]) }
+    }
+
+    edit line = counts[at..][..512]
+    for part in 0..16 {
+      var sums = [i16(0); 32]
+      for digit in 0..5 {
+        ones = bytes.load_le32(digit * 64 + part * 4)
+        for k in 0..32 {
+          sums[k] = if (ones >> k) & 1 == 1 { sums[k] | i16(1 << digit) } else { sums[k] }
+        }
+      }
+
+      edit lanes = line[part * 32..][..32]
+      for k in 0..32 { lanes[k] += (sums[k] & 31) * sign }
     }
   }
 }

@@ -147,13 +147,8 @@ pub simd fn PairMask.count_gaps(
 
 // The bits of a line that are in its block, and at chosen pairs.
 inline fn PairMask.in_line(self, line: Line) -> [u64; 8] {
-  words = @words[line.mask_at / 64..][..9]
-  (shift, last, tail) = (line.mask_at % 64, line.left / 64, low_bits(line.left % 64))
-  var wanted = [u64(0); 8]
-  for k in 0..8 {
-    in_block = if k < last { u64.max_value() } else if k == last { tail } else { 0 }
-    wanted[k] = bits.straddle(words[k], words[k + 1], shift) & in_block
-  }
-
+  in_block = bits.low_line(line.left)
+  var wanted = bits.line_at(@words, line.mask_at)
+  for k in 0..8 { wanted[k] &= in_block[k] }
   wanted
 }

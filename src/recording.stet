@@ -3,8 +3,7 @@
 // A *block* is the combinations that share all but their first two choices. Its numbers are
 // consecutive, and form a triangle with a row for each second choice and a column for each first.
 // The tests are narrowed down one shared choice at a time, to those that reach the block. It's then
-// filled in *tiles* of 32 rows and 64 columns, which fit in vector registers. Most tiles are full
-// long before the tests run out.
+// filled a tile at a time. Most tiles are full long before the tests run out.
 import parallel
 import ./bits { Bits, low_bits }
 import ./camera { Camera }
@@ -12,10 +11,7 @@ import ./group { Group, Members }
 import ./numbering { Choice, Numbering }
 import ./pairs { Strip }
 import ./selection { Selection }
-
-const tests_between_checks = 48  // of whether a tile is full
-
-type Tile = [[u64; 8]; 4]
+import ./tile
 
 // What the shared choices say about 64 earlier ones.
 data Partners {
@@ -174,7 +170,7 @@ simd fn Marker.mark_block(
   numbering = @numbering
   strips = @strips
   starts = numbering.below[2]
-  var closed = [u64(0); 32], forbidden_counts = [0; 8]
+  var missing = [u64(0); 32], closed = [u64(0); 32], forbidden_counts = [0; 8]
   for index, columns in partners {
     strip = strips[index]
     for row in strip.first_row..limit by 32 {
@@ -183,23 +179,27 @@ simd fn Marker.mark_block(
 
       rows = partners[row / 64]
       in_block = u32(low_bits(end - row))
-      valid = keep_rows(load(strip.valid, row - strip.first_row), in_block, u64.max_value())
-      wanted = keep_rows(
-        load(strip.met, row - strip.first_row),
+      wanted = tile.keep(
+        tile.load(strip.met, row - strip.first_row),
         u32.wrap(rows.met >> (row % 64)),
         columns.met,
       )
-      missing = find_missing(wanted, group, edit @members, row, index)
+      for i in 0..4 {
+        for k in 0..8 { missing[i * 8 + k] = wanted[i][k] }
+      }
 
-      var forbidden = load(strip.forbidden, row - strip.first_row)
-      whole_rows = keep_rows(valid, u32.wrap(rows.forbidden >> (row % 64)), u64.max_value())
+      tile.clear_tried(edit missing, group, edit @members, row, index)
+
+      valid = tile.keep(tile.load(strip.valid, row - strip.first_row), in_block, u64.max_value())
+      whole_rows = tile.keep(valid, u32.wrap(rows.forbidden >> (row % 64)), u64.max_value())
+      var forbidden = tile.load(strip.forbidden, row - strip.first_row)
       for i in 0..4 {
         for k in 0..8 {
           forbidden[i][k] = ((forbidden[i][k] | columns.forbidden) & valid[i][k]) | whole_rows[i][k]
         }
 
         for k in 0..8 {
-          closed[i * 8 + k] = forbidden[i][k] | (wanted[i][k] & ~missing[i][k])
+          closed[i * 8 + k] = forbidden[i][k] | (wanted[i][k] & ~missing[i * 8 + k])
         }
       }
 
@@ -217,69 +217,4 @@ simd fn Marker.mark_block(
   }
 
   @forbidden += forbidden_counts.sum()
-}
-
-inline fn load(words: [u64], at: Size) -> Tile {
-  rows = words[at..at + 32]
-  var tile: Tile = [[0; 8]; 4]
-  for i in 0..4 {
-    for k in 0..8 { tile[i][k] = rows[i * 8 + k] }
-  }
-
-  tile
-}
-
-// Clears all but these rows and columns.
-inline fn keep_rows(tile: Tile, rows: u32, columns: u64) -> Tile {
-  var kept: Tile = [[0; 8]; 4]
-  for i in 0..4 {
-    eight = u8.wrap(rows >> (i * 8))
-    for k in 0..8 {
-      kept[i][k] = if (eight >> k) & 1 == 1 { tile[i][k] & columns } else { 0 }
-    }
-  }
-
-  kept
-}
-
-// Returns the wanted pairs of a tile that none of the members has.
-inline fn find_missing(
-  wanted: Tile,
-  group: Group,
-  edit members: Members,
-  row: Choice,
-  strip: Size,
-) -> Tile {
-  row_words = group.plane(row / 64)
-  column_words = group.plane(strip)[..row_words.size]
-  half = row / 32 % 2 * 4
-  var missing = wanted, done = 0
-  while not is_empty(missing) {
-    if members.found().size < done + tests_between_checks { members.find(group, done + 128) }
-    end = min(done + tests_between_checks, members.found().size)
-    for offset in members.found()[done..end] {
-      columns = column_words.load_le64(offset)
-      for i in 0..4 {
-        eight = row_words[Int(offset) + half + i]
-        for k in 0..8 {
-          missing[i][k] = if (eight >> k) & 1 == 1 {
-            missing[i][k] & ~columns
-          } else {
-            missing[i][k]
-          }
-        }
-      }
-    }
-
-    if end < done + tests_between_checks { break }
-    done = end
-  }
-
-  missing
-}
-
-inline fn is_empty(tile: Tile) -> Bool {
-  var merged: u64 = 0
-  for k in 0..8 { merged |= tile[0][k] | tile[1][k] | tile[2][k] | tile[3][k] }
-  merged == 0
 }
