@@ -8,7 +8,7 @@ pub data Block { start: Size, end: Size, tag: Size }
 // One of several roughly equal shares of the blocks.
 pub data Share { index: Size, count: Size } where index < count
 
-pub const everything = Share { index: 0, count: 1 }
+const everything = Share { index: 0, count: 1 }
 
 const batch_size = 512
 
@@ -24,6 +24,26 @@ type Walk {
   chosen: [Choice],  // in order. A setting may have several.
   tag: Size = 0,
   batch: List<Block> = [],
+}
+
+// Visits those blocks in order, a batch at a time. It skips most that are outside `start..end`.
+pub fn each_batch(
+  numbering: Numbering,
+  chosen: [Choice],
+  start: Size,
+  end: Size,
+  visit: fn([Block]),
+) {
+  require numbering.strength >= 3
+
+  starts = numbering.below[numbering.strength]
+  var walk = Walk { numbering, chosen }
+  for last in chosen {
+    if starts[last + 1] <= start or starts[last] >= end { continue }
+    walk.descend(numbering.strength - 1, numbering.first_of[last], starts[last], everything, visit)
+  }
+
+  visit(walk.batch)
 }
 
 // Visits a share of the blocks where one shared choice is an extra one, and the rest are chosen.

@@ -63,6 +63,8 @@ pub fn Coverage.rule_out(edit self, places: [Choice]) -> Size {
   count
 }
 
+pub inline fn Coverage.edit_words(edit self) -> edit [u64] { @closed.edit_words() }
+
 pub fn Coverage.into_parts(take self) -> (Selection, Size, Bits) {
   (take @selection, @origin, take @closed)
 }

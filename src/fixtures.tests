@@ -3,6 +3,7 @@ import ./camera { Camera }
 import ./coverage { Coverage }
 import ./log { Bundle }
 import ./model { Campaign }
+import ./remaining { Method, Remaining }
 import ./selection { Selection }
 
 pub fn campaigns(seed: u64) -> List<Campaign> {
@@ -20,4 +21,12 @@ pub fn bundles_of(tests: [List<Size>]) -> List<Bundle> {
 pub fn coverage_of(campaign: Campaign) -> Coverage {
   camera = camera_of(campaign)
   Coverage.new(camera, bundles_of(campaign.tests), Selection.as_written(camera, campaign.strength))
+}
+
+pub fn methods_for(campaign: Campaign) -> List<Method> {
+  if campaign.strength <= 2 { [:one_by_one] } else { [:by_blocks(1), :by_blocks(3)] }
+}
+
+pub fn remaining_of(campaign: Campaign, method: Method) -> Remaining {
+  Remaining.new(camera_of(campaign), bundles_of(campaign.tests), campaign.strength, method)
 }

@@ -49,6 +49,13 @@ pub fn tangled_campaign(seed: u64) -> Campaign {
   campaign(edit rng, value_counts, 1 + rng.below(4), 10 + rng.below(35), rng.below(3))
 }
 
+// Enough settings and pairs that changing one value sets off a chain of other changes.
+pub fn long_tangled_campaign(seed: u64) -> Campaign {
+  var rng = random.new(seed)
+  value_counts = List.filled_by(14, _ => Size(2 + rng.below(3)))
+  campaign(edit rng, value_counts, 2 + rng.below(3), 20 + rng.below(50), rng.below(30))
+}
+
 // Few settings, but enough choices that a test's mask takes several words.
 pub fn wide_campaign(seed: u64) -> Campaign {
   var rng = random.new(seed)

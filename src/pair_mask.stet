@@ -145,6 +145,24 @@ pub simd fn PairMask.count_gaps(
   }
 }
 
+// Closes the gaps at chosen pairs, in the part of a vector that starts at the line `first`, and
+// returns how many there were.
+pub simd fn PairMask.close_gaps(self, edit part: [u64], first: Size, lines: [Line]) -> Size {
+  var counts = [0; 8]
+  for next, line in lines {
+    if lines.get(next + lines_fetched_ahead) is some(ahead) {
+      part.prefetch((ahead.index - first) * 8)
+    }
+
+    edit words = part[(line.index - first) * 8..][..8]
+    wanted = @in_line(line)
+    for k in 0..8 { counts[k] += (wanted[k] & ~words[k]).count_ones() }
+    for k in 0..8 { words[k] |= wanted[k] }
+  }
+
+  counts.sum()
+}
+
 // The bits of a line that are in its block, and at chosen pairs.
 inline fn PairMask.in_line(self, line: Line) -> [u64; 8] {
   in_block = bits.low_line(line.left)

@@ -6,10 +6,9 @@
 import random
 import ./camera { Camera }
 import ./completion
-import ./coverage { Coverage }
-import ./gain
-import ./log
+import ./draft { Draft }
 import ./numbering { Choice }
+import ./remaining { Remaining }
 
 pub type Step =
   | run(choices: List<Choice>, closes: Size)
@@ -17,69 +16,71 @@ pub type Step =
 
 pub type Planner {
   camera: read Camera,
-  coverage: Coverage,
-  first_gap: Size,      // There's none before this number.
-  draft: List<Choice>,  // a choice for each setting
+  remaining: Remaining,
+  latest: List<Choice>,  // the test that the next one starts from
 
   // It only breaks ties and orders the settings. Its seed is fixed, so that a plan can be repeated.
   rng: random.Rng,
 }
 
-pub fn Planner.new(camera: Camera, take coverage: Coverage) -> Planner {
-  draft = camera.settings.map(setting => setting.first)
-  Planner { camera, coverage, first_gap: 0, draft, rng: random.new(1) }
+pub fn Planner.new(camera: Camera, take remaining: Remaining) -> Planner {
+  latest = camera.settings.map(setting => setting.first)
+  Planner { camera, remaining, latest, rng: random.new(1) }
 }
 
 // Deals with the first gap, and with it any others. Returns none when there are none.
 pub fn Planner.next_step(edit self) -> Step? {
-  @first_gap = try @coverage.closed.find_clear(@first_gap, @coverage.closed.size)
-  gap = @coverage.selection.numbering.decode(@first_gap)
-  match take completion.complete(@camera, @draft, gap) {
-    :complete(choices) => @draft = choices
+  camera = @camera
+  gap = try @remaining.find_first()
+  var draft = match take completion.complete(camera, @latest, gap) {
+    :complete(choices) => Draft.new(camera, choices, gap)
     :impossible(choices) => {
       // The fewer the choices, the more gaps they explain, and the fewer searches are left.
-      cause = completion.narrow_down(@camera, @draft, choices)
-      return :impossible(cause, @coverage.rule_out(cause))
+      cause = completion.narrow_down(camera, @latest, choices)
+      return :impossible(cause, @remaining.rule_out(cause))
     }
   }
 
-  @choose_other_values(gap)
-  if @camera.forbidden_pair(@draft) is not none { panic("a planned test has a forbidden pair") }
-  closes = gain.of_test(@coverage, @draft)
-  @coverage.record(@camera, [log.bundle_of([@draft])])
-  :run(@draft, closes)
+  @choose_other_values(edit draft, gap)
+  @latest = draft.choices
+  if camera.forbidden_pair(@latest) is not none { panic("a planned test has a forbidden pair") }
+  :run(@latest, @remaining.finish_test())
 }
 
-// The draft stays an allowed test that has all the chosen values.
-fn Planner.choose_other_values(edit self, gap: [Choice]) {
-  var order = List.filled_by(@draft.size, index => Size(index))
-  order.retain(index => not gap.has(@draft[index]))
+fn Planner.choose_other_values(edit self, edit draft: Draft, gap: [Choice]) {
+  var order = List.filled_by(draft.choices.size, index => Size(index))
+  order.retain(index => not gap.has(draft.choices[index]))
   @rng.shuffle(edit order)
 
-  var chosen = copy gap
+  for choice in gap { @remaining.toggle(choice) }
   for index in order {
-    @choose_value(index, chosen)
-    chosen.insert(chosen.partition_point(choice => choice < @draft[index]), @draft[index])
+    @choose_value(edit draft, index)
+    @remaining.toggle(draft.choices[index])
   }
 
   // The first values were chosen with few others in sight. A second look doubles the time, and
   // saves about a tenth of the tests.
-  for index in order { @choose_value(index, @draft[..index] + @draft[index + 1..]) }
-}
-
-// Gives a setting the best value that some complete test has along with the chosen ones.
-fn Planner.choose_value(edit self, index: Size, chosen: [Choice]) {
-  setting = @camera.settings[index].span()
-  gains = gain.by_value(@coverage, chosen, setting)
-  var candidates = List.filled_by(gains.size, value => Choice(setting.first + value))
-  @rng.shuffle(edit candidates)
-  candidates.sort_by(choice => -gains[choice - setting.first])
-  for choice in candidates {
-    if choice == @draft[index] { return }
-    if @camera.rivals[choice].any(rival => chosen.has(rival)) { continue }
-    if take completion.complete(@camera, @draft, chosen + [choice]) is :complete(choices) {
-      @draft = choices
-      return
+  for index in order {
+    before = draft.choices[index]
+    draft.unfix(index)
+    @choose_value(edit draft, index)
+    if draft.choices[index] != before {
+      @remaining.toggle(before)
+      @remaining.toggle(draft.choices[index])
     }
   }
+}
+
+// Fixes a setting at the best value that some complete test has along with the fixed ones.
+fn Planner.choose_value(edit self, edit draft: Draft, index: Size) {
+  var candidates = @camera.settings[index].span().choices()
+  @rng.shuffle(edit candidates)
+  candidates.retain(choice => not draft.is_blocked(choice))
+  var gains: List<Size> = if candidates.size == 1 { [0] } else { @remaining.gains(candidates) }
+  while gains.find_min_by(gain => -gain) is some(best) {
+    if draft.try_to_fix(candidates.remove(best)) { return }
+    _ = gains.remove(best)
+  }
+
+  panic("the draft's own value was refused")
 }

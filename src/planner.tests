@@ -1,5 +1,7 @@
-import ./fixtures { camera_of, coverage_of }
+import ./fixtures { camera_of, methods_for, remaining_of }
 import ./model { Campaign, has_all }
+import ./plain { Flags }
+import ./plain_planner { PlainPlanner }
 
 // Follows a plan in the model, and returns how many tests it had.
 fn check_plan(
@@ -8,7 +10,9 @@ fn check_plan(
   is_possible: fn([Choice]) -> Bool,
 ) -> Size {
   camera = camera_of(campaign)
-  var planner = Planner.new(camera, coverage_of(campaign)), gaps = campaign.gaps(), tests = 0
+  method = remaining.quickest_method(camera, campaign.strength, 4)
+  var planner = Planner.new(camera, remaining_of(campaign, method))
+  var gaps = campaign.gaps(), tests = 0
   while planner.next_step() is some(step) {
     before = gaps.size
     match step {
@@ -42,6 +46,25 @@ test "a plan's tests are allowed, and close every gap that can be closed" (seed:
       wanted => possible.any(choices => has_all(choices, wanted)),
     )
   }
+}
+
+fn compare_with_plain(campaign: Campaign, most_steps: Size) {
+  camera = camera_of(campaign)
+  var plain_planner = PlainPlanner.new(camera, Flags.new(campaign))
+  var planners =
+    methods_for(campaign).map(method => Planner.new(camera, remaining_of(campaign, method)))
+  for _ in 0..most_steps {
+    expected = plain_planner.next_step()
+    for edit planner in planners { expect planner.next_step() == expected }
+    if expected is none { return }
+  }
+}
+
+test "each method gives the plain version's plan" (seed: u64) {
+  compare_with_plain(model.small_campaign(seed), 1000)
+  compare_with_plain(model.tangled_campaign(seed), 1000)
+  compare_with_plain(model.long_tangled_campaign(seed), 20)
+  compare_with_plain(model.large_campaign(seed), 10)
 }
 
 test "a plan is short" {

@@ -8,14 +8,18 @@ import parallel
 import ./bits { Bits }
 import ./blocks { Share }
 import ./coverage { Coverage }
-import ./numbering { Choice }
+import ./numbering { Choice, Numbering }
 import ./pair_counts { PairCounts }
 import ./pair_mask { Line, PairMask }
 
 // It has to be given the same coverage each time, which only changes while nothing is chosen.
 pub type Tally {
+  numbering: Numbering,
   workers: List<Worker>,
-  toggled: List<Choice>,  // The workers catch up on these when they're next asked something.
+
+  // The workers catch up on these when they're next asked something.
+  is_reset_due: Bool,
+  toggled: List<Choice>,
 }
 
 // Each worker has its own copy of all that it changes, so that cores pass little between them.
@@ -40,7 +44,7 @@ pub fn Tally.new(coverage: Coverage, worker_count: Size) -> Tally {
     gains: [],
   })
 
-  Tally { workers, toggled: [] }
+  Tally { numbering: coverage.selection.numbering, workers, is_reset_due: false, toggled: [] }
 }
 
 // Chooses a choice, or drops it if it's chosen already.
@@ -48,13 +52,45 @@ pub fn Tally.toggle(edit self, choice: Choice) { @toggled.push(choice) }
 
 pub fn Tally.gains(edit self, coverage: Coverage, candidates: [Choice]) -> List<Size> {
   toggled = @toggled[..]
+  is_reset_due = replace(edit @is_reset_due, false)
   @workers.parallel_each((_, edit worker) => {
+    if is_reset_due {
+      worker.mask.clear()
+      worker.counts.clear()
+    }
+
     for choice in toggled { worker.toggle(coverage, choice) }
     worker.find_gains(coverage, candidates)
   })
 
   @toggled.clear()
   List.filled_by(candidates.size, index => Size(@workers.sum(worker => worker.gains[index])))
+}
+
+// Closes the gaps that have only chosen choices, and drops those. Returns how many gaps there were.
+pub fn Tally.close_chosen(edit self, edit coverage: Coverage) -> Size {
+  if @is_reset_due { @workers[0].mask.clear() }
+  for choice in @toggled { @workers[0].mask.toggle(@numbering, choice) }
+  @toggled.clear()
+  @is_reset_due = true
+
+  // Each part of the vector is whole lines, and has one writer.
+  worker = @workers[0]
+  edit words = coverage.edit_words()
+  parts = if @workers.size == 1 { 1 } else { 4 * @workers.size }
+  bounds = List.filled_by(parts + 1, index => words.size / 8 * index / parts * 8)
+  parallel
+    .map_parts(edit words, bounds, (index, edit part) => {
+      (first, end) = (bounds[index] / 8, bounds[index + 1] / 8)
+      var lines = List<Line>(), gaps = 0
+      blocks.each_batch(@numbering, worker.mask.chosen, first * 512, end * 512, batch => {
+        count = worker.mask.list_lines(batch, first, end, worker.full_lines, edit lines)
+        gaps += worker.mask.close_gaps(edit part, first, lines[..count])
+      })
+
+      gaps
+    })
+    .sum()
 }
 
 fn Worker.toggle(edit self, coverage: Coverage, choice: Choice) {

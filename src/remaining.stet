@@ -1,0 +1,168 @@
+// The gaps that a plan has yet to close. Its callers see only the camera's own choices.
+import ./bits
+import ./camera { Camera }
+import ./coverage { Coverage }
+import ./log { Bundle }
+import ./numbering { Choice, Numbering }
+import ./selection { Selection }
+import ./tally { Tally }
+
+// The ways to count gains, which give the same answers.
+pub type Method = one_by_one | by_blocks(workers: Size)
+
+type Counter = one_by_one(chosen: List<Choice>) | by_blocks(Tally)
+
+pub type Remaining {
+  coverage: Coverage,
+  counter: Counter,
+  as_written: Numbering,
+  first_gap: Size,  // There's none before this number, as users see them.
+}
+
+pub fn quickest_method(camera: Camera, strength: Size, core_count: Size) -> Method {
+  if strength <= 2 { return :one_by_one }
+
+  // In a small vector, a step is over before other cores could start on it.
+  is_small = strength == 3 or Numbering.new(camera.setting_of, strength).total() < 1 << 25
+  :by_blocks(if is_small { 1 } else { min(core_count, 8) })
+}
+
+pub fn Remaining.new(camera: Camera, tests: [Bundle], strength: Size, method: Method) -> Remaining {
+  require (method is :one_by_one) == (strength <= 2)
+
+  order = match method {
+    :one_by_one => Selection.as_written(camera, strength)
+    :by_blocks(_) => Selection.new(camera, selection.fewest_values_first(camera), strength)
+  }
+
+  coverage = Coverage.new(camera, tests, order)
+  counter: Counter = match method {
+    :one_by_one => :one_by_one([])
+    :by_blocks(workers) => :by_blocks(Tally.new(coverage, workers))
+  }
+
+  Remaining {
+    coverage,
+    counter,
+    as_written: Numbering.new(camera.setting_of, strength),
+    first_gap: 0,
+  }
+}
+
+// Adds a choice to the test that's being planned, or drops it if it's there already.
+pub fn Remaining.toggle(edit self, choice: Choice) {
+  match edit @counter {
+    :one_by_one(chosen) => if chosen.find(choice) is some(at) {
+      _ = chosen.swap_remove(at)
+    } else {
+      chosen.push(choice)
+    }
+    :by_blocks(tally) => tally.toggle(@coverage.selection.place(choice))
+  }
+}
+
+// For each candidate, how many gaps it makes with the test's choices of other settings.
+pub fn Remaining.gains(edit self, candidates: [Choice]) -> List<Size> {
+  match edit @counter {
+    :one_by_one(chosen) => candidates.map(choice => {
+      var gain: Size = 0
+      each_number(@as_written, chosen, choice, number => {
+        gain += Int(not @coverage.closed.has(number))
+      })
+
+      gain
+    })
+    :by_blocks(tally) =>
+      tally.gains(@coverage, candidates.map(choice => @coverage.selection.place(choice)))
+  }
+}
+
+// Records the test, and starts an empty one. Returns how many gaps it closed.
+pub fn Remaining.finish_test(edit self) -> Size {
+  match edit @counter {
+    :one_by_one(chosen) => {
+      var count = 0
+      while chosen.pop() is some(choice) {
+        each_number(@as_written, chosen, choice, number => {
+          count += Int(not @coverage.closed.has(number))
+          bits.set_window(edit @coverage.edit_words(), number, 1)
+        })
+      }
+
+      count
+    }
+    :by_blocks(tally) => tally.close_chosen(edit @coverage)
+  }
+}
+
+// At strength 1 or 2, visits the combinations that a choice makes with the chosen ones.
+inline fn each_number(numbering: Numbering, chosen: [Choice], choice: Choice, visit: fn(Size)) {
+  if numbering.strength == 1 { return visit(choice) }
+  starts = numbering.below[2]
+  for other in chosen {
+    if numbering.first_of[other] != numbering.first_of[choice] {
+      visit(starts[max(choice, other)] + min(choice, other))
+    }
+  }
+}
+
+// Between tests, closes every gap that has all of these choices, and returns how many there were.
+pub fn Remaining.rule_out(edit self, choices: [Choice]) -> Size {
+  places = choices.map(choice => @coverage.selection.place(choice)).sorted()
+  @coverage.rule_out(places)
+}
+
+// The gap that `list` would show first.
+pub fn Remaining.find_first(edit self) -> List<Choice>? {
+  closed = @coverage.closed
+  @first_gap = try if @coverage.selection.choice_at.is_sorted() {
+    closed.find_clear(@first_gap, closed.size)
+  } else {
+    var later = List<Choice>()
+    @search(edit later, @as_written.choice_count(), 0)
+  }
+
+  @as_written.decode(@first_gap)
+}
+
+// Goes through the numbers that users see, and finds each one's bit in the coverage's own order.
+// The later choices add up to `base`, and are given as their places, in order.
+fn Remaining.search(self, edit later: List<Choice>, limit: Choice, base: Size) -> Size? {
+  size = @as_written.strength - later.size
+  starts = @as_written.below[size]
+  first = starts[1..].partition_point(end => end <= max(@first_gap - base, 0))
+  if size == 1 {
+    return @search_row(later, first, limit).map(choice => Size(base + choice))
+  }
+
+  for choice in first..limit {
+    place = @coverage.selection.place(choice)
+    position = later.partition_point(other => other < place)
+    later.insert(position, place)
+    found = @search(edit later, @as_written.first_of[choice], base + starts[choice])
+    _ = later.remove(position)
+    if found is not none { return found }
+  }
+
+  none
+}
+
+// Finds the first choice in `first..end` that makes a gap with the others.
+fn Remaining.search_row(self, others: [Choice], first: Choice, end: Choice) -> Choice? {
+  below = @coverage.selection.numbering.below
+
+  // What the others add to the number, for each position that the choice could take among them.
+  bases = List.filled_by(others.size + 1, position => {
+    var base = 0
+    for index, other in others { base += below[index + 1 + Int(index >= position)][other] }
+    base
+  })
+
+  for choice in first..end {
+    place = @coverage.selection.place(choice)
+    position = others.count(other => other < place)
+    if not @coverage.closed.has(bases[position] + below[position + 1][place]) { return choice }
+  }
+
+  none
+}
