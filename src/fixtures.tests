@@ -24,7 +24,11 @@ pub fn coverage_of(campaign: Campaign) -> Coverage {
 }
 
 pub fn methods_for(campaign: Campaign) -> List<Method> {
-  if campaign.strength <= 2 { [:one_by_one] } else { [:by_blocks(1), :by_blocks(3)] }
+  match campaign.strength {
+    1 | 2 => [:one_by_one]
+    3 => [:by_links, :by_blocks(1), :by_blocks(3)]
+    else => [:by_blocks(1), :by_blocks(3)]
+  }
 }
 
 pub fn remaining_of(campaign: Campaign, method: Method) -> Remaining {

@@ -2,15 +2,16 @@
 import ./bits
 import ./camera { Camera }
 import ./coverage { Coverage }
+import ./links { Links, max_choices }
 import ./log { Bundle }
 import ./numbering { Choice, Numbering }
 import ./selection { Selection }
 import ./tally { Tally }
 
 // The ways to count gains, which give the same answers.
-pub type Method = one_by_one | by_blocks(workers: Size)
+pub type Method = one_by_one | by_links | by_blocks(workers: Size)
 
-type Counter = one_by_one(chosen: List<Choice>) | by_blocks(Tally)
+type Counter = one_by_one(chosen: List<Choice>) | by_links(Links) | by_blocks(Tally)
 
 pub type Remaining {
   coverage: Coverage,
@@ -21,6 +22,7 @@ pub type Remaining {
 
 pub fn quickest_method(camera: Camera, strength: Size, core_count: Size) -> Method {
   if strength <= 2 { return :one_by_one }
+  if strength == 3 and camera.setting_of.size <= max_choices { return :by_links }
 
   // In a small vector, a step is over before other cores could start on it.
   is_small = strength == 3 or Numbering.new(camera.setting_of, strength).total() < 1 << 25
@@ -29,15 +31,17 @@ pub fn quickest_method(camera: Camera, strength: Size, core_count: Size) -> Meth
 
 pub fn Remaining.new(camera: Camera, tests: [Bundle], strength: Size, method: Method) -> Remaining {
   require (method is :one_by_one) == (strength <= 2)
+  require method is not :by_links or (strength == 3 and camera.setting_of.size <= max_choices)
 
   order = match method {
-    :one_by_one => Selection.as_written(camera, strength)
+    :one_by_one | :by_links => Selection.as_written(camera, strength)
     :by_blocks(_) => Selection.new(camera, selection.fewest_values_first(camera), strength)
   }
 
   coverage = Coverage.new(camera, tests, order)
   counter: Counter = match method {
     :one_by_one => :one_by_one([])
+    :by_links => :by_links(Links.new(coverage))
     :by_blocks(workers) => :by_blocks(Tally.new(coverage, workers))
   }
 
@@ -57,6 +61,7 @@ pub fn Remaining.toggle(edit self, choice: Choice) {
     } else {
       chosen.push(choice)
     }
+    :by_links(linked) => linked.toggle(choice)
     :by_blocks(tally) => tally.toggle(@coverage.selection.place(choice))
   }
 }
@@ -72,6 +77,7 @@ pub fn Remaining.gains(edit self, candidates: [Choice]) -> List<Size> {
 
       gain
     })
+    :by_links(linked) => candidates.map(choice => linked.gain(choice))
     :by_blocks(tally) =>
       tally.gains(@coverage, candidates.map(choice => @coverage.selection.place(choice)))
   }
@@ -91,6 +97,7 @@ pub fn Remaining.finish_test(edit self) -> Size {
 
       count
     }
+    :by_links(linked) => linked.close_chosen(edit @coverage)
     :by_blocks(tally) => tally.close_chosen(edit @coverage)
   }
 }
@@ -107,6 +114,7 @@ inline fn each_number(numbering: Numbering, chosen: [Choice], choice: Choice, vi
 }
 
 // Between tests, closes every gap that has all of these choices, and returns how many there were.
+// No complete test may have them all, since the links go on counting those gaps in their gains.
 pub fn Remaining.rule_out(edit self, choices: [Choice]) -> Size {
   places = choices.map(choice => @coverage.selection.place(choice)).sorted()
   @coverage.rule_out(places)
