@@ -3,6 +3,7 @@
 part proofs/bits
 
 import hint
+import masks
 
 const words_per_block = 1024  // The bits before a block's last word can be counted in a u16.
 
@@ -38,6 +39,15 @@ pub fn low_bits(count: Size) -> u64 {
   claim every k in 0..64 { has_bit(result, k) == (k < count) }
 
   if count >= 64 { u64.max_value() } else { (u64(1) << count) - 1 }
+}
+
+// Visits the position of each bit that's set, from the lowest up.
+pub inline fn each_bit(word: u64, visit: fn(Size)) {
+  var left = word
+  while left != 0 {
+    visit(masks.first_set_bit(left))
+    left = masks.clear_first_set_bit(left)
+  }
 }
 
 pub fn Bits.has(self, at: Size) -> Bool {

@@ -30,6 +30,10 @@ pub fn Draft.new(camera: Camera, take choices: List<Choice>, fixed: [Choice]) ->
 // Whether a fixed value is forbidden with this choice.
 pub inline fn Draft.is_blocked(self, choice: Choice) -> Bool { @blockers[choice] > 0 }
 
+pub inline fn Draft.has_fixed(self, choice: Choice) -> Bool {
+  @has[choice] & @is_fixed[@camera.setting_of[choice]]
+}
+
 pub fn Draft.unfix(edit self, setting: Size) {
   require @is_fixed[setting]
 

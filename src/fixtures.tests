@@ -1,6 +1,7 @@
 // Gives the model's campaigns to the real code.
 import ./camera { Camera }
 import ./coverage { Coverage }
+import ./exclusions
 import ./log { Bundle }
 import ./model { Campaign }
 import ./remaining { Method, Remaining }
@@ -26,7 +27,7 @@ pub fn coverage_of(campaign: Campaign) -> Coverage {
 pub fn methods_for(campaign: Campaign) -> List<Method> {
   match campaign.strength {
     1 | 2 => [:one_by_one]
-    3 => [:by_links, :by_blocks(1), :by_blocks(3)]
+    3 => [:by_links(exclusions.none_known(camera_of(campaign))), :by_blocks(1), :by_blocks(3)]
     else => [:by_blocks(1), :by_blocks(3)]
   }
 }

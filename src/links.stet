@@ -2,9 +2,9 @@
 //
 // A long log leaves few gaps of three, and then this looks at little else. It's only for cameras
 // whose choices fit in one vector register.
-import masks
-import ./bits { low_bits }
+import ./bits { each_bit, low_bits }
 import ./coverage { Coverage }
+import ./exclusions { Exclusions }
 import ./numbering { Choice }
 
 pub const max_choices = 512
@@ -18,7 +18,9 @@ pub type Links {
   chosen: ChoiceSet,
 }
 
-pub fn Links.new(coverage: Coverage) -> Links {
+// It leaves out the gaps that have an excluded pair. No complete test has those, and after a long
+// log they may be most of the gaps.
+pub fn Links.new(coverage: Coverage, excluded: Exclusions) -> Links {
   numbering = coverage.selection.numbering
   count = numbering.choice_count()
   var links = Links {
@@ -27,11 +29,20 @@ pub fn Links.new(coverage: Coverage) -> Links {
     chosen: [0; 8],
   }
 
+  var allowed = List<ChoiceSet>.filled(count, [u64.max_value(); 8])
+  for choice, others in excluded {
+    for other in others { allowed[choice][other / 64] &= ~(u64(1) << (other % 64)) }
+  }
+
   for last in 0..count {
     for middle in 0..numbering.first_of[last] {
+      if (allowed[last][middle / 64] >> (middle % 64)) & 1 == 0 { continue }
       start = numbering.below[3][last] + numbering.below[2][middle]
       for first in 0..numbering.first_of[middle] by 64 {
-        gaps = ~coverage.closed.window(start + first) & low_bits(numbering.first_of[middle] - first)
+        gaps = ~coverage.closed.window(start + first)
+          & low_bits(numbering.first_of[middle] - first)
+          & allowed[last][first / 64]
+          & allowed[middle][first / 64]
         if gaps == 0 { continue }
         links.add(last, middle, first / 64, gaps)
         links.add(middle, last, first / 64, gaps)
@@ -46,14 +57,6 @@ pub fn Links.new(coverage: Coverage) -> Links {
 inline fn Links.add(edit self, a: Choice, b: Choice, word: Size, choices: u64) {
   @rows[a * @partners.size + b][word] |= choices
   @partners[a][b / 64] |= u64(1) << (b % 64)
-}
-
-inline fn each_bit(word: u64, visit: fn(Size)) {
-  var left = word
-  while left != 0 {
-    visit(masks.first_set_bit(left))
-    left = masks.clear_first_set_bit(left)
-  }
 }
 
 // Visits the choices that are in both sets.
@@ -72,12 +75,14 @@ pub fn Links.toggle(edit self, choice: Choice) { @chosen[choice / 64] ^= u64(1) 
 // How many gaps a choice makes with chosen choices of other settings.
 pub simd fn Links.gain(self, choice: Choice) -> Size {
   rows = @rows[choice * @partners.size..]
-  var counts = [0; 8]
+  var count = 0
   each_in_both(@partners[choice], @chosen, partner => {
-    for k in 0..8 { counts[k] += (rows[partner][k] & @chosen[k]).count_ones() }
+    var in_row = 0
+    for k in 0..8 { in_row += (rows[partner][k] & @chosen[k]).count_ones() }
+    count += in_row
   })
 
-  counts.sum()
+  count
 }
 
 // Closes the gaps that have only chosen choices, and drops those. Returns how many gaps there were.

@@ -4,6 +4,7 @@ import cores
 import io
 import system
 import ./camera { Camera, Problem }
+import ./exclusions
 import ./files { BadFile }
 import ./numbering { Numbering, TooMany }
 import ./planner { Planner }
@@ -107,8 +108,9 @@ fn try_test(camera: Camera, log: cli.FileOrDash, strength: Positive, words: [Tex
 // Prints the tests as lines of a log, and on standard error, the gaps that no test can close.
 fn fill_gaps(camera: Camera, log: cli.FileOrDash, strength: Positive, options: Fill) {
   logged = files.read_log(log, camera, strength)
-  method = remaining.quickest_method(camera, strength, cores.count())
-  var planner = Planner.new(camera, Remaining.new(camera, logged, strength, method))
+  excluded = exclusions.find(camera)
+  method = remaining.quickest_method(camera, strength, excluded, cores.count())
+  var planner = Planner.new(camera, excluded, Remaining.new(camera, logged, strength, method))
   var tests = 0, closed = 0, impossible = 0
   while options.tests != tests and planner.next_step() is some(step) {
     match step {

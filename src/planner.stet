@@ -7,6 +7,7 @@ import random
 import ./camera { Camera }
 import ./completion
 import ./draft { Draft }
+import ./exclusions { Exclusions }
 import ./numbering { Choice }
 import ./remaining { Remaining }
 
@@ -16,6 +17,7 @@ pub type Step =
 
 pub type Planner {
   camera: read Camera,
+  excluded: Exclusions,
   remaining: Remaining,
   latest: List<Choice>,  // the test that the next one starts from
 
@@ -23,9 +25,13 @@ pub type Planner {
   rng: random.Rng,
 }
 
-pub fn Planner.new(camera: Camera, take remaining: Remaining) -> Planner {
+pub fn Planner.new(
+  camera: Camera,
+  take excluded: Exclusions,
+  take remaining: Remaining,
+) -> Planner {
   latest = camera.settings.map(setting => setting.first)
-  Planner { camera, remaining, latest, rng: random.new(1) }
+  Planner { camera, excluded, remaining, latest, rng: random.new(1) }
 }
 
 // Deals with the first gap, and with it any others. Returns none when there are none.
@@ -75,7 +81,10 @@ fn Planner.choose_other_values(edit self, edit draft: Draft, gap: [Choice]) {
 fn Planner.choose_value(edit self, edit draft: Draft, index: Size) {
   var candidates = @camera.settings[index].span().choices()
   @rng.shuffle(edit candidates)
-  candidates.retain(choice => not draft.is_blocked(choice))
+  candidates.retain(choice => {
+    not draft.is_blocked(choice) and not @excluded[choice].any(other => draft.has_fixed(other))
+  })
+
   var gains: List<Size> = if candidates.size == 1 { [0] } else { @remaining.gains(candidates) }
   while gains.find_min_by(gain => -gain) is some(best) {
     if draft.try_to_fix(candidates.remove(best)) { return }

@@ -2,14 +2,15 @@
 import ./bits
 import ./camera { Camera }
 import ./coverage { Coverage }
+import ./exclusions { Exclusions }
 import ./links { Links, max_choices }
 import ./log { Bundle }
 import ./numbering { Choice, Numbering }
 import ./selection { Selection }
 import ./tally { Tally }
 
-// The ways to count gains, which give the same answers.
-pub type Method = one_by_one | by_links | by_blocks(workers: Size)
+// The ways to count gains, which give the same answers for choices that a complete test can have.
+pub type Method = one_by_one | by_links(Exclusions) | by_blocks(workers: Size)
 
 type Counter = one_by_one(chosen: List<Choice>) | by_links(Links) | by_blocks(Tally)
 
@@ -20,9 +21,14 @@ pub type Remaining {
   first_gap: Size,  // There's none before this number, as users see them.
 }
 
-pub fn quickest_method(camera: Camera, strength: Size, core_count: Size) -> Method {
+pub fn quickest_method(
+  camera: Camera,
+  strength: Size,
+  excluded: Exclusions,
+  core_count: Size,
+) -> Method {
   if strength <= 2 { return :one_by_one }
-  if strength == 3 and camera.setting_of.size <= max_choices { return :by_links }
+  if strength == 3 and camera.setting_of.size <= max_choices { return :by_links(excluded) }
 
   // In a small vector, a step is over before other cores could start on it.
   is_small = strength == 3 or Numbering.new(camera.setting_of, strength).total() < 1 << 25
@@ -31,17 +37,17 @@ pub fn quickest_method(camera: Camera, strength: Size, core_count: Size) -> Meth
 
 pub fn Remaining.new(camera: Camera, tests: [Bundle], strength: Size, method: Method) -> Remaining {
   require (method is :one_by_one) == (strength <= 2)
-  require method is not :by_links or (strength == 3 and camera.setting_of.size <= max_choices)
+  require method is not :by_links(_) or (strength == 3 and camera.setting_of.size <= max_choices)
 
   order = match method {
-    :one_by_one | :by_links => Selection.as_written(camera, strength)
+    :one_by_one | :by_links(_) => Selection.as_written(camera, strength)
     :by_blocks(_) => Selection.new(camera, selection.fewest_values_first(camera), strength)
   }
 
   coverage = Coverage.new(camera, tests, order)
   counter: Counter = match method {
     :one_by_one => :one_by_one([])
-    :by_links => :by_links(Links.new(coverage))
+    :by_links(excluded) => :by_links(Links.new(coverage, excluded))
     :by_blocks(workers) => :by_blocks(Tally.new(coverage, workers))
   }
 

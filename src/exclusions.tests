@@ -1,0 +1,16 @@
+import ./fixtures { camera_of }
+import ./model
+
+test "no complete test has a choice and one that it excludes" (seed: u64) {
+  campaign = model.tangled_campaign(seed)
+  exclusions = find(camera_of(campaign))
+  for choices in campaign.complete_tests() {
+    expect not choices.any(choice => exclusions[choice].any(other => choices.has(other)))
+  }
+}
+
+test "two choices exclude each other if they leave a setting no value" {
+  setting_of = model.settings_of_choices([2, 2, 2])
+  campaign = model.Campaign { setting_of, strength: 2, pairs: [(0, 4), (2, 5)], tests: [] }
+  expect find(camera_of(campaign)) == [[2], [], [0], [], [], []]
+}
