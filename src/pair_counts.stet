@@ -3,59 +3,65 @@ import ./bits { Bits, low_bits }
 import ./blocks { Block }
 import ./numbering { Choice, Numbering }
 
+const bias = 1 << 15
+
 // Narrow counts are added several times faster. They're moved to wide ones before they could
 // overflow, which is seldom, so `settled` is empty until then.
 pub type PairCounts {
-  limit: Choice,  // No block has a pair with a choice from here on.
-  recent: List<i16>,
+  limit: Choice,      // No block has a pair with a choice from here on.
+  recent: List<u16>,  // each with the bias added
   recent_blocks: Size = 0,
   settled: List<Int> = [],
 }
 
-// Whether blocks are added or taken away.
-pub type Sign = i16 where -1 <= it <= 1
+pub type Change = add | take_away
 
 pub fn PairCounts.new(numbering: Numbering) -> PairCounts {
   limit = blocks.pair_limit(numbering)
-  PairCounts { limit, recent: List.filled(numbering.below[2][limit].round_up(512), 0) }
+  PairCounts { limit, recent: List.filled(numbering.below[2][limit].round_up(512), bias) }
 }
 
 pub fn PairCounts.clear(edit self) {
-  @recent.fill(0)
+  @recent.fill(bias)
   @recent_blocks = 0
   @settled.clear()
 }
 
-pub fn PairCounts.add(edit self, closed: Bits, batch: [Block], sign: Sign) {
-  if @recent_blocks + batch.size > i16.max_value() {
+pub fn PairCounts.apply(edit self, closed: Bits, batch: [Block], change: Change) {
+  if @recent_blocks + batch.size >= bias {
     @settled.grow_to(@recent.size, 0)
-    for pair in 0..@recent.size { @settled[pair] += replace(edit @recent[pair], 0) }
+    for pair in 0..@recent.size {
+      @settled[pair] += Int(replace(edit @recent[pair], bias)) - bias
+    }
+
     @recent_blocks = 0
   }
 
   @recent_blocks += batch.size
-  for some_blocks in batch.chunks(31) { add_blocks(edit @recent, closed.words, some_blocks, sign) }
+  for some_blocks in batch.chunks(31) {
+    apply_blocks(edit @recent, closed.words, some_blocks, change)
+  }
 }
 
-// Adds up 512 pairs at a time in binary, with a vector for each of five digits.
-simd fn add_blocks(edit counts: [i16], closed: [u64], batch: [Block], sign: Sign) {
-  require batch.size < 32
+simd fn apply_blocks(edit counts: [u16], closed: [u64], batch: [Block], change: Change) {
+  require batch.size <= 31
 
-  var longest = 0
-  for block in batch {
-    longest = max(longest, block.end - block.start)
+  // These are what's left of the blocks.
+  var starts = [Size(0); 31], ends = [Size(0); 31], left = batch.size, at = 0
+  for index, block in batch {
+    (starts[index], ends[index]) = (block.start, block.end)
     closed.prefetch(block.start / 64)
     closed.prefetch(block.start / 64 + 8)
   }
 
+  // Each pass adds up 512 pairs in binary, with a vector for each digit.
   var bytes = [u8(0); 5 * 64]
-  for at in 0..longest by 512 {
-    var digits = [[u64(0); 8]; 5]
-    for block in batch {
-      start = block.start + at
-      if start >= block.end { continue }
-      if start + 1024 < block.end { closed.prefetch(start / 64 + 16) }
-      inside = bits.low_line(block.end - start)
+  while left > 0 {
+    var digits = [[u64(0); 8]; 5], kept = 0
+    for index in 0..left {
+      (start, end) = (starts[index], ends[index])
+      closed.prefetch(min(start + 1536, end) / 64)
+      inside = bits.low_line(end - start)
       var carry = bits.line_at(closed, start)
       for k in 0..8 { carry[k] = ~carry[k] & inside[k] }
       for digit in 0..5 {
@@ -63,6 +69,14 @@ simd fn add_blocks(edit counts: [i16], closed: [u64], batch: [Block], sign: Sign
           (digits[digit][k], carry[k]) = (digits[digit][k] ^ carry[k], digits[digit][k] & carry[k])
         }
       }
+
+      (starts[kept], ends[kept]) = (start + 512, end)
+      kept += Int(start + 512 < end)
+    }
+
+    var large: u8 = 0
+    for k in 0..8 {
+      large |= if digits[2][k] | digits[3][k] | digits[4][k] != 0 { u8(1) << k } else { 0 }
     }
 
     for digit in 0..5 {
@@ -70,17 +84,32 @@ simd fn add_blocks(edit counts: [i16], closed: [u64], batch: [Block], sign: Sign
     }
 
     edit line = counts[at..][..512]
-    for part in 0..16 {
-      var sums = [i16(0); 32]
-      for digit in 0..5 {
-        ones = bytes.load_le32(digit * 64 + part * 4)
-        for k in 0..32 {
-          sums[k] = if (ones >> k) & 1 == 1 { sums[k] | i16(1 << digit) } else { sums[k] }
-        }
-      }
+    if large == 0 {
+      apply_digits<2>(edit line, bytes, change)
+    } else {
+      apply_digits<5>(edit line, bytes, change)
+    }
 
-      edit lanes = line[part * 32..][..32]
-      for k in 0..32 { lanes[k] += (sums[k] & 31) * sign }
+    (left, at) = (kept, at + 512)
+  }
+}
+
+inline fn apply_digits<n>(edit line: [u16], bytes: [u8; 320], change: Change) {
+  require line.size == 512
+
+  for part in 0..16 {
+    var sums = [u16(0); 32]
+    for digit in 0..n {
+      ones = bytes.load_le32(digit * 64 + part * 4)
+      for k in 0..32 {
+        sums[k] = if (ones >> k) & 1 == 1 { sums[k] | u16(1 << digit) } else { sums[k] }
+      }
+    }
+
+    edit lanes = line[part * 32..][..32]
+    match change {
+      :add => for k in 0..32 { lanes[k] += sums[k] }
+      :take_away => for k in 0..32 { lanes[k] -= sums[k] }
     }
   }
 }
@@ -92,8 +121,8 @@ pub fn PairCounts.sum(self, numbering: Numbering, chosen: [Choice], choice: Choi
   earlier = chosen[..chosen.partition_point(other => other < numbering.first_of[choice])]
   paired = chosen[..chosen.partition_point(other => other < @limit)]
   later = paired[paired.partition_point(other => numbering.first_of[other] <= choice)..]
-  var sum = earlier.sum(other => Int(@recent[starts[choice] + other]))
-    + later.sum(other => Int(@recent[starts[other] + choice]))
+  var sum = earlier.sum(other => Int(@recent[starts[choice] + other]) - bias)
+    + later.sum(other => Int(@recent[starts[other] + choice]) - bias)
   if not @settled.is_empty() {
     sum += earlier.sum(other => @settled[starts[choice] + other])
       + later.sum(other => @settled[starts[other] + choice])

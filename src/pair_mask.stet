@@ -3,11 +3,11 @@
 // A large vector is read at the speed of memory, so this lists the cache lines that matter first.
 // That skips the others, and lets each be fetched well before it's needed.
 import masks
-import ./bits { Bits, low_bits }
+import ./bits { Bits, each_bit, low_bits }
 import ./blocks { Block }
 import ./numbering { Choice, Numbering }
 
-const lines_fetched_ahead = 24
+const fetched_ahead = 4  // items of a list of Lines
 
 pub type PairMask {
   pub readonly chosen: List<Choice>,  // in order
@@ -16,14 +16,15 @@ pub type PairMask {
 
   // Pair n has bit n + 512, since a block may start anywhere in a line.
   words: List<u64>,
-  is_used: List<u8>,  // for each word: 1 if it isn't zero
+  used: List<u8>,  // a bit for each word that isn't zero
 }
 
-// One of a vector's lines of 512 bits, as a part of a block.
-pub data Line {
-  index: Size,
-  mask_at: Size,  // the bit of the mask that goes with the line's first
-  left: Size,     // how many bits there are from the line's start to the block's end
+// Some of 64 consecutive lines of a vector, as a part of one block.
+pub data Lines {
+  first: Size,
+  wanted: u64,    // Bit i is for the line `first + i`.
+  mask_at: Size,  // the bit of the mask that goes with the first line's first
+  size: Size,     // how many bits there are from there to the block's end
   tag: Size,
 }
 
@@ -35,7 +36,7 @@ pub fn PairMask.new(numbering: Numbering) -> PairMask {
     chosen_bits: List.filled(limit.ceil_div(64), 0),
     limit,
     words: List.filled(size, 0),
-    is_used: List.filled(size, 0),
+    used: List.filled(size / 8 + 65, 0),
   }
 }
 
@@ -43,7 +44,7 @@ pub fn PairMask.clear(edit self) {
   @chosen.clear()
   @chosen_bits.fill(0)
   @words.fill(0)
-  @is_used.fill(0)
+  @used.fill(0)
 }
 
 // Chooses a choice, or drops it if it's chosen already.
@@ -63,110 +64,108 @@ pub simd fn PairMask.toggle(edit self, numbering: Numbering, choice: Choice) {
   for word in 0..first.ceil_div(64) {
     at = 512 + starts[choice] + word * 64
     (low, high) = bits.spread(@chosen_bits[word] & low_bits(first - word * 64), at % 64)
-    flip(edit @words, edit @is_used, at / 64, low)
-    flip(edit @words, edit @is_used, at / 64 + 1, high)
+    flip(edit @words, edit @used, at / 64, low)
+    flip(edit @words, edit @used, at / 64 + 1, high)
   }
 
   for later in @chosen[position..] {
     if later >= @limit { break }
     if numbering.first_of[later] == first { continue }
     at = 512 + starts[later] + choice
-    flip(edit @words, edit @is_used, at / 64, u64(1) << (at % 64))
+    flip(edit @words, edit @used, at / 64, u64(1) << (at % 64))
   }
 }
 
-inline fn flip(edit words: [u64], edit is_used: [u8], index: Size, pattern: u64) {
-  words[index] ^= pattern
-  is_used[index] = u8(words[index] != 0)
+inline fn flip(edit words: [u64], edit used: [u8], index: Size, pattern: u64) {
+  before = words[index]
+  words[index] = before ^ pattern
+  used[index / 8] ^= u8((before == 0) != (before == pattern)) << (index % 8)
 }
 
-// Lists the lines in `first..end` where the blocks have chosen pairs, but for those that are known
-// to be full. Returns how many there are, and leaves any items after those.
+// Lists the lines in `start..end` where the blocks have chosen pairs, but for the full ones.
 pub simd fn PairMask.list_lines(
   self,
   batch: [Block],
-  first: Size,
+  start: Size,
   end: Size,
   full_lines: Bits,
-  edit lines: List<Line>,
-) -> Size {
-  var count = 0
+  edit found: List<Lines>,
+) {
+  found.clear()
+  for block in batch { full_lines.words.prefetch(block.start / 512 / 64) }
   for block in batch {
-    (from, to) = (max(block.start / 512, first), min(block.end.ceil_div(512), end))
-    for start in from..to by 64 {
-      if lines.size < count + 64 {
-        lines.grow_by(64, Line { index: 0, mask_at: 0, left: 0, tag: 0 })
-      }
-
-      var open = ~full_lines.window(start) & low_bits(to - start)
-      while open != 0 {
-        index = start + masks.first_set_bit(open)
-        open = masks.clear_first_set_bit(open)
-        mask_at = index * 512 + 512 - block.start
-        lines[count] = Line { index, mask_at, left: block.end - index * 512, tag: block.tag }
-        used = @is_used[mask_at / 64..][..9]
-        count += Int(used.load_le64(0) | used[8] != 0)
-      }
+    (from, to) = (max(block.start / 512, start), min(block.end.ceil_div(512), end))
+    for first in from..to by 64 {
+      mask_at = first * 512 + 512 - block.start
+      wanted = ~full_lines.window(first) & low_bits(to - first) & @used_lines(mask_at)
+      if wanted == 0 { continue }
+      found.push(Lines { first, wanted, mask_at, size: block.end - first * 512, tag: block.tag })
     }
+  }
+}
+
+// Which of the 64 lines from this bit on may have a chosen pair. Each overlaps nine words.
+inline fn PairMask.used_lines(self, at: Size) -> u64 {
+  used = @used[at / 512..][..65]
+  (head, tail) = (u8(0xff) <<% (at / 64 % 8), u8(0xff) >> (7 - at / 64 % 8))
+  masks.bitmask_x64(k => (used[k] & head) | (used[k + 1] & tail) != 0)
+}
+
+// Adds the gaps at chosen pairs to the gain of each tag.
+pub simd fn PairMask.count_gaps(self, closed: [u64], found: [Lines], edit gains: [Int]) {
+  for lines in found.first_items(fetched_ahead) { fetch(closed, 0, lines) }
+  for index, lines in found {
+    if found.get(index + fetched_ahead) is some(ahead) { fetch(closed, 0, ahead) }
+    words = closed[lines.first * 8..]
+    gains[lines.tag] += @count_pairs(lines, (at, _) => {
+      var line = [u64(0); 8]
+      for k in 0..8 { line[k] = words[at + k] }
+      line
+    })
+  }
+}
+
+// Closes the gaps at chosen pairs, in the part of a vector that begins at the line `start`, and
+// returns how many there were.
+pub simd fn PairMask.close_gaps(self, edit part: [u64], start: Size, found: [Lines]) -> Size {
+  var count = 0
+  for index, lines in found {
+    if found.get(index + fetched_ahead) is some(ahead) { fetch(part, start, ahead) }
+    edit words = part[(lines.first - start) * 8..]
+    count += @count_pairs(lines, (at, pairs) => {
+      var line = [u64(0); 8]
+      for k in 0..8 { line[k] = words[at + k] }
+      for k in 0..8 { words[at + k] = line[k] | pairs[k] }
+      line
+    })
   }
 
   count
 }
 
-// Adds the gaps at chosen pairs to the gain of each line's tag, and notes the lines that are full.
-pub simd fn PairMask.count_gaps(
-  self,
-  closed: [u64],
-  lines: [Line],
-  edit full_lines: [u64],
-  edit gains: [Int],
-) {
-  for line in lines.first_items(lines_fetched_ahead) { closed.prefetch(line.index * 8) }
-  var next = 0
-  while next < lines.size {
-    tag = lines[next].tag
-    var counts = [0; 8]
-    while next < lines.size and lines[next].tag == tag {
-      if lines.get(next + lines_fetched_ahead) is some(ahead) { closed.prefetch(ahead.index * 8) }
-      line = lines[next]
-      words = closed[line.index * 8..][..8]
-      wanted = @in_line(line)
-      var open: u8 = 0
-      for k in 0..8 { counts[k] += (wanted[k] & ~words[k]).count_ones() }
-      for k in 0..8 {
-        open |= if words[k] != u64.max_value() { u8(1) << k } else { 0 }
-      }
-
-      full_lines[line.index / 64] |= u64(open == 0) << (line.index % 64)
-      next += 1
-    }
-
-    gains[tag] += counts.sum()
-  }
+inline fn fetch(part: [u64], start: Size, lines: Lines) {
+  each_bit(lines.wanted, line => part.prefetch((lines.first - start + line) * 8))
 }
 
-// Closes the gaps at chosen pairs, in the part of a vector that starts at the line `first`, and
-// returns how many there were.
-pub simd fn PairMask.close_gaps(self, edit part: [u64], first: Size, lines: [Line]) -> Size {
-  var counts = [0; 8]
-  for next, line in lines {
-    if lines.get(next + lines_fetched_ahead) is some(ahead) {
-      part.prefetch((ahead.index - first) * 8)
-    }
+// Counts the clear bits that are in the block and at chosen pairs. `load` returns each line, given
+// its first word's index from the first line's, and which of its bits those are.
+inline fn PairMask.count_pairs(self, lines: Lines, load: fn(Size, [u64; 8]) -> [u64; 8]) -> Size {
+  words = @words[lines.mask_at / 64..]
+  tail = bits.low_line(lines.size % 512)
+  var counts = [0; 8], left = lines.wanted
+  for done in 0..lines.wanted.count_ones() {
+    invariant every count in counts { 0 <= count <= 64 * done }
 
-    edit words = part[(line.index - first) * 8..][..8]
-    wanted = @in_line(line)
-    for k in 0..8 { counts[k] += (wanted[k] & ~words[k]).count_ones() }
-    for k in 0..8 { words[k] |= wanted[k] }
+    index = masks.first_set_bit(left)
+    left = masks.clear_first_set_bit(left)
+    var pairs = bits.line_at(words[index * 8..index * 8 + 9], lines.mask_at % 64)
+    is_whole = u64.wrap((index - lines.size / 512) >> 63)
+    for k in 0..8 { pairs[k] &= tail[k] | is_whole }
+    line = load(index * 8, pairs)
+    for k in 0..8 { counts[k] += (pairs[k] & ~line[k]).count_ones() }
   }
 
-  counts.sum()
-}
-
-// The bits of a line that are in its block, and at chosen pairs.
-inline fn PairMask.in_line(self, line: Line) -> [u64; 8] {
-  in_block = bits.low_line(line.left)
-  var wanted = bits.line_at(@words, line.mask_at)
-  for k in 0..8 { wanted[k] &= in_block[k] }
-  wanted
+  var count = 0
+  for k in 0..8 { count += counts[k] }
+  count
 }

@@ -10,16 +10,21 @@ import ./blocks { Share }
 import ./coverage { Coverage }
 import ./numbering { Choice, Numbering }
 import ./pair_counts { PairCounts }
-import ./pair_mask { Line, PairMask }
+import ./pair_mask { Lines, PairMask }
 
 // It has to be given the same coverage each time, which only changes while nothing is chosen.
 pub type Tally {
   numbering: Numbering,
   workers: List<Worker>,
 
+  // Some of the vector's lines that have no gaps. They're found again once the workers have read
+  // enough for that to pay.
+  full_lines: Bits,
+  next_survey: Int,
+
   // The workers catch up on these when they're next asked something.
-  is_reset_due: Bool,
-  toggled: List<Choice>,
+  is_reset_due: Bool = false,
+  toggled: List<Choice> = [],
 }
 
 // Each worker has its own copy of all that it changes, so that cores pass little between them.
@@ -27,24 +32,24 @@ type Worker {
   share: Share,
   mask: PairMask,
   counts: PairCounts,
-  full_lines: Bits,  // those of the vector that it has seen to have no gaps
-  lines: List<Line>,
-  gains: List<Int>,  // its part of the latest answer, which may be negative
+  lines: List<Lines> = [],
+  lines_read: Int = 0,
+  gains: List<Int> = [],          // its part of the latest answer, which may be negative
+  _padding: [u64; 16] = [0; 16],  // keeps the next worker out of its cache lines
 }
 
 pub fn Tally.new(coverage: Coverage, worker_count: Size) -> Tally {
   require coverage.selection.numbering.strength >= 3, worker_count >= 1
 
+  numbering = coverage.selection.numbering
   workers = parallel.filled_by(worker_count, index => Worker {
     share: Share { index, count: worker_count },
-    mask: PairMask.new(coverage.selection.numbering),
-    counts: PairCounts.new(coverage.selection.numbering),
-    full_lines: Bits.new(coverage.closed.words.size / 8),
-    lines: [],
-    gains: [],
+    mask: PairMask.new(numbering),
+    counts: PairCounts.new(numbering),
   })
 
-  Tally { numbering: coverage.selection.numbering, workers, is_reset_due: false, toggled: [] }
+  lines = coverage.closed.words.size / 8
+  Tally { numbering, workers, full_lines: Bits.new(lines), next_survey: lines / 2 }
 }
 
 // Chooses a choice, or drops it if it's chosen already.
@@ -60,7 +65,7 @@ pub fn Tally.gains(edit self, coverage: Coverage, candidates: [Choice]) -> List<
     }
 
     for choice in toggled { worker.toggle(coverage, choice) }
-    worker.find_gains(coverage, candidates)
+    worker.find_gains(coverage, @full_lines, candidates)
   })
 
   @toggled.clear()
@@ -69,6 +74,17 @@ pub fn Tally.gains(edit self, coverage: Coverage, candidates: [Choice]) -> List<
 
 // Closes the gaps that have only chosen choices, and drops those. Returns how many gaps there were.
 pub fn Tally.close_chosen(edit self, edit coverage: Coverage) -> Size {
+  lines_read = @workers.sum(worker => worker.lines_read)
+  if lines_read >= @next_survey {
+    @next_survey = lines_read + 32 * @full_lines.size
+    @full_lines.edit_words().parallel_chunks(256, (first, edit flags) => {
+      flag_full_lines(
+        coverage.closed.words[min(first * 512, coverage.closed.words.size)..],
+        edit flags,
+      )
+    })
+  }
+
   if @is_reset_due { @workers[0].mask.clear() }
   for choice in @toggled { @workers[0].mask.toggle(@numbering, choice) }
   @toggled.clear()
@@ -82,10 +98,10 @@ pub fn Tally.close_chosen(edit self, edit coverage: Coverage) -> Size {
   parallel
     .map_parts(edit words, bounds, (index, edit part) => {
       (first, end) = (bounds[index] / 8, bounds[index + 1] / 8)
-      var lines = List<Line>(), gaps = 0
+      var lines = List<Lines>(), gaps = 0
       blocks.each_batch(@numbering, worker.mask.chosen, first * 512, end * 512, batch => {
-        count = worker.mask.list_lines(batch, first, end, worker.full_lines, edit lines)
-        gaps += worker.mask.close_gaps(edit part, first, lines[..count])
+        worker.mask.list_lines(batch, first, end, @full_lines, edit lines)
+        gaps += worker.mask.close_gaps(edit part, first, lines)
       })
 
       gaps
@@ -93,27 +109,32 @@ pub fn Tally.close_chosen(edit self, edit coverage: Coverage) -> Size {
     .sum()
 }
 
+simd fn flag_full_lines(words: [u64], edit flags: [u64]) {
+  for index in 0..min(words.size / 8, flags.size * 64) {
+    line = words[index * 8..][..8]
+    var common = u64.max_value()
+    for k in 0..8 { common &= line[k] }
+    flags[index / 64] |= u64(common == u64.max_value()) << (index % 64)
+  }
+}
+
 fn Worker.toggle(edit self, coverage: Coverage, choice: Choice) {
   numbering = coverage.selection.numbering
-  sign: pair_counts.Sign = if @mask.chosen.has(choice) { -1 } else { 1 }
+  change: pair_counts.Change = if @mask.chosen.has(choice) { :take_away } else { :add }
   blocks.each_batch_with(numbering, @mask.chosen, [choice], @share, batch => {
-    @counts.add(coverage.closed, batch, sign)
+    @counts.apply(coverage.closed, batch, change)
   })
 
   @mask.toggle(numbering, choice)
 }
 
-fn Worker.find_gains(edit self, coverage: Coverage, candidates: [Choice]) {
+fn Worker.find_gains(edit self, coverage: Coverage, full_lines: Bits, candidates: [Choice]) {
   numbering = coverage.selection.numbering
   @gains.clear()
   for choice in candidates { @gains.push(@counts.sum(numbering, @mask.chosen, choice)) }
   blocks.each_batch_with(numbering, @mask.chosen, candidates, @share, batch => {
-    count = @mask.list_lines(batch, 0, @full_lines.size, @full_lines, edit @lines)
-    @mask.count_gaps(
-      coverage.closed.words,
-      @lines[..count],
-      edit @full_lines.edit_words(),
-      edit @gains,
-    )
+    @mask.list_lines(batch, 0, full_lines.size, full_lines, edit @lines)
+    @mask.count_gaps(coverage.closed.words, @lines, edit @gains)
+    @lines_read += @lines.sum(lines => lines.wanted.count_ones())
   })
 }
