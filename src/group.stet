@@ -17,39 +17,43 @@ type Square = [[u64; 8]; 8]
 // The different tests in these bundles, with only the selection's choices, each in its place.
 pub simd fn Group.new(bundles: [Bundle], selection: Selection) -> Group {
   width = selection.choice_at.size.ceil_div(64)
-  stride = bundles.size * 64
-  var words = List.filled(width * stride, u64(0))
-  for index, bundle in bundles {
+  var planes = List.filled(width * bundles.size * 512, u8(0))
+  var words = List.filled(width * 64, u64(0))
+  for square, bundle in bundles {
+    words.fill(0)
     for column in bundle {
-      place = selection.place_of[column.choice] else continue
-      words[place / 64 * stride + index * 64 + place % 64] = column.tests
+      if selection.place_of[column.choice] is some(place) { words[place] = column.tests }
+    }
+
+    for plane in 0..width {
+      edit rows = words[plane * 64..][..64]
+      edit bytes = planes[(plane * bundles.size + square) * 512..][..512]
+      transpose(edit rows)
+      for k in 0..64 { bytes.store_le64(k * 8, rows[k]) }
     }
   }
 
-  var planes = List.filled(words.size * 8, u8(0))
-  for at in 0..words.size by 64 {
-    transpose(edit words[at..at + 64])
-    for k in at..at + 64 { planes.store_le64(k * 8, words[k]) }
-  }
-
-  gather(planes, bundles.size, width, first_of_each_kind(words, width, stride))
+  gather(planes, bundles.size, width, without_repeats(planes, width, bundles.size * 512))
 }
 
 // Returns the offset of each test that doesn't repeat an earlier one. It may miss a few repeats,
 // which only costs time.
-fn first_of_each_kind(words: [u64], width: Size, stride: Size) -> List<u32> {
-  hash_bits = u64(stride).bit_width() + 2
+fn without_repeats(planes: [u8], width: Size, plane_size: Size) -> List<u32> {
+  hash_bits = u64(plane_size / 8).bit_width() + 2
   var latest = List.filled(1 << hash_bits, u32(0)), offsets = List<u32>()
-  for index in 0..stride {
-    var hash: u64 = 0
+  for offset in 0..plane_size by 8 {
+    var hash: u64 = 0, difference: u64 = 0
     for plane in 0..width {
-      hash = (hash.rotate_left(29) ^ words[plane * stride + index]) *% 0x9e37_79b9_7f4a_7c15
+      word = planes.load_le64(plane * plane_size + offset)
+      hash = (hash.rotate_left(29) ^ word) *% 0x9e37_79b9_7f4a_7c15
     }
 
-    other = Int(replace(edit latest[Int(hash >> (64 - hash_bits))], u32(index)))
-    var difference: u64 = 0
-    for at in 0..words.size by stride { difference |= words[at + index] ^ words[at + other] }
-    if index == 0 or difference != 0 { offsets.push(u32(index * 8)) }
+    other = replace(edit latest[Int(hash >> (64 - hash_bits))], u32(offset))
+    for at in 0..planes.size by plane_size {
+      difference |= planes.load_le64(at + offset) ^ planes.load_le64(at + other)
+    }
+
+    if offset == 0 or difference != 0 { offsets.push(u32(offset)) }
   }
 
   offsets

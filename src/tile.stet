@@ -9,6 +9,16 @@ const tests_between_checks = 128  // of how many pairs are still missing
 
 pub type Tile = [[u64; 8]; 4]
 
+type HalfTile = [[u32; 16]; 2]  // 32 of the columns
+
+// Some tests, and the planes that have a tile's rows and its columns.
+data Tests {
+  offsets: [u32],
+  row_words: [u8],
+  column_words: [u8],
+  half: Size,  // the byte of a word where the rows start
+} where row_words.size == column_words.size, half <= 4
+
 // Reads 32 rows.
 pub inline fn load(words: [u64], at: Size) -> Tile {
   rows = words[at..at + 32]
@@ -62,18 +72,14 @@ pub simd fn clear_tried(
 
     is_last = members.found().size < done + 2 * tests_between_checks
     end = if is_last { members.found().size } else { done + tests_between_checks }
-    for offset in members.found()[done..end] {
-      (right, left) = (column_words.load_le32(Int(offset) + 4), column_words.load_le32(offset))
-      for i in 0..2 {
-        rows = row_words.load_le16(Int(offset) + half + 2 * i)
-        for k in 0..16 {
-          low[i][k] = if (rows >> k) & 1 == 1 { low[i][k] | left } else { low[i][k] }
-        }
 
-        for k in 0..16 {
-          high[i][k] = if (rows >> k) & 1 == 1 { high[i][k] | right } else { high[i][k] }
-        }
-      }
+    // A tile on the triangle's diagonal has no high columns, and its last may have few rows.
+    tests = Tests { offsets: members.found()[done..end], row_words, column_words, half }
+    match (is_full(low[1], high[1]), is_full(high[0], high[1])) {
+      (true, true) => add_tests<1, 1>(edit low, edit high, tests)
+      (true, false) => add_tests<1, 2>(edit low, edit high, tests)
+      (false, true) => add_tests<2, 1>(edit low, edit high, tests)
+      (false, false) => add_tests<2, 2>(edit low, edit high, tests)
     }
 
     if is_last { break }
@@ -103,6 +109,30 @@ pub simd fn clear_tried(
   if has_stragglers {
     clear_stragglers(edit missing, group, members.choice, row, strip * 64)
   }
+}
+
+// Adds the tests to n halves of the rows, and m halves of the columns.
+inline fn add_tests<n, m>(edit low: HalfTile, edit high: HalfTile, tests: Tests) {
+  for offset in tests.offsets {
+    right = tests.column_words.load_le32(Int(offset) + 4)
+    left = tests.column_words.load_le32(offset)
+    for i in 0..n {
+      rows = tests.row_words.load_le16(Int(offset) + tests.half + 2 * i)
+      for k in 0..16 {
+        low[i][k] = if (rows >> k) & 1 == 1 { low[i][k] | left } else { low[i][k] }
+      }
+
+      if m == 2 {
+        for k in 0..16 {
+          high[i][k] = if (rows >> k) & 1 == 1 { high[i][k] | right } else { high[i][k] }
+        }
+      }
+    }
+  }
+}
+
+inline fn is_full(one: [u32; 16], other: [u32; 16]) -> Bool {
+  masks.bitmask_x16(k => one[k] & other[k] != u32.max_value()) == 0
 }
 
 inline fn clear_stragglers(
