@@ -8,9 +8,6 @@ import ./recording
 import ./runs { Span }
 import ./selection { Selection }
 
-// The tests are recorded in batches of about this many words, to bound the memory that they take.
-const batch_words = 1 << 18
-
 pub type Coverage {
   pub readonly selection: Selection,
   pub readonly origin: Size,  // the number of the first bit's combination
@@ -41,13 +38,15 @@ pub fn Coverage.ending_in(
   coverage
 }
 
-// Records completed tests. It's much faster to pass many at once.
-pub fn Coverage.record(edit self, camera: Camera, tests: [Bundle]) {
+// Records completed tests. It's much faster to pass many at once. To bound the memory that they
+// take, they're unpacked in batches of about `batch_words`.
+pub fn Coverage.record(edit self, camera: Camera, tests: [Bundle], batch_words: Size = 1 << 18) {
   if @closed.size == 0 { return }
   batch_size = batch_words.ceil_div(@selection.choice_at.size.round_up(64))
   for start in 0..max(tests.size, 1) by batch_size {
     group = Group.new(tests[start..].first_items(batch_size), @selection)
-    @forbidden = recording.record(edit @closed, @origin, camera, @selection, group)
+    count = recording.record(edit @closed, @origin, camera, @selection, group, is_first: start == 0)
+    if count is some(forbidden) { @forbidden = forbidden }
   }
 }
 

@@ -21,6 +21,14 @@ test "a large campaign sets the plain version's bits" (seed: u64) {
   expect List.filled_by(coverage.closed.size, at => coverage.closed.has(at)) == flags.is_closed
 }
 
+test "recording in small batches gives the same coverage" (seed: u64) {
+  campaign = model.large_campaign(seed)
+  (camera, at_once) = (camera_of(campaign), coverage_of(campaign))
+  var in_batches = Coverage.new(camera, [], at_once.selection)
+  in_batches.record(camera, bundles_of(campaign.tests), batch_words: 1)
+  expect in_batches == at_once
+}
+
 test "repeating a test changes nothing" (seed: u64) {
   for campaign in campaigns(seed) {
     camera = camera_of(campaign)

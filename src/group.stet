@@ -139,6 +139,8 @@ inline fn Group.column(self, choice: Choice) -> [u64] {
   @columns[choice * size..][..size]
 }
 
+pub fn Group.has(self, choice: Choice) -> Bool { @column(choice).any(tests => tests != 0) }
+
 // Whether any test has all three choices.
 pub inline fn Group.any_has(self, a: Choice, b: Choice, c: Choice) -> Bool {
   (first, second, third) = (@column(a), @column(b), @column(c))

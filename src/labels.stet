@@ -6,7 +6,6 @@ import ./camera { Camera }
 import ./numbering { Choice }
 
 const slots_per_label = 16
-const multipliers_tried = 16
 
 pub type Labels {
   camera: read Camera,
@@ -31,8 +30,10 @@ pub fn Labels.new(camera: Camera) -> Labels {
   }
 
   var guesses = List.filled(hashes.size * slots_per_label, u32(0))
+
+  // With few labels, a lucky multiplier gives nearly every one its own slot.
   var multiplier: u64 = 1, best: u64 = 1, fewest = Int.max_value()
-  for _ in 0..multipliers_tried {
+  for _ in 0..min(4096.ceil_div(hashes.size), 16) {
     multiplier = multiplier *% 0x9e37_79b9_7f4a_7c15
     collisions = fill_slots(edit guesses, hashes, multiplier)
     if collisions < fewest { (best, fewest) = (multiplier, collisions) }

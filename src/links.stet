@@ -35,6 +35,8 @@ pub fn Links.new(coverage: Coverage, excluded: Exclusions) -> Links {
   }
 
   for last in 0..count {
+    // These rows are far apart, so they're collected here first.
+    var by_first = List<ChoiceSet>.filled(last, [0; 8])
     for middle in 0..numbering.first_of[last] {
       if (allowed[last][middle / 64] >> (middle % 64)) & 1 == 0 { continue }
       start = numbering.below[3][last] + numbering.below[2][middle]
@@ -46,7 +48,15 @@ pub fn Links.new(coverage: Coverage, excluded: Exclusions) -> Links {
         if gaps == 0 { continue }
         links.add(last, middle, first / 64, gaps)
         links.add(middle, last, first / 64, gaps)
-        each_bit(gaps, bit => links.add(first + bit, last, middle / 64, u64(1) << (middle % 64)))
+        each_bit(gaps, bit => {
+          by_first[first + bit][middle / 64] |= u64(1) << (middle % 64)
+        })
+      }
+    }
+
+    for first, middles in by_first {
+      for word, choices in middles {
+        if choices != 0 { links.add(first, last, word, choices) }
       }
     }
   }

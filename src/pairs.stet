@@ -1,5 +1,5 @@
 // Which pairs of choices are forbidden, and which ones met in a group of tests.
-import ./bits { low_bits }
+import ./bits { each_bit, low_bits }
 import ./camera { Camera }
 import ./group { Group, Members }
 import ./numbering { Choice }
@@ -26,24 +26,51 @@ pub fn Strip.new(camera: Camera, selection: Selection, group: Group, index: Size
   zeros = List.filled(first_of.size - first_row + 32, u64(0))
   var strip = Strip { first_row, valid: zeros, forbidden: zeros, met: zeros }
 
-  plane = group.plane(index)
-  used = group.used_choices(index)
-  var members = Members.new(group)
-  for row in first_row..first_of.size {
-    valid = low_bits(max(first_of[row] - index * 64, 0))
-    var forbidden: u64 = 0
-    for rival in camera.rivals[selection.choice_at[row]] {
-      place = selection.place_of[rival] else continue
-      if place / 64 == index { forbidden |= u64(1) << (place % 64) }
-    }
+  for row, first in first_of[first_row..] {
+    strip.valid[row] = low_bits(max(first - index * 64, 0))
+  }
 
-    members.restart(row)
-    strip.valid[row - first_row] = valid
-    strip.forbidden[row - first_row] = valid & forbidden
-    strip.met[row - first_row] = find_choices(group, edit members, plane, valid & used & ~forbidden)
+  for column, choice in selection.choice_at[index * 64..].first_items(64) {
+    for rival in camera.rivals[choice] {
+      row = selection.place_of[rival] else continue
+      if row > index * 64 + column { strip.forbidden[row - first_row] |= u64(1) << column }
+    }
+  }
+
+  // If a setting has thousands of values, few of the tests have anything in one strip.
+  plane = group.plane(index)
+  var tests = 0
+  for offset in 0..plane.size by 8 { tests += Int(plane.load_le64(offset) != 0) }
+  if tests <= 128 {
+    strip.meet_by_test(group, plane, first_of.size)
+  } else {
+    strip.meet_by_row(group, index, first_of.size)
   }
 
   strip
+}
+
+fn Strip.meet_by_test(edit self, group: Group, plane: [u8], row_end: Choice) {
+  for offset in 0..plane.size by 8 {
+    columns = plane.load_le64(offset)
+    if columns == 0 { continue }
+    for index in @first_row / 64..row_end.ceil_div(64) {
+      each_bit(group.plane(index).load_le64(offset), bit => {
+        row = index * 64 + bit - @first_row
+        if row >= 0 { @met[row] |= columns & @valid[row] }
+      })
+    }
+  }
+}
+
+fn Strip.meet_by_row(edit self, group: Group, index: Size, row_end: Choice) {
+  used = group.used_choices(index)
+  var members = Members.new(group)
+  for row in 0..row_end - @first_row {
+    members.restart(@first_row + row)
+    wanted = @valid[row] & used & ~@forbidden[row]
+    @met[row] = find_choices(group, edit members, group.plane(index), wanted)
+  }
 }
 
 // Returns those of the wanted choices that any of the members has.

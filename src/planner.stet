@@ -37,7 +37,7 @@ pub fn Planner.new(
 // Deals with the first gap, and with it any others. Returns none when there are none.
 pub fn Planner.next_step(edit self) -> Step? {
   camera = @camera
-  gap = try @remaining.find_first()
+  gap = try @remaining.find_first(camera)
   var draft = match take completion.complete(camera, @latest, gap) {
     :complete(choices) => Draft.new(camera, choices, gap)
     :impossible(choices) => {

@@ -24,66 +24,39 @@ data Partners {
 type Marker {
   numbering: read Numbering,
   strips: [Strip],
-  first_forbidden_row: Choice,
+  first_forbidden_row: Choice?,  // none if it has no forbidden pairs to look for
   members: Members,
   forbidden: Size = 0,  // how many it has met
 }
 
-// The vector's first bit is for the number `origin`. Returns how many of its bits are forbidden.
+// The vector's first bit is for the number `origin`. The forbidden combinations only have to be
+// marked along with the first group, and then this returns how many there are.
 pub fn record(
   edit closed: Bits,
   origin: Size,
   camera: Camera,
   selection: Selection,
   group: Group,
-) -> Size {
-  numbering = selection.numbering
-  if numbering.strength == 1 {
-    end = origin + closed.size
-    for index in origin / 64..end.ceil_div(64) {
-      used = group.used_choices(index) & low_bits(end - index * 64)
-      bits.set_window(edit closed.edit_words(), index * 64 - origin, used)
+  is_first: Bool,
+) -> Size? {
+  forbidden: Size = match selection.numbering.strength {
+    1 => {
+      record_choices(edit closed, origin, group)
+      0
     }
-
-    return 0
+    2 => record_pairs(edit closed, origin, camera, selection, group)
+    else => record_blocks(edit closed, origin, camera, selection, group, is_first)
   }
 
-  if numbering.strength == 2 {
-    return record_pairs(edit closed, origin, camera, selection, group)
+  if is_first { forbidden } else { none }
+}
+
+fn record_choices(edit closed: Bits, origin: Size, group: Group) {
+  end = origin + closed.size
+  for index in origin / 64..end.ceil_div(64) {
+    used = group.used_choices(index) & low_bits(end - index * 64)
+    bits.set_window(edit closed.edit_words(), index * 64 - origin, used)
   }
-
-  strips = parallel.filled_by(pairs.strip_count(selection), index => {
-    Strip.new(camera, selection, group, index)
-  })
-
-  first_forbidden_row = strips
-      .filter_map(
-        strip => strip.forbidden.find_where(word => word != 0).map(row => strip.first_row + row)
-      )
-      .min()
-    else numbering.choice_count()
-  limit = numbering.below[numbering.strength].partition_point(start => start < origin + closed.size)
-  anything = List.filled(limit.ceil_div(64), Partners { forbidden: 0, met: u64.max_value() })
-
-  // A part has to narrow the tests down again, so there are only enough to keep the cores busy.
-  edit words = closed.edit_words()
-  part_size = max(words.size.isqrt() * 32, 16)
-  var counts = List<Size>.filled(words.size.ceil_div(part_size), 0)
-  parallel.each_index(counts.size, index => {
-    var marker = Marker { numbering, strips, first_forbidden_row, members: Members.new(group) }
-    base = -origin - index * part_size * 64
-    marker.mark(
-      edit words.chunk_up_to(index, part_size),
-      group,
-      anything,
-      numbering.strength,
-      limit,
-      base,
-    )
-    counts[index] = marker.forbidden
-  })
-
-  counts.sum()
 }
 
 // At strength 2 the strips are the answer, so only one is kept at a time.
@@ -99,17 +72,51 @@ fn record_pairs(
   for index in 0..pairs.strip_count(selection) {
     strip = Strip.new(camera, selection, group, index)
     for row, start in starts[strip.first_row..] {
-      if not (origin <= start < origin + closed.size) { continue }
-      forbidden += strip.forbidden[row].count_ones()
-      bits.set_window(
-        edit closed.edit_words(),
-        start - origin + index * 64,
-        strip.forbidden[row] | strip.met[row],
-      )
+      pattern = strip.forbidden[row] | strip.met[row]
+      if pattern != 0 and origin <= start < origin + closed.size {
+        forbidden += strip.forbidden[row].count_ones()
+        bits.set_window(edit closed.edit_words(), start - origin + index * 64, pattern)
+      }
     }
   }
 
   forbidden
+}
+
+fn record_blocks(
+  edit closed: Bits,
+  origin: Size,
+  camera: Camera,
+  selection: Selection,
+  group: Group,
+  is_first: Bool,
+) -> Size {
+  numbering = selection.numbering
+  strips = parallel.filled_by(pairs.strip_count(selection), index => {
+    Strip.new(camera, selection, group, index)
+  })
+
+  forbidden_rows = strips.filter_map(strip => {
+    strip.forbidden.find_where(word => word != 0).map(row => Choice(strip.first_row + row))
+  })
+
+  first_forbidden_row = if is_first { forbidden_rows.min() } else { none }
+  limit = numbering.below[numbering.strength].partition_point(start => start < origin + closed.size)
+  anything = List.filled(limit.ceil_div(64), Partners { forbidden: 0, met: u64.max_value() })
+
+  // A part has to narrow the tests down again, so there are only enough to keep the cores busy.
+  edit words = closed.edit_words()
+  part_size = max(words.size.isqrt(), 1) * 32
+  var counts = List<Size>.filled(words.size.ceil_div(part_size), 0)
+  parallel.each_index(counts.size, index => {
+    edit part = words.chunk_up_to(index, part_size)
+    base = -origin - index * part_size * 64
+    var marker = Marker { numbering, strips, first_forbidden_row, members: Members.new(group) }
+    marker.mark(edit part, group, anything, numbering.strength, limit, base)
+    counts[index] = marker.forbidden
+  })
+
+  counts.sum()
 }
 
 // The group's tests share some later choices, which add up to `base`. This marks each way to add
@@ -123,7 +130,8 @@ fn Marker.mark(
   limit: Choice,
   base: Int,
 ) {
-  has_forbidden = limit > @first_forbidden_row or partners.any(word => word.forbidden != 0)
+  has_forbidden =
+    @first_forbidden_row is some(row) and (limit > row or partners.any(word => word.forbidden != 0))
   if group.squares == 0 and not has_forbidden { return }
 
   numbering = @numbering
@@ -132,6 +140,7 @@ fn Marker.mark(
   for choice in starts[1..].partition_point(end => end <= max(-base, 0))..limit {
     (start, end) = (base + starts[choice], base + starts[choice + 1])
     if start >= words.size * 64 { break }
+    if not has_forbidden and not group.has(choice) { continue }
     if (partners[choice / 64].forbidden >> (choice % 64)) & 1 == 1 {
       (from, to) = (max(start, 0), min(end, words.size * 64))
       _ = bits.set_range(edit words, from, to)

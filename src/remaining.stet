@@ -3,6 +3,7 @@ import ./bits
 import ./camera { Camera }
 import ./coverage { Coverage }
 import ./exclusions { Exclusions }
+import ./first_gap { Cursor }
 import ./links { Links, max_choices }
 import ./log { Bundle }
 import ./numbering { Choice, Numbering }
@@ -14,12 +15,7 @@ pub type Method = one_by_one | by_links(Exclusions) | by_blocks(workers: Size)
 
 type Counter = one_by_one(chosen: List<Choice>) | by_links(Links) | by_blocks(Tally)
 
-pub type Remaining {
-  coverage: Coverage,
-  counter: Counter,
-  as_written: Numbering,
-  first_gap: Size,  // There's none before this number, as users see them.
-}
+pub type Remaining { coverage: Coverage, counter: Counter, cursor: Cursor }
 
 pub fn quickest_method(
   camera: Camera,
@@ -51,12 +47,7 @@ pub fn Remaining.new(camera: Camera, tests: [Bundle], strength: Size, method: Me
     :by_blocks(workers) => :by_blocks(Tally.new(coverage, workers))
   }
 
-  Remaining {
-    coverage,
-    counter,
-    as_written: Numbering.new(camera.setting_of, strength),
-    first_gap: 0,
-  }
+  Remaining { coverage, counter, cursor: Cursor.new(camera, strength) }
 }
 
 // Adds a choice to the test that's being planned, or drops it if it's there already.
@@ -77,7 +68,7 @@ pub fn Remaining.gains(edit self, candidates: [Choice]) -> List<Size> {
   match edit @counter {
     :one_by_one(chosen) => candidates.map(choice => {
       var gain: Size = 0
-      each_number(@as_written, chosen, choice, number => {
+      each_number(@cursor.numbering, chosen, choice, number => {
         gain += Int(not @coverage.closed.has(number))
       })
 
@@ -95,7 +86,7 @@ pub fn Remaining.finish_test(edit self) -> Size {
     :one_by_one(chosen) => {
       var count = 0
       while chosen.pop() is some(choice) {
-        each_number(@as_written, chosen, choice, number => {
+        each_number(@cursor.numbering, chosen, choice, number => {
           count += Int(not @coverage.closed.has(number))
           bits.set_window(edit @coverage.edit_words(), number, 1)
         })
@@ -127,56 +118,6 @@ pub fn Remaining.rule_out(edit self, choices: [Choice]) -> Size {
 }
 
 // The gap that `list` would show first.
-pub fn Remaining.find_first(edit self) -> List<Choice>? {
-  closed = @coverage.closed
-  @first_gap = try if @coverage.selection.choice_at.is_sorted() {
-    closed.find_clear(@first_gap, closed.size)
-  } else {
-    var later = List<Choice>()
-    @search(edit later, @as_written.choice_count(), 0)
-  }
-
-  @as_written.decode(@first_gap)
-}
-
-// Goes through the numbers that users see, and finds each one's bit in the coverage's own order.
-// The later choices add up to `base`, and are given as their places, in order.
-fn Remaining.search(self, edit later: List<Choice>, limit: Choice, base: Size) -> Size? {
-  size = @as_written.strength - later.size
-  starts = @as_written.below[size]
-  first = starts[1..].partition_point(end => end <= max(@first_gap - base, 0))
-  if size == 1 {
-    return @search_row(later, first, limit).map(choice => Size(base + choice))
-  }
-
-  for choice in first..limit {
-    place = @coverage.selection.place(choice)
-    position = later.partition_point(other => other < place)
-    later.insert(position, place)
-    found = @search(edit later, @as_written.first_of[choice], base + starts[choice])
-    _ = later.remove(position)
-    if found is not none { return found }
-  }
-
-  none
-}
-
-// Finds the first choice in `first..end` that makes a gap with the others.
-fn Remaining.search_row(self, others: [Choice], first: Choice, end: Choice) -> Choice? {
-  below = @coverage.selection.numbering.below
-
-  // What the others add to the number, for each position that the choice could take among them.
-  bases = List.filled_by(others.size + 1, position => {
-    var base = 0
-    for index, other in others { base += below[index + 1 + Int(index >= position)][other] }
-    base
-  })
-
-  for choice in first..end {
-    place = @coverage.selection.place(choice)
-    position = others.count(other => other < place)
-    if not @coverage.closed.has(bases[position] + below[position + 1][place]) { return choice }
-  }
-
-  none
+pub fn Remaining.find_first(edit self, camera: Camera) -> List<Choice>? {
+  @cursor.find_gap(camera, @coverage)
 }
