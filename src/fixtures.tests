@@ -2,7 +2,7 @@
 import ./camera { Camera }
 import ./coverage { Coverage }
 import ./exclusions
-import ./log { Bundle }
+import ./log { Bundle, Column }
 import ./model { Campaign }
 import ./remaining { Method, Remaining }
 import ./selection { Selection }
@@ -15,8 +15,20 @@ pub fn camera_of(campaign: Campaign) -> Camera {
   Camera.parse(campaign.settings_file().lines().map(line => copy line.bytes))
 }
 
+// Bundles up to 64 tests.
+fn bundle_of(tests: [List<Size>]) -> Bundle {
+  var columns = Map<Size, u64>()
+  for index, choices in tests {
+    for choice in choices { columns.get_or_insert(choice, 0) |= u64(1) << index }
+  }
+
+  columns
+    .map((choice, has_it) => Column { choice, tests: has_it })
+    .sorted_by(column => column.choice)
+}
+
 pub fn bundles_of(tests: [List<Size>]) -> List<Bundle> {
-  tests.chunks(64).map(some_tests => log.bundle_of(some_tests))
+  tests.chunks(64).map(some_tests => bundle_of(some_tests))
 }
 
 pub fn coverage_of(campaign: Campaign) -> Coverage {

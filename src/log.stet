@@ -136,15 +136,3 @@ inline fn bundle_if_valid(camera: Camera, columns: [u64], choice_count: Size) ->
   // A label that a test repeats sets only one bit.
   if invalid == 0 and count == choice_count { bundle } else { none }
 }
-
-// Bundles up to 64 tests.
-pub fn bundle_of(tests: [List<Choice>]) -> Bundle {
-  var columns = Map<Choice, u64>()
-  for index, choices in tests {
-    for choice in choices { columns.get_or_insert(choice, 0) |= u64(1) << index }
-  }
-
-  columns
-    .map((choice, has_it) => Column { choice, tests: has_it })
-    .sorted_by(column => column.choice)
-}

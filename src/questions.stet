@@ -7,7 +7,7 @@ import ./log { Bundle }
 import ./numbering { Choice, Numbering }
 import ./runs { Span }
 import ./selection { Selection }
-import ./tally { Tally }
+import ./tally { Tally, max_workers }
 
 // The two ways to count give the same answers.
 pub type Method = by_runs | by_blocks(workers: Size)
@@ -17,7 +17,11 @@ pub fn quickest_method(camera: Camera, strength: Size, core_count: Size) -> Meth
   numbering = Numbering.new(camera.setting_of, strength)
   if strength < 3 or numbering.total() < 1 << 20 { return :by_runs }
   most_blocks = numbering.below[strength - 2][numbering.choice_count()]
-  if numbering.total() / most_blocks < 64 { :by_runs } else { :by_blocks(core_count) }
+  if numbering.total() / most_blocks < 64 {
+    :by_runs
+  } else {
+    :by_blocks(min(core_count, max_workers))
+  }
 }
 
 pub data Summary {

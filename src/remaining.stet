@@ -8,7 +8,7 @@ import ./links { Links, max_choices }
 import ./log { Bundle }
 import ./numbering { Choice, Numbering }
 import ./selection { Selection }
-import ./tally { Tally }
+import ./tally { Tally, max_workers }
 
 // The ways to count gains, which give the same answers for choices that a complete test can have.
 pub type Method = one_by_one | by_links(Exclusions) | by_blocks(workers: Size)
@@ -28,7 +28,7 @@ pub fn quickest_method(
 
   // In a small vector, a step is over before other cores could start on it.
   is_small = strength == 3 or Numbering.new(camera.setting_of, strength).total() < 1 << 25
-  :by_blocks(if is_small { 1 } else { min(core_count, 8) })
+  :by_blocks(if is_small { 1 } else { min(core_count, max_workers) })
 }
 
 pub fn Remaining.new(camera: Camera, tests: [Bundle], strength: Size, method: Method) -> Remaining {

@@ -12,6 +12,9 @@ import ./numbering { Choice, Numbering }
 import ./pair_counts { PairCounts }
 import ./pair_mask { Lines, PairMask }
 
+// Each worker repeats some of the work and the memory, and all of them wait for the same vector.
+pub const max_workers = 8
+
 // It has to be given the same coverage each time, which only changes while nothing is chosen.
 pub type Tally {
   numbering: Numbering,

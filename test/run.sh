@@ -40,6 +40,35 @@ expect_equal "$(cat damaged | "$PROGRAM" count camera - 2>&1)" 'met: -:2001: s3=
 "$PROGRAM" fill camera log > plan
 expect_equal "$(cat log plan | "$PROGRAM" count camera - | awk '/^gaps/ { print $2 }')" 0
 
+# An uneven campaign of 133 million combinations, which is large enough for all the tuned code. The
+# checksums are of what the program printed before it was tuned.
+awk 'BEGIN {
+  for (s = 0; s < 56; s++) {
+    size[s] = s % 9 == 4 ? 12 : 2 + s * 7 % 4
+    printf "s%d:", s > "uneven"
+    for (v = 0; v < size[s]; v++) printf " v%d", v > "uneven"
+    print "" > "uneven"
+    if (s >= 3) printf "forbid s%d=v1 s%d=v1\n", s - 3, s > "uneven"
+  }
+
+  for (t = 0; t < 6000; t++) {
+    for (s = 0; s < 56; s++) {
+      seed = (seed * 16807 + 1) % 2147483647
+      value[s] = seed % 2 ? 0 : int(seed / 2) % size[s]
+      if (value[s] != 1 || value[s - 3] != 1) printf "s%d=v%d ", s, value[s]
+    }
+
+    print ""
+  }
+}' > uneven_log
+
+for cores in 1 3; do
+  expect_equal "$(STET_CORES=$cores "$PROGRAM" count uneven uneven_log -k 4 | cksum)" '3688986790 1296'
+  expect_equal "$(STET_CORES=$cores "$PROGRAM" list uneven uneven_log -k 4 -p 900000 | cksum)" '3924695827 702'
+  expect_equal "$(STET_CORES=$cores "$PROGRAM" fill uneven uneven_log -k 4 -n 50 | cksum)" '3673991223 19948'
+  expect_equal "$(STET_CORES=$cores "$PROGRAM" fill uneven uneven_log | cksum)" '1696026997 742194'
+done
+
 # A strength as high as the number of settings mustn't visit every subset of them.
 awk 'BEGIN { for (s = 0; s < 26; s++) print "s" s ": a b" }' > switches
 expect_equal "$("$PROGRAM" count switches - -k 26 -w s12 < /dev/null)" $((1 << 26))
