@@ -97,7 +97,7 @@ pub inline fn Bits.edit_words(edit self) -> edit [u64] { @words[..] }
 // bits that fall outside them are left to the other parts.
 pub inline fn set_window(edit words: [u64], at: Int, pattern: u64) {
   // No other bit changes, and setting a bit again leaves it set.
-  tested claim every i in 0..64 * words.size {
+  claim every i in 0..64 * words.size {
     is_set(words, i) == (is_set(old words, i) or has_bit(pattern, i - at))
   }
 
@@ -125,7 +125,7 @@ pub inline fn spread(pattern: u64, shift: Shift) -> (u64, u64) {
 pub fn set_range(edit words: [u64], start: Size, end: Size) -> Size {
   require start <= end <= 64 * words.size
 
-  tested claim every i in 0..64 * words.size {
+  claim every i in 0..64 * words.size {
     is_set(words, i) == (is_set(old words, i) or start <= i < end)
   }
 
