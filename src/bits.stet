@@ -2,7 +2,6 @@
 
 part proofs/bits
 
-import hint
 import masks
 
 const words_per_block = 1024  // The bits before a block's last word can be counted in a u16.
@@ -107,7 +106,6 @@ pub inline fn set_window(edit words: [u64], at: Int, pattern: u64) {
     words[index] |= low
     words[index + 1] |= high
   } else {
-    hint.cold_path()
     if 0 <= index < words.size { words[index] |= low }
     if 0 <= index + 1 < words.size { words[index + 1] |= high }
   }

@@ -1,6 +1,5 @@
 // Finds a choice by its label, such as iso=100, several times faster than a Map does. A hash of a
 // few bytes gives a guess, one vector comparison checks it, and the Map has the last word.
-import hint
 import masks
 import ./camera { Camera }
 import ./numbering { Choice }
@@ -78,6 +77,5 @@ pub inline fn Labels.find(self, text: [u8], start: Size, end: Size, guess: u32) 
   same = masks.bitmask_x32(k => bytes[k] != head.bytes[k]).trailing_zeros()
   if head.size == end - start and same >= head.size { return guess }
 
-  hint.cold_path()
   @camera.choice_with_label(text[start..end])
 }

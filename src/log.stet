@@ -1,5 +1,4 @@
 // Reads the completed tests, and keeps them as bits.
-import hint
 import masks
 import ./bits
 import ./camera { BadLine, Camera, without_comment }
@@ -91,7 +90,6 @@ simd fn add_test(
   bit: u64,
   edit columns: [u64],
 ) -> Size? {
-  hint.no_inline()  // Its loop needs all the registers.
   var guesses = [u32(0); 128], start = line_start, count = spaces.size
   for ends in spaces.chunks(128) {
     // Guessing in a loop of its own lets the processor work on many labels at once.

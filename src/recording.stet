@@ -19,8 +19,8 @@ data Partners {
   met: u64,        // each of them, in some test
 }
 
-// Marks one part of the vector. Places in it are counted from the part's start, so a block that
-// begins in the part before has a negative one.
+// Marks one part of the vector. Its bits are counted from the part's first, so a block that begins
+// in the part before has a negative start.
 type Marker {
   numbering: read Numbering,
   strips: [Strip],

@@ -1,6 +1,5 @@
 // A tile is a bit for each pair of 32 choices, its rows, with 64 earlier ones, its columns. It fits
 // in vector registers, where a test is added to it in a few instructions.
-import hint
 import masks
 import ./group { Group, Members }
 import ./numbering { Choice }
@@ -52,7 +51,6 @@ pub simd fn clear_tried(
   row: Choice,
   strip: Size,
 ) {
-  hint.no_inline()  // Its loops need all the registers.
   row_words = group.plane(row / 64)
   column_words = group.plane(strip)[..row_words.size]
   half = row / 32 % 2 * 4
