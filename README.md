@@ -72,30 +72,48 @@ no complete test can close, which it names. It's 101 if output was lost, and 102
 
 ## How it works, and how fast
 No combination is stored. Its number is its rank in the combinatorial number system
-(src/numbering.stet), and picks its bit in one vector (src/bits.stet). With the running counts, that
-takes 1.25 bits for each combination. The combinations that involve a setting are runs of
-consecutive numbers (src/runs.stet), and the gaps in a run are counted in constant time.
+(src/numbering.stet), and picks its bit in a vector (src/bits.stet). The combinations that involve a
+setting are runs of consecutive numbers (src/runs.stet), and running counts give the gaps in a run
+in constant time.
 
-Each command reads the log anew. These times are for 2,000 logged tests, on four cores:
+Each command reads the log anew, and makes only the bits that it needs (src/questions.stet):
+- `try` numbers just the combinations of its own test, and `count --with` just makes the stretch of
+  the vector that involves the setting. So they work even where the whole vector wouldn't fit.
+- `count`, `list` and `fill` make the whole vector, on every core (src/recording.stet). For a large
+  one they mostly sort the settings by their number of values, which is several times faster, and
+  count a block of bits at a time (src/tally.stet). The numbers that you see don't change.
 
-| Settings of 4 values | Strength | Combinations | `count` | `count --with`, `try` |
-|-|-|-|-|-|
-| 40 | 3 | 632,320 | 0.01 s | 0.01 s |
-| 40 | 4 | 23 million | 0.08 s | 0.06 s |
-| 100 | 4 | 1 billion, in 160 MB | 2 s | 1.2 s |
+bench/ has a camera of 80 settings with 448 million combinations of four, a log of 20,000 tests, and
+a script that times this round. On four cores with AVX-512 it takes about 0.8 s. With only AVX2 it
+takes 1.4 s, and on one core 1.8 s.
 
-`fill` plans the second row's whole campaign, of 1,700 tests, in 3.5 s. Its search for an allowed
-test is exact, so very dense forbidden pairs slow it down: 1,000 random pairs among 50 settings took
-47 s, where 400 among 60 took half a second.
+| Command | Time | Memory |
+|-|-|-|
+| `count -k 4` | 0.12 s | 66 MB |
+| `count -k 4 --with`, run twice | 0.03 s | 13 MB |
+| `list -k 4`, deep in the gaps | 0.13 s | 66 MB |
+| `try -k 4` | 0.02 s | 8 MB |
+| `fill -k 4 --tests 100` | 0.43 s | 66 MB |
+| `fill`, of 792 tests at strength 3 | 0.09 s | 17 MB |
+
+The vector takes 1 to 1.25 bits for each combination. The log is kept in memory too, as bits, which
+for that campaign is about a tenth of its size.
+
+Some unusual cameras are slower than their size suggests. `count` takes 1 to 2.5 s for a setting
+with 100,000 values, or for 26 switches at strength 26. `fill`'s search for an allowed test is
+exact, so very dense forbidden pairs, such as 1,000 among 50 settings, can take it a minute.
 
 ## What's proved, and what's only tested
 **Proved:**
 - Each combination has exactly one number, and that number decodes back to it. Every number below
   the total belongs to a combination. Reading and printing the settings' names is only tested, and
   so is when a camera is refused for having too many combinations.
-- Setting bits in the vector changes no other bit, and setting one again leaves it as it was.
+- Setting a range or a word of bits changes no other bit, and setting one again leaves it as it
+  was. Sharing the vector among cores is only tested, and so is the code with which `fill` sets 512
+  bits at a time.
 - The running counts give the same answer as counting clear bits one by one, and the nth clear bit
-  that they find is the right one.
+  that they find is the right one. Counting by blocks is only tested. On a large campaign, that
+  gives `count`'s summary, and the stretch of the vector that `list` takes its page from.
 
 **Checked for every test that `fill` proposes:** it has no forbidden pair.
 
@@ -107,4 +125,6 @@ campaigns. These all depend on *which* bits are set and counted, which isn't pro
 - A test closes as many gaps as `try` or `fill` said.
 - `fill` closes every gap that a complete test can close.
 
-test/run.sh also checks the built program on 125 million combinations.
+On larger random campaigns, the tuned code's bits, gains and plans are compared with a plain
+version's (src/plain.tests and src/plain_planner.tests). test/run.sh also checks the built program
+on two campaigns of about 130 million combinations.

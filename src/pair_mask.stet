@@ -154,6 +154,7 @@ inline fn PairMask.count_pairs(self, lines: Lines, load: fn(Size, [u64; 8]) -> [
   tail = bits.low_line(lines.size % 512)
   var counts = [0; 8], left = lines.wanted
   for done in 0..lines.wanted.count_ones() {
+    // This lets the compiler drop the overflow guard from the hottest loop of `fill`.
     invariant every count in counts { 0 <= count <= 64 * done }
 
     index = masks.first_set_bit(left)
