@@ -2,6 +2,8 @@
 # Runs the built program, $PROGRAM, on a large campaign. It runs in an empty folder.
 set -eu
 
+oracle=$(dirname "$0")/oracle.py
+
 expect_equal() {
   [ "$1" = "$2" ] || { echo "expected '$2', but got '$1'"; exit 1; }
 }
@@ -40,8 +42,7 @@ expect_equal "$(cat damaged | "$PROGRAM" count camera - 2>&1)" 'met: -:2001: s3=
 "$PROGRAM" fill camera log > plan
 expect_equal "$(cat log plan | "$PROGRAM" count camera - | awk '/^gaps/ { print $2 }')" 0
 
-# An uneven campaign of 133 million combinations, which is large enough for all the tuned code. The
-# checksums are of what the program printed before it was tuned.
+# An uneven campaign of 133 million combinations, which is large enough for all the tuned code.
 awk 'BEGIN {
   for (s = 0; s < 56; s++) {
     size[s] = s % 9 == 4 ? 12 : 2 + s * 7 % 4
@@ -62,6 +63,11 @@ awk 'BEGIN {
   }
 }' > uneven_log
 
+python3 "$oracle" uneven uneven_log 4 50
+python3 "$oracle" uneven uneven_log 3
+
+# The oracle says that the answers are right. These checksums say that they haven't changed, so
+# replace them if a plan or a layout changes on purpose.
 for cores in 1 3; do
   expect_equal "$(STET_CORES=$cores "$PROGRAM" count uneven uneven_log -k 4 | cksum)" '3688986790 1296'
   expect_equal "$(STET_CORES=$cores "$PROGRAM" list uneven uneven_log -k 4 -p 900000 | cksum)" '3924695827 702'
