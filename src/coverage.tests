@@ -1,4 +1,5 @@
-import ./fixtures { bundles_of, camera_of, campaigns, coverage_of }
+import random
+import ./fixtures { bundles_of, camera_of, campaigns, coverage_of, large_campaigns }
 import ./model
 import ./plain { Flags }
 
@@ -14,11 +15,13 @@ test "the clear bits are the gaps" (seed: u64) {
 }
 
 test "a large campaign sets the plain version's bits" (seed: u64) {
-  campaign = model.large_campaign(seed)
-  coverage = coverage_of(campaign)
-  flags = Flags.new(campaign)
-  expect coverage.forbidden == flags.forbidden
-  expect List.filled_by(coverage.closed.size, at => coverage.closed.has(at)) == flags.is_closed
+  set_time_limit(120s)
+  for campaign in large_campaigns(seed) {
+    coverage = coverage_of(campaign)
+    flags = Flags.new(campaign)
+    expect coverage.forbidden == flags.forbidden
+    expect List.filled_by(coverage.closed.size, at => coverage.closed.has(at)) == flags.is_closed
+  }
 }
 
 test "recording in small batches gives the same coverage" (seed: u64) {
@@ -41,5 +44,17 @@ test "repeating a test changes nothing" (seed: u64) {
     expect repeated == once
     repeated.record(camera, bundles_of(campaign.tests))
     expect repeated == once
+  }
+}
+
+test "repeating some of a large campaign's tests, anywhere in its log, changes nothing" (
+  seed: u64,
+) {
+  set_time_limit(120s)
+  var rng = random.new(~seed)
+  for campaign in large_campaigns(seed) {
+    var tests = campaign.tests + campaign.tests.filter(_ => rng.below(2) == 0)
+    rng.shuffle(edit tests)
+    expect coverage_of(model.Campaign { ..campaign, tests }) == coverage_of(campaign)
   }
 }

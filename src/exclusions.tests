@@ -14,3 +14,12 @@ test "two choices exclude each other if they leave a setting no value" {
   campaign = model.Campaign { setting_of, strength: 2, pairs: [(0, 4), (2, 5)], tests: [] }
   expect find(camera_of(campaign)) == [[2], [], [0], [], [], []]
 }
+
+test "the last choice has its exclusions, unless the camera has too many choices" {
+  last = max_choices + each(-2, -1, 0)
+  setting_of = model.settings_of_choices([2, last - 5, 2, 2])
+  pairs: List<(Size, Size)> = [(0, last - 3), (last - 2, last)]
+  var expected = List<List<Choice>>.filled(last + 1, [])
+  if last < max_choices { (expected[0], expected[last]) = ([last], [0]) }
+  expect find(camera_of(model.Campaign { setting_of, strength: 2, pairs, tests: [] })) == expected
+}

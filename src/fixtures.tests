@@ -2,6 +2,7 @@
 import ./camera { Camera }
 import ./coverage { Coverage }
 import ./exclusions
+import ./links { max_choices }
 import ./log { Bundle, Column }
 import ./model { Campaign }
 import ./remaining { Method, Remaining }
@@ -9,6 +10,16 @@ import ./selection { Selection }
 
 pub fn campaigns(seed: u64) -> List<Campaign> {
   [model.small_campaign(seed), model.wide_campaign(seed)]
+}
+
+// These are too large for the model's lists, so they're compared with the plain version.
+pub fn large_campaigns(seed: u64) -> List<Campaign> {
+  [
+    model.large_campaign(seed),
+    model.many_settings_campaign(seed),
+    model.long_log_campaign(seed),
+    model.campaign_near(max_choices, seed),
+  ]
 }
 
 pub fn camera_of(campaign: Campaign) -> Camera {
@@ -39,7 +50,11 @@ pub fn coverage_of(campaign: Campaign) -> Coverage {
 pub fn methods_for(campaign: Campaign) -> List<Method> {
   match campaign.strength {
     1 | 2 => [:one_by_one]
-    3 => [:by_links(exclusions.none_known(camera_of(campaign))), :by_blocks(1), :by_blocks(3)]
+    3 if campaign.setting_of.size <= max_choices => [
+      :by_links(exclusions.none_known(camera_of(campaign))),
+      :by_blocks(1),
+      :by_blocks(3),
+    ]
     else => [:by_blocks(1), :by_blocks(3)]
   }
 }

@@ -79,6 +79,34 @@ pub fn large_campaign(seed: u64) -> Campaign {
   campaign(edit rng, value_counts, strength, rng.below(12), rng.below(25).pow(2))
 }
 
+// So many settings that a tile's rows and columns each come from many.
+pub fn many_settings_campaign(seed: u64) -> Campaign {
+  var rng = random.new(seed)
+  value_counts = List.filled_by(30 + rng.below(25), _ => Size(1 + rng.below(3)))
+  campaign(edit rng, value_counts, 2 + rng.below(2), rng.below(40), rng.below(20))
+}
+
+// So many tests for each value that a tile is all but full before they run out.
+pub fn long_log_campaign(seed: u64) -> Campaign {
+  var rng = random.new(seed)
+  var value_counts: List<Size> = [4 + rng.below(30), 5, 4, 3, 3, 2, 2]
+  rng.shuffle(edit value_counts)
+  campaign(edit rng, value_counts + [1, 2], 3 + rng.below(2), rng.below(6), 700 + rng.below(1500))
+}
+
+// From one choice under the number to one over it. The last choice can't meet one of the first two,
+// though they aren't a forbidden pair.
+pub fn campaign_near(choices: Size, seed: u64) -> Campaign {
+  var rng = random.new(seed)
+  last = choices - 2 + rng.below(3)
+  var value_counts: List<Size> = [last - 8, 2, 2]
+  rng.shuffle(edit value_counts)
+  var made = campaign(edit rng, [2] + value_counts + [2, 1], 3, rng.below(20), rng.below(100))
+  made.pairs.extend([(rng.below(2), last - 2), (last - 1, last)])
+  made.tests = made.tests.filter(test_choices => made.allows(test_choices))
+  made
+}
+
 fn campaign(
   edit rng: random.Rng,
   value_counts: [Size],
@@ -93,8 +121,9 @@ fn campaign(
     if setting_of[a] != setting_of[b] { made.pairs.push((a, b)) }
   }
 
+  values = List.filled_by(value_counts.size, setting => made.choices_of(setting))
   for _ in 0..test_tries {
-    choices = made.random_test(edit rng)
+    choices = made.random_test_of(values, edit rng)
     made.tests.push(choices)
   }
 
@@ -103,9 +132,12 @@ fn campaign(
 
 // An allowed test, which leaves out some settings.
 pub fn Campaign.random_test(self, edit rng: random.Rng) -> List<Size> {
+  @random_test_of(List.filled_by(@setting_count(), setting => @choices_of(setting)), edit rng)
+}
+
+fn Campaign.random_test_of(self, by_setting: [List<Size>], edit rng: random.Rng) -> List<Size> {
   var choices = List<Size>()
-  for setting in 0..@setting_count() {
-    values = @choices_of(setting)
+  for values in by_setting {
     longer = choices + [values[rng.below(values.size)]]
     if rng.below(8) > 0 and @allows(longer) { choices = longer }
   }

@@ -1,4 +1,5 @@
 import ./fixtures { camera_of, methods_for, remaining_of }
+import ./links
 import ./model { Campaign, has_all }
 import ./plain { Flags }
 import ./plain_planner { PlainPlanner }
@@ -73,6 +74,13 @@ test "each method gives the plain version's plan" (seed: u64) {
   compare_with_plain(model.tangled_campaign(seed), 1000)
   compare_with_plain(model.long_tangled_campaign(seed), 20)
   compare_with_plain(model.large_campaign(seed), 10)
+}
+
+test "the plans are the same with many settings, a long log, or about 512 choices" (seed: u64) {
+  set_time_limit(120s)
+  compare_with_plain(model.many_settings_campaign(seed), 4)
+  compare_with_plain(model.long_log_campaign(seed), 10)
+  compare_with_plain(model.campaign_near(links.max_choices, seed), 10)
 }
 
 test "a plan is short" {
