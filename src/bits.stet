@@ -20,12 +20,18 @@ pub spec fn is_set(words: [u64], at: Int) -> Bool {
 pub spec fn Bits.is_set(self, at: Int) -> Bool { is_set(@words, at) }
 
 // The clear bits in `start..end`, counted one by one.
-pub spec fn Bits.clear_in(self, start: Int, end: Int) -> Int {
+pub spec fn clear_in(words: [u64], start: Int, end: Int) -> Int {
   claim 0 <= result <= max(end - start, 0)
   decreases end - start
 
-  if end <= start { 0 } else { @clear_in(start, end - 1) + Int(not @is_set(end - 1)) }
+  if end <= start {
+    0
+  } else {
+    clear_in(words, start, end - 1) + Int(not is_set(words, end - 1))
+  }
 }
+
+pub spec fn Bits.clear_in(self, start: Int, end: Int) -> Int { clear_in(@words, start, end) }
 
 pub fn Bits.new(size: Size) -> Bits {
   claim result.size == size and every at in 0..size { not result.is_set(at) }
@@ -127,13 +133,22 @@ pub fn set_range(edit words: [u64], start: Size, end: Size) -> Size {
     is_set(words, i) == (is_set(old words, i) or start <= i < end)
   }
 
+  claim result == clear_in(old words, start, end)
+
   var changed = 0
   for index in start / 64..end.ceil_div(64) {
     invariant every i in 0..64 * words.size {
       is_set(words, i) == (is_set(old words, i) or start <= i < min(end, index * 64))
     }
 
+    invariant every later in index..words.size { words[later] == (old words)[later] }
+    invariant changed == clear_in(old words, start, min(end, index * 64))
+
     mask = low_bits(end - index * 64) & ~low_bits(max(start - index * 64, 0))
+    spec from = max(start, index * 64)
+    spec to = min(end, index * 64 + 64)
+    proof counts_join(old words, start, from, to)
+    proof part_is_counted(old words, index, from - index * 64, to - index * 64)
     changed += (mask & ~words[index]).count_ones()
     words[index] |= mask
   }
@@ -145,7 +160,12 @@ pub fn set_range(edit words: [u64], start: Size, end: Size) -> Size {
 pub fn Bits.find_clear(self, start: Size, end: Size) -> Size? {
   require start <= end <= @size
 
+  claim if result is some(at) { start <= at < end and not @is_set(at) }
+  claim every at in start..(result else end) { @is_set(at) }
+
   for at in start..end by 64 {
+    invariant every earlier in start..at { @is_set(earlier) }
+
     clear = ~@window(at) & low_bits(end - at)
     if clear != 0 { return at + clear.trailing_zeros() }
   }
@@ -178,8 +198,8 @@ pub fn CountedBits.new(take bits: Bits) -> CountedBits {
     invariant before_word.size == index and are_counts(bits, before_block, before_word)
     invariant total == bits.clear_in(0, index * 64)
 
-    proof counts_join(bits, 0, index * 64, index * 64 + 64)
-    proof word_is_counted(bits, index * 64, word, 64)
+    proof counts_join(bits.words, 0, index * 64, index * 64 + 64)
+    proof word_is_counted(bits.words, index * 64, word, 64)
     if index % words_per_block == 0 { before_block.push(total) }
     before_word.push(u16(total - before_block[index / words_per_block]))
     total += (~word).count_ones()
@@ -193,8 +213,8 @@ fn CountedBits.clear_before(self, at: Size) -> Size {
   claim result == @bits.clear_in(0, at)
 
   index = at / 64
-  proof counts_join(@bits, 0, index * 64, at)
-  proof word_is_counted(@bits, index * 64, @bits.words[index], at % 64)
+  proof counts_join(@bits.words, 0, index * 64, at)
+  proof word_is_counted(@bits.words, index * 64, @bits.words[index], at % 64)
   in_word = (~@bits.words[index] & low_bits(at % 64)).count_ones()
   @before_block[index / words_per_block] + @before_word[index] + in_word
 }
@@ -205,9 +225,9 @@ pub inline fn CountedBits.count_clear(self, start: Size, end: Size) -> Size {
 
   claim result == @bits.clear_in(start, end)
 
-  proof counts_join(@bits, 0, start, end)
+  proof counts_join(@bits.words, 0, start, end)
   if end - start < 64 {
-    proof word_is_counted(@bits, start, @bits.window(start), end - start)
+    proof word_is_counted(@bits.words, start, @bits.window(start), end - start)
     return (~@bits.window(start) & low_bits(end - start)).count_ones()
   }
 
@@ -221,7 +241,7 @@ pub fn CountedBits.find_clear(self, start: Size, skip: Size) -> Size {
   claim start <= result < @bits.size and not @bits.is_set(result)
   claim @bits.clear_in(start, result) == skip
 
-  proof counts_join(@bits, 0, start, @bits.size)
+  proof counts_join(@bits.words, 0, start, @bits.size)
 
   // A binary search keeps the wanted bit in `low..high`.
   wanted = @clear_before(start) + skip
@@ -234,6 +254,6 @@ pub fn CountedBits.find_clear(self, start: Size, skip: Size) -> Size {
     if @clear_before(middle) <= wanted { low = middle } else { high = middle }
   }
 
-  proof counts_join(@bits, 0, start, low)
+  proof counts_join(@bits.words, 0, start, low)
   low
 }

@@ -1,11 +1,11 @@
 part of bits
 
-proof fn counts_join(bits: Bits, start: Int, middle: Int, end: Int) {
+proof fn counts_join(words: [u64], start: Int, middle: Int, end: Int) {
   require start <= middle <= end
-  claim bits.clear_in(start, end) == bits.clear_in(start, middle) + bits.clear_in(middle, end)
+  claim clear_in(words, start, end) == clear_in(words, start, middle) + clear_in(words, middle, end)
   decreases end - middle
 
-  if middle < end { counts_join(bits, start, middle, end - 1) }
+  if middle < end { counts_join(words, start, middle, end - 1) }
 }
 
 proof fn one_more_bit(word: u64, k: Shift) {
@@ -14,13 +14,31 @@ proof fn one_more_bit(word: u64, k: Shift) {
 }
 
 // A population count gives the same answer as counting one by one.
-proof fn word_is_counted(bits: Bits, start: Int, word: u64, count: Size) {
-  require count <= 64, every k in 0..64 { has_bit(word, k) == bits.is_set(start + k) }
-  claim (~word & low_bits(count)).count_ones() == bits.clear_in(start, start + count)
+proof fn word_is_counted(words: [u64], start: Int, word: u64, count: Size) {
+  require count <= 64, every k in 0..64 { has_bit(word, k) == is_set(words, start + k) }
+  claim (~word & low_bits(count)).count_ones() == clear_in(words, start, start + count)
   decreases count
 
   if count > 0 {
-    word_is_counted(bits, start, word, count - 1)
+    word_is_counted(words, start, word, count - 1)
     one_more_bit(word, count - 1)
+  }
+}
+
+// So it does for any part of a word.
+proof fn part_is_counted(words: [u64], index: Size, from: Size, to: Size) {
+  require index < words.size, from <= to <= 64
+  claim (low_bits(to) & ~low_bits(from) & ~words[index]).count_ones()
+    == clear_in(words, index * 64 + from, index * 64 + to)
+  decreases to
+
+  word = words[index] | low_bits(from)
+  prove every k in 0..65 {
+    low_bits(k) & ~low_bits(from) & ~words[index] == ~word & low_bits(k)
+  }
+
+  if from < to {
+    part_is_counted(words, index, from, to - 1)
+    one_more_bit(word, to - 1)
   }
 }
