@@ -23,6 +23,38 @@ pub type Camera {
   by_label: Map<List<u8>, Choice> = Map(),
   by_name: Map<Text, Size> = Map(),
 }
+  claim @rivals.size == @setting_of.size and @labels.size == @setting_of.size
+  claim are_settings(@settings, @setting_of)
+  claim are_rivals(@rivals, @setting_of)
+  claim every _, choice in @by_label { choice < @setting_of.size }
+
+// Each setting has a run of choices, and every choice is in one of those.
+spec fn are_settings(settings: [Setting], setting_of: [Size]) -> Bool {
+  (every index in setting_of { index < settings.size }) and every index, setting in settings {
+    setting.first < setting.end <= setting_of.size and every choice, own in setting_of {
+      (own == index) == (setting.first <= choice < setting.end)
+    }
+  }
+}
+
+// A forbidden pair is of two settings, and is listed for both of its choices.
+spec fn are_rivals(rivals: [List<Choice>], setting_of: [Size]) -> Bool {
+  rivals.size == setting_of.size and every choice, others in rivals {
+    every other in others {
+      other < rivals.size and setting_of[other] != setting_of[choice] and rivals[other].has(choice)
+    }
+  }
+}
+
+pub spec fn Camera.forbids(self, a: Int, b: Int) -> Bool {
+  0 <= a < @rivals.size and any rival in @rivals[a] { rival == b }
+}
+
+pub spec fn Camera.has_forbidden_pair(self, choices: [Choice]) -> Bool {
+  any a in choices {
+    any b in choices { @forbids(a, b) }
+  }
+}
 
 pub type Problem =
   | not_utf8
@@ -90,19 +122,27 @@ fn Camera.add_setting(edit self, line: [u8]) {
   name = head.trim()
   check_name(name)
   if @by_name.has(name) { fail Problem.repeated(name) }
-  if values.is_blank() { fail Problem.no_values(name) }
 
-  first = @labels.size
+  var labels = Set<Text>()
   for value in values.words() {
     check_name(value)
     label = "{name}={value}"
-    if @by_label.has(label.bytes) { fail Problem.repeated(label) }
-    @by_label[label.bytes] = @labels.size
-    @labels.push(label)
-    @setting_of.push(@settings.size)
-    @rivals.push([])
+    if labels.has(label) { fail Problem.repeated(label) }
+    labels.add(label)
   }
 
+  if labels.is_empty() { fail Problem.no_values(name) }
+
+  first = @labels.size
+  for label in labels {
+    invariant every _, choice in @by_label { choice < @labels.size }
+
+    @by_label[label.bytes] = @labels.size
+    @labels.push(label)
+  }
+
+  @setting_of.grow_to(@labels.size, @settings.size)
+  @rivals.grow_to(@labels.size, [])
   @by_name[name] = @settings.size
   @settings.push(Setting { name, first, end: @labels.size })
 }
@@ -162,6 +202,8 @@ fn Camera.check_settings_differ(self, in_order: [Choice]) {
 
 // Reads a test, which may leave out some settings, but can't have a forbidden pair.
 pub fn Camera.parse_test(self, text: [u8]) -> List<Choice> {
+  claim if succeeds { not @has_forbidden_pair(result) }
+
   choices = @parse_choices(text)
   if @forbidden_pair(choices) is some((a, b)) { fail Problem.forbidden(@describe([a, b])) }
   choices
@@ -169,11 +211,30 @@ pub fn Camera.parse_test(self, text: [u8]) -> List<Choice> {
 
 // Finds a forbidden pair among some choices that are in order.
 pub fn Camera.forbidden_pair(self, choices: [Choice]) -> (Choice, Choice)? {
-  for choice in choices {
-    for rival in @rivals[choice] {
+  claim if result is some((a, b)) { choices.has(a) and choices.has(b) and @forbids(a, b) }
+  claim if choices.is_sorted() and result is none { not @has_forbidden_pair(choices) }
+
+  for at, choice in choices {
+    invariant if choices.is_sorted() {
+      every a in choices[..at] {
+        every b in choices { b <= a or not @forbids(a, b) }
+      }
+    }
+
+    for index, rival in @rivals[choice] {
+      invariant if choices.is_sorted() {
+        every b in @rivals[choice][..index] { b <= choice or not choices.has(b) }
+      }
+
       if rival > choice and choices.get(choices.partition_point(c => c < rival)) == rival {
         return (choice, rival)
       }
+    }
+  }
+
+  prove every a in choices {
+    every b in choices {
+      if @forbids(a, b) { a != b and @forbids(b, a) }
     }
   }
 
