@@ -10,13 +10,108 @@ pub type Selection {
   pub readonly choice_at: List<Choice>,  // for each place
   pub readonly place_of: List<Choice?>,  // for each of the camera's choices
 }
+  claim @choice_at.size == @numbering.setting_of.size and are_inverses(@choice_at, @place_of)
+
+spec fn are_inverses(choice_at: [Choice], place_of: [Choice?]) -> Bool {
+  (every place, choice in choice_at { choice < place_of.size and place_of[choice] == place })
+    and every choice, found in place_of {
+      if found is some(place) { place < choice_at.size and choice_at[place] == choice }
+    }
+}
+
+// Two places are of the same setting exactly if their choices are.
+pub spec fn Selection.is_of(self, camera: Camera) -> Bool {
+  @place_of.size == camera.setting_of.size
+    and are_grouped_alike(@choice_at, @numbering.setting_of, camera.setting_of)
+}
+
+spec fn are_grouped_alike(choice_at: [Choice], by_place: [Size], by_choice: [Size]) -> Bool {
+  by_place.size == choice_at.size
+    and (every choice in choice_at { choice < by_choice.size })
+    and every p, a in choice_at {
+      every q, b in choice_at {
+        (by_place[p] == by_place[q]) == (by_choice[a] == by_choice[b])
+      }
+    }
+}
+
+pub spec fn Selection.has_every_choice(self) -> Bool {
+  every place in @place_of { place is not none }
+}
+
+pub spec fn is_in_any(spans: [Span], choice: Int) -> Bool {
+  any span in spans { span.first <= choice < span.end }
+}
+
+// Whether each span is within a setting, and no two are in the same one.
+fn are_apart(camera: Camera, spans: [Span]) -> Bool {
+  claim if result { every_span_is_apart(camera, spans) }
+
+  var is_taken = List.filled(camera.settings.size, false)
+  for index, span in spans {
+    invariant every_span_is_apart(camera, spans[..index])
+    invariant every earlier in spans[..index] { is_taken[camera.setting_of[earlier.first]] }
+
+    setting = camera.setting_of[span.first]
+    if is_taken[setting] or span.end > camera.settings[setting].end { return false }
+    is_taken[setting] = true
+  }
+
+  true
+}
+
+spec fn every_span_is_apart(camera: Camera, spans: [Span]) -> Bool {
+  (every span in spans {
+    span.end <= camera.setting_of.size and every choice in span.first..span.end {
+      camera.setting_of[choice] == camera.setting_of[span.first]
+    }
+  })
+    and every j in 0..spans.size {
+      every i in 0..j {
+        camera.setting_of[spans[i].first] != camera.setting_of[spans[j].first]
+      }
+    }
+}
 
 // The choices of these spans, which are of different settings, and may be in any order.
 pub fn Selection.new(camera: Camera, spans: [Span], strength: Size) -> Selection {
+  require are_apart(camera, spans)
+
+  claim if succeeds {
+    result.is_of(camera) and result.numbering.strength == strength
+  }
+
+  claim if succeeds {
+    every choice, place in result.place_of { (place is not none) == is_in_any(spans, choice) }
+  }
+
   var choice_at = List<Choice>(), setting_of = List<Size>()
   var place_of = List<Choice?>.filled(camera.setting_of.size, none)
   for setting, span in spans {
+    invariant place_of.size == camera.setting_of.size and are_inverses(choice_at, place_of)
+    invariant setting_of.size == choice_at.size and every place, own in setting_of {
+      own < setting and spans[own].first <= choice_at[place] < spans[own].end
+    }
+
+    invariant every earlier in spans[..setting] {
+      every other in earlier.first..earlier.end { place_of[other] is not none }
+    }
+
     for choice in span.first..span.end {
+      invariant place_of.size == camera.setting_of.size and are_inverses(choice_at, place_of)
+      invariant setting_of.size == choice_at.size and every place, own in setting_of {
+        own <= setting
+          and spans[own].first <= choice_at[place] < spans[own].end
+          and (own < setting or choice_at[place] < choice)
+      }
+
+      invariant every earlier in spans[..setting] {
+        every other in earlier.first..earlier.end { place_of[other] is not none }
+      }
+
+      invariant every other in span.first..choice { place_of[other] is not none }
+
+      prove place_of[choice] is none
       place_of[choice] = choice_at.size
       choice_at.push(choice)
       setting_of.push(setting)
@@ -28,13 +123,26 @@ pub fn Selection.new(camera: Camera, spans: [Span], strength: Size) -> Selection
 
 // Every choice in its own place, which gives the numbers that users see.
 pub fn Selection.as_written(camera: Camera, strength: Size) -> Selection {
-  Selection.new(camera, camera.settings.map(setting => setting.span()), strength)
+  claim if succeeds { result.is_of(camera) and result.has_every_choice() }
+  claim if succeeds { result.numbering.strength == strength }
+
+  Selection.new(camera, settings_as_written(camera), strength)
+}
+
+fn settings_as_written(camera: Camera) -> List<Span> {
+  claim every choice in 0..camera.setting_of.size { is_in_any(result, choice) }
+
+  spans = camera.settings.map(setting => setting.span())
+  prove every choice, own in camera.setting_of { spans[own].first <= choice < spans[own].end }
+  spans
 }
 
 // The quickest order to record in. A value is rare if its setting has many, and with those last, a
 // block is reached by few tests, and its pairs are common enough for those to fill it soon.
 pub fn fewest_values_first(camera: Camera) -> List<Span> {
-  camera.settings.map(setting => setting.span()).sorted_by(span => span.size())
+  claim every choice in 0..camera.setting_of.size { is_in_any(result, choice) }
+
+  settings_as_written(camera).sorted_by(span => span.size())
 }
 
 pub inline fn Selection.place(self, choice: Choice) -> Choice {
