@@ -1,6 +1,9 @@
 // A group of tests as a matrix of bits, which is kept both by test and by choice.
+
+part proofs/group
+
 import masks
-import ./log { Bundle }
+import ./log { Bundle, Column }
 import ./numbering { Choice }
 import ./selection { Selection }
 
@@ -11,37 +14,129 @@ pub type Group {
   planes: List<u8>,            // These are bytes, so that a vector's mask can be loaded from one.
   columns: List<u64>,          // for each choice, a bit for each test, padded to whole vectors
 }
+  claim are_columns(@columns, @planes, @squares)
+
+pub spec fn word_at(bytes: [u8], index: Int) -> u64 {
+  if 0 <= index and index * 8 + 8 <= bytes.size <= 1 << 48 { bytes.load_le64(index * 8) } else { 0 }
+}
+
+spec fn plane_word(planes: [u8], squares: Int, plane: Int, test: Int) -> u64 {
+  word_at(planes, plane * squares * 64 + test)
+}
+
+spec fn holds(planes: [u8], squares: Int, test: Int, choice: Int) -> Bool {
+  0 <= test < squares * 64
+    and choice >= 0
+    and has_bit(plane_word(planes, squares, choice / 64, test), choice % 64)
+}
+
+// Whether a test has a choice.
+pub spec fn Group.holds(self, test: Int, choice: Int) -> Bool {
+  holds(@planes, @squares, test, choice)
+}
+
+pub spec fn Group.has_all(self, test: Int, choices: [Choice]) -> Bool {
+  every choice in choices { @holds(test, choice) }
+}
+
+// Whether one test has all of these choices.
+pub spec fn Group.has_tried(self, choices: [Choice]) -> Bool {
+  any test in 0..@squares * 64 { @has_all(test, choices) }
+}
+
+pub spec fn are_below(choices: [Choice], limit: Int) -> Bool {
+  choices.size > 0 and every choice in choices { choice < limit }
+}
+
+// It has tried the same combinations as the logged tests.
+pub spec fn Group.is_of(self, bundles: [Bundle], selection: Selection) -> Bool {
+  every places: List<Choice> {
+    if are_below(places, selection.choice_at.size) {
+      @has_tried(places) == log.is_tried(bundles, selection.choices_at(places))
+    }
+  }
+}
 
 type Square = [[u64; 8]; 8]
 
 // The different tests in these bundles, with only the selection's choices, each in its place.
 pub simd fn Group.new(bundles: [Bundle], selection: Selection) -> Group {
+  claim result.is_of(bundles, selection)
+
+  width = selection.choice_at.size.ceil_div(64)
+  planes = unpack(bundles, selection)
+  offsets = without_repeats(planes, width, bundles.size)
+  group = gather(planes, bundles.size, width, offsets)
+  prove every places: List<Choice> {
+    if are_below(places, selection.choice_at.size) {
+      group.has_tried(places) == log.is_tried(bundles, selection.choices_at(places))
+    }
+  } by {
+    unpacked_tests_match(planes, bundles, selection, places)
+    repeats_add_nothing(group, planes, bundles.size, width, offsets, places)
+  }
+
+  group
+}
+
+// Makes planes that have a square for each bundle.
+inline fn unpack(bundles: [Bundle], selection: Selection) -> List<u8> {
+  claim is_unpacked(result, bundles, selection, bundles.size, 0)
+
   width = selection.choice_at.size.ceil_div(64)
   var planes = List.filled(width * bundles.size * 512, u8(0))
   var words = List.filled(width * 64, u64(0))
   for square, bundle in bundles {
-    words.fill(0)
-    for column in bundle {
-      if selection.place_of[column.choice] is some(place) { words[place] = column.tests }
-    }
+    invariant is_unpacked(planes, bundles, selection, square, 0)
 
+    place_columns(edit words, bundle, selection)
+    spec placed = words
     for plane in 0..width {
+      invariant is_unpacked(planes, bundles, selection, square, plane)
+      invariant every place in plane * 64..words.size { words[place] == placed[place] }
+
       edit rows = words[plane * 64..][..64]
-      edit bytes = planes[(plane * bundles.size + square) * 512..][..512]
       transpose(edit rows)
-      for k in 0..64 { bytes.store_le64(k * 8, rows[k]) }
+      store_square(edit planes, bundles.size, plane, square, rows)
     }
   }
 
-  gather(planes, bundles.size, width, without_repeats(planes, width, bundles.size * 512))
+  planes
+}
+
+// Fills in the tests that have the choice at each place.
+inline fn place_columns(edit words: [u64], bundle: [Column], selection: Selection) {
+  claim every place, word in words {
+    every k in 0..64 { has_bit(word, k) == has_place(bundle, selection, k, place) }
+  }
+
+  words.fill(0)
+  for index, column in bundle {
+    invariant every place, word in words {
+      every k in 0..64 {
+        has_bit(word, k) == has_place(bundle[..index], selection, k, place)
+      }
+    }
+
+    if selection.place_of[column.choice] is some(place) { words[place] |= column.tests }
+  }
 }
 
 // Returns the offset of each test that doesn't repeat an earlier one. It may miss a few repeats,
 // which only costs time.
-fn without_repeats(planes: [u8], width: Size, plane_size: Size) -> List<u32> {
+fn without_repeats(planes: [u8], width: Size, squares: Size) -> List<u32> {
+  claim are_offsets(result, squares)
+  claim every test in 0..squares * 64 { is_kept(planes, squares, width, test, result) }
+
+  plane_size = squares * 512
   hash_bits = u64(plane_size / 8).bit_width() + 2
   var latest = List.filled(1 << hash_bits, u32(0)), offsets = List<u32>()
-  for offset in 0..plane_size by 8 {
+  for test in 0..squares * 64 {
+    invariant are_offsets(offsets, squares)
+    invariant every earlier in latest { earlier % 8 == 0 and (earlier < test * 8 or earlier == 0) }
+    invariant every done in 0..test { is_kept(planes, squares, width, done, offsets) }
+
+    offset = test * 8
     var hash: u64 = 0, difference: u64 = 0
     for plane in 0..width {
       word = planes.load_le64(plane * plane_size + offset)
@@ -49,8 +144,13 @@ fn without_repeats(planes: [u8], width: Size, plane_size: Size) -> List<u32> {
     }
 
     other = replace(edit latest[Int(hash >> (64 - hash_bits))], u32(offset))
-    for at in 0..planes.size by plane_size {
+    for plane in 0..width {
+      invariant if difference == 0 { is_repeat(planes, squares, plane, test, other / 8) }
+
+      at = plane * plane_size
+      spec before = difference
       difference |= planes.load_le64(at + offset) ^ planes.load_le64(at + other)
+      proof no_difference(before, planes.load_le64(at + offset), planes.load_le64(at + other))
     }
 
     if offset == 0 or difference != 0 { offsets.push(u32(offset)) }
@@ -61,31 +161,122 @@ fn without_repeats(planes: [u8], width: Size, plane_size: Size) -> List<u32> {
 
 // Makes a group of the tests at these offsets, from the first `width` planes.
 simd fn gather(from: [u8], from_squares: Size, width: Size, offsets: [u32]) -> Group {
+  proved require are_offsets(offsets, from_squares)
+  claim result.is_gathered(from, from_squares, width, offsets)
+
   squares = offsets.size.ceil_div(64)
   column_size = squares.round_up(8)
   var columns = List.filled(width * 64 * column_size, u64(0))
   var planes = List.filled(width * squares * 512, u8(0)), words = [u64(0); 64]
   for plane in 0..width {
+    invariant are_planes_gathered(planes, from, from_squares, offsets, plane, 0)
+    invariant are_columns_gathered(columns, from, from_squares, offsets, plane, 0)
+
     source = from[plane * from_squares * 512..][..from_squares * 512]
     for square in 0..squares {
+      invariant are_planes_gathered(planes, from, from_squares, offsets, plane, square)
+      invariant are_columns_gathered(columns, from, from_squares, offsets, plane, square)
+
       words.fill(0)
       for k, offset in offsets[square * 64..].first_items(64) {
+        invariant every i, word in words {
+          word
+            == if i < k {
+              gathered(from, from_squares, offsets, plane, square * 64 + i)
+            } else {
+              0
+            }
+        }
+
         words[k] = source.load_le64(offset)
       }
 
-      edit bytes = planes[(plane * squares + square) * 512..][..512]
-      for k in 0..64 { bytes.store_le64(k * 8, words[k]) }
+      prove every i, word in words {
+        word == gathered(from, from_squares, offsets, plane, square * 64 + i)
+      }
+
+      store_square(edit planes, squares, plane, square, words)
       transpose(edit words)
-      for k in 0..64 { columns[(plane * 64 + k) * column_size + square] = words[k] }
+      store_columns(edit columns, column_size, plane * 64, square, words)
     }
   }
 
   Group { squares, planes, columns }
 }
 
+// Writes the words of one square's tests in a plane.
+inline fn store_square(edit planes: [u8], squares: Size, plane: Size, square: Size, words: [u64]) {
+  require words.size == 64
+
+  proved require square < squares
+  claim every p: Size {
+    every test in 0..squares * 64 {
+      plane_word(planes, squares, p, test)
+        == if p == plane and test / 64 == square {
+          words[test % 64]
+        } else {
+          plane_word(old planes, squares, p, test)
+        }
+    }
+  }
+
+  spec first = (plane * squares + square) * 64
+  edit bytes = planes[(plane * squares + square) * 512..][..512]
+  for k in 0..64 {
+    invariant every done in 0..k { word_at(bytes, done) == words[done] }
+
+    bytes.store_le64(k * 8, words[k])
+  }
+
+  prove every index in 0..planes.size / 8 {
+    word_at(planes, index)
+      == if first <= index < first + 64 { words[index - first] } else { word_at(old planes, index) }
+  }
+}
+
+// Writes one word in each of the 64 columns that start at this one.
+inline fn store_columns(
+  edit columns: [u64],
+  size: Size,
+  first: Choice,
+  square: Size,
+  words: [u64; 64],
+) {
+  proved require square < size
+  claim every choice: Size {
+    every at in 0..size {
+      cell(columns, size, choice, at)
+        == if first <= choice < first + 64 and at == square {
+          words[choice - first]
+        } else {
+          cell(old columns, size, choice, at)
+        }
+    }
+  }
+
+  for k in 0..64 {
+    invariant every choice: Size {
+      every at in 0..size {
+        cell(columns, size, choice, at)
+          == if first <= choice < first + k and at == square {
+            words[choice - first]
+          } else {
+            cell(old columns, size, choice, at)
+          }
+      }
+    }
+
+    columns[(first + k) * size + square] = words[k]
+  }
+}
+
 // Moves bit j of word i to bit i of word j.
 inline fn transpose(edit words: [u64]) {
   require words.size == 64
+
+  claim every i in 0..64 {
+    every j in 0..64 { has_bit(words[j], i) == has_bit((old words)[i], j) }
+  } by bits
 
   var square: Square = [[0; 8]; 8]
   for row in 0..8 {
@@ -129,23 +320,57 @@ inline fn swap_between_lanes(lanes: [u64; 8], distance: Distance, low_halves: u6
   swapped
 }
 
+pub spec fn Group.is_plane(self, bytes: [u8], index: Int) -> Bool {
+  bytes.size == @squares * 512 and every test in 0..@squares * 64 {
+    every k in 0..64 {
+      has_bit(word_at(bytes, test), k) == @holds(test, index * 64 + k)
+    }
+  }
+}
+
 // The words for the choices from `64 * index` on. A test's *offset* is where its word starts.
 pub inline fn Group.plane(self, index: Size) -> [u8] {
+  claim @is_plane(result, index)
+
   @planes[index * @squares * 512..][..@squares * 512]
 }
 
 inline fn Group.column(self, choice: Choice) -> [u64] {
+  claim result.size == words_per_column(@squares)
+  claim every square, tests in result {
+    every k in 0..64 { has_bit(tests, k) == @holds(square * 64 + k, choice) }
+  }
+
   size = @squares.round_up(8)
   @columns[choice * size..][..size]
 }
 
-pub fn Group.has(self, choice: Choice) -> Bool { @column(choice).any(tests => tests != 0) }
+pub fn Group.has(self, choice: Choice) -> Bool {
+  claim result or every test in 0..@squares * 64 { not @holds(test, choice) }
+
+  column = @column(choice)
+  prove every test in 0..@squares * 64 {
+    @holds(test, choice) == has_bit(column[test / 64], test % 64)
+  }
+
+  column.any(tests => tests != 0)
+}
+
+pub spec fn Group.have_met(self, a: Int, b: Int, c: Int) -> Bool {
+  any test in 0..@squares * 64 { @holds(test, a) and @holds(test, b) and @holds(test, c) }
+}
 
 // Whether any test has all three choices.
 pub inline fn Group.any_has(self, a: Choice, b: Choice, c: Choice) -> Bool {
+  claim result == @have_met(a, b, c)
+
   (first, second, third) = (@column(a), @column(b), @column(c))
   var found = [u64(0); 8], at = 0
   while at + 8 <= first.size {
+    invariant at % 8 == 0 and 0 <= at <= first.size
+    invariant (found == [0; 8])
+      == every square in 0..at { first[square] & second[square] & third[square] == 0 }
+
     for k in 0..8 { found[k] |= first[at + k] & second[at + k] & third[at + k] }
     at += 8
   }
@@ -155,22 +380,63 @@ pub inline fn Group.any_has(self, a: Choice, b: Choice, c: Choice) -> Bool {
     lanes |= if found[k] != 0 { u8(1) << k } else { 0 }
   }
 
+  prove (lanes == 0) == (found == [0; 8])
+  prove every square in 0..first.size {
+    if first[square] & second[square] & third[square] != 0 { @have_met(a, b, c) }
+  } by {
+    test = square * 64 + masks.first_set_bit(first[square] & second[square] & third[square])
+    prove @holds(test, a) and @holds(test, b) and @holds(test, c)
+  }
+
+  prove every test in 0..@squares * 64 {
+    if @holds(test, a) and @holds(test, b) and @holds(test, c) {
+      has_bit(first[test / 64] & second[test / 64] & third[test / 64], test % 64)
+    }
+  }
+
   lanes != 0
 }
 
 // Which of a plane's choices any test has.
 pub fn Group.used_choices(self, index: Size) -> u64 {
+  claim every k in 0..64 {
+    has_bit(result, k) == any test in 0..@squares * 64 { @holds(test, index * 64 + k) }
+  }
+
   plane = @plane(index)
   var used: u64 = 0
-  for offset in 0..plane.size by 8 { used |= plane.load_le64(offset) }
+  for test in 0..@squares * 64 {
+    invariant every k in 0..64 {
+      has_bit(used, k) == any done in 0..test { @holds(done, index * 64 + k) }
+    }
+
+    prove plane.load_le64(test * 8) == word_at(plane, test)
+    used |= plane.load_le64(test * 8)
+  }
+
   used
+}
+
+pub spec fn Group.is_narrowed(self, whole: Group, choice: Choice, limit: Int) -> Bool {
+  every others: List<Choice> {
+    if are_below(others, limit) { @has_tried(others) == whole.has_tried(others + [choice]) }
+  }
 }
 
 // The tests that have a choice, with at least their choices below the limit.
 pub fn Group.having(self, choice: Choice, limit: Choice, edit members: Members) -> Group {
+  claim result.is_narrowed(self, choice, limit)
+
   members.restart(choice)
   members.find(self, @squares * 64)
-  gather(@planes, @squares, limit.ceil_div(64), members.found())
+  narrowed = gather(@planes, @squares, limit.ceil_div(64), members.found())
+  prove every others: List<Choice> {
+    if are_below(others, limit) { narrowed.has_tried(others) == @has_tried(others + [choice]) }
+  } by {
+    members_are_gathered(narrowed, self, members, limit.ceil_div(64), others)
+  }
+
+  narrowed
 }
 
 // The tests of a group that have one choice. They're found on demand, since the first few hundred
@@ -182,12 +448,34 @@ pub type Members {
   offsets: List<u32>,
 }
 
+// Those that it has found are right, and it has passed over none.
+pub spec fn Members.are_in(self, group: Group) -> Bool {
+  @count <= min(@offsets.size, @next_square * 64)
+    and are_found(@offsets[..@count], group, @choice, @next_square * 64)
+}
+
+pub spec fn Members.are_all(self, group: Group) -> Bool {
+  @count <= @offsets.size and are_found(@offsets[..@count], group, @choice, group.squares * 64)
+}
+
+// These are the offsets of tests that have the choice, and include all those before the end.
+pub spec fn are_found(offsets: [u32], group: Group, choice: Choice, end: Int) -> Bool {
+  (every offset in offsets { offset % 8 == 0 and group.holds(offset / 8, choice) })
+    and every test in 0..end {
+      if group.holds(test, choice) {
+        any offset in offsets { offset / 8 == test }
+      }
+    }
+}
+
 // Makes room for this group, or any part of it.
 pub fn Members.new(group: Group) -> Members {
   Members { offsets: List.filled(group.squares * 64 + 8, 0) }
 }
 
 pub fn Members.restart(edit self, choice: Choice) {
+  claim @choice == choice and every group: Group { @are_in(group) }
+
   (@choice, @next_square, @count) = (choice, 0, 0)
 }
 
@@ -195,26 +483,60 @@ pub inline fn Members.found(self) -> [u32] { @offsets[..@count] }
 
 // Goes on until it has found as many as are wanted, or there are no more.
 pub simd fn Members.find(edit self, group: Group, wanted: Size) {
+  proved require @are_in(group)
+  claim @are_in(group) and @choice == old @choice
+  claim if @found().size < wanted or wanted >= group.squares * 64 { @are_all(group) }
+  claim (old self).found().is_prefix_of(@found())
+
   column = group.column(@choice)
   var count = @count, square = @next_square
   while count < wanted and square < group.squares {
-    var tests = column[square], at = count
-    first = u32(square * 512)
-    count += tests.count_ones()
+    invariant count <= min(@offsets.size, square * 64)
+      and are_found(@offsets[..count], group, @choice, square * 64)
+    invariant (old self).found().is_prefix_of(@offsets[..count])
 
-    // Writing eight at a time, needed or not, saves most of the mispredicted branches.
-    while at < count {
-      edit next = @offsets[at..at + 8]
-      for k in 0..8 {
-        next[k] = first | u32(tests.trailing_zeros() * 8)
-        tests = masks.clear_first_set_bit(tests)
-      }
-
-      at += 8
-    }
-
+    spec before = @offsets[..count]
+    count = list_tests(edit @offsets, count, square, column[square])
+    proof found_in_square(before, @offsets[..count], group, @choice, square, column[square])
     square += 1
   }
 
   (@count, @next_square) = (count, square)
+}
+
+// Writes the offsets of some tests of a square from `start` on, and returns where they end.
+inline fn list_tests(edit offsets: [u32], start: Size, square: Size, tests: u64) -> Size {
+  proved require start <= offsets.size
+  claim start <= result <= min(offsets.size, start + 64)
+    and offsets[..start] == (old offsets)[..start]
+  claim are_listed(offsets, start, result, square, tests, 0)
+
+  first = u32(square * 512)
+  end = start + tests.count_ones()
+  var left = tests, at = start
+  proof one_bit_fewer(left)
+
+  // Writing eight at a time, needed or not, saves most of the mispredicted branches.
+  while at < end {
+    invariant start <= at <= offsets.size and offsets[..start] == (old offsets)[..start]
+    invariant left.count_ones() == max(end - at, 0)
+    invariant are_listed(offsets, start, min(at, end), square, tests, left)
+
+    edit next = offsets[at..at + 8]
+    for k in 0..8 {
+      invariant offsets[..start] == (old offsets)[..start]
+      invariant left.count_ones() == max(end - at - k, 0)
+      invariant are_listed(offsets, start, min(at + k, end), square, tests, left)
+
+      proof one_bit_fewer(left)
+      next[k] = first | u32(left.trailing_zeros() * 8)
+      prove left == 0 or next[k] == (square * 64 + masks.first_set_bit(left)) * 8
+      left = masks.clear_first_set_bit(left)
+    }
+
+    at += 8
+  }
+
+  proof one_bit_fewer(left)
+  end
 }

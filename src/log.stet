@@ -11,6 +11,21 @@ pub data Column { choice: Choice, tests: u64 }
 // Up to 64 tests, as a column for each choice that any of them has.
 pub type Bundle = List<Column>
 
+pub spec fn has_choice(bundle: [Column], test: Int, choice: Int) -> Bool {
+  any column in bundle { column.choice == choice and has_bit(column.tests, test) }
+}
+
+pub spec fn has_all(bundle: [Column], test: Int, choices: [Choice]) -> Bool {
+  every choice in choices { has_choice(bundle, test, choice) }
+}
+
+// Whether one test has all of these choices.
+pub spec fn is_tried(tests: [Bundle], choices: [Choice]) -> Bool {
+  any bundle in tests {
+    any test in 0..64 { has_all(bundle, test, choices) }
+  }
+}
+
 // What some lines of a log say. A mistake's line is counted from the first of them.
 pub type Piece = tests(List<Bundle>, lines: Size) | mistake(BadLine)
 

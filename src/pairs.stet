@@ -75,8 +75,12 @@ fn Strip.meet_by_row(edit self, group: Group, index: Size, row_end: Choice) {
 
 // Returns those of the wanted choices that any of the members has.
 fn find_choices(group: Group, edit members: Members, plane: [u8], wanted: u64) -> u64 {
+  proved require members.are_in(group)
+
   var missing = wanted, done = 0
   while missing != 0 {
+    invariant members.are_in(group)
+
     members.find(group, done + 32)
     if members.found().size == done { break }
     for offset in members.found()[done..] { missing &= ~plane.load_le64(offset) }

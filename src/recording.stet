@@ -176,13 +176,19 @@ simd fn Marker.mark_block(
   limit: Choice,
   base: Int,
 ) {
+  proved require @members.are_in(group)
+
   numbering = @numbering
   strips = @strips
   starts = numbering.below[2]
   var missing = [u64(0); 32], closed = [u64(0); 32], forbidden_counts = [0; 8]
   for index, columns in partners {
+    invariant @members.are_in(group)
+
     strip = strips[index]
     for row in strip.first_row..limit by 32 {
+      invariant @members.are_in(group)
+
       end = min(row + 32, limit)
       if base + starts[end] <= 0 or base + starts[row] >= words.size * 64 { continue }
 

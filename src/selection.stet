@@ -39,6 +39,11 @@ pub spec fn Selection.has_every_choice(self) -> Bool {
   every place in @place_of { place is not none }
 }
 
+// The camera's choices that are at these places.
+pub spec fn Selection.choices_at(self, places: [Choice]) -> [Choice] {
+  places.map(place => @choice_at.get(place) else 0)
+}
+
 pub spec fn is_in_any(spans: [Span], choice: Int) -> Bool {
   any span in spans { span.first <= choice < span.end }
 }

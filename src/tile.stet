@@ -51,6 +51,9 @@ pub simd fn clear_tried(
   row: Choice,
   strip: Size,
 ) {
+  proved require members.are_in(group)
+  claim members.are_in(group) and members.choice == old members.choice
+
   row_words = group.plane(row / 64)
   column_words = group.plane(strip)[..row_words.size]
   half = row / 32 % 2 * 4
@@ -64,6 +67,8 @@ pub simd fn clear_tried(
 
   var done = 0, has_stragglers = false
   loop {
+    invariant members.are_in(group) and members.choice == old members.choice
+
     if members.found().size < done + 2 * tests_between_checks {
       members.find(group, done + 2 * tests_between_checks)
     }
