@@ -8,11 +8,11 @@ import ./selection { Selection }
 // The pairs whose first choice is one of 64. Each list has a word for each second choice from
 // `first_row` on, and is padded with zeros, so that 32 rows can be read from any of them.
 pub data Strip {
-  first_row: Choice,  // a multiple of 32
-  valid: List<u64>,   // The first choice belongs to an earlier setting.
+  first_row: Choice,
+  valid: List<u64>,  // The first choice belongs to an earlier setting.
   forbidden: List<u64>,
   met: List<u64>,
-}
+} where first_row % 32 == 0
 
 // How many strips it takes to hold every pair.
 pub fn strip_count(selection: Selection) -> Size {
