@@ -19,6 +19,8 @@ pub type Coverage {
 }
 
 pub fn Coverage.new(camera: Camera, tests: [Bundle], take selection: Selection) -> Coverage {
+  proved require selection.is_of(camera)
+
   places = selection.choice_at.size
   Coverage.ending_in(camera, tests, selection, 0, places)
 }
@@ -31,6 +33,8 @@ pub fn Coverage.ending_in(
   first: Choice,
   end: Choice,
 ) -> Coverage {
+  proved require selection.is_of(camera)
+
   starts = selection.numbering.below[selection.numbering.strength]
   (origin, closed) = (starts[first], Bits.new(starts[end] - starts[first]))
   var coverage = Coverage { selection, origin, closed, forbidden: 0 }
@@ -41,6 +45,8 @@ pub fn Coverage.ending_in(
 // Records completed tests. It's much faster to pass many at once. To bound the memory that they
 // take, they're unpacked in batches of about `batch_words`.
 pub fn Coverage.record(edit self, camera: Camera, tests: [Bundle], batch_words: Size = 1 << 18) {
+  proved require @selection.is_of(camera)
+
   if @closed.size == 0 { return }
   batch_size = batch_words.ceil_div(@selection.choice_at.size.round_up(64))
   for start in 0..max(tests.size, 1) by batch_size {

@@ -356,6 +356,10 @@ pub fn Group.has(self, choice: Choice) -> Bool {
   column.any(tests => tests != 0)
 }
 
+pub spec fn Group.has_pair(self, a: Int, b: Int) -> Bool {
+  any test in 0..@squares * 64 { @holds(test, a) and @holds(test, b) }
+}
+
 pub spec fn Group.have_met(self, a: Int, b: Int, c: Int) -> Bool {
   any test in 0..@squares * 64 { @holds(test, a) and @holds(test, b) and @holds(test, c) }
 }

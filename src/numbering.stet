@@ -72,6 +72,18 @@ pub proof fn number_round_trip(numbering: Numbering, number: Size) {
   claim numbering.number(numbering.decode(number)) == number
 }
 
+pub proof fn first_choices_rise(numbering: Numbering) {
+  claim numbering.first_of.is_sorted()
+
+  first_of = numbering.first_of
+  prove every b in 0..first_of.size {
+    every a in 0..b { first_of[a] <= first_of[b] }
+  } by {
+    prove (first_of[b] < first_of[a])
+      == (numbering.setting_of[first_of[b]] < numbering.setting_of[a])
+  }
+}
+
 pub fn Numbering.new(setting_of: [Size], strength: Size) -> Numbering {
   require setting_of.is_sorted()
 

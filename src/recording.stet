@@ -39,6 +39,8 @@ pub fn record(
   group: Group,
   is_first: Bool,
 ) -> Size? {
+  proved require selection.is_of(camera)
+
   forbidden: Size = match selection.numbering.strength {
     1 => {
       record_choices(edit closed, origin, group)
@@ -67,6 +69,8 @@ fn record_pairs(
   selection: Selection,
   group: Group,
 ) -> Size {
+  proved require selection.is_of(camera)
+
   starts = selection.numbering.below[2]
   var forbidden = 0
   for index in 0..pairs.strip_count(selection) {
@@ -91,6 +95,8 @@ fn record_blocks(
   group: Group,
   is_first: Bool,
 ) -> Size {
+  proved require selection.is_of(camera)
+
   numbering = selection.numbering
   strips = parallel.filled_by(pairs.strip_count(selection), index => {
     Strip.new(camera, selection, group, index)

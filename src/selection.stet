@@ -44,6 +44,13 @@ pub spec fn Selection.choices_at(self, places: [Choice]) -> [Choice] {
   places.map(place => @choice_at.get(place) else 0)
 }
 
+// Whether the choices at two places are a forbidden pair.
+pub spec fn Selection.forbids(self, camera: Camera, a: Int, b: Int) -> Bool {
+  0 <= a < @choice_at.size
+    and 0 <= b < @choice_at.size
+    and camera.forbids(@choice_at[a], @choice_at[b])
+}
+
 pub spec fn is_in_any(spans: [Span], choice: Int) -> Bool {
   any span in spans { span.first <= choice < span.end }
 }
