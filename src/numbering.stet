@@ -72,16 +72,41 @@ pub proof fn number_round_trip(numbering: Numbering, number: Size) {
   claim numbering.number(numbering.decode(number)) == number
 }
 
-pub proof fn first_choices_rise(numbering: Numbering) {
-  claim numbering.first_of.is_sorted()
+// How many combinations of `size` choices use only those below the limit. So it's also the first
+// number of those that end with the choice `limit`.
+pub spec fn Numbering.start(self, size: Int, limit: Int) -> Int {
+  if 0 <= size <= @strength and 0 <= limit <= @setting_of.size { @below[size][limit] } else { 0 }
+}
 
-  first_of = numbering.first_of
-  prove every b in 0..first_of.size {
-    every a in 0..b { first_of[a] <= first_of[b] }
-  } by {
-    prove (first_of[b] < first_of[a])
-      == (numbering.setting_of[first_of[b]] < numbering.setting_of[a])
-  }
+// The last choice of the combination of `size` choices that has this number.
+pub spec fn Numbering.last_choice(self, size: Int, number: Int) -> Choice {
+  opaque
+
+  @last_below(size, number, @setting_of.size)
+}
+
+// The combination of `size` choices that has this number. It's what `decode` returns.
+pub spec fn Numbering.combination(self, size: Int, number: Int) -> [Choice] {
+  opaque
+
+  claim result.size == max(size, 0)
+  decreases size
+
+  if size <= 0 { return [] }
+  last = @last_choice(size, number)
+  @combination(size - 1, number - @start(size, last)) + [last]
+}
+
+pub proof fn decode_is_combination(numbering: Numbering, number: Size) {
+  require number < numbering.total()
+  claim numbering.decode(number) == numbering.combination(numbering.strength, number)
+
+  combination_is_below(numbering, numbering.strength, numbering.choice_count(), number)
+  numbers_differ(
+    numbering,
+    numbering.decode(number),
+    numbering.combination(numbering.strength, number),
+  )
 }
 
 pub fn Numbering.new(setting_of: [Size], strength: Size) -> Numbering {

@@ -51,3 +51,127 @@ proof fn numbers_differ(numbering: Numbering, a: [Choice], b: [Choice]) {
     numbers_differ(numbering, a[..end], b[..end])
   }
 }
+
+spec fn Numbering.last_below(self, size: Int, number: Int, limit: Size) -> Choice {
+  claim result == 0 or (result < limit and @start(size, result) <= number)
+  claim every later in result + 1..limit { number < @start(size, later) }
+  decreases limit
+
+  if limit <= 1 { return 0 }
+  if @start(size, limit - 1) <= number { limit - 1 } else { @last_below(size, number, limit - 1) }
+}
+
+pub proof fn first_choices_rise(numbering: Numbering) {
+  claim numbering.first_of.is_sorted()
+
+  first_of = numbering.first_of
+  prove every b in 0..first_of.size {
+    every a in 0..b { first_of[a] <= first_of[b] }
+  } by {
+    prove (first_of[b] < first_of[a])
+      == (numbering.setting_of[first_of[b]] < numbering.setting_of[a])
+  }
+}
+
+pub proof fn starts_rise(numbering: Numbering, size: Size) {
+  require 1 <= size <= numbering.strength
+  claim numbering.below[size].is_sorted() and numbering.below[size][0] == 0
+
+  prove is_next_row(numbering.below[size], numbering.below[size - 1], numbering.first_of)
+  prove every choice in 0..numbering.setting_of.size {
+    numbering.below[size][choice] <= numbering.below[size][choice + 1]
+  }
+}
+
+// The combinations that end with a choice are each shorter one of earlier settings, in its order.
+pub proof fn run_of(numbering: Numbering, size: Size, choice: Choice) {
+  require 1 <= size <= numbering.strength, choice < numbering.setting_of.size
+
+  spec start = numbering.start(size, choice)
+  spec end = numbering.start(size, choice + 1)
+  claim end == start + numbering.start(size - 1, numbering.first_of[choice])
+  claim every number in start..end { numbering.last_choice(size, number) == choice }
+
+  starts_rise(numbering, size)
+  prove is_next_row(numbering.below[size], numbering.below[size - 1], numbering.first_of)
+  prove every number in start..end {
+    numbering.last_below(size, number, numbering.setting_of.size) == choice
+  }
+}
+
+// Each number is in the run of its last choice.
+pub proof fn last_choice_is_below(numbering: Numbering, size: Size, limit: Int, number: Int) {
+  require 1 <= size <= numbering.strength, 0 <= number < numbering.start(size, limit)
+
+  spec last = numbering.last_choice(size, number)
+  claim last < limit and numbering.start(size, last) <= number < numbering.start(size, last + 1)
+
+  starts_rise(numbering, size)
+  prove last == numbering.last_below(size, number, numbering.setting_of.size)
+}
+
+pub proof fn combination_is_below(numbering: Numbering, size: Size, limit: Int, number: Int) {
+  require size <= numbering.strength, 0 <= number < numbering.start(size, limit)
+
+  spec choices = numbering.combination(size, number)
+  claim every choice in choices { choice < limit }
+  claim numbering.is_selection(choices) and numbering.number_of(choices) == number
+
+  decreases size
+
+  if size > 0 {
+    last = numbering.last_choice(size, number)
+    rest = number - numbering.start(size, last)
+    last_choice_is_below(numbering, size, limit, number)
+    run_of(numbering, size, last)
+    combination_is_below(numbering, size - 1, numbering.first_of[last], rest)
+    prove choices == numbering.combination(size - 1, rest) + [last]
+    prove choices[..size - 1] == numbering.combination(size - 1, rest)
+  }
+}
+
+// A single choice is its own number.
+pub proof fn choices_number_themselves(numbering: Numbering) {
+  require numbering.strength >= 1
+  claim every choice in 0..numbering.setting_of.size + 1 { numbering.start(1, choice) == choice }
+
+  prove is_next_row(numbering.below[1], numbering.below[0], numbering.first_of)
+  prove every choice in 0..numbering.setting_of.size + 1 { numbering.below[1][choice] == choice }
+}
+
+pub proof fn single_of(numbering: Numbering, choice: Choice) {
+  require numbering.strength >= 1, choice < numbering.setting_of.size
+  claim numbering.combination(1, choice) == [choice]
+
+  choices_number_themselves(numbering)
+  run_of(numbering, 1, choice)
+}
+
+// A pair's number is the start of its row, which is its second choice, plus its first choice.
+pub spec fn Numbering.row_of(self, number: Int) -> Choice { @last_choice(2, number) }
+
+pub spec fn Numbering.column_of(self, number: Int) -> Int { number - @start(2, @row_of(number)) }
+
+pub proof fn row_has(numbering: Numbering, row: Choice) {
+  require numbering.strength >= 2, row < numbering.setting_of.size
+
+  spec start = numbering.start(2, row)
+  claim numbering.start(2, row + 1) == start + numbering.first_of[row]
+  claim every number in start..start + numbering.first_of[row] { numbering.row_of(number) == row }
+
+  choices_number_themselves(numbering)
+  run_of(numbering, 2, row)
+}
+
+pub proof fn pair_of(numbering: Numbering, limit: Int, number: Int) {
+  require numbering.strength >= 2, 0 <= number < numbering.start(2, limit)
+
+  spec row = numbering.row_of(number)
+  spec column = numbering.column_of(number)
+  claim row < limit and 0 <= column < numbering.first_of[row] <= row
+  claim numbering.combination(2, number) == [Choice(column), row]
+
+  last_choice_is_below(numbering, 2, limit, number)
+  row_has(numbering, row)
+  single_of(numbering, column)
+}
