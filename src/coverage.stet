@@ -1,9 +1,12 @@
 // Which combinations of a selection are still gaps, as one bit for each.
+
+part proofs/coverage
+
 import ./bits { Bits }
 import ./camera { Camera }
 import ./group { Group }
 import ./log { Bundle }
-import ./numbering { Choice }
+import ./numbering { Choice, combination_is_below, starts_rise }
 import ./recording
 import ./runs { Span }
 import ./selection { Selection }
@@ -17,10 +20,27 @@ pub type Coverage {
   pub readonly closed: Bits,
   pub readonly forbidden: Size,
 }
+  claim recording.is_stretch(@selection.numbering, @origin, @closed.size)
+
+pub spec fn is_gap(camera: Camera, tests: [Bundle], choices: [Choice]) -> Bool {
+  not camera.has_forbidden_pair(choices) and not log.is_tried(tests, choices)
+}
+
+// Its clear bits are exactly the gaps that these tests leave.
+pub spec fn Coverage.is_of(self, camera: Camera, tests: [Bundle]) -> Bool {
+  every at in 0..@closed.size {
+    @closed.is_set(at) != is_gap(camera, tests, @selection.choices_of(@origin + at))
+  }
+}
 
 pub fn Coverage.new(camera: Camera, tests: [Bundle], take selection: Selection) -> Coverage {
-  proved require selection.is_of(camera)
+  require selection.numbering.strength >= 1
 
+  proved require selection.is_of(camera)
+  claim result.is_of(camera, tests) and result.selection == old selection
+  claim result.origin == 0 and result.closed.size == (old selection).numbering.total()
+
+  proof starts_rise(selection.numbering, selection.numbering.strength)
   places = selection.choice_at.size
   Coverage.ending_in(camera, tests, selection, 0, places)
 }
@@ -33,8 +53,15 @@ pub fn Coverage.ending_in(
   first: Choice,
   end: Choice,
 ) -> Coverage {
-  proved require selection.is_of(camera)
+  require selection.numbering.strength >= 1
 
+  proved require selection.is_of(camera)
+  spec numbering = (old selection).numbering
+  claim result.is_of(camera, tests) and result.selection == old selection
+  claim result.origin == numbering.start(numbering.strength, first)
+  claim result.origin + result.closed.size == numbering.start(numbering.strength, end)
+
+  proof starts_rise(numbering, numbering.strength)
   starts = selection.numbering.below[selection.numbering.strength]
   (origin, closed) = (starts[first], Bits.new(starts[end] - starts[first]))
   var coverage = Coverage { selection, origin, closed, forbidden: 0 }
@@ -45,13 +72,37 @@ pub fn Coverage.ending_in(
 // Records completed tests. It's much faster to pass many at once. To bound the memory that they
 // take, they're unpacked in batches of about `batch_words`.
 pub fn Coverage.record(edit self, camera: Camera, tests: [Bundle], batch_words: Size = 1 << 18) {
-  proved require @selection.is_of(camera)
+  proved require @selection.is_of(camera) and @selection.numbering.strength >= 1
+  claim @closed.size == old @closed.size and every at in 0..@closed.size {
+    @closed.is_set(at)
+      == ((old @closed).is_set(at)
+        or not is_gap(camera, tests, @selection.choices_of(@origin + at)))
+  }
 
   if @closed.size == 0 { return }
   batch_size = batch_words.ceil_div(@selection.choice_at.size.round_up(64))
   for start in 0..max(tests.size, 1) by batch_size {
-    group = Group.new(tests[start..].first_items(batch_size), @selection)
+    invariant @closed.size == old @closed.size and every at in 0..@closed.size {
+      @closed.is_set(at)
+        == ((old @closed).is_set(at)
+          or (start > 0
+            and not is_gap(camera, tests[..start], @selection.choices_of(@origin + at))))
+    }
+
+    batch = tests[start..].first_items(batch_size)
+    group = Group.new(batch, @selection)
+    spec before = @closed
     count = recording.record(edit @closed, @origin, camera, @selection, group, is_first: start == 0)
+    prove tests[..start + batch.size] == tests[..start] + batch
+    prove every at in 0..@closed.size {
+      @closed.is_set(at)
+        == ((old @closed).is_set(at)
+          or not is_gap(camera, tests[..start + batch.size], @selection.choices_of(@origin + at)))
+    } by {
+      verdict_is_true(camera, batch, @selection, group, @origin + at)
+      batches_add_up(tests[..start], batch, @selection.choices_of(@origin + at))
+    }
+
     if count is some(forbidden) { @forbidden = forbidden }
   }
 }

@@ -4,14 +4,20 @@
 // consecutive, and form a triangle with a row for each second choice and a column for each first.
 // The tests are narrowed down one shared choice at a time, to those that reach the block. It's then
 // filled a tile at a time. Most tiles are full long before the tests run out.
+
+part proofs/recording
+
 import parallel
-import ./bits { Bits, low_bits }
+import ./bits { Bits, is_set, low_bits }
 import ./camera { Camera }
 import ./group { Group, Members }
-import ./numbering { Choice, Numbering }
-import ./pairs { Strip }
+import ./numbering {
+  Choice, Numbering, combination_is_below, last_choice_is_below, pair_of, row_has, run_of,
+  single_of, starts_rise,
+}
+import ./pairs { Strip, bit_at }
 import ./selection { Selection }
-import ./tile
+import ./tile { Tile }
 
 // What the shared choices say about 64 earlier ones.
 data Partners {
@@ -29,6 +35,56 @@ type Marker {
   forbidden: Size = 0,  // how many it has met
 }
 
+// What should become of a combination's bit.
+pub spec type Verdict = forbidden | tried | untried
+
+pub spec fn is_marked(was_set: Bool, now_set: Bool, verdict: Verdict, is_first: Bool) -> Bool {
+  match verdict {
+    :forbidden => now_set or not (was_set or is_first)
+    :tried => now_set
+    :untried => now_set == was_set
+  }
+}
+
+pub spec fn verdict_on(camera: Camera, selection: Selection, group: Group, number: Int) -> Verdict {
+  opaque
+
+  places = selection.numbering.combination(selection.numbering.strength, number)
+  if selection.has_forbidden_pair(camera, places) {
+    :forbidden
+  } else if group.has_tried(places) {
+    :tried
+  } else {
+    :untried
+  }
+}
+
+pub spec fn is_recorded(
+  before: Bits,
+  after: Bits,
+  origin: Int,
+  camera: Camera,
+  selection: Selection,
+  group: Group,
+  is_first: Bool,
+) -> Bool {
+  after.size == before.size and every at in 0..after.size {
+    is_marked(
+      before.is_set(at),
+      after.is_set(at),
+      verdict_on(camera, selection, group, origin + at),
+      is_first,
+    )
+  }
+}
+
+// These are the numbers of the combinations whose last choices are in some range.
+pub spec fn is_stretch(numbering: Numbering, origin: Int, size: Int) -> Bool {
+  origin + size <= numbering.total() and any first in 0..numbering.setting_of.size + 1 {
+    numbering.start(numbering.strength, first) == origin
+  }
+}
+
 // The vector's first bit is for the number `origin`. The forbidden combinations only have to be
 // marked along with the first group, and then this returns how many there are.
 pub fn record(
@@ -39,11 +95,14 @@ pub fn record(
   group: Group,
   is_first: Bool,
 ) -> Size? {
-  proved require selection.is_of(camera)
+  proved require selection.is_of(camera) and is_stretch(selection.numbering, origin, closed.size)
+  claim is_recorded(old closed, closed, origin, camera, selection, group, is_first)
 
   forbidden: Size = match selection.numbering.strength {
     1 => {
+      spec before = closed
       record_choices(edit closed, origin, group)
+      proof choices_are_recorded(before, closed, origin, camera, selection, group)
       0
     }
     2 => record_pairs(edit closed, origin, camera, selection, group)
@@ -54,8 +113,18 @@ pub fn record(
 }
 
 fn record_choices(edit closed: Bits, origin: Size, group: Group) {
+  claim closed.size == old closed.size and every at in 0..closed.size {
+    closed.is_set(at) == ((old closed).is_set(at) or group.has_pair(origin + at, origin + at))
+  }
+
   end = origin + closed.size
   for index in origin / 64..end.ceil_div(64) {
+    invariant every at in 0..closed.size {
+      closed.is_set(at)
+        == ((old closed).is_set(at)
+          or (origin + at < index * 64 and group.has_pair(origin + at, origin + at)))
+    }
+
     used = group.used_choices(index) & low_bits(end - index * 64)
     bits.set_window(edit closed.edit_words(), index * 64 - origin, used)
   }
@@ -69,18 +138,99 @@ fn record_pairs(
   selection: Selection,
   group: Group,
 ) -> Size {
-  proved require selection.is_of(camera)
+  proved require selection.numbering.strength == 2
+  proved require selection.is_of(camera) and is_stretch(selection.numbering, origin, closed.size)
+  claim is_recorded(old closed, closed, origin, camera, selection, group, is_first: true)
 
-  starts = selection.numbering.below[2]
+  numbering = selection.numbering
   var forbidden = 0
   for index in 0..pairs.strip_count(selection) {
-    strip = Strip.new(camera, selection, group, index)
-    for row, start in starts[strip.first_row..] {
-      pattern = strip.forbidden[row] | strip.met[row]
-      if pattern != 0 and origin <= start < origin + closed.size {
-        forbidden += strip.forbidden[row].count_ones()
-        bits.set_window(edit closed.edit_words(), start - origin + index * 64, pattern)
+    invariant every at in 0..closed.size {
+      if numbering.column_of(origin + at) < index * 64 {
+        is_marked(
+          (old closed).is_set(at),
+          closed.is_set(at),
+          verdict_on(camera, selection, group, origin + at),
+          true,
+        )
+      } else {
+        closed.is_set(at) == (old closed).is_set(at)
       }
+    }
+
+    strip = Strip.new(camera, selection, group, index)
+    forbidden += record_strip(edit closed, origin, numbering, strip, index)
+    prove every at in 0..closed.size {
+      is_in_strip(numbering, strip, index, origin + at)
+        == (numbering.column_of(origin + at) / 64 == index
+          and verdict_on(camera, selection, group, origin + at) is not :untried)
+    } by {
+      pair_is_in_strip(camera, selection, group, strip, index, origin + at)
+    }
+  }
+
+  prove every at in 0..closed.size {
+    0 <= numbering.column_of(origin + at) < pairs.strip_count(selection) * 64
+  } by {
+    pair_of(numbering, numbering.choice_count(), origin + at)
+  }
+
+  forbidden
+}
+
+inline fn record_strip(
+  edit closed: Bits,
+  origin: Size,
+  numbering: Numbering,
+  strip: Strip,
+  index: Size,
+) -> Size {
+  proved require numbering.strength == 2 and is_stretch(numbering, origin, closed.size)
+  proved require strip.fits(numbering, index)
+  claim closed.size == old closed.size and every at in 0..closed.size {
+    closed.is_set(at)
+      == ((old closed).is_set(at) or is_in_strip(numbering, strip, index, origin + at))
+  }
+
+  proof starts_rise(numbering, 2)
+  prove every at in 0..closed.size {
+    numbering.start(2, numbering.row_of(origin + at))
+      <= origin + at
+      < numbering.start(2, numbering.row_of(origin + at) + 1)
+  } by {
+    last_choice_is_below(numbering, 2, numbering.choice_count(), origin + at)
+  }
+
+  var forbidden = 0
+  for row in strip.first_row..numbering.choice_count() {
+    invariant every at in 0..closed.size {
+      closed.is_set(at)
+        == ((old closed).is_set(at)
+          or (numbering.row_of(origin + at) < row
+            and is_in_strip(numbering, strip, index, origin + at)))
+    }
+
+    proof row_has(numbering, row)
+    start = numbering.below[2][row]
+    pattern = strip.forbidden[row - strip.first_row] | strip.met[row - strip.first_row]
+    prove every k in 0..64 {
+      if has_bit(pattern, k) { index * 64 + k < numbering.first_of[row] }
+    } by {
+      prove has_bit(pattern, k)
+        == (bit_at(strip.forbidden, strip.first_row, row, k)
+          or bit_at(strip.met, strip.first_row, row, k))
+    }
+
+    prove every at in 0..closed.size {
+      has_bit(pattern, origin + at - start - index * 64)
+        == (numbering.row_of(origin + at) == row
+          and is_in_strip(numbering, strip, index, origin + at))
+    }
+
+    prove start >= origin or numbering.start(2, row + 1) <= origin
+    if pattern != 0 and origin <= start < origin + closed.size {
+      forbidden += strip.forbidden[row - strip.first_row].count_ones()
+      bits.set_window(edit closed.edit_words(), start - origin + index * 64, pattern)
     }
   }
 
@@ -95,34 +245,93 @@ fn record_blocks(
   group: Group,
   is_first: Bool,
 ) -> Size {
-  proved require selection.is_of(camera)
+  require selection.numbering.strength >= 3
+
+  proved require selection.is_of(camera) and is_stretch(selection.numbering, origin, closed.size)
+  claim is_recorded(old closed, closed, origin, camera, selection, group, is_first)
 
   numbering = selection.numbering
   strips = parallel.filled_by(pairs.strip_count(selection), index => {
     Strip.new(camera, selection, group, index)
   })
 
-  forbidden_rows = strips.filter_map(strip => {
-    strip.forbidden.find_where(word => word != 0).map(row => Choice(strip.first_row + row))
-  })
-
-  first_forbidden_row = if is_first { forbidden_rows.min() } else { none }
+  prove every index, strip in strips { strip.is_of(camera, selection, group, index) }
+  first_forbidden_row = if is_first { find_forbidden_row(strips) } else { none }
+  proof starts_rise(numbering, numbering.strength)
   limit = numbering.below[numbering.strength].partition_point(start => start < origin + closed.size)
+  prove limit <= numbering.choice_count()
+    and origin + closed.size <= numbering.start(numbering.strength, limit)
   anything = List.filled(limit.ceil_div(64), Partners { forbidden: 0, met: u64.max_value() })
+  spec job = Job { numbering, strips, group, partners: anything, size: numbering.strength }
+  spec end = numbering.start(numbering.strength, limit)
+  prove every number in 0..end {
+    job.verdict(number) == verdict_on(camera, selection, group, number) and job.lets_through(number)
+  } by {
+    strips_give_verdict(camera, selection, job, limit, number)
+  }
+
+  prove every number in 0..end {
+    if is_first and first_forbidden_row is none { job.verdict(number) is not :forbidden }
+  }
+
+  prove job.is_ready(limit)
 
   // A part has to narrow the tests down again, so there are only enough to keep the cores busy.
   edit words = closed.edit_words()
+  spec before = words
   part_size = max(words.size.isqrt(), 1) * 32
   var counts = List<Size>.filled(words.size.ceil_div(part_size), 0)
   parallel.each_index(counts.size, index => {
+    invariant are_marked_before(
+      before,
+      words,
+      job,
+      first_forbidden_row is not none,
+      -origin,
+      end,
+      index * part_size,
+    )
+
+    spec earlier = words
     edit part = words.chunk_up_to(index, part_size)
+    spec part_before = part
     base = -origin - index * part_size * 64
     var marker = Marker { numbering, strips, first_forbidden_row, members: Members.new(group) }
+    prove marker.job(group, anything, numbering.strength) == job
     marker.mark(edit part, group, anything, numbering.strength, limit, base)
     counts[index] = marker.forbidden
+    spec part_after = part
+    proof part_is_marked(
+      before,
+      earlier,
+      words,
+      part_before,
+      part_after,
+      job,
+      first_forbidden_row is not none,
+      -origin,
+      end,
+      index * part_size,
+    )
   })
 
+  prove are_marked(before, closed.words, job, first_forbidden_row is not none, -origin, end)
   counts.sum()
+}
+
+// The first choice that's the later one of a forbidden pair.
+fn find_forbidden_row(strips: [Strip]) -> Choice? {
+  claim has_no_pair_before(strips, result)
+
+  var first: Choice? = none
+  for index, strip in strips {
+    invariant has_no_pair_before(strips[..index], first)
+
+    row = strip.forbidden.find_where(word => word != 0) else continue
+    first = min(strip.first_row + row, first else strip.first_row + row)
+  }
+
+  first
 }
 
 // The group's tests share some later choices, which add up to `base`. This marks each way to add
@@ -136,16 +345,42 @@ fn Marker.mark(
   limit: Choice,
   base: Int,
 ) {
+  proved require @is_ready() and @job(group, partners, size).is_ready(limit)
+  spec job = (old self).job(group, partners, size)
+  spec is_first = (old @first_forbidden_row) is not none
+  claim are_marked(old words, words, job, is_first, base, job.numbering.start(size, limit))
+
   has_forbidden =
     @first_forbidden_row is some(row) and (limit > row or partners.any(word => word.forbidden != 0))
+  prove every number in 0..job.numbering.start(size, limit) {
+    if is_first and not has_forbidden { job.verdict(number) is not :forbidden }
+  } by {
+    combination_is_below(job.numbering, size, limit, number)
+  }
+
+  prove every number in 0..job.numbering.start(size, limit) {
+    if group.squares == 0 { job.verdict(number) is not :tried }
+  }
+
   if group.squares == 0 and not has_forbidden { return }
 
   numbering = @numbering
   starts = numbering.below[size]
+  proof starts_rise(numbering, size)
   var narrowed = List<Partners>()
   for choice in starts[1..].partition_point(end => end <= max(-base, 0))..limit {
+    invariant are_marked(old words, words, job, is_first, base, numbering.start(size, choice))
+
     (start, end) = (base + starts[choice], base + starts[choice + 1])
     if start >= words.size * 64 { break }
+    prove starts[choice] <= starts[choice + 1] <= numbering.start(size, limit)
+    prove every number in starts[choice]..starts[choice + 1] {
+      (job.verdict(number) is not :tried or group.has_pair(choice, choice))
+        and (job.verdict(number) is :forbidden or not is_forbidden_partner(partners, choice))
+    } by {
+      last_choice_decides(job, choice, number)
+    }
+
     if not has_forbidden and not group.has(choice) { continue }
     if (partners[choice / 64].forbidden >> (choice % 64)) & 1 == 1 {
       (from, to) = (max(start, 0), min(end, words.size * 64))
@@ -155,21 +390,61 @@ fn Marker.mark(
     }
 
     first = numbering.first_of[choice]
-    narrowed.clear()
-    for index, strip in @strips[..first.ceil_div(64)] {
-      narrowed.push(Partners {
-        forbidden: partners[index].forbidden | strip.forbidden[choice - strip.first_row],
-        met: partners[index].met & strip.met[choice - strip.first_row],
-      })
-    }
-
+    narrow(partners, @strips, choice, first, edit narrowed)
+    spec before = words
+    proof run_of(numbering, size, choice)
     if size == 3 {
       @members.restart(choice)
       @mark_block(edit words, group, narrowed, first, start)
+      prove every number in 0..numbering.start(2, first) {
+        closes(
+          @strips,
+          group,
+          narrowed,
+          choice,
+          numbering.row_of(number),
+          numbering.column_of(number),
+        ) == (job.verdict(starts[choice] + number) is not :untried)
+      } by {
+        block_gives_verdict(job, narrowed, limit, choice, number)
+      }
+
+      proof block_is_marked(old words, before, words, job, narrowed, is_first, base, choice)
     } else {
       subgroup = group.having(choice, first, edit @members)
+      spec inner = Job { ..job, group: subgroup, partners: narrowed, size: size - 1 }
+      prove every number in 0..numbering.start(size - 1, first) {
+        inner.verdict(number) == job.verdict(starts[choice] + number) and inner.lets_through(number)
+      } by {
+        inner_job_gives_verdict(job, inner, limit, choice, number)
+      }
+
       @mark(edit words, subgroup, narrowed, size - 1, first, start)
+      proof run_is_marked(old words, before, words, job, inner, is_first, base, choice)
     }
+  }
+}
+
+// Works out what the shared choices say about those below the limit, once there's one more.
+inline fn narrow(
+  partners: [Partners],
+  strips: [Strip],
+  choice: Choice,
+  limit: Choice,
+  edit narrowed: List<Partners>,
+) {
+  proved require limit <= choice
+  claim are_narrowed(narrowed, partners, strips, choice, limit)
+
+  narrowed.clear()
+  for index, strip in strips[..limit.ceil_div(64)] {
+    invariant narrowed.size == index
+      and are_narrowed(narrowed, partners, strips, choice, min(index * 64, limit))
+
+    narrowed.push(Partners {
+      forbidden: partners[index].forbidden | strip.forbidden[choice - strip.first_row],
+      met: partners[index].met & strip.met[choice - strip.first_row],
+    })
   }
 }
 
@@ -182,47 +457,36 @@ simd fn Marker.mark_block(
   limit: Choice,
   base: Int,
 ) {
-  proved require @members.are_in(group)
+  proved require @members.are_in(group) and @block(group, partners, limit).is_ready()
+  spec block = (old self).block(group, partners, limit)
+  claim block.is_closed(old words, words, base, partners.size, 0)
 
   numbering = @numbering
   strips = @strips
   starts = numbering.below[2]
-  var missing = [u64(0); 32], closed = [u64(0); 32], forbidden_counts = [0; 8]
+  var forbidden_counts = [0; 8]
   for index, columns in partners {
-    invariant @members.are_in(group)
+    invariant @members.are_in(group) and @members.choice == block.choice
+    invariant block.is_closed(old words, words, base, index, 0)
 
     strip = strips[index]
-    for row in strip.first_row..limit by 32 {
-      invariant @members.are_in(group)
+    proof strip_begins(block, old words, words, base, index)
+    for half in strip.first_row / 32..limit.ceil_div(32) {
+      invariant @members.are_in(group) and @members.choice == block.choice
+      invariant block.is_closed(old words, words, base, index, half * 32)
 
+      row = half * 32
       end = min(row + 32, limit)
-      if base + starts[end] <= 0 or base + starts[row] >= words.size * 64 { continue }
+      spec before = words
+      if base + starts[end] <= 0 or base + starts[row] >= words.size * 64 {
+        proof tile_is_outside(block, old words, words, base, index, row, end)
+        continue
+      }
 
       rows = partners[row / 64]
-      in_block = u32(low_bits(end - row))
-      wanted = tile.keep(
-        tile.load(strip.met, row - strip.first_row),
-        u32.wrap(rows.met >> (row % 64)),
-        columns.met,
-      )
-      for i in 0..4 {
-        for k in 0..8 { missing[i * 8 + k] = wanted[i][k] }
-      }
-
-      tile.clear_tried(edit missing, group, edit @members, row, index)
-
-      valid = tile.keep(tile.load(strip.valid, row - strip.first_row), in_block, u64.max_value())
-      whole_rows = tile.keep(valid, u32.wrap(rows.forbidden >> (row % 64)), u64.max_value())
-      var forbidden = tile.load(strip.forbidden, row - strip.first_row)
-      for i in 0..4 {
-        for k in 0..8 {
-          forbidden[i][k] = ((forbidden[i][k] | columns.forbidden) & valid[i][k]) | whole_rows[i][k]
-        }
-
-        for k in 0..8 {
-          closed[i * 8 + k] = forbidden[i][k] | (wanted[i][k] & ~missing[i * 8 + k])
-        }
-      }
+      tried = tried_pairs(strip, index, row, rows, columns, group, edit @members)
+      forbidden = forbidden_pairs(strip, row, end, rows, columns)
+      closed = tile.rows_of_either(forbidden, tried)
 
       // A tile that lies in two parts is counted by the first.
       if base + starts[row] >= 0 {
@@ -231,11 +495,162 @@ simd fn Marker.mark_block(
         }
       }
 
-      for i, start in starts[row..end] {
-        bits.set_window(edit words, base + index * 64 + start, closed[i])
+      prove every r in row..end {
+        every k in 0..64 {
+          has_bit(closed[r - row], k)
+            == (index * 64 + k < numbering.first_of[r]
+              and closes(strips, group, partners, block.choice, r, index * 64 + k))
+        }
+      } by {
+        prove strip.fits(numbering, index) and r / 64 == row / 64
       }
+
+      write_tile(edit words, numbering, closed, row, end, index, base)
+      proof tile_is_closed(block, old words, before, words, closed, base, index, row, end)
     }
+
+    proof strip_ends(
+      block,
+      old words,
+      words,
+      base,
+      index,
+      max(strip.first_row, limit.ceil_div(32) * 32),
+    )
   }
 
   @forbidden += forbidden_counts.sum()
+}
+
+// These two give the tile whose rows start at `row`. `rows` and `columns` are their partners.
+inline fn tried_pairs(
+  strip: Strip,
+  index: Size,
+  row: Choice,
+  rows: Partners,
+  columns: Partners,
+  group: Group,
+  edit members: Members,
+) -> Tile {
+  proved require members.are_in(group) and row % 32 == 0
+  claim members.are_in(group) and members.choice == old members.choice
+  claim every r in 0..32 {
+    every k in 0..64 {
+      has_bit(result[r / 8][r % 8], k)
+        == (bit_at(strip.met, strip.first_row, row + r, k)
+          and has_bit(rows.met, row % 64 + r)
+          and has_bit(columns.met, k)
+          and group.have_met(members.choice, row + r, index * 64 + k))
+    }
+  }
+
+  wanted =
+    tile.keep(tile.load(strip.met, row - strip.first_row), half_of(rows.met, row), columns.met)
+  var missing = [u64(0); 32], tried = wanted
+  for i in 0..4 {
+    for k in 0..8 { missing[i * 8 + k] = wanted[i][k] }
+  }
+
+  prove every r in 0..32 { missing[r] == wanted[r / 8][r % 8] }
+  tile.clear_tried(edit missing, group, edit members, row, index)
+  for i in 0..4 {
+    for k in 0..8 { tried[i][k] &= ~missing[i * 8 + k] }
+  }
+
+  prove every r in 0..32 { tried[r / 8][r % 8] == wanted[r / 8][r % 8] & ~missing[r] }
+  prove every r in 0..32 {
+    every k in 0..64 {
+      has_bit(wanted[r / 8][r % 8], k)
+        == (bit_at(strip.met, strip.first_row, row + r, k)
+          and has_bit(rows.met, row % 64 + r)
+          and has_bit(columns.met, k))
+    }
+  }
+
+  prove every r in 0..32 {
+    every k in 0..64 {
+      has_bit(tried[r / 8][r % 8], k)
+        == (has_bit(wanted[r / 8][r % 8], k) and not has_bit(missing[r], k))
+    }
+  }
+
+  tried
+}
+
+inline fn forbidden_pairs(
+  strip: Strip,
+  row: Choice,
+  end: Choice,
+  rows: Partners,
+  columns: Partners,
+) -> Tile {
+  proved require row % 32 == 0 and row <= end
+  claim every r in 0..32 {
+    every k in 0..64 {
+      has_bit(result[r / 8][r % 8], k)
+        == (row + r < end
+          and bit_at(strip.valid, strip.first_row, row + r, k)
+          and (bit_at(strip.forbidden, strip.first_row, row + r, k)
+            or has_bit(rows.forbidden, row % 64 + r)
+            or has_bit(columns.forbidden, k)))
+    }
+  }
+
+  in_block = u32(low_bits(end - row))
+  valid = tile.keep(tile.load(strip.valid, row - strip.first_row), in_block, u64.max_value())
+  whole_rows = tile.keep(valid, half_of(rows.forbidden, row), u64.max_value())
+  direct = tile.load(strip.forbidden, row - strip.first_row)
+  var forbidden = direct
+  for i in 0..4 {
+    for k in 0..8 {
+      forbidden[i][k] = ((direct[i][k] | columns.forbidden) & valid[i][k]) | whole_rows[i][k]
+    }
+  }
+
+  prove every r in 0..32 {
+    forbidden[r / 8][r % 8]
+      == ((direct[r / 8][r % 8] | columns.forbidden) & valid[r / 8][r % 8])
+        | whole_rows[r / 8][r % 8]
+  }
+
+  forbidden
+}
+
+// The bits of the 32 rows that start at this one.
+inline fn half_of(word: u64, row: Choice) -> u32 {
+  claim every r in 0..32 { has_bit(result, r) == has_bit(word, row % 64 + r) } by bits
+
+  u32.wrap(word >> (row % 64))
+}
+
+// Sets the bits of a tile's pairs, in the block that starts at `base`.
+inline fn write_tile(
+  edit words: [u64],
+  numbering: Numbering,
+  closed: [u64; 32],
+  row: Choice,
+  end: Choice,
+  index: Size,
+  base: Int,
+) {
+  proved require numbering.strength >= 2 and row <= end <= min(row + 32, numbering.choice_count())
+  proved require every r in row..end {
+    every k in 0..64 {
+      if has_bit(closed[r - row], k) { index * 64 + k < numbering.first_of[r] }
+    }
+  }
+
+  claim is_written(old words, words, numbering, closed, row, end, index, base)
+
+  proof starts_rise(numbering, 2)
+  for i, start in numbering.below[2][row..end] {
+    invariant is_written(old words, words, numbering, closed, row, row + i, index, base)
+
+    proof row_has(numbering, row + i)
+    prove every k in 0..64 {
+      if has_bit(closed[i], k) { index * 64 + k < numbering.first_of[row + i] }
+    }
+
+    bits.set_window(edit words, base + index * 64 + start, closed[i])
+  }
 }

@@ -44,11 +44,22 @@ pub spec fn Selection.choices_at(self, places: [Choice]) -> [Choice] {
   places.map(place => @choice_at.get(place) else 0)
 }
 
+// The camera's choices that make the combination with this number, in the order of their places.
+pub spec fn Selection.choices_of(self, number: Int) -> [Choice] {
+  @choices_at(@numbering.combination(@numbering.strength, number))
+}
+
 // Whether the choices at two places are a forbidden pair.
 pub spec fn Selection.forbids(self, camera: Camera, a: Int, b: Int) -> Bool {
   0 <= a < @choice_at.size
     and 0 <= b < @choice_at.size
     and camera.forbids(@choice_at[a], @choice_at[b])
+}
+
+pub spec fn Selection.has_forbidden_pair(self, camera: Camera, places: [Choice]) -> Bool {
+  any a in places {
+    any b in places { @forbids(camera, a, b) }
+  }
 }
 
 pub spec fn is_in_any(spans: [Span], choice: Int) -> Bool {

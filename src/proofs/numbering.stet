@@ -175,3 +175,16 @@ pub proof fn pair_of(numbering: Numbering, limit: Int, number: Int) {
   row_has(numbering, row)
   single_of(numbering, column)
 }
+
+// Any two choices of a combination are of different settings, and not just its neighbors.
+pub proof fn settings_rise(numbering: Numbering, choices: [Choice]) {
+  require numbering.is_selection(choices)
+  claim every j in 0..choices.size {
+    every i in 0..j { choices[i] < numbering.first_of[choices[j]] <= choices[j] }
+  }
+
+  settings = choices.map(choice => numbering.setting_of[choice])
+  prove every j in 0..choices.size {
+    every i in 0..j { settings[i] < settings[j] }
+  }
+}
