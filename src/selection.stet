@@ -1,8 +1,11 @@
 // Some of a camera's choices, put in an order that suits a question and numbered afresh.
 //
 // A choice's *place* is its index in that order, and the selection's numbering is of places.
+
+part proofs/selection
+
 import ./camera { Camera }
-import ./numbering { Choice, Numbering }
+import ./numbering { Choice, Numbering, combination_is_in_order, has_number }
 import ./runs { Span }
 
 pub type Selection {
@@ -64,6 +67,82 @@ pub spec fn Selection.has_forbidden_pair(self, camera: Camera, places: [Choice])
 
 pub spec fn is_in_any(spans: [Span], choice: Int) -> Bool {
   any span in spans { span.first <= choice < span.end }
+}
+
+// Whether this numbers the camera's own choices, as users see them, at the selection's strength.
+pub spec fn Selection.matches(self, camera: Camera, numbering: Numbering) -> Bool {
+  @is_of(camera)
+    and numbering.setting_of == camera.setting_of
+    and numbering.strength == @numbering.strength
+}
+
+pub spec fn are_same(a: [Choice], b: [Choice]) -> Bool {
+  (every choice in a { b.has(choice) }) and every choice in b { a.has(choice) }
+}
+
+pub spec fn Selection.has_all(self, choices: [Choice]) -> Bool {
+  every choice in choices { choice < @place_of.size and @place_of[choice] is not none }
+}
+
+// These two say that a selection has just those of the camera's combinations whose choices it has,
+// and each of them once.
+pub proof fn has_no_other_combination(
+  selection: Selection,
+  camera: Camera,
+  numbering: Numbering,
+  own: Int,
+) {
+  require selection.matches(camera, numbering), 0 <= own < selection.numbering.total()
+
+  spec number = selection.number_as_written(numbering, own)
+  spec choices = numbering.combination(numbering.strength, number)
+  claim number < numbering.total() and are_same(choices, selection.choices_of(own))
+  claim selection.has_all(choices) and selection.own_number(choices) == own
+
+  places = selection.numbering.combination(numbering.strength, own)
+  found = selection.choices_of(own)
+  combination_is_in_order(selection.numbering, own)
+  prove every i, place in places {
+    found[i] == selection.choice_at[place] and selection.place_of[found[i]] == place
+  }
+
+  sorting_orders(numbering, found)
+  has_number(numbering, sorted(found))
+  prove selection.places_at(found) == places
+  prove choices == sorted(found) and are_same(choices, found)
+  renaming_keeps_same(selection, choices, found)
+  sorting_restores(selection.places_at(choices), places)
+}
+
+pub proof fn has_each_combination(
+  selection: Selection,
+  camera: Camera,
+  numbering: Numbering,
+  number: Int,
+) {
+  require selection.matches(camera, numbering), 0 <= number < numbering.total()
+
+  spec choices = numbering.combination(numbering.strength, number)
+
+  require selection.has_all(choices)
+
+  spec own = selection.own_number(choices)
+  claim own < selection.numbering.total() and selection.number_as_written(numbering, own) == number
+
+  places = selection.places_at(choices)
+  combination_is_in_order(numbering, number)
+  prove every i, choice in choices {
+    selection.place_of[choice] == places[i]
+      and places[i] < selection.choice_at.size
+      and selection.choice_at[places[i]] == choice
+  }
+
+  sorting_orders(selection.numbering, places)
+  has_number(selection.numbering, sorted(places))
+  prove selection.choices_at(places) == choices
+  prove are_same(sorted(places), places)
+  renaming_keeps_same(selection, sorted(places), places)
+  sorting_restores(selection.choices_of(own), choices)
 }
 
 // Whether each span is within a setting, and no two are in the same one.

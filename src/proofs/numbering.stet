@@ -11,7 +11,7 @@ spec fn Numbering.term(self, position: Int, choice: Choice) -> Int {
   }
 }
 
-spec fn Numbering.number_of(self, choices: [Choice]) -> Int {
+pub spec fn Numbering.number_of(self, choices: [Choice]) -> Int {
   claim result >= 0
 
   last = choices.last() else return 0
@@ -187,4 +187,35 @@ pub proof fn settings_rise(numbering: Numbering, choices: [Choice]) {
   prove every j in 0..choices.size {
     every i in 0..j { settings[i] < settings[j] }
   }
+}
+
+// So each selection is the combination of its own number.
+pub proof fn has_number(numbering: Numbering, choices: [Choice]) {
+  require choices.size == numbering.strength, numbering.are_in_order(choices)
+
+  spec number = numbering.number_of(choices)
+  claim number < numbering.total() and numbering.combination(numbering.strength, number) == choices
+
+  number_is_below(numbering, choices, numbering.choice_count())
+  combination_is_below(numbering, numbering.strength, numbering.choice_count(), number)
+  numbers_differ(numbering, choices, numbering.combination(numbering.strength, number))
+}
+
+pub spec fn Numbering.are_in_order(self, choices: [Choice]) -> Bool {
+  (every choice in choices { choice < @setting_of.size }) and every j in 0..choices.size {
+    every i in 0..j { @setting_of[choices[i]] < @setting_of[choices[j]] }
+  }
+}
+
+pub proof fn combination_is_in_order(numbering: Numbering, number: Int) {
+  require 0 <= number < numbering.total()
+
+  spec choices = numbering.combination(numbering.strength, number)
+  claim numbering.are_in_order(choices) and numbering.number_of(choices) == number
+  claim every j in 0..choices.size {
+    every i in 0..j { choices[i] < choices[j] }
+  }
+
+  combination_is_below(numbering, numbering.strength, numbering.choice_count(), number)
+  settings_rise(numbering, choices)
 }
