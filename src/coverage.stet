@@ -33,6 +33,11 @@ pub spec fn Coverage.is_of(self, camera: Camera, tests: [Bundle]) -> Bool {
   }
 }
 
+// Whether this number's bit is in the vector, and clear.
+pub spec fn Coverage.has_gap(self, number: Int) -> Bool {
+  @origin <= number < @origin + @closed.size and not @closed.is_set(number - @origin)
+}
+
 pub fn Coverage.new(camera: Camera, tests: [Bundle], take selection: Selection) -> Coverage {
   require selection.numbering.strength >= 1
 

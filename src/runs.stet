@@ -13,6 +13,23 @@ pub fn Span.choices(self) -> List<Choice> {
   List.filled_by(@size(), index => Choice(@first + index))
 }
 
+pub spec fn Span.is_in(self, choices: [Choice]) -> Bool {
+  any choice in choices { @first <= choice < @end }
+}
+
+pub spec fn involves(choices: [Choice], spans: [Span]) -> Bool {
+  every span in spans { span.is_in(choices) }
+}
+
+// Whether the spans are of different settings, and in order.
+pub fn are_in_order(numbering: Numbering, spans: [Span]) -> Bool {
+  every j, span in spans {
+    span.end <= numbering.first_of.size
+      and numbering.first_of[span.end - 1] <= span.first
+      and every i in 0..j { spans[i].end <= numbering.first_of[span.first] }
+  }
+}
+
 // Calls `visit` with the start and end of each run, in order. Together, the runs have the numbers
 // of the combinations that involve every span. The spans are of different settings, and in order.
 pub fn each_involving(numbering: Numbering, spans: [Span], visit: fn(Size, Size)) {

@@ -1,6 +1,6 @@
 part of bits
 
-proof fn counts_join(words: [u64], start: Int, middle: Int, end: Int) {
+pub proof fn counts_join(words: [u64], start: Int, middle: Int, end: Int) {
   require start <= middle <= end
   claim clear_in(words, start, end) == clear_in(words, start, middle) + clear_in(words, middle, end)
   decreases end - middle

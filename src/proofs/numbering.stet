@@ -130,6 +130,21 @@ pub proof fn combination_is_below(numbering: Numbering, size: Size, limit: Int, 
   }
 }
 
+// A combination in a choice's run is a shorter one, and then that choice.
+pub proof fn splits_off(numbering: Numbering, size: Size, choice: Choice, number: Int) {
+  require 1 <= size <= numbering.strength, choice < numbering.choice_count()
+  require 0 <= number < numbering.start(size - 1, numbering.first_of[choice])
+
+  spec others = numbering.combination(size - 1, number)
+  claim numbering.combination(size, numbering.start(size, choice) + number) == others + [choice]
+  claim numbering.first_of[choice] <= choice
+    and every other in others { other < numbering.first_of[choice] }
+
+  run_of(numbering, size, choice)
+  combination_is_below(numbering, size - 1, numbering.first_of[choice], number)
+  prove numbering.last_choice(size, numbering.start(size, choice) + number) == choice
+}
+
 // A single choice is its own number.
 pub proof fn choices_number_themselves(numbering: Numbering) {
   require numbering.strength >= 1

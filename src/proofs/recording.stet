@@ -286,20 +286,6 @@ proof fn part_is_marked(
   }
 }
 
-// A combination in a choice's run is a shorter one, and then that choice.
-proof fn splits_off(numbering: Numbering, size: Size, choice: Choice, number: Int) {
-  require 2 <= size <= numbering.strength, choice < numbering.choice_count()
-  require 0 <= number < numbering.start(size - 1, numbering.first_of[choice])
-
-  spec others = numbering.combination(size - 1, number)
-  claim numbering.combination(size, numbering.start(size, choice) + number) == others + [choice]
-  claim group.are_below(others, numbering.first_of[choice]) and numbering.first_of[choice] <= choice
-
-  run_of(numbering, size, choice)
-  combination_is_below(numbering, size - 1, numbering.first_of[choice], number)
-  prove numbering.last_choice(size, numbering.start(size, choice) + number) == choice
-}
-
 proof fn last_choice_decides(job: Job, choice: Choice, number: Int) {
   require 2 <= job.size <= job.numbering.strength, choice < job.numbering.choice_count()
   require job.numbering.start(job.size, choice)
@@ -309,7 +295,12 @@ proof fn last_choice_decides(job: Job, choice: Choice, number: Int) {
   claim job.verdict(number) is :forbidden or not is_forbidden_partner(job.partners, choice)
 
   run_of(job.numbering, job.size, choice)
-  splits_off(job.numbering, job.size, choice, number - job.numbering.start(job.size, choice))
+  numbering.splits_off(
+    job.numbering,
+    job.size,
+    choice,
+    number - job.numbering.start(job.size, choice),
+  )
   prove job.numbering.combination(job.size, number)[job.size - 1] == choice
 }
 
@@ -351,7 +342,7 @@ proof fn inner_job_gives_verdict(job: Job, inner: Job, limit: Choice, choice: Ch
   others = job.numbering.combination(inner.size, number)
   starts_rise(job.numbering, job.size)
   run_of(job.numbering, job.size, choice)
-  splits_off(job.numbering, job.size, choice, number)
+  numbering.splits_off(job.numbering, job.size, choice, number)
   narrowing_agrees(job.strips, job.partners, inner.partners, others, choice, first)
   prove inner.group.has_tried(others) == job.group.has_tried(others + [choice])
   prove job.lets_through(job.numbering.start(job.size, choice) + number)
@@ -430,7 +421,7 @@ proof fn block_gives_verdict(
   others = job.numbering.combination(2, number)
   starts_rise(job.numbering, 3)
   run_of(job.numbering, 3, choice)
-  splits_off(job.numbering, 3, choice, number)
+  numbering.splits_off(job.numbering, 3, choice, number)
   narrowing_agrees(job.strips, job.partners, narrowed, others, choice, first)
   prove others[0] == column and others[1] == row
   prove are_forbidden(job.strips, narrowed, others)
