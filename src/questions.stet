@@ -1,13 +1,46 @@
 // Answers each of a tester's questions from as little of the bit vector as it needs.
+
+part proofs/questions
+
 import parallel
 import ./camera { Camera }
-import ./coverage { Coverage }
+import ./coverage { Coverage, is_gap }
 import ./gaps { Gaps }
 import ./log { Bundle }
-import ./numbering { Choice, Numbering }
-import ./runs { Span }
-import ./selection { Selection }
+import ./numbering { Choice, Numbering, combination_is_below, combination_is_in_order, starts_rise }
+import ./runs { Span, involves }
+import ./selection { Selection, are_same }
 import ./tally { Tally, max_workers }
+
+// The right answers are found by going through the camera's combinations, one by one.
+pub spec fn gaps_involving(
+  camera: Camera,
+  tests: [Bundle],
+  numbering: Numbering,
+  spans: [Span],
+) -> Int {
+  range_list(0, numbering.total()).count(number => {
+    choices = numbering.combination(numbering.strength, number)
+    is_gap(camera, tests, choices) and involves(choices, spans)
+  })
+}
+
+pub spec fn gaps_within(
+  camera: Camera,
+  tests: [Bundle],
+  numbering: Numbering,
+  proposed: [Choice],
+) -> Int {
+  range_list(0, numbering.total()).count(number => {
+    choices = numbering.combination(numbering.strength, number)
+    is_gap(camera, tests, choices) and every choice in choices { proposed.has(choice) }
+  })
+}
+
+// It gives the numbers that users see.
+pub spec fn is_as_written(numbering: Numbering, camera: Camera, strength: Size) -> Bool {
+  numbering.setting_of == camera.setting_of and numbering.strength == strength
+}
 
 // The two ways to count give the same answers.
 pub type Method = by_runs | by_blocks(workers: Size)
@@ -41,8 +74,32 @@ pub data Stretch {
 
 // How many gaps a test would close. They're the gaps of a camera that has only the test's choices.
 pub fn closed_by(camera: Camera, tests: [Bundle], strength: Size, choices: [Choice]) -> Size {
-  selection = Selection.new(camera, choices.map(choice => Span.only(choice)), strength)
-  Gaps.new(Coverage.new(camera, tests, selection)).count([])
+  claim every numbering: Numbering {
+    if succeeds and is_as_written(numbering, camera, strength) {
+      result == gaps_within(camera, tests, numbering, choices)
+    }
+  }
+
+  spans = choices.map(choice => Span.only(choice))
+  selection = Selection.new(camera, spans, strength)
+  prove every choice, place in selection.place_of {
+    (place is not none) == choices.has(choice)
+  } by {
+    prove every i, one in choices { spans[i].first == one and spans[i].end == one + 1 }
+  }
+
+  spec own = selection
+  gaps = Gaps.new(Coverage.new(camera, tests, selection))
+  prove every numbering: Numbering {
+    if is_as_written(numbering, camera, strength) {
+      gaps.count_in([], strength, 0, 0, gaps.numbering.total())
+        == gaps_within(camera, tests, numbering, choices)
+    }
+  } by {
+    counts_those_within(camera, tests, numbering, own, gaps, choices)
+  }
+
+  gaps.count([])
 }
 
 // How many gaps involve every one of the spans. Once those are moved to the end, with the narrowest
@@ -50,17 +107,76 @@ pub fn closed_by(camera: Camera, tests: [Bundle], strength: Size, choices: [Choi
 pub fn count_involving(camera: Camera, tests: [Bundle], strength: Size, spans: [Span]) -> Size {
   require not spans.is_empty()
 
+  claim every numbering: Numbering {
+    if succeeds and is_as_written(numbering, camera, strength) {
+      result == gaps_involving(camera, tests, numbering, spans)
+    }
+  }
+
   wanted = spans.sorted_by(span => -span.size())
-  others = selection.fewest_values_first(camera)
-    .filter(other => not spans.any(span => other.first <= span.first < other.end))
-  moved = Selection.new(camera, others + wanted, strength)
+  prove (every span in spans { wanted.has(span) }) and every span in wanted { spans.has(span) }
+  moved = with_spans_last(camera, wanted, strength)
   places = wanted.map(span => moved.places_of(span))
-  last = places[places.size - 1]
-  Gaps.new(Coverage.ending_in(camera, tests, moved, last.first, last.end)).count(places)
+  spec own = moved
+  first = places[places.size - 1].first
+  gaps = Gaps.new(Coverage.ending_in(camera, tests, moved, first, moved.choice_at.size))
+  prove every number in 0..own.numbering.total() {
+    if involves(own.numbering.combination(strength, number), places) {
+      gaps.has(number) == is_gap(camera, tests, own.choices_of(number))
+    }
+  } by {
+    if number < own.numbering.start(strength, first) {
+      combination_is_below(own.numbering, strength, first, number)
+    }
+  }
+
+  count = gaps.count(places)
+  prove every numbering: Numbering {
+    if is_as_written(numbering, camera, strength) {
+      count == gaps_involving(camera, tests, numbering, spans)
+    }
+  } by {
+    counts_those_involving(camera, tests, numbering, own, gaps, wanted, places)
+    order_of_spans_is_ignored(camera, tests, numbering, wanted, spans)
+  }
+
+  count
+}
+
+// The settings that have none of the spans, and then the spans.
+fn with_spans_last(camera: Camera, spans: [Span], strength: Size) -> Selection {
+  claim if succeeds {
+    result.is_of(camera)
+      and result.numbering.strength == strength
+      and has_all_involving(result, camera, spans)
+  }
+
+  claim if succeeds {
+    every span in spans {
+      selection.are_together(result.place_of, span.first, span.end)
+    }
+  }
+
+  settings = selection.fewest_values_first(camera)
+  others = settings.filter(other => not spans.any(span => other.first <= span.first < other.end))
+  prove every choice, own in camera.setting_of {
+    selection.is_in_any(others, choice)
+      or any span in spans { camera.setting_of.get(span.first) == own }
+  } by {
+    setting = camera.settings[own]
+    if settings.first_where(one => one.first == setting.first and one.end == setting.end)
+        is some(whole) {
+      prove others.has(whole) or any span in spans { whole.first <= span.first < whole.end }
+    }
+  }
+
+  prove every i, span in spans { (others + spans)[others.size + i] == span }
+  prove every i, other in others { (others + spans)[i] == other }
+  Selection.new(camera, others + spans, strength)
 }
 
 pub fn summarize(camera: Camera, tests: [Bundle], strength: Size, method: Method) -> Summary {
-  sorted = Selection.new(camera, selection.fewest_values_first(camera), strength)
+  sorted = Selection.quickest(camera, strength)
   coverage = Coverage.new(camera, tests, sorted)
   (total, forbidden) = (coverage.closed.size, coverage.forbidden)
   spans = camera.settings.map(setting => sorted.places_of(setting.span()))
@@ -95,7 +211,7 @@ pub fn find_page(
   as_written = Selection.as_written(camera, strength)
   if spans.is_empty() and method is :by_blocks(workers) {
     // Recording is several times faster in this order, so it's used to find out where to look.
-    sorted = Selection.new(camera, selection.fewest_values_first(camera), strength)
+    sorted = Selection.quickest(camera, strength)
     counts = running_counts(camera, Coverage.new(camera, tests, sorted), workers)
     first = counts.partition_point(count => count <= from) - 1
     end = max(counts.partition_point(count => count < min(to, counts[counts.size - 1])), first)

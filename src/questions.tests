@@ -28,7 +28,7 @@ fn random_spans(camera: Camera, rarity: Size, edit rng: random.Rng) -> List<Span
   })
 }
 
-fn involves(gap: [Choice], spans: [Span]) -> Bool {
+fn has_every_span(gap: [Choice], spans: [Span]) -> Bool {
   spans.all(span => gap.any(choice => span.first <= choice < span.end))
 }
 
@@ -37,7 +37,7 @@ test "the gaps that involve some settings and values are counted" (seed: u64) {
   for campaign in campaigns(seed) {
     camera = camera_of(campaign)
     spans = random_spans(camera, 3, edit rng)
-    expected = campaign.gaps().count(gap => involves(gap, spans))
+    expected = campaign.gaps().count(gap => has_every_span(gap, spans))
     expect count_involving(camera, bundles_of(campaign.tests), campaign.strength, spans) == expected
   }
 }
@@ -88,7 +88,8 @@ test "each method finds the model's page" (seed: u64) {
 fn plain_numbers(flags: Flags, spans: [Span]) -> List<Size> {
   var numbers = List<Size>()
   for number, is_closed in flags.is_closed {
-    if not is_closed and (spans.is_empty() or involves(flags.numbering.decode(number), spans)) {
+    if not is_closed
+        and (spans.is_empty() or has_every_span(flags.numbering.decode(number), spans)) {
       numbers.push(number)
     }
   }

@@ -37,7 +37,7 @@ pub fn Remaining.new(camera: Camera, tests: [Bundle], strength: Size, method: Me
 
   order = match method {
     :one_by_one | :by_links(_) => Selection.as_written(camera, strength)
-    :by_blocks(_) => Selection.new(camera, selection.fewest_values_first(camera), strength)
+    :by_blocks(_) => Selection.quickest(camera, strength)
   }
 
   coverage = Coverage.new(camera, tests, order)

@@ -42,6 +42,20 @@ pub spec fn Selection.has_every_choice(self) -> Bool {
   every place in @place_of { place is not none }
 }
 
+// The choices `first..end` have consecutive places.
+pub spec fn are_together(place_of: [Choice?], first: Choice, end: Choice) -> Bool {
+  first < end <= place_of.size and place_of[first] is some(start) and every choice in first..end {
+    place_of[choice] is some(place) and place == start + choice - first
+  }
+}
+
+// The places are just those of the span's choices.
+pub spec fn Selection.are_places_of(self, places: Span, span: Span) -> Bool {
+  every place, choice in @choice_at {
+    (places.first <= place < places.end) == (span.first <= choice < span.end)
+  }
+}
+
 // The camera's choices that are at these places.
 pub spec fn Selection.choices_at(self, places: [Choice]) -> [Choice] {
   places.map(place => @choice_at.get(place) else 0)
@@ -187,6 +201,10 @@ pub fn Selection.new(camera: Camera, spans: [Span], strength: Size) -> Selection
     every choice, place in result.place_of { (place is not none) == is_in_any(spans, choice) }
   }
 
+  claim if succeeds {
+    every span in spans { are_together(result.place_of, span.first, span.end) }
+  }
+
   var choice_at = List<Choice>(), setting_of = List<Size>()
   var place_of = List<Choice?>.filled(camera.setting_of.size, none)
   for setting, span in spans {
@@ -196,7 +214,7 @@ pub fn Selection.new(camera: Camera, spans: [Span], strength: Size) -> Selection
     }
 
     invariant every earlier in spans[..setting] {
-      every other in earlier.first..earlier.end { place_of[other] is not none }
+      are_together(place_of, earlier.first, earlier.end)
     }
 
     for choice in span.first..span.end {
@@ -208,10 +226,12 @@ pub fn Selection.new(camera: Camera, spans: [Span], strength: Size) -> Selection
       }
 
       invariant every earlier in spans[..setting] {
-        every other in earlier.first..earlier.end { place_of[other] is not none }
+        are_together(place_of, earlier.first, earlier.end)
       }
 
-      invariant every other in span.first..choice { place_of[other] is not none }
+      invariant choice - span.first <= choice_at.size and every other in span.first..choice {
+        place_of[other] is some(place) and place == choice_at.size - (choice - other)
+      }
 
       prove place_of[choice] is none
       place_of[choice] = choice_at.size
@@ -225,16 +245,43 @@ pub fn Selection.new(camera: Camera, spans: [Span], strength: Size) -> Selection
 
 // Every choice in its own place, which gives the numbers that users see.
 pub fn Selection.as_written(camera: Camera, strength: Size) -> Selection {
-  claim if succeeds { result.is_of(camera) and result.has_every_choice() }
-  claim if succeeds { result.numbering.strength == strength }
+  claim if succeeds {
+    result.is_whole(camera) and result.numbering.strength == strength
+  }
 
   Selection.new(camera, settings_as_written(camera), strength)
 }
 
+// Every choice, in the order of `fewest_values_first`.
+pub fn Selection.quickest(camera: Camera, strength: Size) -> Selection {
+  claim if succeeds {
+    result.is_whole(camera) and result.numbering.strength == strength
+  }
+
+  Selection.new(camera, fewest_values_first(camera), strength)
+}
+
+// They're the spans of all the settings, in any order.
+pub spec fn are_whole_settings(camera: Camera, spans: [Span]) -> Bool {
+  (every setting in camera.settings {
+    any span in spans { span.first == setting.first and span.end == setting.end }
+  }) and every choice in 0..camera.setting_of.size { is_in_any(spans, choice) }
+}
+
+pub spec fn Selection.is_whole(self, camera: Camera) -> Bool {
+  @is_of(camera)
+    and @has_every_choice()
+    and every setting in camera.settings { are_together(@place_of, setting.first, setting.end) }
+}
+
 fn settings_as_written(camera: Camera) -> List<Span> {
-  claim every choice in 0..camera.setting_of.size { is_in_any(result, choice) }
+  claim are_whole_settings(camera, result)
 
   spans = camera.settings.map(setting => setting.span())
+  prove every index, setting in camera.settings {
+    spans[index].first == setting.first and spans[index].end == setting.end
+  }
+
   prove every choice, own in camera.setting_of { spans[own].first <= choice < spans[own].end }
   spans
 }
@@ -242,7 +289,7 @@ fn settings_as_written(camera: Camera) -> List<Span> {
 // The quickest order to record in. A value is rare if its setting has many, and with those last, a
 // block is reached by few tests, and its pairs are common enough for those to fill it soon.
 pub fn fewest_values_first(camera: Camera) -> List<Span> {
-  claim every choice in 0..camera.setting_of.size { is_in_any(result, choice) }
+  claim are_whole_settings(camera, result)
 
   settings_as_written(camera).sorted_by(span => span.size())
 }
@@ -252,5 +299,14 @@ pub inline fn Selection.place(self, choice: Choice) -> Choice {
 }
 
 pub fn Selection.places_of(self, span: Span) -> Span {
+  claim if are_together(@place_of, span.first, span.end) { @are_places_of(result, span) }
+
+  prove every place, choice in @choice_at { @place_of[choice] == place }
+  prove if are_together(@place_of, span.first, span.end) {
+    every place in @place(span.first)..@place(span.first) + span.size() {
+      @place_of[span.first + place - @place(span.first)] == place
+    }
+  }
+
   Span { first: @place(span.first), end: @place(span.end - 1) + 1 }
 }

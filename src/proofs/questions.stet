@@ -1,0 +1,224 @@
+part of questions
+
+// Each span is within a setting, and the selection lacks only other values of those settings.
+spec fn has_all_involving(chosen: Selection, camera: Camera, spans: [Span]) -> Bool {
+  chosen.place_of.size == camera.setting_of.size
+    and (every span in spans {
+      span.end <= camera.setting_of.size and every choice in span.first..span.end {
+        chosen.place_of[choice] is not none
+          and camera.setting_of[choice] == camera.setting_of[span.first]
+      }
+    })
+    and every choice, place in chosen.place_of {
+      place is not none
+        or any span in spans { camera.setting_of[span.first] == camera.setting_of[choice] }
+    }
+}
+
+proof fn order_is_ignored(camera: Camera, tests: [Bundle], a: [Choice], b: [Choice]) {
+  require are_same(a, b)
+  claim is_gap(camera, tests, a) == is_gap(camera, tests, b)
+  claim every span: Span { span.is_in(a) == span.is_in(b) }
+
+  prove camera.has_forbidden_pair(a) == camera.has_forbidden_pair(b)
+  prove every bundle in tests {
+    every test in 0..64 { log.has_all(bundle, test, a) == log.has_all(bundle, test, b) }
+  }
+}
+
+proof fn order_of_spans_is_ignored(
+  camera: Camera,
+  tests: [Bundle],
+  numbering: Numbering,
+  a: [Span],
+  b: [Span],
+) {
+  require every span in a { b.has(span) }
+  require every span in b { a.has(span) }
+  claim gaps_involving(camera, tests, numbering, a) == gaps_involving(camera, tests, numbering, b)
+
+  prove every number in 0..numbering.total() {
+    involves(numbering.combination(numbering.strength, number), a)
+      == involves(numbering.combination(numbering.strength, number), b)
+  }
+}
+
+spec fn counted(gaps: Gaps, places: [Span], end: Int) -> [Bool] {
+  claim result.count(flag => flag) == gaps.count_in(places, gaps.numbering.strength, 0, 0, end)
+  claim result.size == max(end, 0) and every own, flag in result {
+    flag
+      == (gaps.has(own)
+        and involves(gaps.numbering.combination(gaps.numbering.strength, own), places))
+  }
+
+  decreases end
+
+  if end <= 0 { return [] }
+  counted(gaps, places, end - 1) + [
+    gaps.has(end - 1)
+      and involves(gaps.numbering.combination(gaps.numbering.strength, end - 1), places),
+  ]
+}
+
+proof fn counts_those_within(
+  camera: Camera,
+  tests: [Bundle],
+  numbering: Numbering,
+  chosen: Selection,
+  gaps: Gaps,
+  proposed: [Choice],
+) {
+  require chosen.matches(camera, numbering), gaps.numbering == chosen.numbering
+  require every choice, place in chosen.place_of { (place is not none) == proposed.has(choice) }
+  require every own in 0..gaps.numbering.total() {
+    gaps.has(own) == is_gap(camera, tests, chosen.choices_of(own))
+  }
+
+  claim gaps.count_in([], numbering.strength, 0, 0, gaps.numbering.total())
+    == gaps_within(camera, tests, numbering, proposed)
+
+  by_own = counted(gaps, [], gaps.numbering.total())
+  by_number = range_list(0, numbering.total()).map(number => {
+    choices = numbering.combination(numbering.strength, number)
+    is_gap(camera, tests, choices) and every choice in choices { proposed.has(choice) }
+  })
+
+  prove every number, is_counted in by_number {
+    if is_counted {
+      chosen.has_all(numbering.combination(numbering.strength, number))
+    }
+  } by {
+    combination_is_in_order(numbering, number)
+  }
+
+  prove every own, is_counted in by_own {
+    every number in 0..by_number.size {
+      if are_same(numbering.combination(numbering.strength, number), chosen.choices_of(own)) {
+        by_number[number] == is_counted
+      }
+    }
+  } by {
+    combination_is_in_order(chosen.numbering, own)
+    prove every choice in chosen.choices_of(own) { proposed.has(choice) }
+    order_is_ignored(
+      camera,
+      tests,
+      numbering.combination(numbering.strength, number),
+      chosen.choices_of(own),
+    )
+  }
+
+  selection.counts_agree(chosen, camera, numbering, by_own, by_number)
+}
+
+proof fn counts_those_involving(
+  camera: Camera,
+  tests: [Bundle],
+  numbering: Numbering,
+  chosen: Selection,
+  gaps: Gaps,
+  spans: [Span],
+  places: [Span],
+) {
+  require chosen.matches(camera, numbering),
+    gaps.numbering == chosen.numbering,
+    has_all_involving(chosen, camera, spans)
+  require places.size == spans.size,
+    every i, span in spans { chosen.are_places_of(places[i], span) }
+  require every own in 0..gaps.numbering.total() {
+    if involves(gaps.numbering.combination(numbering.strength, own), places) {
+      gaps.has(own) == is_gap(camera, tests, chosen.choices_of(own))
+    }
+  }
+
+  claim gaps.count_in(places, numbering.strength, 0, 0, gaps.numbering.total())
+    == gaps_involving(camera, tests, numbering, spans)
+
+  by_own = counted(gaps, places, gaps.numbering.total())
+  by_number = range_list(0, numbering.total()).map(number => {
+    choices = numbering.combination(numbering.strength, number)
+    is_gap(camera, tests, choices) and involves(choices, spans)
+  })
+
+  prove every number, is_counted in by_number {
+    if is_counted {
+      chosen.has_all(numbering.combination(numbering.strength, number))
+    }
+  } by {
+    combination_is_in_order(numbering, number)
+    involving_is_selected(
+      camera,
+      numbering,
+      chosen,
+      spans,
+      numbering.combination(numbering.strength, number),
+    )
+  }
+
+  prove every own, is_counted in by_own {
+    every number in 0..by_number.size {
+      if are_same(numbering.combination(numbering.strength, number), chosen.choices_of(own)) {
+        by_number[number] == is_counted
+      }
+    }
+  } by {
+    combination_is_in_order(chosen.numbering, own)
+    places_involve_alike(
+      chosen,
+      spans,
+      places,
+      chosen.numbering.combination(numbering.strength, own),
+    )
+    order_is_ignored(
+      camera,
+      tests,
+      numbering.combination(numbering.strength, number),
+      chosen.choices_of(own),
+    )
+  }
+
+  selection.counts_agree(chosen, camera, numbering, by_own, by_number)
+}
+
+// A combination has one value of a setting, so if it involves a span, it has none of the others.
+proof fn involving_is_selected(
+  camera: Camera,
+  numbering: Numbering,
+  chosen: Selection,
+  spans: [Span],
+  choices: [Choice],
+) {
+  require numbering.setting_of == camera.setting_of, has_all_involving(chosen, camera, spans)
+  require numbering.are_in_order(choices), involves(choices, spans)
+  claim chosen.has_all(choices)
+
+  prove every choice in choices {
+    every span in spans {
+      if camera.setting_of[span.first] == camera.setting_of[choice] {
+        span.first <= choice < span.end
+      }
+    }
+  } by {
+    prove span.is_in(choices)
+  }
+}
+
+proof fn places_involve_alike(
+  chosen: Selection,
+  spans: [Span],
+  places: [Span],
+  combination: [Choice],
+) {
+  require places.size == spans.size,
+    every i, span in spans { chosen.are_places_of(places[i], span) }
+  require every place in combination { place < chosen.choice_at.size }
+  claim involves(combination, places) == involves(chosen.choices_at(combination), spans)
+
+  prove every j, place in combination {
+    chosen.choices_at(combination)[j] == chosen.choice_at[place]
+  }
+
+  prove every i, span in spans {
+    places[i].is_in(combination) == span.is_in(chosen.choices_at(combination))
+  }
+}
