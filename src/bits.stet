@@ -3,8 +3,10 @@
 part proofs/bits
 
 import masks
+import parallel
 
-const words_per_block = 1024  // The bits before a block's last word can be counted in a u16.
+const words_per_block = 1024    // The bits before a block's last word can be counted in a u16.
+const words_per_part = 1 << 16  // that one core counts at a time
 
 pub type Shift = Int where 0 <= it < 64
 
@@ -171,6 +173,49 @@ pub fn Bits.find_clear(self, start: Size, end: Size) -> Size? {
   }
 
   none
+}
+
+// Counts all the clear bits, on every core.
+pub fn Bits.count_clear(self) -> Size {
+  claim result == @clear_in(0, @size)
+
+  whole = @size / 64
+  parts = parallel.filled_by(whole.ceil_div(words_per_part), index => {
+    count_in_words(@words, index * words_per_part, min((index + 1) * words_per_part, whole))
+  })
+
+  var count = 0
+  for index, in_part in parts {
+    invariant count == @clear_in(0, min(index * words_per_part, whole) * 64)
+
+    proof counts_join(
+      @words,
+      0,
+      index * words_per_part * 64,
+      min((index + 1) * words_per_part, whole) * 64,
+    )
+    count += in_part
+  }
+
+  proof counts_join(@words, 0, whole * 64, @size)
+  proof word_is_counted(@words, whole * 64, @words[whole], @size % 64)
+  count + (~@words[whole] & low_bits(@size % 64)).count_ones()
+}
+
+simd fn count_in_words(words: [u64], first: Size, end: Size) -> Size {
+  claim result == clear_in(words, first * 64, end * 64)
+
+  var count = 0
+  for index, word in words[first..end] {
+    invariant 0 <= count <= 64 * index
+    invariant count == clear_in(words, first * 64, (first + index) * 64)
+
+    proof counts_join(words, first * 64, (first + index) * 64, (first + index + 1) * 64)
+    proof word_is_counted(words, (first + index) * 64, word, 64)
+    count += (~word).count_ones()
+  }
+
+  count
 }
 
 // Bits that no longer change, with the number of clear bits before each word. That's kept in two

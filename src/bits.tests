@@ -43,6 +43,7 @@ test "clear bits are counted and found" (edits: List<Edit>, a: Place, b: Place) 
   }
 
   expect bits.find_clear(start, end) == clear.first()
+  expect bits.count_clear() == plain.count(is_set => not is_set)
   counted = CountedBits.new(bits)
   expect counted.count_clear(start, end) == clear.size
   for skip, at in clear { expect counted.find_clear(start, skip) == at }
@@ -57,6 +58,12 @@ test "the counts run on from one block to the next" {
   expect counted.find_clear(0, 65_536) == 65_536
   expect counted.find_clear(1, 130_999) == 132_000
   expect counted.find_clear(0, 198_999) == 199_999
+}
+
+test "the clear bits of several parts are added up" {
+  var bits = Bits.new(2 * 64 * words_per_part + 70)
+  _ = set_range(edit bits.edit_words(), 100, 64 * words_per_part + 1)
+  expect bits.count_clear() == 64 * words_per_part + 169
 }
 
 test "an empty vector has no clear bits" {

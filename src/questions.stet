@@ -3,6 +3,7 @@
 part proofs/questions
 
 import parallel
+import ./bits { Bits }
 import ./camera { Camera }
 import ./coverage { Coverage, is_gap }
 import ./gaps { Gaps }
@@ -176,8 +177,23 @@ fn with_spans_last(camera: Camera, spans: [Span], strength: Size) -> Selection {
 }
 
 pub fn summarize(camera: Camera, tests: [Bundle], strength: Size, method: Method) -> Summary {
+  claim every numbering: Numbering {
+    if succeeds and is_as_written(numbering, camera, strength) {
+      result.gaps == gaps_involving(camera, tests, numbering, [])
+    }
+  }
+
   sorted = Selection.quickest(camera, strength)
   coverage = Coverage.new(camera, tests, sorted)
+  gap_count = coverage.closed.count_clear()
+  prove every numbering: Numbering {
+    if is_as_written(numbering, camera, strength) {
+      gap_count == gaps_involving(camera, tests, numbering, [])
+    }
+  } by {
+    counts_all(camera, tests, numbering, coverage)
+  }
+
   (total, forbidden) = (coverage.closed.size, coverage.forbidden)
   spans = camera.settings.map(setting => sorted.places_of(setting.span()))
   by_setting: List<Size> = match method {
@@ -194,8 +210,12 @@ pub fn summarize(camera: Camera, tests: [Bundle], strength: Size, method: Method
     }
   }
 
-  gaps = Size(by_setting.sum(count => i128(count)) / strength)
-  Summary { strength, total, forbidden, gaps, by_setting }
+  // Counting by blocks isn't proved, but each gap has to be counted for each of its settings.
+  if by_setting.sum(count => i128(count)) != i128(gap_count) * strength {
+    panic("the settings' gaps don't add up")
+  }
+
+  Summary { strength, total, forbidden, gaps: gap_count, by_setting }
 }
 
 // Of the gaps that involve the spans, finds a stretch that has those at the positions `from..to`.

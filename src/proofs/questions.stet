@@ -134,7 +134,39 @@ proof fn counts_those_involving(
   claim gaps.count_in(places, numbering.strength, 0, 0, gaps.numbering.total())
     == gaps_involving(camera, tests, numbering, spans)
 
-  by_own = counted(gaps, places, gaps.numbering.total())
+  flags_give_count(
+    camera,
+    tests,
+    numbering,
+    chosen,
+    counted(gaps, places, gaps.numbering.total()),
+    spans,
+    places,
+  )
+}
+
+// The flags mark the gaps that involve the spans, in the selection's order.
+proof fn flags_give_count(
+  camera: Camera,
+  tests: [Bundle],
+  numbering: Numbering,
+  chosen: Selection,
+  by_own: [Bool],
+  spans: [Span],
+  places: [Span],
+) {
+  require chosen.matches(camera, numbering), has_all_involving(chosen, camera, spans)
+  require places.size == spans.size,
+    every i, span in spans { chosen.are_places_of(places[i], span) }
+  require by_own.size == chosen.numbering.total(),
+    every own, flag in by_own {
+      flag
+        == (involves(chosen.numbering.combination(numbering.strength, own), places)
+          and is_gap(camera, tests, chosen.choices_of(own)))
+    }
+
+  claim by_own.count(flag => flag) == gaps_involving(camera, tests, numbering, spans)
+
   by_number = range_list(0, numbering.total()).map(number => {
     choices = numbering.combination(numbering.strength, number)
     is_gap(camera, tests, choices) and involves(choices, spans)
@@ -221,4 +253,31 @@ proof fn places_involve_alike(
   prove every i, span in spans {
     places[i].is_in(combination) == span.is_in(chosen.choices_at(combination))
   }
+}
+
+spec fn clear_flags(closed: Bits, end: Int) -> [Bool] {
+  claim result.count(flag => flag) == closed.clear_in(0, end)
+  claim result.size == max(end, 0) and every at, flag in result { flag != closed.is_set(at) }
+  decreases end
+
+  if end <= 0 { [] } else { clear_flags(closed, end - 1) + [not closed.is_set(end - 1)] }
+}
+
+proof fn counts_all(camera: Camera, tests: [Bundle], numbering: Numbering, coverage: Coverage) {
+  require coverage.selection.matches(camera, numbering), coverage.selection.has_every_choice()
+  require coverage.is_of(camera, tests),
+    coverage.origin == 0,
+    coverage.closed.size == coverage.selection.numbering.total()
+  claim coverage.closed.clear_in(0, coverage.closed.size)
+    == gaps_involving(camera, tests, numbering, [])
+
+  flags_give_count(
+    camera,
+    tests,
+    numbering,
+    coverage.selection,
+    clear_flags(coverage.closed, coverage.closed.size),
+    [],
+    [],
+  )
 }
