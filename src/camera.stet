@@ -24,7 +24,7 @@ pub type Camera {
   by_name: Map<Text, Size> = Map(),
 }
   claim @rivals.size == @setting_of.size and @labels.size == @setting_of.size
-  claim are_settings(@settings, @setting_of)
+  claim are_settings(@settings, @setting_of) and are_consecutive(@settings, @setting_of.size)
   claim are_rivals(@rivals, @setting_of)
   claim every _, choice in @by_label { choice < @setting_of.size }
 
@@ -34,6 +34,12 @@ spec fn are_settings(settings: [Setting], setting_of: [Size]) -> Bool {
     setting.first < setting.end <= setting_of.size and every choice, own in setting_of {
       (own == index) == (setting.first <= choice < setting.end)
     }
+  }
+}
+
+spec fn are_consecutive(settings: [Setting], choices: Int) -> Bool {
+  choices == (settings.last()?.end else 0) and every index, setting in settings {
+    setting.first == if index == 0 { 0 } else { settings[index - 1].end }
   }
 }
 

@@ -129,11 +129,18 @@ pub fn Gaps.each_between(self, spans: [Span], from: Size, to: Size, visit: fn(Si
     if passed >= to { return }
     in_run = @bits.count_clear(start, end)
     for position in max(from, passed)..min(to, passed + in_run) {
-      visit(@origin + @bits.find_clear(start, position - passed))
+      visit(@find(start, position - passed))
     }
 
     passed += in_run
   })
+}
+
+// Skips some gaps from the bit `start` on, and returns the next one's number.
+inline fn Gaps.find(self, start: Size, skip: Size) -> Size {
+  claim @has(result) and @bits.bits.clear_in(start, result - @origin) == skip
+
+  @origin + @bits.find_clear(start, skip)
 }
 
 // Visits runs of bits. If there are any spans, all that involves them has to be in the vector.

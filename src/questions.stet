@@ -38,6 +38,15 @@ pub spec fn gaps_within(
   })
 }
 
+// Whatever it can list is a gap.
+pub spec fn are_gaps(gaps: Gaps, camera: Camera, tests: [Bundle]) -> Bool {
+  every number in 0..gaps.numbering.total() {
+    if gaps.has(number) {
+      is_gap(camera, tests, gaps.numbering.combination(gaps.numbering.strength, number))
+    }
+  }
+}
+
 // It gives the numbers that users see.
 pub spec fn is_as_written(numbering: Numbering, camera: Camera, strength: Size) -> Bool {
   numbering.setting_of == camera.setting_of and numbering.strength == strength
@@ -185,15 +194,7 @@ pub fn summarize(camera: Camera, tests: [Bundle], strength: Size, method: Method
 
   sorted = Selection.quickest(camera, strength)
   coverage = Coverage.new(camera, tests, sorted)
-  gap_count = coverage.closed.count_clear()
-  prove every numbering: Numbering {
-    if is_as_written(numbering, camera, strength) {
-      gap_count == gaps_involving(camera, tests, numbering, [])
-    }
-  } by {
-    counts_all(camera, tests, numbering, coverage)
-  }
-
+  gap_count = count_all(camera, tests, coverage)
   (total, forbidden) = (coverage.closed.size, coverage.forbidden)
   spans = camera.settings.map(setting => sorted.places_of(setting.span()))
   by_setting: List<Size> = match method {
@@ -228,20 +229,69 @@ pub fn find_page(
   to: Int,
   method: Method,
 ) -> Stretch {
+  claim if succeeds { is_as_written(result.gaps.numbering, camera, strength) }
+  claim if succeeds {
+    result.total == gaps_involving(camera, tests, result.gaps.numbering, spans)
+  }
+
+  claim if succeeds { are_gaps(result.gaps, camera, tests) }
+
   as_written = Selection.as_written(camera, strength)
+  spec own = as_written
   if spans.is_empty() and method is :by_blocks(workers) {
     // Recording is several times faster in this order, so it's used to find out where to look.
-    sorted = Selection.quickest(camera, strength)
-    counts = running_counts(camera, Coverage.new(camera, tests, sorted), workers)
+    (counts, total) = count_in_quickest_order(camera, tests, strength, workers)
     first = counts.partition_point(count => count <= from) - 1
-    end = max(counts.partition_point(count => count < min(to, counts[counts.size - 1])), first)
+    end = max(counts.partition_point(count => count < min(to, total)), first)
     gaps = Gaps.new(Coverage.ending_in(camera, tests, as_written, first, end))
-    return Stretch { gaps, before: counts[first], total: counts[counts.size - 1] }
+    proof numbers_are_as_written(own)
+
+    // Counting by blocks isn't proved, but it has to agree with the counts that are.
+    if counts.last() != total or counts[end] - counts[first] != gaps.count([]) {
+      panic("the gaps before a page were miscounted")
+    }
+
+    return Stretch { gaps, before: counts[first], total }
   }
 
   gaps = Gaps.new(Coverage.new(camera, tests, as_written))
   total = gaps.count(spans)
+  proof numbers_are_as_written(own)
+  proof counts_as_written(camera, tests, gaps, spans)
   Stretch { gaps, before: 0, total }
+}
+
+// Returns the running counts, and how many gaps there are in all.
+fn count_in_quickest_order(
+  camera: Camera,
+  tests: [Bundle],
+  strength: Size,
+  workers: Size,
+) -> (List<Size>, Size) {
+  claim every numbering: Numbering {
+    if succeeds and is_as_written(numbering, camera, strength) {
+      result.1 == gaps_involving(camera, tests, numbering, [])
+    }
+  }
+
+  coverage = Coverage.new(camera, tests, Selection.quickest(camera, strength))
+  total = count_all(camera, tests, coverage)
+  (running_counts(camera, coverage, workers), total)
+}
+
+fn count_all(camera: Camera, tests: [Bundle], coverage: Coverage) -> Size {
+  proved require coverage.selection.is_whole(camera) and coverage.is_of(camera, tests)
+  proved require coverage.origin == 0
+    and coverage.closed.size == coverage.selection.numbering.total()
+  claim every numbering: Numbering {
+    if is_as_written(numbering, camera, coverage.selection.numbering.strength) {
+      result == gaps_involving(camera, tests, numbering, [])
+    }
+  } by {
+    counts_all(camera, tests, numbering, coverage)
+  }
+
+  coverage.closed.count_clear()
 }
 
 // For each n, how many gaps have only the camera's first n choices. They're the first to be listed.

@@ -159,6 +159,16 @@ pub proof fn has_each_combination(
   sorting_restores(selection.choices_of(own), choices)
 }
 
+spec fn are_consecutive(spans: [Span]) -> Bool {
+  every index, span in spans {
+    span.first == if index == 0 { 0 } else { spans[index - 1].end }
+  }
+}
+
+pub spec fn are_in_place(choice_at: [Choice]) -> Bool {
+  every place, choice in choice_at { choice == place }
+}
+
 // Whether each span is within a setting, and no two are in the same one.
 fn are_apart(camera: Camera, spans: [Span]) -> Bool {
   claim if result { every_span_is_apart(camera, spans) }
@@ -205,6 +215,12 @@ pub fn Selection.new(camera: Camera, spans: [Span], strength: Size) -> Selection
     every span in spans { are_together(result.place_of, span.first, span.end) }
   }
 
+  claim if succeeds and are_consecutive(spans) {
+    are_in_place(result.choice_at) and every place, own in result.numbering.setting_of {
+      own < spans.size and spans[own].first <= place < spans[own].end
+    }
+  }
+
   var choice_at = List<Choice>(), setting_of = List<Size>()
   var place_of = List<Choice?>.filled(camera.setting_of.size, none)
   for setting, span in spans {
@@ -215,6 +231,11 @@ pub fn Selection.new(camera: Camera, spans: [Span], strength: Size) -> Selection
 
     invariant every earlier in spans[..setting] {
       are_together(place_of, earlier.first, earlier.end)
+    }
+
+    invariant if are_consecutive(spans) {
+      are_in_place(choice_at)
+        and choice_at.size == if setting == 0 { 0 } else { spans[setting - 1].end }
     }
 
     for choice in span.first..span.end {
@@ -233,6 +254,8 @@ pub fn Selection.new(camera: Camera, spans: [Span], strength: Size) -> Selection
         place_of[other] is some(place) and place == choice_at.size - (choice - other)
       }
 
+      invariant if are_consecutive(spans) { are_in_place(choice_at) and choice_at.size == choice }
+
       prove place_of[choice] is none
       place_of[choice] = choice_at.size
       choice_at.push(choice)
@@ -249,7 +272,23 @@ pub fn Selection.as_written(camera: Camera, strength: Size) -> Selection {
     result.is_whole(camera) and result.numbering.strength == strength
   }
 
-  Selection.new(camera, settings_as_written(camera), strength)
+  claim if succeeds {
+    are_in_place(result.choice_at) and result.numbering.setting_of == camera.setting_of
+  }
+
+  selection = Selection.new(camera, settings_as_written(camera), strength)
+  prove selection.has_every_choice()
+  prove selection.choice_at.size == camera.setting_of.size by {
+    if camera.setting_of.size > 0 {
+      prove selection.place_of[camera.setting_of.size - 1] is not none
+    }
+
+    if selection.choice_at.size > 0 {
+      prove selection.choice_at[selection.choice_at.size - 1] < camera.setting_of.size
+    }
+  }
+
+  selection
 }
 
 // Every choice, in the order of `fewest_values_first`.

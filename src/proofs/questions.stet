@@ -281,3 +281,28 @@ proof fn counts_all(camera: Camera, tests: [Bundle], numbering: Numbering, cover
     [],
   )
 }
+
+proof fn numbers_are_as_written(chosen: Selection) {
+  require selection.are_in_place(chosen.choice_at)
+  claim every number in 0..chosen.numbering.total() {
+    chosen.choices_of(number) == chosen.numbering.combination(chosen.numbering.strength, number)
+  } by {
+    combination_is_in_order(chosen.numbering, number)
+  }
+}
+
+proof fn counts_as_written(camera: Camera, tests: [Bundle], gaps: Gaps, spans: [Span]) {
+  spec numbering = gaps.numbering
+
+  require every number in 0..numbering.total() {
+    gaps.has(number) == is_gap(camera, tests, numbering.combination(numbering.strength, number))
+  }
+
+  claim gaps.count_in(spans, numbering.strength, 0, 0, numbering.total())
+    == gaps_involving(camera, tests, numbering, spans)
+
+  prove counted(gaps, spans, numbering.total()) == range_list(0, numbering.total()).map(number => {
+    choices = numbering.combination(numbering.strength, number)
+    is_gap(camera, tests, choices) and involves(choices, spans)
+  })
+}
