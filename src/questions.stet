@@ -1,14 +1,17 @@
 // Answers each of a tester's questions from as little of the bit vector as it needs.
 
-part proofs/questions
+part rules, proofs/questions
 
 import parallel
 import ./bits { Bits }
 import ./camera { Camera }
 import ./coverage { Coverage, is_gap }
 import ./gaps { Gaps }
-import ./log { Bundle }
-import ./numbering { Choice, Numbering, combination_is_below, combination_is_in_order, starts_rise }
+import ./log { Bundle, Column }
+import ./numbering {
+  Choice, Numbering, combination_is_below, combination_is_in_order, decode_is_combination,
+  starts_rise,
+}
 import ./runs { Span, involves }
 import ./selection { Selection, are_same }
 import ./tally { Tally, max_workers }

@@ -306,3 +306,34 @@ proof fn counts_as_written(camera: Camera, tests: [Bundle], gaps: Gaps, spans: [
     is_gap(camera, tests, choices) and involves(choices, spans)
   })
 }
+
+proof fn repeats_try_nothing(tests: [Bundle], repeated: [Bundle], choices: [Choice]) {
+  require adds_nothing(repeated, tests)
+  claim if log.is_tried(repeated, choices) { log.is_tried(tests, choices) }
+
+  prove every bundle in repeated {
+    every test in 0..64 {
+      if log.has_all(bundle, test, choices) { log.is_tried(tests, choices) }
+    }
+  } by {
+    prove is_logged(bundle, test, tests)
+  }
+}
+
+proof fn one_more_test(tests: [Bundle], proposed: [Choice], added: Bundle, choices: [Choice]) {
+  require added.size == proposed.size,
+    every i, column in added { column.choice == proposed[i] and column.tests == 1 }
+  claim log.is_tried(tests + [added], choices)
+    == (log.is_tried(tests, choices) or every choice in choices { proposed.has(choice) })
+
+  prove every choice in choices { log.has_choice(added, 0, choice) == proposed.has(choice) } by {
+    prove every i, one in proposed { added[i].choice == one and has_bit(added[i].tests, 0) }
+  }
+
+  prove every test in 0..64 {
+    if log.has_all(added, test, choices) { log.has_all(added, 0, choices) }
+  }
+
+  prove (tests + [added])[tests.size] == added
+    and every i, bundle in tests { (tests + [added])[i] == bundle }
+}
