@@ -35,6 +35,13 @@ pub spec fn clear_in(words: [u64], start: Int, end: Int) -> Int {
 
 pub spec fn Bits.clear_in(self, start: Int, end: Int) -> Int { clear_in(@words, start, end) }
 
+// No bit has been cleared, and this many have been set.
+pub spec fn has_closed(before: [u64], after: [u64], count: Int) -> Bool {
+  after.size == before.size
+    and (every at in 0..64 * after.size { is_set(after, at) or not is_set(before, at) })
+    and clear_in(after, 0, 64 * after.size) == clear_in(before, 0, 64 * after.size) - count
+}
+
 pub fn Bits.new(size: Size) -> Bits {
   claim result.size == size and every at in 0..size { not result.is_set(at) }
 
@@ -116,6 +123,60 @@ pub inline fn set_window(edit words: [u64], at: Int, pattern: u64) {
   } else {
     if 0 <= index < words.size { words[index] |= low }
     if 0 <= index + 1 < words.size { words[index + 1] |= high }
+  }
+}
+
+// Does the same within a whole vector, and returns how many of those bits were clear.
+pub inline fn close_window(edit words: [u64], at: Size, pattern: u64) -> Size {
+  claim has_closed(old words, words, result)
+  claim every i in 0..64 * words.size {
+    is_set(words, i) == (is_set(old words, i) or has_bit(pattern, i - at))
+  }
+
+  (low, high) = spread(pattern, at % 64)
+  count = close_word(edit words, at / 64, low)
+  count + close_word(edit words, at / 64 + 1, high)
+}
+
+inline fn close_word(edit words: [u64], index: Size, pattern: u64) -> Size {
+  claim has_closed(old words, words, result)
+
+  count = (pattern & ~words[index]).count_ones()
+  proof word_is_closed(words, index, pattern)
+  words[index] |= pattern
+  count
+}
+
+// Adds a pattern to the line that starts at a word, and returns the line as it was.
+pub inline fn close_line(edit words: [u64], first: Size, pattern: [u64; 8]) -> [u64; 8] {
+  claim has_closed(old words, words, count_new(pattern, result, 8))
+  claim every index, word in words {
+    word == (old words)[index] | if first <= index < first + 8 { pattern[index - first] } else { 0 }
+  }
+
+  var line = [u64(0); 8]
+  for k in 0..8 { line[k] = words[first + k] }
+  prove every k in 0..8 { line[k] == words[first + k] }
+  for k in 0..8 {
+    invariant has_closed(old words, words, count_new(pattern, line, k))
+    invariant every index, word in words {
+      word
+        == (old words)[index] | if first <= index < first + k { pattern[index - first] } else { 0 }
+    }
+
+    proof word_is_closed(words, first + k, pattern[k])
+    words[first + k] = line[k] | pattern[k]
+  }
+
+  line
+}
+
+// How many of a pattern's bits are clear in a line, among its first words.
+pub spec fn count_new(pattern: [u64; 8], line: [u64; 8], words: Int) -> Int {
+  if 0 < words <= 8 {
+    count_new(pattern, line, words - 1) + (pattern[words - 1] & ~line[words - 1]).count_ones()
+  } else {
+    0
   }
 }
 

@@ -124,6 +124,13 @@ pub fn Coverage.rule_out(edit self, places: [Choice]) -> Size {
   count
 }
 
+// Closes the combination `number + k` for each bit k of the pattern, and returns how many were
+// gaps.
+pub inline fn Coverage.close(edit self, number: Size, pattern: u64) -> Size {
+  bits.close_window(edit @closed.edit_words(), number - @origin, pattern)
+}
+
+// Only the tally may use this (see package.stet), to share the vector among cores.
 pub inline fn Coverage.edit_words(edit self) -> edit [u64] { @closed.edit_words() }
 
 pub fn Coverage.into_parts(take self) -> (Selection, Size, Bits) {

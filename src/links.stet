@@ -113,8 +113,7 @@ pub simd fn Links.close_chosen(edit self, edit coverage: Coverage) -> Size {
       if a > b {
         start = coverage.selection.numbering.below[3][a] + coverage.selection.numbering.below[2][b]
         each_bit(words, word => {
-          count += (row[word] & chosen[word]).count_ones()
-          bits.set_window(edit coverage.edit_words(), start + word * 64, row[word] & chosen[word])
+          count += coverage.close(start + word * 64, row[word] & chosen[word])
         })
       }
 

@@ -3,7 +3,7 @@
 // A large vector is read at the speed of memory, so this lists the cache lines that matter first.
 // That skips the others, and lets each be fetched well before it's needed.
 import masks
-import ./bits { Bits, each_bit, low_bits }
+import ./bits { Bits, each_bit, has_closed, low_bits }
 import ./blocks { Block }
 import ./numbering { Choice, Numbering }
 
@@ -116,28 +116,21 @@ pub simd fn PairMask.count_gaps(self, closed: [u64], found: [Lines], edit gains:
   for lines in found.first_items(fetched_ahead) { fetch(closed, 0, lines) }
   for index, lines in found {
     if found.get(index + fetched_ahead) is some(ahead) { fetch(closed, 0, ahead) }
-    words = closed[lines.first * 8..]
-    gains[lines.tag] += @count_pairs(lines, (at, _) => {
-      var line = [u64(0); 8]
-      for k in 0..8 { line[k] = words[at + k] }
-      line
-    })
+    gains[lines.tag] += @count_in(closed[lines.first * 8..], lines)
   }
 }
 
 // Closes the gaps at chosen pairs, in the part of a vector that begins at the line `start`, and
 // returns how many there were.
 pub simd fn PairMask.close_gaps(self, edit part: [u64], start: Size, found: [Lines]) -> Size {
+  claim has_closed(old part, part, result)
+
   var count = 0
   for index, lines in found {
+    invariant has_closed(old part, part, count)
+
     if found.get(index + fetched_ahead) is some(ahead) { fetch(part, start, ahead) }
-    edit words = part[(lines.first - start) * 8..]
-    count += @count_pairs(lines, (at, pairs) => {
-      var line = [u64(0); 8]
-      for k in 0..8 { line[k] = words[at + k] }
-      for k in 0..8 { words[at + k] = line[k] | pairs[k] }
-      line
-    })
+    count += @close_in(edit part, (lines.first - start) * 8, lines)
   }
 
   count
@@ -147,10 +140,9 @@ inline fn fetch(part: [u64], start: Size, lines: Lines) {
   each_bit(lines.wanted, line => part.prefetch((lines.first - start + line) * 8))
 }
 
-// Counts the clear bits that are in the block and at chosen pairs. `load` returns each line, given
-// its first word's index from the first line's, and which of its bits those are.
-inline fn PairMask.count_pairs(self, lines: Lines, load: fn(Size, [u64; 8]) -> [u64; 8]) -> Size {
-  words = @words[lines.mask_at / 64..]
+// Counts the clear bits that are in the block and at chosen pairs. The words begin with its lines.
+inline fn PairMask.count_in(self, words: [u64], lines: Lines) -> Size {
+  mask = @words[lines.mask_at / 64..]
   tail = bits.low_line(lines.size % 512)
   var counts = [0; 8], left = lines.wanted
   for done in 0..lines.wanted.count_ones() {
@@ -159,14 +151,55 @@ inline fn PairMask.count_pairs(self, lines: Lines, load: fn(Size, [u64; 8]) -> [
 
     index = masks.first_set_bit(left)
     left = masks.clear_first_set_bit(left)
-    var pairs = bits.line_at(words[index * 8..index * 8 + 9], lines.mask_at % 64)
-    is_whole = u64.wrap((index - lines.size / 512) >> 63)
-    for k in 0..8 { pairs[k] &= tail[k] | is_whole }
-    line = load(index * 8, pairs)
+    pairs = pairs_in_line(mask, lines, tail, index)
+    var line = [u64(0); 8]
+    for k in 0..8 { line[k] = words[index * 8 + k] }
     for k in 0..8 { counts[k] += (pairs[k] & ~line[k]).count_ones() }
   }
 
-  var count = 0
-  for k in 0..8 { count += counts[k] }
-  count
+  sum_of(counts)
+}
+
+// The same, but it sets those bits too. Its lines begin at the word `first`.
+inline fn PairMask.close_in(self, edit words: [u64], first: Size, lines: Lines) -> Size {
+  claim has_closed(old words, words, result)
+
+  mask = @words[lines.mask_at / 64..]
+  tail = bits.low_line(lines.size % 512)
+  var counts = [0; 8], left = lines.wanted
+  for done in 0..lines.wanted.count_ones() {
+    // This drops the overflow guard too.
+    invariant every count in counts { 0 <= count <= 64 * done }
+    invariant has_closed(old words, words, counts.sum())
+
+    index = masks.first_set_bit(left)
+    left = masks.clear_first_set_bit(left)
+    pairs = pairs_in_line(mask, lines, tail, index)
+    line = bits.close_line(edit words, first + index * 8, pairs)
+    spec before = counts
+    for k in 0..8 {
+      invariant counts.sum() == before.sum() + bits.count_new(pairs, line, k)
+      invariant every lane, count in counts { 0 <= count <= 64 * (done + Int(lane < k)) }
+
+      counts[k] += (pairs[k] & ~line[k]).count_ones()
+    }
+  }
+
+  sum_of(counts)
+}
+
+// Which bits of one of the lines are in the block and at chosen pairs. The tail is for its last.
+inline fn pairs_in_line(mask: [u64], lines: Lines, tail: [u64; 8], index: Size) -> [u64; 8] {
+  var pairs = bits.line_at(mask[index * 8..index * 8 + 9], lines.mask_at % 64)
+  is_whole = u64.wrap((index - lines.size / 512) >> 63)
+  for k in 0..8 { pairs[k] &= tail[k] | is_whole }
+  pairs
+}
+
+inline fn sum_of(counts: [Int; 8]) -> Int {
+  claim result == counts.sum()
+
+  var sum = 0
+  for k in 0..8 { sum += counts[k] }
+  sum
 }

@@ -1,5 +1,4 @@
 // The gaps that a plan has yet to close. Its callers see only the camera's own choices.
-import ./bits
 import ./camera { Camera }
 import ./coverage { Coverage }
 import ./exclusions { Exclusions }
@@ -87,8 +86,7 @@ pub fn Remaining.finish_test(edit self) -> Size {
       var count = 0
       while chosen.pop() is some(choice) {
         each_number(@cursor.numbering, chosen, choice, number => {
-          count += Int(not @coverage.closed.has(number))
-          bits.set_window(edit @coverage.edit_words(), number, 1)
+          count += @coverage.close(number, 1)
         })
       }
 
