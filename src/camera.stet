@@ -247,6 +247,20 @@ pub fn Camera.forbidden_pair(self, choices: [Choice]) -> (Choice, Choice)? {
   none
 }
 
+// Whether these are a value for each setting, in order, with no forbidden pair.
+pub fn Camera.is_complete_test(self, choices: [Choice]) -> Bool {
+  claim if result {
+    @has_each_setting(choices) and not @has_forbidden_pair(choices)
+  }
+
+  @has_each_setting(choices) and choices.is_sorted() and @forbidden_pair(choices) is none
+}
+
+pub fn Camera.has_each_setting(self, choices: [Choice]) -> Bool {
+  choices.size == @settings.size
+    and every index, choice in choices { @setting_of.get(choice) == index }
+}
+
 // Writes choices as they're written in the log.
 pub fn Camera.describe(self, choices: [Choice]) -> Text {
   choices.map(choice => @labels[choice][..]).join(" ")

@@ -50,3 +50,10 @@ test "a bad test is refused" {
   expect camera.parse_test("flash=on aspect=3:2 mode=video") fails :forbidden("mode=video flash=on")
   expect camera.parse_test([0xff]) fails :not_utf8
 }
+
+test "a complete test has a value for each setting, and no forbidden pair" {
+  camera = parse(sample)
+  expect camera.is_complete_test([0, 2, 5]) and camera.is_complete_test([1, 3, 4])
+  expect not camera.is_complete_test(each([1, 2, 5], [0, 1, 4], [5, 2, 0], [0, 2, 6]))
+  expect not camera.is_complete_test([0, 2])
+}

@@ -126,6 +126,7 @@ fn fill_gaps(camera: Camera, log: cli.FileOrDash, strength: Positive, options: F
     }
   }
 
+  planner.check_counts()
   io.print_error("{tests.with_noun("test", "tests")} would close {closed.with_noun("gap", "gaps")}")
   if impossible > 0 { fail ImpossibleGaps { count: impossible } }
 }

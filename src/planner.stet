@@ -20,6 +20,7 @@ pub type Planner {
   excluded: Exclusions,
   remaining: Remaining,
   latest: List<Choice>,  // the test that the next one starts from
+  gaps_left: Size,       // going by what its steps said
 
   // It only breaks ties and orders the settings. Its seed is fixed, so that a plan can be repeated.
   rng: random.Rng,
@@ -31,26 +32,44 @@ pub fn Planner.new(
   take remaining: Remaining,
 ) -> Planner {
   latest = camera.settings.map(setting => setting.first)
-  Planner { camera, excluded, remaining, latest, rng: random.new(1) }
+  gaps_left = remaining.count()
+  Planner { camera, excluded, remaining, latest, gaps_left, rng: random.new(1) }
 }
 
 // Deals with the first gap, and with it any others. Returns none when there are none.
 pub fn Planner.next_step(edit self) -> Step? {
+  claim if succeeds and result is some(:run(choices, _)) {
+    @camera.has_each_setting(choices) and not @camera.has_forbidden_pair(choices)
+  }
+
   camera = @camera
-  gap = try @remaining.find_first(camera)
+  gap = @remaining.find_first(camera) else {
+    if @gaps_left > 0 { panic("a gap wasn't found") }
+    return none
+  }
+
   var draft = match take completion.complete(camera, @latest, gap) {
     :complete(choices) => Draft.new(camera, choices, gap)
     :impossible(choices) => {
       // The fewer the choices, the more gaps they explain, and the fewer searches are left.
       cause = completion.narrow_down(camera, @latest, choices)
-      return :impossible(cause, @remaining.rule_out(cause))
+      gaps = @remaining.rule_out(cause)
+      @gaps_left -= gaps
+      return :impossible(cause, gaps)
     }
   }
 
   @choose_other_values(edit draft, gap)
   @latest = draft.choices
-  if camera.forbidden_pair(@latest) is not none { panic("a planned test has a forbidden pair") }
-  :run(@latest, @remaining.finish_test())
+  if not camera.is_complete_test(@latest) { panic("a planned test isn't complete and allowed") }
+  closes = @remaining.finish_test()
+  @gaps_left -= closes
+  :run(@latest, closes)
+}
+
+// Counts the gaps afresh, to check what its steps said. That reads the whole vector.
+pub fn Planner.check_counts(self) {
+  if @remaining.count() != @gaps_left { panic("the plan's counts don't add up") }
 }
 
 fn Planner.choose_other_values(edit self, edit draft: Draft, gap: [Choice]) {

@@ -36,7 +36,8 @@ fn check_plan(
       }
     }
 
-    expect gaps.size < before
+    expect gaps.size < before and planner.gaps_left == gaps.size
+    planner.check_counts()
   }
 
   expect gaps.is_empty()

@@ -115,6 +115,8 @@ pub fn Remaining.rule_out(edit self, choices: [Choice]) -> Size {
   @coverage.rule_out(places)
 }
 
+pub fn Remaining.count(self) -> Size { @coverage.closed.count_clear() }
+
 // The gap that `list` would show first.
 pub fn Remaining.find_first(edit self, camera: Camera) -> List<Choice>? {
   @cursor.find_gap(camera, @coverage)
