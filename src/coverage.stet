@@ -44,6 +44,7 @@ pub fn Coverage.new(camera: Camera, tests: [Bundle], take selection: Selection) 
   proved require selection.is_of(camera)
   claim result.is_of(camera, tests) and result.selection == old selection
   claim result.origin == 0 and result.closed.size == (old selection).numbering.total()
+  claim recording.is_forbidden_count(result.forbidden, camera, result.selection, result.closed.size)
 
   proof starts_rise(selection.numbering, selection.numbering.strength)
   places = selection.choice_at.size
@@ -65,6 +66,7 @@ pub fn Coverage.ending_in(
   claim result.is_of(camera, tests) and result.selection == old selection
   claim result.origin == numbering.start(numbering.strength, first)
   claim result.origin + result.closed.size == numbering.start(numbering.strength, end)
+  claim recording.is_forbidden_count(result.forbidden, camera, result.selection, result.closed.size)
 
   proof starts_rise(numbering, numbering.strength)
   starts = selection.numbering.below[selection.numbering.strength]
@@ -84,9 +86,17 @@ pub fn Coverage.record(edit self, camera: Camera, tests: [Bundle], batch_words: 
         or not is_gap(camera, tests, @selection.choices_of(@origin + at)))
   }
 
+  claim if @closed.size == 0 {
+    @forbidden == old @forbidden
+  } else {
+    recording.is_forbidden_count(@forbidden, camera, @selection, @closed.size)
+  }
+
   if @closed.size == 0 { return }
   batch_size = batch_words.ceil_div(@selection.choice_at.size.round_up(64))
   for start in 0..max(tests.size, 1) by batch_size {
+    invariant start == 0
+      or recording.is_forbidden_count(@forbidden, camera, @selection, @closed.size)
     invariant @closed.size == old @closed.size and every at in 0..@closed.size {
       @closed.is_set(at)
         == ((old @closed).is_set(at)

@@ -12,6 +12,7 @@ import ./numbering {
   Choice, Numbering, combination_is_below, combination_is_in_order, decode_is_combination,
   starts_rise,
 }
+import ./recording
 import ./runs { Span, involves }
 import ./selection { Selection, are_same }
 import ./tally { Tally, max_workers }
@@ -39,6 +40,11 @@ pub spec fn gaps_within(
     choices = numbering.combination(numbering.strength, number)
     is_gap(camera, tests, choices) and every choice in choices { proposed.has(choice) }
   })
+}
+
+pub spec fn forbidden_among(camera: Camera, numbering: Numbering) -> Int {
+  range_list(0, numbering.total())
+    .count(number => camera.has_forbidden_pair(numbering.combination(numbering.strength, number)))
 }
 
 // Whatever it can list is a gap.
@@ -191,7 +197,9 @@ fn with_spans_last(camera: Camera, spans: [Span], strength: Size) -> Selection {
 pub fn summarize(camera: Camera, tests: [Bundle], strength: Size, method: Method) -> Summary {
   claim every numbering: Numbering {
     if succeeds and is_as_written(numbering, camera, strength) {
-      result.gaps == gaps_involving(camera, tests, numbering, [])
+      result.total == numbering.total()
+        and result.forbidden == forbidden_among(camera, numbering)
+        and result.gaps == gaps_involving(camera, tests, numbering, [])
     }
   }
 
@@ -199,6 +207,14 @@ pub fn summarize(camera: Camera, tests: [Bundle], strength: Size, method: Method
   coverage = Coverage.new(camera, tests, sorted)
   gap_count = count_all(camera, tests, coverage)
   (total, forbidden) = (coverage.closed.size, coverage.forbidden)
+  prove every numbering: Numbering {
+    if is_as_written(numbering, camera, strength) {
+      total == numbering.total() and forbidden == forbidden_among(camera, numbering)
+    }
+  } by {
+    counts_the_forbidden(camera, numbering, coverage.selection)
+  }
+
   spans = camera.settings.map(setting => sorted.places_of(setting.span()))
   by_setting: List<Size> = match method {
     :by_runs => {

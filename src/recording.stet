@@ -5,7 +5,7 @@
 // The tests are narrowed down one shared choice at a time, to those that reach the block. It's then
 // filled a tile at a time. Most tiles are full long before the tests run out.
 
-part proofs/recording
+part proofs/recording, proofs/counting
 
 import parallel
 import ./bits { Bits, is_set, low_bits }
@@ -78,6 +78,36 @@ pub spec fn is_recorded(
   }
 }
 
+// For each number, whether its combination has a forbidden pair.
+pub spec fn forbidden_flags(camera: Camera, selection: Selection) -> [Bool] {
+  opaque
+
+  claim result.size == selection.numbering.total() and every number, flag in result {
+    flag == selection.has_forbidden_pair(
+      camera,
+      selection.numbering.combination(selection.numbering.strength, number),
+    )
+  }
+
+  range_list(0, selection.numbering.total()).map(
+    number => selection.has_forbidden_pair(
+      camera,
+      selection.numbering.combination(selection.numbering.strength, number),
+    )
+  )
+}
+
+// The count is right, if the vector is the whole one.
+pub spec fn is_forbidden_count(
+  count: Int,
+  camera: Camera,
+  selection: Selection,
+  size: Int,
+) -> Bool {
+  size < selection.numbering.total()
+    or count == count_flags(forbidden_flags(camera, selection), 0, size)
+}
+
 // These are the numbers of the combinations whose last choices are in some range.
 pub spec fn is_stretch(numbering: Numbering, origin: Int, size: Int) -> Bool {
   origin + size <= numbering.total() and any first in 0..numbering.setting_of.size + 1 {
@@ -97,12 +127,18 @@ pub fn record(
 ) -> Size? {
   proved require selection.is_of(camera) and is_stretch(selection.numbering, origin, closed.size)
   claim is_recorded(old closed, closed, origin, camera, selection, group, is_first)
+  claim if is_first {
+    result is some(count) and is_forbidden_count(count, camera, selection, closed.size)
+  } else {
+    result is none
+  }
 
   forbidden: Size = match selection.numbering.strength {
     1 => {
       spec before = closed
       record_choices(edit closed, origin, group)
       proof choices_are_recorded(before, closed, origin, camera, selection, group)
+      proof no_choice_is_forbidden(camera, selection)
       0
     }
     2 => record_pairs(edit closed, origin, camera, selection, group)
@@ -141,10 +177,21 @@ fn record_pairs(
   proved require selection.numbering.strength == 2
   proved require selection.is_of(camera) and is_stretch(selection.numbering, origin, closed.size)
   claim is_recorded(old closed, closed, origin, camera, selection, group, is_first: true)
+  claim is_forbidden_count(result, camera, selection, closed.size)
 
   numbering = selection.numbering
+  spec triangle = Triangle {
+    numbering,
+    flags: forbidden_flags(camera, selection),
+    limit: numbering.choice_count(),
+    low: 0,
+    high: numbering.total(),
+  }
+
+  proof strip_is_counted(triangle, 0, triangle.limit, triangle.limit)
   var forbidden = 0
   for index in 0..pairs.strip_count(selection) {
+    invariant closed.size < numbering.total() or forbidden == triangle.before(index, 0)
     invariant every at in 0..closed.size {
       if numbering.column_of(origin + at) < index * 64 {
         is_marked(
@@ -159,7 +206,26 @@ fn record_pairs(
     }
 
     strip = Strip.new(camera, selection, group, index)
-    forbidden += record_strip(edit closed, origin, numbering, strip, index)
+    prove every row in 0..triangle.limit {
+      every k in 0..64 {
+        bit_at(strip.forbidden, strip.first_row, row, k) == triangle.counts(row, index * 64 + k)
+      }
+    } by {
+      row_has(numbering, row)
+      tile_lies_between(triangle, 0, triangle.limit)
+      if index * 64 + k < numbering.first_of[row] {
+        pair_is_in_strip(
+          camera,
+          selection,
+          group,
+          strip,
+          index,
+          numbering.start(2, row) + index * 64 + k,
+        )
+      }
+    }
+
+    forbidden += record_strip(edit closed, origin, numbering, strip, index, proof_only(triangle))
     prove every at in 0..closed.size {
       is_in_strip(numbering, strip, index, origin + at)
         == (numbering.column_of(origin + at) / 64 == index
@@ -175,6 +241,7 @@ fn record_pairs(
     pair_of(numbering, numbering.choice_count(), origin + at)
   }
 
+  proof triangle_is_counted(triangle, pairs.strip_count(selection), triangle.limit)
   forbidden
 }
 
@@ -184,7 +251,17 @@ inline fn record_strip(
   numbering: Numbering,
   strip: Strip,
   index: Size,
+  triangle: ProofOnly<Triangle>,
 ) -> Size {
+  proved require triangle.numbering == numbering
+    and triangle.is_valid()
+    and triangle.limit == numbering.choice_count()
+  proved require every row in 0..triangle.limit {
+    every k in 0..64 {
+      bit_at(strip.forbidden, strip.first_row, row, k) == triangle.counts(row, index * 64 + k)
+    }
+  }
+
   proved require numbering.strength == 2 and is_stretch(numbering, origin, closed.size)
   proved require strip.fits(numbering, index)
   claim closed.size == old closed.size and every at in 0..closed.size {
@@ -192,6 +269,12 @@ inline fn record_strip(
       == ((old closed).is_set(at) or is_in_strip(numbering, strip, index, origin + at))
   }
 
+  claim closed.size < numbering.total()
+    or result == triangle.before(index + 1, 0) - triangle.before(index, 0)
+
+  proof strip_starts_late(triangle, strip, index)
+  proof strip_is_counted(triangle, index, max(strip.first_row, triangle.limit), triangle.limit)
+  proof tile_lies_between(triangle, 0, triangle.limit)
   proof starts_rise(numbering, 2)
   prove every at in 0..closed.size {
     numbering.start(2, numbering.row_of(origin + at))
@@ -203,6 +286,8 @@ inline fn record_strip(
 
   var forbidden = 0
   for row in strip.first_row..numbering.choice_count() {
+    invariant closed.size < numbering.total()
+      or forbidden == triangle.before(index, row) - triangle.before(index, 0)
     invariant every at in 0..closed.size {
       closed.is_set(at)
         == ((old closed).is_set(at)
@@ -228,6 +313,9 @@ inline fn record_strip(
     }
 
     prove start >= origin or numbering.start(2, row + 1) <= origin
+    proof row_is_counted(triangle, index, row, strip.forbidden[row - strip.first_row])
+    prove pattern == 0 or numbering.first_of[row] > 0
+    prove pattern != 0 or strip.forbidden[row - strip.first_row] == 0
     if pattern != 0 and origin <= start < origin + closed.size {
       forbidden += strip.forbidden[row - strip.first_row].count_ones()
       bits.set_window(edit closed.edit_words(), start - origin + index * 64, pattern)
@@ -249,6 +337,7 @@ fn record_blocks(
 
   proved require selection.is_of(camera) and is_stretch(selection.numbering, origin, closed.size)
   claim is_recorded(old closed, closed, origin, camera, selection, group, is_first)
+  claim if is_first { is_forbidden_count(result, camera, selection, closed.size) }
 
   numbering = selection.numbering
   strips = parallel.filled_by(pairs.strip_count(selection), index => {
@@ -282,6 +371,9 @@ fn record_blocks(
   part_size = max(words.size.isqrt(), 1) * 32
   var counts = List<Size>.filled(words.size.ceil_div(part_size), 0)
   parallel.each_index(counts.size, index => {
+    invariant first_forbidden_row is none
+      or counts[..index].sum()
+        == in_part(job.flags(), min(index * part_size, words.size), -origin, end)
     invariant are_marked_before(
       before,
       words,
@@ -299,7 +391,16 @@ fn record_blocks(
     var marker = Marker { numbering, strips, first_forbidden_row, members: Members.new(group) }
     prove marker.job(group, anything, numbering.strength) == job
     marker.mark(edit part, group, anything, numbering.strength, limit, base)
+    spec counts_before = counts
     counts[index] = marker.forbidden
+    prove counts[..index + 1] == counts_before[..index] + [marker.forbidden]
+    proof flags_join(
+      job.flags(),
+      origin,
+      end,
+      origin + index * part_size * 64,
+      origin + (index * part_size + part.size) * 64,
+    )
     spec part_after = part
     proof part_is_marked(
       before,
@@ -316,7 +417,13 @@ fn record_blocks(
   })
 
   prove are_marked(before, closed.words, job, first_forbidden_row is not none, -origin, end)
-  counts.sum()
+  prove every number in 0..end {
+    is_flagged(job.flags(), number) == is_flagged(forbidden_flags(camera, selection), number)
+  }
+
+  proof flags_shift(job.flags(), forbidden_flags(camera, selection), 0, 0, end)
+  proof flags_are_alike(job.flags(), 0, end)
+  if first_forbidden_row is none { 0 } else { counts.sum() }
 }
 
 // The first choice that's the later one of a forbidden pair.
@@ -349,6 +456,10 @@ fn Marker.mark(
   spec job = (old self).job(group, partners, size)
   spec is_first = (old @first_forbidden_row) is not none
   claim are_marked(old words, words, job, is_first, base, job.numbering.start(size, limit))
+  claim if is_first {
+    @forbidden
+      == old @forbidden + in_part(job.flags(), words.size, base, job.numbering.start(size, limit))
+  }
 
   has_forbidden =
     @first_forbidden_row is some(row) and (limit > row or partners.any(word => word.forbidden != 0))
@@ -362,14 +473,19 @@ fn Marker.mark(
     if group.squares == 0 { job.verdict(number) is not :tried }
   }
 
+  proof starts_rise(job.numbering, size)
+  proof run_is_alike(job.flags(), words.size, base, 0, job.numbering.start(size, limit))
   if group.squares == 0 and not has_forbidden { return }
 
   numbering = @numbering
   starts = numbering.below[size]
-  proof starts_rise(numbering, size)
   var narrowed = List<Partners>()
   for choice in starts[1..].partition_point(end => end <= max(-base, 0))..limit {
     invariant are_marked(old words, words, job, is_first, base, numbering.start(size, choice))
+    invariant if is_first {
+      @forbidden
+        == old @forbidden + in_part(job.flags(), words.size, base, numbering.start(size, choice))
+    }
 
     (start, end) = (base + starts[choice], base + starts[choice + 1])
     if start >= words.size * 64 { break }
@@ -381,6 +497,7 @@ fn Marker.mark(
       last_choice_decides(job, choice, number)
     }
 
+    proof run_is_alike(job.flags(), words.size, base, starts[choice], starts[choice + 1])
     if not has_forbidden and not group.has(choice) { continue }
     if (partners[choice / 64].forbidden >> (choice % 64)) & 1 == 1 {
       (from, to) = (max(start, 0), min(end, words.size * 64))
@@ -395,6 +512,7 @@ fn Marker.mark(
     proof run_of(numbering, size, choice)
     if size == 3 {
       @members.restart(choice)
+      spec block = @block(group, narrowed, first)
       @mark_block(edit words, group, narrowed, first, start)
       prove every number in 0..numbering.start(2, first) {
         closes(
@@ -409,6 +527,23 @@ fn Marker.mark(
         block_gives_verdict(job, narrowed, limit, choice, number)
       }
 
+      prove every number in 0..numbering.start(2, first) {
+        is_flagged(job.flags(), starts[choice] + number) == is_flagged(block.flags(), number)
+      } by {
+        block_gives_verdict(job, narrowed, limit, choice, number)
+        prove is_flagged(block.flags(), number)
+          == forbids(job.strips, narrowed, numbering.row_of(number), numbering.column_of(number))
+        prove starts[choice] + number < job.flags().size
+      }
+
+      proof run_is_counted(
+        job.flags(),
+        block.flags(),
+        words.size,
+        base,
+        starts[choice],
+        numbering.start(2, first),
+      )
       proof block_is_marked(old words, before, words, job, narrowed, is_first, base, choice)
     } else {
       subgroup = group.having(choice, first, edit @members)
@@ -420,6 +555,15 @@ fn Marker.mark(
       }
 
       @mark(edit words, subgroup, narrowed, size - 1, first, start)
+      proof starts_rise(numbering, size - 1)
+      proof run_is_counted(
+        job.flags(),
+        inner.flags(),
+        words.size,
+        base,
+        starts[choice],
+        numbering.start(size - 1, first),
+      )
       proof run_is_marked(old words, before, words, job, inner, is_first, base, choice)
     }
   }
@@ -460,25 +604,41 @@ simd fn Marker.mark_block(
   proved require @members.are_in(group) and @block(group, partners, limit).is_ready()
   spec block = (old self).block(group, partners, limit)
   claim block.is_closed(old words, words, base, partners.size, 0)
+  claim @forbidden
+    == old @forbidden + in_part(block.flags(), words.size, base, block.numbering.start(2, limit))
 
   numbering = @numbering
   strips = @strips
   starts = numbering.below[2]
-  var forbidden_counts = [0; 8]
+  spec triangle = Triangle {
+    numbering,
+    flags: block.flags(),
+    limit,
+    low: max(-base, 0),
+    high: words.size * 64 - base,
+  }
+
+  proof strip_is_counted(triangle, 0, limit, limit)
+  var count = 0
   for index, columns in partners {
     invariant @members.are_in(group) and @members.choice == block.choice
     invariant block.is_closed(old words, words, base, index, 0)
+    invariant count == triangle.before(index, 0)
 
     strip = strips[index]
     proof strip_begins(block, old words, words, base, index)
+    proof strip_starts_late(triangle, strip, index)
+    proof strip_is_counted(triangle, index, max(strip.first_row, limit.ceil_div(32) * 32), limit)
     for half in strip.first_row / 32..limit.ceil_div(32) {
       invariant @members.are_in(group) and @members.choice == block.choice
       invariant block.is_closed(old words, words, base, index, half * 32)
+      invariant count == triangle.before(index, half * 32)
 
       row = half * 32
       end = min(row + 32, limit)
       spec before = words
       if base + starts[end] <= 0 or base + starts[row] >= words.size * 64 {
+        proof tile_adds_nothing(triangle, index, row, end)
         proof tile_is_outside(block, old words, words, base, index, row, end)
         continue
       }
@@ -487,14 +647,28 @@ simd fn Marker.mark_block(
       tried = tried_pairs(strip, index, row, rows, columns, group, edit @members)
       forbidden = forbidden_pairs(strip, row, end, rows, columns)
       closed = tile.rows_of_either(forbidden, tried)
-
-      // A tile that lies in two parts is counted by the first.
-      if base + starts[row] >= 0 {
-        for i in 0..4 {
-          for k in 0..8 { forbidden_counts[k] += forbidden[i][k].count_ones() }
+      prove every r in 0..32 {
+        every k in 0..64 {
+          has_bit(forbidden[r / 8][r % 8], k) == triangle.has(row + r, index * 64 + k)
+        }
+      } by {
+        if row + r < end {
+          row_has(numbering, row + r)
+          tile_lies_between(triangle, 0, limit)
+          prove strip.fits(numbering, index) and (row + r) / 64 == row / 64
         }
       }
 
+      count += count_in_part(
+        forbidden,
+        starts,
+        row,
+        end,
+        index,
+        base,
+        words.size * 64,
+        proof_only(triangle),
+      )
       prove every r in row..end {
         every k in 0..64 {
           has_bit(closed[r - row], k)
@@ -519,7 +693,70 @@ simd fn Marker.mark_block(
     )
   }
 
-  @forbidden += forbidden_counts.sum()
+  proof triangle_is_counted(triangle, partners.size, limit)
+  @forbidden += count
+}
+
+// Counts those of a tile's pairs that are in a part, which has `size` bits.
+inline fn count_in_part(
+  found: Tile,
+  starts: [Size],
+  row: Choice,
+  end: Choice,
+  index: Size,
+  base: Int,
+  size: Int,
+  triangle: ProofOnly<Triangle>,
+) -> Size {
+  proved require triangle.is_valid()
+    and starts == triangle.numbering.below[2]
+    and row <= end
+    and end == min(row + 32, triangle.limit)
+  proved require triangle.low == max(-base, 0) and triangle.high == size - base
+  proved require every r in 0..32 {
+    every k in 0..64 {
+      has_bit(found[r / 8][r % 8], k) == triangle.has(row + r, index * 64 + k)
+    }
+  }
+
+  claim result == triangle.before(index, row + 32) - triangle.before(index, row)
+
+  var rows = tile.rows_of(found)
+  proof tile_lies_between(triangle, row, end)
+  if base + starts[row] < 0 or base + starts[end] > size {
+    for r in 0..end - row {
+      invariant every other in 0..32 {
+        every k in 0..64 {
+          has_bit(rows[other], k)
+            == if other < r {
+              triangle.counts(row + other, index * 64 + k)
+            } else {
+              triangle.has(row + other, index * 64 + k)
+            }
+        }
+      }
+
+      at = base + starts[row + r] + index * 64
+      rows[r] &= low_bits(max(size - at, 0)) & ~low_bits(max(-at, 0))
+    }
+  }
+
+  prove every r in 0..32 {
+    every k in 0..64 {
+      has_bit(rows[r], k) == triangle.counts(row + r, index * 64 + k)
+    }
+  }
+
+  var count = 0
+  for r in 0..32 {
+    invariant 0 <= count <= 64 * r
+    invariant count == triangle.before(index, row + r) - triangle.before(index, row)
+
+    proof row_is_counted(triangle, index, row + r, rows[r])
+    count += rows[r].count_ones()
+  }
+
+  count
 }
 
 // These two give the tile whose rows start at `row`. `rows` and `columns` are their partners.
@@ -546,12 +783,7 @@ inline fn tried_pairs(
 
   wanted =
     tile.keep(tile.load(strip.met, row - strip.first_row), half_of(rows.met, row), columns.met)
-  var missing = [u64(0); 32], tried = wanted
-  for i in 0..4 {
-    for k in 0..8 { missing[i * 8 + k] = wanted[i][k] }
-  }
-
-  prove every r in 0..32 { missing[r] == wanted[r / 8][r % 8] }
+  var missing = tile.rows_of(wanted), tried = wanted
   tile.clear_tried(edit missing, group, edit members, row, index)
   for i in 0..4 {
     for k in 0..8 { tried[i][k] &= ~missing[i * 8 + k] }

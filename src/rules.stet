@@ -43,8 +43,9 @@ spec fn is_logged(bundle: [Column], test: Int, tests: [Bundle]) -> Bool {
   }
 }
 
-// Repeating completed tests, in any order and anywhere in the log, closes no gap.
-pub proof fn repeating_closes_no_gap(
+// Repeating completed tests, in any order and anywhere in the log, closes no gap, and leaves the
+// number of allowed combinations as it was.
+pub proof fn repeating_never_raises_coverage(
   camera: Camera,
   tests: [Bundle],
   repeated: [Bundle],
@@ -58,6 +59,8 @@ pub proof fn repeating_closes_no_gap(
   claim if summarize(camera, tests, strength, method) returns before
       and summarize(camera, repeated, strength, method) returns after {
     after.gaps >= before.gaps
+      and after.total == before.total
+      and after.forbidden == before.forbidden
   }
 
   prove every number in 0..numbering.total() {

@@ -51,6 +51,17 @@ pub inline fn keep(tile: Tile, rows: u32, columns: u64) -> Tile {
   kept
 }
 
+pub inline fn rows_of(tile: Tile) -> [u64; 32] {
+  claim every r in 0..32 { result[r] == tile[r / 8][r % 8] } by bits
+
+  var rows = [u64(0); 32]
+  for i in 0..4 {
+    for k in 0..8 { rows[i * 8 + k] = tile[i][k] }
+  }
+
+  rows
+}
+
 pub inline fn rows_of_either(one: Tile, other: Tile) -> [u64; 32] {
   claim every r in 0..32 { result[r] == one[r / 8][r % 8] | other[r / 8][r % 8] } by bits
 

@@ -8,7 +8,7 @@ pub proof fn counts_join(words: [u64], start: Int, middle: Int, end: Int) {
   if middle < end { counts_join(words, start, middle, end - 1) }
 }
 
-proof fn one_more_bit(word: u64, k: Shift) {
+pub proof fn one_more_bit(word: u64, k: Shift) {
   claim (~word & low_bits(k + 1)).count_ones()
     == (~word & low_bits(k)).count_ones() + Int(not has_bit(word, k)) by bits
 }

@@ -337,3 +337,42 @@ proof fn one_more_test(tests: [Bundle], proposed: [Choice], added: Bundle, choic
   prove (tests + [added])[tests.size] == added
     and every i, bundle in tests { (tests + [added])[i] == bundle }
 }
+
+proof fn counts_the_forbidden(camera: Camera, numbering: Numbering, chosen: Selection) {
+  require chosen.matches(camera, numbering), chosen.has_every_choice()
+
+  spec by_own = recording.forbidden_flags(camera, chosen)
+  claim chosen.numbering.total() == numbering.total()
+  claim recording.count_flags(by_own, 0, by_own.size) == forbidden_among(camera, numbering)
+
+  by_number = range_list(0, numbering.total())
+    .map(number => camera.has_forbidden_pair(numbering.combination(numbering.strength, number)))
+  prove every number in 0..numbering.total() {
+    chosen.has_all(numbering.combination(numbering.strength, number))
+  } by {
+    combination_is_in_order(numbering, number)
+  }
+
+  prove every own, flag in by_own {
+    every number in 0..by_number.size {
+      if are_same(numbering.combination(numbering.strength, number), chosen.choices_of(own)) {
+        by_number[number] == flag
+      }
+    }
+  } by {
+    places = chosen.numbering.combination(numbering.strength, own)
+    combination_is_in_order(chosen.numbering, own)
+    prove every i, place in places { chosen.choices_of(own)[i] == chosen.choice_at[place] }
+    prove flag == camera.has_forbidden_pair(chosen.choices_of(own))
+    order_is_ignored(
+      camera,
+      [],
+      numbering.combination(numbering.strength, number),
+      chosen.choices_of(own),
+    )
+  }
+
+  selection.counts_agree(chosen, camera, numbering, by_own, by_number)
+  selection.counts_agree(chosen, camera, numbering, by_own.map(_ => true), by_number.map(_ => true))
+  recording.counts_all_flags(by_own, by_own.size)
+}

@@ -51,6 +51,14 @@ proof fn pair_is_in_strip(
   claim is_in_strip(selection.numbering, strip, index, number)
     == (selection.numbering.column_of(number) / 64 == index
       and verdict_on(camera, selection, group, number) is not :untried)
+  claim if selection.numbering.column_of(number) / 64 == index {
+    bit_at(
+      strip.forbidden,
+      strip.first_row,
+      selection.numbering.row_of(number),
+      selection.numbering.column_of(number) % 64,
+    ) == forbidden_flags(camera, selection)[number]
+  }
 
   pair_of(selection.numbering, selection.numbering.choice_count(), number)
   pairs.forbidden_pairs_are_valid(camera, selection)
@@ -415,6 +423,8 @@ proof fn block_gives_verdict(
     job.numbering.row_of(number),
     job.numbering.column_of(number),
   ) == (job.verdict(job.numbering.start(3, choice) + number) is not :untried)
+  claim forbids(job.strips, narrowed, job.numbering.row_of(number), job.numbering.column_of(number))
+    == (job.verdict(job.numbering.start(3, choice) + number) is :forbidden)
 
   pair_of(job.numbering, first, number)
   (column, row) = (Choice(job.numbering.column_of(number)), job.numbering.row_of(number))
