@@ -156,14 +156,7 @@ pub inline fn close_line(edit words: [u64], first: Size, pattern: [u64; 8]) -> [
 
   var line = [u64(0); 8]
   for k in 0..8 { line[k] = words[first + k] }
-  prove every k in 0..8 { line[k] == words[first + k] }
   for k in 0..8 {
-    invariant has_closed(old words, words, count_new(pattern, line, k))
-    invariant every index, word in words {
-      word
-        == (old words)[index] | if first <= index < first + k { pattern[index - first] } else { 0 }
-    }
-
     proof word_is_closed(words, first + k, pattern[k])
     words[first + k] = line[k] | pattern[k]
   }
@@ -200,11 +193,11 @@ pub fn set_range(edit words: [u64], start: Size, end: Size) -> Size {
 
   var changed = 0
   for index in start / 64..end.ceil_div(64) {
+    // The range is set, and counted, as far as this word.
     invariant every i in 0..64 * words.size {
       is_set(words, i) == (is_set(old words, i) or start <= i < min(end, index * 64))
     }
 
-    invariant every later in index..words.size { words[later] == (old words)[later] }
     invariant changed == clear_in(old words, start, min(end, index * 64))
 
     mask = low_bits(end - index * 64) & ~low_bits(max(start - index * 64, 0))
@@ -249,12 +242,6 @@ pub fn Bits.count_clear(self) -> Size {
   for index, in_part in parts {
     invariant count == @clear_in(0, min(index * words_per_part, whole) * 64)
 
-    proof counts_join(
-      @words,
-      0,
-      index * words_per_part * 64,
-      min((index + 1) * words_per_part, whole) * 64,
-    )
     count += in_part
   }
 
@@ -268,8 +255,8 @@ simd fn count_in_words(words: [u64], first: Size, end: Size) -> Size {
 
   var count = 0
   for index, word in words[first..end] {
+    // This lets the compiler drop the overflow guard, and count several words at once.
     invariant 0 <= count <= 64 * index
-    invariant count == clear_in(words, first * 64, (first + index) * 64)
 
     proof counts_join(words, first * 64, (first + index) * 64, (first + index + 1) * 64)
     proof word_is_counted(words, (first + index) * 64, word, 64)

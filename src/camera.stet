@@ -238,12 +238,6 @@ pub fn Camera.forbidden_pair(self, choices: [Choice]) -> (Choice, Choice)? {
     }
   }
 
-  prove every a in choices {
-    every b in choices {
-      if @forbids(a, b) { a != b and @forbids(b, a) }
-    }
-  }
-
   none
 }
 

@@ -46,7 +46,6 @@ pub fn Coverage.new(camera: Camera, tests: [Bundle], take selection: Selection) 
   claim result.origin == 0 and result.closed.size == (old selection).numbering.total()
   claim recording.is_forbidden_count(result.forbidden, camera, result.selection, result.closed.size)
 
-  proof starts_rise(selection.numbering, selection.numbering.strength)
   places = selection.choice_at.size
   Coverage.ending_in(camera, tests, selection, 0, places)
 }
@@ -108,14 +107,12 @@ pub fn Coverage.record(edit self, camera: Camera, tests: [Bundle], batch_words: 
     group = Group.new(batch, @selection)
     spec before = @closed
     count = recording.record(edit @closed, @origin, camera, @selection, group, is_first: start == 0)
-    prove tests[..start + batch.size] == tests[..start] + batch
     prove every at in 0..@closed.size {
       @closed.is_set(at)
         == ((old @closed).is_set(at)
           or not is_gap(camera, tests[..start + batch.size], @selection.choices_of(@origin + at)))
     } by {
       verdict_is_true(camera, batch, @selection, group, @origin + at)
-      batches_add_up(tests[..start], batch, @selection.choices_of(@origin + at))
     }
 
     if count is some(forbidden) { @forbidden = forbidden }

@@ -74,7 +74,6 @@ fn Gaps.count_below(self, size: Size, limit: Choice, base: Size, spans: [Span]) 
   span = spans[spans.size - 1]
   first = @numbering.first_of[span.first]
   var count: Size = 0
-  proof first_choices_rise(@numbering)
   proof span_comes_first(self, spans, size, base)
   if spans.size == 1 {
     count = @count_run(base + starts[span.first], base + starts[span.end])

@@ -87,8 +87,6 @@ inline fn unpack(bundles: [Bundle], selection: Selection) -> List<u8> {
   var planes = List.filled(width * bundles.size * 512, u8(0))
   var words = List.filled(width * 64, u64(0))
   for square, bundle in bundles {
-    invariant is_unpacked(planes, bundles, selection, square, 0)
-
     place_columns(edit words, bundle, selection)
     spec placed = words
     for plane in 0..width {
@@ -111,13 +109,7 @@ inline fn place_columns(edit words: [u64], bundle: [Column], selection: Selectio
   }
 
   words.fill(0)
-  for index, column in bundle {
-    invariant every place, word in words {
-      every k in 0..64 {
-        has_bit(word, k) == has_place(bundle[..index], selection, k, place)
-      }
-    }
-
+  for column in bundle {
     if selection.place_of[column.choice] is some(place) { words[place] |= column.tests }
   }
 }
@@ -132,7 +124,6 @@ fn without_repeats(planes: [u8], width: Size, squares: Size) -> List<u32> {
   hash_bits = u64(plane_size / 8).bit_width() + 2
   var latest = List.filled(1 << hash_bits, u32(0)), offsets = List<u32>()
   for test in 0..squares * 64 {
-    invariant are_offsets(offsets, squares)
     invariant every earlier in latest { earlier % 8 == 0 and (earlier < test * 8 or earlier == 0) }
     invariant every done in 0..test { is_kept(planes, squares, width, done, offsets) }
 
@@ -179,20 +170,7 @@ simd fn gather(from: [u8], from_squares: Size, width: Size, offsets: [u32]) -> G
 
       words.fill(0)
       for k, offset in offsets[square * 64..].first_items(64) {
-        invariant every i, word in words {
-          word
-            == if i < k {
-              gathered(from, from_squares, offsets, plane, square * 64 + i)
-            } else {
-              0
-            }
-        }
-
         words[k] = source.load_le64(offset)
-      }
-
-      prove every i, word in words {
-        word == gathered(from, from_squares, offsets, plane, square * 64 + i)
       }
 
       store_square(edit planes, squares, plane, square, words)
@@ -220,17 +198,11 @@ inline fn store_square(edit planes: [u8], squares: Size, plane: Size, square: Si
     }
   }
 
-  spec first = (plane * squares + square) * 64
   edit bytes = planes[(plane * squares + square) * 512..][..512]
   for k in 0..64 {
     invariant every done in 0..k { word_at(bytes, done) == words[done] }
 
     bytes.store_le64(k * 8, words[k])
-  }
-
-  prove every index in 0..planes.size / 8 {
-    word_at(planes, index)
-      == if first <= index < first + 64 { words[index - first] } else { word_at(old planes, index) }
   }
 }
 
@@ -387,9 +359,6 @@ pub inline fn Group.any_has(self, a: Choice, b: Choice, c: Choice) -> Bool {
   prove (lanes == 0) == (found == [0; 8])
   prove every square in 0..first.size {
     if first[square] & second[square] & third[square] != 0 { @have_met(a, b, c) }
-  } by {
-    test = square * 64 + masks.first_set_bit(first[square] & second[square] & third[square])
-    prove @holds(test, a) and @holds(test, b) and @holds(test, c)
   }
 
   prove every test in 0..@squares * 64 {
@@ -497,11 +466,8 @@ pub simd fn Members.find(edit self, group: Group, wanted: Size) {
   while count < wanted and square < group.squares {
     invariant count <= min(@offsets.size, square * 64)
       and are_found(@offsets[..count], group, @choice, square * 64)
-    invariant (old self).found().is_prefix_of(@offsets[..count])
 
-    spec before = @offsets[..count]
     count = list_tests(edit @offsets, count, square, column[square])
-    proof found_in_square(before, @offsets[..count], group, @choice, square, column[square])
     square += 1
   }
 
@@ -518,17 +484,13 @@ inline fn list_tests(edit offsets: [u32], start: Size, square: Size, tests: u64)
   first = u32(square * 512)
   end = start + tests.count_ones()
   var left = tests, at = start
-  proof one_bit_fewer(left)
 
   // Writing eight at a time, needed or not, saves most of the mispredicted branches.
   while at < end {
-    invariant start <= at <= offsets.size and offsets[..start] == (old offsets)[..start]
     invariant left.count_ones() == max(end - at, 0)
-    invariant are_listed(offsets, start, min(at, end), square, tests, left)
 
     edit next = offsets[at..at + 8]
     for k in 0..8 {
-      invariant offsets[..start] == (old offsets)[..start]
       invariant left.count_ones() == max(end - at - k, 0)
       invariant are_listed(offsets, start, min(at + k, end), square, tests, left)
 

@@ -127,8 +127,6 @@ pub simd fn PairMask.close_gaps(self, edit part: [u64], start: Size, found: [Lin
 
   var count = 0
   for index, lines in found {
-    invariant has_closed(old part, part, count)
-
     if found.get(index + fetched_ahead) is some(ahead) { fetch(part, start, ahead) }
     count += @close_in(edit part, (lines.first - start) * 8, lines)
   }
@@ -179,7 +177,6 @@ inline fn PairMask.close_in(self, edit words: [u64], first: Size, lines: Lines) 
     spec before = counts
     for k in 0..8 {
       invariant counts.sum() == before.sum() + bits.count_new(pairs, line, k)
-      invariant every lane, count in counts { 0 <= count <= 64 * (done + Int(lane < k)) }
 
       counts[k] += (pairs[k] & ~line[k]).count_ones()
     }

@@ -75,7 +75,6 @@ pub spec fn Strip.is_of(
 pub fn strip_count(selection: Selection) -> Size {
   claim every first in selection.numbering.first_of { first <= result * 64 }
 
-  proof numbering.first_choices_rise(selection.numbering)
   (selection.numbering.first_of.last() else 0).ceil_div(64)
 }
 
@@ -256,8 +255,6 @@ fn Strip.meet_by_row(edit self, group: Group, index: Size, row_end: Choice) {
   used = group.used_choices(index)
   var members = Members.new(group)
   for row in 0..row_end - @first_row {
-    invariant @has_met_pairs(group, index, @first_row + row)
-
     members.restart(@first_row + row)
     wanted = @valid[row] & used & ~@forbidden[row]
     @met[row] = find_choices(group, edit members, index, wanted)
@@ -275,7 +272,6 @@ fn find_choices(group: Group, edit members: Members, index: Size, wanted: u64) -
   plane = group.plane(index)
   var missing = wanted, done = 0
   while missing != 0 {
-    invariant members.are_in(group) and members.choice == old members.choice
     invariant 0 <= done <= members.found().size
       and are_missing(missing, wanted, group, members.found(), done, index)
 

@@ -101,11 +101,6 @@ pub fn closed_by(camera: Camera, tests: [Bundle], strength: Size, choices: [Choi
 
   spans = choices.map(choice => Span.only(choice))
   selection = Selection.new(camera, spans, strength)
-  prove every choice, place in selection.place_of {
-    (place is not none) == choices.has(choice)
-  } by {
-    prove every i, one in choices { spans[i].first == one and spans[i].end == one + 1 }
-  }
 
   spec own = selection
   gaps = Gaps.new(Coverage.new(camera, tests, selection))
@@ -133,7 +128,6 @@ pub fn count_involving(camera: Camera, tests: [Bundle], strength: Size, spans: [
   }
 
   wanted = spans.sorted_by(span => -span.size())
-  prove (every span in spans { wanted.has(span) }) and every span in wanted { spans.has(span) }
   moved = with_spans_last(camera, wanted, strength)
   places = wanted.map(span => moved.places_of(span))
   spec own = moved
@@ -181,16 +175,8 @@ fn with_spans_last(camera: Camera, spans: [Span], strength: Size) -> Selection {
   prove every choice, own in camera.setting_of {
     selection.is_in_any(others, choice)
       or any span in spans { camera.setting_of.get(span.first) == own }
-  } by {
-    setting = camera.settings[own]
-    if settings.first_where(one => one.first == setting.first and one.end == setting.end)
-        is some(whole) {
-      prove others.has(whole) or any span in spans { whole.first <= span.first < whole.end }
-    }
   }
 
-  prove every i, span in spans { (others + spans)[others.size + i] == span }
-  prove every i, other in others { (others + spans)[i] == other }
   Selection.new(camera, others + spans, strength)
 }
 

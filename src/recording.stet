@@ -280,8 +280,6 @@ inline fn record_strip(
     numbering.start(2, numbering.row_of(origin + at))
       <= origin + at
       < numbering.start(2, numbering.row_of(origin + at) + 1)
-  } by {
-    last_choice_is_below(numbering, 2, numbering.choice_count(), origin + at)
   }
 
   var forbidden = 0
@@ -300,10 +298,6 @@ inline fn record_strip(
     pattern = strip.forbidden[row - strip.first_row] | strip.met[row - strip.first_row]
     prove every k in 0..64 {
       if has_bit(pattern, k) { index * 64 + k < numbering.first_of[row] }
-    } by {
-      prove has_bit(pattern, k)
-        == (bit_at(strip.forbidden, strip.first_row, row, k)
-          or bit_at(strip.met, strip.first_row, row, k))
     }
 
     prove every at in 0..closed.size {
@@ -431,9 +425,7 @@ fn find_forbidden_row(strips: [Strip]) -> Choice? {
   claim has_no_pair_before(strips, result)
 
   var first: Choice? = none
-  for index, strip in strips {
-    invariant has_no_pair_before(strips[..index], first)
-
+  for strip in strips {
     row = strip.forbidden.find_where(word => word != 0) else continue
     first = min(strip.first_row + row, first else strip.first_row + row)
   }
@@ -556,6 +548,10 @@ fn Marker.mark(
 
       @mark(edit words, subgroup, narrowed, size - 1, first, start)
       proof starts_rise(numbering, size - 1)
+
+      // Without this step, the next takes a long search.
+      prove starts[choice + 1] <= job.flags().size
+        and numbering.start(size - 1, first) <= inner.flags().size
       proof run_is_counted(
         job.flags(),
         inner.flags(),
@@ -741,14 +737,9 @@ inline fn count_in_part(
     }
   }
 
-  prove every r in 0..32 {
-    every k in 0..64 {
-      has_bit(rows[r], k) == triangle.counts(row + r, index * 64 + k)
-    }
-  }
-
   var count = 0
   for r in 0..32 {
+    // This lets the compiler drop the overflow guard.
     invariant 0 <= count <= 64 * r
     invariant count == triangle.before(index, row + r) - triangle.before(index, row)
 
@@ -879,9 +870,6 @@ inline fn write_tile(
     invariant is_written(old words, words, numbering, closed, row, row + i, index, base)
 
     proof row_has(numbering, row + i)
-    prove every k in 0..64 {
-      if has_bit(closed[i], k) { index * 64 + k < numbering.first_of[row + i] }
-    }
 
     bits.set_window(edit words, base + index * 64 + start, closed[i])
   }

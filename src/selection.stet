@@ -145,16 +145,9 @@ pub proof fn has_each_combination(
 
   places = selection.places_at(choices)
   combination_is_in_order(numbering, number)
-  prove every i, choice in choices {
-    selection.place_of[choice] == places[i]
-      and places[i] < selection.choice_at.size
-      and selection.choice_at[places[i]] == choice
-  }
 
   sorting_orders(selection.numbering, places)
   has_number(selection.numbering, sorted(places))
-  prove selection.choices_at(places) == choices
-  prove are_same(sorted(places), places)
   renaming_keeps_same(selection, sorted(places), places)
   sorting_restores(selection.choices_of(own), choices)
 }
@@ -175,7 +168,6 @@ fn are_apart(camera: Camera, spans: [Span]) -> Bool {
 
   var is_taken = List.filled(camera.settings.size, false)
   for index, span in spans {
-    invariant every_span_is_apart(camera, spans[..index])
     invariant every earlier in spans[..index] { is_taken[camera.setting_of[earlier.first]] }
 
     setting = camera.setting_of[span.first]
@@ -277,16 +269,7 @@ pub fn Selection.as_written(camera: Camera, strength: Size) -> Selection {
   }
 
   selection = Selection.new(camera, settings_as_written(camera), strength)
-  prove selection.has_every_choice()
-  prove selection.choice_at.size == camera.setting_of.size by {
-    if camera.setting_of.size > 0 {
-      prove selection.place_of[camera.setting_of.size - 1] is not none
-    }
-
-    if selection.choice_at.size > 0 {
-      prove selection.choice_at[selection.choice_at.size - 1] < camera.setting_of.size
-    }
-  }
+  prove selection.choice_at.size == camera.setting_of.size
 
   selection
 }
@@ -340,7 +323,6 @@ pub inline fn Selection.place(self, choice: Choice) -> Choice {
 pub fn Selection.places_of(self, span: Span) -> Span {
   claim if are_together(@place_of, span.first, span.end) { @are_places_of(result, span) }
 
-  prove every place, choice in @choice_at { @place_of[choice] == place }
   prove if are_together(@place_of, span.first, span.end) {
     every place in @place(span.first)..@place(span.first) + span.size() {
       @place_of[span.first + place - @place(span.first)] == place

@@ -101,8 +101,10 @@ pub simd fn clear_tried(
   var done = 0, has_stragglers = false
   loop {
     invariant members.are_in(group) and members.choice == old members.choice
-    invariant 0 <= done <= members.found().size and not has_stragglers
-    invariant are_added(low, high, missing, group, members.found()[..done], row, strip)
+
+    // The tile has what the first `done` members have.
+    invariant 0 <= done <= members.found().size
+      and are_added(low, high, missing, group, members.found()[..done], row, strip)
 
     spec added = members.found()[..done]
     if members.found().size < done + 2 * tests_between_checks {
@@ -123,7 +125,6 @@ pub simd fn clear_tried(
       (false, false) => add_tests<2, 2>(edit low, edit high, tests)
     }
 
-    prove members.found()[..end] == added + tests.offsets
     proof tests_are_added(
       low_before, high_before, low, high, missing, group, added, tests, row, strip,
     )
@@ -202,9 +203,7 @@ inline fn add_tests<n, m>(edit low: HalfTile, edit high: HalfTile, tests: Tests)
   proved require (n == 2 or are_full(low[1], high[1])) and (m == 2 or are_full(high[0], high[1]))
   claim have_added(low, high, old low, old high, tests, tests.offsets.size)
 
-  for index, offset in tests.offsets {
-    invariant have_added(low, high, old low, old high, tests, index)
-
+  for offset in tests.offsets {
     right = tests.column_words.load_le32(Int(offset) + 4)
     left = tests.column_words.load_le32(offset)
     proof halves_are_loaded(tests.column_words, offset)

@@ -142,8 +142,6 @@ proof fn row_is_counted(triangle: Triangle, index: Size, row: Choice, word: u64)
     start = first + index * 64
     flags_join(triangle.flags, low, high, start, start + 64)
     word_counts_flags(triangle.flags, max(low, start), high, start, word, 64)
-  } else {
-    prove word == 0
   }
 }
 
@@ -182,7 +180,6 @@ proof fn triangle_is_counted(triangle: Triangle, strips: Size, end: Choice) {
   )
   decreases end
 
-  starts_rise(triangle.numbering, 2)
   if end > 0 {
     triangle_is_counted(triangle, strips, end - 1)
     row_has(triangle.numbering, end - 1)
@@ -199,12 +196,6 @@ proof fn triangle_is_counted(triangle: Triangle, strips: Size, end: Choice) {
 proof fn strip_starts_late(triangle: Triangle, strip: Strip, index: Size) {
   require triangle.is_valid(), strip.fits(triangle.numbering, index)
   claim triangle.before(index, strip.first_row) == triangle.before(index, 0)
-
-  prove every r in 0..strip.first_row {
-    every k in 0..64 { not triangle.counts(r, index * 64 + k) }
-  } by {
-    prove not bit_at(strip.valid, strip.first_row, r, k)
-  }
 
   rows_add_nothing(triangle, index, 0, strip.first_row)
 }
@@ -227,7 +218,6 @@ proof fn tile_lies_between(triangle: Triangle, row: Choice, end: Choice) {
     numbering.start(2, row) <= numbering.start(2, r)
       and numbering.start(2, r) + numbering.first_of[r] <= numbering.start(2, end)
   } by {
-    starts_rise(numbering, 2)
     row_has(numbering, r)
   }
 }
@@ -280,9 +270,6 @@ proof fn run_is_counted(
 
   claim in_part(outer, words, base, start + count)
     == in_part(outer, words, base, start) + in_part(inner, words, base + start, count)
-
-  flags_join(outer, max(-base, 0), words * 64 - base, start, start + count)
-  flags_shift(outer, inner, start, max(-base - start, 0), min(words * 64 - base - start, count))
 }
 
 proof fn run_is_alike(flags: [Bool], words: Int, base: Int, start: Size, end: Size) {
@@ -294,9 +281,6 @@ proof fn run_is_alike(flags: [Bool], words: Int, base: Int, start: Size, end: Si
   }
 
   claim if every number in start..end { not is_flagged(flags, number) } { added == 0 }
-
-  flags_join(flags, max(-base, 0), words * 64 - base, start, end)
-  flags_are_alike(flags, max(-base, start), min(words * 64 - base, end))
 }
 
 proof fn no_choice_is_forbidden(camera: Camera, selection: Selection) {
@@ -305,10 +289,5 @@ proof fn no_choice_is_forbidden(camera: Camera, selection: Selection) {
   spec flags = forbidden_flags(camera, selection)
   claim count_flags(flags, 0, flags.size) == 0
 
-  prove every number in 0..flags.size { not flags[number] } by {
-    places = selection.numbering.combination(1, number)
-    prove not selection.forbids(camera, places[0], places[0])
-  }
-
-  flags_are_alike(flags, 0, flags.size)
+  prove every number in 0..flags.size { not flags[number] }
 }

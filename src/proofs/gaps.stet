@@ -47,11 +47,8 @@ proof fn all_are_counted(gaps: Gaps) {
     == gaps.bits.bits.clear_in(0, gaps.bits.bits.size)
 
   (size, end) = (gaps.numbering.strength, gaps.origin + gaps.bits.bits.size)
-  none_is_counted(gaps, [], size, 0, 0, gaps.origin)
   each_is_counted(gaps, [], size, 0, gaps.origin, end)
   none_is_counted(gaps, [], size, 0, end, gaps.numbering.total())
-  counts_join(gaps, [], size, 0, 0, gaps.origin, end)
-  counts_join(gaps, [], size, 0, 0, end, gaps.numbering.total())
 }
 
 // Each span needs a choice of its own.
@@ -65,16 +62,8 @@ proof fn needs_a_choice_each(choices: [Choice], spans: [Span]) {
   decreases spans.size
 
   if spans.last() is some(span) {
-    prove span.is_in(choices)
     if choices.find_where(choice => span.first <= choice < span.end) is some(at) {
       rest = choices[..at] + choices[at + 1..]
-      prove every i, choice in choices {
-        i == at or rest[if i < at { i } else { i - 1 }] == choice
-      }
-
-      prove every i in 0..spans.size - 1 { spans[i].is_in(rest) } by {
-        prove spans[i].is_in(choices)
-      }
 
       needs_a_choice_each(rest, spans[..spans.size - 1])
     }
@@ -92,8 +81,6 @@ proof fn too_many_spans(gaps: Gaps, spans: [Span], size: Size, base: Int, from: 
       needs_a_choice_each(gaps.numbering.combination(size, number), spans)
     }
   }
-
-  none_is_counted(gaps, spans, size, base, from, to)
 }
 
 spec fn Gaps.can_count(self, spans: [Span], size: Int) -> Bool {
@@ -112,8 +99,6 @@ proof fn span_comes_first(gaps: Gaps, spans: [Span], size: Size, base: Int) {
   } by {
     combination_is_below(gaps.numbering, size, span.first, number)
   }
-
-  none_is_counted(gaps, spans, size, base, 0, gaps.numbering.start(size, span.first))
 }
 
 // Each one that ends in it does.
@@ -128,16 +113,12 @@ proof fn span_is_counted(gaps: Gaps, spans: [Span], size: Size, base: Int) {
   claim gaps.count_in(spans, size, base, 0, to)
     == gaps.bits.bits.clear_in(base + from - gaps.origin, base + to - gaps.origin)
 
-  starts_rise(gaps.numbering, size)
   prove every number in from..to { spans[0].is_in(gaps.numbering.combination(size, number)) } by {
     last_choice_is_below(gaps.numbering, size, spans[0].end, number)
-    prove gaps.numbering.combination(size, number)[size - 1]
-      == gaps.numbering.last_choice(size, number)
   }
 
   span_comes_first(gaps, spans, size, base)
   each_is_counted(gaps, spans, size, base, from, to)
-  counts_join(gaps, spans, size, base, 0, from, to)
 }
 
 proof fn row_is_counted(gaps: Gaps, spans: [Span], base: Int, limit: Choice) {
@@ -152,7 +133,6 @@ proof fn row_is_counted(gaps: Gaps, spans: [Span], base: Int, limit: Choice) {
 
   choices_number_themselves(gaps.numbering)
   span_is_counted(gaps, spans, 1, base)
-  last_span_needs_last_choice(gaps, spans, 1, base, limit)
 }
 
 // With no choice to spare, a combination that ends after the last span doesn't involve them all.
@@ -196,12 +176,6 @@ proof fn later_setting(numbering: Numbering, span: Span, choice: Choice) {
     numbering.first_of[span.end - 1] <= span.first
   require numbering.first_of[choice] > numbering.first_of[span.first]
   claim span.end <= numbering.first_of[choice]
-
-  first_choices_rise(numbering)
-  first = numbering.first_of[span.first]
-  prove numbering.setting_of[span.end - 1] <= numbering.setting_of[span.first]
-  prove numbering.setting_of[span.first] <= numbering.setting_of[first]
-  prove numbering.setting_of[first] < numbering.setting_of[choice]
 }
 
 // The combinations that end with a choice count as shorter ones do, without any span that it's in.
@@ -226,20 +200,12 @@ proof fn run_is_counted(gaps: Gaps, spans: [Span], size: Size, base: Int, choice
 
   claim if choice < span.end { first == numbering.first_of[span.first] }
 
-  first_choices_rise(numbering)
-  run_of(numbering, size, choice)
   prove every number in 0..count {
     involves(numbering.combination(size, start + number), spans)
         == involves(numbering.combination(size - 1, number), rest)
       and (first > span.first or not span.is_in(numbering.combination(size - 1, number)))
   } by {
     splits_off(numbering, size, choice, number)
-    others = numbering.combination(size - 1, number)
-    prove (others + [choice])[others.size] == choice
-      and every i, other in others { (others + [choice])[i] == other }
-    prove every one in spans {
-      one.is_in(others + [choice]) == (one.is_in(others) or one.first <= choice < one.end)
-    }
   }
 
   count_shifts(gaps, spans, rest, size, base, start, count)
@@ -250,7 +216,6 @@ proof fn run_is_counted(gaps: Gaps, spans: [Span], size: Size, base: Int, choice
 
   if choice < span.end {
     prove numbering.setting_of[span.end - 1] <= numbering.setting_of[span.first]
-    prove numbering.setting_of[numbering.first_of[span.first]] >= numbering.setting_of[span.end - 1]
   }
 }
 

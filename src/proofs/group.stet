@@ -154,11 +154,6 @@ proof fn unpacked_tests_match(
   prove every test in 0..bundles.size * 64 {
     holds_all(planes, bundles.size, test, places)
       == log.has_all(bundles[test / 64], test % 64, choices)
-  } by {
-    prove every i, place in places {
-      holds(planes, bundles.size, test, place)
-        == log.has_choice(bundles[test / 64], test % 64, choices[i])
-    }
   }
 
   prove every square, bundle in bundles {
@@ -184,17 +179,6 @@ proof fn repeats_add_nothing(
   claim group.has_tried(places) == any_holds_all(planes, squares, places)
 
   gathered_tests_match(group, planes, squares, width, offsets, places)
-  prove every test in 0..squares * 64 {
-    if holds_all(planes, squares, test, places) {
-      any offset in offsets { holds_all(planes, squares, offset / 8, places) }
-    }
-  } by {
-    prove every offset in offsets {
-      if is_repeat(planes, squares, width, test, offset / 8) {
-        holds_all(planes, squares, offset / 8, places)
-      }
-    }
-  }
 }
 
 proof fn gathered_tests_match(
@@ -208,14 +192,6 @@ proof fn gathered_tests_match(
   require group.is_gathered(planes, squares, width, offsets), are_below(places, width * 64)
   claim group.has_tried(places)
     == any offset in offsets { holds_all(planes, squares, offset / 8, places) }
-
-  prove every test, offset in offsets {
-    group.has_all(test, places) == holds_all(planes, squares, offset / 8, places)
-  }
-
-  prove every test in offsets.size..group.squares * 64 { not group.has_all(test, places) } by {
-    prove not group.holds(test, places[0])
-  }
 }
 
 proof fn members_are_gathered(
@@ -230,14 +206,6 @@ proof fn members_are_gathered(
   claim narrowed.has_tried(others) == group.has_tried(others + [members.choice])
 
   gathered_tests_match(narrowed, group.planes, group.squares, width, members.found(), others)
-  prove every test in 0..group.squares * 64 {
-    group.has_all(test, others + [members.choice])
-      == (holds_all(group.planes, group.squares, test, others)
-        and group.holds(test, members.choice))
-  } by {
-    prove (others + [members.choice])[others.size] == members.choice
-    prove every i, other in others { (others + [members.choice])[i] == other }
-  }
 }
 
 // The offsets in `start..end` are of a square's tests, and each of those is there or is left.
@@ -261,23 +229,4 @@ spec fn are_listed(
         any i in start..end { offsets[i] / 8 == square * 64 + k }
       }
     }
-}
-
-proof fn found_in_square(
-  before: [u32],
-  after: [u32],
-  group: Group,
-  choice: Choice,
-  square: Size,
-  tests: u64,
-) {
-  require are_found(before, group, choice, square * 64), before.is_prefix_of(after)
-  require are_listed(after, before.size, after.size, square, tests, 0)
-  require every k in 0..64 { has_bit(tests, k) == group.holds(square * 64 + k, choice) }
-  claim are_found(after, group, choice, square * 64 + 64)
-
-  prove every i, offset in before { after[i] == offset }
-  prove every test in square * 64..square * 64 + 64 {
-    group.holds(test, choice) == has_bit(tests, test - square * 64)
-  }
 }

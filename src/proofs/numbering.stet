@@ -78,9 +78,6 @@ pub proof fn starts_rise(numbering: Numbering, size: Size) {
   claim numbering.below[size].is_sorted() and numbering.below[size][0] == 0
 
   prove is_next_row(numbering.below[size], numbering.below[size - 1], numbering.first_of)
-  prove every choice in 0..numbering.setting_of.size {
-    numbering.below[size][choice] <= numbering.below[size][choice + 1]
-  }
 }
 
 // The combinations that end with a choice are each shorter one of earlier settings, in its order.
@@ -93,10 +90,6 @@ pub proof fn run_of(numbering: Numbering, size: Size, choice: Choice) {
   claim every number in start..end { numbering.last_choice(size, number) == choice }
 
   starts_rise(numbering, size)
-  prove is_next_row(numbering.below[size], numbering.below[size - 1], numbering.first_of)
-  prove every number in start..end {
-    numbering.last_below(size, number, numbering.setting_of.size) == choice
-  }
 }
 
 // Each number is in the run of its last choice.
@@ -107,7 +100,6 @@ pub proof fn last_choice_is_below(numbering: Numbering, size: Size, limit: Int, 
   claim last < limit and numbering.start(size, last) <= number < numbering.start(size, last + 1)
 
   starts_rise(numbering, size)
-  prove last == numbering.last_below(size, number, numbering.setting_of.size)
 }
 
 pub proof fn combination_is_below(numbering: Numbering, size: Size, limit: Int, number: Int) {
@@ -123,10 +115,7 @@ pub proof fn combination_is_below(numbering: Numbering, size: Size, limit: Int, 
     last = numbering.last_choice(size, number)
     rest = number - numbering.start(size, last)
     last_choice_is_below(numbering, size, limit, number)
-    run_of(numbering, size, last)
     combination_is_below(numbering, size - 1, numbering.first_of[last], rest)
-    prove choices == numbering.combination(size - 1, rest) + [last]
-    prove choices[..size - 1] == numbering.combination(size - 1, rest)
   }
 }
 
@@ -140,18 +129,13 @@ pub proof fn splits_off(numbering: Numbering, size: Size, choice: Choice, number
   claim numbering.first_of[choice] <= choice
     and every other in others { other < numbering.first_of[choice] }
 
-  run_of(numbering, size, choice)
   combination_is_below(numbering, size - 1, numbering.first_of[choice], number)
-  prove numbering.last_choice(size, numbering.start(size, choice) + number) == choice
 }
 
 // A single choice is its own number.
 pub proof fn choices_number_themselves(numbering: Numbering) {
   require numbering.strength >= 1
   claim every choice in 0..numbering.setting_of.size + 1 { numbering.start(1, choice) == choice }
-
-  prove is_next_row(numbering.below[1], numbering.below[0], numbering.first_of)
-  prove every choice in 0..numbering.setting_of.size + 1 { numbering.below[1][choice] == choice }
 }
 
 pub proof fn single_of(numbering: Numbering, choice: Choice) {
@@ -159,7 +143,6 @@ pub proof fn single_of(numbering: Numbering, choice: Choice) {
   claim numbering.combination(1, choice) == [choice]
 
   choices_number_themselves(numbering)
-  run_of(numbering, 1, choice)
 }
 
 // A pair's number is the start of its row, which is its second choice, plus its first choice.
@@ -175,7 +158,6 @@ pub proof fn row_has(numbering: Numbering, row: Choice) {
   claim every number in start..start + numbering.first_of[row] { numbering.row_of(number) == row }
 
   choices_number_themselves(numbering)
-  run_of(numbering, 2, row)
 }
 
 pub proof fn pair_of(numbering: Numbering, limit: Int, number: Int) {
@@ -186,7 +168,6 @@ pub proof fn pair_of(numbering: Numbering, limit: Int, number: Int) {
   claim row < limit and 0 <= column < numbering.first_of[row] <= row
   claim numbering.combination(2, number) == [Choice(column), row]
 
-  last_choice_is_below(numbering, 2, limit, number)
   row_has(numbering, row)
   single_of(numbering, column)
 }
@@ -196,11 +177,6 @@ pub proof fn settings_rise(numbering: Numbering, choices: [Choice]) {
   require numbering.is_selection(choices)
   claim every j in 0..choices.size {
     every i in 0..j { choices[i] < numbering.first_of[choices[j]] <= choices[j] }
-  }
-
-  settings = choices.map(choice => numbering.setting_of[choice])
-  prove every j in 0..choices.size {
-    every i in 0..j { settings[i] < settings[j] }
   }
 }
 
@@ -232,5 +208,4 @@ pub proof fn combination_is_in_order(numbering: Numbering, number: Int) {
   }
 
   combination_is_below(numbering, numbering.strength, numbering.choice_count(), number)
-  settings_rise(numbering, choices)
 }

@@ -19,11 +19,6 @@ proof fn order_is_ignored(camera: Camera, tests: [Bundle], a: [Choice], b: [Choi
   require are_same(a, b)
   claim is_gap(camera, tests, a) == is_gap(camera, tests, b)
   claim every span: Span { span.is_in(a) == span.is_in(b) }
-
-  prove camera.has_forbidden_pair(a) == camera.has_forbidden_pair(b)
-  prove every bundle in tests {
-    every test in 0..64 { log.has_all(bundle, test, a) == log.has_all(bundle, test, b) }
-  }
 }
 
 proof fn order_of_spans_is_ignored(
@@ -178,13 +173,6 @@ proof fn flags_give_count(
     }
   } by {
     combination_is_in_order(numbering, number)
-    involving_is_selected(
-      camera,
-      numbering,
-      chosen,
-      spans,
-      numbering.combination(numbering.strength, number),
-    )
   }
 
   prove every own, is_counted in by_own {
@@ -212,29 +200,6 @@ proof fn flags_give_count(
   selection.counts_agree(chosen, camera, numbering, by_own, by_number)
 }
 
-// A combination has one value of a setting, so if it involves a span, it has none of the others.
-proof fn involving_is_selected(
-  camera: Camera,
-  numbering: Numbering,
-  chosen: Selection,
-  spans: [Span],
-  choices: [Choice],
-) {
-  require numbering.setting_of == camera.setting_of, has_all_involving(chosen, camera, spans)
-  require numbering.are_in_order(choices), involves(choices, spans)
-  claim chosen.has_all(choices)
-
-  prove every choice in choices {
-    every span in spans {
-      if camera.setting_of[span.first] == camera.setting_of[choice] {
-        span.first <= choice < span.end
-      }
-    }
-  } by {
-    prove span.is_in(choices)
-  }
-}
-
 proof fn places_involve_alike(
   chosen: Selection,
   spans: [Span],
@@ -245,14 +210,6 @@ proof fn places_involve_alike(
     every i, span in spans { chosen.are_places_of(places[i], span) }
   require every place in combination { place < chosen.choice_at.size }
   claim involves(combination, places) == involves(chosen.choices_at(combination), spans)
-
-  prove every j, place in combination {
-    chosen.choices_at(combination)[j] == chosen.choice_at[place]
-  }
-
-  prove every i, span in spans {
-    places[i].is_in(combination) == span.is_in(chosen.choices_at(combination))
-  }
 }
 
 spec fn clear_flags(closed: Bits, end: Int) -> [Bool] {
@@ -300,24 +257,11 @@ proof fn counts_as_written(camera: Camera, tests: [Bundle], gaps: Gaps, spans: [
 
   claim gaps.count_in(spans, numbering.strength, 0, 0, numbering.total())
     == gaps_involving(camera, tests, numbering, spans)
-
-  prove counted(gaps, spans, numbering.total()) == range_list(0, numbering.total()).map(number => {
-    choices = numbering.combination(numbering.strength, number)
-    is_gap(camera, tests, choices) and involves(choices, spans)
-  })
 }
 
 proof fn repeats_try_nothing(tests: [Bundle], repeated: [Bundle], choices: [Choice]) {
   require adds_nothing(repeated, tests)
   claim if log.is_tried(repeated, choices) { log.is_tried(tests, choices) }
-
-  prove every bundle in repeated {
-    every test in 0..64 {
-      if log.has_all(bundle, test, choices) { log.is_tried(tests, choices) }
-    }
-  } by {
-    prove is_logged(bundle, test, tests)
-  }
 }
 
 proof fn one_more_test(tests: [Bundle], proposed: [Choice], added: Bundle, choices: [Choice]) {
@@ -325,17 +269,6 @@ proof fn one_more_test(tests: [Bundle], proposed: [Choice], added: Bundle, choic
     every i, column in added { column.choice == proposed[i] and column.tests == 1 }
   claim log.is_tried(tests + [added], choices)
     == (log.is_tried(tests, choices) or every choice in choices { proposed.has(choice) })
-
-  prove every choice in choices { log.has_choice(added, 0, choice) == proposed.has(choice) } by {
-    prove every i, one in proposed { added[i].choice == one and has_bit(added[i].tests, 0) }
-  }
-
-  prove every test in 0..64 {
-    if log.has_all(added, test, choices) { log.has_all(added, 0, choices) }
-  }
-
-  prove (tests + [added])[tests.size] == added
-    and every i, bundle in tests { (tests + [added])[i] == bundle }
 }
 
 proof fn counts_the_forbidden(camera: Camera, numbering: Numbering, chosen: Selection) {

@@ -26,9 +26,6 @@ proof fn choices_are_recorded(
     choice = Choice(origin + at)
     single_of(selection.numbering, choice)
     prove not selection.forbids(camera, choice, choice)
-    prove every test in 0..group.squares * 64 {
-      group.has_all(test, [choice]) == group.holds(test, choice)
-    }
   }
 }
 
@@ -64,16 +61,8 @@ proof fn pair_is_in_strip(
   pairs.forbidden_pairs_are_valid(camera, selection)
   (column, row) =
     (Choice(selection.numbering.column_of(number)), selection.numbering.row_of(number))
-  prove selection.has_forbidden_pair(camera, [column, row])
-    == selection.forbids(camera, column, row)
-  prove every test in 0..group.squares * 64 {
-    group.has_all(test, [column, row]) == (group.holds(test, column) and group.holds(test, row))
-  }
 
   prove group.has_tried([column, row]) == group.has_pair(column, row)
-  prove if column / 64 == index {
-    bit_at(strip.valid, strip.first_row, row, column - index * 64)
-  }
 }
 
 // What the strips and the partners say.
@@ -283,15 +272,6 @@ proof fn part_is_marked(
   }
 
   claim are_marked_before(before, after, job, is_first, base, end, start + part_after.size)
-
-  prove every at in 0..64 * after.size {
-    if start * 64 <= at < (start + part_after.size) * 64 {
-      is_set(earlier, at) == is_set(part_before, at - start * 64)
-        and is_set(after, at) == is_set(part_after, at - start * 64)
-    } else {
-      is_set(after, at) == is_set(earlier, at)
-    }
-  }
 }
 
 proof fn last_choice_decides(job: Job, choice: Choice, number: Int) {
@@ -303,12 +283,6 @@ proof fn last_choice_decides(job: Job, choice: Choice, number: Int) {
   claim job.verdict(number) is :forbidden or not is_forbidden_partner(job.partners, choice)
 
   run_of(job.numbering, job.size, choice)
-  numbering.splits_off(
-    job.numbering,
-    job.size,
-    choice,
-    number - job.numbering.start(job.size, choice),
-  )
   prove job.numbering.combination(job.size, number)[job.size - 1] == choice
 }
 
@@ -329,9 +303,6 @@ proof fn narrowing_agrees(
   claim if have_all_met(strips, partners, others + [choice]) {
     have_all_met(strips, narrowed, others)
   }
-
-  choices = others + [choice]
-  prove choices[others.size] == choice and every i, other in others { choices[i] == other }
 }
 
 proof fn inner_job_gives_verdict(job: Job, inner: Job, limit: Choice, choice: Choice, number: Int) {
@@ -374,10 +345,6 @@ proof fn run_is_marked(
   require every number in 0..count { inner.verdict(number) == job.verdict(start + number) }
 
   claim are_marked(first, after, job, is_first, base, start + count)
-
-  prove every at in base + start..base + start + count {
-    inner.verdict(at - (base + start)) == job.verdict(at - base)
-  }
 }
 
 // Whether a pair is closed, in the block whose third choice is given.
@@ -429,8 +396,6 @@ proof fn block_gives_verdict(
   pair_of(job.numbering, first, number)
   (column, row) = (Choice(job.numbering.column_of(number)), job.numbering.row_of(number))
   others = job.numbering.combination(2, number)
-  starts_rise(job.numbering, 3)
-  run_of(job.numbering, 3, choice)
   numbering.splits_off(job.numbering, 3, choice, number)
   narrowing_agrees(job.strips, job.partners, narrowed, others, choice, first)
   prove others[0] == column and others[1] == row
@@ -518,10 +483,7 @@ proof fn numbers_are_pairs(block: Block) {
       and numbering.start(2, row) <= number < numbering.start(2, row + 1)
   } by {
     pair_of(numbering, block.limit, number)
-    last_choice_is_below(numbering, 2, block.limit, number)
   }
-
-  starts_rise(numbering, 2)
 }
 
 proof fn strip_begins(block: Block, before: [u64], after: [u64], base: Int, index: Size) {
@@ -533,23 +495,11 @@ proof fn strip_begins(block: Block, before: [u64], after: [u64], base: Int, inde
   numbers_are_pairs(block)
   strip = block.strips[index]
   prove strip.fits(block.numbering, index)
-  prove every number in 0..block.numbering.start(2, block.limit) {
-    if block.numbering.column_of(number) / 64 == index {
-      bit_at(
-        strip.valid,
-        strip.first_row,
-        block.numbering.row_of(number),
-        block.numbering.column_of(number) % 64,
-      )
-    }
-  }
 }
 
 proof fn strip_ends(block: Block, before: [u64], after: [u64], base: Int, index: Size, row: Int) {
   require block.is_ready(), row >= block.limit, block.is_closed(before, after, base, index, row)
   claim block.is_closed(before, after, base, index + 1, 0)
-
-  numbers_are_pairs(block)
 }
 
 proof fn tile_is_outside(
@@ -567,8 +517,6 @@ proof fn tile_is_outside(
   require base + block.numbering.start(2, end) <= 0
     or base + block.numbering.start(2, row) >= after.size * 64
   claim block.is_closed(before, after, base, index, row + 32)
-
-  numbers_are_pairs(block)
 }
 
 spec fn is_written(
@@ -661,9 +609,4 @@ proof fn block_is_marked(
   claim are_marked(first, after, job, is_first, base, job.numbering.start(3, choice + 1))
 
   numbers_are_pairs(block)
-  run_of(job.numbering, 3, choice)
-  prove every at in base + start..base + job.numbering.start(3, choice + 1) {
-    block.is_done(at - (base + start), narrowed.size, 0)
-      and block.closes(at - (base + start)) == (job.verdict(at - base) is not :untried)
-  }
 }

@@ -57,40 +57,12 @@ proof fn sorting_orders(numbering: Numbering, choices: [Choice]) {
   }
 
   claim sorted(choices).size == choices.size and numbering.are_in_order(sorted(choices))
-
-  ordered = sorted(choices)
-  prove every choice in ordered { choices.has(choice) }
-  prove every j in 0..ordered.size {
-    every i in 0..j {
-      numbering.setting_of[ordered[i]] < numbering.setting_of[ordered[j]]
-    }
-  } by {
-    prove ordered[i] < ordered[j]
-      and numbering.setting_of[ordered[i]] != numbering.setting_of[ordered[j]]
-    prove numbering.first_of[ordered[i]] <= ordered[i]
-  }
 }
 
 proof fn renaming_keeps_same(selection: Selection, a: [Choice], b: [Choice]) {
   require are_same(a, b)
   claim are_same(selection.places_at(a), selection.places_at(b))
   claim are_same(selection.choices_at(a), selection.choices_at(b))
-
-  renaming_keeps_part(selection, a, b)
-  renaming_keeps_part(selection, b, a)
-}
-
-proof fn renaming_keeps_part(selection: Selection, part: [Choice], whole: [Choice]) {
-  require every choice in part { whole.has(choice) }
-  claim every i in 0..part.size {
-    selection.places_at(whole).has(selection.places_at(part)[i])
-      and selection.choices_at(whole).has(selection.choices_at(part)[i])
-  } by {
-    if whole.find_where(choice => choice == part[i]) is some(j) {
-      prove selection.places_at(whole)[j] == selection.places_at(part)[i]
-      prove selection.choices_at(whole)[j] == selection.choices_at(part)[i]
-    }
-  }
 }
 
 proof fn sorting_restores(mixed: [Choice], choices: [Choice]) {
@@ -105,13 +77,7 @@ proof fn order_is_unique(a: [Choice], b: [Choice]) {
   claim a == b
   decreases a.size
 
-  if a.size > 0 {
-    prove b.has(a[a.size - 1]) and a.has(b[b.size - 1])
-    prove a[a.size - 1] == b[b.size - 1]
-    order_is_unique(a[..a.size - 1], b[..b.size - 1])
-  } else if b.size > 0 {
-    prove a.has(b[0])
-  }
+  if a.size > 0 { order_is_unique(a[..a.size - 1], b[..b.size - 1]) } else if b.size > 0 {}
 }
 
 // Of two lists of flags, the first has no more set if it maps into the second, and can map back.

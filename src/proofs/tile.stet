@@ -79,10 +79,7 @@ proof fn quarter_is_loaded(bytes: [u8], offset: Size, part: Size) {
   }
 
   word = bytes.load_le64(offset)
-  prove bytes.load_le16(offset + part) == u16.wrap(word >> (part * 8)) by { cases part }
-  prove every k in 0..16 {
-    has_bit(u16.wrap(word >> (part * 8)), k) == has_bit(word, part * 8 + k)
-  } by bits
+  prove bytes.load_le16(offset + part) == u16.wrap(word >> (part * 8))
 }
 
 proof fn tests_are_added(
