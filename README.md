@@ -68,7 +68,8 @@ line to the log once you've run that test. The plan is greedy, so it's seldom th
 
 The last line of `list` and of `fill` goes to standard error. The exit code is 1 for a mistake in a
 file, and 2 for a wrong command line or a file that can't be read. It's 3 if `fill` found gaps that
-no complete test can close, which it names. It's 101 if output was lost, and 102 if memory ran out.
+no complete test can close, which it names. It's 101 if output was lost or one of `met`'s own
+checks failed, and 102 if memory ran out.
 
 ## How it works, and how fast
 No combination is stored. Its number is its rank in the combinatorial number system
@@ -104,27 +105,44 @@ with 100,000 values, or for 26 switches at strength 26. `fill`'s search for an a
 exact, so very dense forbidden pairs, such as 1,000 among 50 settings, can take it a minute.
 
 ## What's proved, and what's only tested
-**Proved:**
+The proofs start from the settings, pairs and tests as they've been read, and end at the numbers
+that are to be printed. They say that an answer is right, and don't rule out a crash or a refusal in
+its place.
+
+**Proved,** for every camera, log and strength:
 - Each combination has exactly one number, and that number decodes back to it. Every number below
-  the total belongs to a combination. Reading and printing the settings' names is only tested, and
-  so is when a camera is refused for having too many combinations.
-- Setting a range or a word of bits changes no other bit, and setting one again leaves it as it
-  was. Sharing the vector among cores is only tested, and so is the code with which `fill` sets 512
-  bits at a time.
-- The running counts give the same answer as counting clear bits one by one, and the nth clear bit
-  that they find is the right one. Counting by blocks is only tested. On a large campaign, that
-  gives `count`'s summary, and the stretch of the vector that `list` takes its page from.
+  the total belongs to a combination.
+- Once the log is recorded, a combination's bit is clear exactly if it has no forbidden pair and no
+  one test has all of it (src/coverage.stet). That's proved of the tuned code itself.
+- Putting the settings in another order keeps the same combinations, each once (src/selection.stet).
+- These answers equal a count of the camera's combinations, one by one (src/questions.stet): the
+  combinations, forbidden ones and gaps at the top of `count`, `count --with`, `try`, and the total
+  in `list`'s last line. So a combination with a forbidden pair never counts as a gap in them.
+- Repeating completed tests never lowers `count`'s gaps, and never changes how many combinations are
+  allowed, so it can't raise the coverage (src/rules.stet).
+- Logging a proposed test lowers `count`'s gaps by just what `try` said.
+- `list` takes its page from bits where every clear one is a real gap, so none has a forbidden pair.
+  That it takes the right ones, each once, is only tested.
+- `fill`'s writes to the vector clear no bit, and each counts just the bits that it sets. That they
+  pick the right bits is only tested.
 
-**Checked for every test that `fill` proposes:** it has no forbidden pair.
+**Checked on every run.** If one of these fails, `met` stops with exit code 101.
+- `count`'s gaps for each setting add up to the proved total times the strength.
+- Where `list` finds its page by counting blocks, those counts agree with the proved ones for the
+  whole vector, and for the stretch that has the page.
+- Each test that `fill` proposes has a value for every setting, and no forbidden pair.
+- The counts that `fill` printed add up to the bits that it set, and a whole plan leaves none clear.
+  That's checked at the end, after the tests are printed.
 
-**Only tested,** against a model that stores every combination (src/model.tests), on random
-campaigns. These all depend on *which* bits are set and counted, which isn't proved:
-- A combination that contains a forbidden pair never counts as a gap.
-- Repeating a completed test never raises the coverage.
-- The counts are exact, and the pages show each gap once.
-- A test closes as many gaps as `try` or `fill` said.
-- `fill` closes every gap that a complete test can close.
+**Only tested:**
+- Reading the files and the command line, and printing, which includes working out the percentage.
+  So is when a camera is refused for having too many combinations.
+- `count`'s gaps for each setting, and which gaps are on which page of `list`.
+- Each of `fill`'s tests closes as many gaps as it said, and `fill` closes every gap that a complete
+  test can close. The gaps that it names as unclosable really are.
 
-On larger random campaigns, the tuned code's bits, gains and plans are compared with a plain
-version's (src/plain.tests and src/plain_planner.tests). test/run.sh also checks the built program
-on two campaigns of about 130 million combinations.
+Small random campaigns are compared with a model that stores every combination (src/model.tests).
+Larger ones, with up to 54 settings, 2,200 tests or 513 choices, are compared with a plain version
+(src/plain.tests and src/plain_planner.tests). The scripts in test/ need Python 3.10 or later. They
+compare the built program's counts, pages and plans with test/oracle.py, which works them out from
+the files, on a campaign of 133 million combinations and on others where `met` changes its methods.
