@@ -179,6 +179,19 @@ proof fn repeats_add_nothing(
   claim group.has_tried(places) == any_holds_all(planes, squares, places)
 
   gathered_tests_match(group, planes, squares, width, offsets, places)
+
+  // A test that was left out has the same words as one that was kept.
+  prove every test in 0..squares * 64 {
+    if holds_all(planes, squares, test, places) {
+      any offset in offsets { holds_all(planes, squares, offset / 8, places) }
+    }
+  } by {
+    prove every offset in offsets {
+      if is_repeat(planes, squares, width, test, offset / 8) {
+        holds_all(planes, squares, offset / 8, places)
+      }
+    }
+  }
 }
 
 proof fn gathered_tests_match(
@@ -192,6 +205,16 @@ proof fn gathered_tests_match(
   require group.is_gathered(planes, squares, width, offsets), are_below(places, width * 64)
   claim group.has_tried(places)
     == any offset in offsets { holds_all(planes, squares, offset / 8, places) }
+
+  // Each gathered test has what its source has.
+  prove every test, offset in offsets {
+    group.has_all(test, places) == holds_all(planes, squares, offset / 8, places)
+  }
+
+  // The padding has nothing.
+  prove every test in offsets.size..group.squares * 64 { not group.has_all(test, places) } by {
+    prove not group.holds(test, places[0])
+  }
 }
 
 proof fn members_are_gathered(
@@ -206,6 +229,16 @@ proof fn members_are_gathered(
   claim narrowed.has_tried(others) == group.has_tried(others + [members.choice])
 
   gathered_tests_match(narrowed, group.planes, group.squares, width, members.found(), others)
+
+  // A test has them all if it's a member, and has the others.
+  prove every test in 0..group.squares * 64 {
+    group.has_all(test, others + [members.choice])
+      == (holds_all(group.planes, group.squares, test, others)
+        and group.holds(test, members.choice))
+  } by {
+    prove (others + [members.choice])[others.size] == members.choice
+    prove every i, other in others { (others + [members.choice])[i] == other }
+  }
 }
 
 // The offsets in `start..end` are of a square's tests, and each of those is there or is left.
