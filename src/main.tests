@@ -192,6 +192,23 @@ test "a mistake in a file is reported with its line" with scenarios {
   })
 }
 
+test "lines that end with only a carriage return aren't taken for one line" with scenarios {
+  with_example(() => {
+    problem = "there's a carriage return inside the line: end each line with LF or CR LF"
+
+    // Read as one line, these would be a test of all three, and a comment with no tests.
+    for log in [
+      "mode=photo\rformat=raw\rflash=on\r",
+      example_log.utf8_lossy().replace("\n", "\r"),
+    ] {
+      expect run_command("count camera -", input: log) == refusal(1, "-:1: {problem}")
+    }
+
+    write_file("camera", "a: x y\nb: x y  # two\rforbid a=x b=x\n")
+    expect run_command("fill camera - -k 2") == refusal(1, "camera:2: {problem}")
+  })
+}
+
 test "a request that can't be met is refused" with scenarios {
   with_example(() => {
     expect run_command("count camera x") == refusal(2, "\"x\": no such file or folder")
