@@ -1,4 +1,5 @@
 // These tests run the real main on a simulated machine.
+import random
 import server/scenarios { CommandResult, run_command, start_command, write_file }
 import ./model { Campaign }
 
@@ -206,6 +207,50 @@ test "lines that end with only a carriage return aren't taken for one line" with
 
     write_file("camera", "a: x y\nb: x y  # two\rforbid a=x b=x\n")
     expect run_command("fill camera - -k 2") == refusal(1, "camera:2: {problem}")
+  })
+}
+
+// Gives each line some ending, and some a comment. Returns the number of the first line that has no
+// line feed between it and the next.
+fn with_mixed_endings(lines: [Text], edit rng: random.Rng) -> (Text, Int?) {
+  var text = "", first_joined: Int? = none
+  for index, line in lines {
+    ending = if rng.below(2 * lines.size) == 0 {
+      "\r"
+    } else {
+      ["\n", "\r\n", "\r\r\n", "\n\r", "\r \n"][rng.below(5)]
+    }
+
+    text.add("{line}{["", " ", "  # a comment"][rng.below(3)]}{ending}")
+    if ending == "\r" and index + 1 < lines.size { first_joined = first_joined else index + 1 }
+  }
+
+  (text, first_joined)
+}
+
+test "however a file's lines end, each is read by itself, or the file is refused" (
+  seed: u64,
+  is_log: Bool,
+) with scenarios {
+  campaign = model.small_campaign(seed)
+  var rng = random.new(~seed)
+  (file, lines): (Str, List<Text>) = if is_log {
+    ("log", campaign.tests.filter(one => not one.is_empty()).map(one => campaign.describe(one)))
+  } else {
+    ("camera", campaign.settings_file().lines().map(line => "{line}"))
+  }
+
+  (text, first_joined) = with_mixed_endings(lines, edit rng)
+  count = "count camera log -k {campaign.strength}"
+  with_campaign(campaign, () => {
+    with_line_feeds = run_command(count)
+    write_file(file, text)
+    found = run_command(count)
+    if first_joined is some(line) {
+      expect found.exit_code == 1 and found.stderr.starts_with("met: {file}:{line}: ")
+    } else {
+      expect found.exit_code == 0 and found == with_line_feeds
+    }
   })
 }
 
