@@ -21,6 +21,8 @@
 ## Other rules
 - A name or a value is one word of UTF-8, with no `=`, `,`, `#` or control character, and a
   setting's name has no `:`. They're compared exactly, so `ISO` isn't `iso`.
+- Lines end with LF or CR LF. A file with a carriage return in the middle of a line is refused, even
+  if that's in a comment, since it may be meant as two lines.
 - A forbidden pair may be repeated, or come before its settings. A setting or a value may not be
   repeated, and a test may not give a setting twice.
 - A log that names an unknown setting or value is refused, and so is a missing log. `try` refuses

@@ -64,6 +64,7 @@ pub spec fn Camera.has_forbidden_pair(self, choices: [Choice]) -> Bool {
 
 pub type Problem =
   | not_utf8
+  | carriage_return
   | bad_line
   | bad_name(Text)
   | no_values(Text)
@@ -78,6 +79,8 @@ pub Problem is Shown {
   fn text(self) -> Text {
     match self {
       :not_utf8 => "the text isn't UTF-8"
+      :carriage_return =>
+        "there's a carriage return inside the line: end each line with LF or CR LF"
       :bad_line => "expected 'SETTING: VALUE...' or 'forbid SETTING=VALUE SETTING=VALUE'"
       :bad_name(name) => "'{name}' can't be a name: use one word, with no '=' or ','"
       :no_values(name) => "{name} has no values"
@@ -93,19 +96,24 @@ pub Problem is Shown {
 
 pub data BadLine { number: Int, problem: Problem }
 
-// Returns the part of a line that comes before any comment.
-pub fn without_comment(line: [u8]) -> [u8] { line[..line.find_or_end('#')] }
+// Returns the part of a line that comes before any comment. A carriage return with text on both
+// sides is refused, even in a comment, since an editor may show that as two lines.
+pub fn without_comment(line: [u8]) -> [u8] {
+  if line.trim().find('\r') is not none { fail Problem.carriage_return }
+  line[..line.find_or_end('#')]
+}
 
 // Reads a settings file. A pair may come before the settings that it names.
 pub fn Camera.parse(lines: [List<u8>]) -> Camera {
   var camera = Camera {}, pairs = List<(Int, List<u8>)>()
   for index, line in lines {
-    content = without_comment(line).trim()
+    number = index + 1
+    content = without_comment(line).trim() catch problem { fail BadLine { number, problem } }
     if content.is_empty() { continue }
     if content.words().first() == "forbid".bytes {
-      pairs.push((index + 1, copy content["forbid".size..]))
+      pairs.push((number, copy content["forbid".size..]))
     } else {
-      camera.add_setting(content) catch problem { fail BadLine { number: index + 1, problem } }
+      camera.add_setting(content) catch problem { fail BadLine { number, problem } }
     }
   }
 

@@ -54,8 +54,8 @@ simd fn parse_if_valid(camera: Camera, labels: Labels, text: [u8]) -> Piece? {
   size = text.size - margin
   while start < size {
     line_end = start + text[start..size].find_or_end('\n')
-    count =
-      find_spaces(text, start, start + without_comment(text[start..line_end]).size, edit spaces)
+    content = without_comment(text[start..line_end]) catch _ { return none }
+    count = find_spaces(text, start, start + content.size, edit spaces)
     added = try add_test(labels, text, start, spaces[..count], u64(1) << tests, edit columns)
     choices += added
     tests += Int(added > 0)

@@ -20,11 +20,12 @@ fn sample_line(camera: Camera, edit rng: random.Rng) -> List<u8> {
   var line = List<u8>()
   for choice in choices {
     line.extend(camera.labels[choice])
-    line.extend([" ", " ", "\t", " \r ", "\u{c}"][rng.below(5)])
+    line.extend([" ", " ", "\t", " \t ", "\u{c}"][rng.below(5)])
   }
 
   if rng.below(2) == 0 { _ = line.pop() }
   if rng.below(8) == 0 { line.extend("# a=z") }
+  if rng.below(8) == 0 { line.extend(" \r ") }
   line
 }
 
@@ -43,7 +44,13 @@ fn plain_parse(camera: Camera, text: [u8]) -> Piece {
   :tests(bundles_of(tests), lines.size)
 }
 
-type Damage = intact | any_byte(u8) | forbidden_pair | repeated_label | second_value
+type Damage =
+  | intact
+  | any_byte(u8)
+  | carriage_return
+  | forbidden_pair
+  | repeated_label
+  | second_value
 
 test "a log is read, or refused, as it would be a line at a time" (seed: u64, damage: Damage) {
   var rng = random.new(seed)
@@ -53,6 +60,7 @@ test "a log is read, or refused, as it would be a line at a time" (seed: u64, da
   match damage {
     :intact => {}
     :any_byte(byte) => line.insert(rng.below(line.size + 1), byte)
+    :carriage_return => line.insert(rng.below(line.size + 1), '\r')
     :forbidden_pair => line = "b=y a=x".bytes
     :repeated_label => line = "n=1 a=y n=1".bytes
     :second_value => line = "n=2 a=y n=1".bytes
