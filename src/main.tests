@@ -151,6 +151,25 @@ test "fill says when no complete test is allowed at all" with scenarios {
   })
 }
 
+test "fill finishes when each of many features needs the next" with scenarios {
+  var settings = "saver: off on\nforbid saver=on f60=low\nforbid saver=on f60=high\n"
+  for n in 1..=60 { settings.add("f{n}: off low high\n") }
+  for n in 1..60 {
+    for level in ["low", "high"] { settings.add("forbid f{n}={level} f{n + 1}=off\n") }
+  }
+
+  with_files(settings.bytes, [], () => {
+    // A feature that's on can't meet the saver or a later one that's off. 120 of those are
+    // forbidden.
+    impossible = 2 * (60 + 60 * 59 / 2) - 120
+    plan = run_command("fill camera log -k 2")
+    expect plan.exit_code == 3
+    expect plan.stderr.ends_with(
+      "met: no complete test can close {impossible.with_commas()} gaps\n"
+    )
+  })
+}
+
 test "number and decode undo each other" with scenarios {
   with_example(() => {
     expect run_command("number camera -k 2 iso=6400 mode=video") == prints("50")
