@@ -39,3 +39,48 @@ test "a dead end doesn't retry the unrelated settings" {
   camera = camera_of(campaign)
   expect complete(camera, first_values(camera), [0, 3]) == :impossible([0])
 }
+
+// Goes along a chained campaign's settings, with each way that the latest two can be set.
+fn can_complete_chain(campaign: Campaign, fixed: [Choice]) -> Bool {
+  forbidden = Set.of(campaign.pairs.flat_map(((a, b)) => [(a, b), (b, a)]))
+  var ways = Set.of([List<Choice>()])
+  for setting in 0..campaign.setting_count() {
+    values = campaign.choices_of(setting)
+    given = values.filter(choice => fixed.has(choice))
+    var longer = Set<List<Choice>>()
+    for choice in if given.is_empty() { values } else { given } {
+      for way in ways {
+        if way.all(other => not forbidden.has((other, choice))) {
+          longer.add(way.last_items(1) + [choice])
+        }
+      }
+    }
+
+    ways = longer
+  }
+
+  not ways.is_empty()
+}
+
+test "however long a chain of pairs is, the search ends, with the right answer" (seed: u64) {
+  campaign = model.chained_campaign(seed)
+  camera = camera_of(campaign)
+  var rng = random.new(~seed), draft = first_values(camera)
+  for _ in 0..10 {
+    var settings = copy camera.settings
+    rng.shuffle(edit settings)
+    wanted = settings[..1 + rng.below(4)].map(setting => {
+      Choice(setting.first + rng.below(2) * rng.below(setting.span().size()))
+    })
+
+    if not campaign.allows(wanted) { continue }
+    match complete(camera, draft, wanted) {
+      :complete(choices) => {
+        expect camera.is_complete_test(choices) and has_all(choices, wanted)
+        draft = choices
+      }
+      :impossible(blamed) =>
+        expect has_all(wanted, blamed) and not can_complete_chain(campaign, blamed)
+    }
+  }
+}

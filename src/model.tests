@@ -56,6 +56,28 @@ pub fn long_tangled_campaign(seed: u64) -> Campaign {
   campaign(edit rng, value_counts, 2 + rng.below(3), 20 + rng.below(50), rng.below(30))
 }
 
+// A long row of settings, where a pair is never more than two apart. Nearly every setting is off at
+// its first value, and otherwise needs its neighbor on one side to be on.
+pub fn chained_campaign(seed: u64) -> Campaign {
+  var rng = random.new(seed)
+  value_counts = List.filled_by(80 + rng.below(40), _ => Size(3 + rng.below(4)))
+  var made = campaign(edit rng, value_counts, 2, 0, 0)
+  var row = List.filled_by(value_counts.size, setting => made.choices_of(setting))
+  if rng.below(2) == 0 { row.reverse() }
+  for at in 1..row.size {
+    if rng.below(200) == 0 { continue }
+    for on in row[at - 1][1..] { made.pairs.push((on, row[at][0])) }
+  }
+
+  for _ in 0..rng.below(20).pow(2) {
+    at = rng.below(row.size - 2)
+    (one, other) = (row[at], row[at + 1 + rng.below(2)])
+    made.pairs.push((one[1 + rng.below(one.size - 1)], other[1 + rng.below(other.size - 1)]))
+  }
+
+  made
+}
+
 // Few settings, but enough choices that a test's mask takes several words.
 pub fn wide_campaign(seed: u64) -> Campaign {
   var rng = random.new(seed)
