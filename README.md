@@ -100,9 +100,14 @@ takes 1.4 s, and on one core 1.8 s.
 The vector takes 1 to 1.25 bits for each combination. The log is kept in memory too, as bits, which
 for that campaign is about a tenth of its size.
 
-Some unusual cameras are slower than their size suggests. `count` takes 1 to 2.5 s for a setting
-with 100,000 values, or for 26 switches at strength 26. `fill`'s search for an allowed test is
-exact, so very dense forbidden pairs, such as 1,000 among 50 settings, can take it a minute.
+Some unusual cameras are slower than their size suggests:
+- Reading a log takes time for each test times each choice. With a setting of 100,000 values and as
+  many tests, `count` takes about 3 s, and with twice as many of both, over 15 s.
+- `count` takes about 1 s for 26 switches at strength 26, and twice that for each one more.
+- `fill`'s search for an allowed test is exact, and has no time limit. Chains of forbidden
+  pairs are quick, but a dense knot of them isn't. 850 random pairs among 50 settings of four values
+  took a minute. A mode that leaves 12 buttons only 11 functions, no two the same, took nearly three
+  minutes, and each further button multiplies that by about ten.
 
 ## What's proved, and what's only tested
 The proofs start from the settings, pairs and tests as they've been read, and end at the numbers

@@ -2,9 +2,14 @@
 //
 // The search starts from a draft with a value for every setting, and only touches the settings that
 // are in a forbidden pair. At a dead end, it jumps back to the latest setting that was to blame, so
-// that it doesn't retry unrelated ones (conflict-directed backjumping).
+// that it doesn't retry unrelated ones (conflict-directed backjumping). It also remembers the dead
+// end, or along a chain of settings it would meet it again for every way to set the earlier ones.
 import ./camera { Camera }
 import ./numbering { Choice }
+
+// A dead end is remembered if no more of the search's own decisions than this led to it. Those with
+// more are seldom met again, and would take ever more memory and time to look through.
+const max_decisions = 4
 
 pub type Outcome =
   | complete(List<Choice>)
@@ -15,7 +20,12 @@ type Search {
   draft: List<Choice>,
   is_fixed: List<Bool>,
   trail: List<Decision>,
+  dead_ends: Map<Choice, List<DeadEnd>> = Map(),  // under each of their decided choices
 }
+
+// No complete test has these choices along with those that the search was given. The blame has
+// their settings, and the given ones that play a part.
+type DeadEnd { decided: List<Choice>, blame: Set<Size> }
 
 // A setting that the search has fixed, and the fixed settings that ruled out its values so far.
 type Decision { setting: Size, next_choice: Choice, blame: Set<Size> }
@@ -63,13 +73,23 @@ fn Search.fix(edit self, choice: Choice) {
 
 fn Search.has(self, choice: Choice) -> Bool { @draft[@camera.setting_of[choice]] == choice }
 
+fn Search.has_fixed(self, choice: Choice) -> Bool {
+  @has(choice) and @is_fixed[@camera.setting_of[choice]]
+}
+
 // Finds a fixed setting whose value is forbidden with this choice.
 fn Search.blocker(self, choice: Choice) -> Size? {
   for rival in @camera.rivals[choice] {
-    if @has(rival) and @is_fixed[@camera.setting_of[rival]] { return @camera.setting_of[rival] }
+    if @has_fixed(rival) { return @camera.setting_of[rival] }
   }
 
   none
+}
+
+// Finds a dead end that this choice would lead to again.
+fn Search.known_dead_end(self, choice: Choice) -> read DeadEnd? {
+  known = try @dead_ends.get(choice)
+  known.first_where(dead_end => dead_end.decided.all(other => other == choice or @has_fixed(other)))
 }
 
 // Of the unfixed settings that are in a forbidden pair, finds the one with the fewest values left.
@@ -92,6 +112,9 @@ fn Search.fix_next_value(edit self) -> Bool {
   for choice in @trail[latest].next_choice..@camera.settings[@trail[latest].setting].end {
     if @blocker(choice) is some(setting) {
       @trail[latest].blame.add(setting)
+    } else if @known_dead_end(choice) is some(dead_end) {
+      others = dead_end.blame.filter(setting => setting != @trail[latest].setting)
+      @trail[latest].blame.add_all(others)
     } else {
       @trail[latest].next_choice = choice + 1
       @fix(choice)
@@ -106,6 +129,7 @@ fn Search.fix_next_value(edit self) -> Bool {
 // Returns the settings that were. The decision that's now the latest inherits them.
 fn Search.jump_back(edit self) -> Set<Size> {
   blame = copy @trail[@trail.size - 1].blame
+  @remember(blame)
   while @trail.last() is some(latest) and not blame.has(latest.setting) {
     @is_fixed[latest.setting] = false
     _ = @trail.pop()
@@ -117,4 +141,13 @@ fn Search.jump_back(edit self) -> Set<Size> {
   }
 
   blame
+}
+
+fn Search.remember(edit self, blame: Set<Size>) {
+  decided =
+    @trail.filter_map(one => if blame.has(one.setting) { @draft[one.setting] } else { none })
+  if decided.size > max_decisions { return }
+  for choice in decided {
+    @dead_ends.get_or_insert(choice, []).push(DeadEnd { decided, blame })
+  }
 }

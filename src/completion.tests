@@ -40,15 +40,46 @@ test "a dead end doesn't retry the unrelated settings" {
   expect complete(camera, first_values(camera), [0, 3]) == :impossible([0])
 }
 
+// Of a setting's values, the one that's fixed, or else all of them.
+fn narrowed(values: [Choice], fixed: [Choice]) -> List<Choice> {
+  if values.first_where(choice => fixed.has(choice)) is some(choice) { [choice] } else { values }
+}
+
+// Tries each way to pick one value from every list, starting with the shortest.
+fn can_pick(camera: Camera, lists: [List<Choice>]) -> Bool {
+  shortest = lists.find_min_by(values => values.size) else return true
+  others = lists[..shortest] + lists[shortest + 1..]
+  lists[shortest].any(choice => {
+    left = others.map(values => values.filter(other => not camera.rivals[choice].has(other)))
+    can_pick(camera, left)
+  })
+}
+
+test "a dead end that's met again is blamed on all that led to it" (seed: u64) {
+  camera = camera_of(model.knotted_campaign(seed))
+  var rng = random.new(~seed)
+  for _ in 0..30 {
+    draft = camera.settings.map(setting => Choice(setting.first + rng.below(3)))
+    fixed = draft.filter(_ => rng.below(8) == 0)
+    if camera.forbidden_pair(fixed) is not none { continue }
+    match complete(camera, draft, fixed) {
+      :complete(choices) => expect camera.is_complete_test(choices) and has_all(choices, fixed)
+      :impossible(blamed) => {
+        lists = camera.settings.map(setting => setting.span().choices())
+        expect has_all(fixed, blamed)
+        expect not can_pick(camera, lists.map(values => narrowed(values, blamed)))
+      }
+    }
+  }
+}
+
 // Goes along a chained campaign's settings, with each way that the latest two can be set.
 fn can_complete_chain(campaign: Campaign, fixed: [Choice]) -> Bool {
   forbidden = Set.of(campaign.pairs.flat_map(((a, b)) => [(a, b), (b, a)]))
   var ways = Set.of([List<Choice>()])
   for setting in 0..campaign.setting_count() {
-    values = campaign.choices_of(setting)
-    given = values.filter(choice => fixed.has(choice))
     var longer = Set<List<Choice>>()
-    for choice in if given.is_empty() { values } else { given } {
+    for choice in narrowed(campaign.choices_of(setting), fixed) {
       for way in ways {
         if way.all(other => not forbidden.has((other, choice))) {
           longer.add(way.last_items(1) + [choice])

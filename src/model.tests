@@ -56,6 +56,12 @@ pub fn long_tangled_campaign(seed: u64) -> Campaign {
   campaign(edit rng, value_counts, 2 + rng.below(3), 20 + rng.below(50), rng.below(30))
 }
 
+// About as many pairs as still allow a test, so that a search meets the same dead ends again.
+pub fn knotted_campaign(seed: u64) -> Campaign {
+  var rng = random.new(seed)
+  campaign(edit rng, List.filled(30, 3), 2, 120 + rng.below(70), 0)
+}
+
 // A long row of settings, where a pair is never more than two apart. Nearly every setting is off at
 // its first value, and otherwise needs its neighbor on one side to be on.
 pub fn chained_campaign(seed: u64) -> Campaign {
