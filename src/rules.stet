@@ -74,7 +74,8 @@ pub proof fn repeating_never_raises_coverage(
     >= gaps_involving(camera, tests, numbering, [])
 }
 
-// Logging a proposed test closes exactly as many gaps as `try` said.
+// Logging a proposed test closes exactly as many gaps as `try` said. The longer log may have it
+// anywhere, and may be bundled in any way.
 pub proof fn try_keeps_its_word(
   camera: Camera,
   tests: [Bundle],
@@ -86,7 +87,8 @@ pub proof fn try_keeps_its_word(
 ) {
   spec strength = numbering.strength
 
-  require is_as_written(numbering, camera, strength), longer == tests + [added]
+  require is_as_written(numbering, camera, strength)
+  require adds_nothing(longer, tests + [added]), adds_nothing(tests + [added], longer)
   require added.size == proposed.size,
     every i, column in added { column.choice == proposed[i] and column.tests == 1 }
 
@@ -102,6 +104,8 @@ pub proof fn try_keeps_its_word(
       == (log.is_tried(tests, choices) or every choice in choices { proposed.has(choice) })
   } by {
     one_more_test(tests, proposed, added, numbering.combination(strength, number))
+    repeats_try_nothing(tests + [added], longer, numbering.combination(strength, number))
+    repeats_try_nothing(longer, tests + [added], numbering.combination(strength, number))
   }
 
   prove gaps_involving(camera, longer, numbering, [])
