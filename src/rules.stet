@@ -104,6 +104,8 @@ pub proof fn try_keeps_its_word(
       == (log.is_tried(tests, choices) or every choice in choices { proposed.has(choice) })
   } by {
     one_more_test(tests, proposed, added, numbering.combination(strength, number))
+
+    // Neither log has tried anything that the other hasn't.
     repeats_try_nothing(tests + [added], longer, numbering.combination(strength, number))
     repeats_try_nothing(longer, tests + [added], numbering.combination(strength, number))
   }
