@@ -38,3 +38,11 @@ test "numbers far beyond 32 bits" {
 test "too many combinations are refused" {
   expect numbering_for(List.filled(1000, 10), 6) fails TooMany {}
 }
+
+test "2^56 combinations are numbered, and any more are refused" {
+  values: Size = 1 << 14
+  numbering = numbering_for([values, values, values, values], 4)
+  last: List<Choice> = [values - 1, 2 * values - 1, 3 * values - 1, 4 * values - 1]
+  expect numbering.number(last) == (1 << 56) - 1 and numbering.decode((1 << 56) - 1) == last
+  expect numbering_for([values + 1, values, values, values], 4) fails TooMany {}
+}
