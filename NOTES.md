@@ -4,9 +4,19 @@
 - **Is a combination a gap if the forbidden pairs only rule it out indirectly?** Say that each value
   of `drive` is forbidden with either `mode=night` or `flash=on`. No complete test can have those
   two, though they aren't a forbidden pair. The spec excuses only a combination that *contains* a
-  forbidden pair, so these count as gaps. `fill` names them, so that the owner can forbid them.
+  forbidden pair, so these count as gaps. `fill` names them, so that the owner can forbid them. But
+  only a pair can be forbidden. If the cause is one value, or three together, the coverage never
+  reaches 100%, and `fill` always exits with 3. The alternative is to count these as forbidden,
+  which would make `count` depend on `fill`'s search.
 - **Does a logged test count if it has a forbidden pair?** Either the log or the pair is wrong, and
-  guessing could overstate the coverage. So the log is refused, with the line's number.
+  guessing could overstate the coverage. So the log is refused, with the line's number. So
+  forbidding a pair means editing any old test that has it. The alternative is to warn, and skip it.
+- **Should `fill` give up on a gap that takes too long to decide?** It never does, so a dense knot
+  of forbidden pairs can keep it busy for hours, with no message (see the README). The alternative
+  is a limit on the search, and naming such gaps as undecided, which would weaken rule 6.
+- **Does anyone need strengths far above a handful?** The spec says "small". 38 switches are refused
+  at strength 38, though they make only 2^38 combinations, because a lower strength would make too
+  many. The alternative is to number with only the part of the table that the strength can reach.
 
 ## Rules that must always hold
 1. Each combination has exactly one number, and that number decodes back to it.

@@ -69,7 +69,7 @@ line to the log once you've run that test. The plan is greedy, so it's seldom th
 The last line of `list` and of `fill` goes to standard error. The exit code is 1 for a mistake in a
 file, and 2 for a wrong command line or a file that can't be read. It's 3 if `fill` found gaps that
 no complete test can close, which it names. It's 101 if output was lost or one of `met`'s own
-checks failed, and 102 if memory ran out.
+checks failed, 102 if memory ran out, and 141 if the pipe that it prints to was closed.
 
 ## How it works, and how fast
 No combination is stored. Its number is its rank in the combinatorial number system
@@ -126,10 +126,10 @@ its place.
 - Repeating completed tests never lowers `count`'s gaps, and never changes how many combinations are
   allowed, so it can't raise the coverage (src/rules.stet).
 - Logging a proposed test lowers `count`'s gaps by just what `try` said.
-- `list` takes its page from bits where every clear one is a real gap, so none has a forbidden pair.
-  That it takes the right ones, each once, is only tested.
-- `fill`'s writes to the vector clear no bit, and each counts just the bits that it sets. That they
-  pick the right bits is only tested.
+- `list` takes its page from bits where every clear one is a real gap, with no forbidden pair. That
+  it prints only clear ones, and the right ones, each once, is only tested.
+- The three routines that `fill` sets bits with clear none, and count just those that they set. That
+  it gives them the right bits, and writes in no other way, is only tested.
 
 **Checked on every run.** If one of these fails, `met` stops with exit code 101.
 - `count`'s gaps for each setting add up to the proved total times the strength.
@@ -148,6 +148,7 @@ its place.
 
 Small random campaigns are compared with a model that stores every combination (src/model.tests).
 Larger ones, with up to 54 settings, 2,200 tests or 513 choices, are compared with a plain version
-(src/plain.tests and src/plain_planner.tests). The scripts in test/ need Python 3.10 or later. They
+(src/plain.tests and src/plain_planner.tests). That shares `fill`'s search for an allowed test,
+which src/completion.tests checks by itself. The scripts in test/ need Python 3.10 or later. They
 compare the built program's counts, pages and plans with test/oracle.py, which works them out from
 the files, on a campaign of 133 million combinations and on others where `met` changes its methods.
