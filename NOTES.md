@@ -1,22 +1,7 @@
 # Notes
 
 ## Open questions
-- **Is a combination a gap if the forbidden pairs only rule it out indirectly?** Say that each value
-  of `drive` is forbidden with either `mode=night` or `flash=on`. No complete test can have those
-  two, though they aren't a forbidden pair. The spec excuses only a combination that *contains* a
-  forbidden pair, so these count as gaps. `fill` names them, so that the owner can forbid them. But
-  only a pair can be forbidden. If the cause is one value, or three together, the coverage never
-  reaches 100%, and `fill` always exits with 3. The alternative is to count these as forbidden,
-  which would make `count` depend on `fill`'s search.
-- **Does a logged test count if it has a forbidden pair?** Either the log or the pair is wrong, and
-  guessing could overstate the coverage. So the log is refused, with the line's number. So
-  forbidding a pair means editing any old test that has it. The alternative is to warn, and skip it.
-- **Should `fill` give up on a gap that takes too long to decide?** It never does, so a dense knot
-  of forbidden pairs can keep it busy for hours, with no message (see the README). The alternative
-  is a limit on the search, and naming such gaps as undecided, which would weaken rule 6.
-- **Does anyone need strengths far above a handful?** The spec says "small". 38 switches are refused
-  at strength 38, though they make only 2^38 combinations, because a lower strength would make too
-  many. The alternative is to number with only the part of the table that the strength can reach.
+None.
 
 ## Rules that must always hold
 1. Each combination has exactly one number, and that number decodes back to it.
@@ -27,6 +12,9 @@
 5. A proposed test closes exactly as many gaps as I was told that it would.
 6. I'm never told to run a test that has a forbidden pair, and the tests that I'm given close every
    gap that a complete test can close.
+7. A combination is a suspect exactly if a failed test has it and no passed test does.
+8. Logging the same result again changes no suspect, count or lead.
+9. `narrow` never proposes a forbidden pair, and its counts are true.
 
 ## Other rules
 - A name or a value is one word of UTF-8, with no `=`, `,`, `#` or control character, and a
@@ -37,8 +25,13 @@
   repeated, and a test may not give a setting twice.
 - A log that names an unknown setting or value is refused, and so is a missing log. `try` refuses
   any test that the log would.
+- A log that has a forbidden pair is refused, with the line's number. So forbidding a pair means
+  editing any old test that has it.
 - The strength is from 1 to the number of settings. It's refused if it, or a lower strength, would
-  make more than 2^56 combinations.
+  make more than 2^56 combinations. So 38 switches are refused at strength 38.
+- A combination that the forbidden pairs only rule out indirectly is still a gap. If its cause isn't
+  a pair that can be forbidden, the coverage never reaches 100%, and `fill` always exits with 3.
+- `fill` and `narrow` never give up on a search, however long it takes.
 - Numbers start at 0, and forbidden combinations have them too. They depend on the strength and on
   the order of the settings and values. Adding a setting at the end keeps the existing numbers.
 - Gaps are listed in the order of their numbers. Pages start at 1 and have 20 gaps by default. A
@@ -47,3 +40,20 @@
   means that there are no gaps.
 - `fill` gives the same plan for the same files. Each test's count assumes that the earlier ones
   were run. With `--tests`, it names only the unclosable gaps that it met before it stopped.
+- The word `failed` marks a test only as the first word of a line of the log, with some settings
+  after it. Anywhere else in the log it's a mistake, and `try` doesn't take it. The mark changes no
+  answer of `count`, `list`, `try` or `fill`.
+- Lines with the same settings and values, in any order, are one test. A line that leaves out a
+  setting is a different test from one that gives it.
+- A failed test has no suspect if it also passed, or has fewer settings than the strength. `leads`
+  and `narrow` name such tests in the order of the log, and `suspects` doesn't mention them.
+- Suspects are listed by how many different failed tests have them, most first, and then by number.
+  They're paged as gaps are.
+- Each lead is the suspect that's in the most unexplained failed tests, with ties to the lowest
+  number. Its look-alikes are the other suspects that are in just the same unexplained tests.
+- `narrow` proposes a complete test that isn't in the log for each lead, and names a lead only if
+  there's no such test. The test has some but not all of the lead's group, as near half as is easily
+  found, or the lead itself if that has no look-alikes. The same files give the same tests.
+- Where `narrow` is free to choose a value, it prefers the one that's in the fewest of the failed
+  tests that have the lead, whether or not an earlier lead explained them. Each lead's test is
+  chosen by itself, so it may have some of another lead's group too.
