@@ -74,6 +74,7 @@ pub type Problem =
   | unknown_setting(Text)
   | unknown_value(setting: Text, value: Text)
   | forbidden(Text)
+  | misplaced_mark
 
 pub Problem is Shown {
   fn text(self) -> Text {
@@ -90,6 +91,7 @@ pub Problem is Shown {
       :unknown_setting(name) => "there's no setting '{name}'"
       :unknown_value(setting, value) => "{setting} has no value '{value}'"
       :forbidden(pair) => "{pair} is a forbidden pair"
+      :misplaced_mark => "'failed' has to begin a line, and be followed by the test's settings"
     }
   }
 }

@@ -4,7 +4,7 @@ import cores
 import io
 import ./camera { Camera, without_comment }
 import ./labels { Labels }
-import ./log { Bundle, Piece }
+import ./log { Log, Piece }
 import ./numbering { Choice, Numbering }
 
 // The log is parsed in pieces of about this many bytes, which fit in a core's cache.
@@ -23,32 +23,29 @@ pub fn read_camera(file: cli.File) -> Camera {
   }
 }
 
-pub fn read_log(file: cli.FileOrDash, camera: Camera, strength: Size) -> List<Bundle> {
+pub fn read_log(file: cli.FileOrDash, camera: Camera, strength: Size) -> Log {
   input = io.reader_or_stdin(file.path())
   _ = Numbering.new(camera.setting_of, strength)  // Refuse a strength before reading a long log.
   labels = Labels.new(camera)
-  var tests = List<Bundle>(), lines = 0
+  var whole = Log {}
   if file.path() is some(path) and input.size() is some(size) and size > 4 * piece_size {
     for piece in take parse_on_all_cores(io.open(path), camera, labels, piece_size) {
-      add_piece(edit tests, edit lines, piece, file)
+      add_piece(edit whole, piece, file)
     }
   } else {
     each_piece(input, piece_size, text => {
-      add_piece(edit tests, edit lines, log.parse(camera, labels, text), file)
+      add_piece(edit whole, log.parse(camera, labels, text), file)
     })
   }
 
-  tests
+  whole
 }
 
-fn add_piece(edit tests: List<Bundle>, edit lines: Int, take piece: Piece, file: cli.FileOrDash) {
+fn add_piece(edit whole: Log, take piece: Piece, file: cli.FileOrDash) {
   match take piece {
-    :tests(bundles, count) => {
-      tests.append(bundles)
-      lines += count
-    }
+    :valid(later) => whole.append(later)
     :mistake(line) => fail BadFile {
-      message: "{file.text()}:{lines + line.number}: {line.problem}",
+      message: "{file.text()}:{whole.lines + line.number}: {line.problem}",
     }
   }
 }
@@ -88,7 +85,7 @@ fn parse_on_all_cores(file: io.File, camera: Camera, labels: Labels, size: Size)
       0
     }
 
-    if first >= end - from and start > 0 { return Piece.tests([], 0) }
+    if first >= end - from and start > 0 { return Piece.valid(Log {}) }
     loop {
       filled = text.size - log.margin
       last = end - from + text[end - from - 1..filled].find_or_end('\n')

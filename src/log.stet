@@ -1,7 +1,7 @@
 // Reads the completed tests, and keeps them as bits.
 import masks
-import ./bits
-import ./camera { BadLine, Camera, without_comment }
+import ./bits { Shift }
+import ./camera { BadLine, Camera, Problem, without_comment }
 import ./labels { Labels }
 import ./numbering { Choice }
 
@@ -26,8 +26,27 @@ pub spec fn is_tried(tests: [Bundle], choices: [Choice]) -> Bool {
   }
 }
 
-// What some lines of a log say. A mistake's line is counted from the first of them.
-pub type Piece = tests(List<Bundle>, lines: Size) | mistake(BadLine)
+// The word that begins a failed test's line.
+const mark_word = "failed"
+
+// Says that a line's test failed, and which bit of which bundle it is.
+pub data Mark { line: Size, bundle: Size, test: Shift }
+
+// Every completed test is in the bundles, whether it passed or failed.
+pub data Log { tests: List<Bundle> = [], marks: List<Mark> = [], lines: Size = 0 }
+
+// Adds the lines that come after this log's.
+pub fn Log.append(edit self, take later: Log) {
+  for mark in later.marks {
+    @marks.push(Mark { ..mark, line: @lines + mark.line, bundle: @tests.size + mark.bundle })
+  }
+
+  @lines += later.lines
+  @tests.append(take later.tests)
+}
+
+// What some lines of a log say. Lines are counted from the first of them.
+pub type Piece = valid(Log) | mistake(BadLine)
 
 // The parser loads this many bytes past the end of its lines, and ignores them.
 pub const margin = 64
@@ -40,23 +59,40 @@ pub fn parse(camera: Camera, labels: Labels, text: [u8]) -> Piece {
 
 fn first_mistake(camera: Camera, lines: [u8]) -> BadLine {
   for index, line in lines.split('\n').list() {
-    _ = camera.parse_test(without_comment(line)) catch problem {
-      return BadLine { number: index + 1, problem }
-    }
+    check_line(camera, line) catch problem { return BadLine { number: index + 1, problem } }
   }
 
   panic("a log with no mistake was refused")
 }
 
+fn check_line(camera: Camera, line: [u8]) {
+  content = without_comment(line)
+  choices = content[mark_size(content)..]
+  if choices.words().has(mark_word.bytes) { fail Problem.misplaced_mark }
+  _ = camera.parse_test(choices)
+}
+
+// How many bytes come before the choices of a failed test, or 0 if the line isn't one.
+inline fn mark_size(content: [u8]) -> Size {
+  rest = content.trim_start().strip_prefix(mark_word) else return 0
+  has_choices = not rest.trim_start().is_empty()
+  if has_choices and rest[0].is_space() { content.size - rest.size } else { 0 }
+}
+
 simd fn parse_if_valid(camera: Camera, labels: Labels, text: [u8]) -> Piece? {
   var bundles = List<Bundle>(), columns = List.filled(camera.setting_of.size, u64(0))
-  var spaces = List<Size>(), start = 0, lines = 0, tests = 0, choices = 0
+  var marks = List<Mark>(), spaces = List<Size>(), start = 0, lines = 0, tests = 0, choices = 0
   size = text.size - margin
   while start < size {
     line_end = start + text[start..size].find_or_end('\n')
     content = without_comment(text[start..line_end]) catch _ { return none }
-    count = find_spaces(text, start, start + content.size, edit spaces)
-    added = try add_test(labels, text, start, spaces[..count], u64(1) << tests, edit columns)
+    first = start + mark_size(content)
+    if first > start {
+      marks.push(Mark { line: lines + 1, bundle: bundles.size, test: tests })
+    }
+
+    count = find_spaces(text, first, start + content.size, edit spaces)
+    added = try add_test(labels, text, first, spaces[..count], u64(1) << tests, edit columns)
     choices += added
     tests += Int(added > 0)
     lines += 1
@@ -68,7 +104,7 @@ simd fn parse_if_valid(camera: Camera, labels: Labels, text: [u8]) -> Piece? {
     }
   }
 
-  :tests(bundles, lines)
+  :valid(Log { tests: bundles, marks, lines })
 }
 
 // Lists where the spaces in `start..end` are, and then `end` itself. Returns how many that makes.

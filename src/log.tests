@@ -3,7 +3,7 @@ import ./fixtures { bundles_of }
 
 // Its labels have every size up to 40 bytes, and many differ in a single byte.
 fn sample_camera(edit rng: random.Rng) -> Camera {
-  var lines: List<Text> = ["a: x y", "b: x y", "forbid a=x b=y"]
+  var lines: List<Text> = ["a: x y", "b: x y", "failed: x y", "forbid a=x b=y"]
   for size in 1..=38 {
     changed = rng.below(size)
     lines.push("{"n".repeat(size)}: 1 2")
@@ -18,6 +18,10 @@ fn sample_line(camera: Camera, edit rng: random.Rng) -> List<u8> {
   choices.retain(choice => choice != 3 and rng.below(8) == 0)
   rng.shuffle(edit choices)
   var line = List<u8>()
+  if not choices.is_empty() and rng.below(4) == 0 {
+    line.extend(["failed ", "failed\t", " \tfailed  "][rng.below(3)])
+  }
+
   for choice in choices {
     line.extend(camera.labels[choice])
     line.extend([" ", " ", "\t", " \t ", "\u{c}"][rng.below(5)])
@@ -29,19 +33,32 @@ fn sample_line(camera: Camera, edit rng: random.Rng) -> List<u8> {
   line
 }
 
+fn plain_line(camera: Camera, line: [u8]) -> (Bool, List<Choice>) {
+  words = without_comment(line).words().list()
+  has_failed = words.size > 1 and words[0] == "failed".bytes
+  labels = words[Int(has_failed)..]
+  if labels.has("failed".bytes) { fail Problem.misplaced_mark }
+  (has_failed, camera.parse_test(labels.join(" ")))
+}
+
 // Parses one line at a time.
 fn plain_parse(camera: Camera, text: [u8]) -> Piece {
   var lines = text.split('\n').list(), tests = List<List<Choice>>()
   if lines[lines.size - 1].is_empty() { _ = lines.pop() }
+  var marks = List<Mark>()
   for index, line in lines {
-    choices = camera.parse_test(without_comment(line)) catch problem {
+    (has_failed, choices) = plain_line(camera, line) catch problem {
       return :mistake(BadLine { number: index + 1, problem })
+    }
+
+    if has_failed {
+      marks.push(Mark { line: index + 1, bundle: tests.size / 64, test: tests.size % 64 })
     }
 
     if not choices.is_empty() { tests.push(choices) }
   }
 
-  :tests(bundles_of(tests), lines.size)
+  :valid(Log { tests: bundles_of(tests), marks, lines: lines.size })
 }
 
 type Damage =
@@ -51,6 +68,8 @@ type Damage =
   | forbidden_pair
   | repeated_label
   | second_value
+  | mark_anywhere
+  | mark_alone
 
 test "a log is read, or refused, as it would be a line at a time" (seed: u64, damage: Damage) {
   var rng = random.new(seed)
@@ -64,6 +83,11 @@ test "a log is read, or refused, as it would be a line at a time" (seed: u64, da
     :forbidden_pair => line = "b=y a=x".bytes
     :repeated_label => line = "n=1 a=y n=1".bytes
     :second_value => line = "n=2 a=y n=1".bytes
+    :mark_anywhere => {
+      at = rng.below(line.size + 1)
+      line = line[..at] + [" failed ", "failed"][rng.below(2)].bytes + line[at..]
+    }
+    :mark_alone => line = ["failed", " failed \r", "failed# a=x"][rng.below(3)].bytes
   }
 
   text = lines.join("\n")

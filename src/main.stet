@@ -70,7 +70,7 @@ fn read_camera(file: cli.File, strength: Positive) -> Camera {
 
 fn count_gaps(camera: Camera, log: cli.FileOrDash, strength: Positive, options: Count) {
   spans = camera.parse_spans(options.involving)
-  tests = files.read_log(log, camera, strength)
+  tests = files.read_log(log, camera, strength).tests
   if spans.is_empty() {
     method = questions.quickest_method(camera, strength, cores.count())
     Console.print(report.summary(camera, questions.summarize(camera, tests, strength, method)))
@@ -81,7 +81,7 @@ fn count_gaps(camera: Camera, log: cli.FileOrDash, strength: Positive, options: 
 
 fn list_gaps(camera: Camera, log: cli.FileOrDash, strength: Positive, options: Page) {
   spans = camera.parse_spans(options.involving)
-  tests = files.read_log(log, camera, strength)
+  tests = files.read_log(log, camera, strength).tests
 
   // A position that's too large for an Int is past the last gap too.
   from = (options.page - 1).checked_mul(options.page_size) else Int.max_value()
@@ -101,13 +101,13 @@ fn list_gaps(camera: Camera, log: cli.FileOrDash, strength: Positive, options: P
 
 fn try_test(camera: Camera, log: cli.FileOrDash, strength: Positive, words: [Text]) {
   choices = camera.parse_test(words.join(" "))
-  tests = files.read_log(log, camera, strength)
+  tests = files.read_log(log, camera, strength).tests
   Console.print("{questions.closed_by(camera, tests, strength, choices)}")
 }
 
 // Prints the tests as lines of a log, and on standard error, the gaps that no test can close.
 fn fill_gaps(camera: Camera, log: cli.FileOrDash, strength: Positive, options: Fill) {
-  logged = files.read_log(log, camera, strength)
+  logged = files.read_log(log, camera, strength).tests
   excluded = exclusions.find(camera)
   method = remaining.quickest_method(camera, strength, excluded, cores.count())
   var planner = Planner.new(camera, excluded, Remaining.new(camera, logged, strength, method))

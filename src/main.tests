@@ -212,6 +212,36 @@ test "a mistake in a file is reported with its line" with scenarios {
   })
 }
 
+test "marking tests as failed changes no count, page or plan" with scenarios {
+  with_example(() => {
+    marked = example_log.utf8_lossy().replace("\nmode=photo", "\nfailed mode=photo")
+    for command in [
+      "count camera -",
+      "list camera -",
+      "fill camera -",
+      "try camera - -k 1 iso=100",
+    ] {
+      expect run_command(command, input: marked)
+        == run_command(command, input: example_log.utf8_lossy())
+    }
+  })
+}
+
+test "the word failed is a mistake alone, or later in a line" with scenarios {
+  with_example(() => {
+    problem = "'failed' has to begin a line, and be followed by the test's settings"
+    for line in ["failed", "failed  # No settings.", "iso=100 failed", "failed failed iso=100"] {
+      expect run_command("count camera -", input: "failed iso=800\n{line}\n")
+        == refusal(1, "-:2: {problem}")
+    }
+
+    expect run_command("count camera -", input: "failed mode=video flash=on")
+      == refusal(1, "-:1: mode=video flash=on is a forbidden pair")
+    expect run_command("try camera log failed iso=100")
+      == refusal(2, "expected SETTING=VALUE, but found 'failed'")
+  })
+}
+
 test "lines that end with only a carriage return aren't taken for one line" with scenarios {
   with_example(() => {
     problem = "there's a carriage return inside the line: end each line with LF or CR LF"
