@@ -2,6 +2,9 @@
 import ./camera { Camera }
 import ./coverage { Coverage }
 import ./exclusions
+import ./hunt { Hunt }
+import ./hunt_model { Results }
+import ./labels { Labels }
 import ./links { max_choices }
 import ./log { Bundle, Column }
 import ./model { Campaign }
@@ -61,4 +64,11 @@ pub fn methods_for(campaign: Campaign) -> List<Method> {
 
 pub fn remaining_of(campaign: Campaign, method: Method) -> Remaining {
   Remaining.new(camera_of(campaign), bundles_of(campaign.tests), campaign.strength, method)
+}
+
+pub fn hunt_of(results: Results) -> Hunt {
+  camera = camera_of(results.campaign)
+  text = results.log_file().bytes + List.filled(log.margin, u8(0))
+  :valid(logged) = log.parse(camera, Labels.new(camera), text) else panic("the log was refused")
+  Hunt.new(camera, logged.passed(), logged.failed(), results.campaign.strength)
 }

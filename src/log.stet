@@ -45,6 +45,26 @@ pub fn Log.append(edit self, take later: Log) {
   @tests.append(take later.tests)
 }
 
+// The bundles, without the lines that are marked as failed.
+pub fn Log.passed(self) -> List<Bundle> {
+  var passed = copy @tests
+  for mark in @marks {
+    for edit column in passed[mark.bundle] { column.tests &= ~(u64(1) << mark.test) }
+  }
+
+  passed
+}
+
+// A line that's marked as failed, with its choices in order.
+pub data FailedLine { line: Size, choices: List<Choice> }
+
+pub fn Log.failed(self) -> List<FailedLine> {
+  @marks.map(mark => {
+    columns = @tests[mark.bundle].filter(column => (column.tests >> mark.test) & 1 == 1)
+    FailedLine { line: mark.line, choices: columns.map(column => column.choice) }
+  })
+}
+
 // What some lines of a log say. Lines are counted from the first of them.
 pub type Piece = valid(Log) | mistake(BadLine)
 

@@ -1,0 +1,81 @@
+// A slow and obvious version of the rules on failed tests. It uses none of the program's code.
+import random
+import ./model { Campaign, has_all }
+
+// A campaign, and for each line of its log, whether that test failed.
+pub data Results { campaign: Campaign, has_failed: List<Bool> }
+
+pub data Suspect { number: Size, choices: List<Size> }
+
+// Adds up to `most` tests to a campaign's, and some repeats. A test fails if it has a part of one
+// of the first few, and now and then by chance.
+pub fn with_faults(take campaign: Campaign, most: Size, seed: u64) -> Results {
+  var rng = random.new(seed ^ 0x5555)
+  for _ in 0..rng.below(most + 1) {
+    is_repeat = not campaign.tests.is_empty() and rng.below(6) == 0
+    choices = if is_repeat {
+      copy campaign.tests[rng.below(campaign.tests.size)]
+    } else {
+      campaign.random_test(edit rng)
+    }
+
+    campaign.tests.push(choices)
+  }
+
+  campaign.tests.retain(choices => not choices.is_empty())
+  faults = campaign.tests.first_items(rng.below(4)).map(one => one.filter(_ => rng.below(2) == 0))
+  odds = [2, 8, 1000][rng.below(3)]
+  has_failed = campaign.tests.map(choices => {
+    faults.any(fault => has_all(choices, fault)) or rng.below(odds) == 0
+  })
+
+  Results { campaign, has_failed }
+}
+
+// The second often has more than 64 failed tests, and the third's tests have more than 64 settings.
+pub fn samples(seed: u64) -> List<Results> {
+  var rng = random.new(seed)
+  varied = model.settings_of_choices(List.filled_by(6, _ => Size(2 + rng.below(3))))
+  long = model.settings_of_choices(List.filled_by(76, setting => Size(1 + Int(setting % 9 == 0))))
+  [
+    with_faults(model.small_campaign(seed), 8, seed),
+    with_faults(Campaign { setting_of: varied, strength: 4, pairs: [], tests: [] }, 200, seed),
+    with_faults(Campaign { setting_of: long, strength: 2, pairs: [], tests: [] }, 4, seed),
+  ]
+}
+
+fn Results.tests_that(self, have_failed: Bool) -> List<List<Size>> {
+  var tests = List<List<Size>>()
+  for index, choices in @campaign.tests {
+    if @has_failed[index] == have_failed { _ = tests.push_unique(choices) }
+  }
+
+  tests
+}
+
+// Each different test that failed, in the order of the log.
+pub fn Results.failed(self) -> List<List<Size>> { @tests_that(have_failed: true) }
+
+// In the order of their numbers.
+pub fn Results.suspects(self) -> List<Suspect> {
+  (failed, passed) = (@failed(), @tests_that(have_failed: false))
+  var suspects = List<Suspect>()
+  for number, choices in @campaign.combinations() {
+    if failed.any(one => has_all(one, choices)) and not passed.any(one => has_all(one, choices)) {
+      suspects.push(Suspect { number, choices })
+    }
+  }
+
+  suspects
+}
+
+// Every other line has its settings in reverse.
+pub fn Results.log_file(self) -> Text {
+  var text = ""
+  for index, choices in @campaign.tests {
+    line = @campaign.describe(if index % 2 == 0 { choices } else { choices.reversed() })
+    text.add(if @has_failed[index] { "failed {line}\n" } else { "{line}\n" })
+  }
+
+  text
+}
