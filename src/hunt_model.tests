@@ -5,7 +5,8 @@ import ./model { Campaign, has_all }
 // A campaign, and for each line of its log, whether that test failed.
 pub data Results { campaign: Campaign, has_failed: List<Bool> }
 
-pub data Suspect { number: Size, choices: List<Size> }
+// A suspect, and the different failed tests that have it.
+pub data Suspect { number: Size, choices: List<Size>, failed: List<List<Size>> }
 
 // Adds up to `most` tests to a campaign's, and some repeats. A test fails if it has a part of one
 // of the first few, and now and then by chance.
@@ -61,12 +62,17 @@ pub fn Results.suspects(self) -> List<Suspect> {
   (failed, passed) = (@failed(), @tests_that(have_failed: false))
   var suspects = List<Suspect>()
   for number, choices in @campaign.combinations() {
-    if failed.any(one => has_all(one, choices)) and not passed.any(one => has_all(one, choices)) {
-      suspects.push(Suspect { number, choices })
+    having = failed.filter(one => has_all(one, choices))
+    if not having.is_empty() and not passed.any(one => has_all(one, choices)) {
+      suspects.push(Suspect { number, choices, failed: having })
     }
   }
 
   suspects
+}
+
+pub fn Results.ranked_suspects(self) -> List<Suspect> {
+  @suspects().sorted_by(suspect => (-suspect.failed.size, suspect.number))
 }
 
 // Every other line has its settings in reverse.

@@ -6,11 +6,13 @@ import system
 import ./camera { Camera, Problem }
 import ./exclusions
 import ./files { BadFile }
+import ./hunt { Hunt }
 import ./numbering { Numbering, TooMany }
 import ./planner { Planner }
 import ./questions
 import ./remaining { Remaining }
 import ./report
+import ./suspects
 
 // Finds the combinations of camera settings that no test has tried.
 data Options {
@@ -24,17 +26,19 @@ type Command =
   // count the gaps that a test would close
   | try_test(settings: cli.File, log: cli.FileOrDash, choices: Choices)
   | fill(settings: cli.File, log: cli.FileOrDash, Fill)  // print tests that close the gaps
-  | number(settings: cli.File, choices: Choices)         // print a combination's number
-  | decode(settings: cli.File, number: Size)             // print the combination that has a number
+  // list a page of the combinations that only failed tests have
+  | suspects(settings: cli.File, log: cli.FileOrDash, Page)
+  | number(settings: cli.File, choices: Choices)  // print a combination's number
+  | decode(settings: cli.File, number: Size)      // print the combination that has a number
 
 data Count {
   involving: List<Text>,  // only gaps with this SETTING or SETTING=VALUE
 }
 
 data Page {
-  involving: List<Text>,     // only gaps with this SETTING or SETTING=VALUE
+  involving: List<Text>,     // only those with this SETTING or SETTING=VALUE
   page: Positive = 1,        // which page to list
-  page_size: Positive = 20,  // how many gaps a page has
+  page_size: Positive = 20,  // how many lines a page has
 }
 
 data Fill {
@@ -79,18 +83,28 @@ fn count_gaps(camera: Camera, log: cli.FileOrDash, strength: Positive, options: 
   }
 }
 
+// The positions `from..to` that the page asks for.
+fn Page.positions(self) -> (Int, Int) {
+  // A position that's too large for an Int is past the end too.
+  from = (@page - 1).checked_mul(@page_size) else Int.max_value()
+  (from, from.checked_add(@page_size) else Int.max_value())
+}
+
+// How many pages this many lines make. It refuses a page that's past the last.
+fn Page.count_pages(self, lines: Size) -> Size {
+  pages = max(lines.ceil_div(@page_size), 1)
+  if @page > pages { fail BadRequest { message: "the last page is {pages}" } }
+  pages
+}
+
 fn list_gaps(camera: Camera, log: cli.FileOrDash, strength: Positive, options: Page) {
   spans = camera.parse_spans(options.involving)
   tests = files.read_log(log, camera, strength).tests
-
-  // A position that's too large for an Int is past the last gap too.
-  from = (options.page - 1).checked_mul(options.page_size) else Int.max_value()
-  to = from.checked_add(options.page_size) else Int.max_value()
+  (from, to) = options.positions()
   method = questions.quickest_method(camera, strength, cores.count())
   found = questions.find_page(camera, tests, strength, spans, from, to, method)
   count = found.total
-  pages = max(count.ceil_div(options.page_size), 1)
-  if options.page > pages { fail BadRequest { message: "the last page is {pages}" } }
+  pages = options.count_pages(count)
 
   found.gaps.each_between(spans, from - found.before, min(to, count) - found.before, number => {
     Console.print("{number} {camera.describe(found.gaps.numbering.decode(number))}")
@@ -131,6 +145,26 @@ fn fill_gaps(camera: Camera, log: cli.FileOrDash, strength: Positive, options: F
   if impossible > 0 { fail ImpossibleGaps { count: impossible } }
 }
 
+fn read_hunt(camera: Camera, log: cli.FileOrDash, strength: Positive) -> Hunt {
+  logged = files.read_log(log, camera, strength)
+  Hunt.new(camera, logged.passed(), logged.failed(), strength)
+}
+
+fn list_suspects(camera: Camera, log: cli.FileOrDash, strength: Positive, options: Page) {
+  spans = camera.parse_spans(options.involving)
+  hunt = read_hunt(camera, log, strength)
+  (from, to) = options.positions()
+  found = suspects.find_page(hunt, spans, from, to)
+  pages = options.count_pages(found.total)
+  for suspect in found.suspects {
+    choices = hunt.numbering.decode(suspect.number)
+    Console.print("{suspect.number} {camera.describe(choices)}  # failed {suspect.count}")
+  }
+
+  in_all = found.total.with_noun("suspect", "suspects")
+  io.print_error("page {options.page} of {pages}, {in_all} in all")
+}
+
 fn print_number(camera: Camera, strength: Positive, words: [Text]) {
   choices = camera.parse_choices(words.join(" "))
   if choices.size != strength {
@@ -160,6 +194,8 @@ fn run(command: Command, strength: Positive) {
       try_test(read_camera(settings, strength), log, strength, words)
     :fill(settings, log, options) =>
       fill_gaps(read_camera(settings, strength), log, strength, options)
+    :suspects(settings, log, options) =>
+      list_suspects(read_camera(settings, strength), log, strength, options)
     :number(settings, words) => print_number(read_camera(settings, strength), strength, words)
     :decode(settings, number) =>
       print_combination(read_camera(settings, strength), strength, number)

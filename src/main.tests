@@ -170,6 +170,97 @@ test "fill finishes when each of many features needs the next" with scenarios {
   })
 }
 
+const small_camera =
+  "mode: photo video\nformat: jpeg raw\nflash: off on\nforbid mode=video flash=on\n"
+
+// Two faults, where one test is logged twice.
+fn with_two_faults(scene: fn()) {
+  log = """
+    mode=photo format=jpeg flash=off iso=100
+    failed mode=video format=raw flash=off iso=100
+    failed mode=video format=raw flash=off iso=800
+    mode=video format=jpeg flash=off iso=800
+    failed iso=100 flash=off format=raw mode=video  # Again, to be sure.
+    failed mode=photo format=raw flash=on iso=800
+    mode=photo format=raw flash=off
+    """
+  with_files("{small_camera}iso: 100 800\n".bytes, log.bytes, scene)
+}
+
+test "count takes a failed test as completed" with scenarios {
+  with_two_faults(() => {
+    expect run_command("count camera log -k 2") == prints("""
+      combinations of 2     24
+      forbidden              1
+      tried                 21
+      gaps                   2
+      coverage           91.3%
+
+      setting  gaps
+      mode        0
+      format      1
+      flash       2
+      iso         1
+      """)
+  })
+}
+
+test "suspects lists those in the most failed tests first" with scenarios {
+  with_two_faults(() => {
+    expect run_command("suspects camera log -k 2") == CommandResult {
+      stdout: """
+        3 mode=video format=raw  # failed 2
+        21 format=raw iso=800  # failed 2
+        8 mode=photo flash=on  # failed 1
+        11 format=raw flash=on  # failed 1
+        13 mode=video iso=100  # failed 1
+        15 format=raw iso=100  # failed 1
+        18 mode=photo iso=800  # failed 1
+        23 flash=on iso=800  # failed 1
+
+        """,
+      stderr: "page 1 of 1, 8 suspects in all\n",
+    }
+  })
+}
+
+test "suspects is filtered and paged as list is" with scenarios {
+  with_two_faults(() => {
+    expect run_command("suspects camera log --with iso=800 --page-size 2 --page 2")
+      == CommandResult {
+        stdout: """
+          27 format=raw flash=off iso=800  # failed 1
+          28 mode=photo flash=on iso=800  # failed 1
+
+          """,
+        stderr: "page 2 of 3, 5 suspects in all\n",
+      }
+
+    expect run_command("suspects camera log -k 2 -w mode=video -w iso").stderr
+      == "page 1 of 1, 1 suspect in all\n"
+    expect run_command("suspects camera log -k 2 -n {Int.max_value()}").stdout.lines().size == 8
+    expect run_command("suspects camera log -k 2 -n 4 -p 3") == refusal(2, "the last page is 2")
+    expect run_command("suspects camera log -p {1 << 56} -n {1 << 56}")
+      == refusal(2, "the last page is 1")
+    expect run_command("suspects camera log -w zoom") == refusal(2, "there's no setting 'zoom'")
+  })
+}
+
+test "suspects refuses a failed test with no settings" with scenarios {
+  log = "failed mode=photo format=raw\nfailed  # Nobody wrote down the settings.\n"
+  with_files(small_camera.bytes, log.bytes, () => {
+    expect run_command("suspects camera log -k 2")
+      == refusal(1, "log:2: 'failed' has to begin a line, and be followed by the test's settings")
+  })
+}
+
+test "with no failed tests, there's nothing to hunt" with scenarios {
+  with_example(() => {
+    expect run_command("suspects camera log")
+      == CommandResult { stderr: "page 1 of 1, 0 suspects in all\n" }
+  })
+}
+
 test "number and decode undo each other" with scenarios {
   with_example(() => {
     expect run_command("number camera -k 2 iso=6400 mode=video") == prints("50")
