@@ -72,6 +72,17 @@ pub fn Hunt.each_suspect(self, index: Size, among: [u64], at_least: Size, visit:
   })
 }
 
+// Of one failure's suspects, the one that's in the most failures `among`, with the lowest number.
+pub fn Hunt.likeliest(self, index: Size, among: [u64]) -> Suspect? {
+  var best: Suspect? = none
+  @walk(index, among, 1, sighting => {
+    best = sighting.suspect
+    sighting.suspect.count + 1
+  })
+
+  best
+}
+
 // Like `each_suspect`, but each visit returns the new `at_least`.
 fn Hunt.walk(self, index: Size, among: [u64], at_least: Size, visit: fn(Sighting) -> Size) {
   (failure, strength) = (@failures[index], @numbering.strength)

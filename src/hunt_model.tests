@@ -75,6 +75,40 @@ pub fn Results.ranked_suspects(self) -> List<Suspect> {
   @suspects().sorted_by(suspect => (-suspect.failed.size, suspect.number))
 }
 
+// Its group is itself and its look-alikes, in the order of their numbers.
+pub data Lead { suspect: Suspect, explains: Size, group: List<List<Size>> }
+
+pub fn Results.leads(self) -> List<Lead> {
+  suspects = @suspects()
+
+  // Each suspect that's in some unexplained tests, and those tests.
+  var left = List.filled_by(suspects.size, index => (index, copy suspects[index].failed))
+  var leads = List<Lead>()
+  while left.find_min_by(((index, tests)) => (-tests.size, index)) is some(best) {
+    (lead, explained) = copy left[best]
+    alike = left.filter(((_, tests)) => tests == explained)
+    group = alike.map(((index, _)) => suspects[index].choices)
+    leads.push(Lead { suspect: suspects[lead], explains: explained.size, group })
+    for edit one in left { one.1.retain(choices => not explained.has(choices)) }
+    left.retain(((_, tests)) => not tests.is_empty())
+  }
+
+  leads
+}
+
+// The first failed line of each test that has no suspect.
+pub fn Results.lines_without_suspect(self) -> List<Size> {
+  var seen = Set.of(@suspects().flat_map(suspect => suspect.failed)), lines = List<Size>()
+  for index, choices in @campaign.tests {
+    if @has_failed[index] and not seen.has(choices) {
+      seen.add(choices)
+      lines.push(index + 1)
+    }
+  }
+
+  lines
+}
+
 // Every other line has its settings in reverse.
 pub fn Results.log_file(self) -> Text {
   var text = ""

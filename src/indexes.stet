@@ -11,6 +11,22 @@ pub fn all(size: Size) -> Indexes {
 
 pub inline fn add(edit set: [u64], index: Size) { set[index / 64] |= u64(1) << (index % 64) }
 
+pub fn has(set: [u64], index: Size) -> Bool { (set[index / 64] >> (index % 64)) & 1 == 1 }
+
+pub simd fn count(set: [u64]) -> Size { set.sum(word => word.count_ones()) }
+
+pub simd fn keep_only(edit set: [u64], kept: [u64]) {
+  require kept.size == set.size
+
+  for word in 0..set.size { set[word] &= kept[word] }
+}
+
+pub simd fn remove_all(edit set: [u64], removed: [u64]) {
+  require removed.size == set.size
+
+  for word in 0..set.size { set[word] &= ~removed[word] }
+}
+
 pub inline fn first(set: [u64]) -> Size? {
   word = try set.find_where(some_bits => some_bits != 0)
   word * 64 + set[word].trailing_zeros()
@@ -20,14 +36,14 @@ pub inline fn first(set: [u64]) -> Size? {
 pub inline fn intersect(edit both: [u64], a: [u64], b: [u64]) -> Size {
   require a.size == both.size, b.size == both.size
 
-  var count = 0
+  var size = 0
   for word in 0..both.size {
     // This lets the compiler drop the overflow guard, and count several words at once.
-    invariant 0 <= count <= 64 * word
+    invariant 0 <= size <= 64 * word
 
     both[word] = a[word] & b[word]
-    count += both[word].count_ones()
+    size += both[word].count_ones()
   }
 
-  count
+  size
 }

@@ -2,11 +2,14 @@
 import cli
 import cores
 import io
+import parallel
 import system
 import ./camera { Camera, Problem }
 import ./exclusions
 import ./files { BadFile }
 import ./hunt { Hunt }
+import ./indexes
+import ./leads { Explanation }
 import ./numbering { Numbering, TooMany }
 import ./planner { Planner }
 import ./questions
@@ -28,8 +31,9 @@ type Command =
   | fill(settings: cli.File, log: cli.FileOrDash, Fill)  // print tests that close the gaps
   // list a page of the combinations that only failed tests have
   | suspects(settings: cli.File, log: cli.FileOrDash, Page)
-  | number(settings: cli.File, choices: Choices)  // print a combination's number
-  | decode(settings: cli.File, number: Size)      // print the combination that has a number
+  | leads(settings: cli.File, log: cli.FileOrDash)  // list a few suspects that explain the failures
+  | number(settings: cli.File, choices: Choices)    // print a combination's number
+  | decode(settings: cli.File, number: Size)        // print the combination that has a number
 
 data Count {
   involving: List<Text>,  // only gaps with this SETTING or SETTING=VALUE
@@ -61,6 +65,9 @@ Page is cli.Cli {
 data BadRequest { message: Text }
 
 data ImpossibleGaps { count: Size }
+
+// Some failed tests or leads were named on standard error, with no answer.
+type LooseEnds {}
 
 fn read_camera(file: cli.File, strength: Positive) -> Camera {
   camera = files.read_camera(file)
@@ -165,6 +172,24 @@ fn list_suspects(camera: Camera, log: cli.FileOrDash, strength: Positive, option
   io.print_error("page {options.page} of {pages}, {in_all} in all")
 }
 
+fn list_leads(camera: Camera, log: cli.FileOrDash, strength: Positive) {
+  hunt = read_hunt(camera, log, strength)
+  found = leads.explain(hunt)
+  alike = parallel.map(found.leads, lead => lead.count_look_alikes(hunt))
+  for index, lead in found.leads {
+    counts = "explains {indexes.count(lead.explained)}, {alike[index]} alike"
+    Console.print("{lead.number} {camera.describe(hunt.numbering.decode(lead.number))}  # {counts}")
+  }
+
+  check_all_explained(found, log)
+}
+
+fn check_all_explained(found: Explanation, log: cli.FileOrDash) {
+  reason = "this failed test has no suspect, so it may be flaky or need a higher --strength"
+  for line in found.unexplained_lines { io.print_error("{log.text()}:{line}: {reason}") }
+  if not found.unexplained_lines.is_empty() { fail LooseEnds {} }
+}
+
 fn print_number(camera: Camera, strength: Positive, words: [Text]) {
   choices = camera.parse_choices(words.join(" "))
   if choices.size != strength {
@@ -196,6 +221,7 @@ fn run(command: Command, strength: Positive) {
       fill_gaps(read_camera(settings, strength), log, strength, options)
     :suspects(settings, log, options) =>
       list_suspects(read_camera(settings, strength), log, strength, options)
+    :leads(settings, log) => list_leads(read_camera(settings, strength), log, strength)
     :number(settings, words) => print_number(read_camera(settings, strength), strength, words)
     :decode(settings, number) =>
       print_combination(read_camera(settings, strength), strength, number)
@@ -217,6 +243,7 @@ fn main() -> u8 {
       TooMany(_) => report_error(2, "there are too many combinations to number: lower --strength")
       ImpossibleGaps(gaps) =>
         report_error(3, "no complete test can close {gaps.count.with_noun("gap", "gaps")}")
+      LooseEnds(_) => 3
       io.Error(reason) => report_error(2, "{reason}")
     }
   }

@@ -1,6 +1,7 @@
 // These tests run the real main on a simulated machine.
 import random
 import server/scenarios { CommandResult, run_command, start_command, write_file }
+import ./hunt_model
 import ./model { Campaign }
 
 const example_camera: [u8] = embed "../example/camera.txt"
@@ -254,10 +255,64 @@ test "suspects refuses a failed test with no settings" with scenarios {
   })
 }
 
+test "leads explains each failed test once" with scenarios {
+  with_two_faults(() => {
+    expect run_command("leads camera log -k 2") == prints("""
+      3 mode=video format=raw  # explains 2, 0 alike
+      8 mode=photo flash=on  # explains 1, 4 alike
+      """)
+  })
+}
+
+const no_suspect = "this failed test has no suspect, so it may be flaky or need a higher --strength"
+
+test "leads names a failed test that has no suspect, by its first failed line" with scenarios {
+  log = """
+    mode=photo format=jpeg flash=off
+    # The next one fails only now and then.
+    failed flash=off format=jpeg mode=photo
+    failed mode=video format=raw flash=off
+    """
+  with_files(small_camera.bytes, log.bytes, () => {
+    stdout = "3 mode=video format=raw  # explains 1, 2 alike\n"
+    expect run_command("leads camera log -k 2")
+      == CommandResult { exit_code: 3, stdout, stderr: "log:3: {no_suspect}\n" }
+
+    // The last test is too short to have any combination.
+    longer = "{log}\nfailed mode=photo format=jpeg flash=off\nfailed flash=on"
+    expect run_command("leads camera - -k 2", input: longer)
+      == CommandResult { exit_code: 3, stdout, stderr: "-:3: {no_suspect}\n-:6: {no_suspect}\n" }
+  })
+}
+
+test "logging the same results again changes no suspect, count or lead" (seed: u64) with scenarios {
+  var rng = random.new(~seed)
+  results = hunt_model.with_faults(model.small_campaign(seed), 12, seed)
+  var lines = results.log_file().lines().map(line => "{line}")
+  strength = results.campaign.strength
+  commands = ["suspects camera log -k {strength} -n 1000", "leads camera log -k {strength}"]
+  with_files(results.campaign.settings_file().bytes, lines.join("\n").bytes, () => {
+    before = commands.map(command => run_command(command))
+    for line in lines.filter(_ => rng.below(2) == 0) {
+      var words = line.words().map(word => "{word}")
+      rng.shuffle(edit words[Int(words[0] == "failed")..])
+      lines.insert(rng.below(lines.size + 1), words.join(" "))
+    }
+
+    write_file("log", lines.join("\n"))
+    for index, command in commands {
+      after = run_command(command)
+      expect after.stdout == before[index].stdout and after.exit_code == before[index].exit_code
+      expect after.stderr.lines().size == before[index].stderr.lines().size
+    }
+  })
+}
+
 test "with no failed tests, there's nothing to hunt" with scenarios {
   with_example(() => {
     expect run_command("suspects camera log")
       == CommandResult { stderr: "page 1 of 1, 0 suspects in all\n" }
+    expect run_command("leads camera log") == CommandResult {}
   })
 }
 

@@ -1,0 +1,70 @@
+// Picks a short list of suspects that explain the failed tests between them.
+import parallel
+import ./hunt { Hunt, Suspect }
+import ./indexes { Indexes }
+import ./numbering { Choice }
+
+// A suspect, and the failures that it newly explains.
+pub data Lead { number: Size, explained: Indexes }
+
+pub data Explanation {
+  leads: List<Lead>,
+  unexplained_lines: List<Size>,  // of the failures that have no suspect
+}
+
+pub fn explain(hunt: Hunt) -> Explanation {
+  var unexplained = indexes.all(hunt.failures.size), leads = List<Lead>()
+
+  // Each unexplained failure puts its likeliest suspect forward, and the best of those is the lead.
+  var candidates =
+    parallel.filled_by(hunt.failures.size, index => hunt.likeliest(index, unexplained))
+  while best_of(candidates) is some(best) {
+    explained = failures_having(hunt, best, unexplained)
+    indexes.remove_all(edit unexplained, explained)
+    leads.push(Lead { number: best.number, explained })
+
+    // Counts only fall, so a candidate whose own count hasn't is still its failure's likeliest.
+    candidates.parallel_each((index, edit candidate) => {
+      if not indexes.has(unexplained, index) {
+        candidate = none
+      } else if candidate is some(suspect)
+          and indexes.count(failures_having(hunt, suspect, unexplained)) < suspect.count {
+        candidate = hunt.likeliest(index, unexplained)
+      }
+    })
+  }
+
+  var unexplained_lines = List<Size>()
+  for index, failure in hunt.failures {
+    if indexes.has(unexplained, index) { unexplained_lines.push(failure.line) }
+  }
+
+  Explanation { leads, unexplained_lines }
+}
+
+fn best_of(candidates: [Suspect?]) -> Suspect? {
+  suspects = candidates.filter_map(candidate => candidate)
+  suspects.min_by(suspect => (-suspect.count, suspect.number))
+}
+
+fn failures_having(hunt: Hunt, suspect: Suspect, among: [u64]) -> Indexes {
+  var failures = copy among
+  for choice in hunt.numbering.decode(suspect.number) {
+    indexes.keep_only(edit failures, hunt.failures_with[choice])
+  }
+
+  failures
+}
+
+// Visits the lead and its look-alikes. Those are the suspects that are in all of the failures that
+// it explains, since one that was in another unexplained failure too would have been the lead.
+pub fn Lead.each_in_group(self, hunt: Hunt, visit: fn([Choice])) {
+  first = indexes.first(@explained) else panic("a lead explains nothing")
+  hunt.each_suspect(first, @explained, indexes.count(@explained), member => visit(member.choices))
+}
+
+pub fn Lead.count_look_alikes(self, hunt: Hunt) -> Size {
+  var size = 0
+  @each_in_group(hunt, _ => { size += 1 })
+  size - 1
+}
