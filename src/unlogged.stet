@@ -1,0 +1,30 @@
+// Finds a complete, allowed test that isn't in the log.
+import ./camera { Camera }
+import ./completion
+import ./numbering { Choice }
+
+// Tests, each with its choices in order.
+pub type Logged = Set<List<Choice>>
+
+// Finds one that has the fixed choices, if there's any. It keeps what it easily can of the draft.
+pub fn find(camera: Camera, logged: Logged, draft: [Choice], fixed: [Choice]) -> List<Choice>? {
+  if camera.forbidden_pair(fixed.sorted()) is not none { return none }
+  :complete(choices) = completion.complete(camera, draft, fixed) else return none
+  if not logged.has(choices) { return choices }
+
+  // Any other test differs from this one first at some setting. Those cases don't overlap, so each
+  // logged test is met at most once.
+  var same = copy fixed
+  for index, choice in choices {
+    if fixed.has(choice) { continue }
+    for other in camera.settings[index].span().choices() {
+      if other != choice and find(camera, logged, choices, same + [other]) is some(found) {
+        return found
+      }
+    }
+
+    same.push(choice)
+  }
+
+  none
+}
