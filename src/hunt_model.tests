@@ -45,6 +45,16 @@ pub fn samples(seed: u64) -> List<Results> {
   ]
 }
 
+// Cameras with so few allowed tests that the log or the forbidden pairs often leave none to
+// propose.
+pub fn crowded_samples(seed: u64) -> List<Results> {
+  [
+    with_faults(model.small_campaign(seed), 8, seed),
+    with_faults(model.small_campaign(~seed), 60, seed),
+    with_faults(model.tangled_campaign(seed), 20, seed),
+  ]
+}
+
 fn Results.tests_that(self, have_failed: Bool) -> List<List<Size>> {
   var tests = List<List<Size>>()
   for index, choices in @campaign.tests {

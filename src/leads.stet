@@ -56,11 +56,15 @@ fn failures_having(hunt: Hunt, suspect: Suspect, among: [u64]) -> Indexes {
   failures
 }
 
+pub fn Lead.first_explained(self) -> Size {
+  indexes.first(@explained) else panic("a lead explains nothing")
+}
+
 // Visits the lead and its look-alikes. Those are the suspects that are in all of the failures that
 // it explains, since one that was in another unexplained failure too would have been the lead.
 pub fn Lead.each_in_group(self, hunt: Hunt, visit: fn([Choice])) {
-  first = indexes.first(@explained) else panic("a lead explains nothing")
-  hunt.each_suspect(first, @explained, indexes.count(@explained), member => visit(member.choices))
+  count = indexes.count(@explained)
+  hunt.each_suspect(@first_explained(), @explained, count, member => visit(member.choices))
 }
 
 pub fn Lead.count_look_alikes(self, hunt: Hunt) -> Size {

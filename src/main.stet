@@ -10,6 +10,7 @@ import ./files { BadFile }
 import ./hunt { Hunt }
 import ./indexes
 import ./leads { Explanation }
+import ./narrowing
 import ./numbering { Numbering, TooMany }
 import ./planner { Planner }
 import ./questions
@@ -32,8 +33,9 @@ type Command =
   // list a page of the combinations that only failed tests have
   | suspects(settings: cli.File, log: cli.FileOrDash, Page)
   | leads(settings: cli.File, log: cli.FileOrDash)  // list a few suspects that explain the failures
-  | number(settings: cli.File, choices: Choices)    // print a combination's number
-  | decode(settings: cli.File, number: Size)        // print the combination that has a number
+  | narrow(settings: cli.File, log: cli.FileOrDash)  // print a test for each lead
+  | number(settings: cli.File, choices: Choices)  // print a combination's number
+  | decode(settings: cli.File, number: Size)  // print the combination that has a number
 
 data Count {
   involving: List<Text>,  // only gaps with this SETTING or SETTING=VALUE
@@ -184,6 +186,27 @@ fn list_leads(camera: Camera, log: cli.FileOrDash, strength: Positive) {
   check_all_explained(found, log)
 }
 
+// Prints the tests as lines of a log, and on standard error, the leads that have none.
+fn narrow_leads(camera: Camera, log: cli.FileOrDash, strength: Positive) {
+  hunt = read_hunt(camera, log, strength)
+  found = leads.explain(hunt)
+  proposals = parallel.map(found.leads, lead => narrowing.propose(camera, hunt, lead))
+  for index, lead in found.leads {
+    if proposals[index] is some(proposal) {
+      counts = "has {proposal.has} of {proposal.group_size}"
+      Console.print("{camera.describe(proposal.choices)}  # lead {lead.number}, {counts}")
+    } else {
+      choices = camera.describe(hunt.numbering.decode(lead.number))
+      io.print_error(
+        "no new, complete and allowed test can narrow down lead {lead.number} {choices}"
+      )
+    }
+  }
+
+  check_all_explained(found, log)
+  if proposals.any(proposal => proposal is none) { fail LooseEnds {} }
+}
+
 fn check_all_explained(found: Explanation, log: cli.FileOrDash) {
   reason = "this failed test has no suspect, so it may be flaky or need a higher --strength"
   for line in found.unexplained_lines { io.print_error("{log.text()}:{line}: {reason}") }
@@ -222,6 +245,7 @@ fn run(command: Command, strength: Positive) {
     :suspects(settings, log, options) =>
       list_suspects(read_camera(settings, strength), log, strength, options)
     :leads(settings, log) => list_leads(read_camera(settings, strength), log, strength)
+    :narrow(settings, log) => narrow_leads(read_camera(settings, strength), log, strength)
     :number(settings, words) => print_number(read_camera(settings, strength), strength, words)
     :decode(settings, number) =>
       print_combination(read_camera(settings, strength), strength, number)

@@ -308,11 +308,40 @@ test "logging the same results again changes no suspect, count or lead" (seed: u
   })
 }
 
+test "narrow proposes a test that has only some of a lead's group" with scenarios {
+  log = "failed mode=video format=raw flash=off\nmode=photo format=raw flash=off\n"
+  with_files(small_camera.bytes, log.bytes, () => {
+    stdout = "mode=video format=jpeg flash=off  # lead 3, has 1 of 2\n"
+    expect run_command("narrow camera log -k 2") == CommandResult { stdout }
+    expect run_command("narrow camera - -k 2", input: "{log}failed mode=photo format=raw")
+      == CommandResult { exit_code: 3, stdout, stderr: "-:3: {no_suspect}\n" }
+  })
+}
+
+test "narrow names a lead that has no new test, and goes on" with scenarios {
+  log = """
+    failed mode=video format=raw flash=off
+    mode=photo format=raw flash=off
+    mode=video format=jpeg flash=off
+    failed mode=photo format=jpeg flash=on
+    mode=photo flash=on
+    mode=photo format=jpeg
+    """
+  with_files(small_camera.replace("photo video", "photo video burst").bytes, log.bytes, () => {
+    expect run_command("narrow camera log -k 2") == CommandResult {
+      exit_code: 3,
+      stdout: "mode=burst format=jpeg flash=on  # lead 14, has 1 of 1\n",
+      stderr: "no new, complete and allowed test can narrow down lead 4 mode=video format=raw\n",
+    }
+  })
+}
+
 test "with no failed tests, there's nothing to hunt" with scenarios {
   with_example(() => {
     expect run_command("suspects camera log")
       == CommandResult { stderr: "page 1 of 1, 0 suspects in all\n" }
     expect run_command("leads camera log") == CommandResult {}
+    expect run_command("narrow camera log") == CommandResult {}
   })
 }
 

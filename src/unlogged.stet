@@ -14,16 +14,17 @@ pub fn find(camera: Camera, logged: Logged, draft: [Choice], fixed: [Choice]) ->
 
   // Any other test differs from this one first at some setting. Those cases don't overlap, so each
   // logged test is met at most once.
-  var same = copy fixed
+  var start = copy fixed
   for index, choice in choices {
     if fixed.has(choice) { continue }
     for other in camera.settings[index].span().choices() {
-      if other != choice and find(camera, logged, choices, same + [other]) is some(found) {
-        return found
-      }
+      if other == choice { continue }
+      start.push(other)
+      if find(camera, logged, choices, start) is some(found) { return found }
+      _ = start.pop()
     }
 
-    same.push(choice)
+    start.push(choice)
   }
 
   none
