@@ -32,17 +32,9 @@ type Decision { setting: Size, next_choice: Choice, blame: Set<Size> }
 
 // The draft has a choice for each setting. The fixed choices have no forbidden pair.
 pub fn complete(camera: Camera, draft: [Choice], fixed: [Choice]) -> Outcome {
-  require draft.size == camera.settings.size
-
-  var search = Search { camera, draft, is_fixed: List.filled(draft.size, false), trail: [] }
-  for choice in fixed { search.fix(choice) }
+  var search = Search.new(camera, draft, fixed)
   while search.hardest_clash() is some(setting) {
-    search.trail.push(Decision {
-      setting,
-      next_choice: camera.settings[setting].first,
-      blame: Set(),
-    })
-
+    search.start_decision(setting)
     while not search.fix_next_value() {
       blame = search.jump_back()
       if search.trail.is_empty() {
@@ -54,6 +46,17 @@ pub fn complete(camera: Camera, draft: [Choice], fixed: [Choice]) -> Outcome {
   :complete(search.draft)
 }
 
+// The same search, but it gives up at the first dead end, so it never takes long.
+pub fn complete_if_easy(camera: Camera, draft: [Choice], fixed: [Choice]) -> List<Choice>? {
+  var search = Search.new(camera, draft, fixed)
+  while search.hardest_clash() is some(setting) {
+    search.start_decision(setting)
+    if not search.fix_next_value() { return none }
+  }
+
+  search.draft
+}
+
 // Given choices that no complete test has, drops each one that isn't needed for that to be so.
 pub fn narrow_down(camera: Camera, draft: [Choice], impossible: [Choice]) -> List<Choice> {
   var needed = copy impossible
@@ -63,6 +66,18 @@ pub fn narrow_down(camera: Camera, draft: [Choice], impossible: [Choice]) -> Lis
   }
 
   needed
+}
+
+fn Search.new(camera: Camera, draft: [Choice], fixed: [Choice]) -> Search {
+  require draft.size == camera.settings.size
+
+  var search = Search { camera, draft, is_fixed: List.filled(draft.size, false), trail: [] }
+  for choice in fixed { search.fix(choice) }
+  search
+}
+
+fn Search.start_decision(edit self, setting: Size) {
+  @trail.push(Decision { setting, next_choice: @camera.settings[setting].first, blame: Set() })
 }
 
 fn Search.fix(edit self, choice: Choice) {

@@ -22,6 +22,19 @@ test "a test is completed exactly when it can be" (seed: u64) {
   }
 }
 
+test "an easy search gives the full one's test, or none" (seed: u64) {
+  campaign = model.tangled_campaign(seed)
+  camera = camera_of(campaign)
+  var rng = random.new(~seed)
+  for _ in 0..30 {
+    fixed = campaign.random_test(edit rng).filter(_ => rng.below(3) == 0)
+    if complete_if_easy(camera, first_values(camera), fixed) is some(choices) {
+      expect complete(camera, first_values(camera), fixed) == :complete(choices)
+      expect complete_if_easy(camera, choices, fixed) == choices
+    }
+  }
+}
+
 test "a dead end doesn't retry the unrelated settings" {
   // Choice 0 forces 60 settings off their first value, and leaves each with two others.
   var campaign = Campaign {

@@ -63,6 +63,16 @@ fn Failure.new(camera: Camera, passed: [Bundle], logged: FailedLine, strength: S
   }
 }
 
+// Which of the failures `among` have the combination with this number.
+pub fn Hunt.failures_having(self, number: Size, among: [u64]) -> Indexes {
+  var failures = copy among
+  for choice in @numbering.decode(number) {
+    indexes.keep_only(edit failures, @failures_with[choice])
+  }
+
+  failures
+}
+
 // Visits one failure's suspects in the order of their numbers. Only the failures `among` are
 // counted, and a suspect that's in fewer than `at_least` of them is left out.
 pub fn Hunt.each_suspect(self, index: Size, among: [u64], at_least: Size, visit: fn(Sighting)) {

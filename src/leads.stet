@@ -19,7 +19,7 @@ pub fn explain(hunt: Hunt) -> Explanation {
   var candidates =
     parallel.filled_by(hunt.failures.size, index => hunt.likeliest(index, unexplained))
   while best_of(candidates) is some(best) {
-    explained = failures_having(hunt, best, unexplained)
+    explained = hunt.failures_having(best.number, unexplained)
     indexes.remove_all(edit unexplained, explained)
     leads.push(Lead { number: best.number, explained })
 
@@ -28,7 +28,7 @@ pub fn explain(hunt: Hunt) -> Explanation {
       if not indexes.has(unexplained, index) {
         candidate = none
       } else if candidate is some(suspect)
-          and indexes.count(failures_having(hunt, suspect, unexplained)) < suspect.count {
+          and indexes.count(hunt.failures_having(suspect.number, unexplained)) < suspect.count {
         candidate = hunt.likeliest(index, unexplained)
       }
     })
@@ -45,15 +45,6 @@ pub fn explain(hunt: Hunt) -> Explanation {
 fn best_of(candidates: [Suspect?]) -> Suspect? {
   suspects = candidates.filter_map(candidate => candidate)
   suspects.min_by(suspect => (-suspect.count, suspect.number))
-}
-
-fn failures_having(hunt: Hunt, suspect: Suspect, among: [u64]) -> Indexes {
-  var failures = copy among
-  for choice in hunt.numbering.decode(suspect.number) {
-    indexes.keep_only(edit failures, hunt.failures_with[choice])
-  }
-
-  failures
 }
 
 pub fn Lead.first_explained(self) -> Size {

@@ -1,5 +1,6 @@
 // Proposes a test whose result says more about a lead.
 import ./camera { Camera }
+import ./completion
 import ./hunt { Hunt }
 import ./indexes
 import ./leads { Lead }
@@ -14,7 +15,8 @@ pub data Proposal { choices: List<Choice>, has: Size, group_size: Size }
 pub fn propose(camera: Camera, hunt: Hunt, lead: Lead) -> Proposal? {
   // A test that has a suspect can't have passed, so only the failed ones are in the way.
   logged = Set.of(hunt.failures.map(failure => failure.choices))
-  search = Search { camera, logged, group: Members.new(camera, hunt, lead) }
+  group = Members.new(camera, hunt, lead)
+  search = Search { camera, logged, group, preferred: rarest_first(camera, hunt, lead) }
 
   var draft = camera.settings.map(setting => setting.first)
   for choice in hunt.failures[lead.first_explained()].choices {
@@ -25,10 +27,66 @@ pub fn propose(camera: Camera, hunt: Hunt, lead: Lead) -> Proposal? {
   Proposal { choices, has: search.group.count_in(choices), group_size: search.group.size }
 }
 
-type Search { camera: read Camera, logged: Logged, group: Members }
+// Each setting's values, in the order of how many of the lead's failed tests have them. Ties go to
+// those in the fewest failed tests of any kind, which are the least likely to meet another fault.
+fn rarest_first(camera: Camera, hunt: Hunt, lead: Lead) -> List<List<Choice>> {
+  own = hunt.failures_having(lead.number, indexes.all(hunt.failures.size))
+  var both = copy own, counts = List<(Size, Size)>()
+  for failures in hunt.failures_with {
+    counts.push((indexes.intersect(edit both, own, failures), indexes.count(failures)))
+  }
+
+  camera.settings.map(setting => setting.span().choices().sorted_by(choice => counts[choice]))
+}
+
+type Search {
+  camera: read Camera,
+  logged: Logged,
+  group: Members,
+  preferred: List<List<Choice>>,  // for each setting
+}
 
 fn Search.check_lead(self, draft: [Choice]) -> List<Choice>? {
-  unlogged.find(@camera, @logged, draft, @group.choices)
+  @vary(try unlogged.find(@camera, @logged, draft, @group.choices))
+}
+
+// Keeps the group's choices that a test has, and gives each other setting the most preferred value
+// that's easy to fit in. A later change may make room for an earlier one, so it starts over until
+// nothing changes.
+fn Search.vary(self, take choices: List<Choice>) -> List<Choice> {
+  kept = @group.choices.filter(choice => choices.has(choice))
+  loop {
+    before = copy choices
+    var fixed = copy kept
+    for setting in 0..choices.size {
+      if kept.has(choices[setting]) { continue }
+      if @with_better_value(choices, setting, fixed) is some(changed) { choices = changed }
+      fixed.push(choices[setting])
+    }
+
+    if choices == before { return choices }
+  }
+}
+
+fn Search.with_better_value(
+  self,
+  choices: [Choice],
+  setting: Size,
+  fixed: [Choice],
+) -> List<Choice>? {
+  for value in @preferred[setting] {
+    if value == choices[setting] { break }
+    if @change(choices, value, fixed) is some(changed) { return changed }
+  }
+
+  none
+}
+
+// Puts a value in a test, and leaves the fixed choices, if that easily gives one that isn't logged.
+fn Search.change(self, choices: [Choice], value: Choice, fixed: [Choice]) -> List<Choice>? {
+  if @camera.rivals[value].any(rival => fixed.has(rival)) { return none }
+  changed = try completion.complete_if_easy(@camera, choices, fixed + [value])
+  if @logged.has(changed) { none } else { changed }
 }
 
 // Finds a test that has some of the group but not all, if there's any. Such a test has another
