@@ -23,7 +23,7 @@ pub fn propose(camera: Camera, hunt: Hunt, lead: Lead) -> Proposal? {
     draft[camera.setting_of[choice]] = choice
   }
 
-  choices = try if search.group.size == 1 { search.check_lead(draft) } else { search.split(draft) }
+  choices = try if search.group.size == 1 { search.check_lead(draft) } else { search.halve(draft) }
   Proposal { choices, has: search.group.count_in(choices), group_size: search.group.size }
 }
 
@@ -87,6 +87,57 @@ fn Search.change(self, choices: [Choice], value: Choice, fixed: [Choice]) -> Lis
   if @camera.rivals[value].any(rival => fixed.has(rival)) { return none }
   changed = try completion.complete_if_easy(@camera, choices, fixed + [value])
   if @logged.has(changed) { none } else { changed }
+}
+
+// Starts from a test with the whole group if that's easy, as it is when the failed test was
+// complete. The exact search is only for when that leads nowhere.
+fn Search.halve(self, draft: [Choice]) -> List<Choice>? {
+  whole = completion.complete_if_easy(@camera, draft, @group.choices)
+  easy = if whole is some(choices) { @drop_choices(choices) } else { none }
+  halved = try (easy else @drop_choices(try @split(draft)))
+  varied = @vary(halved)
+  if @group.count_in(varied) == @group.count_in(halved) { varied } else { halved }
+}
+
+// Drops the group's choices from a test, the commonest first, so long as half of the group is left.
+// Of the tests that it meets that have some of the group but not all, returns the nearest to half.
+fn Search.drop_choices(self, take choices: List<Choice>) -> List<Choice>? {
+  var has = @group.count_in(choices)
+  var met: List<(Size, List<Choice>)> = [(has, choices)]
+  loop {
+    before = has
+    for choice in @group.choices {
+      if 2 * has <= @group.size or not choices.has(choice) { continue }
+      changed = @without(choices, choice) else continue
+      left = @group.count_in(changed)
+      met.push((left, changed))
+      if left < has and 2 * left >= @group.size { (has, choices) = (left, changed) }
+    }
+
+    if has == before { break }
+  }
+
+  met.retain(((count, _)) => 0 < count < @group.size)
+  met.min_by(((count, _)) => (2 * count - @group.size).abs())?.1
+}
+
+// Puts another value in the place of a choice. It takes the most preferred of those that cost the
+// fewest of the group's other choices.
+fn Search.without(self, choices: [Choice], choice: Choice) -> List<Choice>? {
+  var best: List<Choice>? = none, most = -1
+  for value in @preferred[@camera.setting_of[choice]] {
+    if value == choice { continue }
+    changed = @change(choices, value, []) else continue
+    kept = @count_choices_in(changed)
+    if kept > most { (best, most) = (changed, kept) }
+    if kept >= @count_choices_in(choices) - 1 { break }
+  }
+
+  best
+}
+
+fn Search.count_choices_in(self, choices: [Choice]) -> Size {
+  @group.choices.count(choice => choices[@camera.setting_of[choice]] == choice)
 }
 
 // Finds a test that has some of the group but not all, if there's any. Such a test has another

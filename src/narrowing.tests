@@ -1,6 +1,7 @@
+import random
 import ./fixtures { camera_of, hunt_of }
-import ./hunt_model
-import ./model { has_all }
+import ./hunt_model { Results }
+import ./model { Campaign, has_all }
 
 test "a lead gets a test of the right kind exactly when there is one" (seed: u64) {
   for results in hunt_model.crowded_samples(seed) {
@@ -45,4 +46,37 @@ test "a lead with no look-alikes is checked with values that its failed tests la
       }
     }
   }
+}
+
+test "a thousand look-alikes are narrowed down to the fault in about ten rounds" (seed: u64) {
+  var rng = random.new(seed)
+  setting_of = model.settings_of_choices(List.filled(20, 4))
+  failed = List.filled_by(20, setting => Size(4 * setting + rng.below(4)))
+  var campaign = Campaign { setting_of, strength: 3, pairs: [], tests: [failed] }
+  for _ in 0..rng.below(20) {
+    (a, b) = (rng.below(80), rng.below(80))
+    if a / 4 != b / 4 and not has_all(failed, [a, b]) { campaign.pairs.push((a, b)) }
+  }
+
+  var shuffled = copy failed, results = Results { campaign, has_failed: [true] }
+  rng.shuffle(edit shuffled)
+  fault = shuffled[..3].sorted()
+  for round in 0..=13 {
+    hunt = hunt_of(results)
+    [lead] = leads.explain(hunt).leads else panic("one fault has one lead")
+    proposal = propose(camera_of(campaign), hunt, lead) else panic("there's no test")
+    if round == 0 {
+      expect proposal.group_size == 1140 and 500 < proposal.has < 640
+    }
+
+    if proposal.group_size == 1 {
+      expect hunt.numbering.decode(lead.number) == fault
+      return
+    }
+
+    results.campaign.tests.push(proposal.choices)
+    results.has_failed.push(has_all(proposal.choices, fault))
+  }
+
+  panic("the hunt took over 13 rounds")
 }
