@@ -55,5 +55,5 @@ None.
   there's no such test. The test has some but not all of the lead's group, as near half as is easily
   found, or the lead itself if that has no look-alikes. The same files give the same tests.
 - Where `narrow` is free to choose a value, it prefers the one that's in the fewest of the failed
-  tests that have the lead, whether or not an earlier lead explained them. Each lead's test is
-  chosen by itself, so it may have some of another lead's group too.
+  tests that have the lead, whether or not an earlier lead explained them. A test for a lead with
+  look-alikes also avoids the earlier leads, unless that keeps it far from half of the group.

@@ -190,7 +190,10 @@ fn list_leads(camera: Camera, log: cli.FileOrDash, strength: Positive) {
 fn narrow_leads(camera: Camera, log: cli.FileOrDash, strength: Positive) {
   hunt = read_hunt(camera, log, strength)
   found = leads.explain(hunt)
-  proposals = parallel.map(found.leads, lead => narrowing.propose(camera, hunt, lead))
+  proposals = parallel.filled_by(found.leads.size, index => {
+    narrowing.propose(camera, hunt, found.leads[index], found.leads[..index])
+  })
+
   for index, lead in found.leads {
     if proposals[index] is some(proposal) {
       counts = "has {proposal.has} of {proposal.group_size}"

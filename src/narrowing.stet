@@ -12,18 +12,23 @@ import ./unlogged { Logged }
 pub data Proposal { choices: List<Choice>, has: Size, group_size: Size }
 
 // Returns none only if there's no such test.
-pub fn propose(camera: Camera, hunt: Hunt, lead: Lead) -> Proposal? {
+pub fn propose(camera: Camera, hunt: Hunt, lead: Lead, earlier: [Lead]) -> Proposal? {
   // A test that has a suspect can't have passed, so only the failed ones are in the way.
   logged = Set.of(hunt.failures.map(failure => failure.choices))
   group = Members.new(camera, hunt, lead)
-  search = Search { camera, logged, group, preferred: rarest_first(camera, hunt, lead) }
+  var search = Search { camera, logged, group, preferred: rarest_first(camera, hunt, lead) }
 
   var draft = camera.settings.map(setting => setting.first)
   for choice in hunt.failures[lead.first_explained()].choices {
     draft[camera.setting_of[choice]] = choice
   }
 
-  choices = try if search.group.size == 1 { search.check_lead(draft) } else { search.halve(draft) }
+  choices = try if search.group.size == 1 {
+    search.check_lead(draft)
+  } else {
+    search.halve(draft, earlier.map(other => hunt.numbering.decode(other.number)))
+  }
+
   Proposal { choices, has: search.group.count_in(choices), group_size: search.group.size }
 }
 
@@ -43,7 +48,12 @@ type Search {
   camera: read Camera,
   logged: Logged,
   group: Members,
-  preferred: List<List<Choice>>,  // for each setting
+  preferred: List<List<Choice>>,     // for each setting
+  avoided: List<List<Choice>> = [],  // combinations that no change may bring in
+}
+
+fn Search.has_all(self, choices: [Choice], wanted: [Choice]) -> Bool {
+  wanted.all(choice => choices[@camera.setting_of[choice]] == choice)
 }
 
 fn Search.check_lead(self, draft: [Choice]) -> List<Choice>? {
@@ -74,9 +84,11 @@ fn Search.with_better_value(
   setting: Size,
   fixed: [Choice],
 ) -> List<Choice>? {
+  own = choices[setting]
+  is_avoided = @avoided.any(avoided => avoided.has(own) and @has_all(choices, avoided))
   for value in @preferred[setting] {
-    if value == choices[setting] { break }
-    if @change(choices, value, fixed) is some(changed) { return changed }
+    if value == own and not is_avoided { break }
+    if value != own and @change(choices, value, fixed) is some(changed) { return changed }
   }
 
   none
@@ -86,12 +98,29 @@ fn Search.with_better_value(
 fn Search.change(self, choices: [Choice], value: Choice, fixed: [Choice]) -> List<Choice>? {
   if @camera.rivals[value].any(rival => fixed.has(rival)) { return none }
   changed = try completion.complete_if_easy(@camera, choices, fixed + [value])
-  if @logged.has(changed) { none } else { changed }
+  is_worse = @avoided.any(avoided => @has_all(changed, avoided) and not @has_all(choices, avoided))
+  if is_worse or @logged.has(changed) { none } else { changed }
 }
+
+// If a test has an earlier lead and fails, that lead explains it, and nothing is learned about this
+// one. So those are avoided, unless that leaves the test with under a third or over two thirds.
+fn Search.halve(edit self, draft: [Choice], take earlier: List<List<Choice>>) -> List<Choice>? {
+  @avoided = earlier
+  careful = try @halve_avoiding(draft)
+  distance = @distance_from_half(@group.count_in(careful))
+  if 3 * distance <= @group.size { return careful }
+
+  @avoided.clear()
+  careless = try @halve_avoiding(draft)
+  if @distance_from_half(@group.count_in(careless)) < distance { careless } else { careful }
+}
+
+// In halves of a member.
+fn Search.distance_from_half(self, has: Size) -> Size { (2 * has - @group.size).abs() }
 
 // Starts from a test with the whole group if that's easy, as it is when the failed test was
 // complete. The exact search is only for when that leads nowhere.
-fn Search.halve(self, draft: [Choice]) -> List<Choice>? {
+fn Search.halve_avoiding(self, draft: [Choice]) -> List<Choice>? {
   whole = completion.complete_if_easy(@camera, draft, @group.choices)
   easy = if whole is some(choices) { @drop_choices(choices) } else { none }
   halved = try (easy else @drop_choices(try @split(draft)))
@@ -118,7 +147,7 @@ fn Search.drop_choices(self, take choices: List<Choice>) -> List<Choice>? {
   }
 
   met.retain(((count, _)) => 0 < count < @group.size)
-  met.min_by(((count, _)) => (2 * count - @group.size).abs())?.1
+  met.min_by(((count, _)) => @distance_from_half(count))?.1
 }
 
 // Puts another value in the place of a choice. It takes the most preferred of those that cost the

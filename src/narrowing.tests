@@ -8,7 +8,8 @@ test "a lead gets a test of the right kind exactly when there is one" (seed: u64
     (campaign, hunt) = (results.campaign, hunt_of(results))
     new_tests = campaign.complete_tests().filter(choices => not campaign.tests.has(choices))
     expected = results.leads()
-    for index, lead in leads.explain(hunt).leads {
+    found = leads.explain(hunt).leads
+    for index, lead in found {
       group = expected[index].group
       wanted = new_tests.filter_map(choices => {
         has = group.count(member => has_all(choices, member))
@@ -16,7 +17,7 @@ test "a lead gets a test of the right kind exactly when there is one" (seed: u64
         if is_wanted { Proposal { choices, has, group_size: group.size } } else { none }
       })
 
-      match propose(camera_of(campaign), hunt, lead) {
+      match propose(camera_of(campaign), hunt, lead, found[..index]) {
         some(proposal) => expect wanted.has(proposal)
         none => expect wanted.is_empty()
       }
@@ -29,10 +30,11 @@ test "a lead with no look-alikes is checked with values that its failed tests la
   for results in hunt_model.crowded_samples(seed) + hunt_model.crowded_samples(859045922) {
     (campaign, hunt) = (results.campaign, hunt_of(results))
     expected = results.leads()
-    for index, lead in leads.explain(hunt).leads {
+    found = leads.explain(hunt).leads
+    for index, lead in found {
       suspect = expected[index].suspect
       if expected[index].group.size > 1 { continue }
-      proposal = propose(camera_of(campaign), hunt, lead) else continue
+      proposal = propose(camera_of(campaign), hunt, lead, found[..index]) else continue
       is_new = List.filled_by(campaign.setting_of.size, choice => {
         not suspect.failed.any(failed => failed.has(choice))
       })
@@ -64,7 +66,7 @@ test "a thousand look-alikes are narrowed down to the fault in about ten rounds"
   for round in 0..=13 {
     hunt = hunt_of(results)
     [lead] = leads.explain(hunt).leads else panic("one fault has one lead")
-    proposal = propose(camera_of(campaign), hunt, lead) else panic("there's no test")
+    proposal = propose(camera_of(campaign), hunt, lead, []) else panic("there's no test")
     if round == 0 {
       expect proposal.group_size == 1140 and 500 < proposal.has < 640
     }
@@ -79,4 +81,16 @@ test "a thousand look-alikes are narrowed down to the fault in about ten rounds"
   }
 
   panic("the hunt took over 13 rounds")
+}
+
+test "a test for one lead doesn't bring in an earlier one, which would hide its result" {
+  // Changing the second test's first two settings would halve its group, and give the first lead.
+  setting_of = model.settings_of_choices(List.filled(8, 2))
+  (zeros, ones) = (List.filled_by(8, s => Size(2 * s)), List.filled_by(8, s => Size(2 * s + 1)))
+  campaign = Campaign { setting_of, strength: 2, pairs: [], tests: [zeros, ones] }
+  hunt = hunt_of(Results { campaign, has_failed: [true, true] })
+  [first, second] = leads.explain(hunt).leads else panic("each test has its own lead")
+  proposal = propose(camera_of(campaign), hunt, second, [first]) else panic("there's no test")
+  expect hunt.numbering.decode(first.number) == [0, 2]
+  expect not has_all(proposal.choices, [0, 2]) and proposal.has == 15 and proposal.group_size == 28
 }
