@@ -3,13 +3,17 @@
 // Each failed test gets a bit vector of just its own combinations, as a proposed test does in
 // `try`, and the passed tests are recorded in it. Its clear bits are then its suspects. There may
 // be hundreds of millions, so they're never listed, but walked through as often as is needed.
+
+part hunt_rules
+
 import parallel
 import ./bits
 import ./camera { Camera }
 import ./coverage { Coverage }
 import ./indexes { Indexes }
 import ./log { Bundle, FailedLine }
-import ./numbering { Choice, Numbering }
+import ./numbering { Choice, Numbering, combination_round_trip, decode_is_combination }
+import ./questions { adds_nothing, repeats_try_nothing }
 import ./runs { Span }
 import ./selection { Selection }
 
@@ -20,7 +24,15 @@ pub type Hunt {
   pub readonly numbering: Numbering,
   pub readonly failures: List<Failure>,       // each different one, in the order of the log
   pub readonly failures_with: List<Indexes>,  // for each choice
+
+  // What it was made from.
+  camera: ProofOnly<Camera>,
+  pub readonly passed: ProofOnly<List<Bundle>>,
+  pub readonly failed: ProofOnly<List<FailedLine>>,
 }
+  claim @numbering.setting_of == @camera.setting_of
+  claim are_different_tests(@failures.map(failure => failure.choices), @failed)
+  claim every failure in @failures { failure.is_of(@camera, @passed, @numbering.strength) }
 
 // A suspect, and how many failures have it.
 pub data Suspect { number: Size, count: Size }
@@ -29,6 +41,13 @@ pub data Suspect { number: Size, count: Size }
 pub data Sighting { suspect: Suspect, choices: [Choice], failures: [u64] }
 
 pub fn Hunt.new(camera: Camera, passed: [Bundle], failed: [FailedLine], strength: Size) -> Hunt {
+  claim if succeeds {
+    result.passed == passed
+      and result.failed == failed
+      and result.numbering.setting_of == camera.setting_of
+      and result.numbering.strength == strength
+  }
+
   numbering = Numbering.new(camera.setting_of, strength)
   failures =
     parallel.map(first_of_each(failed), logged => Failure.new(camera, passed, logged, strength))
@@ -38,10 +57,19 @@ pub fn Hunt.new(camera: Camera, passed: [Bundle], failed: [FailedLine], strength
     for choice in failure.choices { indexes.add(edit failures_with[choice], index) }
   }
 
-  Hunt { numbering, failures, failures_with }
+  Hunt {
+    numbering,
+    failures,
+    failures_with,
+    camera: proof_only(camera),
+    passed: proof_only(passed),
+    failed: proof_only(failed),
+  }
 }
 
 fn first_of_each(failed: [FailedLine]) -> List<FailedLine> {
+  claim are_different_tests(result.map(logged => logged.choices), failed)
+
   var seen = Set<List<Choice>>(), firsts = List<FailedLine>()
   for logged in failed {
     if seen.has(logged.choices) { continue }
@@ -53,7 +81,11 @@ fn first_of_each(failed: [FailedLine]) -> List<FailedLine> {
 }
 
 fn Failure.new(camera: Camera, passed: [Bundle], logged: FailedLine, strength: Size) -> Failure {
-  require logged.choices.is_sorted()
+  require logged.choices.is_sorted(), camera.forbidden_pair(logged.choices) is none
+
+  claim if succeeds {
+    result.choices == logged.choices and result.is_of(camera, passed, strength)
+  }
 
   selection = Selection.new(camera, logged.choices.map(choice => Span.only(choice)), strength)
   Failure {

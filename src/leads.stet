@@ -19,7 +19,9 @@ pub fn explain(hunt: Hunt) -> Explanation {
   var candidates =
     parallel.filled_by(hunt.failures.size, index => hunt.likeliest(index, unexplained))
   while best_of(candidates) is some(best) {
-    explained = hunt.failures_having(best.number, unexplained)
+    var explained = hunt.failures_having(best.number, indexes.all(hunt.failures.size))
+    hunt.check(Suspect { number: best.number, count: indexes.count(explained) })
+    indexes.keep_only(edit explained, unexplained)
     indexes.remove_all(edit unexplained, explained)
     leads.push(Lead { number: best.number, explained })
 

@@ -13,6 +13,10 @@ pub data Proposal { choices: List<Choice>, has: Size, group_size: Size }
 
 // Returns none only if there's no such test.
 pub fn propose(camera: Camera, hunt: Hunt, lead: Lead, earlier: [Lead]) -> Proposal? {
+  claim if result is some(proposal) {
+    camera.has_each_setting(proposal.choices) and not camera.has_forbidden_pair(proposal.choices)
+  }
+
   // A test that has a suspect can't have passed, so only the failed ones are in the way.
   logged = Set.of(hunt.failures.map(failure => failure.choices))
   group = Members.new(camera, hunt, lead)
@@ -29,7 +33,22 @@ pub fn propose(camera: Camera, hunt: Hunt, lead: Lead, earlier: [Lead]) -> Propo
     search.halve(draft, earlier.map(other => hunt.numbering.decode(other.number)))
   }
 
-  Proposal { choices, has: search.group.count_in(choices), group_size: search.group.size }
+  if not camera.is_complete_test(choices) { panic("a proposed test isn't complete and allowed") }
+  proposal = count_members(camera, hunt, lead, choices)
+  is_of_use = 0 < proposal.has < max(proposal.group_size, 2)
+  if not is_of_use or search.logged.has(choices) { panic("a proposed test would tell nothing") }
+  proposal
+}
+
+// Counts them one by one, so that what's printed doesn't rest on the search's own counts.
+fn count_members(camera: Camera, hunt: Hunt, lead: Lead, choices: [Choice]) -> Proposal {
+  var has = 0, group_size = 0
+  lead.each_in_group(hunt, member => {
+    has += Int(member.all(choice => choices[camera.setting_of[choice]] == choice))
+    group_size += 1
+  })
+
+  Proposal { choices, has, group_size }
 }
 
 // Each setting's values, in the order of how many of the lead's failed tests have them. Ties go to

@@ -46,7 +46,9 @@ pub fn find_page(hunt: Hunt, spans: [Span], from: Int, to: Int, about: Size = 1 
 
   var kept = by_failure.join([])
   kept.sort_by(suspect => (-suspect.count, suspect.number))
-  Page { suspects: kept[from - before[first]..min(to, total) - before[first]], total }
+  suspects = kept[from - before[first]..min(to, total) - before[first]]
+  parallel.each_index(suspects.size, index => hunt.check(suspects[index]))
+  Page { suspects, total }
 }
 
 // How many suspects come before each bucket, and then how many there are in all.

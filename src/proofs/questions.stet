@@ -259,7 +259,7 @@ proof fn counts_as_written(camera: Camera, tests: [Bundle], gaps: Gaps, spans: [
     == gaps_involving(camera, tests, numbering, spans)
 }
 
-proof fn repeats_try_nothing(tests: [Bundle], repeated: [Bundle], choices: [Choice]) {
+pub proof fn repeats_try_nothing(tests: [Bundle], repeated: [Bundle], choices: [Choice]) {
   require adds_nothing(repeated, tests)
   claim if log.is_tried(repeated, choices) { log.is_tried(tests, choices) }
 }
