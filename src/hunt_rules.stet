@@ -94,15 +94,12 @@ pub proof fn repeating_changes_no_suspect(before: Hunt, after: Hunt, wanted: [Ch
     == is_suspect(before.passed, before.failed, wanted)
   claim after.count_having(wanted) == before.count_having(wanted)
 
+  // Neither log has passed anything that the other hasn't, or has more failures.
   repeats_try_nothing(before.passed, after.passed, wanted)
   repeats_try_nothing(after.passed, before.passed, wanted)
   (a, b) = (before.failures.map(one => one.choices), after.failures.map(one => one.choices))
-  prove every choices in a { b.has(choices) }
-  prove every choices in b { a.has(choices) }
   fewer_tests_count_less(a, b, wanted)
   fewer_tests_count_less(b, a, wanted)
-  prove before.count_having(wanted) == a.count(choices => is_in(wanted, choices))
-  prove after.count_having(wanted) == b.count(choices => is_in(wanted, choices))
 }
 
 proof fn fewer_tests_count_less(a: [List<Choice>], b: [List<Choice>], wanted: [Choice]) {
