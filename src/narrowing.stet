@@ -122,12 +122,12 @@ fn Search.change(self, choices: [Choice], value: Choice, fixed: [Choice]) -> Lis
 }
 
 // If a test has an earlier lead and fails, that lead explains it, and nothing is learned about this
-// one. So those are avoided, unless that leaves the test with under a third or over two thirds.
+// one. So those are avoided, unless that leaves the test over a quarter of the group from half.
 fn Search.halve(edit self, draft: [Choice], take earlier: List<List<Choice>>) -> List<Choice>? {
   @avoided = earlier
   careful = try @halve_avoiding(draft)
   distance = @distance_from_half(@group.count_in(careful))
-  if 3 * distance <= @group.size { return careful }
+  if 2 * distance <= @group.size { return careful }
 
   @avoided.clear()
   careless = try @halve_avoiding(draft)
