@@ -56,4 +56,5 @@ None.
   found, or the lead itself if that has no look-alikes. The same files give the same tests.
 - Where `narrow` is free to choose a value, it prefers the one that's in the fewest of the failed
   tests that have the lead, whether or not an earlier lead explained them. A test for a lead with
-  look-alikes also avoids the earlier leads, unless that keeps it far from half of the group.
+  look-alikes also avoids the earlier leads, unless it would then have under a quarter or over three
+  quarters of the group.

@@ -3,7 +3,8 @@
 `met` reads a camera's settings, its forbidden pairs and a log of completed tests. A *combination*
 is a value for each of three settings, or of as many as `--strength` (`-k`) says. A *gap* is a
 combination that has no forbidden pair, and that no test has tried. `met` counts the gaps, lists
-them and proposes tests that close them. It never writes to your files.
+them and proposes tests that close them. When tests fail, it helps to find which settings are to
+blame. It never writes to your files.
 
 Build it with `stet build -o tmp/met`, and put `tmp/met` on your PATH.
 
@@ -14,9 +15,11 @@ The settings file has a line for each setting and for each forbidden pair:
     flash: off on
     forbid mode=video flash=on
 
-The log has a line for each completed test, and may be `-` for standard input:
+The log has a line for each completed test, and may be `-` for standard input. A test passed unless
+its line begins with the word `failed`. Either way, it counts toward the coverage.
 
     mode=photo flash=on
+    failed mode=video flash=off
 
 `#` starts a comment. A test may leave settings out, and then covers nothing that involves them.
 
@@ -66,10 +69,63 @@ line to the log once you've run that test. The plan is greedy, so it's seldom th
     $ met decode camera.txt 49
     mode=video format=raw iso=100
 
-The last line of `list` and of `fill` goes to standard error. The exit code is 1 for a mistake in a
-file, and 2 for a wrong command line or a file that can't be read. It's 3 if `fill` found gaps that
-no complete test can close, which it names. It's 101 if output was lost or one of `met`'s own
-checks failed, 102 if memory ran out, and 141 if the pipe that it prints to was closed.
+The last line of `list`, `fill` and `suspects` goes to standard error. The exit code is 1 for a
+mistake in a file, and 2 for a wrong command line or a file that can't be read. It's 3 if `fill`
+found gaps that no complete test can close, if `leads` or `narrow` found a failed test with no
+suspect, or if `narrow` has no test for a lead. Each of those is named on standard error. It's 101
+if output was lost or one of `met`'s own checks failed, 102 if memory ran out, and 141 if the pipe
+that it prints to was closed.
+
+## From a failure to its cause
+Say that the firmware fails whenever `format=raw` meets `iso=100`, and nobody knows that yet. A test
+fails, and goes in the log.
+
+    $ cp log.txt hunt.txt
+    $ echo 'failed mode=video format=raw flash=off shutter=electronic iso=100' >> hunt.txt
+
+A *suspect* is a combination that some failed test has, and no passed test has. `suspects` lists
+them, with how many different failed tests have each, the most first. It takes `--with`, `--page`
+and `--page-size`, as `list` does.
+
+    $ met suspects camera.txt hunt.txt -k 2
+    5 mode=video format=raw  # failed 1
+    32 mode=video iso=100  # failed 1
+    34 format=raw iso=100  # failed 1
+    38 shutter=electronic iso=100  # failed 1
+    page 1 of 1, 4 suspects in all
+
+`leads` gives a short list. Each *lead* is the suspect that's in the most failed tests that no
+earlier lead explains. Its *look-alikes* are the other suspects that are in just the same ones.
+
+    $ met leads camera.txt hunt.txt -k 2
+    5 mode=video format=raw  # explains 1, 3 alike
+
+**A lead is only a guess,** and this one is wrong. It merely has the lowest number of four that fit
+equally well. Even one with no look-alikes may just be what two different faults have in common.
+
+`narrow` proposes a new test for each lead, which has about half of the lead and its look-alikes.
+Run it, log the result and ask again. A thousand look-alikes take about ten rounds. Here the first
+test fails, and the second passes.
+
+    $ met narrow camera.txt hunt.txt -k 2
+    mode=photo format=raw flash=off shutter=electronic iso=100  # lead 5, has 2 of 4
+    $ echo 'failed mode=photo format=raw flash=off shutter=electronic iso=100' >> hunt.txt
+    $ met narrow camera.txt hunt.txt -k 2
+    mode=burst format=jpeg flash=off shutter=electronic iso=100  # lead 34, has 1 of 2
+    $ echo 'mode=burst format=jpeg flash=off shutter=electronic iso=100' >> hunt.txt
+    $ met leads camera.txt hunt.txt -k 2
+    34 format=raw iso=100  # explains 2, 0 alike
+
+Once a lead has no look-alikes, `narrow` checks it among other values. This test fails too, which
+is good evidence of the cause.
+
+    $ met narrow camera.txt hunt.txt -k 2
+    mode=burst format=raw flash=on shutter=mechanical iso=100  # lead 34, has 1 of 1
+
+A failed test that has no suspect may be flaky, or need a higher strength. `leads` and `narrow` name
+it by its first failed line, as in `hunt.txt:7`. A hunt can also stall when several faults overlap,
+since a test for one lead may fail for another's sake. `narrow` avoids the earlier leads where it
+easily can.
 
 ## How it works, and how fast
 No combination is stored. Its number is its rank in the combinatorial number system
@@ -83,6 +139,8 @@ Each command reads the log anew, and makes only the bits that it needs (src/ques
 - `count`, `list` and `fill` make the whole vector, on every core (src/recording.stet). For a large
   one they mostly sort the settings by their number of values, which is several times faster, and
   count a block of bits at a time (src/tally.stet). The numbers that you see don't change.
+- `suspects`, `leads` and `narrow` make a vector for each different failed test, of just its own
+  combinations (src/hunt.stet). That's 200 KB for 80 settings at strength 4.
 
 bench/ has a camera of 80 settings with 448 million combinations of four, a log of 20,000 tests, and
 a script that times this round. On four cores with AVX-512 it takes about 0.8 s. With only AVX2 it
@@ -100,6 +158,10 @@ takes 1.4 s, and on one core 1.8 s.
 The vector takes 1 to 1.25 bits for each combination. The log is kept in memory too, as bits, which
 for that campaign is about a tenth of its size.
 
+With 200 of that log's tests marked as failed, `suspects`, `leads` and `narrow` each take under half
+a second and 60 MB at strength 4. Among other logs of that size, with up to 316 million suspects,
+the slowest had 300 values for each setting, and took `narrow` 4 to 7 s.
+
 Some unusual cameras are slower than their size suggests:
 - Reading a log takes time for each test times each choice. With a setting of 100,000 values and as
   many tests, `count` takes about 3 s, and with twice as many of both, over 15 s.
@@ -107,7 +169,11 @@ Some unusual cameras are slower than their size suggests:
 - `fill`'s search for an allowed test is exact, and has no time limit. Chains of forbidden
   pairs are quick, but a dense knot of them isn't. 850 random pairs among 50 settings of four values
   took a minute. A mode that leaves 12 buttons only 11 functions, no two the same, took nearly three
-  minutes, and each further button multiplies that by about ten.
+  minutes, and each further button multiplies that by about ten. `narrow` uses the same search, to
+  complete a lead that has no look-alikes, and when simple changes don't split a group.
+- A hunt takes time for each failed test times each of its suspects, and more again once thousands
+  have failed. With 2,000 failed tests of 80 settings, it took up to 8 s at strength 4. With 20,000
+  and none passed, `suspects` took two minutes at strength 3, and `leads` took longer.
 
 ## What's proved, and what's only tested
 The proofs start from the settings, pairs and tests as they've been read, and end at the numbers
@@ -130,6 +196,10 @@ its place.
   it prints only clear ones, and the right ones, each once, is only tested.
 - The three routines that `fill` sets bits with clear none, and count just those that they set. That
   it gives them the right bits, and writes in no other way, is only tested.
+- Looking a combination up in the failed tests' vectors finds it to be a suspect exactly if a failed
+  test has it and no passed test does, and counts the different failed tests that have it
+  (src/hunt_rules.stet). Logging the same results again changes neither answer. The commands find
+  their suspects in those vectors by a faster walk, which isn't proved.
 
 **Checked on every run.** If one of these fails, `met` stops with exit code 101.
 - `count`'s gaps for each setting add up to the proved total times the strength.
@@ -138,13 +208,23 @@ its place.
 - Each test that `fill` proposes has a value for every setting, and no forbidden pair.
 - The counts that `fill` printed add up to the bits that it set, and a whole plan leaves none clear.
   That's checked at the end, after the tests are printed.
+- Each suspect and lead that's printed is a suspect by that proved lookup, which also confirms each
+  count that `suspects` prints.
+- Each test that `narrow` proposes has a value for every setting and no forbidden pair, and isn't a
+  failed test of the log. It has some of the lead's group, and not all unless that's just the lead.
+  Its two counts come from going through the group's members one by one.
 
 **Only tested:**
 - Reading the files and the command line, and printing, which includes working out the percentage.
-  So is when a camera is refused for having too many combinations.
+  So is when a camera is refused for having too many combinations, and telling a log's failed tests
+  from its passed ones.
 - `count`'s gaps for each setting, and which gaps are on which page of `list`.
 - Each of `fill`'s tests closes as many gaps as it said, and `fill` closes every gap that a complete
   test can close. The gaps that it names as unclosable really are.
+- `suspects` leaves none out, and has the right order, pages and total.
+- Which suspects are the leads, what they explain and what their look-alikes are, and that repeating
+  a result changes none of that. So are which failed tests have no suspect.
+- `narrow` names a lead only if no test exists for it, and its tests come near half of a group.
 
 Small random campaigns are compared with a model that stores every combination (src/model.tests).
 Larger ones, with up to 54 settings, 2,200 tests or 513 choices, are compared with a plain version
@@ -152,3 +232,6 @@ Larger ones, with up to 54 settings, 2,200 tests or 513 choices, are compared wi
 which src/completion.tests checks by itself. The scripts in test/ need Python 3.10 or later. They
 compare the built program's counts, pages and plans with test/oracle.py, which works them out from
 the files, on a campaign of 133 million combinations and on others where `met` changes its methods.
+
+Hunts are compared with a model too (src/hunt_model.tests). test/hunt.py follows one with three
+faults through the built program, checks every round against the rules, and runs the largest logs.

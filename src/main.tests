@@ -336,6 +336,24 @@ test "narrow names a lead that has no new test, and goes on" with scenarios {
   })
 }
 
+test "the README's hunt finds its fault" with scenarios {
+  with_example(() => {
+    failed = "failed mode=video format=raw flash=off shutter=electronic iso=100"
+    var log = "{example_log.utf8_lossy()}{failed}\n"
+    for line in [
+      "mode=photo format=raw flash=off shutter=electronic iso=100  # lead 5, has 2 of 4",
+      "mode=burst format=jpeg flash=off shutter=electronic iso=100  # lead 34, has 1 of 2",
+      "mode=burst format=raw flash=on shutter=mechanical iso=100  # lead 34, has 1 of 1",
+    ] {
+      expect run_command("narrow camera - -k 2", input: log) == prints(line)
+      log.add(if line.contains("format=raw") { "failed {line}\n" } else { "{line}\n" })
+    }
+
+    expect run_command("leads camera - -k 2", input: log)
+      == prints("34 format=raw iso=100  # explains 3, 0 alike")
+  })
+}
+
 test "with no failed tests, there's nothing to hunt" with scenarios {
   with_example(() => {
     expect run_command("suspects camera log")
