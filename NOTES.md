@@ -1,7 +1,10 @@
 # Notes
 
 ## Open questions
-None.
+- Should `try` fill in the defaults? The ticket doesn't name it. It does, since by rule 5 it has to
+  say what logging the same line would close.
+- Should two defaults that are a forbidden pair be a mistake in the settings file? The ticket doesn't
+  list that as one, so the file is accepted, and a test that leaves out both is refused.
 
 ## Rules that must always hold
 1. Each combination has exactly one number, and that number decodes back to it.
@@ -15,6 +18,8 @@ None.
 7. A combination is a suspect exactly if a failed test has it and no passed test does.
 8. Logging the same result again changes no suspect, count or lead.
 9. `narrow` never proposes a forbidden pair, and its counts are true.
+10. A test in the log means the same whether it gives a default or leaves it out.
+11. With no default in the settings file, every answer is as it was before there were defaults.
 
 ## Other rules
 - A name or a value is one word of UTF-8, with no `=`, `,`, `#` or control character, and a
@@ -23,10 +28,17 @@ None.
   if that's in a comment, since it may be meant as two lines.
 - A forbidden pair may be repeated, or come before its settings. A setting or a value may not be
   repeated, and a test may not give a setting twice.
+- A `default` line has one or more `SETTING=VALUE`, and may come before its settings. A second
+  default for a setting is refused at its own line, even with the same value. A line with a colon
+  next after the word, as in `default : a b`, is a setting named `default`.
+- A test, passed or failed, has the default of each setting that it leaves out. A blank line or a
+  comment is no test. `number`, `decode` and `--with` take no defaults.
 - A log that names an unknown setting or value is refused, and so is a missing log. `try` refuses
   any test that the log would.
 - A log that has a forbidden pair is refused, with the line's number. So forbidding a pair means
-  editing any old test that has it.
+  editing any old test that has it. That goes for a pair that a test has by a default, too.
+- The log doesn't record the defaults, so adding or changing one changes every old test that leaves
+  out its setting.
 - The strength is from 1 to the number of settings. It's refused if it, or a lower strength, would
   make more than 2^56 combinations. So 38 switches are refused at strength 38.
 - A combination that the forbidden pairs only rule out indirectly is still a gap. If its cause isn't
@@ -44,9 +56,10 @@ None.
   after it. Anywhere else in the log it's a mistake, and `try` doesn't take it. The mark changes no
   answer of `count`, `list`, `try` or `fill`.
 - Lines with the same settings and values, in any order, are one test. A line that leaves out a
-  setting is a different test from one that gives it.
-- A failed test has no suspect if it also passed, or has fewer settings than the strength. `leads`
-  and `narrow` name such tests in the order of the log, and `suspects` doesn't mention them.
+  setting with no default is a different test from one that gives it.
+- A failed test has no suspect if it also passed, or has fewer settings than the strength, counting
+  its defaults. `leads` and `narrow` name such tests in the order of the log, and `suspects` doesn't
+  mention them.
 - Suspects are listed by how many different failed tests have them, most first, and then by number.
   They're paged as gaps are.
 - Each lead is the suspect that's in the most unexplained failed tests, with ties to the lowest
