@@ -1,7 +1,8 @@
-// The camera's settings and forbidden pairs, and the text that describes them and its tests.
+// The camera's settings, forbidden pairs and defaults, and the text for them and for its tests.
 //
 //     mode: photo video             # a setting and its values
 //     forbid mode=video flash=on    # a forbidden pair
+//     default mode=photo            # the value in a test that leaves the setting out
 //
 // A test is written as its choices, in any order: `flash=on mode=photo`.
 import ./numbering { Choice }
@@ -20,6 +21,8 @@ pub type Camera {
   pub readonly rivals: List<List<Choice>> = [],
   pub readonly labels: List<Text> = [],
 
+  pub readonly defaults: Map<Size, Choice> = Map(),  // for each setting that has one
+
   by_label: Map<List<u8>, Choice> = Map(),
   by_name: Map<Text, Size> = Map(),
 }
@@ -27,6 +30,7 @@ pub type Camera {
   claim are_settings(@settings, @setting_of) and are_consecutive(@settings, @setting_of.size)
   claim are_rivals(@rivals, @setting_of)
   claim every _, choice in @by_label { choice < @setting_of.size }
+  claim every setting, choice in @defaults { @setting_of.get(choice) == setting }
 
 // Each setting has a run of choices, and every choice is in one of those.
 spec fn are_settings(settings: [Setting], setting_of: [Size]) -> Bool {
@@ -70,6 +74,8 @@ pub type Problem =
   | no_values(Text)
   | repeated(Text)
   | bad_pair
+  | empty_default
+  | second_default(Text)
   | not_a_choice(Text)
   | unknown_setting(Text)
   | unknown_value(setting: Text, value: Text)
@@ -87,6 +93,8 @@ pub Problem is Shown {
       :no_values(name) => "{name} has no values"
       :repeated(name) => "{name} is given twice"
       :bad_pair => "a forbidden pair needs a value for each of two settings"
+      :empty_default => "'default' has to be followed by one or more SETTING=VALUE"
+      :second_default(name) => "{name} already has a default"
       :not_a_choice(word) => "expected SETTING=VALUE, but found '{word}'"
       :unknown_setting(name) => "there's no setting '{name}'"
       :unknown_value(setting, value) => "{setting} has no value '{value}'"
@@ -105,22 +113,35 @@ pub fn without_comment(line: [u8]) -> [u8] {
   line[..line.find_or_end('#')]
 }
 
-// Reads a settings file. A pair may come before the settings that it names.
+// A line that names choices, with the text after its first word.
+type Rule = forbid(List<u8>) | default(List<u8>)
+
+fn Rule.of_line(content: [u8]) -> Rule? {
+  word = try content.words().first()
+  rest = content[word.size..]
+  if word == "forbid".bytes { return :forbid(rest) }
+
+  // With a colon next, it's the name of a setting.
+  if word == "default".bytes and not rest.trim_start().starts_with(":") { return :default(rest) }
+  none
+}
+
+// Reads a settings file. A pair or a default may come before the settings that it names.
 pub fn Camera.parse(lines: [List<u8>]) -> Camera {
-  var camera = Camera {}, pairs = List<(Int, List<u8>)>()
+  var camera = Camera {}, rules = List<(Int, Rule)>()
   for index, line in lines {
     number = index + 1
     content = without_comment(line).trim() catch problem { fail BadLine { number, problem } }
     if content.is_empty() { continue }
-    if content.words().first() == "forbid".bytes {
-      pairs.push((number, copy content["forbid".size..]))
+    if Rule.of_line(content) is some(rule) {
+      rules.push((number, rule))
     } else {
       camera.add_setting(content) catch problem { fail BadLine { number, problem } }
     }
   }
 
-  for (number, pair) in pairs {
-    camera.forbid(pair) catch problem { fail BadLine { number, problem } }
+  for (number, rule) in rules {
+    camera.add_rule(rule) catch problem { fail BadLine { number, problem } }
   }
 
   camera
@@ -163,11 +184,28 @@ fn Camera.add_setting(edit self, line: [u8]) {
   @settings.push(Setting { name, first, end: @labels.size })
 }
 
+fn Camera.add_rule(edit self, rule: Rule) {
+  match rule {
+    :forbid(pair) => @forbid(pair)
+    :default(labels) => @add_defaults(labels)
+  }
+}
+
 fn Camera.forbid(edit self, pair: [u8]) {
   choices = @parse_choices(pair)
   [a, b] = choices else fail Problem.bad_pair
   _ = @rivals[a].push_unique(b)
   _ = @rivals[b].push_unique(a)
+}
+
+fn Camera.add_defaults(edit self, labels: [u8]) {
+  choices = @parse_choices(labels)
+  if choices.is_empty() { fail Problem.empty_default }
+  for choice in choices {
+    setting = @setting_of[choice]
+    if @defaults.has(setting) { fail Problem.second_default(@settings[setting].name) }
+    @defaults[setting] = choice
+  }
 }
 
 fn Camera.find_setting(self, name: Str) -> read Setting {

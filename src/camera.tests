@@ -37,6 +37,30 @@ test problem_in {
   "forbid: x\nforbidden: y" => "none"
 }
 
+test "defaults are read from any number of lines, even before their settings" {
+  camera = parse("default flash=off\n{sample}\n\tdefault\taspect=16:9 mode=video  # a comment")
+  expect camera.defaults == Map.of_pairs([(0, 1), (1, 3), (2, 4)])
+  expect parse(sample).defaults.is_empty()
+}
+
+test "a setting may be named default" {
+  line = each("default: a b", "default:a b", "default : a b", "default\t:a b")
+  camera = parse("{line}\ndefault default=b")
+  expect camera.labels == ["default=a", "default=b"] and camera.defaults == Map.of_pairs([(0, 1)])
+}
+
+test "a bad default is refused, with its line" {
+  expect problem_in("a: x\n{each("default", " default  # a=x")}")
+    == "2: 'default' has to be followed by one or more SETTING=VALUE"
+  expect problem_in("default b=x\na: x") == "1: there's no setting 'b'"
+  expect problem_in("a: x\ndefault a=y") == "2: a has no value 'y'"
+  expect problem_in("a: x\ndefault a") == "2: expected SETTING=VALUE, but found 'a'"
+
+  second = each("a=x", "a=y")
+  expect problem_in("default a=x\na: x y\ndefault {second}") == "3: a already has a default"
+  expect problem_in("a: x y\ndefault a=x {second}") == "2: a is given twice"
+}
+
 test "a test's choices are put in order, and may be incomplete" {
   expect parse(sample).parse_test(" flash=on\tmode=photo ") == [0, 5]
 }

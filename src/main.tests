@@ -363,6 +363,25 @@ test "with no failed tests, there's nothing to hunt" with scenarios {
   })
 }
 
+const camera_with_defaults = "{small_camera}iso: 100 800\ndefault format=jpeg flash=off\n"
+const short_log = "mode=photo flash=on\nmode=video format=raw iso=800\n"
+
+test "a second default, or an unknown one, is a mistake in the settings file" with scenarios {
+  with_files("{camera_with_defaults}default iso=100 flash=off\n".bytes, short_log.bytes, () => {
+    expect run_command("count camera log") == refusal(1, "camera:7: flash already has a default")
+    write_file("camera", "{camera_with_defaults}default iso=200\n")
+    expect run_command("count camera log") == refusal(1, "camera:7: iso has no value '200'")
+  })
+}
+
+test "number and decode mean just the settings that they name, whatever the defaults"
+    with scenarios {
+  with_files(camera_with_defaults.bytes, [], () => {
+    expect run_command("number camera mode=video iso=800 -k 2") == prints("19")
+    expect run_command("decode camera 19 -k 2") == prints("mode=video iso=800")
+  })
+}
+
 test "number and decode undo each other" with scenarios {
   with_example(() => {
     expect run_command("number camera -k 2 iso=6400 mode=video") == prints("50")
