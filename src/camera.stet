@@ -254,11 +254,21 @@ fn Camera.check_settings_differ(self, in_order: [Choice]) {
   }
 }
 
-// Reads a test, which may leave out some settings, but can't have a forbidden pair.
+// Adds the default of each setting that a test leaves out, and puts the choices in order.
+pub fn Camera.with_defaults(self, given: [Choice]) -> List<Choice> {
+  var left_out = copy @defaults
+  for choice in given { _ = left_out.swap_remove(@setting_of[choice]) }
+  (given + left_out.values()).sorted()
+}
+
+// Reads a test, which may leave out some settings, but can't have a forbidden pair, even by a
+// default. A blank text is no test, so it has no defaults.
 pub fn Camera.parse_test(self, text: [u8]) -> List<Choice> {
   claim if succeeds { not @has_forbidden_pair(result) }
 
-  choices = @parse_choices(text)
+  given = @parse_choices(text)
+  if given.is_empty() { return [] }
+  choices = @with_defaults(given)
   if @forbidden_pair(choices) is some((a, b)) { fail Problem.forbidden(@describe([a, b])) }
   choices
 }

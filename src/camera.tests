@@ -65,6 +65,15 @@ test "a test's choices are put in order, and may be incomplete" {
   expect parse(sample).parse_test(" flash=on\tmode=photo ") == [0, 5]
 }
 
+test "a test has the defaults that it leaves out, and a blank text has none" {
+  camera = parse("{sample}\ndefault flash=on aspect=16:9")
+  expect camera.parse_test("mode=photo") == [0, 3, 5]
+  expect camera.parse_test("aspect=3:2") == [2, 5]
+  expect camera.parse_test("flash=off mode=video") == [1, 3, 4]
+  expect camera.parse_test("mode=video") fails :forbidden("mode=video flash=on")
+  expect camera.parse_test(" ").is_empty()
+}
+
 test "a bad test is refused" {
   camera = parse(sample)
   expect camera.parse_test("mode") fails :not_a_choice("mode")

@@ -118,6 +118,7 @@ simd fn parse_if_valid(camera: Camera, labels: Labels, text: [u8]) -> Piece? {
     lines += 1
     start = line_end + 1
     if tests == 64 or (tests > 0 and start >= size) {
+      choices += add_defaults(camera, tests, edit columns)
       bundles.push(try bundle_if_valid(camera, columns, choices))
       columns.fill(0)
       (tests, choices) = (0, 0)
@@ -179,6 +180,21 @@ simd fn add_test(
 
       start = end + 1
     }
+  }
+
+  count
+}
+
+// Gives the first `tests` tests the default of each setting that they leave out, and returns how
+// many choices that added.
+fn add_defaults(camera: Camera, tests: Size, edit columns: [u64]) -> Size {
+  var count = 0
+  for index, default in camera.defaults {
+    setting = camera.settings[index]
+    var left_out = bits.low_bits(tests)
+    for choice in setting.first..setting.end { left_out &= ~columns[choice] }
+    columns[default] |= left_out
+    count += left_out.count_ones()
   }
 
   count

@@ -1,8 +1,10 @@
 import random
 import ./fixtures { bundles_of }
 
+type Defaults = no_defaults | allowed | forbidden_together
+
 // Its labels have every size up to 40 bytes, and many differ in a single byte.
-fn sample_camera(edit rng: random.Rng) -> Camera {
+fn sample_camera(edit rng: random.Rng, defaults: Defaults) -> Camera {
   var lines: List<Text> = ["a: x y", "b: x y", "failed: x y", "forbid a=x b=y"]
   for size in 1..=38 {
     changed = rng.below(size)
@@ -10,6 +12,14 @@ fn sample_camera(edit rng: random.Rng) -> Camera {
     lines.push("{"n".repeat(changed)}m{"n".repeat(size - changed - 1)}: 1 é")
   }
 
+  if defaults is not :no_defaults {
+    lines.push("default a=x failed=y")
+    for size in 1..=38 {
+      if rng.below(2) == 0 { lines.push("default {"n".repeat(size)}={1 + rng.below(2)}") }
+    }
+  }
+
+  if defaults is :forbidden_together { lines.push("default b=y") }
   Camera.parse(lines.map(line => copy line.bytes))
 }
 
@@ -66,14 +76,19 @@ type Damage =
   | any_byte(u8)
   | carriage_return
   | forbidden_pair
+  | forbidden_with_default
   | repeated_label
   | second_value
   | mark_anywhere
   | mark_alone
 
-test "a log is read, or refused, as it would be a line at a time" (seed: u64, damage: Damage) {
+test "a log is read, or refused, as it would be a line at a time" (
+  seed: u64,
+  damage: Damage,
+  defaults: Defaults,
+) {
   var rng = random.new(seed)
-  camera = sample_camera(edit rng)
+  camera = sample_camera(edit rng, defaults)
   var lines = List.filled_by(1 + rng.below(150), _ => sample_line(camera, edit rng))
   edit line = lines[rng.below(lines.size)]
   match damage {
@@ -81,6 +96,7 @@ test "a log is read, or refused, as it would be a line at a time" (seed: u64, da
     :any_byte(byte) => line.insert(rng.below(line.size + 1), byte)
     :carriage_return => line.insert(rng.below(line.size + 1), '\r')
     :forbidden_pair => line = "b=y a=x".bytes
+    :forbidden_with_default => line = "b=y".bytes
     :repeated_label => line = "n=1 a=y n=1".bytes
     :second_value => line = "n=2 a=y n=1".bytes
     :mark_anywhere => {
