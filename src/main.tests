@@ -452,6 +452,49 @@ test "a test can't have a forbidden pair by its defaults" with scenarios {
   })
 }
 
+test "a log with defaults gets the answers that it would in full, with none" (seed: u64)
+    with scenarios {
+  var rng = random.new(~seed)
+  campaign = model.small_campaign(seed)
+  defaults = campaign.random_defaults(edit rng)
+  var short = "", full = ""
+  for _ in 0..rng.below(10).pow(2) {
+    given = campaign.random_test(edit rng).filter(_ => rng.below(2) == 0)
+    choices = if given.is_empty() { given } else { campaign.in_full(given, defaults) }
+
+    // Only a few logs keep a forbidden pair, since one is enough to have them refused.
+    if not campaign.allows(choices) and rng.below(50) > 0 { continue }
+    mark = if not given.is_empty() and rng.below(4) == 0 { "failed " } else { "" }
+    short.add("{mark}{campaign.describe(given)}\n")
+    full.add("{mark}{campaign.describe(choices)}\n")
+  }
+
+  files = "camera log -k {campaign.strength}"
+  commands = [
+    "count {files}",
+    "count {files} --with s0=v0",
+    "list {files} -n 1000",
+    "fill {files}",
+    "suspects {files} -n 1000",
+    "leads {files}",
+    "narrow {files}",
+  ]
+
+  proposed = campaign.describe(campaign.in_full([0], defaults))
+  with_files(campaign.settings_file().bytes, full.bytes, () => {
+    expected = commands.map(command => run_command(command))
+    closes = run_command("try {files} {proposed}")
+
+    lines = defaults.map(default => "default {campaign.describe([default])}\n")
+    write_file("camera", "{lines.join("")}{campaign.settings_file()}")
+    for log in [short, full] {
+      write_file("log", log)
+      expect commands.map(command => run_command(command)) == expected
+      expect run_command("try {files} s0=v0") == closes
+    }
+  })
+}
+
 test "a second default, or an unknown one, is a mistake in the settings file" with scenarios {
   with_files("{camera_with_defaults}default iso=100 flash=off\n".bytes, short_log.bytes, () => {
     expect run_command("count camera log") == refusal(1, "camera:7: flash already has a default")

@@ -173,6 +173,22 @@ fn Campaign.random_test_of(self, by_setting: [List<Size>], edit rng: random.Rng)
   choices
 }
 
+// A default for about two in three settings. Some may be forbidden together.
+pub fn Campaign.random_defaults(self, edit rng: random.Rng) -> List<Size> {
+  var defaults = List<Size>()
+  for setting in 0..@setting_count() {
+    values = @choices_of(setting)
+    if rng.below(3) > 0 { defaults.push(values[rng.below(values.size)]) }
+  }
+
+  defaults
+}
+
+// What a test that gives these choices ran with.
+pub fn Campaign.in_full(self, given: [Size], defaults: [Size]) -> List<Size> {
+  given + defaults.filter(default => given.all(one => @setting_of[one] != @setting_of[default]))
+}
+
 pub fn Campaign.setting_count(self) -> Size { Set.of(@setting_of).size }
 
 pub fn Campaign.choices_of(self, setting: Size) -> List<Size> {

@@ -30,7 +30,7 @@ class Campaign:
         lines = lines_of(camera)
         self.settings = {}
         self.labels, self.setting_of = [], []
-        for name, *values in (line for line in lines if line[0] != "forbid"):
+        for name, *values in (line for line in lines if line[0] not in ("forbid", "default")):
             self.settings[name[:-1]] = range(len(self.labels), len(self.labels) + len(values))
             self.labels += [f"{name[:-1]}={value}" for value in values]
             self.setting_of += [name[:-1]] * len(values)
@@ -41,6 +41,7 @@ class Campaign:
             self.rivals[a].add(b)
             self.rivals[b].add(a)
 
+        self.defaults = self.parse(word for line in lines if line[0] == "default" for word in line[1:])
         self.pairs = self.in_order(2)
         self.pairs_with = [0] * len(self.labels)
         self.row_start, allowed = {}, 0
@@ -63,7 +64,7 @@ class Campaign:
 
         self.allowed = self.count()
         for line in lines_of(log):
-            test = self.parse(line)
+            test = self.in_full(self.parse(line))
             others = ((1 << len(self.pairs)) - 1) ^ self.pairs_of(test)
             for tail in combinations(test[2:], strength - 2):
                 self.gaps[tail] &= others
@@ -74,6 +75,10 @@ class Campaign:
 
     def parse(self, labels):
         return sorted(self.choice_of[label] for label in labels)
+
+    def in_full(self, test):
+        given = {self.setting_of[choice] for choice in test}
+        return sorted(test + [one for one in self.defaults if self.setting_of[one] not in given])
 
     def describe(self, choices):
         return " ".join(self.labels[choice] for choice in choices)
@@ -192,7 +197,7 @@ def check_gaps(campaign, words, rng):
 
 def check_try(campaign, rng):
     test = campaign.random_test(rng)
-    count = sum(map(int.bit_count, campaign.closed_by(test).values()))
+    count = sum(map(int.bit_count, campaign.closed_by(campaign.in_full(test)).values()))
     expect(campaign.run("try", *campaign.describe(test).split()), (0, [str(count)], []), "try")
 
 

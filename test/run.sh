@@ -75,6 +75,14 @@ for cores in 1 3; do
   expect_equal "$(STET_CORES=$cores "$PROGRAM" fill uneven uneven_log | cksum)" '1696026997 742194'
 done
 
+# The same campaign, where two settings in three have the default v0, and the log leaves that out.
+{ awk 'BEGIN { for (s = 0; s < 56; s++) if (s % 3) print "default s" s "=v0" }'; cat uneven; } > reset
+awk '{
+  for (i = 1; i <= NF; i++) if ($i !~ /=v0$/ || substr($i, 2) % 3 == 0) printf "%s ", $i
+  print ""
+}' uneven_log > short_log
+python3 "$oracle" reset short_log 3 50
+
 # A strength as high as the number of settings mustn't visit every subset of them.
 awk 'BEGIN { for (s = 0; s < 26; s++) print "s" s ": a b" }' > switches
 expect_equal "$("$PROGRAM" count switches - -k 26 -w s12 < /dev/null)" $((1 << 26))
