@@ -254,11 +254,48 @@ fn Camera.check_settings_differ(self, in_order: [Choice]) {
   }
 }
 
+// Whether a test that gives these choices ran with this one.
+pub spec fn Camera.ran_with(self, given: [Choice], choice: Int) -> Bool {
+  (any one in given { one == choice }) or any setting, default in @defaults {
+    default == choice and every one in given { @setting_of.get(one) != setting }
+  }
+}
+
 // Adds the default of each setting that a test leaves out, and puts the choices in order.
 pub fn Camera.with_defaults(self, given: [Choice]) -> List<Choice> {
+  claim every choice: Choice { result.has(choice) == @ran_with(given, choice) }
+
   var left_out = copy @defaults
-  for choice in given { _ = left_out.swap_remove(@setting_of[choice]) }
+  for at, choice in given {
+    invariant every setting: Size {
+      is_given = any one in given[..at] { @setting_of.get(one) == setting }
+      left_out.get(setting) == if is_given { none } else { @defaults.get(setting) }
+    }
+
+    _ = left_out.swap_remove(@setting_of[choice])
+  }
+
+  prove every setting, default in left_out {
+    @defaults.get(setting) == default and @ran_with(given, default)
+  }
+
+  prove every choice in left_out.values() { @ran_with(given, choice) }
+  prove every setting, default in @defaults {
+    if every one in given { @setting_of.get(one) != setting } {
+      left_out.get(setting) == default and left_out.values().has(default)
+    }
+  }
+
   (given + left_out.values()).sorted()
+}
+
+// Writing out a default that a test left out doesn't change the test.
+pub proof fn giving_a_default_changes_nothing(camera: Camera, given: [Choice], default: Choice) {
+  require camera.ran_with(given, default)
+
+  claim every choice: Choice {
+    camera.ran_with(given + [default], choice) == camera.ran_with(given, choice)
+  }
 }
 
 // Reads a test, which may leave out some settings, but can't have a forbidden pair, even by a

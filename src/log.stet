@@ -1,7 +1,7 @@
 // Reads the completed tests, and keeps them as bits.
 import masks
 import ./bits { Shift }
-import ./camera { BadLine, Camera, Problem, without_comment }
+import ./camera { BadLine, Camera, Problem, Setting, without_comment }
 import ./labels { Labels }
 import ./numbering { Choice }
 
@@ -185,19 +185,67 @@ simd fn add_test(
   count
 }
 
+// Whether a test gives no value for the setting.
+spec fn leaves_out(columns: [u64], test: Int, setting: Setting) -> Bool {
+  every choice, tests in columns {
+    if setting.first <= choice < setting.end { not has_bit(tests, test) }
+  }
+}
+
 // Gives the first `tests` tests the default of each setting that they leave out, and returns how
 // many choices that added.
 fn add_defaults(camera: Camera, tests: Size, edit columns: [u64]) -> Size {
+  require columns.size == camera.setting_of.size
+
+  claim every choice, setting in camera.setting_of {
+    every test in 0..64 {
+      is_added = test < tests
+        and camera.defaults.get(setting) == choice
+        and leaves_out(old columns, test, camera.settings[setting])
+      has_bit(columns[choice], test) == (has_bit((old columns)[choice], test) or is_added)
+    }
+  }
+
   var count = 0
   for index, default in camera.defaults {
-    setting = camera.settings[index]
-    var left_out = bits.low_bits(tests)
-    for choice in setting.first..setting.end { left_out &= ~columns[choice] }
+    invariant every choice, setting in camera.setting_of {
+      every test in 0..64 {
+        is_added = test < tests
+          and not _rest.has(setting)
+          and camera.defaults.get(setting) == choice
+          and leaves_out(old columns, test, camera.settings[setting])
+        has_bit(columns[choice], test) == (has_bit((old columns)[choice], test) or is_added)
+      }
+    }
+
+    left_out = bits.low_bits(tests) & tests_leaving_out(columns, camera.settings[index])
+    prove every test in 0..64 {
+      leaves_out(columns, test, camera.settings[index])
+        == leaves_out(old columns, test, camera.settings[index])
+    }
+
     columns[default] |= left_out
     count += left_out.count_ones()
   }
 
   count
+}
+
+fn tests_leaving_out(columns: [u64], setting: Setting) -> u64 {
+  claim every test in 0..64 { has_bit(result, test) == leaves_out(columns, test, setting) }
+
+  var given: u64 = 0
+  for choice in setting.first..setting.end {
+    invariant every test in 0..64 {
+      has_bit(given, test) == any other in setting.first..choice {
+        other < columns.size and has_bit(columns[other], test)
+      }
+    }
+
+    given |= columns[choice]
+  }
+
+  ~given
 }
 
 // Checks 64 tests at once for a forbidden pair, or a setting that's given twice.
