@@ -21,7 +21,27 @@ its line begins with the word `failed`. Either way, it counts toward the coverag
     mode=photo flash=on
     failed mode=video flash=off
 
-`#` starts a comment. A test may leave settings out, and then covers nothing that involves them.
+`#` starts a comment. A test may leave out a setting with no default, and then covers nothing that
+involves it.
+
+### Defaults
+To log only what you changed after a reset, give the defaults in the settings file, on one line or
+several. A setting can have only one.
+
+    default format=jpeg flash=off
+
+A test that leaves out one of those settings ran at its default, so these lines of a log mean the
+same:
+
+    mode=photo flash=on
+    mode=photo format=jpeg flash=on
+
+- A test is refused if its defaults give it a forbidden pair, just as if it had written them out.
+- A blank line is no test, so to log one where you changed nothing, give any one of its settings.
+- The defaults apply to the whole log. Before you add or change one, write that setting into any old
+  test that left it out and ran at another value.
+- `try` reads its test as the log would. `number`, `decode` and `--with` mean just the settings that
+  they name, and `fill` and `narrow` print every setting.
 
 ## The commands
 These run in the folder example/.
@@ -176,13 +196,17 @@ Some unusual cameras are slower than their size suggests:
   and none passed, `suspects` took two minutes at strength 3, and `leads` took longer.
 
 ## What's proved, and what's only tested
-The proofs start from the settings, pairs and tests as they've been read, and end at the numbers
-that are to be printed. They say that an answer is right, and don't rule out a crash or a refusal in
-its place.
+The proofs start from the settings, pairs, defaults and tests as they've been read, and end at the
+numbers that are to be printed. They say that an answer is right, and don't rule out a crash or a
+refusal in its place.
 
 **Proved,** for every camera, log and strength:
 - Each combination has exactly one number, and that number decodes back to it. Every number below
   the total belongs to a combination.
+- Filling in the defaults keeps every value that a test gave, and adds just the default of each
+  setting that it left out, both for the log (src/log.stet) and for `try` (src/camera.stet). By that
+  rule, writing out a default doesn't change a test. That the reader fills them in for every test,
+  and for no blank line, is only tested.
 - Once the log is recorded, a combination's bit is clear exactly if it has no forbidden pair and no
   one test has all of it (src/coverage.stet). That's proved of the tuned code itself.
 - Putting the settings in another order keeps the same combinations, each once (src/selection.stet).
@@ -232,6 +256,9 @@ Larger ones, with up to 54 settings, 2,200 tests or 513 choices, are compared wi
 which src/completion.tests checks by itself. The scripts in test/ need Python 3.10 or later. They
 compare the built program's counts, pages and plans with test/oracle.py, which works them out from
 the files, on a campaign of 133 million combinations and on others where `met` changes its methods.
+
+Random short logs with defaults are compared, in each command that reads a log, with the same logs
+in full and no defaults (src/main.tests).
 
 Hunts are compared with a model too (src/hunt_model.tests). test/hunt.py follows one with three
 faults through the built program, checks every round against the rules, and runs the largest logs.
