@@ -3,8 +3,8 @@
 ## Open questions
 - Should `try` fill in the defaults? The ticket doesn't name it. It does, since by rule 5 it has to
   say what logging the same line would close.
-- Should two defaults that are a forbidden pair be a mistake in the settings file? The ticket doesn't
-  list that as one, so the file is accepted, and a test that leaves out both is refused.
+- Should two defaults that are a forbidden pair be a mistake in the settings file? The ticket
+  doesn't list that as one, so the file is accepted, and a test that leaves out both is refused.
 
 ## Rules that must always hold
 1. Each combination has exactly one number, and that number decodes back to it.
