@@ -197,58 +197,52 @@ Some unusual cameras are slower than their size suggests:
 
 ## What's proved, and what's only tested
 The proofs start from the settings, pairs, defaults and tests as they've been read, and end at the
-numbers that are to be printed. They say that an answer is right, and don't rule out a crash or a
-refusal in its place.
+numbers that are to be printed. They say that an answer is right, and don't rule out a crash, a
+refusal or a long wait in its place.
 
 **Proved,** for every camera, log and strength:
 - Each combination has exactly one number, and that number decodes back to it. Every number below
-  the total belongs to a combination.
-- Filling in the defaults keeps every value that a test gave, and adds just the default of each
-  setting that it left out, both for the log (src/log.stet) and for `try` (src/camera.stet). By that
-  rule, writing out a default doesn't change a test. That the reader fills them in for every test,
-  and for no blank line, is only tested.
-- Once the log is recorded, a combination's bit is clear exactly if it has no forbidden pair and no
-  one test has all of it (src/coverage.stet). That's proved of the tuned code itself.
-- Putting the settings in another order keeps the same combinations, each once (src/selection.stet).
-- These answers equal a count of the camera's combinations, one by one (src/questions.stet): the
-  combinations, forbidden ones and gaps at the top of `count`, `count --with`, `try`, and the total
-  in `list`'s last line. So a combination with a forbidden pair never counts as a gap in them.
-- Repeating completed tests never lowers `count`'s gaps, and never changes how many combinations are
-  allowed, so it can't raise the coverage (src/rules.stet).
+  the total belongs to a combination (src/numbering.stet).
+- These counts are exact (src/questions.stet): the combinations, forbidden ones and gaps at the top
+  of `count`, the answers of `count --with` and `try`, and the total in `list`'s last line. So none
+  of them counts a combination with a forbidden pair as a gap, or leaves a real gap out.
+- Repeating completed tests never raises the coverage: the gaps don't fall, and just as many
+  combinations are allowed (src/rules.stet).
 - Logging a proposed test lowers `count`'s gaps by just what `try` said.
-- `list` takes its page from bits where every clear one is a real gap, with no forbidden pair. That
-  it prints only clear ones, and the right ones, each once, is only tested.
-- The three routines that `fill` sets bits with clear none, and count just those that they set. That
-  it gives them the right bits, and writes in no other way, is only tested.
-- Looking a combination up in the failed tests' vectors finds it to be a suspect exactly if a failed
-  test has it and no passed test does, and counts the different failed tests that have it
-  (src/hunt_rules.stet). Logging the same results again changes neither answer. The commands find
-  their suspects in those vectors by a faster walk, which isn't proved.
+- `list` picks its page from real gaps alone. The picking is only tested.
+- Filling in a test's defaults keeps every value that it gave, and adds just the default of each
+  setting that it left out. So writing out a default changes nothing (src/log.stet and
+  src/camera.stet). That the log's reader and `try` do this for every test, and for no blank line,
+  is only tested.
+
+`fill`, `suspects`, `leads` and `narrow` start from a proved record of what was tried, but their
+answers aren't proved. They rest on the checks and tests below.
 
 **Checked on every run.** If one of these fails, `met` stops with exit code 101.
 - `count`'s gaps for each setting add up to the proved total times the strength.
-- Where `list` finds its page by counting blocks, those counts agree with the proved ones for the
-  whole vector, and for the stretch that has the page.
-- Each test that `fill` proposes has a value for every setting, and no forbidden pair.
-- The counts that `fill` printed add up to the bits that it set, and a whole plan leaves none clear.
-  That's checked at the end, after the tests are printed.
-- Each suspect and lead that's printed is a suspect by that proved lookup, which also confirms each
-  count that `suspects` prints.
-- Each test that `narrow` proposes has a value for every setting and no forbidden pair, and isn't a
-  failed test of the log. It has some of the lead's group, and not all unless that's just the lead.
-  Its two counts come from going through the group's members one by one.
+- Where `list` takes a shortcut to its page, the shortcut's counts agree with the proved ones, both
+  in all and for the stretch that has the page.
+- Each test that `fill` or `narrow` proposes has a value for every setting, and no forbidden pair.
+- `fill`'s counts add up to the gaps that it crossed off, as closed or as unclosable, and a whole
+  plan crosses off every gap. That's checked at the end, after the tests are printed.
+- Each suspect and lead that's printed is in a failed test and in no passed one, and each count that
+  `suspects` prints beside one is right. The check itself is proved, and logging the same results
+  again doesn't change what it says (src/hunt_rules.stet).
+- A test that `narrow` proposes isn't a failed test of the log. Of a lead and the look-alikes that
+  were found, it has some but not all. If none were found, it has the lead.
 
 **Only tested:**
-- Reading the files and the command line, and printing, which includes working out the percentage.
-  So is when a camera is refused for having too many combinations, and telling a log's failed tests
-  from its passed ones.
-- `count`'s gaps for each setting, and which gaps are on which page of `list`.
+- Reading the files and the command line, which includes telling failed tests from passed ones, and
+  refusing a camera that has too many combinations.
+- Printing, which includes working out `count`'s "tried" and its percentage.
+- `count`'s gaps for each setting, and that `list`'s pages show each gap once, in order.
 - Each of `fill`'s tests closes as many gaps as it said, and `fill` closes every gap that a complete
   test can close. The gaps that it names as unclosable really are.
 - `suspects` leaves none out, and has the right order, pages and total.
 - Which suspects are the leads, what they explain and what their look-alikes are, and that repeating
   a result changes none of that. So are which failed tests have no suspect.
-- `narrow` names a lead only if no test exists for it, and its tests come near half of a group.
+- `narrow`'s tests haven't passed already, their counts are true, and they come near half of a lead
+  and its look-alikes. It says that a lead has no test only if none exists.
 
 Small random campaigns are compared with a model that stores every combination (src/model.tests).
 Larger ones, with up to 54 settings, 2,200 tests or 513 choices, are compared with a plain version
