@@ -644,6 +644,30 @@ test "however a file's lines end, each is read by itself, or the file is refused
   })
 }
 
+const hash_in_word = "'#' can't be part of a word: to start a comment, put a space before it"
+
+test "a # inside a word is a mistake in either file" with scenarios {
+  log = "lens=kit flash=off\nlens=kit flash=on\n"
+  with_files("flash: off on\nlens: kit#1 tele#2 wide\n".bytes, log.bytes, () => {
+    expect run_command("count camera log -k 2") == refusal(1, "camera:2: {hash_in_word}")
+    write_file("camera", "lens: kit tele\nflash: off on\ndefault flash=off\n")
+    write_file("log", "lens=tele\nlens=kit#1 flash=on\n")
+    expect run_command("list camera log -k 2") == refusal(1, "log:2: {hash_in_word}")
+  })
+}
+
+test "a comment begins a line or follows a space or a tab, and may have more #" with scenarios {
+  settings = "#body#2\nlens: kit tele #was kit#1\nflash: off on\t#on#off\n"
+  log = "#day#1\nlens=kit flash=off\t#run#7\n #lens=kit flash=on\nlens=tele flash=on # closes#1\n"
+  mark = each("", "\u{feff}")
+  with_files("{mark}{settings}".bytes, "{mark}{log}".bytes, () => {
+    expect run_command("list camera log -k 2") == CommandResult {
+      stdout: "1 lens=tele flash=off\n2 lens=kit flash=on\n",
+      stderr: "page 1 of 1, 2 gaps in all\n",
+    }
+  })
+}
+
 test "a request that can't be met is refused" with scenarios {
   with_example(() => {
     expect run_command("count camera x") == refusal(2, "\"x\": no such file or folder")
