@@ -109,6 +109,12 @@ pub data BadLine { number: Int, problem: Problem }
 // Returns the part of a line that comes before any comment. A carriage return with text on both
 // sides is refused, even in a comment, since an editor may show that as two lines.
 pub fn without_comment(line: [u8]) -> [u8] {
+  claim if succeeds { result.size <= line.size and result == line[..result.size] }
+  claim if succeeds { not result.has('#') and (result == line or line[result.size] == '#') }
+
+  // No word is cut in two.
+  claim if succeeds and 0 < result.size < line.size { line[result.size - 1] is ' ' | '\t' }
+
   if line.trim().find('\r') is not none { fail Problem.carriage_return }
   line[..line.find_or_end('#')]
 }

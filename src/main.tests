@@ -668,6 +668,42 @@ test "a comment begins a line or follows a space or a tab, and may have more #" 
   })
 }
 
+test "wherever a # is put, it drops only whole words, or the file is refused" (
+  seed: u64,
+  is_log: Bool,
+) with scenarios {
+  campaign = model.small_campaign(seed)
+  var rng = random.new(~seed)
+  (file, text) = if is_log {
+    ("log", hunt_model.with_faults(campaign, 4, seed).log_file())
+  } else {
+    defaults = campaign.random_defaults(edit rng)
+    ("camera", "{campaign.settings_file()}default {campaign.describe(defaults)}\n")
+  }
+
+  lines = text.split('\n').map(line => line.replace(" ", [" ", "\t"][rng.below(2)]))
+  list = "list camera log -k {campaign.strength} -n 1000"
+  with_campaign(campaign, () => {
+    for _ in 0..5 {
+      index = rng.below(lines.size)
+      var changed = copy lines
+      changed[index].insert(rng.below(lines[index].size + 1), ["#", "#1#", "# "][rng.below(3)])
+      write_file(file, changed.join("\n"))
+      found = run_command(list)
+
+      words = changed[index].words().list()
+      first = words.find_where(word => word.has('#')) else panic("there's no #")
+      if words[first].starts_with("#") {
+        changed[index] = words[..first].join(" ")
+        write_file(file, changed.join("\n"))
+        expect found == run_command(list)
+      } else {
+        expect found == refusal(1, "{file}:{index + 1}: {hash_in_word}")
+      }
+    }
+  })
+}
+
 test "a request that can't be met is refused" with scenarios {
   with_example(() => {
     expect run_command("count camera x") == refusal(2, "\"x\": no such file or folder")
