@@ -20,6 +20,7 @@
 9. `narrow` never proposes a forbidden pair, and its counts are true.
 10. A test in the log means the same whether it gives a default or leaves it out.
 11. With no default in the settings file, every answer is as it was before there were defaults.
+12. No part of a word in my files is silently dropped.
 
 ## Other rules
 - A name or a value is one word of UTF-8, with no `=`, `,`, `#` or control character, and a

@@ -21,8 +21,11 @@ its line begins with the word `failed`. Either way, it counts toward the coverag
     mode=photo flash=on
     failed mode=video flash=off
 
-`#` starts a comment. A test may leave out a setting with no default, and then covers nothing that
-involves it.
+A test may leave out a setting with no default, and then covers nothing that involves it.
+
+In both files, `#` starts a comment at the start of a line, or after a space or a tab. A line whose
+first `#` is anywhere else, as in `lens: kit#1`, is a mistake. **A word that begins with `#` starts
+a comment,** so `lens: kit #2 wide` has the one value `kit`.
 
 ### Defaults
 To log only what you changed after a reset, give the defaults in the settings file, on one line or
@@ -214,6 +217,8 @@ refusal or a long wait in its place.
   setting that it left out. So writing out a default changes nothing (src/log.stet and
   src/camera.stet). That the log's reader and `try` do this for every test, and for no blank line,
   is only tested.
+- Dropping a line's comment keeps all that comes before its first `#`, and never cuts a word in two
+  (src/camera.stet). That no good comment is refused is only tested, with the rest of the reading.
 
 `fill`, `suspects`, `leads` and `narrow` start from a proved record of what was tried, but their
 answers aren't proved. They rest on the checks and tests below.

@@ -69,6 +69,7 @@ pub spec fn Camera.has_forbidden_pair(self, choices: [Choice]) -> Bool {
 pub type Problem =
   | not_utf8
   | carriage_return
+  | hash_in_word
   | bad_line
   | bad_name(Text)
   | no_values(Text)
@@ -88,6 +89,7 @@ pub Problem is Shown {
       :not_utf8 => "the text isn't UTF-8"
       :carriage_return =>
         "there's a carriage return inside the line: end each line with LF or CR LF"
+      :hash_in_word => "'#' can't be part of a word: to start a comment, put a space before it"
       :bad_line => "expected 'SETTING: VALUE...' or 'forbid SETTING=VALUE SETTING=VALUE'"
       :bad_name(name) => "'{name}' can't be a name: use one word, with no '=' or ','"
       :no_values(name) => "{name} has no values"
@@ -110,13 +112,17 @@ pub data BadLine { number: Int, problem: Problem }
 // sides is refused, even in a comment, since an editor may show that as two lines.
 pub fn without_comment(line: [u8]) -> [u8] {
   claim if succeeds { result.size <= line.size and result == line[..result.size] }
-  claim if succeeds { not result.has('#') and (result == line or line[result.size] == '#') }
+  claim if succeeds {
+    not result.has('#') and (result == line or line[result.size] == '#')
+  }
 
   // No word is cut in two.
   claim if succeeds and 0 < result.size < line.size { line[result.size - 1] is ' ' | '\t' }
 
   if line.trim().find('\r') is not none { fail Problem.carriage_return }
-  line[..line.find_or_end('#')]
+  end = line.find_or_end('#')
+  if 0 < end < line.size and line[end - 1] is not (' ' | '\t') { fail Problem.hash_in_word }
+  line[..end]
 }
 
 // A line that names choices, with the text after its first word.

@@ -38,7 +38,7 @@ fn sample_line(camera: Camera, edit rng: random.Rng) -> List<u8> {
   }
 
   if rng.below(2) == 0 { _ = line.pop() }
-  if rng.below(8) == 0 { line.extend("# a=z") }
+  if rng.below(8) == 0 { line.extend(" # a=z") }
   if rng.below(8) == 0 { line.extend(" \r ") }
   line
 }
@@ -75,6 +75,7 @@ type Damage =
   | intact
   | any_byte(u8)
   | carriage_return
+  | hash
   | forbidden_pair
   | forbidden_with_default
   | repeated_label
@@ -95,6 +96,7 @@ test "a log is read, or refused, as it would be a line at a time" (
     :intact => {}
     :any_byte(byte) => line.insert(rng.below(line.size + 1), byte)
     :carriage_return => line.insert(rng.below(line.size + 1), '\r')
+    :hash => line.insert(rng.below(line.size + 1), '#')
     :forbidden_pair => line = "b=y a=x".bytes
     :forbidden_with_default => line = "b=y".bytes
     :repeated_label => line = "n=1 a=y n=1".bytes
@@ -103,7 +105,8 @@ test "a log is read, or refused, as it would be a line at a time" (
       at = rng.below(line.size + 1)
       line = line[..at] + [" failed ", "failed"][rng.below(2)].bytes + line[at..]
     }
-    :mark_alone => line = ["failed", " failed \r", "failed# a=x"][rng.below(3)].bytes
+    :mark_alone =>
+      line = ["failed", " failed \r", "failed# a=x", "failed # a=x"][rng.below(4)].bytes
   }
 
   text = lines.join("\n")
