@@ -354,6 +354,58 @@ test "the README's hunt finds its fault" with scenarios {
   })
 }
 
+test "a lead that may have an innocent setting suggests a lower strength" with scenarios {
+  failures = """
+    failed mode=video format=raw flash=off shutter=electronic iso=100
+    failed mode=photo format=raw flash=off shutter=electronic iso=100
+    mode=burst format=jpeg flash=off shutter=electronic iso=100
+    failed mode=burst format=raw flash=off shutter=mechanical iso=100
+    """
+  with_files(example_camera, example_log + failures.bytes, () => {
+    stderr = "lead 54: no passed test has format=raw iso=100, so try --strength 2\n"
+    expect run_command("leads camera log") == CommandResult {
+      stdout: "54 format=raw flash=off iso=100  # explains 3, 0 alike\n",
+      stderr,
+    }
+
+    narrowed = run_command("narrow camera log")
+    expect narrowed.exit_code == 0 and narrowed.stderr == stderr
+
+    // A passed test counts even if it has fewer settings than the strength.
+    write_file("log", example_log + "{failures}\nformat=raw iso=100".bytes)
+    expect run_command("leads camera log")
+      == prints("54 format=raw flash=off iso=100  # explains 3, 0 alike")
+  })
+}
+
+const four_switches = "a: off on\nb: off on\nc: off on\nd: off on\n"
+
+const three_on_fail = """
+  failed a=off b=on c=on d=on
+  failed a=on b=off c=on d=on
+  failed a=on b=on c=off d=on
+  failed a=on b=on c=on d=off
+  """
+
+const both_hints = """
+  lead 3: no passed test has a=on, so try --strength 1
+  lead 23: no passed test has c=on, so try --strength 1
+
+  """
+
+test "each such lead names its lowest combination, which no default may have passed"
+    with scenarios {
+  with_files(four_switches.bytes, three_on_fail.bytes, () => {
+    stdout = "3 a=on b=on  # explains 2, 0 alike\n23 c=on d=on  # explains 2, 0 alike\n"
+    expect run_command("leads camera log -k 2") == CommandResult { stdout, stderr: both_hints }
+
+    write_file("camera", "{four_switches}default a=on")
+    write_file("log", "{three_on_fail}\nd=off")
+    expect run_command("leads camera log -k 2")
+      == CommandResult { stdout, stderr: both_hints.replace("a=on", "b=on") }
+  })
+}
+
 test "with no failed tests, there's nothing to hunt" with scenarios {
   with_example(() => {
     expect run_command("suspects camera log")
