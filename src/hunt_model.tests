@@ -106,6 +106,20 @@ pub fn Results.leads(self) -> List<Lead> {
   leads
 }
 
+// What `leads` and `narrow` say of the leads that may have an innocent setting.
+pub fn Results.hints(self) -> List<Text> {
+  lower = @campaign.strength - 1
+  if lower == 0 { return [] }
+  passed = @tests_that(have_failed: false)
+  unpassed = model
+    .combinations(@campaign.setting_of, lower)
+    .filter(choices => not passed.any(one => has_all(one, choices)))
+  @leads().filter(lead => lead.group.size == 1).filter_map(lead => {
+    shorter = @campaign.describe(try unpassed.first_where(one => has_all(lead.suspect.choices, one)))
+    "lead {lead.suspect.number}: no passed test has {shorter}, so try --strength {lower}"
+  })
+}
+
 // The first failed line of each test that has no suspect.
 pub fn Results.lines_without_suspect(self) -> List<Size> {
   var seen = Set.of(@suspects().flat_map(suspect => suspect.failed)), lines = List<Size>()

@@ -406,6 +406,45 @@ test "each such lead names its lowest combination, which no default may have pas
   })
 }
 
+test "leads and narrow suggest a lower strength just where the model does" (seed: u64)
+    with scenarios {
+  for results in hunt_model.crowded_samples(seed) {
+    with_files(results.campaign.settings_file().bytes, results.log_file().bytes, () => {
+      for command in ["leads", "narrow"] {
+        notes = run_command("{command} camera log -k {results.campaign.strength}").stderr
+        expect notes.lines().filter(line => line.starts_with("lead ")).join("\n")
+          == results.hints().join("\n")
+      }
+    })
+  }
+}
+
+test "a hunt at too high a strength never ends on a lead without a warning" (seed: u64)
+    with scenarios {
+  var rng = random.new(seed)
+  setting_of = model.settings_of_choices(List.filled(6, 3))
+  campaign = Campaign { setting_of, strength: 2 + rng.below(3), pairs: [], tests: [] }
+  var failed = List.filled_by(6, setting => Size(3 * setting + rng.below(3)))
+  rng.shuffle(edit failed)
+  fault = failed[..1 + rng.below(campaign.strength - 1)].map(choice => campaign.describe([choice]))
+  with_campaign(campaign, () => {
+    var log = "failed {campaign.describe(failed)}\n"
+    for _ in 0..10 {
+      next = run_command("narrow camera - -k {campaign.strength}", input: log)
+      proposed = next.stdout.lines()[0]
+      if proposed.ends_with(" of 1") {
+        expect next.stderr.ends_with("so try --strength {campaign.strength - 1}\n")
+        return
+      }
+
+      has_failed = fault.all(label => proposed.words().has(label))
+      log.add(if has_failed { "failed {proposed}\n" } else { "{proposed}\n" })
+    }
+
+    panic("the hunt didn't end")
+  })
+}
+
 test "with no failed tests, there's nothing to hunt" with scenarios {
   with_example(() => {
     expect run_command("suspects camera log")
