@@ -21,6 +21,7 @@
 10. A test in the log means the same whether it gives a default or leaves it out.
 11. With no default in the settings file, every answer is as it was before there were defaults.
 12. No part of a word in my files is silently dropped.
+13. I'm told that no passed test has a combination only if that's true.
 
 ## Other rules
 - A name or a value is one word of UTF-8, with no `=`, `,`, `#` or control character, and a

@@ -145,6 +145,17 @@ is good evidence of the cause.
     $ met narrow camera.txt hunt.txt -k 2
     mode=burst format=raw flash=on shutter=mechanical iso=100  # lead 34, has 1 of 1
 
+A fault may have fewer settings than the strength. Without `-k 2`, the same hunt ends on a lead with
+a third setting that plays no part, and its checks fail all the same. So if a lead has no
+look-alikes, and no passed test has what's left of it without one of its settings, `leads` and
+`narrow` say so on standard error:
+
+    lead 54: no passed test has format=raw iso=100, so try --strength 2
+
+Hunt at that strength before you blame the third setting. If several combinations qualify, the line
+names the one with the lowest number. It doesn't change the exit code, and strength 1 has no such
+line.
+
 A failed test that has no suspect may be flaky, or need a higher strength. `leads` and `narrow` name
 it by its first failed line, as in `hunt.txt:7`. A hunt can also stall when several faults overlap,
 since a test for one lead may fail for another's sake. `narrow` avoids the earlier leads where it
@@ -217,11 +228,14 @@ refusal or a long wait in its place.
   setting that it left out. So writing out a default changes nothing (src/log.stet and
   src/camera.stet). That the log's reader and `try` do this for every test, and for no blank line,
   is only tested.
+- When a lead comes with "no passed test has" some settings, none has them all, however few settings
+  that test gives (src/leads.stet). Which leads get that line, and which of their settings it names,
+  is only tested.
 - Dropping a line's comment keeps all that comes before its first `#`, and never cuts a word in two
   (src/camera.stet). That no good comment is refused is only tested, with the rest of the reading.
 
 `fill`, `suspects`, `leads` and `narrow` start from a proved record of what was tried, but their
-answers aren't proved. They rest on the checks and tests below.
+other answers aren't proved. They rest on the checks and tests below.
 
 **Checked on every run.** If one of these fails, `met` stops with exit code 101.
 - `count`'s gaps for each setting add up to the proved total times the strength.

@@ -27,7 +27,7 @@ pub type Hunt {
 
   // What it was made from.
   camera: ProofOnly<Camera>,
-  pub readonly passed: ProofOnly<List<Bundle>>,
+  pub readonly passed: List<Bundle>,
   pub readonly failed: ProofOnly<List<FailedLine>>,
 }
   claim @numbering.setting_of == @camera.setting_of
@@ -40,9 +40,14 @@ pub data Suspect { number: Size, count: Size }
 // A suspect that a walk has come to, and which failures have it.
 pub data Sighting { suspect: Suspect, choices: [Choice], failures: [u64] }
 
-pub fn Hunt.new(camera: Camera, passed: [Bundle], failed: [FailedLine], strength: Size) -> Hunt {
+pub fn Hunt.new(
+  camera: Camera,
+  take passed: List<Bundle>,
+  failed: [FailedLine],
+  strength: Size,
+) -> Hunt {
   claim if succeeds {
-    result.passed == passed
+    result.passed == old passed
       and result.failed == failed
       and result.numbering.setting_of == camera.setting_of
       and result.numbering.strength == strength
@@ -62,7 +67,7 @@ pub fn Hunt.new(camera: Camera, passed: [Bundle], failed: [FailedLine], strength
     failures,
     failures_with,
     camera: proof_only(camera),
-    passed: proof_only(passed),
+    passed,
     failed: proof_only(failed),
   }
 }

@@ -111,11 +111,11 @@ pub fn Results.hints(self) -> List<Text> {
   lower = @campaign.strength - 1
   if lower == 0 { return [] }
   passed = @tests_that(have_failed: false)
-  unpassed = model
-    .combinations(@campaign.setting_of, lower)
+  unpassed = model.combinations(@campaign.setting_of, lower)
     .filter(choices => not passed.any(one => has_all(one, choices)))
   @leads().filter(lead => lead.group.size == 1).filter_map(lead => {
-    shorter = @campaign.describe(try unpassed.first_where(one => has_all(lead.suspect.choices, one)))
+    shorter =
+      @campaign.describe(try unpassed.first_where(one => has_all(lead.suspect.choices, one)))
     "lead {lead.suspect.number}: no passed test has {shorter}, so try --strength {lower}"
   })
 }

@@ -2,6 +2,7 @@
 import parallel
 import ./hunt { Hunt, Suspect }
 import ./indexes { Indexes }
+import ./log
 import ./numbering { Choice }
 
 // A suspect, and the failures that it newly explains.
@@ -64,4 +65,21 @@ pub fn Lead.count_look_alikes(self, hunt: Hunt) -> Size {
   var size = 0
   @each_in_group(hunt, _ => { size += 1 })
   size - 1
+}
+
+// Of the combinations that leave out one of the lead's settings, finds the one with the lowest
+// number that no passed test has. That alone would explain the lead's failures.
+pub fn Lead.unpassed_part(self, hunt: Hunt) -> List<Choice>? {
+  claim if result is some(shorter) { not log.is_tried(hunt.passed, shorter) }
+
+  choices = hunt.numbering.decode(@number)
+  if choices.size == 1 { return none }
+
+  // The later the choice that's left out, the lower the number.
+  for left_out in reverse 0..choices.size {
+    shorter = choices[..left_out] + choices[left_out + 1..]
+    if not log.any_test_has(hunt.passed, shorter) { return shorter }
+  }
+
+  none
 }

@@ -26,6 +26,41 @@ pub spec fn is_tried(tests: [Bundle], choices: [Choice]) -> Bool {
   }
 }
 
+// Looks for a test that has all of these choices. It's for a few combinations, of any size.
+pub fn any_test_has(tests: [Bundle], choices: [Choice]) -> Bool {
+  claim result == is_tried(tests, choices)
+
+  tests.any(bundle => tests_having_all(bundle, choices) != 0)
+}
+
+fn tests_having_all(bundle: [Column], choices: [Choice]) -> u64 {
+  claim every test in 0..64 { has_bit(result, test) == has_all(bundle, test, choices) }
+
+  var tests = u64.max_value()
+  for at, choice in choices {
+    invariant every test in 0..64 { has_bit(tests, test) == has_all(bundle, test, choices[..at]) }
+
+    tests &= tests_having(bundle, choice)
+  }
+
+  tests
+}
+
+fn tests_having(bundle: [Column], choice: Choice) -> u64 {
+  claim every test in 0..64 { has_bit(result, test) == has_choice(bundle, test, choice) }
+
+  var tests: u64 = 0
+  for at, column in bundle {
+    invariant every test in 0..64 {
+      has_bit(tests, test) == has_choice(bundle[..at], test, choice)
+    }
+
+    if column.choice == choice { tests |= column.tests }
+  }
+
+  tests
+}
+
 // The word that begins a failed test's line.
 const mark_word = "failed"
 

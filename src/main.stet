@@ -9,7 +9,7 @@ import ./exclusions
 import ./files { BadFile }
 import ./hunt { Hunt }
 import ./indexes
-import ./leads { Explanation }
+import ./leads { Explanation, Lead }
 import ./narrowing
 import ./numbering { Numbering, TooMany }
 import ./planner { Planner }
@@ -183,6 +183,7 @@ fn list_leads(camera: Camera, log: cli.FileOrDash, strength: Positive) {
     Console.print("{lead.number} {camera.describe(hunt.numbering.decode(lead.number))}  # {counts}")
   }
 
+  suggest_lower_strength(camera, hunt, found.leads, alike)
   check_all_explained(found, log)
 }
 
@@ -206,8 +207,27 @@ fn narrow_leads(camera: Camera, log: cli.FileOrDash, strength: Positive) {
     }
   }
 
+  alike = parallel.filled_by(found.leads.size, index => match proposals[index] {
+    some(proposal) => Size(proposal.group_size - 1)
+    none => found.leads[index].count_look_alikes(hunt)
+  })
+
+  suggest_lower_strength(camera, hunt, found.leads, alike)
   check_all_explained(found, log)
   if proposals.any(proposal => proposal is none) { fail LooseEnds {} }
+}
+
+// Warns of each lead that has no look-alikes, but may have an innocent setting.
+fn suggest_lower_strength(camera: Camera, hunt: Hunt, found: [Lead], alike: [Size]) {
+  parts = parallel.filled_by(found.size, index => {
+    if alike[index] == 0 { found[index].unpassed_part(hunt) } else { none }
+  })
+
+  for index, lead in found {
+    shorter = parts[index] else continue
+    reason = "no passed test has {camera.describe(shorter)}"
+    io.print_error("lead {lead.number}: {reason}, so try --strength {shorter.size}")
+  }
 }
 
 fn check_all_explained(found: Explanation, log: cli.FileOrDash) {

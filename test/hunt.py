@@ -41,10 +41,22 @@ class Campaign:
         done = subprocess.run(map(str, line), capture_output=True, text=True, timeout=60)
         return done.returncode, done.stdout.splitlines(), done.stderr.splitlines()
 
-    def proposals(self):
+    def hints(self, leads):
+        """What's said on standard error, given the lines that `leads` prints."""
+        hints, lower = [], self.strength - 1
+        for line in (line for line in leads if line.endswith(" 0 alike")):
+            parts = sorted(combinations(parse(line), lower), key=lambda part: part[::-1])
+            for part in parts:
+                if not any(all(test[s] == (s, v) for s, v in part) for test in self.passed):
+                    reason = f"no passed test has {describe(part)}"
+                    hints.append(f"lead {line.split()[0]}: {reason}, so try --strength {lower}")
+                    break
+        return hints
+
+    def proposals(self, leads):
         """Each of narrow's tests, with its lead's number and its two counts."""
         code, lines, notes = self.run("narrow")
-        expect((code, notes), (0, []), "narrow")
+        expect((code, notes), (0, self.hints(leads)), "narrow")
         for line in lines:
             labels, *counts = re.fullmatch(r"(.*)  # lead (\d+), has (\d+) of (\d+)", line).groups()
             test = parse(labels)
@@ -95,11 +107,11 @@ def check_round(campaign):
         groups.append([one for one, tests in left.items() if tests == explained])
         expected.append(f"{describe(lead)}  # explains {len(explained)}, {len(groups[-1]) - 1} alike")
         left = {one: tests - explained for one, tests in left.items() if tests - explained}
-    code, lines, _ = campaign.run("leads")
-    expect((code, without_numbers(lines)), (0, expected), "leads")
+    code, lines, notes = campaign.run("leads")
+    expect((code, without_numbers(lines), notes), (0, expected, campaign.hints(lines)), "leads")
 
     tests = []
-    for line, group, (test, *counts) in zip(lines, groups, campaign.proposals(), strict=True):
+    for line, group, (test, *counts) in zip(lines, groups, campaign.proposals(lines), strict=True):
         has = sum(map(set(test).issuperset, group))
         expect(counts, [int(line.split()[0]), has, len(group)], f"narrow's counts for {line}")
         expect(0 < has < max(len(group), 2), True, f"the test for {line} is of use")
@@ -142,14 +154,15 @@ def check_largest(rng, values):
         expect(int(line.split()[-1]), len(failures_of(line)), line)
 
     unexplained, groups = set(campaign.failed), []
-    for line in campaign.run("leads")[1]:
+    leads = campaign.run("leads")[1]
+    for line in leads:
         explains, alike = map(int, re.search(r"explains (\d+), (\d+) alike", line).groups())
         expect(explains, len(failures_of(line) & unexplained), line)
         unexplained -= failures_of(line)
         groups.append((int(line.split()[0]), alike + 1))
     expect(unexplained, set(), "the tests that no lead explains")
 
-    for group, (_, number, has, size) in zip(groups, campaign.proposals(), strict=True):
+    for group, (_, number, has, size) in zip(groups, campaign.proposals(leads), strict=True):
         expect((number, size), group, "narrow's lead")
         expect(size < 1000 or 0.45 < has / size < 0.55, True, f"{has} is about half of {size}")
 
