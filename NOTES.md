@@ -22,6 +22,7 @@
 11. With no default in the settings file, every answer is as it was before there were defaults.
 12. No part of a word in my files is silently dropped.
 13. I'm told that no passed test has a combination only if that's true.
+14. `fill` and `narrow` call something impossible only if it is.
 
 ## Other rules
 - A name or a value is one word of UTF-8, with no `=`, `,`, `#` or control character, and a
@@ -45,6 +46,7 @@
   make more than 2^56 combinations. So 38 switches are refused at strength 38.
 - A combination that the forbidden pairs only rule out indirectly is still a gap. If its cause isn't
   a pair that can be forbidden, the coverage never reaches 100%, and `fill` always exits with 3.
+- If an unclosable gap has two causes, `fill` counts it once, under either of them.
 - `fill` and `narrow` never give up on a search, however long it takes.
 - Numbers start at 0, and forbidden combinations have them too. They depend on the strength and on
   the order of the settings and values. Adding a setting at the end keeps the existing numbers.

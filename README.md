@@ -200,11 +200,13 @@ Some unusual cameras are slower than their size suggests:
 - Reading a log takes time for each test times each choice. With a setting of 100,000 values and as
   many tests, `count` takes about 3 s, and with twice as many of both, over 15 s.
 - `count` takes about 1 s for 26 switches at strength 26, and twice that for each one more.
-- `fill`'s search for an allowed test is exact, and has no time limit. Chains of forbidden
-  pairs are quick, but a dense knot of them isn't. 850 random pairs among 50 settings of four values
-  took a minute. A mode that leaves 12 buttons only 11 functions, no two the same, took nearly three
-  minutes, and each further button multiplies that by about ten. `narrow` uses the same search, to
-  complete a lead that has no look-alikes, and when simple changes don't split a group.
+- `fill`'s search for an allowed test is exact, and has no time limit. It follows the forbidden pairs
+  from setting to setting (src/open_values.stet), so chains and trees of them are quick: a tone curve
+  of 16 points with 64 levels takes 2 to 3 s at strength 2, in any order. A dense knot isn't. 850
+  random pairs among 50 settings of four values took 5 s. A mode that leaves 12 buttons only 11
+  functions, no two the same, took a minute, and each further button multiplies that by about ten.
+  `narrow` uses the same search, to complete a lead that has no look-alikes, and when simple changes
+  don't split a group.
 - A hunt takes time for each failed test times each of its suspects, and more again once thousands
   have failed. With 2,000 failed tests of 80 settings, it took up to 8 s at strength 4. With 20,000
   and none passed, `suspects` took two minutes at strength 3, and `leads` took longer.
@@ -269,6 +271,7 @@ Larger ones, with up to 54 settings, 2,200 tests or 513 choices, are compared wi
 which src/completion.tests checks by itself. The scripts in test/ need Python 3.10 or later. They
 compare the built program's counts, pages and plans with test/oracle.py, which works them out from
 the files, on a campaign of 133 million combinations and on others where `met` changes its methods.
+test/chains.py checks whole plans for tone curves, and for random chains and trees of wide settings.
 
 Random short logs with defaults are compared, in each command that reads a log, with the same logs
 in full and no defaults (src/main.tests).

@@ -7,12 +7,13 @@ fn first_values(camera: Camera) -> List<Choice> { camera.settings.map(setting =>
 test "a test is completed exactly when it can be" (seed: u64) {
   campaign = model.tangled_campaign(seed)
   camera = camera_of(campaign)
+  constraints = Constraints.new(camera)
   possible = campaign.complete_tests()
   var rng = random.new(~seed)
   for _ in 0..30 {
     fixed = campaign.random_test(edit rng).filter(_ => rng.below(3) == 0)
     draft = camera.settings.map(setting => Choice(setting.first + rng.below(2)))
-    match complete(camera, draft, fixed) {
+    match complete(constraints, draft, fixed) {
       :complete(choices) => expect possible.has(choices) and has_all(choices, fixed)
       :impossible(blamed) => {
         expect has_all(fixed, blamed)
@@ -25,12 +26,13 @@ test "a test is completed exactly when it can be" (seed: u64) {
 test "an easy search gives the full one's test, or none" (seed: u64) {
   campaign = model.tangled_campaign(seed)
   camera = camera_of(campaign)
+  constraints = Constraints.new(camera)
   var rng = random.new(~seed)
   for _ in 0..30 {
     fixed = campaign.random_test(edit rng).filter(_ => rng.below(3) == 0)
-    if complete_if_easy(camera, first_values(camera), fixed) is some(choices) {
-      expect complete(camera, first_values(camera), fixed) == :complete(choices)
-      expect complete_if_easy(camera, choices, fixed) == choices
+    if complete_if_easy(constraints, first_values(camera), fixed) is some(choices) {
+      expect complete(constraints, first_values(camera), fixed) == :complete(choices)
+      expect complete_if_easy(constraints, choices, fixed) == choices
     }
   }
 }
@@ -50,7 +52,8 @@ test "a dead end doesn't retry the unrelated settings" {
   }
 
   camera = camera_of(campaign)
-  expect complete(camera, first_values(camera), [0, 3]) == :impossible([0])
+  constraints = Constraints.new(camera)
+  expect complete(constraints, first_values(camera), [0, 3]) == :impossible([0])
 }
 
 // Of a setting's values, the one that's fixed, or else all of them.
@@ -70,12 +73,13 @@ fn can_pick(camera: Camera, lists: [List<Choice>]) -> Bool {
 
 test "a dead end that's met again is blamed on all that led to it" (seed: u64) {
   camera = camera_of(model.knotted_campaign(seed))
+  constraints = Constraints.new(camera)
   var rng = random.new(~seed)
   for _ in 0..30 {
     draft = camera.settings.map(setting => Choice(setting.first + rng.below(3)))
     fixed = draft.filter(_ => rng.below(8) == 0)
     if camera.forbidden_pair(fixed) is not none { continue }
-    match complete(camera, draft, fixed) {
+    match complete(constraints, draft, fixed) {
       :complete(choices) => expect camera.is_complete_test(choices) and has_all(choices, fixed)
       :impossible(blamed) => {
         lists = camera.settings.map(setting => setting.span().choices())
@@ -109,6 +113,7 @@ fn can_complete_chain(campaign: Campaign, fixed: [Choice]) -> Bool {
 test "however long a chain of pairs is, the search ends, with the right answer" (seed: u64) {
   campaign = model.chained_campaign(seed)
   camera = camera_of(campaign)
+  constraints = Constraints.new(camera)
   var rng = random.new(~seed), draft = first_values(camera)
   for _ in 0..10 {
     var settings = copy camera.settings
@@ -118,7 +123,7 @@ test "however long a chain of pairs is, the search ends, with the right answer" 
     })
 
     if not campaign.allows(wanted) { continue }
-    match complete(camera, draft, wanted) {
+    match complete(constraints, draft, wanted) {
       :complete(choices) => {
         expect camera.is_complete_test(choices) and has_all(choices, wanted)
         draft = choices

@@ -2,9 +2,11 @@
 import ./camera { Camera }
 import ./completion
 import ./numbering { Choice }
+import ./open_values { Constraints, OpenValues }
 
 pub type Draft {
   camera: read Camera,
+  constraints: read Constraints,
   pub readonly choices: List<Choice>,  // for each setting
   is_fixed: List<Bool>,
 
@@ -12,17 +14,22 @@ pub type Draft {
   has: List<Bool>,
   blockers: List<Int>,
 
+  // What the fixed choices leave open, which saves a search for each value that they rule out
+  // through other settings. Most drafts meet no such value, so it's only kept after the first.
+  open: OpenValues? = none,
+
   // While a change is tried: the settings with a forbidden pair, and the choices that were
   // replaced.
   clashes: List<Size> = [],
   replaced: List<Choice> = [],
 }
 
-pub fn Draft.new(camera: Camera, take choices: List<Choice>, fixed: [Choice]) -> Draft {
+pub fn Draft.new(constraints: Constraints, take choices: List<Choice>, fixed: [Choice]) -> Draft {
+  camera = constraints.camera
   var has = List.filled(camera.setting_of.size, false)
   for choice in choices { has[choice] = true }
   (is_fixed, blockers) = (List.filled(choices.size, false), List.filled(has.size, 0))
-  var draft = Draft { camera, choices, is_fixed, has, blockers }
+  var draft = Draft { camera, constraints, choices, is_fixed, has, blockers }
   for choice in fixed { draft.fix(choice) }
   draft
 }
@@ -30,11 +37,21 @@ pub fn Draft.new(camera: Camera, take choices: List<Choice>, fixed: [Choice]) ->
 // Whether a fixed value is forbidden with this choice.
 pub inline fn Draft.is_blocked(self, choice: Choice) -> Bool { @blockers[choice] > 0 }
 
+// Whether it's known that no complete test has this choice along with the fixed ones.
+pub inline fn Draft.is_closed(self, choice: Choice) -> Bool {
+  @open is some(open) and not open.has(choice)
+}
+
 pub inline fn Draft.has_fixed(self, choice: Choice) -> Bool {
   @has[choice] & @is_fixed[@camera.setting_of[choice]]
 }
 
 pub fn Draft.unfix(edit self, setting: Size) {
+  @open = none
+  @release(setting)
+}
+
+fn Draft.release(edit self, setting: Size) {
   require @is_fixed[setting]
 
   @is_fixed[setting] = false
@@ -42,10 +59,25 @@ pub fn Draft.unfix(edit self, setting: Size) {
 }
 
 // Fixes a choice that isn't blocked, if some complete test has it along with the fixed ones.
-//
-// This gives the test that `completion.complete` would. It makes the same decisions, with less work
-// because it knows where the clashes are, and hands over to that search at the first dead end.
 pub fn Draft.try_to_fix(edit self, choice: Choice) -> Bool {
+  if @is_closed(choice) { return false }
+  is_fixed = @fit_in(choice)
+  if edit @open is some(open) {
+    if is_fixed { _ = open.fix([choice]) }
+  } else if not is_fixed {
+    var open = OpenValues.new(@constraints)
+    _ = open.fix(@fixed())
+    @open = open
+  }
+
+  is_fixed
+}
+
+fn Draft.fixed(self) -> List<Choice> { @choices.filter(choice => @has_fixed(choice)) }
+
+// Gives each setting that clashes its first value that isn't blocked, which takes little work and
+// is usually enough. At the first dead end, it hands over to the full search.
+fn Draft.fit_in(edit self, choice: Choice) -> Bool {
   @replaced.clear()
   @fix(choice)
   while @clashes.find_min_by(setting => (@values_left(setting), setting)) is some(hardest) {
@@ -55,7 +87,7 @@ pub fn Draft.try_to_fix(edit self, choice: Choice) -> Bool {
   }
 
   // The settings that only made way may change again.
-  for index in 1..@replaced.size { @unfix(@camera.setting_of[@replaced[index]]) }
+  for index in 1..@replaced.size { @release(@camera.setting_of[@replaced[index]]) }
   true
 }
 
@@ -83,12 +115,12 @@ inline fn Draft.put(edit self, choice: Choice) {
 fn Draft.search_for(edit self, choice: Choice) -> Bool {
   @clashes.clear()
   while @replaced.pop() is some(earlier) {
-    @unfix(@camera.setting_of[earlier])
+    @release(@camera.setting_of[earlier])
     @put(earlier)
   }
 
-  fixed = @choices.filter(other => @is_fixed[@camera.setting_of[other]]) + [choice]
-  :complete(choices) = completion.complete(@camera, @choices, fixed) else return false
+  fixed = @fixed() + [choice]
+  :complete(choices) = completion.complete(@constraints, @choices, fixed) else return false
   for other in choices { @put(other) }
   @fix(choice)
   true

@@ -12,6 +12,7 @@ import ./indexes
 import ./leads { Explanation, Lead }
 import ./narrowing
 import ./numbering { Numbering, TooMany }
+import ./open_values { Constraints }
 import ./planner { Planner }
 import ./questions
 import ./remaining { Remaining }
@@ -133,7 +134,8 @@ fn fill_gaps(camera: Camera, log: cli.FileOrDash, strength: Positive, options: F
   logged = files.read_log(log, camera, strength).tests
   excluded = exclusions.find(camera)
   method = remaining.quickest_method(camera, strength, excluded, cores.count())
-  var planner = Planner.new(camera, excluded, Remaining.new(camera, logged, strength, method))
+  constraints = Constraints.new(camera)
+  var planner = Planner.new(constraints, excluded, Remaining.new(camera, logged, strength, method))
   var tests = 0, closed = 0, impossible = 0
   while options.tests != tests and planner.next_step() is some(step) {
     match step {
@@ -191,8 +193,9 @@ fn list_leads(camera: Camera, log: cli.FileOrDash, strength: Positive) {
 fn narrow_leads(camera: Camera, log: cli.FileOrDash, strength: Positive) {
   hunt = read_hunt(camera, log, strength)
   found = leads.explain(hunt)
+  constraints = Constraints.new(camera)
   proposals = parallel.filled_by(found.leads.size, index => {
-    narrowing.propose(camera, hunt, found.leads[index], found.leads[..index])
+    narrowing.propose(constraints, hunt, found.leads[index], found.leads[..index])
   })
 
   for index, lead in found.leads {

@@ -171,6 +171,32 @@ test "fill finishes when each of many features needs the next" with scenarios {
   })
 }
 
+test "fill closes what's left of a tone curve, and names its falling pairs" with scenarios {
+  var settings = "p0: 0 1 2\np1: 0 1 2\np2: 0 1 2\n", log = ""
+  for (high, low) in [(1, 0), (2, 0), (2, 1)] {
+    settings.add("forbid p0={high} p1={low}\nforbid p1={high} p2={low}\n")
+  }
+
+  for levels in ["000", "001", "002", "011", "012", "022", "112", "122", "222"] {
+    log.add("p0={levels[..1]} p1={levels[1..2]} p2={levels[2..]}\n")
+  }
+
+  with_files(settings.bytes, log.bytes, () => {
+    expect run_command("fill camera log -k 2") == CommandResult {
+      exit_code: 3,
+      stdout: "p0=1 p1=1 p2=1  # closes 1\n",
+      stderr: """
+        every complete test with p0=1 p2=0 has a forbidden pair, which leaves 1 gap
+        every complete test with p0=2 p2=0 has a forbidden pair, which leaves 1 gap
+        every complete test with p0=2 p2=1 has a forbidden pair, which leaves 1 gap
+        1 test would close 1 gap
+        met: no complete test can close 3 gaps
+
+        """,
+    }
+  })
+}
+
 const small_camera =
   "mode: photo video\nformat: jpeg raw\nflash: off on\nforbid mode=video flash=on\n"
 

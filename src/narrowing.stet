@@ -6,21 +6,31 @@ import ./indexes
 import ./leads { Lead }
 import ./members { Members }
 import ./numbering { Choice }
+import ./open_values { Constraints }
 import ./unlogged { Logged }
 
 // A test, and how many of a lead's group it has.
 pub data Proposal { choices: List<Choice>, has: Size, group_size: Size }
 
 // Returns none only if there's no such test.
-pub fn propose(camera: Camera, hunt: Hunt, lead: Lead, earlier: [Lead]) -> Proposal? {
+pub fn propose(constraints: Constraints, hunt: Hunt, lead: Lead, earlier: [Lead]) -> Proposal? {
   claim if result is some(proposal) {
-    camera.has_each_setting(proposal.choices) and not camera.has_forbidden_pair(proposal.choices)
+    constraints.camera.has_each_setting(proposal.choices)
+      and not constraints.camera.has_forbidden_pair(proposal.choices)
   }
+
+  camera = constraints.camera
 
   // A test that has a suspect can't have passed, so only the failed ones are in the way.
   logged = Set.of(hunt.failures.map(failure => failure.choices))
   group = Members.new(camera, hunt, lead)
-  var search = Search { camera, logged, group, preferred: rarest_first(camera, hunt, lead) }
+  var search = Search {
+    camera,
+    constraints,
+    logged,
+    group,
+    preferred: rarest_first(camera, hunt, lead),
+  }
 
   var draft = camera.settings.map(setting => setting.first)
   for choice in hunt.failures[lead.first_explained()].choices {
@@ -65,6 +75,7 @@ fn rarest_first(camera: Camera, hunt: Hunt, lead: Lead) -> List<List<Choice>> {
 
 type Search {
   camera: read Camera,
+  constraints: read Constraints,
   logged: Logged,
   group: Members,
   preferred: List<List<Choice>>,     // for each setting
@@ -76,7 +87,7 @@ fn Search.has_all(self, choices: [Choice], wanted: [Choice]) -> Bool {
 }
 
 fn Search.check_lead(self, draft: [Choice]) -> List<Choice>? {
-  @vary(try unlogged.find(@camera, @logged, draft, @group.choices))
+  @vary(try unlogged.find(@constraints, @logged, draft, @group.choices))
 }
 
 // Keeps the group's choices that a test has, and gives each other setting the most preferred value
@@ -116,7 +127,7 @@ fn Search.with_better_value(
 // Puts a value in a test, and leaves the fixed choices, if that easily gives one that isn't logged.
 fn Search.change(self, choices: [Choice], value: Choice, fixed: [Choice]) -> List<Choice>? {
   if @camera.rivals[value].any(rival => fixed.has(rival)) { return none }
-  changed = try completion.complete_if_easy(@camera, choices, fixed + [value])
+  changed = try completion.complete_if_easy(@constraints, choices, fixed + [value])
   is_worse = @avoided.any(avoided => @has_all(changed, avoided) and not @has_all(choices, avoided))
   if is_worse or @logged.has(changed) { none } else { changed }
 }
@@ -140,7 +151,7 @@ fn Search.distance_from_half(self, has: Size) -> Size { (2 * has - @group.size).
 // Starts from a test with the whole group if that's easy, as it is when the failed test was
 // complete. The exact search is only for when that leads nowhere.
 fn Search.halve_avoiding(self, draft: [Choice]) -> List<Choice>? {
-  whole = completion.complete_if_easy(@camera, draft, @group.choices)
+  whole = completion.complete_if_easy(@constraints, draft, @group.choices)
   easy = if whole is some(choices) { @drop_choices(choices) } else { none }
   halved = try (easy else @drop_choices(try @split(draft)))
   varied = @vary(halved)
@@ -212,7 +223,7 @@ fn Search.with_member(
   members: [u64],
   from: Size,
 ) -> List<Choice>? {
-  choices = try unlogged.find(@camera, @logged, draft, fixed)
+  choices = try unlogged.find(@constraints, @logged, draft, fixed)
   var left = copy members, having = copy members
   for index in from..@group.choices.size {
     if indexes.intersect(edit having, left, @group.having[index]) == 0 { continue }

@@ -17,7 +17,7 @@ test "a lead gets a test of the right kind exactly when there is one" (seed: u64
         if is_wanted { Proposal { choices, has, group_size: group.size } } else { none }
       })
 
-      match propose(camera_of(campaign), hunt, lead, found[..index]) {
+      match propose(Constraints.new(camera_of(campaign)), hunt, lead, found[..index]) {
         some(proposal) => expect wanted.has(proposal)
         none => expect wanted.is_empty()
       }
@@ -34,7 +34,8 @@ test "a lead with no look-alikes is checked with values that its failed tests la
     for index, lead in found {
       suspect = expected[index].suspect
       if expected[index].group.size > 1 { continue }
-      proposal = propose(camera_of(campaign), hunt, lead, found[..index]) else continue
+      proposal =
+        propose(Constraints.new(camera_of(campaign)), hunt, lead, found[..index]) else continue
       is_new = List.filled_by(campaign.setting_of.size, choice => {
         not suspect.failed.any(failed => failed.has(choice))
       })
@@ -66,7 +67,8 @@ test "a thousand look-alikes are narrowed down to the fault in about ten rounds"
   for round in 0..=13 {
     hunt = hunt_of(results)
     [lead] = leads.explain(hunt).leads else panic("one fault has one lead")
-    proposal = propose(camera_of(campaign), hunt, lead, []) else panic("there's no test")
+    proposal =
+      propose(Constraints.new(camera_of(campaign)), hunt, lead, []) else panic("there's no test")
     if round == 0 {
       expect proposal.group_size == 1140 and 500 < proposal.has < 640
     }
@@ -90,7 +92,8 @@ test "a test for one lead doesn't bring in an earlier one, which would hide its 
   campaign = Campaign { setting_of, strength: 2, pairs: [], tests: [zeros, ones] }
   hunt = hunt_of(Results { campaign, has_failed: [true, true] })
   [first, second] = leads.explain(hunt).leads else panic("each test has its own lead")
-  proposal = propose(camera_of(campaign), hunt, second, [first]) else panic("there's no test")
+  proposal = propose(Constraints.new(camera_of(campaign)), hunt, second, [first])
+    else panic("there's no test")
   expect hunt.numbering.decode(first.number) == [0, 2]
   expect not has_all(proposal.choices, [0, 2]) and proposal.has == 15 and proposal.group_size == 28
 }

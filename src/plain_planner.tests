@@ -3,22 +3,30 @@ import random
 import ./camera { Camera }
 import ./completion
 import ./numbering { Choice }
+import ./open_values { Constraints }
 import ./plain { Flags }
 import ./planner { Step }
 
-pub type PlainPlanner { camera: read Camera, flags: Flags, draft: List<Choice>, rng: random.Rng }
+pub type PlainPlanner {
+  camera: read Camera,
+  constraints: read Constraints,
+  flags: Flags,
+  draft: List<Choice>,
+  rng: random.Rng,
+}
 
-pub fn PlainPlanner.new(camera: Camera, take flags: Flags) -> PlainPlanner {
+pub fn PlainPlanner.new(constraints: Constraints, take flags: Flags) -> PlainPlanner {
+  camera = constraints.camera
   draft = camera.settings.map(setting => setting.first)
-  PlainPlanner { camera, flags, draft, rng: random.new(1) }
+  PlainPlanner { camera, constraints, flags, draft, rng: random.new(1) }
 }
 
 pub fn PlainPlanner.next_step(edit self) -> Step? {
   gap = @flags.numbering.decode(try @flags.is_closed.find(false))
-  match take completion.complete(@camera, @draft, gap) {
+  match take completion.complete(@constraints, @draft, gap) {
     :complete(choices) => @draft = choices
     :impossible(choices) => {
-      cause = completion.narrow_down(@camera, @draft, choices)
+      cause = completion.narrow_down(@constraints, @draft, choices)
       return :impossible(cause, @flags.rule_out(cause))
     }
   }
@@ -46,7 +54,7 @@ fn PlainPlanner.choose_value(edit self, index: Size, chosen: [Choice]) {
   for choice in candidates {
     if choice == @draft[index] { return }
     if @camera.rivals[choice].any(rival => chosen.has(rival)) { continue }
-    if take completion.complete(@camera, @draft, chosen + [choice]) is :complete(choices) {
+    if take completion.complete(@constraints, @draft, chosen + [choice]) is :complete(choices) {
       @draft = choices
       return
     }

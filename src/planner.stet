@@ -9,6 +9,7 @@ import ./completion
 import ./draft { Draft }
 import ./exclusions { Exclusions }
 import ./numbering { Choice }
+import ./open_values { Constraints }
 import ./remaining { Remaining }
 
 pub type Step =
@@ -17,6 +18,7 @@ pub type Step =
 
 pub type Planner {
   camera: read Camera,
+  constraints: read Constraints,
   excluded: Exclusions,
   remaining: Remaining,
   latest: List<Choice>,  // the test that the next one starts from
@@ -27,13 +29,14 @@ pub type Planner {
 }
 
 pub fn Planner.new(
-  camera: Camera,
+  constraints: Constraints,
   take excluded: Exclusions,
   take remaining: Remaining,
 ) -> Planner {
+  camera = constraints.camera
   latest = camera.settings.map(setting => setting.first)
   gaps_left = remaining.count()
-  Planner { camera, excluded, remaining, latest, gaps_left, rng: random.new(1) }
+  Planner { camera, constraints, excluded, remaining, latest, gaps_left, rng: random.new(1) }
 }
 
 // Deals with the first gap, and with it any others. Returns none when there are none.
@@ -42,17 +45,17 @@ pub fn Planner.next_step(edit self) -> Step? {
     @camera.has_each_setting(choices) and not @camera.has_forbidden_pair(choices)
   }
 
-  camera = @camera
+  (camera, constraints) = (@camera, @constraints)
   gap = @remaining.find_first(camera) else {
     if @gaps_left > 0 { panic("a gap wasn't found") }
     return none
   }
 
-  var draft = match take completion.complete(camera, @latest, gap) {
-    :complete(choices) => Draft.new(camera, choices, gap)
+  var draft = match take completion.complete(constraints, @latest, gap) {
+    :complete(choices) => Draft.new(constraints, choices, gap)
     :impossible(choices) => {
       // The fewer the choices, the more gaps they explain, and the fewer searches are left.
-      cause = completion.narrow_down(camera, @latest, choices)
+      cause = completion.narrow_down(constraints, @latest, choices)
       gaps = @remaining.rule_out(cause)
       @gaps_left -= gaps
       return :impossible(cause, gaps)
@@ -101,7 +104,9 @@ fn Planner.choose_value(edit self, edit draft: Draft, index: Size) {
   var candidates = @camera.settings[index].span().choices()
   @rng.shuffle(edit candidates)
   candidates.retain(choice => {
-    not draft.is_blocked(choice) and not @excluded[choice].any(other => draft.has_fixed(other))
+    not draft.is_blocked(choice)
+      and not draft.is_closed(choice)
+      and not @excluded[choice].any(other => draft.has_fixed(other))
   })
 
   var gains: List<Size> = if candidates.size == 1 { [0] } else { @remaining.gains(candidates) }

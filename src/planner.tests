@@ -4,10 +4,11 @@ import ./model { Campaign, has_all }
 import ./plain { Flags }
 import ./plain_planner { PlainPlanner }
 
-fn quickest_planner(camera: Camera, campaign: Campaign) -> Planner {
+fn quickest_planner(constraints: Constraints, campaign: Campaign) -> Planner {
+  camera = constraints.camera
   excluded = exclusions.find(camera)
   method = remaining.quickest_method(camera, campaign.strength, excluded, 4)
-  Planner.new(camera, excluded, remaining_of(campaign, method))
+  Planner.new(constraints, excluded, remaining_of(campaign, method))
 }
 
 // Follows a plan in the model, and returns how many tests it had.
@@ -17,7 +18,8 @@ fn check_plan(
   is_possible: fn([Choice]) -> Bool,
 ) -> Size {
   camera = camera_of(campaign)
-  var planner = quickest_planner(camera, campaign)
+  constraints = Constraints.new(camera)
+  var planner = quickest_planner(constraints, campaign)
   var gaps = campaign.gaps(), tests = 0
   while planner.next_step() is some(step) {
     before = gaps.size
@@ -57,12 +59,13 @@ test "a plan's tests are allowed, and close every gap that can be closed" (seed:
 
 fn compare_with_plain(campaign: Campaign, most_steps: Size) {
   camera = camera_of(campaign)
-  var plain_planner = PlainPlanner.new(camera, Flags.new(campaign))
+  constraints = Constraints.new(camera)
+  var plain_planner = PlainPlanner.new(constraints, Flags.new(campaign))
   var planners = methods_for(campaign).map(method => {
-    Planner.new(camera, exclusions.none_known(camera), remaining_of(campaign, method))
+    Planner.new(constraints, exclusions.none_known(camera), remaining_of(campaign, method))
   })
 
-  planners.push(quickest_planner(camera, campaign))
+  planners.push(quickest_planner(constraints, campaign))
   for _ in 0..most_steps {
     expected = plain_planner.next_step()
     for edit planner in planners { expect planner.next_step() == expected }

@@ -11,7 +11,7 @@ test "a test that isn't logged is found exactly when there is one" (seed: u64) {
       draft = camera.settings.map(one => Choice(one.first + rng.below(one.span().size())))
       fixed = draft.filter(_ => rng.below(3) == 0).reversed()
       wanted = possible.filter(choices => has_all(choices, fixed) and not logged.has(choices))
-      match find(camera, logged, draft, fixed) {
+      match find(Constraints.new(camera), logged, draft, fixed) {
         some(choices) => expect wanted.has(choices)
         none => expect wanted.is_empty()
       }
