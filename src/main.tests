@@ -380,6 +380,37 @@ test "the README's hunt finds its fault" with scenarios {
   })
 }
 
+test "a hunt among scene presets takes at most 15 rounds, wherever manual is listed"
+    with scenarios {
+  var scenes = List.filled_by(16, scene => "{scene}")
+  scenes.insert(each(16, 7, 0), "manual")
+  var settings = "scene: {scenes.join(" ")}\n", log = "failed scene=0"
+  for i in 1..=30 {
+    settings.add("s{i}: 0 1 2\n")
+    log.add(" s{i}=0")
+  }
+
+  for i in 1..=each(30, 25) {
+    for scene in 0..16 {
+      for value in 0..3 {
+        if value != scene * i % 31 % 3 { settings.add("forbid scene={scene} s{i}={value}\n") }
+      }
+    }
+  }
+
+  with_files(settings.bytes, [], () => {
+    for _ in 0..15 {
+      proposed = run_command("narrow camera -", input: log).stdout.trim()
+      if proposed.ends_with(" of 1") { break }
+      has_failed = ["s6=0", "s14=0", "s22=0"].all(label => proposed.words().has(label))
+      log.add(if has_failed { "\nfailed {proposed}" } else { "\n{proposed}" })
+    }
+
+    lead = run_command("leads camera -", input: log).stdout
+    expect lead.contains(" s6=0 s14=0 s22=0  # ") and lead.ends_with(", 0 alike\n")
+  })
+}
+
 test "a lead that may have an innocent setting suggests a lower strength" with scenarios {
   failures = """
     failed mode=video format=raw flash=off shutter=electronic iso=100
