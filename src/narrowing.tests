@@ -85,6 +85,64 @@ test "a thousand look-alikes are narrowed down to the fault in about ten rounds"
   panic("the hunt took over 13 rounds")
 }
 
+// One or two settings have presets, which each fix some of 24 other settings, and a manual value
+// that leaves them free. Manual may need a switch to be on. All of those are in any order. The one
+// test in the log has a preset of each.
+fn camera_with_presets(edit rng: random.Rng) -> Campaign {
+  dials = 1 + rng.below(2)
+  var sizes =
+    List.filled(24, Size(3)) + [Size(2)] + List.filled_by(dials, _ => Size(4 + rng.below(14)))
+  rng.shuffle(edit sizes)
+  setting_of = model.settings_of_choices(sizes)
+  var campaign = Campaign { setting_of, strength: 3, pairs: [], tests: [] }
+  var settings = List.filled_by(sizes.size, setting => campaign.choices_of(setting))
+  rng.shuffle(edit settings)
+  for edit values in settings { rng.shuffle(edit values) }
+  settings.sort_by(values => values.size)
+
+  // Now the switch is first, and the dials are last. Each one's first value is the one that's
+  // logged.
+  for dial in 0..dials {
+    values = settings[25 + dial]
+    if rng.below(2) == 0 { campaign.pairs.push((values[1], settings[0][0])) }
+    for fixed in settings[1 + dial * 12..][..24 / dials - rng.below(4)] {
+      for preset in [values[0]] + values[2..] {
+        kept = if preset == values[0] { fixed[0] } else { fixed[rng.below(3)] }
+        for other in fixed.filter(value => value != kept) { campaign.pairs.push((preset, other)) }
+      }
+    }
+  }
+
+  campaign.tests.push(settings.map(values => values[0]).sorted())
+  campaign
+}
+
+test "however presets are listed, a hunt among them takes at most 15 rounds" (seed: u64) {
+  var rng = random.new(seed)
+  campaign = camera_with_presets(edit rng)
+  var free =
+    campaign.tests[0].filter(one => campaign.choices_of(campaign.setting_of[one]).size == 3)
+  rng.shuffle(edit free)
+  fault = free[..3].sorted()
+  camera = camera_of(campaign)
+  constraints = Constraints.new(camera)
+  var results = Results { campaign, has_failed: [true] }
+  for _ in 0..=15 {
+    hunt = hunt_of(results)
+    [lead] = leads.explain(hunt).leads else panic("one fault has one lead")
+    proposal = propose(constraints, hunt, lead, []) else panic("there's no test")
+    if proposal.group_size == 1 {
+      expect hunt.numbering.decode(lead.number) == fault
+      return
+    }
+
+    results.campaign.tests.push(proposal.choices)
+    results.has_failed.push(has_all(proposal.choices, fault))
+  }
+
+  panic("the hunt took over 15 rounds")
+}
+
 test "a test for one lead doesn't bring in an earlier one, which would hide its result" {
   // Changing the second test's first two settings would halve its group, and give the first lead.
   setting_of = model.settings_of_choices(List.filled(8, 2))
