@@ -156,6 +156,13 @@ Hunt at that strength before you blame the third setting. If several combination
 names the one with the lowest number. It doesn't change the exit code, and strength 1 has no such
 line.
 
+Halving can fall short where forbidden pairs tie the look-alikes' settings together, and the
+`has 84 of 2300` beside a test shows when it has. `narrow` changes one setting at a time, and when
+that forces another to change, it picks the value that disturbs the fewest others, such as
+`scene=manual`. So a hunt may take more rounds if there's no such value, or it looks worse than a
+preset at first sight, or the look-alikes have a preset along with settings that it fixes. It may
+also if the tests near half are in the log already, or have an earlier lead.
+
 A failed test that has no suspect may be flaky, or need a higher strength. `leads` and `narrow` name
 it by its first failed line, as in `hunt.txt:7`. A hunt can also stall when several faults overlap,
 since a test for one lead may fail for another's sake. `narrow` avoids the earlier leads where it

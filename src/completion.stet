@@ -34,7 +34,7 @@ type DeadEnd { decided: List<Choice>, blame: Set<Size> }
 
 // A setting that the search has fixed, the open values' mark from before that, and the fixed
 // settings that ruled out the values that it has tried.
-type Decision { setting: Size, mark: Size, next_choice: Choice, blame: Set<Size> }
+type Decision { setting: Size, mark: Size, untried: List<Choice>, blame: Set<Size> }
 
 // The draft has a choice for each setting. The fixed choices have no forbidden pair.
 pub fn complete(constraints: Constraints, draft: [Choice], fixed: [Choice]) -> Outcome {
@@ -99,9 +99,14 @@ fn Search.run(edit self, fixed: [Choice]) -> Set<Size>? {
   none
 }
 
+// The values that disturb the fewest other settings are tried first, so that much of the draft is
+// kept. They're listed last, to be popped.
 fn Search.start_decision(edit self, setting: Size) {
-  next_choice = @constraints.camera.settings[setting].first
-  @trail.push(Decision { setting, mark: @open.mark(), next_choice, blame: Set() })
+  var untried = @constraints.camera.settings[setting].span().choices()
+  untried.retain(choice => @open.has(choice))
+  untried.sort_by_int(choice => @constraints.count_clashes(choice, @draft))
+  untried.reverse()
+  @trail.push(Decision { setting, mark: @open.mark(), untried, blame: Set() })
 }
 
 fn Search.put(edit self, choice: Choice) {
@@ -138,17 +143,15 @@ fn Search.hardest_clash(self) -> Size? {
 // Gives the latest decision's setting its next value that leaves every other setting one, if any.
 fn Search.fix_next_value(edit self) -> Bool {
   latest = @trail.size - 1
-  (setting, mark) = (@trail[latest].setting, @trail[latest].mark)
+  mark = @trail[latest].mark
   @open.undo(mark)
-  for choice in @trail[latest].next_choice..@constraints.camera.settings[setting].end {
-    if not @open.has(choice) { continue }
+  while @trail[latest].untried.pop() is some(choice) {
     if @known_dead_end(choice) is some(dead_end) {
       @trail[latest].blame.add_all(dead_end.blame)
     } else if @open.fix([choice]) is some(emptied) {
       @trail[latest].blame.add_all(@open.blame(emptied))
       @open.undo(mark)
     } else {
-      @trail[latest].next_choice = choice + 1
       @put(choice)
       return true
     }
