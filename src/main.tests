@@ -463,6 +463,43 @@ test "each such lead names its lowest combination, which no default may have pas
   })
 }
 
+test "a lead's check has no other lead, earlier or later" with scenarios {
+  with_files(four_switches.bytes, three_on_fail.bytes, () => {
+    expect run_command("narrow camera log -k 2") == CommandResult {
+      stdout: """
+        a=on b=on c=off d=off  # lead 3, has 1 of 1
+        a=off b=off c=on d=on  # lead 23, has 1 of 1
+
+        """,
+      stderr: both_hints,
+    }
+  })
+}
+
+test "a lead's check avoids another before it prefers a value, and is proposed if it can't"
+    with scenarios {
+  log = """
+    a=on b=off c=off d=off
+    a=off b=on c=off d=off
+    a=off b=off c=on d=off
+    a=off b=off c=off d=on
+    failed a=on b=on c=off d=off
+    failed a=off b=off c=on d=on
+    """
+  with_files(four_switches.bytes, log.bytes, () => {
+    expect run_command("narrow camera log -k 2") == prints("""
+      a=on b=on c=on d=off  # lead 3, has 1 of 1
+      a=on b=off c=on d=on  # lead 23, has 1 of 1
+      """)
+
+    // Now the only new test that has either lead has both.
+    expect run_command("narrow camera - -k 2", input: "{log}\n{three_on_fail}") == prints("""
+      a=on b=on c=on d=on  # lead 3, has 1 of 1
+      a=on b=on c=on d=on  # lead 23, has 1 of 1
+      """)
+  })
+}
+
 test "leads and narrow suggest a lower strength just where the model does" (seed: u64)
     with scenarios {
   for results in hunt_model.crowded_samples(seed) {
