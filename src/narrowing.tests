@@ -3,6 +3,11 @@ import ./fixtures { camera_of, hunt_of }
 import ./hunt_model { Results }
 import ./model { Campaign, has_all }
 
+// The numbers of the model's leads that a test has.
+fn leads_in(choices: [Choice], all: [hunt_model.Lead]) -> List<Size> {
+  all.filter(lead => has_all(choices, lead.suspect.choices)).map(lead => lead.suspect.number)
+}
+
 test "a lead gets a test of the right kind exactly when there is one" (seed: u64) {
   for results in hunt_model.crowded_samples(seed) {
     (campaign, hunt) = (results.campaign, hunt_of(results))
@@ -46,6 +51,44 @@ test "a lead with no look-alikes is checked with values that its failed tests la
         others = proposal.choices.filter(other => other != choice)
         expect not campaign.choices_of(campaign.setting_of[choice])
           .any(value => { is_new[value] and campaign.allows(others + [value]) })
+      }
+    }
+  }
+}
+
+// A few switches and pairs, and a log that's long enough to leave several leads no look-alikes.
+fn several_faults(seed: u64) -> Results {
+  var rng = random.new(seed)
+  setting_of = model.settings_of_choices(List.filled_by(6, _ => Size(2 + rng.below(4) / 3)))
+  var campaign = Campaign { setting_of, strength: 2 + rng.below(2), pairs: [], tests: [] }
+  for _ in 0..rng.below(5) {
+    (a, b) = (rng.below(setting_of.size), rng.below(setting_of.size))
+    if setting_of[a] != setting_of[b] { campaign.pairs.push((a, b)) }
+  }
+
+  var faults = campaign.combinations()
+  rng.shuffle(edit faults)
+  faults.truncate(2 + rng.below(6))
+  odds = 2 + rng.below(3)
+  campaign.tests = campaign.complete_tests().filter(_ => rng.below(odds) == 0)
+  has_failed = campaign.tests.map(choices => faults.any(fault => has_all(choices, fault)))
+  Results { campaign, has_failed }
+}
+
+test "on a small camera, a lead's check has no other lead that it could do without" (seed: u64) {
+  for results in hunt_model.crowded_samples(seed) + [several_faults(seed)] {
+    (campaign, hunt) = (results.campaign, hunt_of(results))
+    new_tests = campaign.complete_tests().filter(choices => not campaign.tests.has(choices))
+    expected = results.leads()
+    found = leads.explain(hunt).leads
+    for index, lead in found {
+      if expected[index].group.size > 1 { continue }
+      proposal =
+        propose(Constraints.new(camera_of(campaign)), hunt, lead, found[..index]) else continue
+      (own, had) = (expected[index].suspect.choices, leads_in(proposal.choices, expected))
+      for choices in new_tests.filter(one => has_all(one, own)) {
+        fewer = leads_in(choices, expected)
+        expect fewer == had or not has_all(had, fewer)
       }
     }
   }
