@@ -75,3 +75,6 @@
   tests that have the lead, whether or not an earlier lead explained them. A test for a lead with
   look-alikes also avoids the earlier leads, unless it would then have under a quarter or over three
   quarters of the group.
+- The check of a lead with no look-alikes avoids every other lead, earlier or later, where it easily
+  can, and that outranks the preference among values. It makes any single change that drops a lead,
+  and tries about a thousand other tests. A check that still has another lead is proposed anyway.

@@ -165,8 +165,9 @@ also if the tests near half are in the log already, or have an earlier lead.
 
 A failed test that has no suspect may be flaky, or need a higher strength. `leads` and `narrow` name
 it by its first failed line, as in `hunt.txt:7`. A hunt can also stall when several faults overlap,
-since a test for one lead may fail for another's sake. `narrow` avoids the earlier leads where it
-easily can.
+since a test for one lead may fail for another's sake. Where it easily can, `narrow` keeps the earlier
+leads out of a test that halves a group, and all the other leads out of a check. Where it can't, it
+still proposes the test, and a failure then confirms neither lead.
 
 ## How it works, and how fast
 No combination is stored. Its number is its rank in the combinatorial number system
@@ -270,7 +271,8 @@ other answers aren't proved. They rest on the checks and tests below.
 - Which suspects are the leads, what they explain and what their look-alikes are, and that repeating
   a result changes none of that. So are which failed tests have no suspect.
 - `narrow`'s tests haven't passed already, their counts are true, and they come near half of a lead
-  and its look-alikes. It says that a lead has no test only if none exists.
+  and its look-alikes. It says that a lead has no test only if none exists. On small cameras, a
+  check has no other lead that it could do without.
 
 Small random campaigns are compared with a model that stores every combination (src/model.tests).
 Larger ones, with up to 54 settings, 2,200 tests or 513 choices, are compared with a plain version

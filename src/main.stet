@@ -195,7 +195,7 @@ fn narrow_leads(camera: Camera, log: cli.FileOrDash, strength: Positive) {
   found = leads.explain(hunt)
   constraints = Constraints.new(camera)
   proposals = parallel.filled_by(found.leads.size, index => {
-    narrowing.propose(constraints, hunt, found.leads[index], found.leads[..index])
+    narrowing.propose(constraints, hunt, found.leads, index)
   })
 
   for index, lead in found.leads {

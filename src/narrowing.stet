@@ -9,17 +9,20 @@ import ./numbering { Choice }
 import ./open_values { Constraints }
 import ./unlogged { Logged }
 
+// How many tests a check may look at, beyond single changes, to get away from the other leads.
+const max_tries = 1000
+
 // A test, and how many of a lead's group it has.
 pub data Proposal { choices: List<Choice>, has: Size, group_size: Size }
 
-// Returns none only if there's no such test.
-pub fn propose(constraints: Constraints, hunt: Hunt, lead: Lead, earlier: [Lead]) -> Proposal? {
+// Proposes a test for the lead with this index. Returns none only if there's no such test.
+pub fn propose(constraints: Constraints, hunt: Hunt, found: [Lead], index: Size) -> Proposal? {
   claim if result is some(proposal) {
     constraints.camera.has_each_setting(proposal.choices)
       and not constraints.camera.has_forbidden_pair(proposal.choices)
   }
 
-  camera = constraints.camera
+  (camera, lead) = (constraints.camera, found[index])
 
   // A test that has a suspect can't have passed, so only the failed ones are in the way.
   logged = Set.of(hunt.failures.map(failure => failure.choices))
@@ -38,9 +41,12 @@ pub fn propose(constraints: Constraints, hunt: Hunt, lead: Lead, earlier: [Lead]
   }
 
   choices = try if search.group.size == 1 {
-    search.check_lead(draft)
+    search.check_lead(
+      draft,
+      combinations_of(hunt, found[..index]) + combinations_of(hunt, found[index + 1..]),
+    )
   } else {
-    search.halve(draft, earlier.map(other => hunt.numbering.decode(other.number)))
+    search.halve(draft, combinations_of(hunt, found[..index]))
   }
 
   if not camera.is_complete_test(choices) { panic("a proposed test isn't complete and allowed") }
@@ -48,6 +54,10 @@ pub fn propose(constraints: Constraints, hunt: Hunt, lead: Lead, earlier: [Lead]
   is_of_use = 0 < proposal.has < max(proposal.group_size, 2)
   if not is_of_use or search.logged.has(choices) { panic("a proposed test would tell nothing") }
   proposal
+}
+
+fn combinations_of(hunt: Hunt, found: [Lead]) -> List<List<Choice>> {
+  found.map(lead => hunt.numbering.decode(lead.number))
 }
 
 // Counts them one by one, so that what's printed doesn't rest on the search's own counts.
@@ -86,8 +96,54 @@ fn Search.has_all(self, choices: [Choice], wanted: [Choice]) -> Bool {
   wanted.all(choice => choices[@camera.setting_of[choice]] == choice)
 }
 
-fn Search.check_lead(self, draft: [Choice]) -> List<Choice>? {
-  @vary(try unlogged.find(@constraints, @logged, draft, @group.choices))
+// If the test has another lead and fails, that confirms neither. So those are avoided, first by
+// single changes, and then one by one with a search.
+fn Search.check_lead(edit self, draft: [Choice], take others: List<List<Choice>>) -> List<Choice>? {
+  @avoided = others
+  var choices = @vary(try unlogged.find(@constraints, @logged, draft, @group.choices))
+  left = @avoided.filter(other => @has_all(choices, other))
+  if left.is_empty() { return choices }
+
+  for other in left {
+    unwanted = @avoided.filter(one => one == other or not @has_all(choices, one))
+    var tries: Size = max_tries.ceil_div(left.size)
+    if @avoid(unwanted, choices, @group.choices, edit tries) is some(found) { choices = found }
+  }
+
+  @vary(choices)
+}
+
+// Looks for a test that isn't logged, with the fixed choices and none of the unwanted combinations.
+fn Search.avoid(
+  self,
+  unwanted: [List<Choice>],
+  draft: [Choice],
+  fixed: [Choice],
+  edit tries: Size,
+) -> List<Choice>? {
+  choices = try completion.complete_if_easy(@constraints, draft, fixed)
+  in_the_way = match unwanted.first_where(one => @has_all(choices, one)) {
+    some(combination) => copy combination
+    none => if @logged.has(choices) { copy choices } else { return choices }
+  }
+
+  // A test that will do differs from what's in the way first at some setting.
+  var kept = copy fixed
+  for choice in in_the_way {
+    if fixed.has(choice) { continue }
+    for value in @preferred[@camera.setting_of[choice]] {
+      if value == choice { continue }
+      if tries == 0 { return none }
+      tries -= 1
+      kept.push(value)
+      if @avoid(unwanted, choices, kept, edit tries) is some(found) { return found }
+      _ = kept.pop()
+    }
+
+    kept.push(choice)
+  }
+
+  none
 }
 
 // Keeps the group's choices that a test has, and gives each other setting the most preferred value

@@ -14,7 +14,7 @@ test "a lead gets a test of the right kind exactly when there is one" (seed: u64
     new_tests = campaign.complete_tests().filter(choices => not campaign.tests.has(choices))
     expected = results.leads()
     found = leads.explain(hunt).leads
-    for index, lead in found {
+    for index in 0..found.size {
       group = expected[index].group
       wanted = new_tests.filter_map(choices => {
         has = group.count(member => has_all(choices, member))
@@ -22,7 +22,7 @@ test "a lead gets a test of the right kind exactly when there is one" (seed: u64
         if is_wanted { Proposal { choices, has, group_size: group.size } } else { none }
       })
 
-      match propose(Constraints.new(camera_of(campaign)), hunt, lead, found[..index]) {
+      match propose(Constraints.new(camera_of(campaign)), hunt, found, index) {
         some(proposal) => expect wanted.has(proposal)
         none => expect wanted.is_empty()
       }
@@ -36,21 +36,24 @@ test "a lead with no look-alikes is checked with values that its failed tests la
     (campaign, hunt) = (results.campaign, hunt_of(results))
     expected = results.leads()
     found = leads.explain(hunt).leads
-    for index, lead in found {
+    for index in 0..found.size {
       suspect = expected[index].suspect
       if expected[index].group.size > 1 { continue }
-      proposal =
-        propose(Constraints.new(camera_of(campaign)), hunt, lead, found[..index]) else continue
+      proposal = propose(Constraints.new(camera_of(campaign)), hunt, found, index) else continue
       is_new = List.filled_by(campaign.setting_of.size, choice => {
         not suspect.failed.any(failed => failed.has(choice))
       })
 
-      // No old value could simply be swapped for a new one.
+      // No old value could simply be swapped for a new one, without bringing in another lead.
+      had = leads_in(proposal.choices, expected)
       for choice in proposal.choices {
         if is_new[choice] or suspect.choices.has(choice) { continue }
         others = proposal.choices.filter(other => other != choice)
-        expect not campaign.choices_of(campaign.setting_of[choice])
-          .any(value => { is_new[value] and campaign.allows(others + [value]) })
+        expect not campaign.choices_of(campaign.setting_of[choice]).any(value => {
+          is_new[value]
+            and campaign.allows(others + [value])
+            and has_all(had, leads_in(others + [value], expected))
+        })
       }
     }
   }
@@ -81,10 +84,9 @@ test "on a small camera, a lead's check has no other lead that it could do witho
     new_tests = campaign.complete_tests().filter(choices => not campaign.tests.has(choices))
     expected = results.leads()
     found = leads.explain(hunt).leads
-    for index, lead in found {
+    for index in 0..found.size {
       if expected[index].group.size > 1 { continue }
-      proposal =
-        propose(Constraints.new(camera_of(campaign)), hunt, lead, found[..index]) else continue
+      proposal = propose(Constraints.new(camera_of(campaign)), hunt, found, index) else continue
       (own, had) = (expected[index].suspect.choices, leads_in(proposal.choices, expected))
       for choices in new_tests.filter(one => has_all(one, own)) {
         fewer = leads_in(choices, expected)
@@ -111,7 +113,7 @@ test "a thousand look-alikes are narrowed down to the fault in about ten rounds"
     hunt = hunt_of(results)
     [lead] = leads.explain(hunt).leads else panic("one fault has one lead")
     proposal =
-      propose(Constraints.new(camera_of(campaign)), hunt, lead, []) else panic("there's no test")
+      propose(Constraints.new(camera_of(campaign)), hunt, [lead], 0) else panic("there's no test")
     if round == 0 {
       expect proposal.group_size == 1140 and 500 < proposal.has < 640
     }
@@ -173,7 +175,7 @@ test "however presets are listed, a hunt among them takes at most 15 rounds" (se
   for _ in 0..=15 {
     hunt = hunt_of(results)
     [lead] = leads.explain(hunt).leads else panic("one fault has one lead")
-    proposal = propose(constraints, hunt, lead, []) else panic("there's no test")
+    proposal = propose(constraints, hunt, [lead], 0) else panic("there's no test")
     if proposal.group_size == 1 {
       expect hunt.numbering.decode(lead.number) == fault
       return
@@ -193,7 +195,7 @@ test "a test for one lead doesn't bring in an earlier one, which would hide its 
   campaign = Campaign { setting_of, strength: 2, pairs: [], tests: [zeros, ones] }
   hunt = hunt_of(Results { campaign, has_failed: [true, true] })
   [first, second] = leads.explain(hunt).leads else panic("each test has its own lead")
-  proposal = propose(Constraints.new(camera_of(campaign)), hunt, second, [first])
+  proposal = propose(Constraints.new(camera_of(campaign)), hunt, [first, second], 1)
     else panic("there's no test")
   expect hunt.numbering.decode(first.number) == [0, 2]
   expect not has_all(proposal.choices, [0, 2]) and proposal.has == 15 and proposal.group_size == 28
