@@ -1,10 +1,7 @@
 # Notes
 
 ## Open questions
-- Should `try` fill in the defaults? The ticket doesn't name it. It does, since by rule 5 it has to
-  say what logging the same line would close.
-- Should two defaults that are a forbidden pair be a mistake in the settings file? The ticket
-  doesn't list that as one, so the file is accepted, and a test that leaves out both is refused.
+None.
 
 ## Rules that must always hold
 1. Each combination has exactly one number, and that number decodes back to it.
@@ -34,6 +31,8 @@
 - A `default` line has one or more `SETTING=VALUE`, and may come before its settings. A second
   default for a setting is refused at its own line, even with the same value. A line with a colon
   next after the word, as in `default : a b`, is a setting named `default`.
+- Two defaults may be a forbidden pair. The file is accepted, and a test that leaves out both is
+  refused.
 - A test, passed or failed, has the default of each setting that it leaves out. A blank line or a
   comment is no test. `number`, `decode` and `--with` take no defaults.
 - A log that names an unknown setting or value is refused, and so is a missing log. `try` refuses
@@ -75,6 +74,5 @@
   tests that have the lead, whether or not an earlier lead explained them. A test for a lead with
   look-alikes also avoids the earlier leads, unless it would then have under a quarter or over three
   quarters of the group.
-- The check of a lead with no look-alikes avoids every other lead, earlier or later, where it easily
-  can, and that outranks the preference among values. It makes any single change that drops a lead,
-  and tries about a thousand other tests. A check that still has another lead is proposed anyway.
+- In the check of a lead with no look-alikes, avoiding the other leads outranks that preference. It
+  makes any single change that drops one of them, and looks at about a thousand more tests.

@@ -156,18 +156,19 @@ Hunt at that strength before you blame the third setting. If several combination
 names the one with the lowest number. It doesn't change the exit code, and strength 1 has no such
 line.
 
-Halving can fall short where forbidden pairs tie the look-alikes' settings together, and the
-`has 84 of 2300` beside a test shows when it has. `narrow` changes one setting at a time, and when
-that forces another to change, it picks the value that disturbs the fewest others, such as
-`scene=manual`. So a hunt may take more rounds if there's no such value, or it looks worse than a
-preset at first sight, or the look-alikes have a preset along with settings that it fixes. It may
-also if the tests near half are in the log already, or have an earlier lead.
+To halve a group, `narrow` changes one setting at a time. If a forbidden pair then forces another to
+change, it picks the value that disturbs the fewest others, such as `scene=manual` among presets.
+Halving may still fall short, as the counts beside the test will show, and then a hunt takes longer:
+- The pairs tie the group's settings together, as presets do when there's no manual.
+- The look-alikes have a preset along with settings that it fixes.
+- The value that would free those settings disturbs more others than a preset does.
+- The tests near half are in the log already, or have an earlier lead.
 
 A failed test that has no suspect may be flaky, or need a higher strength. `leads` and `narrow` name
 it by its first failed line, as in `hunt.txt:7`. A hunt can also stall when several faults overlap,
-since a test for one lead may fail for another's sake. Where it easily can, `narrow` keeps the earlier
-leads out of a test that halves a group, and all the other leads out of a check. Where it can't, it
-still proposes the test, and a failure then confirms neither lead.
+since a test for one lead may fail for another's sake. Where it easily can, `narrow` keeps the
+earlier leads out of a test that halves a group, and all the other leads out of a check. Where it
+can't, it still proposes the test, and a failure then confirms neither lead.
 
 ## How it works, and how fast
 No combination is stored. Its number is its rank in the combinatorial number system
@@ -208,21 +209,21 @@ Some unusual cameras are slower than their size suggests:
 - Reading a log takes time for each test times each choice. With a setting of 100,000 values and as
   many tests, `count` takes about 3 s, and with twice as many of both, over 15 s.
 - `count` takes about 1 s for 26 switches at strength 26, and twice that for each one more.
-- `fill`'s search for an allowed test is exact, and has no time limit. It follows the forbidden pairs
-  from setting to setting (src/open_values.stet), so chains and trees of them are quick: a tone curve
-  of 16 points with 64 levels takes 2 to 3 s at strength 2, in any order. A dense knot isn't. 850
-  random pairs among 50 settings of four values took 5 s. A mode that leaves 12 buttons only 11
-  functions, no two the same, took a minute, and each further button multiplies that by about ten.
-  `narrow` uses the same search, to complete a lead that has no look-alikes, and when simple changes
-  don't split a group.
+- `fill`'s search for an allowed test is exact, and has no time limit. It follows the forbidden
+  pairs from setting to setting (src/open_values.stet), so chains and trees of them are quick: a
+  tone curve of 16 points with 64 levels takes 2 to 3 s at strength 2, in any order. A dense knot is
+  slower. 850 random pairs among 50 settings of four values took 5 s. A mode that leaves 12 buttons
+  only 11 functions, no two the same, took a minute, and each further button multiplies that by
+  about ten. `narrow` uses the same search, to complete a lead that has no look-alikes, and when
+  simple changes don't split a group.
 - A hunt takes time for each failed test times each of its suspects, and more again once thousands
   have failed. With 2,000 failed tests of 80 settings, it took up to 8 s at strength 4. With 20,000
   and none passed, `suspects` took two minutes at strength 3, and `leads` took longer.
 
 ## What's proved, and what's only tested
-The proofs start from the settings, pairs, defaults and tests as they've been read, and end at the
-numbers that are to be printed. They say that an answer is right, and don't rule out a crash, a
-refusal or a long wait in its place.
+Except for the one on comments, the proofs start from the settings, pairs, defaults and tests as
+they've been read, and end at the numbers and settings that are to be printed. They say that an
+answer is right, and don't rule out a crash, a refusal or a long wait in its place.
 
 **Proved,** for every camera, log and strength:
 - Each combination has exactly one number, and that number decodes back to it. Every number below

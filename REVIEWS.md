@@ -1,4 +1,6 @@
 # Reviews
+Both bugs below have since been mended, and so have the second review's three points for the owner.
+The first review's four points are still open.
 
 ## 2027-01-08, second review, of 8dca282
 One new bug, which costs testers runs. No wrong count, panic or lost data was found. The code hasn't

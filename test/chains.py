@@ -5,6 +5,7 @@ import random
 import re
 import subprocess
 from itertools import combinations, product
+from math import comb
 
 from oracle import expect
 
@@ -76,7 +77,7 @@ class Tree:
     def check_plan(self):
         """Returns how many gaps the plan closes."""
         singles, pairs = self.possible()
-        gaps = len(self.points) * (len(self.points) - 1) // 2 * len(self.levels) ** 2 - self.forbidden
+        gaps = comb(len(self.points), 2) * len(self.levels) ** 2 - self.forbidden
         unclosable = f"met: no complete test can close {gaps - len(pairs):,} gaps"
 
         code, plan, notes = run("fill", [])
@@ -103,7 +104,7 @@ def check_tone_curve(order):
 def check_random_tree(rng, branches):
     """A point hangs from one of the last few, so with one branch it's a chain."""
     points, levels = rng.randint(10, 14), rng.randint(50, 80)
-    ties = [(max(point - rng.randrange(branches), 0), rng.choice(RULES)) for point in range(points - 1)]
+    ties = [(max(at - rng.randrange(branches), 0), rng.choice(RULES)) for at in range(points - 1)]
     Tree(ties, rng.sample(range(points), points), rng.sample(range(levels), levels)).check_plan()
 
 
