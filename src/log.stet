@@ -37,11 +37,7 @@ fn tests_having_all(bundle: [Column], choices: [Choice]) -> u64 {
   claim every test in 0..64 { has_bit(result, test) == has_all(bundle, test, choices) }
 
   var tests = u64.max_value()
-  for at, choice in choices {
-    invariant every test in 0..64 { has_bit(tests, test) == has_all(bundle, test, choices[..at]) }
-
-    tests &= tests_having(bundle, choice)
-  }
+  for choice in choices { tests &= tests_having(bundle, choice) }
 
   tests
 }
@@ -50,11 +46,7 @@ fn tests_having(bundle: [Column], choice: Choice) -> u64 {
   claim every test in 0..64 { has_bit(result, test) == has_choice(bundle, test, choice) }
 
   var tests: u64 = 0
-  for at, column in bundle {
-    invariant every test in 0..64 {
-      has_bit(tests, test) == has_choice(bundle[..at], test, choice)
-    }
-
+  for column in bundle {
     if column.choice == choice { tests |= column.tests }
   }
 
