@@ -127,23 +127,16 @@ fn Search.avoid(
     none => if @logged.has(choices) { copy choices } else { return choices }
   }
 
-  // A test that will do differs from what's in the way first at some setting.
-  var kept = copy fixed
-  for choice in in_the_way {
-    if fixed.has(choice) { continue }
-    for value in @preferred[@camera.setting_of[choice]] {
-      if value == choice { continue }
+  unlogged.find_without(
+    in_the_way,
+    fixed,
+    choice => @preferred[@camera.setting_of[choice]],
+    start => {
       if tries == 0 { return none }
       tries -= 1
-      kept.push(value)
-      if @avoid(unwanted, choices, kept, edit tries) is some(found) { return found }
-      _ = kept.pop()
-    }
-
-    kept.push(choice)
-  }
-
-  none
+      @avoid(unwanted, choices, start, edit tries)
+    },
+  )
 }
 
 // Keeps the group's choices that a test has, and gives each other setting the most preferred value

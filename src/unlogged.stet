@@ -18,15 +18,31 @@ pub fn find(
   :complete(choices) = completion.complete(constraints, draft, fixed) else return none
   if not logged.has(choices) { return choices }
 
-  // Any other test differs from this one first at some setting. Those cases don't overlap, so each
-  // logged test is met at most once.
+  // Each logged test is met at most once, since the cases don't overlap.
+  find_without(
+    choices,
+    fixed,
+    choice => camera.settings[camera.setting_of[choice]].span().choices(),
+    start => find(constraints, logged, choices, start),
+  )
+}
+
+// Looks for a test that has the fixed choices, but not all of the unwanted ones. Such a test
+// differs from those first at some setting, so this calls `search` with the choices to fix for each
+// such case. `values_for` gives the values of a choice's setting, in the order to try them.
+pub inline fn find_without(
+  unwanted: [Choice],
+  fixed: [Choice],
+  values_for: fn(Choice) -> List<Choice>,
+  search: fn([Choice]) -> List<Choice>?,
+) -> List<Choice>? {
   var start = copy fixed
-  for index, choice in choices {
+  for choice in unwanted {
     if fixed.has(choice) { continue }
-    for other in camera.settings[index].span().choices() {
+    for other in values_for(choice) {
       if other == choice { continue }
       start.push(other)
-      if find(constraints, logged, choices, start) is some(found) { return found }
+      if search(start) is some(found) { return found }
       _ = start.pop()
     }
 
