@@ -4,7 +4,7 @@ part proofs/coverage
 
 import ./bits { Bits }
 import ./camera { Camera }
-import ./group { Group }
+import ./matrix { Matrix }
 import ./log { Bundle }
 import ./numbering { Choice, combination_is_below, starts_rise }
 import ./recording
@@ -104,15 +104,16 @@ pub fn Coverage.record(edit self, camera: Camera, tests: [Bundle], batch_words: 
     }
 
     batch = tests[start..].first_items(batch_size)
-    group = Group.new(batch, @selection)
+    matrix = Matrix.new(batch, @selection)
     spec before = @closed
-    count = recording.record(edit @closed, @origin, camera, @selection, group, is_first: start == 0)
+    count =
+      recording.record(edit @closed, @origin, camera, @selection, matrix, is_first: start == 0)
     prove every at in 0..@closed.size {
       @closed.is_set(at)
         == ((old @closed).is_set(at)
           or not is_gap(camera, tests[..start + batch.size], @selection.choices_of(@origin + at)))
     } by {
-      verdict_is_true(camera, batch, @selection, group, @origin + at)
+      verdict_is_true(camera, batch, @selection, matrix, @origin + at)
     }
 
     if count is some(forbidden) { @forbidden = forbidden }

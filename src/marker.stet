@@ -13,23 +13,23 @@ type Marker {
   numbering: read Numbering,
   strips: [Strip],
   first_forbidden_row: Choice?,  // none if it has no forbidden pairs to look for
-  members: Members,
+  holders: Holders,
   forbidden: Size = 0,  // how many it has met
 }
 
-// The group's tests share some later choices, which add up to `base`. This marks each way to add
+// The matrix's tests share some later choices, which add up to `base`. This marks each way to add
 // `size` more from below the limit.
 fn Marker.mark(
   edit self,
   edit words: [u64],
-  group: Group,
+  matrix: Matrix,
   partners: [Partners],
   size: Size,
   limit: Choice,
   base: Int,
 ) {
-  proved require @is_ready() and @job(group, partners, size).is_ready(limit)
-  spec job = (old self).job(group, partners, size)
+  proved require @is_ready() and @job(matrix, partners, size).is_ready(limit)
+  spec job = (old self).job(matrix, partners, size)
   spec is_first = (old @first_forbidden_row) is not none
   claim are_marked(old words, words, job, is_first, base, job.numbering.start(size, limit))
   claim if is_first {
@@ -46,12 +46,12 @@ fn Marker.mark(
   }
 
   prove every number in 0..job.numbering.start(size, limit) {
-    if group.squares == 0 { job.verdict(number) is not :tried }
+    if matrix.squares == 0 { job.verdict(number) is not :tried }
   }
 
   proof starts_rise(job.numbering, size)
   proof run_is_alike(job.flags(), words.size, base, 0, job.numbering.start(size, limit))
-  if group.squares == 0 and not has_forbidden { return }
+  if matrix.squares == 0 and not has_forbidden { return }
 
   numbering = @numbering
   starts = numbering.below[size]
@@ -67,14 +67,14 @@ fn Marker.mark(
     if start >= words.size * 64 { break }
     prove starts[choice] <= starts[choice + 1] <= numbering.start(size, limit)
     prove every number in starts[choice]..starts[choice + 1] {
-      (job.verdict(number) is not :tried or group.has_pair(choice, choice))
+      (job.verdict(number) is not :tried or matrix.has_pair(choice, choice))
         and (job.verdict(number) is :forbidden or not is_forbidden_partner(partners, choice))
     } by {
       last_choice_decides(job, choice, number)
     }
 
     proof run_is_alike(job.flags(), words.size, base, starts[choice], starts[choice + 1])
-    if not has_forbidden and not group.has(choice) { continue }
+    if not has_forbidden and not matrix.has(choice) { continue }
     if (partners[choice / 64].forbidden >> (choice % 64)) & 1 == 1 {
       (from, to) = (max(start, 0), min(end, words.size * 64))
       _ = bits.set_range(edit words, from, to)
@@ -87,13 +87,13 @@ fn Marker.mark(
     spec before = words
     proof run_of(numbering, size, choice)
     if size == 3 {
-      @members.restart(choice)
-      spec block = @block(group, narrowed, first)
-      @mark_block(edit words, group, narrowed, first, start)
+      @holders.restart(choice)
+      spec block = @block(matrix, narrowed, first)
+      @mark_block(edit words, matrix, narrowed, first, start)
       prove every number in 0..numbering.start(2, first) {
         closes(
           @strips,
-          group,
+          matrix,
           narrowed,
           choice,
           numbering.row_of(number),
@@ -122,15 +122,15 @@ fn Marker.mark(
       )
       proof block_is_marked(old words, before, words, job, narrowed, is_first, base, choice)
     } else {
-      subgroup = group.having(choice, first, edit @members)
-      spec inner = Job { ..job, group: subgroup, partners: narrowed, size: size - 1 }
+      submatrix = matrix.having(choice, first, edit @holders)
+      spec inner = Job { ..job, matrix: submatrix, partners: narrowed, size: size - 1 }
       prove every number in 0..numbering.start(size - 1, first) {
         inner.verdict(number) == job.verdict(starts[choice] + number) and inner.lets_through(number)
       } by {
         inner_job_gives_verdict(job, inner, limit, choice, number)
       }
 
-      @mark(edit words, subgroup, narrowed, size - 1, first, start)
+      @mark(edit words, submatrix, narrowed, size - 1, first, start)
       proof starts_rise(numbering, size - 1)
 
       // Without this step, the next takes a long search.
@@ -172,17 +172,17 @@ inline fn narrow(
   }
 }
 
-// Marks the block that has the rows below the limit, for the members of the group.
+// Marks the block that has the rows below the limit, for the tests that have the holders' choice.
 simd fn Marker.mark_block(
   edit self,
   edit words: [u64],
-  group: Group,
+  matrix: Matrix,
   partners: [Partners],
   limit: Choice,
   base: Int,
 ) {
-  proved require @members.are_in(group) and @block(group, partners, limit).is_ready()
-  spec block = (old self).block(group, partners, limit)
+  proved require @holders.are_in(matrix) and @block(matrix, partners, limit).is_ready()
+  spec block = (old self).block(matrix, partners, limit)
   claim block.is_closed(old words, words, base, partners.size, 0)
   claim @forbidden
     == old @forbidden + in_part(block.flags(), words.size, base, block.numbering.start(2, limit))
@@ -201,7 +201,7 @@ simd fn Marker.mark_block(
   proof strip_is_counted(triangle, 0, limit, limit)
   var count = 0
   for index, columns in partners {
-    invariant @members.are_in(group) and @members.choice == block.choice
+    invariant @holders.are_in(matrix) and @holders.choice == block.choice
     invariant block.is_closed(old words, words, base, index, 0)
     invariant count == triangle.before(index, 0)
 
@@ -210,7 +210,7 @@ simd fn Marker.mark_block(
     proof strip_starts_late(triangle, strip, index)
     proof strip_is_counted(triangle, index, max(strip.first_row, limit.ceil_div(32) * 32), limit)
     for half in strip.first_row / 32..limit.ceil_div(32) {
-      invariant @members.are_in(group) and @members.choice == block.choice
+      invariant @holders.are_in(matrix) and @holders.choice == block.choice
       invariant block.is_closed(old words, words, base, index, half * 32)
       invariant count == triangle.before(index, half * 32)
 
@@ -224,7 +224,7 @@ simd fn Marker.mark_block(
       }
 
       rows = partners[row / 64]
-      tried = tried_pairs(strip, index, row, rows, columns, group, edit @members)
+      tried = tried_pairs(strip, index, row, rows, columns, matrix, edit @holders)
       forbidden = forbidden_pairs(strip, row, end, rows, columns)
       closed = tile.rows_of_either(forbidden, tried)
       prove every r in 0..32 {
@@ -253,7 +253,7 @@ simd fn Marker.mark_block(
         every k in 0..64 {
           has_bit(closed[r - row], k)
             == (index * 64 + k < numbering.first_of[r]
-              and closes(strips, group, partners, block.choice, r, index * 64 + k))
+              and closes(strips, matrix, partners, block.choice, r, index * 64 + k))
         }
       } by {
         prove strip.fits(numbering, index) and r / 64 == row / 64
@@ -341,25 +341,25 @@ inline fn tried_pairs(
   row: Choice,
   rows: Partners,
   columns: Partners,
-  group: Group,
-  edit members: Members,
+  matrix: Matrix,
+  edit holders: Holders,
 ) -> Tile {
-  proved require members.are_in(group) and row % 32 == 0
-  claim members.are_in(group) and members.choice == old members.choice
+  proved require holders.are_in(matrix) and row % 32 == 0
+  claim holders.are_in(matrix) and holders.choice == old holders.choice
   claim every r in 0..32 {
     every k in 0..64 {
       has_bit(result[r / 8][r % 8], k)
         == (bit_at(strip.met, strip.first_row, row + r, k)
           and has_bit(rows.met, row % 64 + r)
           and has_bit(columns.met, k)
-          and group.have_met(members.choice, row + r, index * 64 + k))
+          and matrix.have_met(holders.choice, row + r, index * 64 + k))
     }
   }
 
   wanted =
     tile.keep(tile.load(strip.met, row - strip.first_row), half_of(rows.met, row), columns.met)
   var missing = tile.rows_of(wanted), tried = wanted
-  tile.clear_tried(edit missing, group, edit members, row, index)
+  tile.clear_tried(edit missing, matrix, edit holders, row, index)
   for i in 0..4 {
     for k in 0..8 { tried[i][k] &= ~missing[i * 8 + k] }
   }

@@ -1,8 +1,8 @@
-// Which pairs of choices are forbidden, and which ones met in a group of tests.
+// Which pairs of choices are forbidden, and which ones met in a matrix of tests.
 import masks
 import ./bits { low_bits }
 import ./camera { Camera }
-import ./group { Group, Members, word_at }
+import ./matrix { Matrix, Holders, word_at }
 import ./numbering { Choice, Numbering }
 import ./selection { Selection }
 
@@ -46,12 +46,12 @@ pub spec fn Strip.has_forbidden_pairs(
 }
 
 // Of the allowed pairs in the rows below the end, it has just those that met.
-pub spec fn Strip.has_met_pairs(self, group: Group, index: Int, row_end: Int) -> Bool {
+pub spec fn Strip.has_met_pairs(self, matrix: Matrix, index: Int, row_end: Int) -> Bool {
   every row in 0..row_end {
     every k in 0..64 {
       if bit_at(@valid, @first_row, row, k) {
         bit_at(@forbidden, @first_row, row, k)
-          or bit_at(@met, @first_row, row, k) == group.has_pair(index * 64 + k, row)
+          or bit_at(@met, @first_row, row, k) == matrix.has_pair(index * 64 + k, row)
       } else {
         not bit_at(@met, @first_row, row, k)
       }
@@ -63,12 +63,12 @@ pub spec fn Strip.is_of(
   self,
   camera: Camera,
   selection: Selection,
-  group: Group,
+  matrix: Matrix,
   index: Int,
 ) -> Bool {
   @fits(selection.numbering, index)
     and @has_forbidden_pairs(camera, selection, index)
-    and @has_met_pairs(group, index, selection.choice_at.size)
+    and @has_met_pairs(matrix, index, selection.choice_at.size)
 }
 
 // How many strips it takes to hold every pair.
@@ -79,9 +79,9 @@ pub fn strip_count(selection: Selection) -> Size {
 }
 
 // The strip for the first choices from `64 * index` on.
-pub fn Strip.new(camera: Camera, selection: Selection, group: Group, index: Size) -> Strip {
+pub fn Strip.new(camera: Camera, selection: Selection, matrix: Matrix, index: Size) -> Strip {
   proved require selection.is_of(camera)
-  claim result.is_of(camera, selection, group, index)
+  claim result.is_of(camera, selection, matrix, index)
 
   first_of = selection.numbering.first_of
   proof numbering.first_choices_rise(selection.numbering)
@@ -104,13 +104,13 @@ pub fn Strip.new(camera: Camera, selection: Selection, group: Group, index: Size
   proof forbidden_pairs_are_valid(camera, selection)
 
   // If a setting has thousands of values, few of the tests have anything in one strip.
-  plane = group.plane(index)
+  plane = matrix.plane(index)
   var tests = 0
   for offset in 0..plane.size by 8 { tests += Int(plane.load_le64(offset) != 0) }
   if tests <= 128 {
-    strip.meet_by_test(group, index, first_of.size)
+    strip.meet_by_test(matrix, index, first_of.size)
   } else {
-    strip.meet_by_row(group, index, first_of.size)
+    strip.meet_by_row(matrix, index, first_of.size)
   }
 
   strip
@@ -173,24 +173,24 @@ pub proof fn forbidden_pairs_are_valid(camera: Camera, selection: Selection) {
   }
 }
 
-fn Strip.meet_by_test(edit self, group: Group, index: Size, row_end: Choice) {
+fn Strip.meet_by_test(edit self, matrix: Matrix, index: Size, row_end: Choice) {
   proved require every word in @met { word == 0 }
-  claim @has_met_pairs(group, index, row_end)
+  claim @has_met_pairs(matrix, index, row_end)
 
-  plane = group.plane(index)
-  for test in 0..group.squares * 64 {
+  plane = matrix.plane(index)
+  for test in 0..matrix.squares * 64 {
     invariant every row in 0..row_end {
       every k in 0..64 {
         bit_at(@met, @first_row, row, k)
           == (bit_at(@valid, @first_row, row, k) and any done in 0..test {
-            group.holds(done, index * 64 + k) and group.holds(done, row)
+            matrix.holds(done, index * 64 + k) and matrix.holds(done, row)
           })
       }
     }
 
     columns = plane.load_le64(test * 8)
     prove columns == word_at(plane, test)
-    prove every k in 0..64 { has_bit(columns, k) == group.holds(test, index * 64 + k) }
+    prove every k in 0..64 { has_bit(columns, k) == matrix.holds(test, index * 64 + k) }
     if columns == 0 { continue }
     spec before = @met
     for word in @first_row / 64..row_end.ceil_div(64) {
@@ -199,16 +199,16 @@ fn Strip.meet_by_test(edit self, group: Group, index: Size, row_end: Choice) {
           bit_at(@met, @first_row, row, k)
             == (bit_at(before, @first_row, row, k)
               or (row < word * 64
-                and group.holds(test, row)
+                and matrix.holds(test, row)
                 and has_bit(columns, k)
                 and bit_at(@valid, @first_row, row, k)))
         }
       }
 
-      rows = group.plane(word).load_le64(test * 8)
-      prove rows == word_at(group.plane(word), test)
+      rows = matrix.plane(word).load_le64(test * 8)
+      prove rows == word_at(matrix.plane(word), test)
       prove every row in word * 64..word * 64 + 64 {
-        has_bit(rows, row - word * 64) == group.holds(test, row)
+        has_bit(rows, row - word * 64) == matrix.holds(test, row)
       }
 
       add_to_rows(edit @met, @valid, word * 64 - @first_row, rows, columns)
@@ -249,44 +249,44 @@ inline fn add_to_rows(edit met: [u64], valid: [u64], start: Int, rows: u64, colu
   }
 }
 
-fn Strip.meet_by_row(edit self, group: Group, index: Size, row_end: Choice) {
-  claim @has_met_pairs(group, index, row_end)
+fn Strip.meet_by_row(edit self, matrix: Matrix, index: Size, row_end: Choice) {
+  claim @has_met_pairs(matrix, index, row_end)
 
-  used = group.used_choices(index)
-  var members = Members.new(group)
+  used = matrix.used_choices(index)
+  var holders = Holders.new(matrix)
   for row in 0..row_end - @first_row {
-    members.restart(@first_row + row)
+    holders.restart(@first_row + row)
     wanted = @valid[row] & used & ~@forbidden[row]
-    @met[row] = find_choices(group, edit members, index, wanted)
+    @met[row] = find_choices(matrix, edit holders, index, wanted)
   }
 }
 
-// Returns those of the wanted choices, from `64 * index` on, that any of the members has.
-fn find_choices(group: Group, edit members: Members, index: Size, wanted: u64) -> u64 {
-  proved require members.are_in(group)
+// Returns those of the wanted choices, from `64 * index` on, that any of the holders has.
+fn find_choices(matrix: Matrix, edit holders: Holders, index: Size, wanted: u64) -> u64 {
+  proved require holders.are_in(matrix)
   claim every k in 0..64 {
     has_bit(result, k)
-      == (has_bit(wanted, k) and group.has_pair(index * 64 + k, old members.choice))
+      == (has_bit(wanted, k) and matrix.has_pair(index * 64 + k, old holders.choice))
   }
 
-  plane = group.plane(index)
+  plane = matrix.plane(index)
   var missing = wanted, done = 0
   while missing != 0 {
-    invariant 0 <= done <= members.found().size
-      and are_missing(missing, wanted, group, members.found(), done, index)
+    invariant 0 <= done <= holders.found().size
+      and are_missing(missing, wanted, matrix, holders.found(), done, index)
 
-    members.find(group, done + 32)
-    found = members.found()
+    holders.find(matrix, done + 32)
+    found = holders.found()
     if found.size == done { break }
     for at in done..found.size {
-      invariant are_missing(missing, wanted, group, found, at, index)
+      invariant are_missing(missing, wanted, matrix, found, at, index)
 
       choices = plane.load_le64(found[at])
-      prove found[at] % 8 == 0 and found[at] / 8 < group.squares * 64
+      prove found[at] % 8 == 0 and found[at] / 8 < matrix.squares * 64
       prove choices == word_at(plane, found[at] / 8)
       prove every k in 0..64 {
         has_bit(missing & ~choices, k)
-          == (has_bit(missing, k) and not group.holds(found[at] / 8, index * 64 + k))
+          == (has_bit(missing, k) and not matrix.holds(found[at] / 8, index * 64 + k))
       }
 
       missing &= ~choices
@@ -302,7 +302,7 @@ fn find_choices(group: Group, edit members: Members, index: Size, wanted: u64) -
 spec fn are_missing(
   missing: u64,
   wanted: u64,
-  group: Group,
+  matrix: Matrix,
   offsets: [u32],
   count: Int,
   index: Int,
@@ -310,6 +310,6 @@ spec fn are_missing(
   count <= offsets.size and every k in 0..64 {
     has_bit(missing, k)
       == (has_bit(wanted, k)
-        and every i in 0..count { not group.holds(offsets[i] / 8, index * 64 + k) })
+        and every i in 0..count { not matrix.holds(offsets[i] / 8, index * 64 + k) })
   }
 }

@@ -1,4 +1,4 @@
-// Sets the bit of every combination that's forbidden, or that a group of tests has tried.
+// Sets the bit of every combination that's forbidden, or that a matrix of tests has tried.
 //
 // A *block* is the combinations that share all but their first two choices. Its numbers are
 // consecutive, and form a triangle with a row for each second choice and a column for each first.
@@ -10,7 +10,7 @@ part marker, proofs/recording, proofs/counting
 import parallel
 import ./bits { Bits, is_set, low_bits }
 import ./camera { Camera }
-import ./group { Group, Members }
+import ./matrix { Matrix, Holders }
 import ./numbering {
   Choice, Numbering, combination_is_below, last_choice_is_below, pair_of, row_has, run_of,
   single_of, starts_rise,
@@ -30,13 +30,18 @@ pub spec fn is_marked(was_set: Bool, now_set: Bool, verdict: Verdict, is_first: 
   }
 }
 
-pub spec fn verdict_on(camera: Camera, selection: Selection, group: Group, number: Int) -> Verdict {
+pub spec fn verdict_on(
+  camera: Camera,
+  selection: Selection,
+  matrix: Matrix,
+  number: Int,
+) -> Verdict {
   opaque
 
   places = selection.numbering.combination(selection.numbering.strength, number)
   if selection.has_forbidden_pair(camera, places) {
     :forbidden
-  } else if group.has_tried(places) {
+  } else if matrix.has_tried(places) {
     :tried
   } else {
     :untried
@@ -49,14 +54,14 @@ pub spec fn is_recorded(
   origin: Int,
   camera: Camera,
   selection: Selection,
-  group: Group,
+  matrix: Matrix,
   is_first: Bool,
 ) -> Bool {
   after.size == before.size and every at in 0..after.size {
     is_marked(
       before.is_set(at),
       after.is_set(at),
-      verdict_on(camera, selection, group, origin + at),
+      verdict_on(camera, selection, matrix, origin + at),
       is_first,
     )
   }
@@ -100,17 +105,17 @@ pub spec fn is_stretch(numbering: Numbering, origin: Int, size: Int) -> Bool {
 }
 
 // The vector's first bit is for the number `origin`. The forbidden combinations only have to be
-// marked along with the first group, and then this returns how many there are.
+// marked along with the first matrix, and then this returns how many there are.
 pub fn record(
   edit closed: Bits,
   origin: Size,
   camera: Camera,
   selection: Selection,
-  group: Group,
+  matrix: Matrix,
   is_first: Bool,
 ) -> Size? {
   proved require selection.is_of(camera) and is_stretch(selection.numbering, origin, closed.size)
-  claim is_recorded(old closed, closed, origin, camera, selection, group, is_first)
+  claim is_recorded(old closed, closed, origin, camera, selection, matrix, is_first)
   claim if is_first {
     result is some(count) and is_forbidden_count(count, camera, selection, closed.size)
   } else {
@@ -120,21 +125,21 @@ pub fn record(
   forbidden: Size = match selection.numbering.strength {
     1 => {
       spec before = closed
-      record_choices(edit closed, origin, group)
-      proof choices_are_recorded(before, closed, origin, camera, selection, group)
+      record_choices(edit closed, origin, matrix)
+      proof choices_are_recorded(before, closed, origin, camera, selection, matrix)
       proof no_choice_is_forbidden(camera, selection)
       0
     }
-    2 => record_pairs(edit closed, origin, camera, selection, group)
-    else => record_blocks(edit closed, origin, camera, selection, group, is_first)
+    2 => record_pairs(edit closed, origin, camera, selection, matrix)
+    else => record_blocks(edit closed, origin, camera, selection, matrix, is_first)
   }
 
   if is_first { forbidden } else { none }
 }
 
-fn record_choices(edit closed: Bits, origin: Size, group: Group) {
+fn record_choices(edit closed: Bits, origin: Size, matrix: Matrix) {
   claim closed.size == old closed.size and every at in 0..closed.size {
-    closed.is_set(at) == ((old closed).is_set(at) or group.has_pair(origin + at, origin + at))
+    closed.is_set(at) == ((old closed).is_set(at) or matrix.has_pair(origin + at, origin + at))
   }
 
   end = origin + closed.size
@@ -142,10 +147,10 @@ fn record_choices(edit closed: Bits, origin: Size, group: Group) {
     invariant every at in 0..closed.size {
       closed.is_set(at)
         == ((old closed).is_set(at)
-          or (origin + at < index * 64 and group.has_pair(origin + at, origin + at)))
+          or (origin + at < index * 64 and matrix.has_pair(origin + at, origin + at)))
     }
 
-    used = group.used_choices(index) & low_bits(end - index * 64)
+    used = matrix.used_choices(index) & low_bits(end - index * 64)
     bits.set_window(edit closed.edit_words(), index * 64 - origin, used)
   }
 }
@@ -156,11 +161,11 @@ fn record_pairs(
   origin: Size,
   camera: Camera,
   selection: Selection,
-  group: Group,
+  matrix: Matrix,
 ) -> Size {
   proved require selection.numbering.strength == 2
   proved require selection.is_of(camera) and is_stretch(selection.numbering, origin, closed.size)
-  claim is_recorded(old closed, closed, origin, camera, selection, group, is_first: true)
+  claim is_recorded(old closed, closed, origin, camera, selection, matrix, is_first: true)
   claim is_forbidden_count(result, camera, selection, closed.size)
 
   numbering = selection.numbering
@@ -181,7 +186,7 @@ fn record_pairs(
         is_marked(
           (old closed).is_set(at),
           closed.is_set(at),
-          verdict_on(camera, selection, group, origin + at),
+          verdict_on(camera, selection, matrix, origin + at),
           true,
         )
       } else {
@@ -189,7 +194,7 @@ fn record_pairs(
       }
     }
 
-    strip = Strip.new(camera, selection, group, index)
+    strip = Strip.new(camera, selection, matrix, index)
     prove every row in 0..triangle.limit {
       every k in 0..64 {
         bit_at(strip.forbidden, strip.first_row, row, k) == triangle.counts(row, index * 64 + k)
@@ -201,7 +206,7 @@ fn record_pairs(
         pair_is_in_strip(
           camera,
           selection,
-          group,
+          matrix,
           strip,
           index,
           numbering.start(2, row) + index * 64 + k,
@@ -213,9 +218,9 @@ fn record_pairs(
     prove every at in 0..closed.size {
       is_in_strip(numbering, strip, index, origin + at)
         == (numbering.column_of(origin + at) / 64 == index
-          and verdict_on(camera, selection, group, origin + at) is not :untried)
+          and verdict_on(camera, selection, matrix, origin + at) is not :untried)
     } by {
-      pair_is_in_strip(camera, selection, group, strip, index, origin + at)
+      pair_is_in_strip(camera, selection, matrix, strip, index, origin + at)
     }
   }
 
@@ -308,31 +313,32 @@ fn record_blocks(
   origin: Size,
   camera: Camera,
   selection: Selection,
-  group: Group,
+  matrix: Matrix,
   is_first: Bool,
 ) -> Size {
   require selection.numbering.strength >= 3
 
   proved require selection.is_of(camera) and is_stretch(selection.numbering, origin, closed.size)
-  claim is_recorded(old closed, closed, origin, camera, selection, group, is_first)
+  claim is_recorded(old closed, closed, origin, camera, selection, matrix, is_first)
   claim if is_first { is_forbidden_count(result, camera, selection, closed.size) }
 
   numbering = selection.numbering
   strips = parallel.filled_by(pairs.strip_count(selection), index => {
-    Strip.new(camera, selection, group, index)
+    Strip.new(camera, selection, matrix, index)
   })
 
-  prove every index, strip in strips { strip.is_of(camera, selection, group, index) }
+  prove every index, strip in strips { strip.is_of(camera, selection, matrix, index) }
   first_forbidden_row = if is_first { find_forbidden_row(strips) } else { none }
   proof starts_rise(numbering, numbering.strength)
   limit = numbering.below[numbering.strength].partition_point(start => start < origin + closed.size)
   prove limit <= numbering.choice_count()
     and origin + closed.size <= numbering.start(numbering.strength, limit)
   anything = List.filled(limit.ceil_div(64), Partners { forbidden: 0, met: u64.max_value() })
-  spec job = Job { numbering, strips, group, partners: anything, size: numbering.strength }
+  spec job = Job { numbering, strips, matrix, partners: anything, size: numbering.strength }
   spec end = numbering.start(numbering.strength, limit)
   prove every number in 0..end {
-    job.verdict(number) == verdict_on(camera, selection, group, number) and job.lets_through(number)
+    job.verdict(number) == verdict_on(camera, selection, matrix, number)
+      and job.lets_through(number)
   } by {
     strips_give_verdict(camera, selection, job, limit, number)
   }
@@ -366,9 +372,9 @@ fn record_blocks(
     edit part = words.chunk_up_to(index, part_size)
     spec part_before = part
     base = -origin - index * part_size * 64
-    var marker = Marker { numbering, strips, first_forbidden_row, members: Members.new(group) }
-    prove marker.job(group, anything, numbering.strength) == job
-    marker.mark(edit part, group, anything, numbering.strength, limit, base)
+    var marker = Marker { numbering, strips, first_forbidden_row, holders: Holders.new(matrix) }
+    prove marker.job(matrix, anything, numbering.strength) == job
+    marker.mark(edit part, matrix, anything, numbering.strength, limit, base)
     spec counts_before = counts
     counts[index] = marker.forbidden
     prove counts[..index + 1] == counts_before[..index] + [marker.forbidden]

@@ -4,7 +4,7 @@
 part proofs/tile
 
 import masks
-import ./group { Group, Members, word_at }
+import ./matrix { Matrix, Holders, word_at }
 import ./numbering { Choice }
 
 const tests_between_checks = 128  // of how many pairs are still missing
@@ -73,49 +73,49 @@ pub inline fn rows_of_either(one: Tile, other: Tile) -> [u64; 32] {
   rows
 }
 
-// Clears each of the missing pairs that one of the members has. The tile's rows start at `row`, and
+// Clears each of the missing pairs that one of the holders has. The tile's rows start at `row`, and
 // its columns at `64 * strip`.
 pub simd fn clear_tried(
   edit missing: [u64; 32],
-  group: Group,
-  edit members: Members,
+  matrix: Matrix,
+  edit holders: Holders,
   row: Choice,
   strip: Size,
 ) {
-  proved require members.are_in(group) and row % 32 == 0
-  claim members.are_in(group) and members.choice == old members.choice
+  proved require holders.are_in(matrix) and row % 32 == 0
+  claim holders.are_in(matrix) and holders.choice == old holders.choice
   claim every r in 0..32 {
     every k in 0..64 {
       has_bit(missing[r], k)
         == (has_bit((old missing)[r], k)
-          and not group.have_met(members.choice, row + r, strip * 64 + k))
+          and not matrix.have_met(holders.choice, row + r, strip * 64 + k))
     }
   }
 
-  row_words = group.plane(row / 64)
-  column_words = group.plane(strip)[..row_words.size]
+  row_words = matrix.plane(row / 64)
+  column_words = matrix.plane(strip)[..row_words.size]
   half = row / 32 % 2 * 4
 
   // With 16 rows in a vector, both a test's rows and its columns are used straight from memory.
   var (low, high) = halves_of(missing)
   var done = 0, has_stragglers = false
   loop {
-    invariant members.are_in(group) and members.choice == old members.choice
+    invariant holders.are_in(matrix) and holders.choice == old holders.choice
 
-    // The tile has what the first `done` members have.
-    invariant 0 <= done <= members.found().size
-      and are_added(low, high, missing, group, members.found()[..done], row, strip)
+    // The tile has what the first `done` holders have.
+    invariant 0 <= done <= holders.found().size
+      and are_added(low, high, missing, matrix, holders.found()[..done], row, strip)
 
-    spec added = members.found()[..done]
-    if members.found().size < done + 2 * tests_between_checks {
-      members.find(group, done + 2 * tests_between_checks)
+    spec added = holders.found()[..done]
+    if holders.found().size < done + 2 * tests_between_checks {
+      holders.find(matrix, done + 2 * tests_between_checks)
     }
 
-    is_last = members.found().size < done + 2 * tests_between_checks
-    end = if is_last { members.found().size } else { done + tests_between_checks }
+    is_last = holders.found().size < done + 2 * tests_between_checks
+    end = if is_last { holders.found().size } else { done + tests_between_checks }
 
     // A tile on the triangle's diagonal has no high columns, and its last may have few rows.
-    tests = Tests { offsets: members.found()[done..end], row_words, column_words, half }
+    tests = Tests { offsets: holders.found()[done..end], row_words, column_words, half }
     spec low_before = low
     spec high_before = high
     match (is_full(low[1], high[1]), is_full(high[0], high[1])) {
@@ -126,15 +126,15 @@ pub simd fn clear_tried(
     }
 
     proof tests_are_added(
-      low_before, high_before, low, high, missing, group, added, tests, row, strip,
+      low_before, high_before, low, high, missing, matrix, added, tests, row, strip,
     )
-    proof members_have_met(low, high, missing, group, members, end, row, strip)
+    proof holders_have_met(low, high, missing, matrix, holders, end, row, strip)
     if is_last { break }
     done = end
 
     // The last few pairs are the rare ones, and it's quicker to look for each by itself.
     count = count_missing(low, high)
-    if count * (group.squares / 8 + 8) <= 2 * done {
+    if count * (matrix.squares / 8 + 8) <= 2 * done {
       has_stragglers = count > 0
       break
     }
@@ -142,7 +142,7 @@ pub simd fn clear_tried(
 
   missing = missing_from(low, high)
   if has_stragglers {
-    clear_stragglers(edit missing, group, members.choice, row, strip * 64)
+    clear_stragglers(edit missing, matrix, holders.choice, row, strip * 64)
   }
 }
 
@@ -247,7 +247,7 @@ inline fn is_full(one: [u32; 16], other: [u32; 16]) -> Bool {
 
 inline fn clear_stragglers(
   edit missing: [u64; 32],
-  group: Group,
+  matrix: Matrix,
   shared_choice: Choice,
   first_row: Choice,
   first_column: Choice,
@@ -256,7 +256,7 @@ inline fn clear_stragglers(
     every k in 0..64 {
       has_bit(missing[r], k)
         == (has_bit((old missing)[r], k)
-          and not group.have_met(shared_choice, first_row + r, first_column + k))
+          and not matrix.have_met(shared_choice, first_row + r, first_column + k))
     }
   }
 
@@ -267,26 +267,26 @@ inline fn clear_stragglers(
         has_bit(missing[r], k)
           == (has_bit((old missing)[r], k)
             and (has_bit(rows, r)
-              or not group.have_met(shared_choice, first_row + r, first_column + k)))
+              or not matrix.have_met(shared_choice, first_row + r, first_column + k)))
       }
     }
 
     row = masks.first_set_bit(rows)
     rows = masks.clear_first_set_bit(rows)
-    missing[row] = without_met(missing[row], group, shared_choice, first_row + row, first_column)
+    missing[row] = without_met(missing[row], matrix, shared_choice, first_row + row, first_column)
   }
 }
 
 inline fn without_met(
   wanted: u64,
-  group: Group,
+  matrix: Matrix,
   shared_choice: Choice,
   row: Choice,
   first_column: Choice,
 ) -> u64 {
   claim every k in 0..64 {
     has_bit(result, k)
-      == (has_bit(wanted, k) and not group.have_met(shared_choice, row, first_column + k))
+      == (has_bit(wanted, k) and not matrix.have_met(shared_choice, row, first_column + k))
   }
 
   var missing = wanted, columns = wanted
@@ -298,12 +298,12 @@ inline fn without_met(
     invariant every k in 0..64 {
       has_bit(missing, k)
         == (has_bit(wanted, k)
-          and (has_bit(columns, k) or not group.have_met(shared_choice, row, first_column + k)))
+          and (has_bit(columns, k) or not matrix.have_met(shared_choice, row, first_column + k)))
     }
 
     column = masks.first_set_bit(columns)
     columns = masks.clear_first_set_bit(columns)
-    missing ^= u64(group.any_has(shared_choice, row, first_column + column)) << column
+    missing ^= u64(matrix.any_has(shared_choice, row, first_column + column)) << column
   }
 
   missing

@@ -6,22 +6,22 @@ proof fn choices_are_recorded(
   origin: Size,
   camera: Camera,
   selection: Selection,
-  group: Group,
+  matrix: Matrix,
 ) {
   require selection.numbering.strength == 1,
     selection.is_of(camera),
     is_stretch(selection.numbering, origin, before.size)
   require after.size == before.size,
     every at in 0..after.size {
-      after.is_set(at) == (before.is_set(at) or group.has_pair(origin + at, origin + at))
+      after.is_set(at) == (before.is_set(at) or matrix.has_pair(origin + at, origin + at))
     }
 
-  claim is_recorded(before, after, origin, camera, selection, group, is_first: true)
+  claim is_recorded(before, after, origin, camera, selection, matrix, is_first: true)
 
   numbering.choices_number_themselves(selection.numbering)
   prove every at in 0..after.size {
-    verdict_on(camera, selection, group, origin + at)
-      == if group.has_pair(origin + at, origin + at) { :tried } else { :untried }
+    verdict_on(camera, selection, matrix, origin + at)
+      == if matrix.has_pair(origin + at, origin + at) { :tried } else { :untried }
   } by {
     choice = Choice(origin + at)
     single_of(selection.numbering, choice)
@@ -38,16 +38,16 @@ spec fn is_in_strip(numbering: Numbering, strip: Strip, index: Int, number: Int)
 proof fn pair_is_in_strip(
   camera: Camera,
   selection: Selection,
-  group: Group,
+  matrix: Matrix,
   strip: Strip,
   index: Size,
   number: Int,
 ) {
   require selection.numbering.strength == 2, 0 <= number < selection.numbering.total()
-  require selection.is_of(camera), strip.is_of(camera, selection, group, index)
+  require selection.is_of(camera), strip.is_of(camera, selection, matrix, index)
   claim is_in_strip(selection.numbering, strip, index, number)
     == (selection.numbering.column_of(number) / 64 == index
-      and verdict_on(camera, selection, group, number) is not :untried)
+      and verdict_on(camera, selection, matrix, number) is not :untried)
   claim if selection.numbering.column_of(number) / 64 == index {
     bit_at(
       strip.forbidden,
@@ -62,7 +62,7 @@ proof fn pair_is_in_strip(
   (column, row) =
     (Choice(selection.numbering.column_of(number)), selection.numbering.row_of(number))
 
-  prove group.has_tried([column, row]) == group.has_pair(column, row)
+  prove matrix.has_tried([column, row]) == matrix.has_pair(column, row)
 }
 
 // What the strips and the partners say.
@@ -127,13 +127,13 @@ spec fn do_fit(strips: [Strip], numbering: Numbering) -> Bool {
 spec data Job {
   numbering: Numbering,
   strips: [Strip],
-  group: Group,
+  matrix: Matrix,
   partners: [Partners],
   size: Size,
 }
 
-spec fn Marker.job(self, group: Group, partners: [Partners], size: Size) -> Job {
-  Job { numbering: @numbering, strips: @strips, group, partners, size }
+spec fn Marker.job(self, matrix: Matrix, partners: [Partners], size: Size) -> Job {
+  Job { numbering: @numbering, strips: @strips, matrix, partners, size }
 }
 
 spec fn Marker.is_ready(self) -> Bool {
@@ -146,7 +146,7 @@ spec fn Job.verdict(self, number: Int) -> Verdict {
   choices = @numbering.combination(@size, number)
   if are_forbidden(@strips, @partners, choices) {
     :forbidden
-  } else if @group.has_tried(choices) {
+  } else if @matrix.has_tried(choices) {
     :tried
   } else {
     :untried
@@ -209,12 +209,12 @@ proof fn strips_give_verdict(
   require selection.is_of(camera),
     job.numbering == selection.numbering,
     job.size == job.numbering.strength
-  require every index, strip in job.strips { strip.is_of(camera, selection, job.group, index) }
+  require every index, strip in job.strips { strip.is_of(camera, selection, job.matrix, index) }
   require every first in job.numbering.first_of { first <= job.strips.size * 64 }
   require limit <= job.partners.size * 64,
     every word in job.partners { word.forbidden == 0 and word.met == u64.max_value() }
   require 0 <= number < job.numbering.start(job.size, limit)
-  claim job.verdict(number) == verdict_on(camera, selection, job.group, number)
+  claim job.verdict(number) == verdict_on(camera, selection, job.matrix, number)
     and job.lets_through(number)
 
   combination_is_below(job.numbering, job.size, limit, number)
@@ -230,20 +230,20 @@ proof fn strips_give_verdict(
       if a < b {
         is_forbidden_pair(job.strips, a, b) == selection.forbids(camera, a, b)
           and (is_forbidden_pair(job.strips, a, b)
-            or is_met_pair(job.strips, a, b) == job.group.has_pair(a, b))
+            or is_met_pair(job.strips, a, b) == job.matrix.has_pair(a, b))
       }
     }
   } by {
     strip = job.strips[a / 64]
-    prove a < job.numbering.first_of[b] and strip.is_of(camera, selection, job.group, a / 64)
+    prove a < job.numbering.first_of[b] and strip.is_of(camera, selection, job.matrix, a / 64)
     prove bit_at(strip.valid, strip.first_row, b, a % 64)
   }
 
   prove are_forbidden(job.strips, job.partners, places)
     == selection.has_forbidden_pair(camera, places)
-  prove if job.group.has_tried(places) {
+  prove if job.matrix.has_tried(places) {
     every a in places {
-      every b in places { job.group.has_pair(a, b) }
+      every b in places { job.matrix.has_pair(a, b) }
     }
   }
 }
@@ -279,7 +279,7 @@ proof fn last_choice_decides(job: Job, choice: Choice, number: Int) {
   require job.numbering.start(job.size, choice)
     <= number
     < job.numbering.start(job.size, choice + 1)
-  claim job.verdict(number) is not :tried or job.group.has_pair(choice, choice)
+  claim job.verdict(number) is not :tried or job.matrix.has_pair(choice, choice)
   claim job.verdict(number) is :forbidden or not is_forbidden_partner(job.partners, choice)
 
   run_of(job.numbering, job.size, choice)
@@ -297,7 +297,7 @@ proof fn narrowing_agrees(
 ) {
   require are_narrowed(narrowed, partners, strips, choice, limit),
     not is_forbidden_partner(partners, choice)
-  require group.are_below(others, limit), limit <= choice
+  require matrix.are_below(others, limit), limit <= choice
   claim are_forbidden(strips, narrowed, others)
     == are_forbidden(strips, partners, others + [choice])
   claim if have_all_met(strips, partners, others + [choice]) {
@@ -312,7 +312,7 @@ proof fn inner_job_gives_verdict(job: Job, inner: Job, limit: Choice, choice: Ch
 
   require inner.numbering == job.numbering, inner.strips == job.strips, inner.size == job.size - 1
   require are_narrowed(inner.partners, job.partners, job.strips, choice, first),
-    inner.group.is_narrowed(job.group, choice, first)
+    inner.matrix.is_narrowed(job.matrix, choice, first)
   require 0 <= number < job.numbering.start(inner.size, first)
 
   claim inner.verdict(number) == job.verdict(job.numbering.start(job.size, choice) + number)
@@ -323,7 +323,7 @@ proof fn inner_job_gives_verdict(job: Job, inner: Job, limit: Choice, choice: Ch
   run_of(job.numbering, job.size, choice)
   numbering.splits_off(job.numbering, job.size, choice, number)
   narrowing_agrees(job.strips, job.partners, inner.partners, others, choice, first)
-  prove inner.group.has_tried(others) == job.group.has_tried(others + [choice])
+  prove inner.matrix.has_tried(others) == job.matrix.has_tried(others + [choice])
   prove job.lets_through(job.numbering.start(job.size, choice) + number)
 }
 
@@ -350,7 +350,7 @@ proof fn run_is_marked(
 // Whether a pair is closed, in the block whose third choice is given.
 spec fn closes(
   strips: [Strip],
-  group: Group,
+  matrix: Matrix,
   partners: [Partners],
   choice: Choice,
   row: Int,
@@ -362,7 +362,7 @@ spec fn closes(
     or (is_met_pair(strips, column, row)
       and is_met_partner(partners, row)
       and is_met_partner(partners, column)
-      and group.have_met(choice, row, column))
+      and matrix.have_met(choice, row, column))
 }
 
 proof fn block_gives_verdict(
@@ -384,7 +384,7 @@ proof fn block_gives_verdict(
 
   claim closes(
     job.strips,
-    job.group,
+    job.matrix,
     narrowed,
     choice,
     job.numbering.row_of(number),
@@ -403,18 +403,18 @@ proof fn block_gives_verdict(
     == (is_forbidden_pair(job.strips, column, row)
       or is_forbidden_partner(narrowed, row)
       or is_forbidden_partner(narrowed, column))
-  prove every test in 0..job.group.squares * 64 {
-    job.group.has_all(test, others + [choice])
-      == (job.group.holds(test, choice)
-        and job.group.holds(test, row)
-        and job.group.holds(test, column))
+  prove every test in 0..job.matrix.squares * 64 {
+    job.matrix.has_all(test, others + [choice])
+      == (job.matrix.holds(test, choice)
+        and job.matrix.holds(test, row)
+        and job.matrix.holds(test, column))
   } by {
     prove (others + [choice])[0] == column
       and (others + [choice])[1] == row
       and (others + [choice])[2] == choice
   }
 
-  prove job.group.has_tried(others + [choice]) == job.group.have_met(choice, row, column)
+  prove job.matrix.has_tried(others + [choice]) == job.matrix.have_met(choice, row, column)
   prove job.lets_through(job.numbering.start(3, choice) + number)
 }
 
@@ -422,14 +422,14 @@ proof fn block_gives_verdict(
 spec data Block {
   numbering: Numbering,
   strips: [Strip],
-  group: Group,
+  matrix: Matrix,
   partners: [Partners],
   choice: Choice,
   limit: Choice,
 }
 
-spec fn Marker.block(self, group: Group, partners: [Partners], limit: Choice) -> Block {
-  Block { numbering: @numbering, strips: @strips, group, partners, choice: @members.choice, limit }
+spec fn Marker.block(self, matrix: Matrix, partners: [Partners], limit: Choice) -> Block {
+  Block { numbering: @numbering, strips: @strips, matrix, partners, choice: @holders.choice, limit }
 }
 
 spec fn Block.is_ready(self) -> Bool {
@@ -441,7 +441,7 @@ spec fn Block.is_ready(self) -> Bool {
 spec fn Block.closes(self, number: Int) -> Bool {
   closes(
     @strips,
-    @group,
+    @matrix,
     @partners,
     @choice,
     @numbering.row_of(number),
@@ -558,7 +558,7 @@ proof fn tile_is_closed(
     every k in 0..64 {
       has_bit(closed[r - row], k)
         == (index * 64 + k < block.numbering.first_of[r]
-          and closes(block.strips, block.group, block.partners, block.choice, r, index * 64 + k))
+          and closes(block.strips, block.matrix, block.partners, block.choice, r, index * 64 + k))
     }
   }
 
@@ -592,7 +592,7 @@ proof fn block_is_marked(
   spec block = Block {
     numbering: job.numbering,
     strips: job.strips,
-    group: job.group,
+    matrix: job.matrix,
     partners: narrowed,
     choice,
     limit: job.numbering.first_of[choice],

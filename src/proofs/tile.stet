@@ -39,16 +39,16 @@ spec fn have_added(
   }
 }
 
-spec fn any_has(group: Group, offsets: [u32], a: Int, b: Int) -> Bool {
-  any offset in offsets { group.holds(offset / 8, a) and group.holds(offset / 8, b) }
+spec fn any_has(matrix: Matrix, offsets: [u32], a: Int, b: Int) -> Bool {
+  any offset in offsets { matrix.holds(offset / 8, a) and matrix.holds(offset / 8, b) }
 }
 
-// The tile has the pairs that weren't missing, and those of the group's tests at these offsets.
+// The tile has the pairs that weren't missing, and those of the matrix's tests at these offsets.
 spec fn are_added(
   low: HalfTile,
   high: HalfTile,
   missing: [u64; 32],
-  group: Group,
+  matrix: Matrix,
   offsets: [u32],
   row: Int,
   strip: Int,
@@ -56,7 +56,7 @@ spec fn are_added(
   every r in 0..32 {
     every k in 0..64 {
       has_pair(low, high, r, k)
-        == (not has_bit(missing[r], k) or any_has(group, offsets, row + r, strip * 64 + k))
+        == (not has_bit(missing[r], k) or any_has(matrix, offsets, row + r, strip * 64 + k))
     }
   }
 }
@@ -88,62 +88,62 @@ proof fn tests_are_added(
   low: HalfTile,
   high: HalfTile,
   missing: [u64; 32],
-  group: Group,
+  matrix: Matrix,
   added: [u32],
   tests: Tests,
   row: Size,
   strip: Size,
 ) {
-  require are_added(low_before, high_before, missing, group, added, row, strip)
+  require are_added(low_before, high_before, missing, matrix, added, row, strip)
   require have_added(low, high, low_before, high_before, tests, tests.offsets.size)
   require row % 32 == 0, tests.half == row / 32 % 2 * 4
-  require group.is_plane(tests.row_words, row / 64), group.is_plane(tests.column_words, strip)
-  require every offset in tests.offsets { offset / 8 < group.squares * 64 }
-  claim are_added(low, high, missing, group, added + tests.offsets, row, strip)
+  require matrix.is_plane(tests.row_words, row / 64), matrix.is_plane(tests.column_words, strip)
+  require every offset in tests.offsets { offset / 8 < matrix.squares * 64 }
+  claim are_added(low, high, missing, matrix, added + tests.offsets, row, strip)
 
   prove every r in 0..32 {
     every k in 0..64 {
       every offset in tests.offsets {
         tests.has_pair(offset, r, k)
-          == (group.holds(offset / 8, row + r) and group.holds(offset / 8, strip * 64 + k))
+          == (matrix.holds(offset / 8, row + r) and matrix.holds(offset / 8, strip * 64 + k))
       }
     }
   }
 
   prove every r in 0..32 {
     every k in 0..64 {
-      any_has(group, added + tests.offsets, row + r, strip * 64 + k)
-        == (any_has(group, added, row + r, strip * 64 + k)
-          or any_has(group, tests.offsets, row + r, strip * 64 + k))
+      any_has(matrix, added + tests.offsets, row + r, strip * 64 + k)
+        == (any_has(matrix, added, row + r, strip * 64 + k)
+          or any_has(matrix, tests.offsets, row + r, strip * 64 + k))
     }
   }
 }
 
-// What some of the members have has met their choice, and all of them have all that has.
-proof fn members_have_met(
+// What some of the holders have has met their choice, and all of them have all that has.
+proof fn holders_have_met(
   low: HalfTile,
   high: HalfTile,
   missing: [u64; 32],
-  group: Group,
-  members: Members,
+  matrix: Matrix,
+  holders: Holders,
   end: Size,
   row: Size,
   strip: Size,
 ) {
-  require members.are_in(group), end <= members.found().size
-  require are_added(low, high, missing, group, members.found()[..end], row, strip)
+  require holders.are_in(matrix), end <= holders.found().size
+  require are_added(low, high, missing, matrix, holders.found()[..end], row, strip)
   claim every r in 0..32 {
     every k in 0..64 {
       if has_pair(low, high, r, k) {
-        not has_bit(missing[r], k) or group.have_met(members.choice, row + r, strip * 64 + k)
+        not has_bit(missing[r], k) or matrix.have_met(holders.choice, row + r, strip * 64 + k)
       }
     }
   }
 
-  claim if members.are_all(group) and end == members.found().size {
+  claim if holders.are_all(matrix) and end == holders.found().size {
     every r in 0..32 {
       every k in 0..64 {
-        if group.have_met(members.choice, row + r, strip * 64 + k) { has_pair(low, high, r, k) }
+        if matrix.have_met(holders.choice, row + r, strip * 64 + k) { has_pair(low, high, r, k) }
       }
     }
   }

@@ -1,6 +1,6 @@
-// A group of tests as a matrix of bits, which is kept both by test and by choice.
+// Some tests as a matrix of bits, which is kept both by test and by choice.
 
-part proofs/group
+part proofs/matrix
 
 import masks
 import ./log { Bundle, Column }
@@ -9,7 +9,7 @@ import ./selection { Selection }
 
 // A *plane* has a word for each test, which says which of 64 choices it has. It's padded with empty
 // tests to a whole number of *squares*, of 64 tests each.
-pub type Group {
+pub type Matrix {
   pub readonly squares: Size,  // in each plane
   planes: List<u8>,            // These are bytes, so that a vector's mask can be loaded from one.
   columns: List<u64>,          // for each choice, a bit for each test, padded to whole vectors
@@ -31,16 +31,16 @@ spec fn holds(planes: [u8], squares: Int, test: Int, choice: Int) -> Bool {
 }
 
 // Whether a test has a choice.
-pub spec fn Group.holds(self, test: Int, choice: Int) -> Bool {
+pub spec fn Matrix.holds(self, test: Int, choice: Int) -> Bool {
   holds(@planes, @squares, test, choice)
 }
 
-pub spec fn Group.has_all(self, test: Int, choices: [Choice]) -> Bool {
+pub spec fn Matrix.has_all(self, test: Int, choices: [Choice]) -> Bool {
   every choice in choices { @holds(test, choice) }
 }
 
 // Whether one test has all of these choices.
-pub spec fn Group.has_tried(self, choices: [Choice]) -> Bool {
+pub spec fn Matrix.has_tried(self, choices: [Choice]) -> Bool {
   any test in 0..@squares * 64 { @has_all(test, choices) }
 }
 
@@ -49,7 +49,7 @@ pub spec fn are_below(choices: [Choice], limit: Int) -> Bool {
 }
 
 // It has tried the same combinations as the logged tests.
-pub spec fn Group.is_of(self, bundles: [Bundle], selection: Selection) -> Bool {
+pub spec fn Matrix.is_of(self, bundles: [Bundle], selection: Selection) -> Bool {
   every places: List<Choice> {
     if are_below(places, selection.choice_at.size) {
       @has_tried(places) == log.is_tried(bundles, selection.choices_at(places))
@@ -60,23 +60,23 @@ pub spec fn Group.is_of(self, bundles: [Bundle], selection: Selection) -> Bool {
 type Square = [[u64; 8]; 8]
 
 // The different tests in these bundles, with only the selection's choices, each in its place.
-pub simd fn Group.new(bundles: [Bundle], selection: Selection) -> Group {
+pub simd fn Matrix.new(bundles: [Bundle], selection: Selection) -> Matrix {
   claim result.is_of(bundles, selection)
 
   width = selection.choice_at.size.ceil_div(64)
   planes = unpack(bundles, selection)
   offsets = without_repeats(planes, width, bundles.size)
-  group = gather(planes, bundles.size, width, offsets)
+  matrix = gather(planes, bundles.size, width, offsets)
   prove every places: List<Choice> {
     if are_below(places, selection.choice_at.size) {
-      group.has_tried(places) == log.is_tried(bundles, selection.choices_at(places))
+      matrix.has_tried(places) == log.is_tried(bundles, selection.choices_at(places))
     }
   } by {
     unpacked_tests_match(planes, bundles, selection, places)
-    repeats_add_nothing(group, planes, bundles.size, width, offsets, places)
+    repeats_add_nothing(matrix, planes, bundles.size, width, offsets, places)
   }
 
-  group
+  matrix
 }
 
 // Makes planes that have a square for each bundle.
@@ -150,8 +150,8 @@ fn without_repeats(planes: [u8], width: Size, squares: Size) -> List<u32> {
   offsets
 }
 
-// Makes a group of the tests at these offsets, from the first `width` planes.
-simd fn gather(from: [u8], from_squares: Size, width: Size, offsets: [u32]) -> Group {
+// Makes a matrix of the tests at these offsets, from the first `width` planes.
+simd fn gather(from: [u8], from_squares: Size, width: Size, offsets: [u32]) -> Matrix {
   proved require are_offsets(offsets, from_squares)
   claim result.is_gathered(from, from_squares, width, offsets)
 
@@ -179,7 +179,7 @@ simd fn gather(from: [u8], from_squares: Size, width: Size, offsets: [u32]) -> G
     }
   }
 
-  Group { squares, planes, columns }
+  Matrix { squares, planes, columns }
 }
 
 // Writes the words of one square's tests in a plane.
@@ -292,7 +292,7 @@ inline fn swap_between_lanes(lanes: [u64; 8], distance: Distance, low_halves: u6
   swapped
 }
 
-pub spec fn Group.is_plane(self, bytes: [u8], index: Int) -> Bool {
+pub spec fn Matrix.is_plane(self, bytes: [u8], index: Int) -> Bool {
   bytes.size == @squares * 512 and every test in 0..@squares * 64 {
     every k in 0..64 {
       has_bit(word_at(bytes, test), k) == @holds(test, index * 64 + k)
@@ -301,13 +301,13 @@ pub spec fn Group.is_plane(self, bytes: [u8], index: Int) -> Bool {
 }
 
 // The words for the choices from `64 * index` on. A test's *offset* is where its word starts.
-pub inline fn Group.plane(self, index: Size) -> [u8] {
+pub inline fn Matrix.plane(self, index: Size) -> [u8] {
   claim @is_plane(result, index)
 
   @planes[index * @squares * 512..][..@squares * 512]
 }
 
-inline fn Group.column(self, choice: Choice) -> [u64] {
+inline fn Matrix.column(self, choice: Choice) -> [u64] {
   claim result.size == words_per_column(@squares)
   claim every square, tests in result {
     every k in 0..64 { has_bit(tests, k) == @holds(square * 64 + k, choice) }
@@ -317,7 +317,7 @@ inline fn Group.column(self, choice: Choice) -> [u64] {
   @columns[choice * size..][..size]
 }
 
-pub fn Group.has(self, choice: Choice) -> Bool {
+pub fn Matrix.has(self, choice: Choice) -> Bool {
   claim result or every test in 0..@squares * 64 { not @holds(test, choice) }
 
   column = @column(choice)
@@ -328,16 +328,16 @@ pub fn Group.has(self, choice: Choice) -> Bool {
   column.any(tests => tests != 0)
 }
 
-pub spec fn Group.has_pair(self, a: Int, b: Int) -> Bool {
+pub spec fn Matrix.has_pair(self, a: Int, b: Int) -> Bool {
   any test in 0..@squares * 64 { @holds(test, a) and @holds(test, b) }
 }
 
-pub spec fn Group.have_met(self, a: Int, b: Int, c: Int) -> Bool {
+pub spec fn Matrix.have_met(self, a: Int, b: Int, c: Int) -> Bool {
   any test in 0..@squares * 64 { @holds(test, a) and @holds(test, b) and @holds(test, c) }
 }
 
 // Whether any test has all three choices.
-pub inline fn Group.any_has(self, a: Choice, b: Choice, c: Choice) -> Bool {
+pub inline fn Matrix.any_has(self, a: Choice, b: Choice, c: Choice) -> Bool {
   claim result == @have_met(a, b, c)
 
   (first, second, third) = (@column(a), @column(b), @column(c))
@@ -371,7 +371,7 @@ pub inline fn Group.any_has(self, a: Choice, b: Choice, c: Choice) -> Bool {
 }
 
 // Which of a plane's choices any test has.
-pub fn Group.used_choices(self, index: Size) -> u64 {
+pub fn Matrix.used_choices(self, index: Size) -> u64 {
   claim every k in 0..64 {
     has_bit(result, k) == any test in 0..@squares * 64 { @holds(test, index * 64 + k) }
   }
@@ -390,31 +390,31 @@ pub fn Group.used_choices(self, index: Size) -> u64 {
   used
 }
 
-pub spec fn Group.is_narrowed(self, whole: Group, choice: Choice, limit: Int) -> Bool {
+pub spec fn Matrix.is_narrowed(self, whole: Matrix, choice: Choice, limit: Int) -> Bool {
   every others: List<Choice> {
     if are_below(others, limit) { @has_tried(others) == whole.has_tried(others + [choice]) }
   }
 }
 
 // The tests that have a choice, with at least their choices below the limit.
-pub fn Group.having(self, choice: Choice, limit: Choice, edit members: Members) -> Group {
+pub fn Matrix.having(self, choice: Choice, limit: Choice, edit holders: Holders) -> Matrix {
   claim result.is_narrowed(self, choice, limit)
 
-  members.restart(choice)
-  members.find(self, @squares * 64)
-  narrowed = gather(@planes, @squares, limit.ceil_div(64), members.found())
+  holders.restart(choice)
+  holders.find(self, @squares * 64)
+  narrowed = gather(@planes, @squares, limit.ceil_div(64), holders.found())
   prove every others: List<Choice> {
     if are_below(others, limit) { narrowed.has_tried(others) == @has_tried(others + [choice]) }
   } by {
-    members_are_gathered(narrowed, self, members, limit.ceil_div(64), others)
+    holders_are_gathered(narrowed, self, holders, limit.ceil_div(64), others)
   }
 
   narrowed
 }
 
-// The tests of a group that have one choice. They're found on demand, since the first few hundred
+// The tests of a matrix that have one choice. They're found on demand, since the first few hundred
 // are often enough.
-pub type Members {
+pub type Holders {
   pub readonly choice: Choice = 0,
   next_square: Size = 0,
   count: Size = 0,
@@ -422,50 +422,50 @@ pub type Members {
 }
 
 // Those that it has found are right, and it has passed over none.
-pub spec fn Members.are_in(self, group: Group) -> Bool {
+pub spec fn Holders.are_in(self, matrix: Matrix) -> Bool {
   @count <= min(@offsets.size, @next_square * 64)
-    and are_found(@offsets[..@count], group, @choice, @next_square * 64)
+    and are_found(@offsets[..@count], matrix, @choice, @next_square * 64)
 }
 
-pub spec fn Members.are_all(self, group: Group) -> Bool {
-  @count <= @offsets.size and are_found(@offsets[..@count], group, @choice, group.squares * 64)
+pub spec fn Holders.are_all(self, matrix: Matrix) -> Bool {
+  @count <= @offsets.size and are_found(@offsets[..@count], matrix, @choice, matrix.squares * 64)
 }
 
 // These are the offsets of tests that have the choice, and include all those before the end.
-pub spec fn are_found(offsets: [u32], group: Group, choice: Choice, end: Int) -> Bool {
-  (every offset in offsets { offset % 8 == 0 and group.holds(offset / 8, choice) })
+pub spec fn are_found(offsets: [u32], matrix: Matrix, choice: Choice, end: Int) -> Bool {
+  (every offset in offsets { offset % 8 == 0 and matrix.holds(offset / 8, choice) })
     and every test in 0..end {
-      if group.holds(test, choice) {
+      if matrix.holds(test, choice) {
         any offset in offsets { offset / 8 == test }
       }
     }
 }
 
-// Makes room for this group, or any part of it.
-pub fn Members.new(group: Group) -> Members {
-  Members { offsets: List.filled(group.squares * 64 + 8, 0) }
+// Makes room for this matrix, or any part of it.
+pub fn Holders.new(matrix: Matrix) -> Holders {
+  Holders { offsets: List.filled(matrix.squares * 64 + 8, 0) }
 }
 
-pub fn Members.restart(edit self, choice: Choice) {
-  claim @choice == choice and every group: Group { @are_in(group) }
+pub fn Holders.restart(edit self, choice: Choice) {
+  claim @choice == choice and every matrix: Matrix { @are_in(matrix) }
 
   (@choice, @next_square, @count) = (choice, 0, 0)
 }
 
-pub inline fn Members.found(self) -> [u32] { @offsets[..@count] }
+pub inline fn Holders.found(self) -> [u32] { @offsets[..@count] }
 
 // Goes on until it has found as many as are wanted, or there are no more.
-pub simd fn Members.find(edit self, group: Group, wanted: Size) {
-  proved require @are_in(group)
-  claim @are_in(group) and @choice == old @choice
-  claim if @found().size < wanted or wanted >= group.squares * 64 { @are_all(group) }
+pub simd fn Holders.find(edit self, matrix: Matrix, wanted: Size) {
+  proved require @are_in(matrix)
+  claim @are_in(matrix) and @choice == old @choice
+  claim if @found().size < wanted or wanted >= matrix.squares * 64 { @are_all(matrix) }
   claim (old self).found().is_prefix_of(@found())
 
-  column = group.column(@choice)
+  column = matrix.column(@choice)
   var count = @count, square = @next_square
-  while count < wanted and square < group.squares {
+  while count < wanted and square < matrix.squares {
     invariant count <= min(@offsets.size, square * 64)
-      and are_found(@offsets[..count], group, @choice, square * 64)
+      and are_found(@offsets[..count], matrix, @choice, square * 64)
 
     count = list_tests(edit @offsets, count, square, column[square])
     square += 1

@@ -1,4 +1,4 @@
-part of group
+part of matrix
 
 spec fn cell(table: [u64], size: Int, row: Int, at: Int) -> u64 {
   if 0 <= row * size + at < table.size { table[row * size + at] } else { 0 }
@@ -111,7 +111,13 @@ spec fn is_unpacked(
   }
 }
 
-spec fn Group.is_gathered(self, from: [u8], from_squares: Int, width: Int, offsets: [u32]) -> Bool {
+spec fn Matrix.is_gathered(
+  self,
+  from: [u8],
+  from_squares: Int,
+  width: Int,
+  offsets: [u32],
+) -> Bool {
   @squares == offsets.size.ceil_div(64) and every test: Size {
     every choice: Choice {
       @holds(test, choice)
@@ -165,20 +171,20 @@ proof fn unpacked_tests_match(
 
 // Leaving out the tests that repeat others changes nothing about what's been tried.
 proof fn repeats_add_nothing(
-  group: Group,
+  matrix: Matrix,
   planes: [u8],
   squares: Int,
   width: Int,
   offsets: [u32],
   places: [Choice],
 ) {
-  require group.is_gathered(planes, squares, width, offsets),
+  require matrix.is_gathered(planes, squares, width, offsets),
     are_offsets(offsets, squares),
     are_below(places, width * 64)
   require every test in 0..squares * 64 { is_kept(planes, squares, width, test, offsets) }
-  claim group.has_tried(places) == any_holds_all(planes, squares, places)
+  claim matrix.has_tried(places) == any_holds_all(planes, squares, places)
 
-  gathered_tests_match(group, planes, squares, width, offsets, places)
+  gathered_tests_match(matrix, planes, squares, width, offsets, places)
 
   // A test that was left out has the same words as one that was kept.
   prove every test in 0..squares * 64 {
@@ -195,49 +201,49 @@ proof fn repeats_add_nothing(
 }
 
 proof fn gathered_tests_match(
-  group: Group,
+  matrix: Matrix,
   planes: [u8],
   squares: Int,
   width: Int,
   offsets: [u32],
   places: [Choice],
 ) {
-  require group.is_gathered(planes, squares, width, offsets), are_below(places, width * 64)
-  claim group.has_tried(places)
+  require matrix.is_gathered(planes, squares, width, offsets), are_below(places, width * 64)
+  claim matrix.has_tried(places)
     == any offset in offsets { holds_all(planes, squares, offset / 8, places) }
 
   // Each gathered test has what its source has.
   prove every test, offset in offsets {
-    group.has_all(test, places) == holds_all(planes, squares, offset / 8, places)
+    matrix.has_all(test, places) == holds_all(planes, squares, offset / 8, places)
   }
 
   // The padding has nothing.
-  prove every test in offsets.size..group.squares * 64 { not group.has_all(test, places) } by {
-    prove not group.holds(test, places[0])
+  prove every test in offsets.size..matrix.squares * 64 { not matrix.has_all(test, places) } by {
+    prove not matrix.holds(test, places[0])
   }
 }
 
-proof fn members_are_gathered(
-  narrowed: Group,
-  group: Group,
-  members: Members,
+proof fn holders_are_gathered(
+  narrowed: Matrix,
+  matrix: Matrix,
+  holders: Holders,
   width: Int,
   others: [Choice],
 ) {
-  require members.are_all(group), are_below(others, width * 64)
-  require narrowed.is_gathered(group.planes, group.squares, width, members.found())
-  claim narrowed.has_tried(others) == group.has_tried(others + [members.choice])
+  require holders.are_all(matrix), are_below(others, width * 64)
+  require narrowed.is_gathered(matrix.planes, matrix.squares, width, holders.found())
+  claim narrowed.has_tried(others) == matrix.has_tried(others + [holders.choice])
 
-  gathered_tests_match(narrowed, group.planes, group.squares, width, members.found(), others)
+  gathered_tests_match(narrowed, matrix.planes, matrix.squares, width, holders.found(), others)
 
-  // A test has them all if it's a member, and has the others.
-  prove every test in 0..group.squares * 64 {
-    group.has_all(test, others + [members.choice])
-      == (holds_all(group.planes, group.squares, test, others)
-        and group.holds(test, members.choice))
+  // A test has them all if it's a holder, and has the others.
+  prove every test in 0..matrix.squares * 64 {
+    matrix.has_all(test, others + [holders.choice])
+      == (holds_all(matrix.planes, matrix.squares, test, others)
+        and matrix.holds(test, holders.choice))
   } by {
-    prove (others + [members.choice])[others.size] == members.choice
-    prove every i, other in others { (others + [members.choice])[i] == other }
+    prove (others + [holders.choice])[others.size] == holders.choice
+    prove every i, other in others { (others + [holders.choice])[i] == other }
   }
 }
 
