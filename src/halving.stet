@@ -1,13 +1,13 @@
 // Halves a lead's group, with a new test that has some of its members but not all.
 import ./completion
 import ./indexes
-import ./members { Members }
+import ./group as members { Group }
 import ./new_tests { NewTests }
 import ./numbering { Choice }
 
 type Halving {
   tests: read NewTests,
-  group: read Members,
+  group: read Group,
   avoided: [List<Choice>],  // combinations that no change may bring in
 }
 
@@ -18,7 +18,7 @@ type Halving {
 pub fn find_test(
   tests: NewTests,
   draft: [Choice],
-  group: Members,
+  group: Group,
   earlier: [List<Choice>],
 ) -> List<Choice>? {
   careful = try Halving { tests, group, avoided: earlier }.run(draft)
@@ -30,7 +30,7 @@ pub fn find_test(
 }
 
 // In halves of a member.
-fn distance_from_half(group: Members, has: Size) -> Size { (2 * has - group.size).abs() }
+fn distance_from_half(group: Group, has: Size) -> Size { (2 * has - group.size).abs() }
 
 // Starts from a test with the whole group if that's easy, as it is when the failed test was
 // complete. The exact search is only for when that leads nowhere.

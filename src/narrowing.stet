@@ -5,7 +5,7 @@ import ./halving
 import ./hunt { Hunt }
 import ./lead_check
 import ./leads { Lead }
-import ./members { Members }
+import ./group as members { Group }
 import ./new_tests { NewTests }
 import ./numbering { Choice }
 import ./open_values { Constraints }
@@ -21,7 +21,7 @@ pub fn propose(constraints: Constraints, hunt: Hunt, found: [Lead], index: Size)
   }
 
   (camera, lead) = (constraints.camera, found[index])
-  (tests, group) = (NewTests.new(constraints, hunt, lead), Members.new(camera, hunt, lead))
+  (tests, group) = (NewTests.new(constraints, hunt, lead), Group.new(camera, hunt, lead))
   draft = first_draft(camera, hunt, lead)
   earlier = combinations_of(hunt, found[..index])
   choices = try if group.size == 1 {

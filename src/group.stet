@@ -1,12 +1,12 @@
-// A lead's group, as a bit for each member under each of its choices. A group may have millions of
-// members, and this counts those that a test has 64 at a time.
+// A lead's *group* is the lead and its look-alikes, which are its *members*. It's kept as a bit for
+// each member under each choice. There may be millions, and this counts a test's 64 at a time.
 import ./camera { Camera }
 import ./hunt { Hunt }
 import ./indexes { Indexes }
 import ./leads { Lead }
 import ./numbering { Choice }
 
-pub type Members {
+pub type Group {
   pub readonly size: Size,
 
   // The choices that any member has, with the commonest first. One failed test has them all.
@@ -14,7 +14,7 @@ pub type Members {
   pub readonly having: List<Indexes>,  // for each of those
 }
 
-pub fn Members.new(camera: Camera, hunt: Hunt, lead: Lead) -> Members {
+pub fn Group.new(camera: Camera, hunt: Hunt, lead: Lead) -> Group {
   size = lead.count_look_alikes(hunt) + 1
   var by_choice = List.filled(camera.setting_of.size, Indexes()), choices = List<Choice>(), next = 0
   lead.each_in_group(hunt, member => {
@@ -32,11 +32,11 @@ pub fn Members.new(camera: Camera, hunt: Hunt, lead: Lead) -> Members {
 
   counts = by_choice.map(having => indexes.count(having))
   choices.sort_by(choice => (-counts[choice], choice))
-  Members { size, choices, having: choices.map(choice => replace(edit by_choice[choice], [])) }
+  Group { size, choices, having: choices.map(choice => replace(edit by_choice[choice], [])) }
 }
 
 // How many members a test has.
-pub fn Members.count_in(self, choices: [Choice]) -> Size {
+pub fn Group.count_in(self, choices: [Choice]) -> Size {
   var left = indexes.all(@size)
   for index, choice in @choices {
     if not choices.has(choice) { indexes.remove_all(edit left, @having[index]) }
