@@ -60,7 +60,7 @@ pub fn complete_if_easy(
 }
 
 // Given choices that no complete test has, drops each one that isn't needed for that to be so.
-pub fn narrow_down(
+pub fn minimal_cause(
   constraints: Constraints,
   draft: [Choice],
   impossible: [Choice],
@@ -126,7 +126,7 @@ fn Search.known_dead_end(self, choice: Choice) -> read DeadEnd? {
   known.first_where(dead_end => dead_end.decided.all(other => other == choice or @has_fixed(other)))
 }
 
-// Of the unfixed settings whose value is closed or in a forbidden pair, finds the one with the
+// Of the unfixed settings whose value is lost or in a forbidden pair, finds the one with the
 // fewest values left.
 fn Search.hardest_clash(self) -> Size? {
   var hardest: Size? = none, fewest = Int.max_value()

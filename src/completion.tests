@@ -57,7 +57,7 @@ test "a dead end doesn't retry the unrelated settings" {
 }
 
 // Of a setting's values, the one that's fixed, or else all of them.
-fn narrowed(values: [Choice], fixed: [Choice]) -> List<Choice> {
+fn values_left(values: [Choice], fixed: [Choice]) -> List<Choice> {
   if values.first_where(choice => fixed.has(choice)) is some(choice) { [choice] } else { values }
 }
 
@@ -84,7 +84,7 @@ test "a dead end that's met again is blamed on all that led to it" (seed: u64) {
       :impossible(blamed) => {
         lists = camera.settings.map(setting => setting.span().choices())
         expect has_all(fixed, blamed)
-        expect not can_pick(camera, lists.map(values => narrowed(values, blamed)))
+        expect not can_pick(camera, lists.map(values => values_left(values, blamed)))
       }
     }
   }
@@ -96,7 +96,7 @@ fn can_complete_chain(campaign: Campaign, fixed: [Choice]) -> Bool {
   var ways = Set.of([List<Choice>()])
   for setting in 0..campaign.setting_count() {
     var longer = Set<List<Choice>>()
-    for choice in narrowed(campaign.choices_of(setting), fixed) {
+    for choice in values_left(campaign.choices_of(setting), fixed) {
       for way in ways {
         if way.all(other => not forbidden.has((other, choice))) {
           longer.add(way.last_items(1) + [choice])

@@ -38,7 +38,7 @@ pub fn Draft.new(constraints: Constraints, take choices: List<Choice>, fixed: [C
 pub inline fn Draft.is_blocked(self, choice: Choice) -> Bool { @blockers[choice] > 0 }
 
 // Whether it's known that no complete test has this choice along with the fixed ones.
-pub inline fn Draft.is_closed(self, choice: Choice) -> Bool {
+pub inline fn Draft.is_lost(self, choice: Choice) -> Bool {
   @open is some(open) and not open.has(choice)
 }
 
@@ -60,17 +60,17 @@ fn Draft.release(edit self, setting: Size) {
 
 // Fixes a choice that isn't blocked, if some complete test has it along with the fixed ones.
 pub fn Draft.try_to_fix(edit self, choice: Choice) -> Bool {
-  if @is_closed(choice) { return false }
-  is_fixed = @fit_in(choice)
+  if @is_lost(choice) { return false }
+  fits = @fit_in(choice)
   if edit @open is some(open) {
-    if is_fixed { _ = open.fix([choice]) }
-  } else if not is_fixed {
+    if fits { _ = open.fix([choice]) }
+  } else if not fits {
     var open = OpenValues.new(@constraints)
     _ = open.fix(@fixed())
     @open = open
   }
 
-  is_fixed
+  fits
 }
 
 fn Draft.fixed(self) -> List<Choice> { @choices.filter(choice => @has_fixed(choice)) }

@@ -55,7 +55,7 @@ fn Marker.mark(
 
   numbering = @numbering
   starts = numbering.below[size]
-  var narrowed = List<Partners>()
+  var refined = List<Partners>()
   for choice in starts[1..].partition_point(end => end <= max(-base, 0))..limit {
     invariant are_marked(old words, words, job, is_first, base, numbering.start(size, choice))
     invariant if is_first {
@@ -83,32 +83,32 @@ fn Marker.mark(
     }
 
     first = numbering.first_of[choice]
-    narrow(partners, @strips, choice, first, edit narrowed)
+    refine(partners, @strips, choice, first, edit refined)
     spec before = words
     proof run_of(numbering, size, choice)
     if size == 3 {
       @holders.restart(choice)
-      spec block = @block(matrix, narrowed, first)
-      @mark_block(edit words, matrix, narrowed, first, start)
+      spec block = @block(matrix, refined, first)
+      @mark_block(edit words, matrix, refined, first, start)
       prove every number in 0..numbering.start(2, first) {
         closes(
           @strips,
           matrix,
-          narrowed,
+          refined,
           choice,
           numbering.row_of(number),
           numbering.column_of(number),
         ) == (job.verdict(starts[choice] + number) is not :untried)
       } by {
-        block_gives_verdict(job, narrowed, limit, choice, number)
+        block_gives_verdict(job, refined, limit, choice, number)
       }
 
       prove every number in 0..numbering.start(2, first) {
         is_flagged(job.flags(), starts[choice] + number) == is_flagged(block.flags(), number)
       } by {
-        block_gives_verdict(job, narrowed, limit, choice, number)
+        block_gives_verdict(job, refined, limit, choice, number)
         prove is_flagged(block.flags(), number)
-          == forbids(job.strips, narrowed, numbering.row_of(number), numbering.column_of(number))
+          == forbids(job.strips, refined, numbering.row_of(number), numbering.column_of(number))
         prove starts[choice] + number < job.flags().size
       }
 
@@ -120,17 +120,17 @@ fn Marker.mark(
         starts[choice],
         numbering.start(2, first),
       )
-      proof block_is_marked(old words, before, words, job, narrowed, is_first, base, choice)
+      proof block_is_marked(old words, before, words, job, refined, is_first, base, choice)
     } else {
       submatrix = matrix.having(choice, first, edit @holders)
-      spec inner = Job { ..job, matrix: submatrix, partners: narrowed, size: size - 1 }
+      spec inner = Job { ..job, matrix: submatrix, partners: refined, size: size - 1 }
       prove every number in 0..numbering.start(size - 1, first) {
         inner.verdict(number) == job.verdict(starts[choice] + number) and inner.lets_through(number)
       } by {
         inner_job_gives_verdict(job, inner, limit, choice, number)
       }
 
-      @mark(edit words, submatrix, narrowed, size - 1, first, start)
+      @mark(edit words, submatrix, refined, size - 1, first, start)
       proof starts_rise(numbering, size - 1)
 
       // Without this step, the next takes a long search.
@@ -150,22 +150,22 @@ fn Marker.mark(
 }
 
 // Works out what the shared choices say about those below the limit, once there's one more.
-inline fn narrow(
+inline fn refine(
   partners: [Partners],
   strips: [Strip],
   choice: Choice,
   limit: Choice,
-  edit narrowed: List<Partners>,
+  edit refined: List<Partners>,
 ) {
   proved require limit <= choice
-  claim are_narrowed(narrowed, partners, strips, choice, limit)
+  claim are_refined(refined, partners, strips, choice, limit)
 
-  narrowed.clear()
+  refined.clear()
   for index, strip in strips[..limit.ceil_div(64)] {
-    invariant narrowed.size == index
-      and are_narrowed(narrowed, partners, strips, choice, min(index * 64, limit))
+    invariant refined.size == index
+      and are_refined(refined, partners, strips, choice, min(index * 64, limit))
 
-    narrowed.push(Partners {
+    refined.push(Partners {
       forbidden: partners[index].forbidden | strip.forbidden[choice - strip.first_row],
       met: partners[index].met & strip.met[choice - strip.first_row],
     })

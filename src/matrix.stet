@@ -390,7 +390,7 @@ pub fn Matrix.used_choices(self, index: Size) -> u64 {
   used
 }
 
-pub spec fn Matrix.is_narrowed(self, whole: Matrix, choice: Choice, limit: Int) -> Bool {
+pub spec fn Matrix.is_filtered(self, whole: Matrix, choice: Choice, limit: Int) -> Bool {
   every others: List<Choice> {
     if are_below(others, limit) { @has_tried(others) == whole.has_tried(others + [choice]) }
   }
@@ -398,18 +398,18 @@ pub spec fn Matrix.is_narrowed(self, whole: Matrix, choice: Choice, limit: Int) 
 
 // The tests that have a choice, with at least their choices below the limit.
 pub fn Matrix.having(self, choice: Choice, limit: Choice, edit holders: Holders) -> Matrix {
-  claim result.is_narrowed(self, choice, limit)
+  claim result.is_filtered(self, choice, limit)
 
   holders.restart(choice)
   holders.find(self, @squares * 64)
-  narrowed = gather(@planes, @squares, limit.ceil_div(64), holders.found())
+  filtered = gather(@planes, @squares, limit.ceil_div(64), holders.found())
   prove every others: List<Choice> {
-    if are_below(others, limit) { narrowed.has_tried(others) == @has_tried(others + [choice]) }
+    if are_below(others, limit) { filtered.has_tried(others) == @has_tried(others + [choice]) }
   } by {
-    holders_are_gathered(narrowed, self, holders, limit.ceil_div(64), others)
+    holders_are_gathered(filtered, self, holders, limit.ceil_div(64), others)
   }
 
-  narrowed
+  filtered
 }
 
 // The tests of a matrix that have one choice. They're found on demand, since the first few hundred

@@ -1,8 +1,8 @@
 // Which values are still open to each setting, once some settings are fixed.
 //
-// A value is closed when it's forbidden with every open value of some other setting, and that may
-// close others in turn (arc consistency). No complete test has the fixed choices and a closed
-// value. Where the pairs make a chain or a tree, there's one for every open value.
+// A value is *lost* when it's forbidden with every open value of some other setting, and others may
+// then be lost in turn (arc consistency). No complete test has the fixed choices and a lost value.
+// Where the pairs make a chain or a tree, there's one for every open value.
 import ./bits
 import ./camera { Camera }
 import ./indexes
@@ -31,7 +31,7 @@ pub fn Constraints.new(camera: Camera) -> Constraints {
 
   // If this leaves a setting with no value, it stays so, and then no search can succeed.
   var open = OpenValues.new(constraints)
-  for setting in 0..camera.settings.size { _ = open.close_rivals_of(setting) }
+  for setting in 0..camera.settings.size { _ = open.lose_rivals_of(setting) }
   _ = open.follow_losses(0)
   constraints.open = take open.words
   constraints
@@ -76,7 +76,7 @@ pub fn Constraints.count_clashes(self, choice: Choice, draft: [Choice]) -> Size 
   })
 }
 
-// Some values that were closed, and the setting whose open values were all forbidden with them.
+// Some values that were lost, and the setting whose open values were all forbidden with them.
 // There's none if their own setting was fixed.
 type Loss { values: Mask, cause: Size? }
 
@@ -112,7 +112,7 @@ pub fn OpenValues.fix(edit self, choices: [Choice]) -> Size? {
     for word in @constraints.first_word[kept.setting]..@constraints.first_word[kept.setting + 1] {
       others = @words[word] & ~(if word == kept.word { kept.bits } else { 0 })
       if others != 0 {
-        @close(Mask { setting: kept.setting, word, bits: others }, none)
+        @lose(Mask { setting: kept.setting, word, bits: others }, none)
       }
     }
 
@@ -122,12 +122,12 @@ pub fn OpenValues.fix(edit self, choices: [Choice]) -> Size? {
   @follow_losses(start)
 }
 
-inline fn OpenValues.close(edit self, values: Mask, cause: Size?) {
+inline fn OpenValues.lose(edit self, values: Mask, cause: Size?) {
   @words[values.word] &= ~values.bits
   @losses.push(Loss { values, cause })
 }
 
-// Closes all that follows from the losses since `start`, or returns a setting with no value left.
+// Loses all that follows from the losses since `start`, or returns a setting with no value left.
 fn OpenValues.follow_losses(edit self, start: Size) -> Size? {
   var next = start
   while next < @losses.size {
@@ -136,22 +136,22 @@ fn OpenValues.follow_losses(edit self, start: Size) -> Size? {
 
     // A wide setting loses many words in a row, and one look does for them all.
     if @losses.get(next)?.values.setting == setting { continue }
-    if @close_rivals_of(setting) is some(emptied) { return emptied }
+    if @lose_rivals_of(setting) is some(emptied) { return emptied }
   }
 
   none
 }
 
-// Closes the values that are forbidden with all of this setting's open ones. It stops at a setting
+// Loses the values that are forbidden with all of this setting's open ones. It stops at a setting
 // with no value left, and returns that.
-fn OpenValues.close_rivals_of(edit self, setting: Size) -> Size? {
+fn OpenValues.lose_rivals_of(edit self, setting: Size) -> Size? {
   constraints = @constraints
   first = constraints.camera.settings[setting].first
     + (indexes.first(@words_of(setting)) else return setting)
   for mask in constraints.rivals[first] {
     lost = @forbidden_with_all(setting, mask)
     if lost == 0 { continue }
-    @close(Mask { ..mask, bits: lost }, setting)
+    @lose(Mask { ..mask, bits: lost }, setting)
     if @count(mask.setting) == 0 { return mask.setting }
   }
 
@@ -174,7 +174,7 @@ inline fn OpenValues.forbidden_with_all(self, setting: Size, candidates: Mask) -
   left
 }
 
-// The fixed settings that are enough to close all of this setting's closed values.
+// The fixed settings that are enough to explain all of this setting's lost values.
 pub fn OpenValues.blame(self, setting: Size) -> Set<Size> {
   var blame = Set<Size>(), matters = List.filled(@constraints.camera.settings.size, false)
   matters[setting] = true
@@ -183,7 +183,7 @@ pub fn OpenValues.blame(self, setting: Size) -> Set<Size> {
     if loss.cause is some(cause) {
       matters[cause] = true
     } else {
-      // Fixing it would have closed its earlier losses too.
+      // Fixing it would have caused its earlier losses too.
       blame.add(loss.values.setting)
       matters[loss.values.setting] = false
     }

@@ -2,7 +2,7 @@ import random
 import ./fixtures { camera_of }
 import ./model { Campaign, has_all }
 
-test "no complete test has a closed value along with the choices that are blamed" (seed: u64) {
+test "no complete test has a lost value along with the choices that are blamed" (seed: u64) {
   campaign = model.tangled_campaign(seed)
   (camera, possible) = (camera_of(campaign), campaign.complete_tests())
   constraints = Constraints.new(camera)

@@ -5,7 +5,7 @@ import ./numbering { Choice, Numbering }
 
 const bias = 1 << 15
 
-// Narrow counts are added several times faster. They're moved to wide ones before they could
+// Counts of 16 bits are added several times faster. They're moved to Ints before they could
 // overflow, which is seldom, so `settled` is empty until then.
 pub type PairCounts {
   limit: Choice,      // No block has a pair with a choice from here on.

@@ -26,7 +26,7 @@ pub fn PlainPlanner.next_step(edit self) -> Step? {
   match take completion.complete(@constraints, @draft, gap) {
     :complete(choices) => @draft = choices
     :impossible(choices) => {
-      cause = completion.narrow_down(@constraints, @draft, choices)
+      cause = completion.minimal_cause(@constraints, @draft, choices)
       return :impossible(cause, @flags.rule_out(cause))
     }
   }

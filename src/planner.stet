@@ -55,7 +55,7 @@ pub fn Planner.next_step(edit self) -> Step? {
     :complete(choices) => Draft.new(constraints, choices, gap)
     :impossible(choices) => {
       // The fewer the choices, the more gaps they explain, and the fewer searches are left.
-      cause = completion.narrow_down(constraints, @latest, choices)
+      cause = completion.minimal_cause(constraints, @latest, choices)
       gaps = @remaining.rule_out(cause)
       @gaps_left -= gaps
       return :impossible(cause, gaps)
@@ -105,7 +105,7 @@ fn Planner.choose_value(edit self, edit draft: Draft, index: Size) {
   @rng.shuffle(edit candidates)
   candidates.retain(choice => {
     not draft.is_blocked(choice)
-      and not draft.is_closed(choice)
+      and not draft.is_lost(choice)
       and not @excluded[choice].any(other => draft.has_fixed(other))
   })
 

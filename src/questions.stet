@@ -116,7 +116,7 @@ pub fn closed_by(camera: Camera, tests: [Bundle], strength: Size, choices: [Choi
   gaps.count([])
 }
 
-// How many gaps involve every one of the spans. Once those are moved to the end, with the narrowest
+// How many gaps involve every one of the spans. Once those are moved to the end, with the smallest
 // last, that's a short stretch at the end of the vector.
 pub fn count_involving(camera: Camera, tests: [Bundle], strength: Size, spans: [Span]) -> Size {
   require not spans.is_empty()

@@ -2,7 +2,7 @@
 //
 // A *block* is the combinations that share all but their first two choices. Its numbers are
 // consecutive, and form a triangle with a row for each second choice and a column for each first.
-// The tests are narrowed down one shared choice at a time, to those that reach the block. It's then
+// The tests are filtered by one shared choice at a time, to those that reach the block. It's then
 // filled a tile at a time. Most tiles are full long before the tests run out.
 
 part marker, proofs/recording, proofs/counting
@@ -349,7 +349,7 @@ fn record_blocks(
 
   prove job.is_ready(limit)
 
-  // A part has to narrow the tests down again, so there are only enough to keep the cores busy.
+  // A part has to filter the tests again, so there are only enough to keep the cores busy.
   edit words = closed.edit_words()
   spec before = words
   part_size = max(words.size.isqrt(), 1) * 32

@@ -54,6 +54,6 @@ oracle.check("camera", "log", 2)
 write_campaign(rng, [40, 2, 900, 9, 3, 70], 30, 20_000, kept=0.8)
 oracle.check("camera", "log", 3, 20)
 
-# The tests are narrowed down several times before they reach a block.
+# The tests are filtered several times before they reach a block.
 write_campaign(rng, [3, 2, 4, 1, 5, 2, 3, 6, 2, 3, 4, 2, 3], 8, 1000)
 oracle.check("camera", "log", 6, 100)

@@ -224,17 +224,17 @@ proof fn gathered_tests_match(
 }
 
 proof fn holders_are_gathered(
-  narrowed: Matrix,
+  filtered: Matrix,
   matrix: Matrix,
   holders: Holders,
   width: Int,
   others: [Choice],
 ) {
   require holders.are_all(matrix), are_below(others, width * 64)
-  require narrowed.is_gathered(matrix.planes, matrix.squares, width, holders.found())
-  claim narrowed.has_tried(others) == matrix.has_tried(others + [holders.choice])
+  require filtered.is_gathered(matrix.planes, matrix.squares, width, holders.found())
+  claim filtered.has_tried(others) == matrix.has_tried(others + [holders.choice])
 
-  gathered_tests_match(narrowed, matrix.planes, matrix.squares, width, holders.found(), others)
+  gathered_tests_match(filtered, matrix.planes, matrix.squares, width, holders.found(), others)
 
   // A test has them all if it's a holder, and has the others.
   prove every test in 0..matrix.squares * 64 {

@@ -104,17 +104,17 @@ spec fn has_no_pair_before(strips: [Strip], end: Choice?) -> Bool {
   }
 }
 
-spec fn are_narrowed(
-  narrowed: [Partners],
+spec fn are_refined(
+  refined: [Partners],
   partners: [Partners],
   strips: [Strip],
   choice: Choice,
   limit: Int,
 ) -> Bool {
-  limit <= narrowed.size * 64 and every other in 0..limit {
-    is_forbidden_partner(narrowed, other)
+  limit <= refined.size * 64 and every other in 0..limit {
+    is_forbidden_partner(refined, other)
         == (is_forbidden_partner(partners, other) or is_forbidden_pair(strips, other, choice))
-      and is_met_partner(narrowed, other)
+      and is_met_partner(refined, other)
         == (is_met_partner(partners, other) and is_met_pair(strips, other, choice))
   }
 }
@@ -286,22 +286,21 @@ proof fn last_choice_decides(job: Job, choice: Choice, number: Int) {
   prove job.numbering.combination(job.size, number)[job.size - 1] == choice
 }
 
-// The narrowed partners say of some choices what the partners say of them with one more.
-proof fn narrowing_agrees(
+// The refined partners say of some choices what the partners say of them with one more.
+proof fn refining_agrees(
   strips: [Strip],
   partners: [Partners],
-  narrowed: [Partners],
+  refined: [Partners],
   others: [Choice],
   choice: Choice,
   limit: Choice,
 ) {
-  require are_narrowed(narrowed, partners, strips, choice, limit),
+  require are_refined(refined, partners, strips, choice, limit),
     not is_forbidden_partner(partners, choice)
   require matrix.are_below(others, limit), limit <= choice
-  claim are_forbidden(strips, narrowed, others)
-    == are_forbidden(strips, partners, others + [choice])
+  claim are_forbidden(strips, refined, others) == are_forbidden(strips, partners, others + [choice])
   claim if have_all_met(strips, partners, others + [choice]) {
-    have_all_met(strips, narrowed, others)
+    have_all_met(strips, refined, others)
   }
 }
 
@@ -311,8 +310,8 @@ proof fn inner_job_gives_verdict(job: Job, inner: Job, limit: Choice, choice: Ch
   spec first = job.numbering.first_of[choice]
 
   require inner.numbering == job.numbering, inner.strips == job.strips, inner.size == job.size - 1
-  require are_narrowed(inner.partners, job.partners, job.strips, choice, first),
-    inner.matrix.is_narrowed(job.matrix, choice, first)
+  require are_refined(inner.partners, job.partners, job.strips, choice, first),
+    inner.matrix.is_filtered(job.matrix, choice, first)
   require 0 <= number < job.numbering.start(inner.size, first)
 
   claim inner.verdict(number) == job.verdict(job.numbering.start(job.size, choice) + number)
@@ -322,7 +321,7 @@ proof fn inner_job_gives_verdict(job: Job, inner: Job, limit: Choice, choice: Ch
   starts_rise(job.numbering, job.size)
   run_of(job.numbering, job.size, choice)
   numbering.splits_off(job.numbering, job.size, choice, number)
-  narrowing_agrees(job.strips, job.partners, inner.partners, others, choice, first)
+  refining_agrees(job.strips, job.partners, inner.partners, others, choice, first)
   prove inner.matrix.has_tried(others) == job.matrix.has_tried(others + [choice])
   prove job.lets_through(job.numbering.start(job.size, choice) + number)
 }
@@ -367,7 +366,7 @@ spec fn closes(
 
 proof fn block_gives_verdict(
   job: Job,
-  narrowed: [Partners],
+  refined: [Partners],
   limit: Choice,
   choice: Choice,
   number: Int,
@@ -379,30 +378,30 @@ proof fn block_gives_verdict(
 
   spec first = job.numbering.first_of[choice]
 
-  require are_narrowed(narrowed, job.partners, job.strips, choice, first),
+  require are_refined(refined, job.partners, job.strips, choice, first),
     0 <= number < job.numbering.start(2, first)
 
   claim closes(
     job.strips,
     job.matrix,
-    narrowed,
+    refined,
     choice,
     job.numbering.row_of(number),
     job.numbering.column_of(number),
   ) == (job.verdict(job.numbering.start(3, choice) + number) is not :untried)
-  claim forbids(job.strips, narrowed, job.numbering.row_of(number), job.numbering.column_of(number))
+  claim forbids(job.strips, refined, job.numbering.row_of(number), job.numbering.column_of(number))
     == (job.verdict(job.numbering.start(3, choice) + number) is :forbidden)
 
   pair_of(job.numbering, first, number)
   (column, row) = (Choice(job.numbering.column_of(number)), job.numbering.row_of(number))
   others = job.numbering.combination(2, number)
   numbering.splits_off(job.numbering, 3, choice, number)
-  narrowing_agrees(job.strips, job.partners, narrowed, others, choice, first)
+  refining_agrees(job.strips, job.partners, refined, others, choice, first)
   prove others[0] == column and others[1] == row
-  prove are_forbidden(job.strips, narrowed, others)
+  prove are_forbidden(job.strips, refined, others)
     == (is_forbidden_pair(job.strips, column, row)
-      or is_forbidden_partner(narrowed, row)
-      or is_forbidden_partner(narrowed, column))
+      or is_forbidden_partner(refined, row)
+      or is_forbidden_partner(refined, column))
   prove every test in 0..job.matrix.squares * 64 {
     job.matrix.has_all(test, others + [choice])
       == (job.matrix.holds(test, choice)
@@ -582,7 +581,7 @@ proof fn block_is_marked(
   before: [u64],
   after: [u64],
   job: Job,
-  narrowed: [Partners],
+  refined: [Partners],
   is_first: Bool,
   base: Int,
   choice: Choice,
@@ -593,7 +592,7 @@ proof fn block_is_marked(
     numbering: job.numbering,
     strips: job.strips,
     matrix: job.matrix,
-    partners: narrowed,
+    partners: refined,
     choice,
     limit: job.numbering.first_of[choice],
   }
@@ -601,7 +600,7 @@ proof fn block_is_marked(
   spec start = job.numbering.start(3, choice)
 
   require block.is_ready(), are_marked(first, before, job, is_first, base, start)
-  require block.is_closed(before, after, base + start, narrowed.size, 0)
+  require block.is_closed(before, after, base + start, refined.size, 0)
   require every number in 0..job.numbering.start(2, block.limit) {
     block.closes(number) == (job.verdict(start + number) is not :untried)
   }
