@@ -172,18 +172,18 @@ can't, it still proposes the test, and a failure then confirms neither lead.
 
 ## How it works, and how fast
 No combination is stored. Its number is its rank in the combinatorial number system
-(src/numbering.stet), and picks its bit in a vector (src/bits.stet). The combinations that involve a
-setting are runs of consecutive numbers (src/runs.stet), and running counts give the gaps in a run
+(src/basics/numbering.stet), and picks its bit in a vector (src/basics/bits.stet). The combinations that involve a
+setting are runs of consecutive numbers (src/basics/runs.stet), and running counts give the gaps in a run
 in constant time.
 
-Each command reads the log anew, and makes only the bits that it needs (src/questions.stet):
+Each command reads the log anew, and makes only the bits that it needs (src/counting/questions.stet):
 - `try` numbers just the combinations of its own test, and `count --with` just makes the stretch of
   the vector that involves the setting. So they work even where the whole vector wouldn't fit.
-- `count`, `list` and `fill` make the whole vector, on every core (src/recording.stet). For a large
+- `count`, `list` and `fill` make the whole vector, on every core (src/recording/recording.stet). For a large
   one they mostly sort the settings by their number of values, which is several times faster, and
-  count a block of bits at a time (src/tally.stet). The numbers that you see don't change.
+  count a block of bits at a time (src/counting/tally.stet). The numbers that you see don't change.
 - `suspects`, `leads` and `narrow` make a vector for each different failed test, of just its own
-  combinations (src/hunt.stet). That's 200 KB for 80 settings at strength 4.
+  combinations (src/hunting/hunt.stet). That's 200 KB for 80 settings at strength 4.
 
 bench/ has a camera of 80 settings with 448 million combinations of four, a log of 20,000 tests, and
 a script that times this round. On four cores with AVX-512 it takes about 0.8 s. With only AVX2 it
@@ -210,7 +210,7 @@ Some unusual cameras are slower than their size suggests:
   many tests, `count` takes about 3 s, and with twice as many of both, over 15 s.
 - `count` takes about 1 s for 26 switches at strength 26, and twice that for each one more.
 - `fill`'s search for an allowed test is exact, and has no time limit. It follows the forbidden
-  pairs from setting to setting (src/open_values.stet), so chains and trees of them are quick: a
+  pairs from setting to setting (src/searching/open_values.stet), so chains and trees of them are quick: a
   tone curve of 16 points with 64 levels takes 2 to 3 s at strength 2, in any order. A dense knot is
   slower. 850 random pairs among 50 settings of four values took 5 s. A mode that leaves 12 buttons
   only 11 functions, no two the same, took a minute, and each further button multiplies that by
@@ -227,23 +227,23 @@ answer is right, and don't rule out a crash, a refusal or a long wait in its pla
 
 **Proved,** for every camera, log and strength:
 - Each combination has exactly one number, and that number decodes back to it. Every number below
-  the total belongs to a combination (src/numbering.stet).
-- These counts are exact (src/questions.stet): the combinations, forbidden ones and gaps at the top
+  the total belongs to a combination (src/basics/numbering.stet).
+- These counts are exact (src/counting/questions.stet): the combinations, forbidden ones and gaps at the top
   of `count`, the answers of `count --with` and `try`, and the total in `list`'s last line. So none
   of them counts a combination with a forbidden pair as a gap, or leaves a real gap out.
 - Repeating completed tests never raises the coverage: the gaps don't fall, and just as many
-  combinations are allowed (src/rules.stet).
+  combinations are allowed (src/counting/rules.stet).
 - Logging a proposed test lowers `count`'s gaps by just what `try` said.
 - `list` picks its page from real gaps alone. The picking is only tested.
 - Filling in a test's defaults keeps every value that it gave, and adds just the default of each
-  setting that it left out. So writing out a default changes nothing (src/log.stet and
-  src/camera.stet). That the log's reader and `try` do this for every test, and for no blank line,
+  setting that it left out. So writing out a default changes nothing (src/reading/log.stet and
+  src/reading/camera.stet). That the log's reader and `try` do this for every test, and for no blank line,
   is only tested.
 - When a lead comes with "no passed test has" some settings, none has them all, however few settings
-  that test gives (src/leads.stet). Which leads get that line, and which of their settings it names,
+  that test gives (src/hunting/leads.stet). Which leads get that line, and which of their settings it names,
   is only tested.
 - Dropping a line's comment keeps all that comes before its first `#`, and never cuts a word in two
-  (src/camera.stet). That no good comment is refused is only tested, with the rest of the reading.
+  (src/reading/camera.stet). That no good comment is refused is only tested, with the rest of the reading.
 
 `fill`, `suspects`, `leads` and `narrow` start from a proved record of what was tried, but their
 other answers aren't proved. They rest on the checks and tests below.
@@ -257,7 +257,7 @@ other answers aren't proved. They rest on the checks and tests below.
   plan crosses off every gap. That's checked at the end, after the tests are printed.
 - Each suspect and lead that's printed is in a failed test and in no passed one, and each count that
   `suspects` prints beside one is right. The check itself is proved, and logging the same results
-  again doesn't change what it says (src/hunt_rules.stet).
+  again doesn't change what it says (src/hunting/hunt_rules.stet).
 - A test that `narrow` proposes isn't a failed test of the log. Of a lead and the look-alikes that
   were found, it has some but not all. If none were found, it has the lead.
 
@@ -275,10 +275,10 @@ other answers aren't proved. They rest on the checks and tests below.
   and its look-alikes. It says that a lead has no test only if none exists. On small cameras, a
   check has no other lead that it could do without.
 
-Small random campaigns are compared with a model that stores every combination (src/model.tests).
+Small random campaigns are compared with a model that stores every combination (src/testing/model.tests).
 Larger ones, with up to 54 settings, 2,200 tests or 513 choices, are compared with a plain version
-(src/plain.tests and src/plain_planner.tests). That shares `fill`'s search for an allowed test,
-which src/completion.tests checks by itself. The scripts in test/ need Python 3.10 or later. They
+(src/testing/plain.tests and src/testing/plain_planner.tests). That shares `fill`'s search for an allowed test,
+which src/searching/completion.tests checks by itself. The scripts in test/ need Python 3.10 or later. They
 compare the built program's counts, pages and plans with test/oracle.py, which works them out from
 the files, on a campaign of 133 million combinations and on others where `met` changes its methods.
 test/chains.py checks whole plans for tone curves, and for random chains and trees of wide settings.
@@ -286,5 +286,20 @@ test/chains.py checks whole plans for tone curves, and for random chains and tre
 Random short logs with defaults are compared, in each command that reads a log, with the same logs
 in full and no defaults (src/main.tests).
 
-Hunts are compared with a model too (src/hunt_model.tests). test/hunt.py follows one with three
+Hunts are compared with a model too (src/testing/hunt_model.tests). test/hunt.py follows one with three
 faults through the built program, checks every round against the rules, and runs the largest logs.
+
+## Where the code is
+| Place | Its job |
+|-|-|
+| src/main.stet | Reads the command line, and runs the command. |
+| src/report.stet | Words the answers. |
+| src/basics/ | Numbers the combinations, and has the bit vectors and sets that the rest uses. |
+| src/reading/ | Reads the settings file and the log. |
+| src/recording/ | Records the log in the vector, with a bit for each combination. |
+| src/counting/ | Counts and pages the gaps, for `count`, `list` and `try`. |
+| src/searching/ | Completes a test around the forbidden pairs, for `fill` and `narrow`. |
+| src/planning/ | Plans the tests of `fill`. |
+| src/hunting/ | Finds the suspects, the leads and the tests of `narrow`. |
+| src/testing/ | Has the slow models, the plain versions and the helpers that the tests share. |
+| test/ | Has the scripts that try the built program. |

@@ -4,20 +4,20 @@ import cores
 import io
 import parallel
 import system
-import ./camera { Camera, Problem }
-import ./exclusions
-import ./files { BadFile }
-import ./hunt { Hunt }
-import ./indexes
-import ./leads { Explanation, Lead }
-import ./narrowing
-import ./numbering { Numbering, TooMany }
-import ./open_values { Constraints }
-import ./planner { Planner }
-import ./questions
-import ./remaining { Remaining }
+import ./basics/indexes
+import ./basics/numbering { Numbering, TooMany }
+import ./counting/questions
+import ./hunting/hunt { Hunt }
+import ./hunting/leads { Explanation, Lead }
+import ./hunting/narrowing
+import ./hunting/suspects
+import ./planning/exclusions
+import ./planning/planner { Planner }
+import ./planning/remaining { Remaining }
+import ./reading/camera { Camera, Problem }
+import ./reading/files { BadFile }
 import ./report
-import ./suspects
+import ./searching/open_values { Constraints }
 
 // Finds the combinations of camera settings that no test has tried.
 data Options {

@@ -1,8 +1,8 @@
 // These tests run the real main on a simulated machine.
 import random
 import server/scenarios { CommandResult, run_command, start_command, write_file }
-import ./hunt_model
-import ./model { Campaign }
+import ./testing/hunt_model
+import ./testing/model { Campaign }
 
 const example_camera: [u8] = embed "../example/camera.txt"
 const example_log: [u8] = embed "../example/log.txt"

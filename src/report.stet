@@ -1,8 +1,8 @@
 // The text that the commands print.
 import unicode
-import ./camera { Camera }
-import ./numbering { Choice }
-import ./questions { Summary }
+import ./basics/numbering { Choice }
+import ./counting/questions { Summary }
+import ./reading/camera { Camera }
 
 // The totals, and then the gaps that involve each setting.
 pub fn summary(camera: Camera, counts: Summary) -> Text {

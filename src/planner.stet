@@ -1,119 +1,0 @@
-// Proposes complete tests, one at a time, until no gap is left.
-//
-// Each test is built around the first gap, so it closes at least that one. The other settings are
-// then given the value that closes the most gaps, one by one. That's greedy, so the plan is short
-// but seldom the shortest.
-import random
-import ./camera { Camera }
-import ./completion
-import ./draft { Draft }
-import ./exclusions { Exclusions }
-import ./numbering { Choice }
-import ./open_values { Constraints }
-import ./remaining { Remaining }
-
-pub type Step =
-  | run(choices: List<Choice>, closes: Size)
-  | impossible(choices: List<Choice>, gaps: Size)  // No complete test has all of these choices.
-
-pub type Planner {
-  camera: read Camera,
-  constraints: read Constraints,
-  excluded: Exclusions,
-  remaining: Remaining,
-  latest: List<Choice>,  // the test that the next one starts from
-  gaps_left: Size,       // going by what its steps said
-
-  // It only breaks ties and orders the settings. Its seed is fixed, so that a plan can be repeated.
-  rng: random.Rng,
-}
-
-pub fn Planner.new(
-  constraints: Constraints,
-  take excluded: Exclusions,
-  take remaining: Remaining,
-) -> Planner {
-  camera = constraints.camera
-  latest = camera.settings.map(setting => setting.first)
-  gaps_left = remaining.count()
-  Planner { camera, constraints, excluded, remaining, latest, gaps_left, rng: random.new(1) }
-}
-
-// Deals with the first gap, and with it any others. Returns none when there are none.
-pub fn Planner.next_step(edit self) -> Step? {
-  claim if succeeds and result is some(:run(choices, _)) {
-    @camera.has_each_setting(choices) and not @camera.has_forbidden_pair(choices)
-  }
-
-  (camera, constraints) = (@camera, @constraints)
-  gap = @remaining.find_first(camera) else {
-    if @gaps_left > 0 { panic("a gap wasn't found") }
-    return none
-  }
-
-  var draft = match take completion.complete(constraints, @latest, gap) {
-    :complete(choices) => Draft.new(constraints, choices, gap)
-    :impossible(choices) => {
-      // The fewer the choices, the more gaps they explain, and the fewer searches are left.
-      cause = completion.minimal_cause(constraints, @latest, choices)
-      gaps = @remaining.rule_out(cause)
-      @gaps_left -= gaps
-      return :impossible(cause, gaps)
-    }
-  }
-
-  @choose_other_values(edit draft, gap)
-  @latest = draft.choices
-  if not camera.is_complete_test(@latest) { panic("a planned test isn't complete and allowed") }
-  closes = @remaining.finish_test()
-  @gaps_left -= closes
-  :run(@latest, closes)
-}
-
-// Counts the gaps afresh, to check what its steps said. That reads the whole vector.
-pub fn Planner.check_counts(self) {
-  if @remaining.count() != @gaps_left { panic("the plan's counts don't add up") }
-}
-
-fn Planner.choose_other_values(edit self, edit draft: Draft, gap: [Choice]) {
-  var order = List.filled_by(draft.choices.size, index => Size(index))
-  order.retain(index => not gap.has(draft.choices[index]))
-  @rng.shuffle(edit order)
-
-  for choice in gap { @remaining.toggle(choice) }
-  for index in order {
-    @choose_value(edit draft, index)
-    @remaining.toggle(draft.choices[index])
-  }
-
-  // The first values were chosen with few others in sight. A second look doubles the time, and
-  // saves about a tenth of the tests.
-  for index in order {
-    before = draft.choices[index]
-    draft.unfix(index)
-    @choose_value(edit draft, index)
-    if draft.choices[index] != before {
-      @remaining.toggle(before)
-      @remaining.toggle(draft.choices[index])
-    }
-  }
-}
-
-// Fixes a setting at the best value that some complete test has along with the fixed ones.
-fn Planner.choose_value(edit self, edit draft: Draft, index: Size) {
-  var candidates = @camera.settings[index].span().choices()
-  @rng.shuffle(edit candidates)
-  candidates.retain(choice => {
-    not draft.is_blocked(choice)
-      and not draft.is_lost(choice)
-      and not @excluded[choice].any(other => draft.has_fixed(other))
-  })
-
-  var gains: List<Size> = if candidates.size == 1 { [0] } else { @remaining.gains(candidates) }
-  while gains.find_min_by(gain => -gain) is some(best) {
-    if draft.try_to_fix(candidates.remove(best)) { return }
-    _ = gains.remove(best)
-  }
-
-  panic("the draft's own value was refused")
-}
