@@ -1,11 +1,9 @@
 // An allowed, complete test whose settings are being fixed one by one.
 import ../basics/numbering { Choice }
-import ../reading/camera { Camera }
 import ../searching/completion
 import ../searching/open_values { Constraints, OpenValues }
 
 pub type Draft {
-  camera: read Camera,
   constraints: read Constraints,
   pub readonly choices: List<Choice>,  // for each setting
   is_fixed: List<Bool>,
@@ -25,11 +23,10 @@ pub type Draft {
 }
 
 pub fn Draft.new(constraints: Constraints, take choices: List<Choice>, fixed: [Choice]) -> Draft {
-  camera = constraints.camera
-  var has = List.filled(camera.setting_of.size, false)
+  var has = List.filled(constraints.camera.setting_of.size, false)
   for choice in choices { has[choice] = true }
   (is_fixed, blockers) = (List.filled(choices.size, false), List.filled(has.size, 0))
-  var draft = Draft { camera, constraints, choices, is_fixed, has, blockers }
+  var draft = Draft { constraints, choices, is_fixed, has, blockers }
   for choice in fixed { draft.fix(choice) }
   draft
 }
@@ -43,7 +40,7 @@ pub inline fn Draft.is_lost(self, choice: Choice) -> Bool {
 }
 
 pub inline fn Draft.has_fixed(self, choice: Choice) -> Bool {
-  @has[choice] & @is_fixed[@camera.setting_of[choice]]
+  @has[choice] & @is_fixed[@constraints.camera.setting_of[choice]]
 }
 
 pub fn Draft.unfix(edit self, setting: Size) {
@@ -55,7 +52,7 @@ fn Draft.release(edit self, setting: Size) {
   require @is_fixed[setting]
 
   @is_fixed[setting] = false
-  for rival in @camera.rivals[@choices[setting]] { @blockers[rival] -= 1 }
+  for rival in @constraints.camera.rivals[@choices[setting]] { @blockers[rival] -= 1 }
 }
 
 // Fixes a choice that isn't blocked, if some complete test has it along with the fixed ones.
@@ -81,23 +78,23 @@ fn Draft.fit_in(edit self, choice: Choice) -> Bool {
   @replaced.clear()
   @fix(choice)
   while @clashes.find_min_by(setting => (@values_left(setting), setting)) is some(hardest) {
-    setting = @camera.settings[@clashes.swap_remove(hardest)]
+    setting = @constraints.camera.settings[@clashes.swap_remove(hardest)]
     value = @blockers[setting.first..setting.end].find(0) else return @search_for(choice)
     @fix(setting.first + value)
   }
 
   // The settings that only made way may change again.
-  for index in 1..@replaced.size { @release(@camera.setting_of[@replaced[index]]) }
+  for index in 1..@replaced.size { @release(@constraints.camera.setting_of[@replaced[index]]) }
   true
 }
 
 fn Draft.values_left(self, index: Size) -> Int {
-  setting = @camera.settings[index]
+  setting = @constraints.camera.settings[index]
   @blockers[setting.first..setting.end].count(count => count == 0)
 }
 
 fn Draft.fix(edit self, choice: Choice) {
-  camera = @camera
+  camera = @constraints.camera
   @replaced.push(@choices[camera.setting_of[choice]])
   @put(choice)
   @is_fixed[camera.setting_of[choice]] = true
@@ -108,14 +105,14 @@ fn Draft.fix(edit self, choice: Choice) {
 }
 
 inline fn Draft.put(edit self, choice: Choice) {
-  @has[replace(edit @choices[@camera.setting_of[choice]], choice)] = false
+  @has[replace(edit @choices[@constraints.camera.setting_of[choice]], choice)] = false
   @has[choice] = true
 }
 
 fn Draft.search_for(edit self, choice: Choice) -> Bool {
   @clashes.clear()
   while @replaced.pop() is some(earlier) {
-    @release(@camera.setting_of[earlier])
+    @release(@constraints.camera.setting_of[earlier])
     @put(earlier)
   }
 

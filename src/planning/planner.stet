@@ -5,7 +5,6 @@
 // but seldom the shortest.
 import random
 import ../basics/numbering { Choice }
-import ../reading/camera { Camera }
 import ../searching/completion
 import ../searching/open_values { Constraints }
 import ./draft { Draft }
@@ -17,7 +16,6 @@ pub type Step =
   | impossible(choices: List<Choice>, gaps: Size)  // No complete test has all of these choices.
 
 pub type Planner {
-  camera: read Camera,
   constraints: read Constraints,
   excluded: Exclusions,
   remaining: Remaining,
@@ -33,19 +31,19 @@ pub fn Planner.new(
   take excluded: Exclusions,
   take remaining: Remaining,
 ) -> Planner {
-  camera = constraints.camera
-  latest = camera.settings.map(setting => setting.first)
+  latest = constraints.camera.settings.map(setting => setting.first)
   gaps_left = remaining.count()
-  Planner { camera, constraints, excluded, remaining, latest, gaps_left, rng: random.new(1) }
+  Planner { constraints, excluded, remaining, latest, gaps_left, rng: random.new(1) }
 }
 
 // Deals with the first gap, and with it any others. Returns none when there are none.
 pub fn Planner.next_step(edit self) -> Step? {
   claim if succeeds and result is some(:run(choices, _)) {
-    @camera.has_each_setting(choices) and not @camera.has_forbidden_pair(choices)
+    @constraints.camera.has_each_setting(choices)
+      and not @constraints.camera.has_forbidden_pair(choices)
   }
 
-  (camera, constraints) = (@camera, @constraints)
+  (camera, constraints) = (@constraints.camera, @constraints)
   gap = @remaining.find_first(camera) else {
     if @gaps_left > 0 { panic("a gap wasn't found") }
     return none
@@ -101,7 +99,7 @@ fn Planner.choose_other_values(edit self, edit draft: Draft, gap: [Choice]) {
 
 // Fixes a setting at the best value that some complete test has along with the fixed ones.
 fn Planner.choose_value(edit self, edit draft: Draft, index: Size) {
-  var candidates = @camera.settings[index].span().choices()
+  var candidates = @constraints.camera.settings[index].span().choices()
   @rng.shuffle(edit candidates)
   candidates.retain(choice => {
     not draft.is_blocked(choice)

@@ -2,13 +2,11 @@
 import random
 import ../basics/numbering { Choice }
 import ../planning/planner { Step }
-import ../reading/camera { Camera }
 import ../searching/completion
 import ../searching/open_values { Constraints }
 import ./plain { Flags }
 
 pub type PlainPlanner {
-  camera: read Camera,
   constraints: read Constraints,
   flags: Flags,
   draft: List<Choice>,
@@ -16,9 +14,8 @@ pub type PlainPlanner {
 }
 
 pub fn PlainPlanner.new(constraints: Constraints, take flags: Flags) -> PlainPlanner {
-  camera = constraints.camera
-  draft = camera.settings.map(setting => setting.first)
-  PlainPlanner { camera, constraints, flags, draft, rng: random.new(1) }
+  draft = constraints.camera.settings.map(setting => setting.first)
+  PlainPlanner { constraints, flags, draft, rng: random.new(1) }
 }
 
 pub fn PlainPlanner.next_step(edit self) -> Step? {
@@ -46,14 +43,14 @@ pub fn PlainPlanner.next_step(edit self) -> Step? {
 }
 
 fn PlainPlanner.choose_value(edit self, index: Size, chosen: [Choice]) {
-  setting = @camera.settings[index].span()
+  setting = @constraints.camera.settings[index].span()
   var candidates = setting.choices()
   gains = candidates.map(choice => @flags.count_gaps([choice], chosen))
   @rng.shuffle(edit candidates)
   candidates.sort_by(choice => -gains[choice - setting.first])
   for choice in candidates {
     if choice == @draft[index] { return }
-    if @camera.rivals[choice].any(rival => chosen.has(rival)) { continue }
+    if @constraints.camera.rivals[choice].any(rival => chosen.has(rival)) { continue }
     if take completion.complete(@constraints, @draft, chosen + [choice]) is :complete(choices) {
       @draft = choices
       return
