@@ -11,7 +11,11 @@ pub fn all(size: Size) -> Indexes {
 
 pub inline fn add(edit set: [u64], index: Size) { set[index / 64] |= u64(1) << (index % 64) }
 
-pub fn has(set: [u64], index: Size) -> Bool { (set[index / 64] >> (index % 64)) & 1 == 1 }
+pub inline fn remove(edit set: [u64], index: Size) { set[index / 64] &= ~(u64(1) << (index % 64)) }
+
+pub inline fn toggle(edit set: [u64], index: Size) { set[index / 64] ^= u64(1) << (index % 64) }
+
+pub inline fn has(set: [u64], index: Size) -> Bool { (set[index / 64] >> (index % 64)) & 1 == 1 }
 
 pub simd fn count(set: [u64]) -> Size { set.sum(word => word.count_ones()) }
 

@@ -1,18 +1,17 @@
 // Finds pairs of choices that no complete test can have, though they aren't forbidden. It needn't
 // find them all, since knowing one only saves the planner some work.
-import ../basics/bits
+import ../basics/indexes
 import ../basics/numbering { Choice }
 import ../reading/camera { Camera }
-
-const max_choices = 512  // The work grows with the cube of this, so larger cameras go without.
-
-type ChoiceSet = [u64; 8]
+import ./choice_set { ChoiceSet, max_choices, word_count }
 
 // For each choice, some others that it excludes.
 pub type Exclusions = List<List<Choice>>
 
 pub fn none_known(camera: Camera) -> Exclusions { List.filled(camera.setting_of.size, []) }
 
+// The work grows with the cube of the choices, so a camera that's too large for a ChoiceSet goes
+// without.
 pub simd fn find(camera: Camera) -> Exclusions {
   var exclusions = none_known(camera)
   if exclusions.size > max_choices { return exclusions }
@@ -22,20 +21,19 @@ pub simd fn find(camera: Camera) -> Exclusions {
   while extend(edit excluded, camera) {}
 
   for choice, edit found in exclusions {
-    for word in 0..8 {
-      bits.each_bit(excluded[choice][word] & ~direct[choice][word], bit => {
-        if word * 64 + bit < direct.size { found.push(word * 64 + bit) }
-      })
-    }
+    indirect = choice_set.without(excluded[choice], direct[choice])
+    choice_set.each_in_both(indirect, choice_set.full, other => {
+      if other < direct.size { found.push(other) }
+    })
   }
 
   exclusions
 }
 
 fn excluded_directly(camera: Camera, choice: Choice) -> ChoiceSet {
-  var set: ChoiceSet = [0; 8]
+  var set = choice_set.empty
   for other in camera.rivals[choice] + camera.settings[camera.setting_of[choice]].span().choices() {
-    if other != choice { set[other / 64] |= u64(1) << (other % 64) }
+    if other != choice { indexes.add(edit set, other) }
   }
 
   set
@@ -48,13 +46,13 @@ inline fn extend(edit excluded: [ChoiceSet], camera: Camera) -> Bool {
   for choice in 0..excluded.size {
     var set = excluded[choice]
     for setting in camera.settings {
-      var by_all: ChoiceSet = [u64.max_value(); 8]
+      var by_all = choice_set.full
       for value in setting.first..setting.end {
-        if (excluded[choice][value / 64] >> (value % 64)) & 1 == 1 { continue }
-        for k in 0..8 { by_all[k] &= excluded[value][k] }
+        if indexes.has(excluded[choice], value) { continue }
+        for k in 0..word_count { by_all[k] &= excluded[value][k] }
       }
 
-      for k in 0..8 { set[k] |= by_all[k] }
+      for k in 0..word_count { set[k] |= by_all[k] }
     }
 
     if replace(edit excluded[choice], set) != set { has_grown = true }

@@ -2,7 +2,7 @@ import ../testing/fixtures { camera_of, methods_for, remaining_of }
 import ../testing/model { Campaign, has_all }
 import ../testing/plain { Flags }
 import ../testing/plain_planner { PlainPlanner }
-import ./links
+import ./choice_set
 
 fn quickest_planner(constraints: Constraints, campaign: Campaign) -> Planner {
   camera = constraints.camera
@@ -84,7 +84,7 @@ test "the plans are the same with many settings, a long log, or about 512 choice
   set_time_limit(120s)
   compare_with_plain(model.many_settings_campaign(seed), 4)
   compare_with_plain(model.long_log_campaign(seed), 10)
-  compare_with_plain(model.campaign_near(links.max_choices, seed), 10)
+  compare_with_plain(model.campaign_near(choice_set.max_choices, seed), 10)
 }
 
 test "a plan is short" {

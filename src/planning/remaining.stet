@@ -5,9 +5,10 @@ import ../reading/camera { Camera }
 import ../reading/log { Bundle }
 import ../recording/coverage { Coverage }
 import ../recording/selection { Selection }
+import ./choice_set { max_choices }
 import ./exclusions { Exclusions }
 import ./first_gap { Cursor }
-import ./links { Links, max_choices }
+import ./links { Links }
 
 // The ways to count gains, which give the same answers for choices that a complete test can have.
 pub type Method = one_by_one | by_links(Exclusions) | by_blocks(workers: Size)

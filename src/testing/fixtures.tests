@@ -1,7 +1,7 @@
 // Gives the model's campaigns to the real code.
 import ../hunting/hunt { Hunt }
+import ../planning/choice_set { max_choices }
 import ../planning/exclusions
-import ../planning/links { max_choices }
 import ../planning/remaining { Method, Remaining }
 import ../reading/camera { Camera }
 import ../reading/labels { Labels }
