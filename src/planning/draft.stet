@@ -1,20 +1,29 @@
 // An allowed, complete test whose settings are being fixed one by one.
+//
+// It knows of values that can't fit with the fixed ones in three ways, and `may_fit` asks them all.
+// - A value is *blocked* if it's forbidden with a fixed one. This is needed for a right answer,
+//   since fitting a value in only changes the settings that aren't fixed.
+// - It's *lost* if the fixed values rule it out through other settings. This only saves a search
+//   that would fail, but a plan for a chain of wide settings takes three times as long without it.
+// - It's *excluded* if no complete test has it along with one of the fixed values. This only saves
+//   a search too. Most such values are lost as well, but not all where the pairs make a loop, and
+//   the lost ones aren't worked out until a search has failed.
 import ../basics/numbering { Choice }
 import ../searching/completion
 import ../searching/open_values { Constraints, OpenValues }
+import ./exclusions { Exclusions }
 
 pub type Draft {
   constraints: read Constraints,
   pub readonly choices: List<Choice>,  // for each setting
   is_fixed: List<Bool>,
 
-  // For each choice: whether the draft has it, and how many of its rivals are fixed.
-  has: List<Bool>,
-  blockers: List<Int>,
+  has: List<Bool>,  // for each choice
 
-  // What the fixed choices leave open, which saves a search for each value that they rule out
-  // through other settings. Most drafts meet no such value, so it's only kept after the first.
-  open: OpenValues? = none,
+  // What can't fit.
+  blockers: List<Int>,       // for each choice, how many of its rivals are fixed
+  open: OpenValues? = none,  // the values that aren't lost, once a search has failed
+  excluded: read Exclusions,
 
   // While a change is tried: the settings with a forbidden pair, and the choices that were
   // replaced.
@@ -22,24 +31,38 @@ pub type Draft {
   replaced: List<Choice> = [],
 }
 
-pub fn Draft.new(constraints: Constraints, take choices: List<Choice>, fixed: [Choice]) -> Draft {
+pub fn Draft.new(
+  constraints: Constraints,
+  excluded: Exclusions,
+  take choices: List<Choice>,
+  fixed: [Choice],
+) -> Draft {
+  from constraints, excluded
+
   var has = List.filled(constraints.camera.setting_of.size, false)
   for choice in choices { has[choice] = true }
   (is_fixed, blockers) = (List.filled(choices.size, false), List.filled(has.size, 0))
-  var draft = Draft { constraints, choices, is_fixed, has, blockers }
+  var draft = Draft { constraints, choices, is_fixed, has, blockers, excluded }
   for choice in fixed { draft.fix(choice) }
   draft
 }
 
-// Whether a fixed value is forbidden with this choice.
-pub inline fn Draft.is_blocked(self, choice: Choice) -> Bool { @blockers[choice] > 0 }
+// False if it's known that no complete test has this choice along with the fixed ones.
+pub inline fn Draft.may_fit(self, choice: Choice) -> Bool {
+  not @is_blocked(choice) and not @is_lost(choice) and not @is_excluded(choice)
+}
 
-// Whether it's known that no complete test has this choice along with the fixed ones.
-pub inline fn Draft.is_lost(self, choice: Choice) -> Bool {
+inline fn Draft.is_blocked(self, choice: Choice) -> Bool { @blockers[choice] > 0 }
+
+inline fn Draft.is_lost(self, choice: Choice) -> Bool {
   @open is some(open) and not open.has(choice)
 }
 
-pub inline fn Draft.has_fixed(self, choice: Choice) -> Bool {
+inline fn Draft.is_excluded(self, choice: Choice) -> Bool {
+  @excluded[choice].any(other => @has_fixed(other))
+}
+
+inline fn Draft.has_fixed(self, choice: Choice) -> Bool {
   @has[choice] & @is_fixed[@constraints.camera.setting_of[choice]]
 }
 
@@ -55,10 +78,13 @@ fn Draft.release(edit self, setting: Size) {
   for rival in @constraints.camera.rivals[@choices[setting]] { @blockers[rival] -= 1 }
 }
 
-// Fixes a choice that isn't blocked, if some complete test has it along with the fixed ones.
+// Fixes a choice that may fit, if some complete test has it along with the fixed ones.
 pub fn Draft.try_to_fix(edit self, choice: Choice) -> Bool {
+  // The caller may have asked `may_fit` before the lost values were worked out.
   if @is_lost(choice) { return false }
   fits = @fit_in(choice)
+
+  // Most drafts meet no value that doesn't fit, so the open values are only kept after the first.
   if edit @open is some(open) {
     if fits { _ = open.fix([choice]) }
   } else if not fits {

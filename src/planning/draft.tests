@@ -4,10 +4,11 @@ import ../testing/model
 
 test "a draft takes a choice just when the full search finds a test with it" (seed: u64) {
   camera = camera_of(model.long_tangled_campaign(seed))
-  constraints = Constraints.new(camera)
+  (constraints, excluded) = (Constraints.new(camera), exclusions.find(camera))
   first_values = camera.settings.map(setting => setting.first)
   :complete(start) = completion.complete(constraints, first_values, []) else return
-  var rng = random.new(~seed), draft = Draft.new(constraints, start, []), fixed = List<Choice>()
+  var rng = random.new(~seed), fixed = List<Choice>()
+  var draft = Draft.new(constraints, excluded, start, [])
   for _ in 0..60 {
     choice = rng.below(camera.setting_of.size)
     if fixed.find_where(other => camera.setting_of[other] == camera.setting_of[choice])
@@ -16,13 +17,16 @@ test "a draft takes a choice just when the full search finds a test with it" (se
     }
 
     expect draft.is_blocked(choice) == camera.rivals[choice].any(rival => fixed.has(rival))
-    if draft.is_blocked(choice) { continue }
+    if draft.is_blocked(choice) {
+      expect not draft.may_fit(choice)
+      continue
+    }
 
     before = copy draft.choices
     match completion.complete(constraints, before, fixed + [choice]) {
       :complete(choices) => {
         fixed.push(choice)
-        expect draft.try_to_fix(choice)
+        expect draft.may_fit(choice) and draft.try_to_fix(choice)
         expect camera.is_complete_test(draft.choices) and model.has_all(draft.choices, fixed)
         expect (draft.choices == before) == (choices == before)
       }

@@ -17,7 +17,7 @@ pub type Step =
 
 pub type Planner {
   constraints: read Constraints,
-  excluded: Exclusions,
+  excluded: read Exclusions,
   remaining: Remaining,
   latest: List<Choice>,  // the test that the next one starts from
   gaps_left: Size,       // going by what its steps said
@@ -28,7 +28,7 @@ pub type Planner {
 
 pub fn Planner.new(
   constraints: Constraints,
-  take excluded: Exclusions,
+  excluded: Exclusions,
   take remaining: Remaining,
 ) -> Planner {
   latest = constraints.camera.settings.map(setting => setting.first)
@@ -43,14 +43,14 @@ pub fn Planner.next_step(edit self) -> Step? {
       and not @constraints.camera.has_forbidden_pair(choices)
   }
 
-  (camera, constraints) = (@constraints.camera, @constraints)
+  (camera, constraints, excluded) = (@constraints.camera, @constraints, @excluded)
   gap = @remaining.find_first(camera) else {
     if @gaps_left > 0 { panic("a gap wasn't found") }
     return none
   }
 
   var draft = match take completion.complete(constraints, @latest, gap) {
-    :complete(choices) => Draft.new(constraints, choices, gap)
+    :complete(choices) => Draft.new(constraints, excluded, choices, gap)
     :impossible(choices) => {
       // The fewer the choices, the more gaps they explain, and the fewer searches are left.
       cause = completion.minimal_cause(constraints, @latest, choices)
@@ -101,12 +101,7 @@ fn Planner.choose_other_values(edit self, edit draft: Draft, gap: [Choice]) {
 fn Planner.choose_value(edit self, edit draft: Draft, index: Size) {
   var candidates = @constraints.camera.settings[index].span().choices()
   @rng.shuffle(edit candidates)
-  candidates.retain(choice => {
-    not draft.is_blocked(choice)
-      and not draft.is_lost(choice)
-      and not @excluded[choice].any(other => draft.has_fixed(other))
-  })
-
+  candidates.retain(choice => draft.may_fit(choice))
   var gains: List<Size> = if candidates.size == 1 { [0] } else { @remaining.gains(candidates) }
   while gains.find_min_by(gain => -gain) is some(best) {
     if draft.try_to_fix(candidates.remove(best)) { return }

@@ -4,10 +4,8 @@ import ../testing/plain { Flags }
 import ../testing/plain_planner { PlainPlanner }
 import ./choice_set
 
-fn quickest_planner(constraints: Constraints, campaign: Campaign) -> Planner {
-  camera = constraints.camera
-  excluded = exclusions.find(camera)
-  method = remaining.quickest_method(camera, campaign.strength, excluded, 4)
+fn quickest_planner(constraints: Constraints, excluded: Exclusions, campaign: Campaign) -> Planner {
+  method = remaining.quickest_method(constraints.camera, campaign.strength, excluded, 4)
   Planner.new(constraints, excluded, remaining_of(campaign, method))
 }
 
@@ -18,8 +16,8 @@ fn check_plan(
   is_possible: fn([Choice]) -> Bool,
 ) -> Size {
   camera = camera_of(campaign)
-  constraints = Constraints.new(camera)
-  var planner = quickest_planner(constraints, campaign)
+  (constraints, excluded) = (Constraints.new(camera), exclusions.find(camera))
+  var planner = quickest_planner(constraints, excluded, campaign)
   var gaps = campaign.gaps(), tests = 0
   while planner.next_step() is some(step) {
     before = gaps.size
@@ -59,13 +57,14 @@ test "a plan's tests are allowed, and close every gap that can be closed" (seed:
 
 fn compare_with_plain(campaign: Campaign, most_steps: Size) {
   camera = camera_of(campaign)
-  constraints = Constraints.new(camera)
+  (constraints, excluded) = (Constraints.new(camera), exclusions.find(camera))
+  none_known = exclusions.none_known(camera)
   var plain_planner = PlainPlanner.new(constraints, Flags.new(campaign))
   var planners = methods_for(campaign).map(method => {
-    Planner.new(constraints, exclusions.none_known(camera), remaining_of(campaign, method))
+    Planner.new(constraints, none_known, remaining_of(campaign, method))
   })
 
-  planners.push(quickest_planner(constraints, campaign))
+  planners.push(quickest_planner(constraints, excluded, campaign))
   for _ in 0..most_steps {
     expected = plain_planner.next_step()
     for edit planner in planners { expect planner.next_step() == expected }
