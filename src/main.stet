@@ -179,13 +179,12 @@ fn list_suspects(camera: Camera, log: cli.FileOrDash, strength: Positive, option
 fn list_leads(camera: Camera, log: cli.FileOrDash, strength: Positive) {
   hunt = read_hunt(camera, log, strength)
   found = leads.explain(hunt)
-  alike = parallel.map(found.leads, lead => lead.count_look_alikes(hunt))
-  for index, lead in found.leads {
-    counts = "explains {indexes.count(lead.explained)}, {alike[index]} alike"
+  for lead in found.leads {
+    counts = "explains {indexes.count(lead.explained)}, {lead.look_alikes} alike"
     Console.print("{lead.number} {camera.describe(hunt.numbering.decode(lead.number))}  # {counts}")
   }
 
-  suggest_lower_strength(camera, hunt, found.leads, alike)
+  suggest_lower_strength(camera, hunt, found)
   check_all_explained(found, log)
 }
 
@@ -210,26 +209,16 @@ fn narrow_leads(camera: Camera, log: cli.FileOrDash, strength: Positive) {
     }
   }
 
-  alike = parallel.filled_by(found.leads.size, index => match proposals[index] {
-    some(proposal) => Size(proposal.group_size - 1)
-    none => found.leads[index].count_look_alikes(hunt)
-  })
-
-  suggest_lower_strength(camera, hunt, found.leads, alike)
+  suggest_lower_strength(camera, hunt, found)
   check_all_explained(found, log)
   if proposals.any(proposal => proposal is none) { fail LooseEnds {} }
 }
 
 // Warns of each lead that has no look-alikes, but may have an innocent setting.
-fn suggest_lower_strength(camera: Camera, hunt: Hunt, found: [Lead], alike: [Size]) {
-  parts = parallel.filled_by(found.size, index => {
-    if alike[index] == 0 { found[index].unpassed_part(hunt) } else { none }
-  })
-
-  for index, lead in found {
-    shorter = parts[index] else continue
-    reason = "no passed test has {camera.describe(shorter)}"
-    io.print_error("lead {lead.number}: {reason}, so try --strength {shorter.size}")
+fn suggest_lower_strength(camera: Camera, hunt: Hunt, found: Explanation) {
+  for hint in found.hints(hunt) {
+    reason = "no passed test has {camera.describe(hint.shorter)}"
+    io.print_error("lead {hint.lead}: {reason}, so try --strength {hint.shorter.size}")
   }
 }
 

@@ -15,7 +15,7 @@ pub type Group {
 }
 
 pub fn Group.new(camera: Camera, hunt: Hunt, lead: Lead) -> Group {
-  size = lead.count_look_alikes(hunt) + 1
+  size = lead.look_alikes + 1
   var by_choice = List.filled(camera.setting_of.size, Indexes()), choices = List<Choice>(), next = 0
   lead.each_in_group(hunt, member => {
     for choice in member {

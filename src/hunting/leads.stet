@@ -5,8 +5,11 @@ import ../basics/numbering { Choice }
 import ../reading/log
 import ./hunt { Hunt, Suspect }
 
-// A suspect, and the failures that it newly explains.
-pub data Lead { number: Size, explained: Indexes }
+pub data Lead {
+  number: Size,
+  explained: Indexes,  // the failures that have it, and no earlier lead
+  look_alikes: Size,
+}
 
 pub data Explanation {
   leads: List<Lead>,
@@ -14,7 +17,7 @@ pub data Explanation {
 }
 
 pub fn explain(hunt: Hunt) -> Explanation {
-  var unexplained = indexes.all(hunt.failures.size), leads = List<Lead>()
+  var unexplained = indexes.all(hunt.failures.size), picked = List<(Size, Indexes)>()
 
   // Each unexplained failure puts its likeliest suspect forward, and the best of those is the lead.
   var candidates =
@@ -24,7 +27,7 @@ pub fn explain(hunt: Hunt) -> Explanation {
     hunt.check(Suspect { number: best.number, count: indexes.count(explained) })
     indexes.keep_only(edit explained, unexplained)
     indexes.remove_all(edit unexplained, explained)
-    leads.push(Lead { number: best.number, explained })
+    picked.push((best.number, explained))
 
     // Counts only fall, so a candidate whose own count hasn't is still its failure's likeliest.
     candidates.parallel_each((index, edit candidate) => {
@@ -37,6 +40,7 @@ pub fn explain(hunt: Hunt) -> Explanation {
     })
   }
 
+  leads = parallel.map(picked, ((number, explained)) => Lead.new(hunt, number, explained))
   var unexplained_lines = List<Size>()
   for index, failure in hunt.failures {
     if indexes.has(unexplained, index) { unexplained_lines.push(failure.line) }
@@ -50,6 +54,13 @@ fn best_of(candidates: [Suspect?]) -> Suspect? {
   suspects.min_by(suspect => (-suspect.count, suspect.number))
 }
 
+fn Lead.new(hunt: Hunt, number: Size, explained: [u64]) -> Lead {
+  var lead = Lead { number, explained, look_alikes: 0 }, group_size = 0
+  lead.each_in_group(hunt, _ => { group_size += 1 })
+  lead.look_alikes = group_size - 1
+  lead
+}
+
 pub fn Lead.first_explained(self) -> Size {
   indexes.first(@explained) else panic("a lead explains nothing")
 }
@@ -61,15 +72,26 @@ pub fn Lead.each_in_group(self, hunt: Hunt, visit: fn([Choice])) {
   hunt.each_suspect(@first_explained(), @explained, count, member => visit(member.choices))
 }
 
-pub fn Lead.count_look_alikes(self, hunt: Hunt) -> Size {
-  var size = 0
-  @each_in_group(hunt, _ => { size += 1 })
-  size - 1
+// A lead that may have an innocent setting, and what's left of it without that one.
+pub data Hint { lead: Size, shorter: List<Choice> }
+
+// A lead only gets a hint once it has no look-alikes, since until then the hunt goes on anyway.
+pub fn Explanation.hints(self, hunt: Hunt) -> List<Hint> {
+  claim every hint in result { not log.is_tried(hunt.passed, hint.shorter) }
+
+  parallel.map(@leads, lead => lead.hint(hunt)).filter_map(hint => hint)
+}
+
+fn Lead.hint(self, hunt: Hunt) -> Hint? {
+  claim if result is some(hint) { not log.is_tried(hunt.passed, hint.shorter) }
+
+  if @look_alikes > 0 { return none }
+  Hint { lead: @number, shorter: try @unpassed_part(hunt) }
 }
 
 // Of the combinations that leave out one of the lead's settings, finds the one with the lowest
 // number that no passed test has. That alone would explain the lead's failures.
-pub fn Lead.unpassed_part(self, hunt: Hunt) -> List<Choice>? {
+fn Lead.unpassed_part(self, hunt: Hunt) -> List<Choice>? {
   claim if result is some(shorter) { not log.is_tried(hunt.passed, shorter) }
 
   choices = hunt.numbering.decode(@number)

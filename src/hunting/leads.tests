@@ -12,7 +12,7 @@ test "the leads and their groups are the model's" (seed: u64) {
     for index, lead in found.leads {
       var group = List<List<Choice>>()
       lead.each_in_group(hunt, choices => group.push(copy choices))
-      expect group == expected[index].group
+      expect group == expected[index].group and lead.look_alikes == group.size - 1
     }
   }
 }
