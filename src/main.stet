@@ -2,22 +2,18 @@
 import cli
 import cores
 import io
-import parallel
 import system
 import ./basics/indexes
 import ./basics/numbering { Numbering, TooMany }
 import ./counting/questions
 import ./hunting/hunt { Hunt }
-import ./hunting/leads { Explanation, Lead }
+import ./hunting/leads { Explanation }
 import ./hunting/narrowing
 import ./hunting/suspects
-import ./planning/exclusions
-import ./planning/planner { Planner }
-import ./planning/remaining { Remaining }
+import ./planning/planner
 import ./reading/camera { Camera, Problem }
 import ./reading/files { BadFile }
 import ./report
-import ./searching/open_values { Constraints }
 
 // Finds the combinations of camera settings that no test has tried.
 data Options {
@@ -132,28 +128,14 @@ fn try_test(camera: Camera, log: cli.FileOrDash, strength: Positive, words: [Tex
 // Prints the tests as lines of a log, and on standard error, the gaps that no test can close.
 fn fill_gaps(camera: Camera, log: cli.FileOrDash, strength: Positive, options: Fill) {
   logged = files.read_log(log, camera, strength).tests
-  excluded = exclusions.find(camera)
-  method = remaining.quickest_method(camera, strength, excluded, cores.count())
-  constraints = Constraints.new(camera)
-  var planner = Planner.new(constraints, excluded, Remaining.new(camera, logged, strength, method))
-  var tests = 0, closed = 0, impossible = 0
-  while options.tests != tests and planner.next_step() is some(step) {
-    match step {
-      :run(choices, closes) => {
-        Console.print("{camera.describe(choices)}  # closes {closes}")
-        tests += 1
-        closed += closes
-      }
-      :impossible(choices, gaps) => {
-        io.print_error(report.impossible(camera, choices, gaps))
-        impossible += gaps
-      }
-    }
-  }
+  totals = planner.plan(camera, logged, strength, options.tests, cores.count(), step => match step {
+    :run(choices, closes) => Console.print("{camera.describe(choices)}  # closes {closes}")
+    :impossible(choices, gaps) => io.print_error(report.impossible(camera, choices, gaps))
+  })
 
-  planner.check_counts()
-  io.print_error("{tests.with_noun("test", "tests")} would close {closed.with_noun("gap", "gaps")}")
-  if impossible > 0 { fail ImpossibleGaps { count: impossible } }
+  tests = totals.tests.with_noun("test", "tests")
+  io.print_error("{tests} would close {totals.closed.with_noun("gap", "gaps")}")
+  if totals.impossible > 0 { fail ImpossibleGaps { count: totals.impossible } }
 }
 
 fn read_hunt(camera: Camera, log: cli.FileOrDash, strength: Positive) -> Hunt {
@@ -192,11 +174,7 @@ fn list_leads(camera: Camera, log: cli.FileOrDash, strength: Positive) {
 fn narrow_leads(camera: Camera, log: cli.FileOrDash, strength: Positive) {
   hunt = read_hunt(camera, log, strength)
   found = leads.explain(hunt)
-  constraints = Constraints.new(camera)
-  proposals = parallel.filled_by(found.leads.size, index => {
-    narrowing.propose(constraints, hunt, found.leads, index)
-  })
-
+  proposals = narrowing.propose_all(camera, hunt, found.leads)
   for index, lead in found.leads {
     if proposals[index] is some(proposal) {
       counts = "has {proposal.has} of {proposal.group_size}"

@@ -1,5 +1,6 @@
 // Proposes a test whose result says more about a lead. It picks one of two jobs, checking a lone
 // lead or halving a group, and then audits the test that comes back.
+import parallel
 import ../basics/numbering { Choice }
 import ../reading/camera { Camera }
 import ../searching/open_values { Constraints }
@@ -13,8 +14,13 @@ import ./new_tests { NewTests }
 // A test, and how many of a lead's group it has.
 pub data Proposal { choices: List<Choice>, has: Size, group_size: Size }
 
-// Proposes a test for the lead with this index. Returns none only if there's no such test.
-pub fn propose(constraints: Constraints, hunt: Hunt, found: [Lead], index: Size) -> Proposal? {
+// Proposes a test for each lead, or none if there's no such test.
+pub fn propose_all(camera: Camera, hunt: Hunt, found: [Lead]) -> List<Proposal?> {
+  constraints = Constraints.new(camera)
+  parallel.filled_by(found.size, index => propose(constraints, hunt, found, index))
+}
+
+fn propose(constraints: Constraints, hunt: Hunt, found: [Lead], index: Size) -> Proposal? {
   claim if result is some(proposal) {
     constraints.camera.has_each_setting(proposal.choices)
       and not constraints.camera.has_forbidden_pair(proposal.choices)

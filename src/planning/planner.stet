@@ -5,6 +5,8 @@
 // but seldom the shortest.
 import random
 import ../basics/numbering { Choice }
+import ../reading/camera { Camera }
+import ../reading/log { Bundle }
 import ../searching/completion
 import ../searching/open_values { Constraints }
 import ./draft { Draft }
@@ -15,7 +17,39 @@ pub type Step =
   | run(choices: List<Choice>, closes: Size)
   | impossible(choices: List<Choice>, gaps: Size)  // No complete test has all of these choices.
 
-pub type Planner {
+// How many tests a plan has, how many gaps they close, and how many it found that none can close.
+pub data Totals { tests: Size = 0, closed: Size = 0, impossible: Size = 0 }
+
+// Visits each step of a plan as soon as it's made, until there are `most_tests` or no gap is left.
+pub fn plan(
+  camera: Camera,
+  logged: [Bundle],
+  strength: Size,
+  most_tests: Int?,
+  core_count: Size,
+  visit: fn(Step),
+) -> Totals {
+  excluded = exclusions.find(camera)
+  method = remaining.quickest_method(camera, strength, excluded, core_count)
+  constraints = Constraints.new(camera)
+  var planner = Planner.new(constraints, excluded, Remaining.new(camera, logged, strength, method))
+  var totals = Totals {}
+  while most_tests != totals.tests and planner.next_step() is some(step) {
+    visit(step)
+    match step {
+      :run(_, closes) => {
+        totals.tests += 1
+        totals.closed += closes
+      }
+      :impossible(_, gaps) => totals.impossible += gaps
+    }
+  }
+
+  planner.check_counts()
+  totals
+}
+
+type Planner {
   constraints: read Constraints,
   excluded: read Exclusions,
   remaining: Remaining,
@@ -26,7 +60,7 @@ pub type Planner {
   rng: random.Rng,
 }
 
-pub fn Planner.new(
+fn Planner.new(
   constraints: Constraints,
   excluded: Exclusions,
   take remaining: Remaining,
@@ -37,7 +71,7 @@ pub fn Planner.new(
 }
 
 // Deals with the first gap, and with it any others. Returns none when there are none.
-pub fn Planner.next_step(edit self) -> Step? {
+fn Planner.next_step(edit self) -> Step? {
   claim if succeeds and result is some(:run(choices, _)) {
     @constraints.camera.has_each_setting(choices)
       and not @constraints.camera.has_forbidden_pair(choices)
@@ -69,7 +103,7 @@ pub fn Planner.next_step(edit self) -> Step? {
 }
 
 // Counts the gaps afresh, to check what its steps said. That reads the whole vector.
-pub fn Planner.check_counts(self) {
+fn Planner.check_counts(self) {
   if @remaining.count() != @gaps_left { panic("the plan's counts don't add up") }
 }
 
