@@ -3,7 +3,6 @@ import cli
 import cores
 import io
 import system
-import ./basics/indexes
 import ./basics/numbering { Numbering, TooMany }
 import ./counting/questions
 import ./hunting/hunt { Hunt }
@@ -113,10 +112,10 @@ fn list_gaps(camera: Camera, log: cli.FileOrDash, strength: Positive, options: P
   pages = options.count_pages(count)
 
   found.gaps.each_between(spans, from - found.before, min(to, count) - found.before, number => {
-    Console.print("{number} {camera.describe(found.gaps.numbering.decode(number))}")
+    Console.print(report.numbered(camera, found.gaps.numbering, number))
   })
 
-  io.print_error("page {options.page} of {pages}, {count.with_noun("gap", "gaps")} in all")
+  io.print_error(report.page_footer(options.page, pages, count, "gap"))
 }
 
 fn try_test(camera: Camera, log: cli.FileOrDash, strength: Positive, words: [Text]) {
@@ -129,12 +128,11 @@ fn try_test(camera: Camera, log: cli.FileOrDash, strength: Positive, words: [Tex
 fn fill_gaps(camera: Camera, log: cli.FileOrDash, strength: Positive, options: Fill) {
   logged = files.read_log(log, camera, strength).tests
   totals = planner.plan(camera, logged, strength, options.tests, cores.count(), step => match step {
-    :run(choices, closes) => Console.print("{camera.describe(choices)}  # closes {closes}")
+    :run(choices, closes) => Console.print(report.planned_test(camera, choices, closes))
     :impossible(choices, gaps) => io.print_error(report.impossible(camera, choices, gaps))
   })
 
-  tests = totals.tests.with_noun("test", "tests")
-  io.print_error("{tests} would close {totals.closed.with_noun("gap", "gaps")}")
+  io.print_error(report.plan_footer(totals))
   if totals.impossible > 0 { fail ImpossibleGaps { count: totals.impossible } }
 }
 
@@ -150,24 +148,18 @@ fn list_suspects(camera: Camera, log: cli.FileOrDash, strength: Positive, option
   found = suspects.find_page(hunt, spans, from, to)
   pages = options.count_pages(found.total)
   for suspect in found.suspects {
-    choices = hunt.numbering.decode(suspect.number)
-    Console.print("{suspect.number} {camera.describe(choices)}  # failed {suspect.count}")
+    Console.print(report.suspect(camera, hunt.numbering, suspect))
   }
 
-  in_all = found.total.with_noun("suspect", "suspects")
-  io.print_error("page {options.page} of {pages}, {in_all} in all")
+  io.print_error(report.page_footer(options.page, pages, found.total, "suspect"))
 }
 
 fn list_leads(camera: Camera, log: cli.FileOrDash, strength: Positive) {
   hunt = read_hunt(camera, log, strength)
   found = leads.explain(hunt)
-  for lead in found.leads {
-    counts = "explains {indexes.count(lead.explained)}, {lead.look_alikes} alike"
-    Console.print("{lead.number} {camera.describe(hunt.numbering.decode(lead.number))}  # {counts}")
-  }
-
-  suggest_lower_strength(camera, hunt, found)
-  check_all_explained(found, log)
+  for lead in found.leads { Console.print(report.lead(camera, hunt.numbering, lead)) }
+  print_warnings(camera, log, hunt, found)
+  if not found.is_complete() { fail LooseEnds {} }
 }
 
 // Prints the tests as lines of a log, and on standard error, the leads that have none.
@@ -176,34 +168,20 @@ fn narrow_leads(camera: Camera, log: cli.FileOrDash, strength: Positive) {
   found = leads.explain(hunt)
   proposals = narrowing.propose_all(camera, hunt, found.leads)
   for index, lead in found.leads {
-    if proposals[index] is some(proposal) {
-      counts = "has {proposal.has} of {proposal.group_size}"
-      Console.print("{camera.describe(proposal.choices)}  # lead {lead.number}, {counts}")
-    } else {
-      choices = camera.describe(hunt.numbering.decode(lead.number))
-      io.print_error(
-        "no new, complete and allowed test can narrow down lead {lead.number} {choices}"
-      )
+    match proposals[index] {
+      some(proposal) => Console.print(report.proposed_test(camera, lead.number, proposal))
+      none => io.print_error(report.no_test(camera, hunt.numbering, lead.number))
     }
   }
 
-  suggest_lower_strength(camera, hunt, found)
-  check_all_explained(found, log)
-  if proposals.any(proposal => proposal is none) { fail LooseEnds {} }
+  print_warnings(camera, log, hunt, found)
+  if not found.is_complete() or proposals.any(proposal => proposal is none) { fail LooseEnds {} }
 }
 
-// Warns of each lead that has no look-alikes, but may have an innocent setting.
-fn suggest_lower_strength(camera: Camera, hunt: Hunt, found: Explanation) {
-  for hint in found.hints(hunt) {
-    reason = "no passed test has {camera.describe(hint.shorter)}"
-    io.print_error("lead {hint.lead}: {reason}, so try --strength {hint.shorter.size}")
-  }
-}
-
-fn check_all_explained(found: Explanation, log: cli.FileOrDash) {
-  reason = "this failed test has no suspect, so it may be flaky or need a higher --strength"
-  for line in found.unexplained_lines { io.print_error("{log.text()}:{line}: {reason}") }
-  if not found.unexplained_lines.is_empty() { fail LooseEnds {} }
+// Names the leads that may have an innocent setting, and the failed tests that have no suspect.
+fn print_warnings(camera: Camera, log: cli.FileOrDash, hunt: Hunt, found: Explanation) {
+  for hint in found.hints(hunt) { io.print_error(report.lower_strength(camera, hint)) }
+  for line in found.unexplained_lines { io.print_error(report.no_suspect(log.text(), line)) }
 }
 
 fn print_number(camera: Camera, strength: Positive, words: [Text]) {
@@ -258,8 +236,7 @@ fn main() -> u8 {
       BadRequest(bad) => report_error(2, bad.message)
       Problem(problem) => report_error(2, problem.text())
       TooMany(_) => report_error(2, "there are too many combinations to number: lower --strength")
-      ImpossibleGaps(gaps) =>
-        report_error(3, "no complete test can close {gaps.count.with_noun("gap", "gaps")}")
+      ImpossibleGaps(gaps) => report_error(3, report.impossible_in_all(gaps.count))
       LooseEnds(_) => 3
       io.Error(reason) => report_error(2, "{reason}")
     }

@@ -16,6 +16,9 @@ pub data Explanation {
   unexplained_lines: List<Size>,  // of the failures that have no suspect
 }
 
+// Whether a lead explains each failure.
+pub fn Explanation.is_complete(self) -> Bool { @unexplained_lines.is_empty() }
+
 pub fn explain(hunt: Hunt) -> Explanation {
   var unexplained = indexes.all(hunt.failures.size), picked = List<(Size, Indexes)>()
 
