@@ -36,20 +36,37 @@ test "narrow names a lead that has no new test, and goes on" with scenarios {
   })
 }
 
+// What `narrow` said each time, and the log with all of its tests but the last.
+data Advice { halvings: List<CommandResult>, check: CommandResult, log: Text }
+
+// Logs the first test that `narrow` proposes, and asks again, until that's the check of a lead. A
+// test fails if it has all of the fault's labels.
+fn follow_narrow(strength: Size, take log: Text, fault: Str, most_halvings: Size) -> Advice {
+  var halvings = List<CommandResult>()
+  for _ in 0..=most_halvings {
+    next = run_command("narrow camera - -k {strength}", input: log)
+    proposed = next.stdout.lines()[0]
+    if proposed.ends_with(" of 1") { return Advice { halvings, check: next, log } }
+    has_failed = fault.words().all(label => proposed.words().has(label))
+    log.add(if has_failed { "failed {proposed}\n" } else { "{proposed}\n" })
+    halvings.push(next)
+  }
+
+  panic("the hunt took over {most_halvings} rounds")
+}
+
 test "the README's hunt finds its fault" with scenarios {
   with_example(() => {
     failed = "failed mode=video format=raw flash=off shutter=electronic iso=100"
-    var log = "{example_log.utf8_lossy()}{failed}\n"
-    for line in [
-      "mode=photo format=raw flash=off shutter=electronic iso=100  # lead 5, has 2 of 4",
-      "mode=burst format=jpeg flash=off shutter=electronic iso=100  # lead 34, has 1 of 2",
-      "mode=burst format=raw flash=on shutter=mechanical iso=100  # lead 34, has 1 of 1",
-    ] {
-      expect run_command("narrow camera - -k 2", input: log) == prints(line)
-      log.add(if line.contains("format=raw") { "failed {line}\n" } else { "{line}\n" })
-    }
+    advice = follow_narrow(2, "{example_log.utf8_lossy()}{failed}\n", "format=raw iso=100", 2)
+    expect advice.halvings == [
+      prints("mode=photo format=raw flash=off shutter=electronic iso=100  # lead 5, has 2 of 4"),
+      prints("mode=burst format=jpeg flash=off shutter=electronic iso=100  # lead 34, has 1 of 2"),
+    ]
 
-    expect run_command("leads camera - -k 2", input: log)
+    expect advice.check
+      == prints("mode=burst format=raw flash=on shutter=mechanical iso=100  # lead 34, has 1 of 1")
+    expect run_command("leads camera - -k 2", input: "{advice.log}failed {advice.check.stdout}")
       == prints("34 format=raw iso=100  # explains 3, 0 alike")
   })
 }
@@ -73,14 +90,8 @@ test "a hunt among scene presets takes at most 15 rounds, wherever manual is lis
   }
 
   with_files(settings.bytes, [], () => {
-    for _ in 0..15 {
-      proposed = run_command("narrow camera -", input: log).stdout.trim()
-      if proposed.ends_with(" of 1") { break }
-      has_failed = ["s6=0", "s14=0", "s22=0"].all(label => proposed.words().has(label))
-      log.add(if has_failed { "\nfailed {proposed}" } else { "\n{proposed}" })
-    }
-
-    lead = run_command("leads camera -", input: log).stdout
+    advice = follow_narrow(3, "{log}\n", "s6=0 s14=0 s22=0", 15)
+    lead = run_command("leads camera -", input: advice.log).stdout
     expect lead.contains(" s6=0 s14=0 s22=0  # ") and lead.ends_with(", 0 alike\n")
   })
 }
@@ -194,21 +205,9 @@ test "a hunt at too high a strength never ends on a lead without a warning" (see
   campaign = Campaign { setting_of, strength: 2 + rng.below(3), pairs: [], tests: [] }
   var failed = List.filled_by(6, setting => Size(3 * setting + rng.below(3)))
   rng.shuffle(edit failed)
-  fault = failed[..1 + rng.below(campaign.strength - 1)].map(choice => campaign.describe([choice]))
+  fault = campaign.describe(failed[..1 + rng.below(campaign.strength - 1)])
   with_campaign(campaign, () => {
-    var log = "failed {campaign.describe(failed)}\n"
-    for _ in 0..10 {
-      next = run_command("narrow camera - -k {campaign.strength}", input: log)
-      proposed = next.stdout.lines()[0]
-      if proposed.ends_with(" of 1") {
-        expect next.stderr.ends_with("so try --strength {campaign.strength - 1}\n")
-        return
-      }
-
-      has_failed = fault.all(label => proposed.words().has(label))
-      log.add(if has_failed { "failed {proposed}\n" } else { "{proposed}\n" })
-    }
-
-    panic("the hunt didn't end")
+    advice = follow_narrow(campaign.strength, "failed {campaign.describe(failed)}\n", fault, 9)
+    expect advice.check.stderr.ends_with("so try --strength {campaign.strength - 1}\n")
   })
 }

@@ -3,26 +3,34 @@ import ../testing/fixtures { camera_of, hunt_of }
 import ../testing/hunt_model { Results }
 import ../testing/model { Campaign, has_all }
 
+// One of the model's leads, and the test that was proposed for it.
+data Case { lead: hunt_model.Lead, proposal: Proposal? }
+
+fn propose_for(results: Results) -> List<Case> {
+  (hunt, expected) = (hunt_of(results), results.leads())
+  proposals = propose_all(camera_of(results.campaign), hunt, leads.explain(hunt).leads)
+  expect proposals.size == expected.size
+  List.filled_by(expected.size, index => Case { lead: expected[index], proposal: proposals[index] })
+}
+
 // The numbers of the model's leads that a test has.
-fn leads_in(choices: [Choice], all: [hunt_model.Lead]) -> List<Size> {
-  all.filter(lead => has_all(choices, lead.suspect.choices)).map(lead => lead.suspect.number)
+fn leads_in(choices: [Choice], cases: [Case]) -> List<Size> {
+  suspects = cases.map(case => case.lead.suspect)
+  suspects.filter(suspect => has_all(choices, suspect.choices)).map(suspect => suspect.number)
 }
 
 test "a lead gets a test of the right kind exactly when there is one" (seed: u64) {
   for results in hunt_model.crowded_samples(seed) {
-    (campaign, hunt) = (results.campaign, hunt_of(results))
-    new_tests = campaign.complete_tests().filter(choices => not campaign.tests.has(choices))
-    expected = results.leads()
-    found = leads.explain(hunt).leads
-    for index in 0..found.size {
-      group = expected[index].group
-      wanted = new_tests.filter_map(choices => {
+    candidates = results.campaign.unlogged_tests()
+    for case in propose_for(results) {
+      group = case.lead.group
+      wanted = candidates.filter_map(choices => {
         has = group.count(member => has_all(choices, member))
         is_wanted = has > 0 and (has < group.size or group.size == 1)
         if is_wanted { Proposal { choices, has, group_size: group.size } } else { none }
       })
 
-      match propose(Constraints.new(camera_of(campaign)), hunt, found, index) {
+      match case.proposal {
         some(proposal) => expect wanted.has(proposal)
         none => expect wanted.is_empty()
       }
@@ -33,26 +41,23 @@ test "a lead gets a test of the right kind exactly when there is one" (seed: u64
 test "a lead with no look-alikes is checked with values that its failed tests lack" (seed: u64) {
   // In the second, the first choice of values makes a test that's in the log.
   for results in hunt_model.crowded_samples(seed) + hunt_model.crowded_samples(859045922) {
-    (campaign, hunt) = (results.campaign, hunt_of(results))
-    expected = results.leads()
-    found = leads.explain(hunt).leads
-    for index in 0..found.size {
-      suspect = expected[index].suspect
-      if expected[index].group.size > 1 { continue }
-      proposal = propose(Constraints.new(camera_of(campaign)), hunt, found, index) else continue
+    (campaign, cases) = (results.campaign, propose_for(results))
+    for case in cases.filter(one => one.lead.group.size == 1) {
+      suspect = case.lead.suspect
+      proposal = case.proposal else continue
       is_new = List.filled_by(campaign.setting_of.size, choice => {
         not suspect.failed.any(failed => failed.has(choice))
       })
 
       // No old value could simply be swapped for a new one, without bringing in another lead.
-      had = leads_in(proposal.choices, expected)
+      had = leads_in(proposal.choices, cases)
       for choice in proposal.choices {
         if is_new[choice] or suspect.choices.has(choice) { continue }
         others = proposal.choices.filter(other => other != choice)
         expect not campaign.choices_of(campaign.setting_of[choice]).any(value => {
           is_new[value]
             and campaign.allows(others + [value])
-            and has_all(had, leads_in(others + [value], expected))
+            and has_all(had, leads_in(others + [value], cases))
         })
       }
     }
@@ -80,20 +85,39 @@ fn several_faults(seed: u64) -> Results {
 
 test "on a small camera, a lead's check has no other lead that it could do without" (seed: u64) {
   for results in hunt_model.crowded_samples(seed) + [several_faults(seed)] {
-    (campaign, hunt) = (results.campaign, hunt_of(results))
-    new_tests = campaign.complete_tests().filter(choices => not campaign.tests.has(choices))
-    expected = results.leads()
-    found = leads.explain(hunt).leads
-    for index in 0..found.size {
-      if expected[index].group.size > 1 { continue }
-      proposal = propose(Constraints.new(camera_of(campaign)), hunt, found, index) else continue
-      (own, had) = (expected[index].suspect.choices, leads_in(proposal.choices, expected))
-      for choices in new_tests.filter(one => has_all(one, own)) {
-        fewer = leads_in(choices, expected)
+    (candidates, cases) = (results.campaign.unlogged_tests(), propose_for(results))
+    for case in cases.filter(one => one.lead.group.size == 1) {
+      proposal = case.proposal else continue
+      had = leads_in(proposal.choices, cases)
+      for choices in candidates.filter(one => has_all(one, case.lead.suspect.choices)) {
+        fewer = leads_in(choices, cases)
         expect fewer == had or not has_all(had, fewer)
       }
     }
   }
+}
+
+// Starts from a campaign's one test, which failed, and logs each proposed test until the lead has
+// no look-alikes. It has to be the fault by then. Returns the proposals.
+fn hunt_down(campaign: Campaign, fault: [Choice], most_halvings: Size) -> List<Proposal> {
+  camera = camera_of(campaign)
+  constraints = Constraints.new(camera)
+  var results = Results { campaign, has_failed: [true] }, proposals = List<Proposal>()
+  for _ in 0..=most_halvings {
+    hunt = hunt_of(results)
+    [lead] = leads.explain(hunt).leads else panic("one fault has one lead")
+    proposal = propose(constraints, hunt, [lead], 0) else panic("there's no test")
+    proposals.push(proposal)
+    if proposal.group_size == 1 {
+      expect hunt.numbering.decode(lead.number) == fault
+      return proposals
+    }
+
+    results.campaign.tests.push(proposal.choices)
+    results.has_failed.push(has_all(proposal.choices, fault))
+  }
+
+  panic("the hunt took over {most_halvings} rounds")
 }
 
 test "a thousand look-alikes are narrowed down to the fault in about ten rounds" (seed: u64) {
@@ -106,28 +130,10 @@ test "a thousand look-alikes are narrowed down to the fault in about ten rounds"
     if a / 4 != b / 4 and not has_all(failed, [a, b]) { campaign.pairs.push((a, b)) }
   }
 
-  var shuffled = copy failed, results = Results { campaign, has_failed: [true] }
+  var shuffled = copy failed
   rng.shuffle(edit shuffled)
-  fault = shuffled[..3].sorted()
-  for round in 0..=13 {
-    hunt = hunt_of(results)
-    [lead] = leads.explain(hunt).leads else panic("one fault has one lead")
-    proposal =
-      propose(Constraints.new(camera_of(campaign)), hunt, [lead], 0) else panic("there's no test")
-    if round == 0 {
-      expect proposal.group_size == 1140 and 500 < proposal.has < 640
-    }
-
-    if proposal.group_size == 1 {
-      expect hunt.numbering.decode(lead.number) == fault
-      return
-    }
-
-    results.campaign.tests.push(proposal.choices)
-    results.has_failed.push(has_all(proposal.choices, fault))
-  }
-
-  panic("the hunt took over 13 rounds")
+  proposals = hunt_down(campaign, shuffled[..3].sorted(), 13)
+  expect proposals[0].group_size == 1140 and 500 < proposals[0].has < 640
 }
 
 // One or two settings have presets, which each fix some of 24 other settings, and a manual value
@@ -168,24 +174,7 @@ test "however presets are listed, a hunt among them takes at most 15 rounds" (se
   var free =
     campaign.tests[0].filter(one => campaign.choices_of(campaign.setting_of[one]).size == 3)
   rng.shuffle(edit free)
-  fault = free[..3].sorted()
-  camera = camera_of(campaign)
-  constraints = Constraints.new(camera)
-  var results = Results { campaign, has_failed: [true] }
-  for _ in 0..=15 {
-    hunt = hunt_of(results)
-    [lead] = leads.explain(hunt).leads else panic("one fault has one lead")
-    proposal = propose(constraints, hunt, [lead], 0) else panic("there's no test")
-    if proposal.group_size == 1 {
-      expect hunt.numbering.decode(lead.number) == fault
-      return
-    }
-
-    results.campaign.tests.push(proposal.choices)
-    results.has_failed.push(has_all(proposal.choices, fault))
-  }
-
-  panic("the hunt took over 15 rounds")
+  _ = hunt_down(campaign, free[..3].sorted(), 15)
 }
 
 test "a test for one lead doesn't bring in an earlier one, which would hide its result" {

@@ -218,6 +218,11 @@ pub fn Campaign.complete_tests(self) -> List<List<Size>> {
   combinations(@setting_of, @setting_count()).filter(choices => @allows(choices))
 }
 
+// Those of them that aren't in the log.
+pub fn Campaign.unlogged_tests(self) -> List<List<Size>> {
+  @complete_tests().filter(choices => not @tests.has(choices))
+}
+
 // Choice 7 of setting 2 is s2=v7.
 pub fn Campaign.describe(self, choices: [Size]) -> Text {
   choices.map(choice => "s{@setting_of[choice]}=v{choice}").join(" ")
