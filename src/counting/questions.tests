@@ -1,5 +1,7 @@
 import random
-import ../testing/fixtures { bundles_of, camera_of, campaigns, large_campaigns }
+import ../testing/fixtures {
+  bundles_of, camera_of, campaigns, has_every_span, large_campaigns, random_spans,
+}
 import ../testing/model
 import ../testing/plain { Flags }
 
@@ -17,19 +19,6 @@ test "a test closes the gaps that it has" (seed: u64) {
       expect closed_by(camera, tests, campaign.strength, choices) == 0
     }
   }
-}
-
-// One setting or value, and then one for each other setting, by a chance of one in `rarity`.
-fn random_spans(camera: Camera, rarity: Size, edit rng: random.Rng) -> List<Span> {
-  needed = camera.settings[rng.below(camera.settings.size)]
-  camera.settings.filter(setting => setting == needed or rng.below(rarity) == 0).map(setting => {
-    value = Span.only(setting.first + rng.below(setting.span().size()))
-    if rng.below(2) == 0 { setting.span() } else { value }
-  })
-}
-
-fn has_every_span(gap: [Choice], spans: [Span]) -> Bool {
-  spans.all(span => gap.any(choice => span.first <= choice < span.end))
 }
 
 test "the gaps that involve some settings and values are counted" (seed: u64) {

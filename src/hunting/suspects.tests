@@ -1,18 +1,14 @@
 import random
-import ../testing/fixtures { camera_of, hunt_of }
+import ../testing/fixtures { camera_of, has_every_span, hunt_of, random_spans }
 import ../testing/hunt_model
 
 test "a page has the model's suspects, however many buckets there are" (seed: u64) {
   var rng = random.new(~seed)
   for results in hunt_model.samples(seed) {
-    settings = camera_of(results.campaign).settings
-    spans = settings.filter(_ => rng.below(settings.size + 1) == 0).map(setting => {
-      value = Span.only(setting.first + rng.below(setting.span().size()))
-      if rng.below(2) == 0 { setting.span() } else { value }
-    })
-
+    camera = camera_of(results.campaign)
+    spans = random_spans(camera, camera.settings.size + 1, edit rng, may_be_empty: true)
     expected = results.ranked_suspects()
-      .filter(one => spans.all(span => span.choices().any(choice => one.choices.has(choice))))
+      .filter(one => has_every_span(one.choices, spans))
       .map(one => Suspect { number: one.number, count: one.failed.size })
     hunt = hunt_of(results)
     for about in [0, 20, 1000] {

@@ -1,4 +1,6 @@
 // Gives the model's campaigns to the real code.
+import random
+import ../basics/runs { Span }
 import ../hunting/hunt { Hunt }
 import ../planning/choice_set { max_choices }
 import ../planning/exclusions
@@ -71,4 +73,25 @@ pub fn hunt_of(results: Results) -> Hunt {
   text = results.log_file().bytes + List.filled(log.margin, u8(0))
   :valid(logged) = log.parse(camera, Labels.new(camera), text) else panic("the log was refused")
   Hunt.new(camera, logged.passed(), logged.failed(), results.campaign.strength)
+}
+
+// What `--with` might ask for. Each setting is in it by a chance of one in `rarity`, as a whole or
+// as one value. Unless it may be empty, one more is certain to be.
+pub fn random_spans(
+  camera: Camera,
+  rarity: Size,
+  edit rng: random.Rng,
+  may_be_empty: Bool = false,
+) -> List<Span> {
+  certain = camera.settings[rng.below(camera.settings.size)]
+  camera.settings
+    .filter(setting => (setting == certain and not may_be_empty) or rng.below(rarity) == 0)
+    .map(setting => {
+      value = Span.only(setting.first + rng.below(setting.span().size()))
+      if rng.below(2) == 0 { setting.span() } else { value }
+    })
+}
+
+pub fn has_every_span(choices: [Size], spans: [Span]) -> Bool {
+  spans.all(span => choices.any(choice => span.first <= choice < span.end))
 }
