@@ -1,13 +1,12 @@
 #!/usr/bin/env python3
 """Checks $PROGRAM's plans for cameras whose forbidden pairs make a chain or a tree."""
-import os
 import random
 import re
-import subprocess
 from itertools import combinations, product
 from math import comb
 
-from oracle import expect
+import program
+from program import expect
 
 # Whether a point may be at y, if the one that it hangs from is at x.
 RULES = [
@@ -19,13 +18,10 @@ RULES = [
 ]
 
 
-def run(command, log):
-    """The time limit is far above what it takes, and only catches a change of method."""
+def fill(log):
     with open("log", "w") as file:
         file.writelines(f"{line}\n" for line in log)
-    line = [os.environ["PROGRAM"], command, "camera", "log", "-k", "2"]
-    done = subprocess.run(line, capture_output=True, text=True, timeout=60)
-    return done.returncode, done.stdout.splitlines(), done.stderr.splitlines()
+    return program.run("fill", "camera", "log", "-k", 2)
 
 
 def parse(text):
@@ -80,7 +76,7 @@ class Tree:
         gaps = comb(len(self.points), 2) * len(self.levels) ** 2 - self.forbidden
         unclosable = f"met: no complete test can close {gaps - len(pairs):,} gaps"
 
-        code, plan, notes = run("fill", [])
+        code, plan, notes = fill([])
         closed = f"{len(plan):,} tests would close {len(pairs):,} gaps"
         expect((code, notes[-2:]), (3, [closed, unclosable]), "fill")
         met = {pair for line in plan for pair in combinations(parse(line), 2)}
@@ -89,7 +85,7 @@ class Tree:
             cause = tuple(parse(note))
             expect(not cause or cause in singles or cause in pairs, False, f"a test has {note}")
 
-        code, lines, again = run("fill", plan)
+        code, lines, again = fill(plan)
         expect((code, lines, again[-1]), (3, [], unclosable), "fill, after its own plan")
         expect(again[:-2] == notes[:-2], True, "the same gaps are named again")
         return len(pairs)

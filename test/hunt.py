@@ -1,12 +1,11 @@
 #!/usr/bin/env python3
 """Checks $PROGRAM's suspects, leads and narrow, on real hunts and at the largest size."""
-import os
 import random
 import re
-import subprocess
 from itertools import combinations
 
-from oracle import expect
+import program
+from program import expect
 
 
 class Campaign:
@@ -36,10 +35,7 @@ class Campaign:
                 print("failed " * has_failed + describe(test), file=log)
 
     def run(self, command, *arguments):
-        """The time limit is far above what it takes, and only catches a change of method."""
-        line = [os.environ["PROGRAM"], command, "camera", "log", "-k", self.strength, *arguments]
-        done = subprocess.run(map(str, line), capture_output=True, text=True, timeout=60)
-        return done.returncode, done.stdout.splitlines(), done.stderr.splitlines()
+        return program.run(command, "camera", "log", "-k", self.strength, *arguments)
 
     def hints(self, leads):
         """What's said on standard error, given the lines that `leads` prints."""

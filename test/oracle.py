@@ -3,17 +3,13 @@
 Run it as `oracle.py CAMERA LOG STRENGTH [TESTS]`, to follow a plan for that many tests or to its
 end. It goes by the README alone, so it accepts any plan that keeps the rules.
 """
-import os
 import random
 import re
-import subprocess
 import sys
 from itertools import combinations, product
 
-
-def expect(found, expected, what):
-    if found != expected:
-        sys.exit(f"{what}: expected {expected!r}, but got {found!r}")
+import program
+from program import expect
 
 
 def lines_of(path):
@@ -154,15 +150,12 @@ class Campaign:
         return not left or any(self.can_complete(choices + [one]) for one in min(left, key=len))
 
     def run(self, command, *arguments):
-        """Runs a command on one core and on three, which have to agree."""
-        line = [os.environ["PROGRAM"], command, *self.files, "-k", self.strength, *arguments]
-        results = []
-        for cores in "13":
-            environment = {**os.environ, "STET_CORES": cores}
-            done = subprocess.run(map(str, line), env=environment, capture_output=True, text=True)
-            results.append((done.returncode, done.stdout.splitlines(), done.stderr.splitlines()))
-        expect(results[0] == results[1], True, f"{line} is the same on any number of cores")
-        return results[0]
+        """Runs a command on one core and on three, which have to agree. There's no time limit,
+        since the campaign may be anyone's."""
+        line = [command, *self.files, "-k", self.strength, *arguments]
+        on_one, on_three = (program.run(*line, cores=n, time_limit=None) for n in (1, 3))
+        expect(on_one == on_three, True, f"{line} is the same on any number of cores")
+        return on_one
 
 
 def check_summary(campaign):
