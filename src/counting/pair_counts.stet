@@ -5,6 +5,13 @@ import ./blocks { Block }
 
 const bias = 1 << 15
 
+// Blocks are added up in binary, as many at once as a count with this many digits can hold.
+const digit_count = 5
+const max_blocks = (1 << digit_count) - 1
+
+// A pass reads 512 bits of each block, so this gives memory three passes to answer.
+const bits_fetched_ahead = 3 * 512
+
 // Counts of 16 bits are added several times faster. They're moved to Ints before they could
 // overflow, which is seldom, so `settled` is empty until then.
 pub type PairCounts {
@@ -38,16 +45,16 @@ pub fn PairCounts.apply(edit self, closed: Bits, batch: [Block], change: Change)
   }
 
   @recent_blocks += batch.size
-  for some_blocks in batch.chunks(31) {
+  for some_blocks in batch.chunks(max_blocks) {
     apply_blocks(edit @recent, closed.words, some_blocks, change)
   }
 }
 
 simd fn apply_blocks(edit counts: [u16], closed: [u64], batch: [Block], change: Change) {
-  require batch.size <= 31
+  require batch.size <= max_blocks
 
   // These are what's left of the blocks.
-  var starts = [Size(0); 31], ends = [Size(0); 31], left = batch.size, at = 0
+  var starts = [Size(0); max_blocks], ends = [Size(0); max_blocks], left = batch.size, at = 0
   for index, block in batch {
     (starts[index], ends[index]) = (block.start, block.end)
     closed.prefetch(block.start / 64)
@@ -55,16 +62,16 @@ simd fn apply_blocks(edit counts: [u16], closed: [u64], batch: [Block], change: 
   }
 
   // Each pass adds up 512 pairs in binary, with a vector for each digit.
-  var bytes = [u8(0); 5 * 64]
+  var bytes = [u8(0); digit_count * 64]
   while left > 0 {
-    var digits = [[u64(0); 8]; 5], kept = 0
+    var digits = [[u64(0); 8]; digit_count], kept = 0
     for index in 0..left {
       (start, end) = (starts[index], ends[index])
-      closed.prefetch(min(start + 1536, end) / 64)
+      closed.prefetch(min(start + bits_fetched_ahead, end) / 64)
       inside = bits.low_line(end - start)
       var carry = bits.line_at(closed, start)
       for k in 0..8 { carry[k] = ~carry[k] & inside[k] }
-      for digit in 0..5 {
+      for digit in 0..digit_count {
         for k in 0..8 {
           (digits[digit][k], carry[k]) = (digits[digit][k] ^ carry[k], digits[digit][k] & carry[k])
         }
@@ -74,12 +81,15 @@ simd fn apply_blocks(edit counts: [u16], closed: [u64], batch: [Block], change: 
       kept += Int(start + 512 < end)
     }
 
+    // Where every count is below four, the higher digits can be skipped.
     var large: u8 = 0
     for k in 0..8 {
-      large |= if digits[2][k] | digits[3][k] | digits[4][k] != 0 { u8(1) << k } else { 0 }
+      var high: u64 = 0
+      for digit in 2..digit_count { high |= digits[digit][k] }
+      large |= if high != 0 { u8(1) << k } else { 0 }
     }
 
-    for digit in 0..5 {
+    for digit in 0..digit_count {
       for k in 0..8 { bytes.store_le64(digit * 64 + k * 8, digits[digit][k]) }
     }
 
@@ -87,14 +97,14 @@ simd fn apply_blocks(edit counts: [u16], closed: [u64], batch: [Block], change: 
     if large == 0 {
       apply_digits<2>(edit line, bytes, change)
     } else {
-      apply_digits<5>(edit line, bytes, change)
+      apply_digits<digit_count>(edit line, bytes, change)
     }
 
     (left, at) = (kept, at + 512)
   }
 }
 
-inline fn apply_digits<n>(edit line: [u16], bytes: [u8; 320], change: Change) {
+inline fn apply_digits<n>(edit line: [u16], bytes: [u8; digit_count * 64], change: Change) {
   require line.size == 512
 
   for part in 0..16 {

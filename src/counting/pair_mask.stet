@@ -9,6 +9,13 @@ import ./blocks { Block }
 
 const fetched_ahead = 4  // items of a list of Lines
 
+// A mask has eight words before its first pair, and one for the pairs that don't fill a word. Nine
+// follow, since a line is read from nine words, and may start at the last pair.
+const padding_words = 8 + 1 + 9
+
+// `used` has a byte for each eight words. 64 lines that start at any word overlap this many.
+const used_bytes_read = 64 + 1
+
 pub type PairMask {
   pub readonly chosen: List<Choice>,  // in order
   chosen_bits: List<u64>,
@@ -30,13 +37,13 @@ pub data Lines {
 
 pub fn PairMask.new(numbering: Numbering) -> PairMask {
   limit = blocks.pair_limit(numbering)
-  size = numbering.below[2][limit] / 64 + 18
+  size = numbering.below[2][limit] / 64 + padding_words
   PairMask {
     chosen: [],
     chosen_bits: List.filled(limit.ceil_div(64), 0),
     limit,
     words: List.filled(size, 0),
-    used: List.filled(size / 8 + 65, 0),
+    used: List.filled(size / 8 + used_bytes_read, 0),
   }
 }
 
@@ -106,7 +113,7 @@ pub simd fn PairMask.list_lines(
 
 // Which of the 64 lines from this bit on may have a chosen pair. Each overlaps nine words.
 inline fn PairMask.used_lines(self, at: Size) -> u64 {
-  used = @used[at / 512..][..65]
+  used = @used[at / 512..][..used_bytes_read]
   (head, tail) = (u8(0xff) <<% (at / 64 % 8), u8(0xff) >> (7 - at / 64 % 8))
   masks.bitmask_x64(k => (used[k] & head) | (used[k + 1] & tail) != 0)
 }
