@@ -86,7 +86,8 @@ def without_numbers(lines):
 
 
 def check_round(campaign):
-    """Compares all three commands with the ticket's rules. Returns the groups and the new tests."""
+    """Compares all three commands with the suspects, leads and groups that README.md's "From a
+    failure to its cause" defines. Returns the groups and the new tests."""
     left = campaign.suspects()
 
     def rank(combination):

@@ -92,8 +92,8 @@ test "try counts the gaps that logging the test would close" with scenarios {
 
 test "the log may be standard input, and repeating it changes nothing" with scenarios {
   with_example(() => {
-    // This is longer than one batch.
-    repeated = example_log.utf8_lossy().repeat(300)
+    // At 354 KB, this is longer than one of the pieces that reading/files.stet parses.
+    repeated = example_log.utf8_lossy().repeat(1000)
     expect run_command("count camera -", input: repeated) == run_command("count camera log")
   })
 }

@@ -135,7 +135,7 @@ const both_hints = """
 
   """
 
-test "each such lead names its lowest combination, which no default may have passed"
+test "a hint names its lead's lowest combination that no test passed, even by a default"
     with scenarios {
   with_files(four_switches.bytes, three_on_fail.bytes, () => {
     stdout = "3 a=on b=on  # explains 2, 0 alike\n23 c=on d=on  # explains 2, 0 alike\n"

@@ -85,7 +85,8 @@ fn Search.new(constraints: Constraints, draft: [Choice], fixed: [Choice]) -> Sea
 
 // Completes the draft, or else returns the settings whose fixed choices are to blame.
 fn Search.run(edit self, fixed: [Choice]) -> Set<Size>? {
-  // Fixing a very wide setting takes far longer than this.
+  // The draft has the fixed choices by now, so if it has no forbidden pair, it's the answer. Seeing
+  // that first saves working out the open values, which is far slower for a very wide setting.
   if @draft.all(choice => @constraints.count_clashes(choice, @draft) == 0) { return none }
   if @open.fix(fixed) is some(emptied) { return @open.blame(emptied) }
   while @hardest_clash() is some(setting) {

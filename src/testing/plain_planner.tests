@@ -1,4 +1,6 @@
-// The planner as it was before it was tuned. The tuned one has to give the very same plans.
+// A plain planner, which counts each gain from the flags, and searches afresh for each value. The
+// tuned one has to give the very same plans. Both use the program's search for an allowed test, so
+// a fault in that is left for searching/completion.tests to find.
 import random
 import ../basics/numbering { Choice }
 import ../planning/planner { Step }
