@@ -1,6 +1,8 @@
 // The command line, `number` and `decode`. The other commands' tests are in end_to_end/.
 import server/scenarios { run_command, start_command, write_file }
-import ./end_to_end/machine { example_camera, prints, refusal, with_example }
+import ./end_to_end/machine {
+  camera_with_iso, example_camera, prints, refusal, with_example, with_files,
+}
 
 test "number and decode undo each other" with scenarios {
   with_example(() => {
@@ -15,6 +17,13 @@ test "number and decode undo each other" with scenarios {
     expect run_command("decode camera -1").exit_code == 2
     expect run_command("number camera iso=100")
       == refusal(2, "--strength is 3, but the combination has 1 setting")
+  })
+}
+
+test "the last number is for the last value of each of the last settings" with scenarios {
+  with_files(camera_with_iso.bytes, [], () => {
+    expect run_command("decode camera 43") == prints("format=raw flash=on iso=6400")
+    expect run_command("decode camera 44") == refusal(2, "the last combination is number 43")
   })
 }
 

@@ -1,7 +1,10 @@
 // `count`, `list` and `try`.
 import server/scenarios { CommandResult, run_command, write_file }
 import ../testing/model
-import ./machine { example_log, prints, refusal, with_campaign, with_example }
+import ./machine {
+  camera_with_iso, example_log, log_with_iso, prints, refusal, with_campaign, with_example,
+  with_files,
+}
 
 test "count prints the totals, and each setting's gaps" with scenarios {
   with_example(() => {
@@ -51,6 +54,22 @@ test "list prints a page of gaps" with scenarios {
     expect run_command("list camera log -p 5") == refusal(2, "the last page is 4")
     expect run_command("list camera log -p {1 << 56} -n {1 << 56}")
       == refusal(2, "the last page is 1")
+  })
+}
+
+test "list takes a setting and another's value together" with scenarios {
+  with_files(camera_with_iso.bytes, [], () => {
+    input = "{log_with_iso}\n".replace("\n", "\r\n")
+    expect run_command("list camera - --with iso --with mode=video -n 4 -p 2", input: input)
+      == CommandResult {
+        stdout: """
+          33 mode=video format=jpeg iso=6400
+          35 mode=video format=raw iso=6400
+          37 mode=video flash=off iso=6400
+
+          """,
+        stderr: "page 2 of 2, 7 gaps in all\n",
+      }
   })
 }
 

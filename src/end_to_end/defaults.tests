@@ -2,7 +2,7 @@
 import random
 import server/scenarios { CommandResult, run_command, write_file }
 import ../testing/model
-import ./machine { prints, refusal, small_camera, with_files }
+import ./machine { camera_with_iso, log_with_iso, prints, refusal, small_camera, with_files }
 
 const camera_with_defaults = "{small_camera}iso: 100 800\ndefault format=jpeg flash=off\n"
 const short_log = "mode=photo flash=on\nmode=video format=raw iso=800\n"
@@ -75,6 +75,15 @@ test "try counts what logging the same short line would close" with scenarios {
     expect run_command("try camera log -k 2 mode=video iso=100") == prints("5")
     write_file("log", "{short_log}mode=video iso=100\n")
     expect run_command("count camera log -k 2").stdout.contains("gaps                   9\n")
+  })
+}
+
+test "try's test has a default that the log's tests all wrote out" with scenarios {
+  with_files("{camera_with_iso}default flash=off\n".bytes, log_with_iso.bytes, () => {
+    expect run_command("try camera log mode=video format=jpeg iso=800") == prints("3")
+    write_file("camera", "{camera_with_iso}default flash=on\n")
+    expect run_command("try camera log mode=video iso=100")
+      == refusal(2, "mode=video flash=on is a forbidden pair")
   })
 }
 

@@ -148,6 +148,29 @@ test "a hint names its lead's lowest combination that no test passed, even by a 
   })
 }
 
+test "a lead that has no new test still gets its hint" with scenarios {
+  with_files("a: off on\nb: off on\n".bytes, "a=on b=off\nfailed a=on b=on\n".bytes, () => {
+    expect run_command("narrow camera log -k 2") == CommandResult {
+      exit_code: 3,
+      stderr: """
+        no new, complete and allowed test can narrow down lead 3 a=on b=on
+        lead 3: no passed test has b=on, so try --strength 1
+
+        """,
+    }
+  })
+}
+
+test "two opposite failures each get a test with half of their group" with scenarios {
+  log = "failed a=off b=off c=off d=off\nfailed a=on b=on c=on d=on\n"
+  with_files(four_switches.bytes, log.bytes, () => {
+    expect run_command("narrow camera log -k 2") == prints("""
+      a=on b=off c=off d=off  # lead 0, has 3 of 6
+      a=off b=on c=on d=on  # lead 3, has 3 of 6
+      """)
+  })
+}
+
 test "a lead's check has no other lead, earlier or later" with scenarios {
   with_files(four_switches.bytes, three_on_fail.bytes, () => {
     expect run_command("narrow camera log -k 2") == CommandResult {

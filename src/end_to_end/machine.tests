@@ -26,5 +26,13 @@ pub fn refusal(exit_code: Int, message: Str) -> CommandResult {
 pub const small_camera =
   "mode: photo video\nformat: jpeg raw\nflash: off on\nforbid mode=video flash=on\n"
 
+pub const camera_with_iso = "{small_camera}iso: 100 800 6400\n"
+
+pub const log_with_iso = """
+  mode=photo format=jpeg flash=off iso=100
+  mode=video format=raw flash=off iso=800
+  mode=photo format=raw flash=on
+  """
+
 pub const no_suspect =
   "this failed test has no suspect, so it may be flaky or need a higher --strength"
